@@ -1,0 +1,91 @@
+// Decides a lot from the grades of its sampled pieces. Those are in one list, with the first
+// sample's at the front, then the second's, and then any that the scheme doesn't call for.
+import ./faults { Grade, Severity, tally }
+import ./scheme { Scheme }
+
+pub table Stage | label: Str {
+  first         | "First sample"
+  second        | "Second sample"
+}
+
+// A rejection says which kind of fault was over its limit.
+pub type Verdict = unfinished(Stage) | accepted(Stage) | rejected(Stage, Severity)
+
+// The sample that the verdict was reached on, or is waiting for.
+pub fn Verdict.stage(self) -> Stage {
+  match self {
+    :unfinished(stage) | :accepted(stage) | :rejected(stage, _) => stage
+  }
+}
+
+spec fn faulty(grades: [Grade], severity: Severity) -> Int {
+  grades.count(grade => grade == :faulty(severity))
+}
+
+spec fn all_examined(grades: [Grade]) -> Bool {
+  every grade in grades { grade != :unexamined }
+}
+
+// A lot is rejected as soon as that's certain, but is only accepted on a complete sample.
+pub fn judge(scheme: Scheme, grades: [Grade]) -> Verdict {
+  require grades.size >= scheme.total()
+  spec one = grades[..scheme.first]
+  spec two = grades[..scheme.total()]
+  spec has_critical = any grade in grades { grade == :faulty(:critical) }
+  spec first_passes =
+    faulty(one, :major) <= scheme.major.accept and faulty(one, :minor) <= scheme.minor.accept
+  spec first_fails =
+    faulty(one, :major) >= scheme.major.reject or faulty(one, :minor) >= scheme.minor.reject
+  spec is_inconclusive = all_examined(one) and not first_passes and not first_fails
+  spec both_pass = faulty(two, :major) <= scheme.major.accept_both
+    and faulty(two, :minor) <= scheme.minor.accept_both
+
+  claim (result is :rejected(_, _))
+    == (has_critical or first_fails or (is_inconclusive and not both_pass))
+  claim (result == :accepted(:first)) == (not has_critical and all_examined(one) and first_passes)
+  claim (result == :accepted(:second))
+    == (not has_critical and is_inconclusive and both_pass and all_examined(two))
+  claim (result == :unfinished(:second))
+    == (not has_critical and is_inconclusive and both_pass and not all_examined(two))
+
+  // The clerk is never kept waiting when there's nothing left for her to examine.
+  claim if result == :unfinished(:first) { not all_examined(one) }
+  claim if result == :unfinished(:second) { scheme.second > 0 }
+
+  verdict =
+    judge_first(scheme, grades[..scheme.first]) else judge_both(scheme, grades[..scheme.total()])
+
+  // A correction can leave a piece out of the sample, but a critical fault can't be unseen.
+  if grades.has(:faulty(:critical)) { :rejected(verdict.stage(), :critical) } else { verdict }
+}
+
+// Returns none if the first sample is inconclusive.
+fn judge_first(scheme: Scheme, grades: [Grade]) -> Verdict? {
+  found = tally(grades)
+  if found.critical > 0 { return :rejected(:first, :critical) }
+  if found.major >= scheme.major.reject { return :rejected(:first, :major) }
+  if found.minor >= scheme.minor.reject { return :rejected(:first, :minor) }
+  if found.unexamined > 0 { return :unfinished(:first) }
+  if found.major > scheme.major.accept or found.minor > scheme.minor.accept { return none }
+  :accepted(:first)
+}
+
+fn judge_both(scheme: Scheme, grades: [Grade]) -> Verdict {
+  found = tally(grades)
+  if found.major > scheme.major.accept_both { return :rejected(:second, :major) }
+  if found.minor > scheme.minor.accept_both { return :rejected(:second, :minor) }
+  if found.unexamined > 0 { :unfinished(:second) } else { :accepted(:second) }
+}
+
+// Finding a fault in a piece that had been passed never gets a lot accepted.
+pub proof fn a_new_fault_never_helps(
+  scheme: Scheme,
+  grades: [Grade],
+  worse: [Grade],
+  at: Size,
+  severity: Severity,
+) {
+  require grades.size >= scheme.total() and at < grades.size and grades[at] == :sound
+  require worse == grades.with_item_at(at, :faulty(severity))
+  claim if judge(scheme, worse) is :accepted(_) { judge(scheme, grades) is :accepted(_) }
+}

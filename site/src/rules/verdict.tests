@@ -1,0 +1,50 @@
+import ./scheme { Limits }
+
+const small = Scheme {
+  first: 5,
+  second: 4,
+  major: Limits { accept: 0, reject: 2, accept_both: 1 },
+  minor: Limits { accept: 1, reject: 3, accept_both: 3 },
+}
+
+table grade_of(mark: u8) -> Grade {
+  '.'  => :sound
+  'm'  => :faulty(:minor)
+  'M'  => :faulty(:major)
+  'C'  => :faulty(:critical)
+  else => :unexamined
+}
+
+fn verdict_on(marks: Str) -> Verdict { judge(small, marks.replace(" ", "").bytes.map(grade_of)) }
+
+test "the first sample accepts only once it's complete" {
+  expect verdict_on("????? ????") == :unfinished(:first)
+  expect verdict_on("....? ????") == :unfinished(:first)
+  expect verdict_on("....m ????") == :accepted(:first)
+}
+
+test "a lot is rejected without waiting for the rest of the sample" {
+  expect verdict_on("C???? ????") == :rejected(:first, :critical)
+  expect verdict_on("M?M?? ????") == :rejected(:first, :major)
+  expect verdict_on("mmm?? ????") == :rejected(:first, :minor)
+}
+
+test "the second sample opens when the first is complete and between its limits" {
+  expect verdict_on("M...? ????") == :unfinished(:first)
+  expect verdict_on("M.... ????") == :unfinished(:second)
+  expect verdict_on("mm... ????") == :unfinished(:second)
+  expect verdict_on("MC... ????") == :rejected(:first, :critical)
+}
+
+test "the two samples are counted together, for both severities" {
+  expect verdict_on("Mmm.. m..?") == :unfinished(:second)
+  expect verdict_on("Mmm.. m...") == :accepted(:second)
+  expect verdict_on("M.... M???") == :rejected(:second, :major)
+  expect verdict_on("Mm... mmm.") == :rejected(:second, :minor)
+}
+
+test "of the pieces that are no longer required, only a critical one counts" {
+  expect verdict_on("..... MM??") == :accepted(:first)
+  expect verdict_on("..... .C??") == :rejected(:first, :critical)
+  expect verdict_on("M.... .... C") == :rejected(:second, :critical)
+}
