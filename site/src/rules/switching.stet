@@ -1,0 +1,74 @@
+// How a supplier's results set the strictness of its next inspection.
+
+pub table Level | label: Str {
+  reduced       | "Reduced"
+  normal        | "Normal"
+  tightened     | "Tightened"
+}
+
+pub table Outcome    | label: Str {
+  accepted           | "Accepted"
+  accepted_on_second | "Accepted on second sample"
+  rejected           | "Rejected"
+}
+
+pub type LotCount = Int where 2 <= it <= 50
+
+// Two rejections within `window` lots tighten inspection. The others are the runs of good lots that
+// ease it from tightened to normal, and from normal to reduced.
+pub data Switching { window: LotCount, to_normal: LotCount, to_reduced: LotCount }
+
+pub data Standing {
+  level: Level,
+  run: Int = 0,                  // The good lots in a row that count toward an easier level.
+  since_rejection: Int? = none,  // The lots that have come since the last rejected one.
+}
+
+// Whether a rejection of the next lot would be the second in the window.
+pub fn Standing.is_on_notice(self, rules: Switching) -> Bool {
+  @since_rejection is some(lots) and lots + 2 <= rules.window
+}
+
+pub fn Standing.after(self, outcome: Outcome, rules: Switching) -> Standing {
+  // A rejection never eases inspection, and a clean acceptance never tightens it.
+  claim if outcome == :rejected {
+    result.level != :reduced and Int(result.level) >= Int(@level)
+  }
+
+  claim if outcome == :accepted { Int(result.level) <= Int(@level) }
+  claim if @level == :tightened { result.level != :reduced }
+
+  if outcome == :rejected {
+    tightens = @level == :tightened or @is_on_notice(rules)
+    return Standing { level: if tightens { :tightened } else { :normal }, since_rejection: 0 }
+  }
+
+  since_rejection = @since_rejection.map(lots => lots + 1)
+  run = @run + 1
+  match @level {
+    :tightened if run < rules.to_normal => Standing { level: :tightened, run, since_rejection }
+    :normal if outcome == :accepted and run < rules.to_reduced => Standing {
+      level: :normal,
+      run,
+      since_rejection,
+    }
+    :normal | :reduced if outcome == :accepted => Standing { level: :reduced, since_rejection }
+    else => Standing { level: :normal, since_rejection }
+  }
+}
+
+pub proof fn two_rejections_in_a_row_tighten(standing: Standing, rules: Switching) {
+  claim standing.after(:rejected, rules).after(:rejected, rules).level == :tightened
+}
+
+// `sheet` is the number of the sheet that the result came from, or none if it was entered by hand.
+pub data PastLot { outcome: Outcome, sheet: Int? = none }
+
+// A supplier's results, oldest first, and the level that it was on before them.
+pub data History { start: Level = :normal, lots: List<PastLot> = [] }
+
+pub fn History.standing(self, rules: Switching) -> Standing {
+  var standing = Standing { level: @start }
+  for lot in @lots { standing = standing.after(lot.outcome, rules) }
+  standing
+}
