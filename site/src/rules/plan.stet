@@ -1,0 +1,65 @@
+// The sample plan, which has a scheme for every lot size at every level of inspection.
+import json { Json }
+import ./faults { Fault }
+import ./scheme { Scheme }
+import ./switching { Level, Switching }
+
+pub type LotSize = Int
+  where 1 <= it <= 1_000_000_000, "Enter a whole number from 1 to 1,000,000,000."
+
+pub type Spread = Int where 1 <= it <= 100, "Enter a whole number from 1 to 100."
+
+// A band covers the lot sizes from its `from` up to the next band's. Its samples are spread over
+// `cartons` cartons at every level, so a change of level needs no new draw.
+pub data Band { from: LotSize, cartons: Spread, reduced: Scheme, normal: Scheme, tightened: Scheme }
+
+pub fn Band.scheme(self, level: Level) -> Scheme {
+  match level {
+    :reduced => @reduced
+    :normal => @normal
+    :tightened => @tightened
+  }
+}
+
+// The most pieces that any level could ask for.
+pub fn Band.most_pieces(self, lot_size: LotSize) -> Size {
+  min(lot_size, max(@reduced.total(), max(@normal.total(), @tightened.total())))
+}
+
+pub type Bands { pub readonly all: List<Band> }
+  // Every lot size is in exactly one band.
+  claim @all.size >= 1 and @all[0].from == 1
+  claim every later in 0..@all.size {
+    every earlier in 0..later { @all[earlier].from < @all[later].from }
+  }
+
+pub fn Bands.new(only: Band) -> Bands { Bands { all: [Band { ..only, from: 1 }] } }
+
+fn Bands.position_for(self, lot_size: LotSize) -> Size {
+  @all.find_last_where(band => band.from <= lot_size) else panic("the first band starts at 1")
+}
+
+pub fn Bands.covering(self, lot_size: LotSize) -> Band {
+  claim @all.has(result) and result.from <= lot_size
+  claim every band in @all { band.from <= result.from or band.from > lot_size }
+
+  @all[@position_for(lot_size)]
+}
+
+// Adds a band, or replaces the one that starts at the same size.
+pub fn Bands.put(edit self, band: Band) {
+  at = @position_for(band.from)
+  if @all[at].from == band.from { @all[at] = band } else { @all.insert(at + 1, band) }
+}
+
+// The band below takes over the lots of one that's removed, so the first has to stay.
+pub fn Bands.remove(edit self, from: LotSize) {
+  at = @position_for(from)
+  if at > 0 and @all[at].from == from { _ = @all.remove(at) }
+}
+
+// `checklist` has the faults that are offered for each piece.
+pub data Plan { bands: Bands, switching: Switching, checklist: List<Fault> }
+
+pub Bands is Json
+pub Plan is Json
