@@ -29,6 +29,7 @@ pub fn Band.most_pieces(self, lot_size: LotSize) -> Size {
 pub type Bands { pub readonly all: List<Band> }
   // Every lot size is in exactly one band.
   claim @all.size >= 1 and @all[0].from == 1
+  // allow(slow-guard): Bands are entered by hand, so there are only a few.
   claim every later in 0..@all.size {
     every earlier in 0..later { @all[earlier].from < @all[later].from }
   }

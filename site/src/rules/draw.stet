@@ -1,0 +1,85 @@
+// Draws cartons at random, and says which pieces to pull from them.
+import random { Rng }
+import ./plan { LotSize, Spread }
+
+// Cartons are numbered from 1, and only the last may be short.
+pub data Lot { size: LotSize, per_carton: LotSize }
+
+pub fn Lot.cartons(self) -> Int { @size.ceil_div(@per_carton) }
+
+// The `nth` piece that's pulled from a carton, counting from 1.
+pub data Pick { carton: Int, nth: Int }
+
+pub fn Lot.has(self, pick: Pick) -> Bool {
+  1 <= pick.carton <= @cartons()
+    and 1 <= pick.nth <= @per_carton
+    and (pick.carton - 1) * @per_carton + pick.nth <= @size
+}
+
+spec fn all_differ<T: Equal>(items: [T]) -> Bool {
+  every later in 0..items.size {
+    every earlier in 0..later { items[earlier] != items[later] }
+  }
+}
+
+// Returns the pieces in the order that the samples use them. They come from `spread` cartons in
+// turn, so a sample of any size is spread evenly. More cartons are drawn only if those run out.
+pub fn draw(lot: Lot, spread: Spread, count: Size, seed: Int) -> List<Pick> {
+  require count <= lot.size
+  claim result.size == count and all_differ(result)
+  claim every pick in result { lot.has(pick) }
+
+  var rng = random.new(seed), opened = List<Int>(), picks = List<Pick>()
+  while picks.size < count {
+    invariant all_differ(picks)
+    invariant every pick in picks { lot.has(pick) and opened.has(pick.carton) }
+
+    cartons = draw_cartons(lot, min(spread, lot.cartons() - opened.size), opened, edit rng)
+    picks.extend(deal(lot, cartons, count - picks.size))
+    opened.extend(cartons)
+  }
+
+  picks.truncate(count)
+  picks
+}
+
+fn draw_cartons(lot: Lot, count: Int, opened: [Int], edit rng: Rng) -> List<Int> {
+  claim all_differ(result) and every carton in result { not opened.has(carton) }
+
+  var cartons = List<Int>()
+  while cartons.size < count {
+    carton = rng.between(1, lot.cartons())
+    if not cartons.has(carton) and not opened.has(carton) { cartons.push(carton) }
+  }
+
+  cartons
+}
+
+// Takes a piece from each carton in turn, until there are at least `count` or the cartons are
+// empty.
+fn deal(lot: Lot, cartons: [Int], count: Int) -> List<Pick> {
+  proved require all_differ(cartons)
+  claim all_differ(result) and every pick in result { lot.has(pick) and cartons.has(pick.carton) }
+
+  var picks = List<Pick>()
+  for nth in 1..=min(lot.per_carton, count) {
+    invariant all_differ(picks)
+    invariant every done in picks {
+      lot.has(done) and cartons.has(done.carton) and done.nth < nth
+    }
+
+    if picks.size >= count { break }
+    for at, carton in cartons {
+      invariant all_differ(picks)
+      invariant every done in picks { lot.has(done) and cartons.has(done.carton) }
+      invariant every done in picks {
+        done.nth < nth or (done.nth == nth and cartons[..at].has(done.carton))
+      }
+
+      pick = Pick { carton, nth }
+      if lot.has(pick) { picks.push(pick) }
+    }
+  }
+
+  picks
+}
