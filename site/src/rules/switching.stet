@@ -18,15 +18,12 @@ pub type LotCount = Int where 2 <= it <= 50
 // ease it from tightened to normal, and from normal to reduced.
 pub data Switching { window: LotCount, to_normal: LotCount, to_reduced: LotCount }
 
+pub type Run = Int where 0 <= it < 50
+
 pub data Standing {
   level: Level,
-  run: Int = 0,                  // The good lots in a row that count toward an easier level.
-  since_rejection: Int? = none,  // The lots that have come since the last rejected one.
-}
-
-// Whether a rejection of the next lot would be the second in the window.
-pub fn Standing.is_on_notice(self, rules: Switching) -> Bool {
-  @since_rejection is some(lots) and lots + 2 <= rules.window
+  run: Run = 0,     // The good lots in a row that count toward an easier level.
+  notice: Run = 0,  // A rejection in this many coming lots would be the second in the window.
 }
 
 pub fn Standing.after(self, outcome: Outcome, rules: Switching) -> Standing {
@@ -39,21 +36,17 @@ pub fn Standing.after(self, outcome: Outcome, rules: Switching) -> Standing {
   claim if @level == :tightened { result.level != :reduced }
 
   if outcome == :rejected {
-    tightens = @level == :tightened or @is_on_notice(rules)
-    return Standing { level: if tightens { :tightened } else { :normal }, since_rejection: 0 }
+    tightens = @level == :tightened or @notice > 0
+    return Standing { level: if tightens { :tightened } else { :normal }, notice: rules.window - 1 }
   }
 
-  since_rejection = @since_rejection.map(lots => lots + 1)
-  run = @run + 1
+  (run, notice) = (@run + 1, max(@notice - 1, 0))
+  is_clean = outcome == :accepted
   match @level {
-    :tightened if run < rules.to_normal => Standing { level: :tightened, run, since_rejection }
-    :normal if outcome == :accepted and run < rules.to_reduced => Standing {
-      level: :normal,
-      run,
-      since_rejection,
-    }
-    :normal | :reduced if outcome == :accepted => Standing { level: :reduced, since_rejection }
-    else => Standing { level: :normal, since_rejection }
+    :tightened if run < rules.to_normal => Standing { level: :tightened, run, notice }
+    :normal if is_clean and run < rules.to_reduced => Standing { level: :normal, run, notice }
+    :normal | :reduced if is_clean => Standing { level: :reduced, notice }
+    else => Standing { level: :normal, notice }
   }
 }
 

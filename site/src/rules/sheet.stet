@@ -1,0 +1,141 @@
+// One lot's inspection sheet, from the draw to the record.
+import json { Json }
+import ./draw { Lot, Pick, draw }
+import ./faults { Entry, Fault, Grade }
+import ./plan { Band, Plan }
+import ./scheme { Scheme }
+import ./switching { History, Level, Outcome, Standing, Switching }
+import ./verdict { Verdict, judge }
+
+pub data Delivery { supplier: Text = "", part: Text = "", reference: Text = "" }
+
+// What the clerk enters before the draw.
+pub data Arrival { delivery: Delivery, lot: Lot, history: History }
+
+// `next` is where the supplier stood, by the rules in `switching`, once this lot was counted.
+pub data Record {
+  at: Moment,
+  inspector: Text,
+  outcome: Outcome,
+  next: Standing,
+  switching: Switching,
+}
+
+// A sheet has its own copy of its part of the plan, so editing the plan can't alter a verdict.
+// `picks` has enough pieces for both samples at any level, and there's an entry for each.
+// `records` has every revision of its record, oldest first.
+pub type Sheet {
+  pub readonly number: Int,
+  pub readonly started: Moment,
+  pub readonly delivery: Delivery,
+  pub readonly lot: Lot,
+  pub readonly history: History,
+  pub readonly band: Band,
+  pub readonly switching: Switching,
+  pub readonly picks: List<Pick>,
+  pub readonly entries: List<Entry>,
+  pub readonly records: List<Record> = [],
+  pub readonly is_open: Bool = true,
+}
+  claim @picks.size == @band.most_pieces(@lot.size) and @entries.size == @picks.size
+  // While a record is in force, it says what the entries do. This calls none of Sheet's methods, so
+  // that a saved sheet can be tested against it as it's read.
+  claim @is_open or @records.size > 0
+  claim if not @is_open {
+    verdict =
+      judge(scheme_of(@band, @history.standing(@switching).level, @lot), grades_of(@entries))
+    outcome_of(verdict) == @records[@records.size - 1].outcome
+  }
+
+pub Sheet is Json
+
+pub fn Sheet.new(number: Int, arrival: Arrival, plan: Plan, started: Moment, seed: Int) -> Sheet {
+  claim every entry in result.entries { entry.grade() == :unexamined }
+
+  lot = arrival.lot
+  band = plan.bands.covering(lot.size)
+  count = band.most_pieces(lot.size)
+  Sheet {
+    number,
+    started,
+    delivery: arrival.delivery,
+    lot,
+    history: arrival.history,
+    band,
+    switching: plan.switching,
+    picks: draw(lot, band.cartons, count, seed),
+    entries: List.filled(count, Entry {}),
+  }
+}
+
+pub fn Sheet.level(self) -> Level { @history.standing(@switching).level }
+
+pub fn Sheet.scheme(self) -> Scheme { scheme_of(@band, @level(), @lot) }
+
+pub fn scheme_of(band: Band, level: Level, lot: Lot) -> Scheme {
+  band.scheme(level).fitted(lot.size)
+}
+
+fn grades_of(entries: [Entry]) -> List<Grade> { entries.map(entry => entry.grade()) }
+
+pub fn Sheet.grades(self) -> List<Grade> { grades_of(@entries) }
+
+// The verdict is never stored, so it can't fall behind a correction.
+pub fn Sheet.verdict(self) -> Verdict {
+  claim if result is :accepted(stage) {
+    required = if stage == :first { @scheme().first } else { @scheme().total() }
+    every at in 0..required { @entries[at].is_passed or not @entries[at].faults.is_empty() }
+  }
+
+  claim if (any entry in @entries { entry.has(:critical) }) { result is :rejected(_, :critical) }
+
+  judge(@scheme(), @grades())
+}
+
+pub fn Sheet.outcome(self) -> Outcome? { outcome_of(@verdict()) }
+
+fn outcome_of(verdict: Verdict) -> Outcome? {
+  match verdict {
+    :unfinished(_) => none
+    :accepted(:first) => :accepted
+    :accepted(:second) => :accepted_on_second
+    :rejected(_, _) => :rejected
+  }
+}
+
+// A piece is known by its position in `picks`.
+pub type Change =
+  | toggle(at: Size, fault: Fault)
+  | pass(at: Size)
+  | clear(at: Size)
+  | note(at: Size, text: Text)
+  | correct(delivery: Delivery, history: History)
+
+pub fn Sheet.apply(edit self, change: Change) {
+  claim @picks == old @picks and @lot == old @lot and @band == old @band
+  claim if not old @is_open { identical(self, old self) }
+
+  if not @is_open { return }
+  match change {
+    :toggle(at, fault) => @entries[at].toggle(fault)
+    :pass(at) => @entries[at].pass()
+    :clear(at) => @entries[at] = Entry {}
+    :note(at, text) => @entries[at].note = text
+    :correct(delivery, history) => (@delivery, @history) = (delivery, history)
+  }
+}
+
+// Does nothing if the sheet is already closed, or if the record doesn't give its verdict.
+pub fn Sheet.issue(edit self, record: Record) {
+  claim @picks == old @picks and @entries == old @entries
+
+  if not @is_open or @outcome() != record.outcome { return }
+  @records.push(record)
+  @is_open = false
+}
+
+pub fn Sheet.reopen(edit self) {
+  claim @picks == old @picks and @entries == old @entries and @records == old @records
+
+  @is_open = true
+}

@@ -1,0 +1,68 @@
+import ./standard_plan { standard_plan }
+import ./switching { PastLot }
+
+const bent = Fault { severity: :major, name: "Bent" }
+
+fn hinges() -> Sheet {
+  arrival = Arrival {
+    delivery: Delivery {},
+    lot: Lot { size: 4000, per_carton: 100 },
+    history: History {},
+  }
+
+  var sheet = Sheet(1, arrival, standard_plan(), Clock.now(), 7)
+  for at in 0..50 { sheet.apply(:pass(at)) }
+  sheet
+}
+
+fn record_of(outcome: Outcome) -> Record {
+  Record {
+    at: Clock.now(),
+    inspector: "Ines",
+    outcome,
+    next: Standing { level: :normal },
+    switching: standard_plan().switching,
+  }
+}
+
+test "each correction changes the verdict, and none changes the draw" {
+  var sheet = hinges()
+  expect sheet.verdict() == :accepted(:first)
+  sheet.apply(:toggle(3, bent))
+  sheet.apply(:toggle(49, bent))
+  expect sheet.verdict() == :unfinished(:second)
+  sheet.apply(:clear(3))
+  expect sheet.verdict() == :unfinished(:first)
+  expect sheet.picks == hinges().picks
+}
+
+test "correcting the supplier's record asks for more pieces from the same draw" {
+  var sheet = hinges()
+  sheet.apply(
+    :correct(Delivery {}, History { lots: List.filled(2, PastLot { outcome: :rejected }) })
+  )
+  expect sheet.scheme().first == 80 and sheet.verdict() == :unfinished(:first)
+  expect sheet.picks == hinges().picks
+}
+
+test "a record has to give the verdict, and locks the sheet until it's reopened" {
+  var sheet = hinges()
+  sheet.issue(record_of(:rejected))
+  expect sheet.is_open
+  sheet.issue(record_of(:accepted))
+  sheet.issue(record_of(:accepted))
+  sheet.apply(:clear(0))
+  expect sheet.records.size == 1 and sheet.verdict() == :accepted(:first)
+  sheet.reopen()
+  sheet.apply(:clear(0))
+  sheet.issue(record_of(:accepted))
+  expect sheet.is_open and sheet.verdict() == :unfinished(:first)
+}
+
+test "a saved acceptance with an unexamined piece isn't read" {
+  var sheet = hinges()
+  sheet.issue(record_of(:accepted))
+  saved = json.encode(sheet)
+  expect json.try_decode<Sheet>(saved) == sheet
+  expect json.try_decode<Sheet>(saved.replace(`"is_passed":true`, `"is_passed":false`)) is none
+}
