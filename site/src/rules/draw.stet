@@ -83,3 +83,12 @@ fn deal(lot: Lot, cartons: [Int], count: Int) -> List<Pick> {
 
   picks
 }
+
+// The fewest cartons that a sample can come from, and whether every draw opens just that many.
+pub fn Lot.fewest_cartons(self, spread: Spread, pieces: Size) -> (Int, Bool) {
+  planned = min(spread, min(@cartons(), pieces))
+  fewest = max(planned, pieces.ceil_div(@per_carton))
+  shortfall = @cartons() * @per_carton - @size
+  always_hold_enough = planned * @per_carton - shortfall >= pieces
+  (fewest, always_hold_enough or fewest == min(@cartons(), pieces))
+}

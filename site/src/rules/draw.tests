@@ -37,3 +37,16 @@ test "each carton is about as likely to come first" {
   counts = counts_by_carton(firsts)
   expect counts.size == 10 and counts.all(count => 150 < count < 250)
 }
+
+test "a draw opens as many cartons as were forecast" (
+  size: Few,
+  per_carton: Few,
+  spread: Few,
+  wanted: Few,
+  seed: Int,
+) {
+  (lot, pieces) = (Lot { size, per_carton }, min(size, wanted))
+  opened = counts_by_carton(draw(lot, spread, pieces, seed)).size
+  (fewest, is_exact) = lot.fewest_cartons(spread, pieces)
+  expect if is_exact { opened == fewest } else { opened >= fewest }
+}

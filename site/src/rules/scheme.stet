@@ -49,3 +49,5 @@ fn Scheme.shrink(self, limits: Limits, lot_size: Size) -> Limits {
   accept_both = max(limits.accept, limits.accept_both * lot_size / @total())
   Limits { accept: limits.accept, reject: min(limits.reject, accept_both + 1), accept_both }
 }
+
+pub fn Scheme.can_be_inconclusive(self) -> Bool { @major.has_gap() or @minor.has_gap() }

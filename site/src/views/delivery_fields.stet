@@ -1,0 +1,114 @@
+// The fields that describe a delivery and its supplier's results.
+import icons { Icon }
+import text_search
+import unicode
+import widgets/combobox
+import ../rules/sheet { Delivery, Sheet }
+import ../rules/suppliers
+import ../rules/switching { History, Level, Outcome, PastLot }
+import ../wording
+
+const lots_shown = 20
+
+// Edits to the results are kept for each known supplier, and under "" for a new one. That way a
+// change of name never gives one supplier the results of another, and loses nothing either.
+pub data DeliveryDraft { delivery: Delivery = Delivery {}, edits: Map<Text, History> = Map() }
+
+fn DeliveryDraft.owner(self, sheets: [Sheet]) -> Text {
+  is_new = suppliers.sheets_of(sheets, @delivery.supplier).is_empty()
+  if is_new { "" } else { unicode.name_key(@delivery.supplier) }
+}
+
+pub fn DeliveryDraft.history(self, sheets: [Sheet]) -> History {
+  @edits.get(@owner(sheets)) else suppliers.history_of(sheets, @delivery.supplier)
+}
+
+pub fn DeliveryDraft.set_history(edit self, history: History, sheets: [Sheet]) {
+  owner = @owner(sheets)
+  @edits[owner] = history
+}
+
+pub view DeliveryFields(edit draft: DeliveryDraft, sheets: [Sheet]) {
+  live known =
+    suppliers.names(sheets).filter(name => text_search.contains(name, @draft.delivery.supplier))
+
+  <label>
+    "Supplier"
+    <combobox.Combobox
+      aria-label="Supplier"
+      required
+      pattern=".*\\S.*"
+      text={@draft.delivery.supplier}
+      options={@known}
+      no_options=""
+      on.input={@draft.delivery.supplier = value}
+      on.pick={@draft.delivery.supplier = value}
+    >
+      view row(name) { {name} }
+    </combobox.Combobox>
+  </label>
+  <div class="pair">
+    <label>"Part" <input required pattern=".*\\S.*" value={edit @draft.delivery.part}/></label>
+    <label>
+      "Delivery note" <input placeholder="Optional" value={edit @draft.delivery.reference}/>
+    </label>
+  </div>
+}
+
+pub view SupplierResults(edit draft: DeliveryDraft, sheets: [Sheet]) {
+  live history = @draft.history(sheets)
+  live hidden = max(@history.lots.size - lots_shown, 0)
+
+  fn change(make_change: fn(edit History)) {
+    var changed = copy @history
+    make_change(edit changed)
+    @draft.set_history(changed, sheets)
+  }
+
+  <ol class="lots" aria-label="Results, oldest first" tabindex="-1">
+    if @history.lots.is_empty() {
+      <li class="muted">"No results yet. Add any that you know of, oldest first."</li>
+    }
+    if @hidden > 0 { <li class="muted">"{@hidden} earlier, then"</li> }
+    for at, lot in @history.lots if at >= @hidden key at {
+      <li><LotChip lot={lot} number={at + 1} on.remove={change(it => _ = it.lots.remove(at))}/></li>
+    }
+  </ol>
+  <div class="row" role="group" aria-label="Add a result">
+    for outcome in Outcome.all {
+      <button
+        type="button"
+        class="small"
+        aria-label="Add: {outcome.label}"
+        on.click={change(it => it.lots.push(PastLot { outcome }))}
+      >
+        <Icon name={icons.plus}/>{outcome.label}
+      </button>
+    }
+  </div>
+  <label class="start">
+    "Level before these results"
+    <select value={@history.start} on.change={change(it => it.start = value)}>
+      for level in Level.all { <option value={level.name}>{level.label}</option> }
+    </select>
+  </label>
+}
+
+// A result that came from a record can only be changed on its own sheet.
+view LotChip(lot: PastLot, number: Int, on.remove) {
+  <span class="badge {wording.outcome_tone(lot.outcome)}">
+    if lot.outcome == :accepted_on_second { "Second sample" } else { {lot.outcome.label} }
+    if lot.sheet is some(sheet) {
+      <small>" {wording.sheet_name(sheet)}"</small>
+    } else {
+      <button
+        type="button"
+        class="plain"
+        aria-label="Remove result {number}"
+        on.click={on.remove()}
+      >
+        <Icon name={icons.x}/>
+      </button>
+    }
+  </span>
+}

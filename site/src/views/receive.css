@@ -1,0 +1,8 @@
+form { max-width: none }
+
+.ticket { border-top: 6px solid var(--kraft) }
+
+.level { font-size: 1.125rem }
+
+.pull { padding-top: 1rem; border-top: 2px dashed var(--border) }
+.pull strong { display: block; font-size: 2.25rem; letter-spacing: -0.02em; line-height: 1.2 }

@@ -1,0 +1,38 @@
+import test_tabs { css, open_tab }
+import ../helpers { enter_delivery }
+
+with test_tabs
+
+test "the sample follows the lot size" {
+  tab = open_tab("/")
+  expect tab.count(css(".pull")) == 0
+  enter_delivery(tab)
+  expect tab.texts(css(".pull"))
+    == ["Pull 50 pieces from 5 of 40 cartons, and 50 more if those are inconclusive"]
+  expect tab.texts(css("[data-grade=minor] li")) == ["0–3 pass", "4–6 pull more", "7+ reject"]
+  expect tab.texts(css("[data-grade=major] li")) == ["0–1 pass", "2–3 pull more", "4+ reject"]
+  expect tab.texts(css("[data-grade=critical] li")) == ["0 pass", "1+ reject"]
+  enter_delivery(tab, size: 1001, per_carton: 2)
+  expect tab.texts(css(".pull"))
+    == ["Pull 20 pieces from at least 10 of 501 cartons, and 20 more if those are inconclusive"]
+  enter_delivery(tab, size: 3)
+  expect tab.texts(css(".pull")) == ["Pull 3 pieces from 1 of 1 carton"]
+}
+
+test "the sample follows the supplier's results" {
+  tab = open_tab("/")
+  tab.click("Add: Rejected")
+  tab.click("Add: Accepted")
+  enter_delivery(tab)
+  expect tab.texts(css(".outlook")) == [
+    "A rejection in the next 3 lots would tighten it. It's reduced after 9 more lots in a row are accepted on the first sample.",
+  ]
+  tab.click("Add: Rejected")
+  expect tab.texts(css(".level, .pull strong")) == ["Tightened inspection", "Pull 80 pieces"]
+  tab.click("Remove result 3")
+  expect tab.texts(css(".level, .pull strong")) == ["Normal inspection", "Pull 50 pieces"]
+  tab.click("Remove result 1")
+  tab.type("Level before these results", "Reduced")
+  expect tab.texts(css(".lots li")) == ["Accepted"]
+  expect tab.texts(css(".level, .pull strong")) == ["Reduced inspection", "Pull 20 pieces"]
+}

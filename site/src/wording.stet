@@ -1,0 +1,41 @@
+// The words and colors that several screens share.
+import ./rules/switching { Level, Outcome, Standing, Switching }
+
+pub fn sheet_name(number: Int) -> Text { "IR-{number.zero_pad(4)}" }
+
+pub fn span(low: Int, high: Int) -> Text {
+  if low == high { low.with_commas() } else { "{low.with_commas()}–{high.with_commas()}" }
+}
+
+pub table level_tone(level: Level) -> Literal {
+  :reduced   => "success"
+  :normal    => "primary"
+  :tightened => "danger"
+}
+
+pub table outcome_tone(outcome: Outcome) -> Literal {
+  :accepted           => "success"
+  :accepted_on_second => "warning"
+  :rejected           => "danger"
+}
+
+// Says what would move a supplier to another level.
+pub fn outlook(standing: Standing, rules: Switching) -> Text {
+  match standing.level {
+    :reduced => "It stays reduced for as long as every lot passes on its first sample."
+    :tightened => "It returns to normal after {in_a_row(rules.to_normal - standing.run)} accepted."
+    :normal => {
+      threat = match standing.notice {
+        0 => "Two rejections within {rules.window} lots"
+        1 => "A rejection of the next lot"
+        else => "A rejection in the next {standing.notice} lots"
+      }
+
+      "{threat} would tighten it. It's reduced after {in_a_row(rules.to_reduced - standing.run)} accepted on the first sample."
+    }
+  }
+}
+
+fn in_a_row(lots: Int) -> Text {
+  if lots == 1 { "1 more lot is" } else { "{lots} more lots in a row are" }
+}
