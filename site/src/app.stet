@@ -3,6 +3,7 @@ import calls { CallError }
 import icons { Icon }
 import router
 import ./views/receive
+import ./views/sheet_screen
 
 pub view Layout(children: view()) {
   live section = router.segments().first() else ""

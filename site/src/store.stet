@@ -1,10 +1,28 @@
 // The plan and the sheets, which are saved in the browser.
 import storage
-import ./rules/sheet { Sheet }
+import ./rules/sheet { Arrival, Sheet }
 import ./rules/standard_plan { standard_plan }
 
 live saved_plan = storage.slot("plan", standard_plan(), area: :unsent)
 live saved_sheets = storage.records<Sheet>("sheets")
 
+// This is kept apart from the sheets, so that a deleted sheet's number isn't used again.
+live last_number = storage.slot("last sheet number", 0, area: :unsent)
+
+pub live is_loading = @saved_sheets.is_loading
 pub live plan = @saved_plan.value
 pub live sheets = @saved_sheets.all.values().sorted_by(sheet => sheet.number)
+
+pub fn find(number: Int) -> Sheet? { @saved_sheets.all.get("{number}") }
+
+// Draws the cartons, and returns the new sheet's number.
+pub fn start_sheet(arrival: Arrival) -> Int {
+  highest = @sheets.last()?.number else 0
+  number = @last_number.change(last => {
+    last = max(last, highest) + 1
+    last
+  })
+
+  @saved_sheets.set("{number}", Sheet(number, arrival, @plan, Clock.now(), Random.below(1 << 50)))
+  number
+}

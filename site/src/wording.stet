@@ -1,7 +1,25 @@
 // The words and colors that several screens share.
+import ./rules/draw { Lot, Pick }
+import ./rules/faults { Grade }
 import ./rules/switching { Level, Outcome, Standing, Switching }
 
 pub fn sheet_name(number: Int) -> Text { "IR-{number.zero_pad(4)}" }
+
+pub fn piece_name(pick: Pick) -> Text { "Carton {pick.carton}, piece {pick.nth}" }
+
+pub fn pieces(count: Int) -> Text { count.with_noun("piece", "pieces") }
+
+pub fn packing(lot: Lot) -> Text {
+  "{pieces(lot.size)} in {lot.cartons().with_noun("carton", "cartons")}"
+}
+
+pub table grade_name(grade: Grade) -> Literal {
+  :unexamined        => "unexamined"
+  :sound             => "sound"
+  :faulty(:minor)    => "minor"
+  :faulty(:major)    => "major"
+  :faulty(:critical) => "critical"
+}
 
 pub fn span(low: Int, high: Int) -> Text {
   if low == high { low.with_commas() } else { "{low.with_commas()}–{high.with_commas()}" }

@@ -1,9 +1,11 @@
 // The first screen, where a delivery is entered and its sample is sized.
+import icons { Icon }
+import router
 import ../app { Layout }
 import ../rules/draw { Lot }
 import ../rules/plan { LotSize }
-import ../rules/sheet { scheme_of }
-import ../rules/switching { Level }
+import ../rules/sheet { Arrival, Delivery, scheme_of }
+import ../rules/switching { History, Level, Outcome, PastLot }
 import ../store
 import ../wording
 import ./delivery_fields { DeliveryDraft, DeliveryFields, SupplierResults }
@@ -18,6 +20,28 @@ view Receive() at "/" in Layout {
   live history = @draft.history(store.sheets)
   live standing = @history.standing(store.plan.switching)
 
+  fn fill_in_example() {
+    @draft.delivery = Delivery {
+      supplier: "Harlow Fittings",
+      part: "Butt hinge, 75 mm",
+      reference: "DN-20417",
+    }
+
+    (@size, @per_carton) = (4000, 100)
+    if @history.lots.is_empty() {
+      outcomes = [Outcome.accepted, :accepted, :rejected, :accepted]
+      @draft.set_history(
+        History { lots: outcomes.map(outcome => PastLot { outcome }) },
+        store.sheets,
+      )
+    }
+  }
+
+  fn draw_cartons() {
+    arrival = Arrival { delivery: @draft.delivery, lot: @lot else return, history: @history }
+    router.push("/sheets/{store.start_sheet(arrival)}")
+  }
+
   <title>"Incoming Goods Inspection"</title>
   <main class="flow">
     <header>
@@ -27,8 +51,9 @@ view Receive() at "/" in Layout {
           "You can't examine every piece. Say what came in, and get a fair sample to judge it by."
         </p>
       </hgroup>
+      <button on.click={fill_in_example()}>"Try it with 4,000 hinges"</button>
     </header>
-    <form class="workbench">
+    <form class="workbench" on.submit={draw_cartons()}>
       <div class="stack">
         <div class="card stack">
           <h2>"The delivery"</h2>
@@ -57,6 +82,10 @@ view Receive() at "/" in Layout {
         } else {
           <p class="empty">"Enter the lot size and its packing to see how many pieces to pull."</p>
         }
+        <button class="primary" disabled={store.is_loading}>
+          <Icon name={icons.dices}/>"Draw the cartons"
+        </button>
+        <small class="muted">"The lot size and packing can't be changed after the draw."</small>
       </aside>
     </form>
   </main>

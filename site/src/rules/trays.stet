@@ -1,0 +1,49 @@
+// Lays a sheet's pieces out as the clerk works through them: by sample, and then by carton.
+import ./faults { Entry, Tally, tally }
+import ./sheet { Sheet }
+
+// A piece is set aside if it has an entry, but a correction has left it out of both samples.
+pub table Tray | label: Str {
+  first        | "First sample"
+  second       | "Second sample"
+  aside        | "Set aside"
+}
+
+// The pieces to take from one carton, by their positions on the sheet.
+pub data Pull { key carton: Int, pieces: List<Size> }
+
+// How many pieces the verdict is based on.
+pub fn required(sheet: Sheet) -> Size {
+  if sheet.verdict().stage() == :first { sheet.scheme().first } else { sheet.scheme().total() }
+}
+
+pub fn tray_of(sheet: Sheet, at: Size) -> Tray {
+  if at < sheet.scheme().first { :first } else if at < required(sheet) { :second } else { :aside }
+}
+
+pub fn pieces_in(sheet: Sheet, tray: Tray) -> List<Size> {
+  all: List<Size> = List.filled_by(sheet.picks.size, at => at)
+  match tray {
+    :first => all[..sheet.scheme().first]
+    :second => all[sheet.scheme().first..required(sheet)]
+    :aside => all[required(sheet)..].filter(at => sheet.entries[at] != Entry {})
+  }
+}
+
+pub fn in_use(sheet: Sheet) -> List<Tray> {
+  Tray.all.filter(tray => not pieces_in(sheet, tray).is_empty())
+}
+
+pub fn tally_of(sheet: Sheet, tray: Tray) -> Tally {
+  tally(pieces_in(sheet, tray).map(at => sheet.entries[at].grade()))
+}
+
+pub fn pulls(sheet: Sheet, tray: Tray) -> List<Pull> {
+  var by_carton = Map<Int, List<Size>>()
+  for at in pieces_in(sheet, tray) { by_carton.get_or_insert(sheet.picks[at].carton, []).push(at) }
+  by_carton.map((carton, pieces) => Pull { carton, pieces }).sorted_by(pull => pull.carton)
+}
+
+pub fn opened_cartons(sheet: Sheet) -> Set<Int> {
+  Set.of(sheet.picks[..required(sheet)].map(pick => pick.carton))
+}

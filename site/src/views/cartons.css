@@ -1,0 +1,33 @@
+.carton {
+  display: grid;
+  grid-template-columns: minmax(5.5rem, auto) minmax(0, 1fr) auto;
+  align-items: center;
+  gap: 0.5rem 0.75rem;
+  padding: 0.5rem 0.75rem;
+  border-inline-start: 6px solid var(--kraft-edge);
+  border-radius: var(--radius);
+  background: var(--kraft-soft);
+}
+
+h3 { margin: 0; font: 700 0.9375rem var(--font-stencil); text-transform: uppercase }
+
+ol { display: flex; flex-wrap: wrap; gap: 4px; margin: 0; padding: 0; list-style: none }
+li { margin: 0 }
+
+.pallet ol { display: grid; grid-template-columns: repeat(20, minmax(0, 1fr)) }
+
+/* The gradient is a strip of packing tape. */
+.pallet li {
+  display: grid;
+  place-items: end center;
+  aspect-ratio: 1;
+  border-radius: 2px;
+  background: linear-gradient(var(--kraft-edge) 0 0) top / 22% 30% no-repeat var(--kraft);
+  font: 0.75rem/1.6 var(--font-stencil);
+}
+
+.pallet .opened { place-items: center; background: var(--primary); color: var(--primary-foreground); font-weight: 700 }
+
+@media (width < 40rem) {
+  .pallet ol { grid-template-columns: repeat(10, minmax(0, 1fr)) }
+}
