@@ -24,7 +24,7 @@
 }
 
 @media (width >= 56rem) {
-  .workbench { grid-template-columns: minmax(0, 1fr) 24rem }
+  .workbench { grid-template-columns: minmax(0, 1fr) 26.5rem }
   .workbench > aside { position: sticky; top: 4.5rem }
 }
 

@@ -21,3 +21,22 @@ pub fn start_sheet(size: Int = 4000, per_carton: Int = 100) -> BrowserTab {
 }
 
 pub fn cartons(tab: BrowserTab) -> List<Text> { tab.texts(css(".carton h3")) }
+
+// Chooses a piece by its carton's row on the sheet and its place in that row, both counted from 1.
+pub fn choose(tab: BrowserTab, row: Int, place: Int) {
+  tab.click(css(".carton:nth-of-type({row}) li:nth-child({place}) .tile"))
+}
+
+// Gives a fault to each of the next `count` pieces.
+pub fn find_faults(tab: BrowserTab, fault: Str, count: Int) {
+  for _ in 0..count {
+    tab.click(fault)
+    tab.click("Next piece")
+  }
+}
+
+pub fn pass_the_rest(tab: BrowserTab) {
+  for carton in cartons(tab) {
+    if not tab.is_disabled("Pass the rest of {carton}") { tab.click("Pass the rest of {carton}") }
+  }
+}

@@ -1,6 +1,6 @@
 // The plan and the sheets, which are saved in the browser.
 import storage
-import ./rules/sheet { Arrival, Sheet }
+import ./rules/sheet { Arrival, Change, Sheet }
 import ./rules/standard_plan { standard_plan }
 
 live saved_plan = storage.slot("plan", standard_plan(), area: :unsent)
@@ -25,4 +25,8 @@ pub fn start_sheet(arrival: Arrival) -> Int {
 
   @saved_sheets.set("{number}", Sheet(number, arrival, @plan, Clock.now(), Random.below(1 << 50)))
   number
+}
+
+pub fn apply(number: Int, changes: [Change]) {
+  @saved_sheets.change("{number}", sheet => for change in changes { sheet.apply(change) })
 }

@@ -47,3 +47,25 @@ pub fn pulls(sheet: Sheet, tray: Tray) -> List<Pull> {
 pub fn opened_cartons(sheet: Sheet) -> Set<Int> {
   Set.of(sheet.picks[..required(sheet)].map(pick => pick.carton))
 }
+
+// A tray's pieces in the order that they're shown.
+pub fn in_order(sheet: Sheet, tray: Tray) -> List<Size> {
+  pulls(sheet, tray).flat_map(pull => pull.pieces)
+}
+
+pub fn unexamined(sheet: Sheet, pieces: [Size]) -> List<Size> {
+  pieces.filter(at => sheet.entries[at].grade() == :unexamined)
+}
+
+pub fn starting_piece(sheet: Sheet, tray: Tray) -> Size? {
+  pieces = in_order(sheet, tray)
+  (unexamined(sheet, pieces) + pieces).first()
+}
+
+// Goes round to any that were skipped. It never leaves the tray, so one press too many can't pass a
+// piece that hasn't been pulled yet.
+pub fn next_unexamined(sheet: Sheet, at: Size) -> Size? {
+  pieces = in_order(sheet, tray_of(sheet, at))
+  place = try pieces.find(at)
+  unexamined(sheet, pieces[place + 1..] + pieces[..place]).first()
+}

@@ -1,6 +1,6 @@
 .carton {
   display: grid;
-  grid-template-columns: minmax(5.5rem, auto) minmax(0, 1fr) auto;
+  grid-template-columns: minmax(6.25rem, auto) minmax(0, 1fr) auto;
   align-items: center;
   gap: 0.5rem 0.75rem;
   padding: 0.5rem 0.75rem;
@@ -13,6 +13,23 @@ h3 { margin: 0; font: 700 0.9375rem var(--font-stencil); text-transform: upperca
 
 ol { display: flex; flex-wrap: wrap; gap: 4px; margin: 0; padding: 0; list-style: none }
 li { margin: 0 }
+
+.tile {
+  display: grid;
+  place-content: center;
+  width: 2.25rem;
+  height: 2.25rem;
+  padding: 0;
+  border: 1px solid color-mix(in srgb, currentColor 25%, transparent);
+  border-radius: var(--radius);
+  background: var(--grade, var(--card));
+  color: var(--on-grade, var(--muted-foreground));
+  font: 0.8125rem var(--font-stencil);
+}
+
+.tile :global(svg) { width: 1.125rem; height: 1.125rem }
+.tile[data-grade="unexamined"] { border: 1px dashed var(--kraft-edge) }
+.tile[aria-current] { box-shadow: 0 0 0 3px var(--primary-text) }
 
 .pallet ol { display: grid; grid-template-columns: repeat(20, minmax(0, 1fr)) }
 
@@ -29,5 +46,8 @@ li { margin: 0 }
 .pallet .opened { place-items: center; background: var(--primary); color: var(--primary-foreground); font-weight: 700 }
 
 @media (width < 40rem) {
+  .carton { grid-template-columns: 1fr auto }
+  .carton ol { grid-area: 2 / 1 / auto / -1 }
+  .tile { width: 2.75rem; height: 2.75rem }
   .pallet ol { grid-template-columns: repeat(10, minmax(0, 1fr)) }
 }

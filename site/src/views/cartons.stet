@@ -1,16 +1,56 @@
 // The cartons that were drawn, and the pieces to pull from each.
+import icons { Icon }
 import ../rules/sheet { Sheet }
 import ../rules/trays { Pull }
+import ../wording
 
 const most_cartons_pictured = 240
 
-pub view Carton(sheet: Sheet, pull: Pull) {
+pub view Carton(sheet: Sheet, pull: Pull, selected: Size, on.select: Size, on.pass: List<Size>) {
+  live rest = trays.unexamined(sheet, pull.pieces)
+
   <div class="carton">
     <div class="tag">
       <h3>"Carton {pull.carton}"</h3>
       <small>"Pull {pull.pieces.size}"</small>
     </div>
+    <ol>
+      for at in pull.pieces {
+        <li>
+          <Tile sheet={sheet} at={at} is_selected={at == selected} on.select={on.select(at)}/>
+        </li>
+      }
+    </ol>
+    <button
+      class="small ghost"
+      aria-label="Pass the rest of Carton {pull.carton}"
+      disabled={@rest.is_empty()}
+      on.click={on.pass(@rest)}
+    >
+      "Pass the rest"
+    </button>
   </div>
+}
+
+// Each grade has a shape as well as a color.
+view Tile(sheet: Sheet, at: Size, is_selected: Bool, on.select) {
+  live grade = sheet.entries[at].grade()
+
+  <button
+    class="plain tile"
+    data-grade={wording.grade_name(@grade)}
+    aria-label="{wording.piece_name(sheet.picks[at])}: {wording.grade_name(@grade)}"
+    aria-current={if is_selected { "true" }}
+    on.click={on.select()}
+  >
+    match @grade {
+      :unexamined => "{sheet.picks[at].nth}"
+      :sound => <Icon name={icons.check}/>
+      :faulty(:minor) => <Icon name={icons.circle_dot}/>
+      :faulty(:major) => <Icon name={icons.triangle_alert}/>
+      :faulty(:critical) => <Icon name={icons.octagon_x}/>
+    }
+  </button>
 }
 
 pub view Pallet(sheet: Sheet) {

@@ -1,0 +1,1 @@
+.tray { display: grid; gap: 0.5rem }

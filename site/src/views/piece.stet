@@ -1,0 +1,75 @@
+// The chosen piece, with a section each for its minor, major and critical faults.
+import icons { Icon }
+import ../rules/faults { Entry, Fault, Severity }
+import ../rules/sheet { Change, Sheet }
+import ../rules/trays
+import ../store
+import ../wording
+
+pub fn unlisted_fault(severity: Severity) -> Fault {
+  Fault { severity, name: "Other {severity.name}" }
+}
+
+pub view PiecePanel(sheet: Sheet, at: Size, on.done) {
+  live entry = sheet.entries[at]
+  live is_examined = @entry.grade() != :unexamined
+
+  fn apply(change: Change) { store.apply(sheet.number, [change]) }
+
+  <aside id="piece" class="card stack" aria-label="The chosen piece">
+    <div aria-live="polite">
+      <h2>{wording.piece_name(sheet.picks[at])}</h2>
+      <p class="muted counted">{describe(@entry, trays.tray_of(sheet, at) == :aside)}</p>
+    </div>
+    for severity in Severity.all {
+      <FaultSection severity={severity} entry={@entry} on.toggle={apply(:toggle(at, value))}/>
+    }
+    <input
+      key={at}
+      aria-label="Note"
+      placeholder="Note or measurement"
+      value={@entry.note}
+      on.input={apply(:note(at, value))}
+    />
+    <div class="row">
+      <button
+        class="next"
+        disabled={@is_examined and trays.next_unexamined(sheet, at) is none}
+        on.click={on.done()}
+      >
+        if @is_examined {
+          "Next piece" <Icon name={icons.arrow_right}/>
+        } else {
+          <Icon name={icons.check}/> "No faults"
+        }
+      </button>
+      <button class="ghost" disabled={@entry == Entry {}} on.click={apply(:clear(at))}>
+        "Clear"
+      </button>
+    </div>
+  </aside>
+}
+
+fn describe(entry: Entry, is_aside: Bool) -> Text {
+  match entry.grade() {
+    :unexamined => "Not examined yet."
+    :sound => "No faults."
+    :faulty(:minor | :major) if is_aside => "Set aside, so it isn't counted."
+    :faulty(worst) if entry.faults.size == 1 => "Counts as {worst.name}."
+    :faulty(worst) => "{entry.faults.size} faults. Counts once, as {worst.name}."
+  }
+}
+
+view FaultSection(severity: Severity, entry: Entry, on.toggle: Fault) {
+  // A fault that has since left the checklist is still offered, so that it can be unticked.
+  live offered = Set.of(store.plan.checklist + [unlisted_fault(severity)] + entry.faults)
+
+  <div class="faults" role="group" aria-label="{severity.label} faults" data-grade={severity.name}>
+    <h3 class="eyebrow">{severity.label}</h3>
+    for fault in @offered if fault.severity == severity key fault.name {
+      <button class="small" aria-pressed={entry.faults.has(fault)} on.click={on.toggle(fault)}>
+        {fault.name}
+      </button>
+    }
+  </div>
+}
