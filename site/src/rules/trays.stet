@@ -69,3 +69,9 @@ pub fn next_unexamined(sheet: Sheet, at: Size) -> Size? {
   place = try pieces.find(at)
   unexamined(sheet, pieces[place + 1..] + pieces[..place]).first()
 }
+
+// The counts that the verdict rests on. A critical piece counts even if it's set aside.
+pub fn counted(sheet: Sheet) -> Tally {
+  grades = sheet.grades()
+  Tally { ..tally(grades[..required(sheet)]), critical: tally(grades).critical }
+}

@@ -1,11 +1,16 @@
 // Decides a lot from the grades of its sampled pieces. Those are in one list, with the first
 // sample's at the front, then the second's, and then any that the scheme doesn't call for.
 import ./faults { Grade, Severity, tally }
-import ./scheme { Scheme }
+import ./scheme { Limits, Scheme }
 
-pub table Stage | label: Str {
-  first         | "First sample"
-  second        | "Second sample"
+pub type Stage = first | second
+
+// The most faulty pieces that pass at this stage, and the fewest that reject the lot.
+pub fn Stage.bounds(self, limits: Limits) -> (Int, Int) {
+  match self {
+    :first => (limits.accept, limits.reject)
+    :second => (limits.accept_both, limits.accept_both + 1)
+  }
 }
 
 // A rejection says which kind of fault was over its limit.

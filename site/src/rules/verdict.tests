@@ -1,5 +1,3 @@
-import ./scheme { Limits }
-
 const small = Scheme {
   first: 5,
   second: 4,

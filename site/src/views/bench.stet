@@ -1,12 +1,19 @@
 // An open sheet, where the pieces are examined.
+import widgets/tabs
 import ../rules/sheet { Change, Sheet }
-import ../rules/trays
+import ../rules/trays { Tray }
 import ../store
 import ./cartons { Carton, Pallet }
 import ./piece { PiecePanel }
+import ./verdict_card { VerdictCard }
 
 pub view Bench(sheet: Sheet, children: view()) {
-  var selected: Size = trays.starting_piece(sheet, :first) else 0
+  var selected: Size =
+    trays.starting_piece(sheet, trays.tray_of(sheet, trays.required(sheet) - 1)) else 0
+
+  live tray = trays.tray_of(sheet, @selected)
+
+  fn open_tray(chosen: Tray) { @selected = trays.starting_piece(sheet, chosen) else return }
 
   fn choose(at: Size) {
     @selected = at
@@ -18,27 +25,66 @@ pub view Bench(sheet: Sheet, children: view()) {
     store.apply(sheet.number, pieces.map(at => Change.pass(at)))
     changed = store.find(sheet.number) else return
     last = pieces.last() else return
-    @selected = trays.next_unexamined(changed, last) else last
+    next = trays.next_unexamined(changed, last)
+    @selected = next else last
+    if next is none { Window.scroll_into_view("verdict") }
   }
 
   <main class="flow">
     children()
+    <VerdictCard sheet={sheet}>
+      if sheet.verdict() == :unfinished(:second) and @tray != :second {
+        <button class="primary" on.click={open_tray(:second)}>
+          "Pull {sheet.scheme().second} more"
+        </button>
+      }
+    </VerdictCard>
     <div class="workbench">
       <div class="stack">
-        <div class="card tray">
-          for pull in trays.pulls(sheet, :first) {
-            <Carton
-              sheet={sheet}
-              pull={pull}
-              selected={@selected}
-              on.select={choose(value)}
-              on.pass={pass_and_move_on(value)}
-            />
-          }
+        <div class="card samples">
+          <TrayTabs sheet={sheet} selected={@tray} on.select={open_tray(value)}/>
+          <tabs.Panel id="trays" class="tray">
+            for pull in trays.pulls(sheet, @tray) {
+              <Carton
+                sheet={sheet}
+                pull={pull}
+                tray={@tray}
+                selected={@selected}
+                on.select={choose(value)}
+                on.pass={pass_and_move_on(value)}
+              />
+            }
+          </tabs.Panel>
+          <small class="muted">{advice(@tray)}</small>
         </div>
         <Pallet sheet={sheet}/>
       </div>
       <PiecePanel sheet={sheet} at={@selected} on.done={pass_and_move_on([@selected])}/>
     </div>
   </main>
+}
+
+view TrayTabs(sheet: Sheet, selected: Tray, on.select: Tray) {
+  // The chosen piece keeps its tab, even if a correction has just emptied that.
+  live shown = Tray.all.filter(tray => tray == selected or trays.in_use(sheet).has(tray))
+
+  <tabs.Tabs
+    id="trays"
+    aria-label="Samples"
+    items={@shown}
+    selected={selected}
+    on.select={on.select(value)}
+  >
+    view label(tray) {
+      size = trays.pieces_in(sheet, tray).size
+      "{tray.label} "
+      <span class="badge">"{size - trays.tally_of(sheet, tray).unexamined}/{size}"</span>
+    }
+  </tabs.Tabs>
+}
+
+table advice(tray: Tray) -> Str {
+  :first  => "Take pieces from the top, middle and bottom. Pass the rest of a carton once you've looked at them all."
+  :second => "Take fresh pieces, and keep them apart from the first sample."
+  :aside  => "A correction left these out of the sample. They're kept, but only a critical fault counts."
 }

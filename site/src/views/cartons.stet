@@ -1,18 +1,31 @@
 // The cartons that were drawn, and the pieces to pull from each.
 import icons { Icon }
 import ../rules/sheet { Sheet }
-import ../rules/trays { Pull }
+import ../rules/trays { Pull, Tray }
 import ../wording
 
 const most_cartons_pictured = 240
 
-pub view Carton(sheet: Sheet, pull: Pull, selected: Size, on.select: Size, on.pass: List<Size>) {
+pub view Carton(
+  sheet: Sheet,
+  pull: Pull,
+  tray: Tray,
+  selected: Size,
+  on.select: Size,
+  on.pass: List<Size>,
+) {
   live rest = trays.unexamined(sheet, pull.pieces)
 
   <div class="carton">
     <div class="tag">
       <h3>"Carton {pull.carton}"</h3>
-      <small>"Pull {pull.pieces.size}"</small>
+      <small>
+        match tray {
+          :first => "Pull {pull.pieces.size}"
+          :second => "Pull {pull.pieces.size} more"
+          :aside => "{pull.pieces.size} set aside"
+        }
+      </small>
     </div>
     <ol>
       for at in pull.pieces {

@@ -25,7 +25,7 @@ test "nothing is drawn for a form that's half filled or wrong" {
   expect tab.address() == "/"
   tab.click("Try it with 4,000 hinges")
   tab.double_click("Draw the cartons")
-  expect tab.address() == "/sheets/1"
+  expect tab.address() == "/sheets/1" and tab.count(css(".tile[data-grade=unexamined]")) == 50
   tab.visit("/sheets/2")
   expect tab.is_visible("This browser has no sheet IR-0002.")
 }

@@ -1,25 +1,37 @@
 // Shows, for each severity, which counts of faulty pieces lead to which verdict.
-import ../rules/faults { Severity }
+import ../rules/faults { Severity, Tally }
 import ../rules/scheme { Scheme }
+import ../rules/verdict { Stage }
 import ../wording
 
-pub view Gauges(scheme: Scheme) {
+pub view Gauges(scheme: Scheme, stage: Stage = :first, found: Tally? = none) {
   <div class="gauges">
-    <Gauge severity={:minor} accept={scheme.minor.accept} reject={scheme.minor.reject}/>
-    <Gauge severity={:major} accept={scheme.major.accept} reject={scheme.major.reject}/>
-    <Gauge severity={:critical} accept={0} reject={1}/>
+    <Gauge severity={:minor} bounds={stage.bounds(scheme.minor)} count={found?.minor}/>
+    <Gauge severity={:major} bounds={stage.bounds(scheme.major)} count={found?.major}/>
+    <Gauge severity={:critical} bounds={(0, 1)} count={found?.critical}/>
   </div>
 }
 
-view Gauge(severity: Severity, accept: Int, reject: Int) {
+view Gauge(severity: Severity, bounds: (Int, Int), count: Size?) {
+  (accept, reject) = bounds
+
   <div class="gauge" data-grade={severity.name}>
-    <p><span class="swatch">{severity.label}</span></p>
+    <p>
+      <span class="swatch">{severity.label}</span>
+      if count is some(n) { <span class="count">{wording.pieces(n)}</span> }
+    </p>
     <ol>
-      <li class="passes"><b>"{wording.span(0, accept)} "</b>"pass"</li>
+      <li class="passes" class.reached={count is some(n) and n <= accept}>
+        <b>"{wording.span(0, accept)} "</b>"pass"
+      </li>
       if reject > accept + 1 {
-        <li class="doubtful"><b>"{wording.span(accept + 1, reject - 1)} "</b>"pull more"</li>
+        <li class="doubtful" class.reached={count is some(n) and accept < n < reject}>
+          <b>"{wording.span(accept + 1, reject - 1)} "</b>"pull more"
+        </li>
       }
-      <li class="rejects"><b>"{reject}+ "</b>"reject"</li>
+      <li class="rejects" class.reached={count is some(n) and n >= reject}>
+        <b>"{reject}+ "</b>"reject"
+      </li>
     </ol>
   </div>
 }

@@ -1,4 +1,4 @@
-aside { --gap: 0.75rem; scroll-margin-block: 4.5rem 0.5rem }
+aside { --gap: 0.75rem; scroll-margin-block: 4.5rem }
 
 h2 { margin: 0; font-size: 1.25rem }
 p { margin: 0 }

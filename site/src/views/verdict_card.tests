@@ -1,0 +1,79 @@
+import test_tabs { BrowserTab, css }
+import ../helpers { cartons, choose, find_faults, pass_the_rest, start_sheet }
+
+with test_tabs
+
+fn shown(tab: BrowserTab) -> Text { tab.texts(css(".verdict h2, .reason")).join(": ") }
+
+fn on_second_sample() -> BrowserTab {
+  tab = start_sheet()
+  find_faults(tab, "Bent", 2)
+  pass_the_rest(tab)
+  tab.click("Pull 50 more")
+  tab
+}
+
+test "a lot isn't accepted while one piece is unexamined" {
+  tab = start_sheet()
+  expect shown(tab) == "No verdict yet: 50 pieces still to examine."
+  pass_the_rest(tab)
+  expect shown(tab) == "Accept the lot: The first sample is complete, and within its limits."
+  choose(tab, 3, 4)
+  tab.click("Clear")
+  expect shown(tab) == "No verdict yet: 1 piece still to examine."
+  expect tab.texts(css("[role=tab]")) == ["First sample 49/50"]
+}
+
+test "the gauges count a piece once, under its worst fault" {
+  tab = start_sheet()
+  find_faults(tab, "Burr", 4)
+  tab.click("Scratch")
+  tab.click("Bent")
+  expect tab.texts(css(".count")) == ["4 pieces", "1 piece", "0 pieces"]
+  expect tab.texts(css(".reached")) == ["4–6 pull more", "0–1 pass", "0 pass"]
+  tab.click("Cracked")
+  expect tab.texts(css(".count")) == ["4 pieces", "0 pieces", "1 piece"]
+  expect shown(tab) == "Reject the lot: 1 piece had a critical fault, and none is allowed."
+  tab.click("Clear")
+  find_faults(tab, "Burr", 3)
+  expect shown(tab)
+    == "Reject the lot: 7 pieces in the first sample counted as minor, and the plan rejects at 7."
+}
+
+test "an inconclusive first sample opens a second, and the two are added up" {
+  tab = on_second_sample()
+  expect shown(tab)
+    == "Second sample needed: The first was inconclusive, with 2 major. Both now count together. 50 pieces still to examine."
+  expect tab.texts(css("[role=tab]")) == ["First sample 50/50", "Second sample 0/50"]
+  expect tab.texts(css(".carton small")) == List.filled(5, "Pull 10 more")
+  find_faults(tab, "Bent", 2)
+  pass_the_rest(tab)
+  expect tab.is_visible("Accept the lot")
+  expect tab.texts(css(".reached")) == ["0–8 pass", "0–4 pass", "0 pass"]
+  tab.click("Bent")
+  expect shown(tab)
+    == "Reject the lot: 5 pieces in the two samples counted as major, and the plan rejects at 5."
+}
+
+test "a correction sets the second sample aside, and another brings it back as it was" {
+  tab = on_second_sample()
+  drawn = cartons(tab)
+  find_faults(tab, "Bent", 1)
+  tab.click("First sample 50/50")
+  tab.click("Clear")
+  tab.click("No faults")
+  expect tab.is_visible("Accept the lot") and cartons(tab) == drawn
+  expect tab.texts(css(".count")) == ["0 pieces", "1 piece", "0 pieces"]
+
+  tab.click("Set aside 1/1")
+  tab.click("Cracked")
+  expect shown(tab) == "Reject the lot: 1 piece had a critical fault, and none is allowed."
+  tab.click("Cracked")
+
+  tab.click("First sample 50/50")
+  tab.click("Bent")
+  tab.reload()
+  expect tab.texts(css("[role=tab][aria-selected=true]")) == ["Second sample 1/50"]
+  expect tab.texts(css(".count")) == ["0 pieces", "3 pieces", "0 pieces"]
+  expect cartons(tab) == drawn
+}
