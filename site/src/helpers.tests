@@ -40,3 +40,17 @@ pub fn pass_the_rest(tab: BrowserTab) {
     if not tab.is_disabled("Pass the rest of {carton}") { tab.click("Pass the rest of {carton}") }
   }
 }
+
+pub fn issue_record(tab: BrowserTab) {
+  tab.click("Issue the record")
+  tab.type("Inspected by", "Ines")
+  tab.click("Sign and issue")
+}
+
+// The rows of a table, each with " | " between its cells.
+pub fn rows(tab: BrowserTab, table: Str) -> List<Text> {
+  cells = tab.texts(css("{table} tbody :is(td, th)"))
+  var joined = List<Text>()
+  for row in cells.chunks(tab.count(css("{table} thead th"))) { joined.push(row.join(" | ")) }
+  joined
+}

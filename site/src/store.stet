@@ -2,14 +2,17 @@
 import storage
 import ./rules/sheet { Arrival, Change, Sheet }
 import ./rules/standard_plan { standard_plan }
+import ./rules/suppliers
 
 live saved_plan = storage.slot("plan", standard_plan(), area: :unsent)
+live saved_inspector = storage.slot<Text>("inspector", "")
 live saved_sheets = storage.records<Sheet>("sheets")
 
 // This is kept apart from the sheets, so that a deleted sheet's number isn't used again.
 live last_number = storage.slot("last sheet number", 0, area: :unsent)
 
 pub live is_loading = @saved_sheets.is_loading
+pub live last_inspector = @saved_inspector.value
 pub live plan = @saved_plan.value
 pub live sheets = @saved_sheets.all.values().sorted_by(sheet => sheet.number)
 
@@ -30,3 +33,12 @@ pub fn start_sheet(arrival: Arrival) -> Int {
 pub fn apply(number: Int, changes: [Change]) {
   @saved_sheets.change("{number}", sheet => for change in changes { sheet.apply(change) })
 }
+
+pub fn issue(number: Int, inspector: Str) {
+  sheet = find(number) else return
+  record = suppliers.record_for(sheet, @sheets, @plan.switching, inspector, Clock.now()) else return
+  @saved_sheets.change("{number}", it => it.issue(record))
+  @saved_inspector.set(inspector)
+}
+
+pub fn reopen(number: Int) { @saved_sheets.change("{number}", it => it.reopen()) }

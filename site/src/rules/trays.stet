@@ -44,8 +44,8 @@ pub fn pulls(sheet: Sheet, tray: Tray) -> List<Pull> {
   by_carton.map((carton, pieces) => Pull { carton, pieces }).sorted_by(pull => pull.carton)
 }
 
-pub fn opened_cartons(sheet: Sheet) -> Set<Int> {
-  Set.of(sheet.picks[..required(sheet)].map(pick => pick.carton))
+pub fn opened_cartons(sheet: Sheet) -> List<Int> {
+  Set.of(sheet.picks[..required(sheet)].map(pick => pick.carton)).keys().sorted()
 }
 
 // A tray's pieces in the order that they're shown.

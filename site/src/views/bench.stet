@@ -4,6 +4,7 @@ import ../rules/sheet { Change, Sheet }
 import ../rules/trays { Tray }
 import ../store
 import ./cartons { Carton, Pallet }
+import ./issue { IssueButton }
 import ./piece { PiecePanel }
 import ./verdict_card { VerdictCard }
 
@@ -38,6 +39,7 @@ pub view Bench(sheet: Sheet, children: view()) {
           "Pull {sheet.scheme().second} more"
         </button>
       }
+      <IssueButton sheet={sheet}/>
     </VerdictCard>
     <div class="workbench">
       <div class="stack">

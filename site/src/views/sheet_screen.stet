@@ -4,13 +4,18 @@ import ../rules/sheet { Sheet }
 import ../store
 import ../wording
 import ./bench { Bench }
+import ./record { IssuedRecord }
 
 view SheetScreen(number: Int) at "/sheets/{number}" in Layout {
   live sheet = store.find(number)
 
   <title>{wording.sheet_name(number)}</title>
   if @sheet is some(sheet) {
-    <Bench sheet={sheet}><Heading sheet={sheet}/></Bench>
+    if sheet.is_open {
+      <Bench sheet={sheet}><Heading sheet={sheet}/></Bench>
+    } else {
+      <IssuedRecord sheet={sheet}/>
+    }
   } else if not store.is_loading {
     <main class="flow">
       <p class="empty">"This browser has no sheet {wording.sheet_name(number)}."</p>

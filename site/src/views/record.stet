@@ -1,0 +1,80 @@
+// An issued record, laid out to be printed.
+import icons { Icon }
+import locale
+import ../rules/sheet { Record, Sheet }
+import ../rules/trays
+import ../store
+import ../wording
+import ./record_tables { CountsTable, FindingsTable }
+import ./verdict_card
+
+pub view IssuedRecord(sheet: Sheet) {
+  record = sheet.records.last() else return
+
+  <main class="flow">
+    <div class="row actions">
+      <button on.click={store.reopen(sheet.number)}>
+        <Icon name={icons.pencil}/>"Reopen to correct"
+      </button>
+      <button on.click={Window.print()}><Icon name={icons.printer}/>"Print"</button>
+      <a class="button primary end" href="/">"Next delivery"</a>
+    </div>
+    <article class="card stack record">
+      <div class="masthead">
+        <div>
+          <p class="eyebrow">"Receiving inspection record"</p>
+          <h1>{wording.sheet_name(sheet.number)}</h1>
+          if sheet.records.size > 1 { <p>"Revision {sheet.records.size}"</p> }
+        </div>
+        if record.outcome == :rejected {
+          <p class="stamp danger">"Rejected"</p>
+        } else {
+          <p class="stamp success">"Accepted"</p>
+        }
+      </div>
+      <Particulars sheet={sheet} record={record}/>
+      <div class="next-level">
+        <h2>
+          "Next inspection of this supplier: "
+          <span class={wording.level_tone(record.next.level)}>{record.next.level.label}</span>
+        </h2>
+        <p>{wording.outlook(record.next, record.switching)}</p>
+      </div>
+      <h2 class="eyebrow">"Pieces, by their worst fault"</h2>
+      <p class="reason">{verdict_card.reason(sheet)}</p>
+      <CountsTable sheet={sheet}/>
+      <h2 class="eyebrow">"Findings"</h2>
+      <FindingsTable sheet={sheet}/>
+      for at, earlier in sheet.records[..sheet.records.size - 1] key at {
+        <small class="muted replaced">
+          "Replaces revision {at + 1} ({earlier.outcome.label}), signed by {earlier.inspector} on {locale.date_time(earlier.at)}."
+        </small>
+      }
+    </article>
+  </main>
+}
+
+view Particulars(sheet: Sheet, record: Record) {
+  cartons = trays.opened_cartons(sheet).map(carton => "{carton}")
+
+  <dl>
+    <Fact name="Supplier" text={sheet.delivery.supplier}/>
+    <Fact name="Part" text={sheet.delivery.part}/>
+    <Fact name="Delivery note" text={sheet.delivery.reference}/>
+    <Fact name="Lot" text={wording.packing(sheet.lot)}/>
+    <Fact name="Inspection" text={sheet.level().label}/>
+    <Fact name="Cartons drawn" text={cartons.join(", ")}/>
+    <Fact name="Inspected by" text={record.inspector}/>
+    <Fact name="Started" text={locale.date_time(sheet.started)}/>
+    <Fact name="Issued" text={locale.date_time(record.at)}/>
+  </dl>
+}
+
+view Fact(name: Str, text: Str) {
+  <div>
+    <dt>{name}</dt>
+    <dd>
+      if text.is_blank() { "None" } else { {text} }
+    </dd>
+  </div>
+}

@@ -1,0 +1,83 @@
+import test_tabs { css }
+import ../helpers {
+  cartons, enter_delivery, find_faults, issue_record, pass_the_rest, rows, start_sheet,
+}
+
+with test_tabs
+
+test "the record gives the draw, the counts, the findings and the next level" {
+  tab = start_sheet()
+  drawn = cartons(tab)
+  tab.click("Scratch")
+  tab.type("Note", "2 mm out")
+  find_faults(tab, "Bent", 2)
+  pass_the_rest(tab)
+  tab.click("Pull 50 more")
+  find_faults(tab, "Burr", 1)
+  expect not tab.is_visible("Issue the record")
+  pass_the_rest(tab)
+  issue_record(tab)
+  tab.reload()
+
+  expect tab.texts(css(".stamp, .next-level h2"))
+    == ["Accepted", "Next inspection of this supplier: Normal"]
+  numbers = drawn.join(", ").replace("Carton ", "")
+  expect tab.texts(css("dd"))[..7]
+    == ["Acme", "Hinge", "None", "4,000 pieces in 40 cartons", "Normal", numbers, "Ines"]
+  expect rows(tab, ".counts")
+    == ["First sample | 50 | 0 | 48 | 0 | 2 | 0", "Second sample | 50 | 0 | 49 | 1 | 0 | 0"]
+  expect tab.texts(css(".allowance"))
+    == ["The two samples together pass with at most 8 minor, 4 major and no critical."]
+  expect rows(tab, ".findings") == [
+    "{drawn[0]}, piece 1 | First sample | major | Scratch, Bent, “2 mm out”",
+    "{drawn[0]}, piece 2 | First sample | major | Bent",
+    "{drawn[0]}, piece 11 | Second sample | minor | Burr",
+  ]
+}
+
+test "a long list of findings is all there" {
+  tab = start_sheet()
+  find_faults(tab, "Burr", 30)
+  issue_record(tab)
+  expect rows(tab, ".counts") == ["First sample | 50 | 20 | 0 | 30 | 0 | 0"]
+  expect rows(tab, ".findings").size == 30
+}
+
+test "a second rejection tightens the supplier's next inspection, and nobody else's" {
+  tab = start_sheet()
+  tab.click("Cracked")
+  issue_record(tab)
+  tab.click("Next delivery")
+  enter_delivery(tab, supplier: "acme ")
+  tab.click("Draw the cartons")
+  tab.click("Cracked")
+  issue_record(tab)
+  expect tab.texts(css(".stamp, .next-level span")) == ["Rejected", "Tightened"]
+  expect tab.is_visible("It returns to normal after 5 more lots in a row are accepted.")
+
+  tab.click("Next delivery")
+  enter_delivery(tab)
+  expect tab.texts(css(".lots li")) == ["Rejected IR-0001", "Rejected IR-0002"]
+  expect tab.is_visible("Pull 80 pieces")
+  tab.click("Add: Accepted")
+  enter_delivery(tab, supplier: "Birch")
+  expect tab.is_visible("Pull 50 pieces")
+}
+
+test "a corrected record is issued as a revision" {
+  tab = start_sheet()
+  tab.click("Cracked")
+  tab.click("Issue the record")
+  tab.click("Sign and issue")
+  expect tab.count(css(".stamp")) == 0
+  tab.click("Cancel")
+  issue_record(tab)
+  tab.click("Reopen to correct")
+  tab.click(css(".tile[data-grade=critical]"))
+  tab.click("Cracked")
+  pass_the_rest(tab)
+  issue_record(tab)
+  expect tab.texts(css(".stamp")) == ["Accepted"] and tab.is_visible("Revision 2")
+  expect tab.has_text(css(".replaced"), "Replaces revision 1 (Rejected), signed by Ines")
+  expect tab.is_visible("No faults were found.")
+}

@@ -1,0 +1,83 @@
+// The two tables on a record.
+import fields
+import extra/data_table { column }
+import ../rules/faults { Tally }
+import ../rules/sheet { Sheet }
+import ../rules/trays { Tray }
+import ../wording
+
+pub data Counts { sample: Text, pieces: Int, found: Tally }
+pub Counts is fields.Fields
+
+pub view CountsTable(sheet: Sheet) {
+  live rows = trays.in_use(sheet).map(tray => Counts {
+    sample: tray.label,
+    pieces: trays.pieces_in(sheet, tray).size,
+    found: trays.tally_of(sheet, tray),
+  })
+
+  live columns = [
+    column("sample", "Sample", sortable: false),
+    column("pieces", "Pieces", sortable: false),
+    column("found.unexamined", "Unexamined", sortable: false),
+    column("found.sound", "No faults", sortable: false),
+    column("found.minor", "Minor", sortable: false),
+    column("found.major", "Major", sortable: false),
+    column("found.critical", "Critical", sortable: false),
+  ]
+  live table = data_table.table(@rows, row => row.sample, @columns)
+  live stage = sheet.verdict().stage()
+
+  <data_table.Table table={@table} label="Counts" class="counts"/>
+  <small class="muted allowance">
+    if @stage == :first { "The first sample passes" } else { "The two samples together pass" }
+    " with at most {@stage.bounds(sheet.scheme().minor).0} minor,"
+    " {@stage.bounds(sheet.scheme().major).0} major and no critical."
+    if trays.in_use(sheet).has(:aside) {
+      " A piece that a correction set aside counts only if it's critical."
+    }
+  </small>
+}
+
+pub data Finding { piece: Text, sample: Text, grade: Text, details: Text }
+pub Finding is fields.Fields
+
+fn findings(sheet: Sheet) -> List<Finding> {
+  var found = List<Finding>()
+  for tray in Tray.all {
+    for at in trays.in_order(sheet, tray) {
+      entry = sheet.entries[at]
+      var details = entry.faults.map(fault => fault.name)
+      if not entry.note.is_blank() { details.push("“{entry.note.trim()}”") }
+      if details.is_empty() { continue }
+      found.push(Finding {
+        piece: wording.piece_name(sheet.picks[at]),
+        sample: tray.label,
+        grade: wording.grade_name(entry.grade()),
+        details: details.join(", "),
+      })
+    }
+  }
+
+  found
+}
+
+pub view FindingsTable(sheet: Sheet) {
+  live rows = findings(sheet)
+  live columns = [
+    column("piece", "Piece", sortable: false),
+    column("sample", "Sample", sortable: false),
+    column("grade", "Grade", sortable: false),
+    column("details", "Faults and notes", sortable: false, cell_class: "wrap"),
+  ]
+
+  // They're all on one page, since a printout has to have every one.
+  live query = data_table.Query { page_size: sheet.picks.size }
+  live table = data_table.table(@rows, row => row.piece, @columns, @query)
+
+  if @rows.is_empty() {
+    <p>"No faults were found."</p>
+  } else {
+    <data_table.Table table={@table} label="Findings" class="findings"/>
+  }
+}
