@@ -2,8 +2,12 @@
 import calls { CallError }
 import icons { Icon }
 import router
+import widgets/dialog
+import ./store
 import ./views/receive
 import ./views/sheet_screen
+
+claim before store.delete_sheet(_) { dialog.confirm returned true }
 
 pub view Layout(children: view()) {
   live section = router.segments().first() else ""
@@ -19,6 +23,7 @@ pub view Layout(children: view()) {
     </header>
     children()
   </div>
+  <dialog.ConfirmDialog/>
 }
 
 view NotFound(error: CallError) at else in Layout {

@@ -42,3 +42,5 @@ pub fn issue(number: Int, inspector: Str) {
 }
 
 pub fn reopen(number: Int) { @saved_sheets.change("{number}", it => it.reopen()) }
+
+pub fn delete_sheet(number: Int) { @saved_sheets.remove("{number}") }

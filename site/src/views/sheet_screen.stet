@@ -1,9 +1,9 @@
 // The screen for one sheet.
 import ../app { Layout }
-import ../rules/sheet { Sheet }
 import ../store
 import ../wording
 import ./bench { Bench }
+import ./heading { Heading }
 import ./record { IssuedRecord }
 
 view SheetScreen(number: Int) at "/sheets/{number}" in Layout {
@@ -21,18 +21,4 @@ view SheetScreen(number: Int) at "/sheets/{number}" in Layout {
       <p class="empty">"This browser has no sheet {wording.sheet_name(number)}."</p>
     </main>
   }
-}
-
-view Heading(sheet: Sheet) {
-  <header>
-    <hgroup>
-      <h1>{sheet.delivery.part}</h1>
-      <p>
-        "{wording.sheet_name(sheet.number)} · {sheet.delivery.supplier} · {wording.packing(sheet.lot)} "
-        <span class="badge {wording.level_tone(sheet.level())}">
-          "{sheet.level().label} inspection"
-        </span>
-      </p>
-    </hgroup>
-  </header>
 }

@@ -1,0 +1,84 @@
+// An open sheet's heading, from which its details are corrected or the whole sheet is deleted.
+import icons { Icon }
+import router
+import widgets/dialog
+import ../rules/sheet { Sheet, scheme_of }
+import ../store
+import ../wording
+import ./delivery_fields { DeliveryDraft, DeliveryFields, SupplierResults }
+
+action ask_to_delete(number: Int) {
+  skip if running
+
+  is_sure = await dialog.confirm(
+    "Delete {wording.sheet_name(number)}?",
+    detail: "Its draw and its entries will be lost, and any record of it will stop counting for the supplier.",
+    accept: "Delete the sheet",
+    is_destructive: true,
+  )
+  if not is_sure { return }
+  store.delete_sheet(number)
+  router.replace("/")
+}
+
+pub view Heading(sheet: Sheet) {
+  var is_correcting = false
+
+  <header>
+    <hgroup>
+      <h1>{sheet.delivery.part}</h1>
+      <p>
+        "{wording.sheet_name(sheet.number)} · {sheet.delivery.supplier} · {wording.packing(sheet.lot)} "
+        <span class="badge {wording.level_tone(sheet.level())}">
+          "{sheet.level().label} inspection"
+        </span>
+      </p>
+    </hgroup>
+    <div class="row">
+      <button class="ghost" on.click={@is_correcting = true}>
+        <Icon name={icons.pencil}/>"Correct details"
+      </button>
+      <button class="ghost" on.click={ask_to_delete(sheet.number)}>
+        <Icon name={icons.trash}/>"Delete"
+      </button>
+    </div>
+  </header>
+  if @is_correcting {
+    <Correction sheet={sheet} on.close={@is_correcting = false}/>
+  }
+}
+
+fn draft_of(sheet: Sheet, others: [Sheet]) -> DeliveryDraft {
+  var draft = DeliveryDraft { delivery: sheet.delivery }
+  draft.set_history(sheet.history, others)
+  draft
+}
+
+view Correction(sheet: Sheet, on.close) {
+  live others = store.sheets.filter(other => other.number != sheet.number)
+  var draft = draft_of(sheet, @others)
+  live history = @draft.history(@others)
+  live level = @history.standing(sheet.switching).level
+
+  fn save() {
+    store.apply(sheet.number, [:correct(@draft.delivery, @history)])
+    on.close()
+  }
+
+  <dialog.AlertDialog aria-label="Correct the details" on.close={on.close()}>
+    <form on.submit={save()}>
+      <h2>"Correct the details"</h2>
+      <DeliveryFields draft={edit @draft} sheets={@others}/>
+      <h3>"The supplier's earlier results"</h3>
+      <SupplierResults draft={edit @draft} sheets={@others}/>
+      <p class="alert effect" role="status">
+        "{@level.label} inspection, with a first sample of {scheme_of(sheet.band, @level, sheet.lot).first}."
+        " The draw and your entries stay as they are."
+      </p>
+      <footer>
+        <button type="button" on.click={on.close()}>"Cancel"</button>
+        <button class="primary">"Save"</button>
+      </footer>
+    </form>
+  </dialog.AlertDialog>
+}

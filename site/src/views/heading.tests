@@ -1,0 +1,43 @@
+import test_tabs { css }
+import ../helpers { cartons, enter_delivery, pass_the_rest, start_sheet }
+
+with test_tabs
+
+test "correcting the supplier's results resizes the sample in the same cartons" {
+  tab = start_sheet()
+  drawn = cartons(tab)
+  pass_the_rest(tab)
+  tab.click("Correct details")
+  tab.click("Add: Rejected")
+  tab.click("Add: Rejected")
+  tab.type("Supplier", "Acme Ltd")
+  expect tab.has_text(css(".effect"), "Tightened inspection, with a first sample of 80.")
+  tab.click("Save")
+  expect tab.has_text(css("hgroup"), "Acme Ltd")
+  expect tab.is_visible("30 pieces still to examine.") and cartons(tab) == drawn
+  expect tab.texts(css(".carton small")) == List.filled(5, "Pull 16")
+}
+
+test "a correction that's canceled leaves nothing behind" {
+  tab = start_sheet()
+  tab.click("Correct details")
+  tab.type("Level before these results", "Reduced")
+  tab.click("Cancel")
+  tab.click("Correct details")
+  tab.click("Save")
+  expect tab.is_visible("50 pieces still to examine.")
+}
+
+test "a sheet is deleted only after a yes, and its number isn't used again" {
+  tab = start_sheet()
+  tab.click("Delete")
+  tab.click("Cancel")
+  expect tab.is_visible("No verdict yet")
+  tab.click("Delete")
+  tab.click("Delete the sheet")
+  enter_delivery(tab)
+  tab.click("Draw the cartons")
+  expect tab.address() == "/sheets/2"
+  tab.visit("/sheets/1")
+  expect tab.is_visible("This browser has no sheet IR-0001.")
+}
