@@ -75,3 +75,10 @@ pub fn counted(sheet: Sheet) -> Tally {
   grades = sheet.grades()
   Tally { ..tally(grades[..required(sheet)]), critical: tally(grades).critical }
 }
+
+// The piece that's `steps` further along the same tray.
+pub fn neighbor(sheet: Sheet, at: Size, steps: Int) -> Size? {
+  pieces = in_order(sheet, tray_of(sheet, at))
+  place = try pieces.find(at)
+  pieces.get(place + steps)
+}

@@ -1,16 +1,19 @@
 // An open sheet, where the pieces are examined.
+import widgets/shortcuts
 import widgets/tabs
 import ../rules/sheet { Change, Sheet }
 import ../rules/trays { Tray }
 import ../store
 import ./cartons { Carton, Pallet }
 import ./issue { IssueButton }
-import ./piece { PiecePanel }
+import ./keys
+import ./piece { PiecePanel, unlisted_fault }
 import ./verdict_card { VerdictCard }
 
 pub view Bench(sheet: Sheet, children: view()) {
   var selected: Size =
     trays.starting_piece(sheet, trays.tray_of(sheet, trays.required(sheet) - 1)) else 0
+  var listener = shortcuts.Listener()
 
   live tray = trays.tray_of(sheet, @selected)
 
@@ -31,7 +34,18 @@ pub view Bench(sheet: Sheet, children: view()) {
     if next is none { Window.scroll_into_view("verdict") }
   }
 
-  <main class="flow">
+  fn press(event: KeyEvent) {
+    key = @listener.press(event, keys.commands) else return
+    match key {
+      :step(steps) => @selected = trays.neighbor(sheet, @selected, steps) else return
+      // A key that's held down mustn't pass pieces that nobody has looked at.
+      _ if event.repeat => return
+      :pass => pass_and_move_on([@selected])
+      :mark(severity) => store.apply(sheet.number, [:toggle(@selected, unlisted_fault(severity))])
+    }
+  }
+
+  <main class="flow" on.keydown={press(event)}>
     children()
     <VerdictCard sheet={sheet}>
       if sheet.verdict() == :unfinished(:second) and @tray != :second {

@@ -5,6 +5,7 @@ import ../rules/sheet { Change, Sheet }
 import ../rules/trays
 import ../store
 import ../wording
+import ./keys { KeyHelp }
 
 pub fn unlisted_fault(severity: Severity) -> Fault {
   Fault { severity, name: "Other {severity.name}" }
@@ -35,6 +36,7 @@ pub view PiecePanel(sheet: Sheet, at: Size, on.done) {
       <button
         class="next"
         disabled={@is_examined and trays.next_unexamined(sheet, at) is none}
+        on.keydown.enter={if event.repeat { event.prevent_default() }}
         on.click={on.done()}
       >
         if @is_examined {
@@ -47,6 +49,7 @@ pub view PiecePanel(sheet: Sheet, at: Size, on.done) {
         "Clear"
       </button>
     </div>
+    <KeyHelp/>
   </aside>
 }
 

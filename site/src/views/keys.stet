@@ -1,0 +1,21 @@
+// The keys for examining pieces with one hand, while the other holds the piece.
+import widgets/shortcuts { Command }
+import ../rules/faults { Severity }
+
+pub type Key = pass | mark(Severity) | step(Int)
+
+pub const commands: List<Command<Key>> = [
+  Command { id: :pass, label: "No faults, or next piece", keys: "0" },
+  Command { id: :mark(:minor), label: "Tick a minor fault", keys: "1" },
+  Command { id: :mark(:major), label: "Tick a major fault", keys: "2" },
+  Command { id: :mark(:critical), label: "Tick a critical fault", keys: "3" },
+  Command { id: :step(-1), label: "Go back a piece", keys: "left" },
+  Command { id: :step(1), label: "Go forward a piece", keys: "right" },
+]
+
+pub view KeyHelp() {
+  <details class="wide-only">
+    <summary>"Keyboard shortcuts"</summary>
+    <shortcuts.Sheet commands={commands}/>
+  </details>
+}
