@@ -5,6 +5,7 @@ import router
 import widgets/dialog
 import ./store
 import ./views/receive
+import ./views/register
 import ./views/sheet_screen
 
 claim before store.delete_sheet(_) { dialog.confirm returned true }
@@ -18,6 +19,9 @@ pub view Layout(children: view()) {
       <nav>
         <a href="/" aria-current={if @section == "" { "page" }}>
           <Icon name={icons.truck}/>"Receive"
+        </a>
+        <a href="/sheets" aria-current={if @section == "sheets" { "page" }}>
+          <Icon name={icons.clipboard_list}/>"Register"
         </a>
       </nav>
     </header>

@@ -103,6 +103,10 @@ fn outcome_of(verdict: Verdict) -> Outcome? {
   }
 }
 
+pub fn Sheet.record_in_force(self) -> Record? {
+  if @is_open { none } else { @records.last() }
+}
+
 // A piece is known by its position in `picks`.
 pub type Change =
   | toggle(at: Size, fault: Fault)

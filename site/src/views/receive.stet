@@ -10,6 +10,7 @@ import ../store
 import ../wording
 import ./delivery_fields { DeliveryDraft, DeliveryFields, SupplierResults }
 import ./gauges { Gauges }
+import ./register { OpenSheets }
 
 view Receive() at "/" in Layout {
   var draft = DeliveryDraft {}
@@ -53,6 +54,7 @@ view Receive() at "/" in Layout {
       </hgroup>
       <button on.click={fill_in_example()}>"Try it with 4,000 hinges"</button>
     </header>
+    <OpenSheets/>
     <form class="workbench" on.submit={draw_cartons()}>
       <div class="stack">
         <div class="card stack">
