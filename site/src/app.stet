@@ -4,6 +4,7 @@ import icons { Icon }
 import router
 import widgets/dialog
 import ./store
+import ./views/plan_screen
 import ./views/receive
 import ./views/register
 import ./views/sheet_screen
@@ -22,6 +23,9 @@ pub view Layout(children: view()) {
         </a>
         <a href="/sheets" aria-current={if @section == "sheets" { "page" }}>
           <Icon name={icons.clipboard_list}/>"Register"
+        </a>
+        <a href="/plan" aria-current={if @section == "plan" { "page" }}>
+          <Icon name={icons.sliders_horizontal}/>"Plan"
         </a>
       </nav>
     </header>

@@ -1,5 +1,6 @@
 // The plan and the sheets, which are saved in the browser.
 import storage
+import ./rules/plan { Band, LotSize }
 import ./rules/sheet { Arrival, Change, Sheet }
 import ./rules/standard_plan { standard_plan }
 import ./rules/suppliers
@@ -44,3 +45,15 @@ pub fn issue(number: Int, inspector: Str) {
 pub fn reopen(number: Int) { @saved_sheets.change("{number}", it => it.reopen()) }
 
 pub fn delete_sheet(number: Int) { @saved_sheets.remove("{number}") }
+
+// `replaced` is where the band started before this edit, or none for a new band.
+pub fn save_band(band: Band, replaced: LotSize?) {
+  @saved_plan.change(it => {
+    if replaced is some(from) { it.bands.remove(from) }
+    it.bands.put(band)
+  })
+}
+
+pub fn remove_band(from: LotSize) { @saved_plan.change(it => it.bands.remove(from)) }
+
+pub fn restore_plan() { @saved_plan.set(standard_plan()) }

@@ -21,6 +21,14 @@ pub fn Band.scheme(self, level: Level) -> Scheme {
   }
 }
 
+pub fn Band.set_scheme(edit self, level: Level, scheme: Scheme) {
+  match level {
+    :reduced => @reduced = scheme
+    :normal => @normal = scheme
+    :tightened => @tightened = scheme
+  }
+}
+
 // The most pieces that any level could ask for.
 pub fn Band.most_pieces(self, lot_size: LotSize) -> Size {
   min(lot_size, max(@reduced.total(), max(@normal.total(), @tightened.total())))

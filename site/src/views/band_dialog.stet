@@ -1,0 +1,109 @@
+// Edits one band of the plan at one level, or adds a band.
+import widgets/dialog
+import ../rules/plan { Band, LotSize, Spread }
+import ../rules/scheme_draft { LimitsDraft, Problem, SchemeDraft }
+import ../rules/switching { Level }
+import ../store
+
+// `band` is none for a new one, which starts as a copy of the band that it splits.
+pub view BandDialog(band: Band?, level: Level, on.close) {
+  <dialog.AlertDialog aria-label="Band of lot sizes" on.close={on.close()}>
+    if band is some(found) {
+      <EditBand band={found} level={level} on.close={on.close()}/>
+    } else {
+      <AddBand on.close={on.close()}/>
+    }
+  </dialog.AlertDialog>
+}
+
+fn check_is_free(from: LotSize) {
+  if store.plan.bands.covering(from).from == from {
+    fail Problem { message: "Another band already starts at {from.with_commas()}." }
+  }
+}
+
+view AddBand(on.close) {
+  var from: LotSize? = none
+  var problem: Text? = none
+
+  fn add() {
+    start = @from else return
+    check_is_free(start)
+    store.save_band(Band { ..store.plan.bands.covering(start), from: start }, none)
+    on.close()
+  }
+
+  <form on.submit={add() catch e { @problem = e.message }}>
+    <h2>"Add a band"</h2>
+    <p>"It starts as a copy of the band that it splits, and you can then edit it at each level."</p>
+    <label>"Smallest lot" <input inputmode="numeric" required value={edit @from}/></label>
+    if @problem is some(message) { <p class="alert danger" role="alert">{message}</p> }
+    <footer>
+      <button type="button" on.click={on.close()}>"Cancel"</button>
+      <button class="primary">"Add"</button>
+    </footer>
+  </form>
+}
+
+view EditBand(band: Band, level: Level, on.close) {
+  var from: LotSize? = band.from
+  var cartons: Spread? = band.cartons
+  var draft = SchemeDraft(band.scheme(level))
+  var problem: Text? = none
+
+  fn save() {
+    var edited = Band { ..band, from: @from else return, cartons: @cartons else return }
+    if edited.from != band.from { check_is_free(edited.from) }
+    edited.set_scheme(level, @draft.checked())
+    store.save_band(edited, band.from)
+    on.close()
+  }
+
+  <form on.submit={save() catch e { @problem = e.message }}>
+    <h2>"Edit the band"</h2>
+    <h3 class="eyebrow">"At every level"</h3>
+    <div class="pair">
+      <label>
+        "Smallest lot"
+        <input inputmode="numeric" required disabled={band.from == 1} value={edit @from}/>
+      </label>
+      <label>"Cartons to open" <input inputmode="numeric" required value={edit @cartons}/></label>
+    </div>
+    <h3 class="eyebrow">"{level.label} inspection"</h3>
+    <div class="pair">
+      <label>"First sample" <input inputmode="numeric" value={edit @draft.first}/></label>
+      <label>"Second sample" <input inputmode="numeric" value={edit @draft.second}/></label>
+    </div>
+    <LimitFields name="Minor" limits={edit @draft.minor} has_second={@draft.second != 0}/>
+    <LimitFields name="Major" limits={edit @draft.major} has_second={@draft.second != 0}/>
+    if @problem is some(message) { <p class="alert danger" role="alert">{message}</p> }
+    <footer>
+      if band.from > 1 {
+        <button
+          type="button"
+          class="ghost"
+          on.click={
+            store.remove_band(band.from)
+            on.close()
+          }
+        >
+          "Remove the band"
+        </button>
+      }
+      <button type="button" on.click={on.close()}>"Cancel"</button>
+      <button class="primary">"Save"</button>
+    </footer>
+  </form>
+}
+
+view LimitFields(name: Str, edit limits: LimitsDraft, has_second: Bool) {
+  <div class="limits">
+    <label>"{name}: pass up to" <input inputmode="numeric" value={edit @limits.accept}/></label>
+    <label>"{name}: reject from" <input inputmode="numeric" value={edit @limits.reject}/></label>
+    if has_second {
+      <label>
+        "{name}: both pass up to" <input inputmode="numeric" value={edit @limits.accept_both}/>
+      </label>
+    }
+  </div>
+}

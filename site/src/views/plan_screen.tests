@@ -1,0 +1,60 @@
+import test_tabs { css, open_tab }
+import ../helpers { enter_delivery, rows, start_sheet }
+
+with test_tabs
+
+test "an edit applies to its own level, and only to sheets that are drawn later" {
+  tab = start_sheet()
+  tab.click("Plan")
+  tab.click("Edit 3,201–10,000")
+  tab.type("Cartons to open", "3")
+  tab.type("First sample", "12")
+  tab.type("Major: pass up to", "0")
+  tab.click("Save")
+  tab.reload()
+  expect rows(tab, ".bands")[5]
+    == "3,201–10,000 | 3 | 12 | 50 | pass 3 · reject 7 · both pass 8 | pass 0 · reject 4 · both pass 4 | "
+  tab.click("Tightened")
+  expect rows(tab, ".bands")[5].starts_with("3,201–10,000 | 3 | 80 | 80 |")
+
+  tab.visit("/sheets/1")
+  expect tab.is_visible("50 pieces still to examine.")
+  tab.click("Receive")
+  enter_delivery(tab)
+  tab.click("Draw the cartons")
+  expect tab.texts(css(".carton small")) == ["Pull 4", "Pull 4", "Pull 4"]
+}
+
+test "a scheme that couldn't decide a lot is refused, with the reason" {
+  tab = open_tab("/plan")
+  before = rows(tab, ".bands")
+  tab.click("Edit 3,201–10,000")
+  tab.type("Major: reject from", "1")
+  tab.click("Save")
+  expect tab.is_visible("“Major: reject from” has to be from 2 to 100.")
+  tab.type("Second sample", "0")
+  tab.click("Save")
+  expect tab.is_visible("With no second sample, “Minor: reject from” has to be 4.")
+  tab.type("Smallest lot", "151")
+  tab.click("Save")
+  expect tab.is_visible("Another band already starts at 151.")
+  tab.click("Cancel")
+  expect rows(tab, ".bands") == before
+}
+
+test "bands are added, moved, removed and restored" {
+  tab = open_tab("/plan")
+  sizes = css(".bands tbody tr > :first-child")
+  tab.click("Add a band")
+  tab.type("Smallest lot", "51")
+  tab.click("Add")
+  tab.click("Edit 151–280")
+  tab.type("Smallest lot", "101")
+  tab.click("Save")
+  tab.click("Edit 281–500")
+  tab.click("Remove the band")
+  expect tab.texts(sizes)[..4] == ["1–50", "51–100", "101–500", "501–1,200"]
+  tab.click("Restore the starting plan")
+  tab.click("Restore")
+  expect tab.texts(sizes)[..2] == ["1–150", "151–280"] and tab.texts(sizes)[7] == "35,001 and up"
+}
