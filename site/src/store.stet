@@ -1,9 +1,11 @@
 // The plan and the sheets, which are saved in the browser.
 import storage
+import ./rules/faults { Fault, Severity }
 import ./rules/plan { Band, LotSize }
 import ./rules/sheet { Arrival, Change, Sheet }
 import ./rules/standard_plan { standard_plan }
 import ./rules/suppliers
+import ./rules/switching { Switching }
 
 live saved_plan = storage.slot("plan", standard_plan(), area: :unsent)
 live saved_inspector = storage.slot<Text>("inspector", "")
@@ -55,5 +57,14 @@ pub fn save_band(band: Band, replaced: LotSize?) {
 }
 
 pub fn remove_band(from: LotSize) { @saved_plan.change(it => it.bands.remove(from)) }
+
+pub fn set_switching(rules: Switching) { @saved_plan.change(it => it.switching = rules) }
+
+pub fn set_checklist(severity: Severity, names: [Text]) {
+  @saved_plan.change(it => {
+    it.checklist.retain(fault => fault.severity != severity)
+    it.checklist.extend(names.map(name => Fault { severity, name }))
+  })
+}
 
 pub fn restore_plan() { @saved_plan.set(standard_plan()) }

@@ -12,7 +12,7 @@ pub table Outcome    | label: Str {
   rejected           | "Rejected"
 }
 
-pub type LotCount = Int where 2 <= it <= 50
+pub type LotCount = Int where 2 <= it <= 50, "Enter a whole number from 2 to 50."
 
 // Two rejections within `window` lots tighten inspection. The others are the runs of good lots that
 // ease it from tightened to normal, and from normal to reduced.

@@ -11,6 +11,7 @@ import ../rules/switching { Level }
 import ../store
 import ../wording
 import ./band_dialog { BandDialog }
+import ./plan_settings { ChecklistCard, SwitchingCard }
 
 action ask_to_restore() {
   skip if running
@@ -37,6 +38,7 @@ view PlanScreen() at "/plan" in Layout {
       <button class="ghost" on.click={ask_to_restore()}>"Restore the starting plan"</button>
     </header>
     <BandsCard/>
+    <div class="workbench"><ChecklistCard/><SwitchingCard/></div>
   </main>
 }
 

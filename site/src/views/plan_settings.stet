@@ -1,0 +1,61 @@
+// The parts of the plan that apply to lots of every size.
+import widgets/combobox { MultiSelect, Option }
+import ../rules/faults { Severity }
+import ../rules/switching { Switching }
+import ../store
+
+pub view SwitchingCard() {
+  live rules = store.plan.switching
+
+  <div class="card stack">
+    <h2>"When the level changes"</h2>
+    <label>
+      "Tighten at two rejections within this many lots"
+      <input
+        inputmode="numeric"
+        value={@rules.window}
+        on.change={store.set_switching(Switching { ..@rules, window: value })}
+      />
+    </label>
+    <label>
+      "Return to normal after this many accepted in a row"
+      <input
+        inputmode="numeric"
+        value={@rules.to_normal}
+        on.change={store.set_switching(Switching { ..@rules, to_normal: value })}
+      />
+    </label>
+    <label>
+      "Reduce after this many first samples pass in a row"
+      <input
+        inputmode="numeric"
+        value={@rules.to_reduced}
+        on.change={store.set_switching(Switching { ..@rules, to_reduced: value })}
+      />
+    </label>
+    <small class="muted">"Reduced inspection ends at a rejection or a second sample."</small>
+  </div>
+}
+
+pub view ChecklistCard() {
+  <div class="card stack">
+    <h2>"Faults to look for"</h2>
+    for severity in Severity.all { <Checklist severity={severity}/> }
+    <small class="muted">"Type a fault and press Enter to offer it for every piece."</small>
+  </div>
+}
+
+view Checklist(severity: Severity) {
+  live listed = store.plan.checklist.filter(fault => fault.severity == severity)
+
+  <div data-grade={severity.name}>
+    <span class="swatch">{severity.label}</span>
+    <MultiSelect
+      aria-label="{severity.label} faults to look for"
+      allows_custom={true}
+      options={[]}
+      chosen={@listed.map(fault => Option { value: fault.name, label: fault.name })}
+      on.change={store.set_checklist(severity, value.map(option => option.label))}
+    />
+  </div>
+}

@@ -1,0 +1,32 @@
+import test_tabs { css, open_tab }
+import ../helpers { start_sheet }
+
+with test_tabs
+
+test "the levels change by the edited rules, and a number that's out of range is ignored" {
+  tab = open_tab("/plan")
+  tab.type("Tighten at two rejections within this many lots", "7")
+  tab.type("Return to normal after this many accepted in a row", "3")
+  tab.type("Reduce after this many first samples pass in a row", "2")
+  tab.type("Tighten at two rejections within this many lots", "1")
+  tab.click("Receive")
+  expect tab.texts(css(".outlook")) == [
+    "Two rejections within 7 lots would tighten it. It's reduced after 2 more lots in a row are accepted on the first sample.",
+  ]
+  tab.type("Level before these results", "Tightened")
+  expect tab.is_visible("It returns to normal after 3 more lots in a row are accepted.")
+}
+
+test "a fault that leaves the checklist stays on the pieces that have it" {
+  tab = start_sheet()
+  tab.click("Burr")
+  tab.click("Plan")
+  tab.click(css("[data-grade=minor] .chip:nth-child(2) .chip-remove"))
+  tab.type("Minor faults to look for", "Rust")
+  tab.press("enter")
+  tab.visit("/sheets/1")
+  offered = css(".faults[data-grade=minor] button")
+  expect tab.texts(offered) == ["Scratch", "Poor finish", "Rust", "Other minor"]
+  tab.click(css(".tile[data-grade=minor]"))
+  expect tab.texts(offered) == ["Scratch", "Poor finish", "Rust", "Other minor", "Burr"]
+}
