@@ -11,6 +11,7 @@ import ../rules/switching { Level }
 import ../store
 import ../wording
 import ./band_dialog { BandDialog }
+import ./odds_chart { OddsCard }
 import ./plan_settings { ChecklistCard, SwitchingCard }
 
 action ask_to_restore() {
@@ -38,6 +39,7 @@ view PlanScreen() at "/plan" in Layout {
       <button class="ghost" on.click={ask_to_restore()}>"Restore the starting plan"</button>
     </header>
     <BandsCard/>
+    <OddsCard/>
     <div class="workbench"><ChecklistCard/><SwitchingCard/></div>
   </main>
 }
