@@ -44,6 +44,9 @@ pub fn pulls(sheet: Sheet, tray: Tray) -> List<Pull> {
   by_carton.map((carton, pieces) => Pull { carton, pieces }).sorted_by(pull => pull.carton)
 }
 
+// This includes any that are in reserve, for a second sample or a stricter level.
+pub fn drawn_cartons(sheet: Sheet) -> Set<Int> { Set.of(sheet.picks.map(pick => pick.carton)) }
+
 pub fn opened_cartons(sheet: Sheet) -> List<Int> {
   Set.of(sheet.picks[..required(sheet)].map(pick => pick.carton)).keys().sorted()
 }

@@ -43,6 +43,7 @@ li { margin: 0 }
   font: 0.75rem/1.6 var(--font-stencil);
 }
 
+.pallet .drawn { box-shadow: inset 0 0 0 2px var(--primary) }
 .pallet .opened { place-items: center; background: var(--primary); color: var(--primary-foreground); font-weight: 700 }
 
 @media (width < 40rem) {

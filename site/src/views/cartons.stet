@@ -67,19 +67,25 @@ view Tile(sheet: Sheet, at: Size, is_selected: Bool, on.select) {
 }
 
 pub view Pallet(sheet: Sheet) {
+  live drawn = trays.drawn_cartons(sheet)
   live opened = trays.opened_cartons(sheet)
   live total = sheet.lot.cartons()
 
   <div class="card stack pallet">
     <p>
-      <strong>"{@opened.size} of {@total.with_noun("carton", "cartons")} drawn. "</strong>
+      <strong>"{@drawn.size} of {@total.with_noun("carton", "cartons")} drawn. "</strong>
+      if @drawn.size > @opened.size {
+        "Open {@opened.size}, and keep {@drawn.size - @opened.size} in reserve for a larger sample. "
+      }
       <span class="muted">
         "Count them in the order that they were unloaded, with any short one last."
       </span>
     </p>
     if @total <= most_cartons_pictured {
       <ol aria-hidden="true">
-        for carton in 1..=@total { <li class.opened={@opened.has(carton)}>"{carton}"</li> }
+        for carton in 1..=@total {
+          <li class.drawn={@drawn.has(carton)} class.opened={@opened.has(carton)}>"{carton}"</li>
+        }
       </ol>
     }
   </div>

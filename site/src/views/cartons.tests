@@ -1,5 +1,5 @@
 import test_tabs { css, open_tab }
-import ../helpers { cartons, enter_delivery, start_sheet }
+import ../helpers { cartons, enter_delivery, pass_the_rest, start_sheet }
 
 with test_tabs
 
@@ -33,4 +33,14 @@ test "nothing is drawn for a form that's half filled or wrong" {
 test "the largest lot is drawn without picturing every carton" {
   tab = start_sheet(size: 1_000_000_000)
   expect tab.is_visible("10 of 10,000,000 cartons drawn.") and tab.count(css(".pallet li")) == 0
+}
+
+test "small cartons are drawn in reserve, so a correction never adds to the draw" {
+  tab = start_sheet(size: 100, per_carton: 1)
+  drawn = tab.texts(css(".pallet .drawn"))
+  expect tab.has_text(css(".pallet"), "16 of 100 cartons drawn. Open 5, and keep 11 in reserve")
+  pass_the_rest(tab)
+  tab.click("Burr")
+  expect tab.has_text(css(".pallet"), "16 of 100 cartons drawn. Open 10, and keep 6 in reserve")
+  expect tab.texts(css(".pallet .drawn")) == drawn
 }

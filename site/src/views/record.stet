@@ -63,7 +63,7 @@ view Particulars(sheet: Sheet, record: Record) {
     <Fact name="Delivery note" text={sheet.delivery.reference}/>
     <Fact name="Lot" text={wording.packing(sheet.lot)}/>
     <Fact name="Inspection" text={sheet.level().label}/>
-    <Fact name="Cartons drawn" text={cartons.join(", ")}/>
+    <Fact name="Cartons sampled" text={cartons.join(", ")}/>
     <Fact name="Inspected by" text={record.inspector}/>
     <Fact name="Started" text={locale.date_time(sheet.started)}/>
     <Fact name="Issued" text={locale.date_time(record.at)}/>
