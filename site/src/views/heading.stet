@@ -3,6 +3,7 @@ import icons { Icon }
 import router
 import widgets/dialog
 import ../rules/sheet { Sheet, scheme_of }
+import ../rules/suppliers
 import ../store
 import ../wording
 import ./delivery_fields { DeliveryDraft, DeliveryFields, SupplierResults }
@@ -59,6 +60,7 @@ view Correction(sheet: Sheet, on.close) {
   var draft = draft_of(sheet, @others)
   live history = @draft.history(@others)
   live level = @history.standing(sheet.switching).level
+  live newest = suppliers.sheets_of(@others, @draft.delivery.supplier).last()?.number else 0
 
   fn save() {
     store.apply(sheet.number, [:correct(@draft.delivery, @history)])
@@ -74,6 +76,9 @@ view Correction(sheet: Sheet, on.close) {
       <p class="alert effect" role="status">
         "{@level.label} inspection, with a first sample of {scheme_of(sheet.band, @level, sheet.lot).first}."
         " The draw and your entries stay as they are."
+        if @newest > sheet.number {
+          " Later inspections follow the results on {wording.sheet_name(@newest)}, so correct those too."
+        }
       </p>
       <footer>
         <button type="button" on.click={on.close()}>"Cancel"</button>

@@ -41,3 +41,13 @@ test "a sheet is deleted only after a yes, and its number isn't used again" {
   tab.visit("/sheets/1")
   expect tab.is_visible("This browser has no sheet IR-0001.")
 }
+
+test "correcting an older sheet points to the supplier's newest" {
+  tab = start_sheet()
+  tab.click("Receive")
+  enter_delivery(tab)
+  tab.click("Draw the cartons")
+  tab.visit("/sheets/1")
+  tab.click("Correct details")
+  expect tab.has_text(css(".effect"), "Later inspections follow the results on IR-0002")
+}

@@ -12,12 +12,13 @@ import ./delivery_fields { DeliveryDraft, DeliveryFields, SupplierResults }
 import ./gauges { Gauges }
 import ./register { OpenSheets }
 
-view Receive() at "/" in Layout {
-  var draft = DeliveryDraft {}
-  var size: LotSize? = none
-  var per_carton: LotSize? = none
+// These are outside the view, so that a half-filled form outlasts a look at the plan.
+var draft = DeliveryDraft {}
+var size: LotSize? = none
+var per_carton: LotSize? = none
 
-  live lot = lot_of(@size, @per_carton)
+view Receive() at "/" in Layout {
+  live lot = entered_lot()
   live history = @draft.history(store.sheets)
   live standing = @history.standing(store.plan.switching)
 
@@ -41,6 +42,7 @@ view Receive() at "/" in Layout {
   fn draw_cartons() {
     arrival = Arrival { delivery: @draft.delivery, lot: @lot else return, history: @history }
     router.push("/sheets/{store.start_sheet(arrival)}")
+    (@draft, @size, @per_carton) = (DeliveryDraft {}, none, none)
   }
 
   <title>"Incoming Goods Inspection"</title>
@@ -54,6 +56,11 @@ view Receive() at "/" in Layout {
       </hgroup>
       <button on.click={fill_in_example()}>"Try it with 4,000 hinges"</button>
     </header>
+    if store.has_unreadable {
+      <p class="alert warning" role="alert">
+        "Some saved data couldn't be read, so check the plan and the supplier's results."
+      </p>
+    }
     <OpenSheets/>
     <form class="workbench" on.submit={draw_cartons()}>
       <div class="stack">
@@ -93,9 +100,7 @@ view Receive() at "/" in Layout {
   </main>
 }
 
-fn lot_of(size: LotSize?, per_carton: LotSize?) -> Lot? {
-  Lot { size: try size, per_carton: try per_carton }
-}
+fn entered_lot() -> Lot? { Lot { size: try @size, per_carton: try @per_carton } }
 
 view Forecast(lot: Lot, level: Level) {
   band = store.plan.bands.covering(lot.size)

@@ -36,3 +36,23 @@ test "the sample follows the supplier's results" {
   expect tab.texts(css(".lots li")) == ["Accepted"]
   expect tab.texts(css(".level, .pull strong")) == ["Reduced inspection", "Pull 20 pieces"]
 }
+
+test "a half-filled form outlasts a look at the plan, and is emptied by the draw" {
+  tab = open_tab("/")
+  enter_delivery(tab)
+  tab.type("Pieces in the lot", "12,000")
+  tab.click("Plan")
+  tab.click("Receive")
+  expect tab.is_visible("Pull 80 pieces")
+  tab.click("Draw the cartons")
+  tab.back()
+  expect tab.value("Supplier") == "" and tab.value("Pieces in the lot") == ""
+}
+
+test "the clerk is told if a saved sheet can't be read" {
+  tab = open_tab("/")
+  expect tab.count(css(".alert")) == 0
+  tab.store_file("sheets/1", "damaged".bytes)
+  tab.reload()
+  expect tab.has_text(css(".alert"), "Some saved data couldn't be read")
+}
