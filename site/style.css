@@ -28,6 +28,10 @@
   .workbench > aside { position: sticky; top: 4.5rem }
 }
 
+dialog:has(.pair) { width: min(36rem, 100vw - 2rem); max-width: none }
+
+hgroup, .unfinished { overflow-wrap: anywhere }
+
 .eyebrow {
   color: var(--muted-foreground);
   font: 600 0.75rem var(--font-stencil);

@@ -24,7 +24,7 @@ fn y_of(chance: F64) -> F64 { (1.0 - chance) * F64(height) }
 
 pub view OddsCard() {
   var lot_size: LotSize = 4000
-  var step = 10
+  var step = 14
 
   live band = store.plan.bands.covering(@lot_size)
   live schemes = Level.all.map(level => @band.scheme(level).fitted(@lot_size))

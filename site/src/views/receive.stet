@@ -89,7 +89,10 @@ view Receive() at "/" in Layout {
         if @lot is some(lot) {
           <Forecast lot={lot} level={@standing.level}/>
         } else {
-          <p class="empty">"Enter the lot size and its packing to see how many pieces to pull."</p>
+          <div class="empty">
+            <img src="/pallet.svg" alt="" width="260" height="170"/>
+            <p>"Enter the lot size and its packing to see how many pieces to pull."</p>
+          </div>
         }
         <button class="primary" disabled={store.is_loading}>
           <Icon name={icons.dices}/>"Draw the cartons"
