@@ -3,7 +3,7 @@ form { max-width: none }
 .ticket { --gap: 0.75rem; border-top: 6px solid var(--kraft) }
 
 .ticket button { width: 100%; min-height: 2.75rem }
-.empty { padding-block: 1.25rem }
+.empty { gap: 1rem; padding-block: 1.25rem }
 .level { font-size: 1.125rem }
 
 .pull { padding-top: 1rem; border-top: 2px dashed var(--border) }
