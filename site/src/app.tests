@@ -1,5 +1,5 @@
 import test_tabs { css, open_tab }
-import ./helpers { issue_record, pass_the_rest, start_sheet }
+import ./helpers { enter_delivery, issue_record, pass_the_rest, rows, start_sheet }
 
 with test_tabs
 
@@ -29,4 +29,19 @@ test "random use doesn't break any screen" {
     tab.visit(address)
     tab.run_random_steps(60)
   }
+}
+
+test "the largest samples can be drawn, entered and issued" {
+  set_time_limit(120s)
+  tab = open_tab("/plan")
+  tab.click("Edit 35,001 and up")
+  for field in ["First sample", "Second sample"] { tab.type(field, "500") }
+  tab.click("Save")
+  tab.click("Receive")
+  enter_delivery(tab, size: 1_000_000_000, per_carton: 1)
+  tab.click("Draw the cartons")
+  expect tab.count(css(".carton")) == 500
+  for key in ["0", "0", "3"] { tab.press(key) }
+  issue_record(tab)
+  expect rows(tab, ".counts") == ["First sample | 500 | 497 | 2 | 0 | 0 | 1"]
 }

@@ -25,6 +25,8 @@ pub fn Scheme.fitted(self, lot_size: Size) -> Scheme {
   require lot_size >= 1
   claim result.first == min(@first, lot_size) and result.total() == min(@total(), lot_size)
   claim if lot_size >= @total() { result == self }
+  claim if @major.accept < @first { result.major.accept < result.first }
+  claim if @minor.accept < @first { result.minor.accept < result.first }
 
   if lot_size >= @total() { return self }
   first = min(@first, lot_size)

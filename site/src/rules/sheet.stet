@@ -119,6 +119,13 @@ pub fn Sheet.apply(edit self, change: Change) {
   claim @picks == old @picks and @lot == old @lot and @band == old @band
   claim if not old @is_open { identical(self, old self) }
 
+  // Nothing marks a piece as sound but the clerk's passing that very piece.
+  claim every at in 0..@entries.size {
+    if @entries[at].grade() == :sound {
+      (old @entries)[at].grade() == :sound or change == :pass(at)
+    }
+  }
+
   if not @is_open { return }
   match change {
     :toggle(at, fault) => @entries[at].toggle(fault)

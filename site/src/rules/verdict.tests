@@ -46,3 +46,9 @@ test "of the pieces that are no longer required, only a critical one counts" {
   expect verdict_on("..... .C??") == :rejected(:first, :critical)
   expect verdict_on("M.... .... C") == :rejected(:second, :critical)
 }
+
+// This follows from counting a piece only once. README.md raises it as a question.
+test "a worse fault takes a piece out of the minor count" {
+  expect verdict_on("mmm.. ????") == :rejected(:first, :minor)
+  expect verdict_on("mmM.. ????") == :unfinished(:second)
+}
