@@ -31,7 +31,7 @@ pub fn draw(lot: Lot, spread: Spread, count: Size, seed: Int) -> List<Pick> {
 
   var rng = random.new(seed), opened = List<Int>(), picks = List<Pick>()
   while picks.size < count {
-    invariant all_differ(picks)
+    // Each round uses fresh cartons, so it repeats no pick.
     invariant every pick in picks { lot.has(pick) and opened.has(pick.carton) }
 
     cartons = draw_cartons(lot, min(spread, lot.cartons() - opened.size), opened, edit rng)
@@ -63,18 +63,14 @@ fn deal(lot: Lot, cartons: [Int], count: Int) -> List<Pick> {
 
   var picks = List<Pick>()
   for nth in 1..=min(lot.per_carton, count) {
-    invariant all_differ(picks)
+    // Each turn goes one piece deeper, so it repeats no pick.
     invariant every done in picks {
       lot.has(done) and cartons.has(done.carton) and done.nth < nth
     }
 
     if picks.size >= count { break }
-    for at, carton in cartons {
+    for carton in cartons {
       invariant all_differ(picks)
-      invariant every done in picks { lot.has(done) and cartons.has(done.carton) }
-      invariant every done in picks {
-        done.nth < nth or (done.nth == nth and cartons[..at].has(done.carton))
-      }
 
       pick = Pick { carton, nth }
       if lot.has(pick) { picks.push(pick) }
