@@ -22,13 +22,30 @@ test "every screen fits a phone" {
   }
 }
 
-test "random use doesn't break any screen" {
-  set_time_limit(120s)
+fn wander_from(address: Str) {
   tab = start_sheet(size: 200, per_carton: 3)
-  for address in ["/sheets/1", "/plan", "/", "/sheets"] {
-    tab.visit(address)
-    tab.run_random_steps(60)
-  }
+  tab.visit(address)
+  tab.run_random_steps(60)
+}
+
+test "random use doesn't break a sheet" {
+  set_time_limit(120s)
+  wander_from("/sheets/1")
+}
+
+test "random use doesn't break the plan" {
+  set_time_limit(120s)
+  wander_from("/plan")
+}
+
+test "random use doesn't break the first screen" {
+  set_time_limit(120s)
+  wander_from("/")
+}
+
+test "random use doesn't break the register" {
+  set_time_limit(120s)
+  wander_from("/sheets")
 }
 
 test "the largest samples can be drawn, entered and issued" {
