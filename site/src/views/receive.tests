@@ -15,6 +15,10 @@ test "the sample follows the lot size" {
   enter_delivery(tab, size: 1001, per_carton: 2)
   expect tab.texts(css(".pull"))
     == ["Pull 20 pieces from at least 10 of 501 cartons, and 20 more if those are inconclusive"]
+
+  // With only three pieces to spare, the limits shrink until nothing is inconclusive.
+  enter_delivery(tab, size: 8, per_carton: 4)
+  expect tab.texts(css(".pull")) == ["Pull 5 pieces from 2 of 2 cartons"]
   enter_delivery(tab, size: 3)
   expect tab.texts(css(".pull")) == ["Pull 3 pieces from 1 of 1 carton"]
 }

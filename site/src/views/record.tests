@@ -1,4 +1,4 @@
-import test_tabs { css }
+import test_tabs { css, open_tab }
 import ../helpers {
   cartons, enter_delivery, find_faults, issue_record, pass_the_rest, rows, start_sheet,
 }
@@ -80,4 +80,26 @@ test "a corrected record is issued as a revision" {
   expect tab.texts(css(".stamp")) == ["Accepted"] and tab.is_visible("Revision 2")
   expect tab.has_text(css(".replaced"), "Replaces revision 1 (Rejected), signed by Ines")
   expect tab.is_visible("No faults were found.")
+}
+
+test "a fault that a correction set aside is still on the record" {
+  tab = open_tab("/plan")
+  tab.click("Edit 1–150")
+  tab.type("Second sample", "3")
+  tab.click("Save")
+  tab.click("Receive")
+  enter_delivery(tab, size: 100)
+  expect tab.has_text(css(".pull"), "and 3 more if those are inconclusive")
+  tab.click("Draw the cartons")
+  tab.click("Burr")
+  pass_the_rest(tab)
+  tab.click("Pull 3 more")
+  tab.click("Scratch")
+  tab.click("First sample 5/5")
+  tab.click("Burr")
+  tab.click("No faults")
+  issue_record(tab)
+  expect tab.texts(css(".stamp")) == ["Accepted"]
+  expect rows(tab, ".counts")[1] == "Set aside | 1 | 0 | 0 | 1 | 0 | 0"
+  expect rows(tab, ".findings") == ["Carton 1, piece 6 | Set aside | minor | Scratch"]
 }

@@ -33,6 +33,7 @@ test "the gauges count a piece once, under its worst fault" {
   expect tab.texts(css(".reached")) == ["4–6 pull more", "0–1 pass", "0 pass"]
   tab.click("Cracked")
   expect tab.texts(css(".count")) == ["4 pieces", "0 pieces", "1 piece"]
+  expect tab.texts(css(".reached")) == ["4–6 pull more", "0–1 pass", "1+ reject"]
   expect shown(tab) == "Reject the lot: 1 piece had a critical fault, and none is allowed."
   tab.click("Clear")
   find_faults(tab, "Burr", 3)
