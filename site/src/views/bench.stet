@@ -50,7 +50,8 @@ pub view Bench(sheet: Sheet, children: view()) {
     <VerdictCard sheet={sheet}>
       if sheet.verdict() == :unfinished(:second) and @tray != :second {
         <button class="primary" on.click={open_tray(:second)}>
-          "Pull {sheet.scheme().second} more"
+          is_begun = trays.tally_of(sheet, :second).unexamined < sheet.scheme().second
+          if is_begun { "Back to the second sample" } else { "Pull {sheet.scheme().second} more" }
         </button>
       }
       <IssueButton sheet={sheet}/>

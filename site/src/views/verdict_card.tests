@@ -73,6 +73,7 @@ test "a correction sets the second sample aside, and another brings it back as i
 
   tab.click("First sample 50/50")
   tab.click("Bent")
+  expect tab.is_visible("Back to the second sample")
   tab.reload()
   expect tab.texts(css("[role=tab][aria-selected=true]")) == ["Second sample 1/50"]
   expect tab.texts(css(".count")) == ["0 pieces", "3 pieces", "0 pieces"]
