@@ -39,8 +39,8 @@ pub fn apply(number: Int, changes: [Change]) {
 }
 
 pub fn issue(number: Int, inspector: Str) {
-  sheet = find(number) else return
-  record = suppliers.record_for(sheet, @sheets, @plan.switching, inspector, Clock.now()) else return
+  at = @sheets.find_where(sheet => sheet.number == number) else return
+  record = suppliers.record_for(@sheets, at, @plan.switching, inspector, Clock.now()) else return
   @saved_sheets.change("{number}", it => it.issue(record))
   @saved_inspector.set(inspector)
 }

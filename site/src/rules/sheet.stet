@@ -12,6 +12,10 @@ pub data Delivery { supplier: Text = "", part: Text = "", reference: Text = "" }
 // What the clerk enters before the draw.
 pub data Arrival { delivery: Delivery, lot: Lot, history: History }
 
+// A rejection is held if, counted in its place, it would leave the supplier below `level`. It then
+// counts after every sheet up to `newest_sheet`, and leaves the supplier on that level at least.
+pub data Hold { level: Level, newest_sheet: Int }
+
 // `next` is where the supplier stood, by the rules in `switching`, once this lot was counted.
 pub data Record {
   at: Moment,
@@ -19,7 +23,8 @@ pub data Record {
   outcome: Outcome,
   next: Standing,
   switching: Switching,
-}
+  hold: Hold? = none,
+} where outcome == :rejected or hold is none
 
 // A sheet has its own copy of its part of the plan, so editing the plan can't alter a verdict.
 // `picks` has enough pieces for both samples at any level, and there's an entry for each.
@@ -136,11 +141,13 @@ pub fn Sheet.apply(edit self, change: Change) {
   }
 }
 
-// Does nothing if the sheet is already closed, or if the record doesn't give its verdict.
+// Does nothing if the sheet is already closed, or if the record doesn't fit it. Another tab may
+// have corrected the sheet since the record was worked out.
 pub fn Sheet.issue(edit self, record: Record) {
   claim @picks == old @picks and @entries == old @entries
 
   if not @is_open or @outcome() != record.outcome { return }
+  if record.outcome == :rejected and record.next.level.is_easier_than(@level()) { return }
   @records.push(record)
   @is_open = false
 }

@@ -66,3 +66,13 @@ test "a saved acceptance with an unexamined piece isn't read" {
   expect json.try_decode<Sheet>(saved) == sheet
   expect json.try_decode<Sheet>(saved.replace(`"is_passed":true`, `"is_passed":false`)) is none
 }
+
+test "a rejection's record is refused if a correction has since made the sheet stricter" {
+  var sheet = hinges()
+  for at in 0..4 { sheet.apply(:toggle(at, bent)) }
+  sheet.apply(:correct(Delivery {}, History { start: :tightened }))
+  sheet.issue(record_of(:rejected))
+  expect sheet.is_open
+  sheet.issue(Record { ..record_of(:rejected), next: Standing { level: :tightened } })
+  expect not sheet.is_open
+}

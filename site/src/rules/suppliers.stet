@@ -1,7 +1,7 @@
 // Carries a supplier's results from one sheet to the next. The sheets are in order of number.
 import unicode
-import ./sheet { Record, Sheet }
-import ./switching { History, Outcome, PastLot, Switching }
+import ./sheet { Hold, Record, Sheet }
+import ./switching { History, Level, Outcome, PastLot, Switching, stricter }
 
 pub fn sheets_of(sheets: [Sheet], supplier: Str) -> List<Sheet> {
   key = unicode.name_key(supplier)
@@ -18,54 +18,103 @@ pub fn names(sheets: [Sheet]) -> List<Text> {
   spellings.values()
 }
 
-pub fn history_of(sheets: [Sheet], supplier: Str) -> History {
-  own = sheets_of(sheets, supplier)
-  newest = own.last() else return History {}
-  updated(newest.history, recorded_outcomes(own))
+// What a sheet's last record counts as for its supplier.
+data Recorded { sheet: Int, outcome: Outcome, hold: Hold? }
+  where outcome == :rejected or hold is none
+
+fn Recorded.lot(self) -> PastLot {
+  PastLot { outcome: @outcome, sheet: @sheet, tightens: @hold?.level == :tightened }
 }
 
-// The record that a sheet would get now, or none if it has no verdict. It counts the supplier's
-// other records too, even those that were issued after this sheet was started.
-pub fn record_for(
-  sheet: Sheet,
-  sheets: [Sheet],
-  switching: Switching,
-  inspector: Str,
-  at: Moment,
-) -> Record? {
-  outcome = try sheet.outcome()
-  own = sheets_of(sheets, sheet.delivery.supplier)
-  var outcomes = recorded_outcomes(own)
-  outcomes[sheet.number] = outcome
-  history = updated(own.last()?.history else sheet.history, outcomes)
-  Record { at, inspector, outcome, next: history.standing(switching), switching }
+// A held rejection stays the newest result until another sheet is drawn, and lists it.
+fn Recorded.comes_last(self, newest: Int) -> Bool {
+  @hold is some(hold) and hold.newest_sheet >= newest
 }
 
 // A sheet that has been reopened keeps its last result until it's issued again.
-fn recorded_outcomes(sheets: [Sheet]) -> Map<Int, Outcome> {
-  var outcomes = Map<Int, Outcome>()
-  for sheet in sheets {
-    if sheet.records.last() is some(record) { outcomes[sheet.number] = record.outcome }
-  }
-
-  outcomes
+fn recorded_on(sheet: Sheet) -> Recorded? {
+  record = try sheet.records.last()
+  Recorded { sheet: sheet.number, outcome: record.outcome, hold: record.hold }
 }
 
-// Keeps the results that were entered by hand, and makes the rest agree with the records.
-fn updated(history: History, outcomes: Map<Int, Outcome>) -> History {
-  var lots = List<PastLot>(), unlisted = copy outcomes
-  for lot in history.lots {
-    match lot.sheet {
-      none => lots.push(lot)
-      some(number) => if unlisted.swap_remove(number) is some(outcome) {
-        lots.push(PastLot { outcome, sheet: number })
-      }
+fn recorded_for(sheets: [Sheet], supplier: Str) -> List<Recorded> {
+  sheets_of(sheets, supplier).filter_map(recorded_on)
+}
+
+// The results that the supplier's next sheet starts from.
+pub fn history_of(sheets: [Sheet], supplier: Str) -> History {
+  own = sheets_of(sheets, supplier)
+  newest = own.last() else return History {}
+  updated(newest.history, own.filter_map(recorded_on), newest.number)
+}
+
+// The record that `sheets[at]` would get now, or none if it has no verdict. It counts the
+// supplier's other records too, even those that were issued after this sheet was started.
+pub fn record_for(
+  sheets: [Sheet],
+  at: Size,
+  switching: Switching,
+  inspector: Str,
+  now: Moment,
+) -> Record? {
+  require at < sheets.size
+
+  sheet = sheets[at]
+  supplier = sheet.delivery.supplier
+  outcome = try sheet.outcome()
+  own = sheets_of(sheets, supplier)
+  newest = own.last() else panic("a sheet is one of its own supplier's")
+
+  // A rejection that's signed again keeps any hold that it had.
+  hold = if outcome == :rejected { sheet.records.last()?.hold } else { none }
+  var recorded = Recorded { sheet: sheet.number, outcome, hold }
+  var next = history_with(sheets, at, recorded, newest).standing(switching)
+  if outcome == :rejected {
+    floor = floor_after_rejecting(sheet, sheets, switching)
+    if next.level.is_easier_than(floor) {
+      recorded.hold = Hold { level: floor, newest_sheet: newest.number }
+      next = history_with(sheets, at, recorded, newest).standing(switching)
     }
   }
 
-  for number in unlisted.keys().sorted() {
-    lots.push(PastLot { outcome: unlisted[number], sheet: number })
+  Record { at: now, inspector, outcome, next, switching, hold: recorded.hold }
+}
+
+// The supplier's results as they'll be once `sheets[at]` counts as `recorded`.
+fn history_with(sheets: [Sheet], at: Size, recorded: Recorded, newest: Sheet) -> History {
+  supplier = sheets[at].delivery.supplier
+  all = recorded_for(sheets[..at], supplier) + [recorded] + recorded_for(sheets[at + 1..], supplier)
+  updated(newest.history, all, newest.number)
+}
+
+// The easiest level that a rejection may leave the supplier on. The results on the rejected sheet
+// can differ from the newest sheet's, and the plan may have changed, so it's the strictest of
+// three.
+fn floor_after_rejecting(sheet: Sheet, sheets: [Sheet], switching: Switching) -> Level {
+  supplier = sheet.delivery.supplier
+  current = history_of(sheets, supplier).standing(switching)
+  (listed, _) = refreshed(sheet.history, recorded_for(sheets, supplier))
+  by_its_own_results = listed.standing(switching).after(:rejected, switching)
+  stricter(sheet.level(), stricter(current.level, by_its_own_results.level))
+}
+
+// Keeps the results that were entered by hand, and makes the rest agree with the records.
+fn updated(history: History, all: [Recorded], newest: Int) -> History {
+  (listed, unlisted) = refreshed(history, all.filter(one => not one.comes_last(newest)))
+  held = all.filter(one => one.comes_last(newest)).map(one => one.lot())
+  History { ..listed, lots: listed.lots + unlisted + held }
+}
+
+// Makes the results that a history lists agree with the records, and returns the others apart.
+fn refreshed(history: History, all: [Recorded]) -> (History, List<PastLot>) {
+  var lots = List<PastLot>(), unlisted = Map.of(all, one => (one.sheet, one.lot()))
+  for lot in history.lots {
+    match lot.sheet {
+      none => lots.push(lot)
+      some(number) => if unlisted.swap_remove(number) is some(current) { lots.push(current) }
+    }
   }
 
-  History { start: history.start, lots }
+  others = all.filter(one => unlisted.has(one.sheet)).map(one => one.lot())
+  (History { start: history.start, lots }, others)
 }

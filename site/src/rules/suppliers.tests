@@ -1,3 +1,4 @@
+import json
 import ./draw { Lot }
 import ./faults { Fault }
 import ./sheet { Arrival, Delivery }
@@ -5,6 +6,7 @@ import ./standard_plan { standard_plan }
 import ./switching { Level }
 
 const cracked = Fault { severity: :critical, name: "Cracked" }
+const usual = Switching { window: 5, to_normal: 5, to_reduced: 10 }
 
 // Adds a sheet whose lot will be rejected.
 fn receive(edit sheets: List<Sheet>, supplier: Str, by_hand: List<Outcome> = []) {
@@ -21,9 +23,8 @@ fn receive(edit sheets: List<Sheet>, supplier: Str, by_hand: List<Outcome> = [])
   sheets.push(sheet)
 }
 
-fn issue(edit sheets: List<Sheet>, at: Size) -> Level {
-  record = record_for(sheets[at], sheets, standard_plan().switching, "Ines", Clock.now())
-    else panic("no verdict")
+fn issue(edit sheets: List<Sheet>, at: Size, rules: Switching = usual) -> Level {
+  record = record_for(sheets, at, rules, "Ines", Clock.now()) else panic("no verdict")
   sheets[at].issue(record)
   record.next.level
 }
@@ -56,4 +57,114 @@ test "a revised record replaces its result, and a deleted one takes it away" {
   expect issue(edit sheets, 0) == :normal
   expect results(sheets) == [:accepted, :accepted_on_second, :rejected]
   expect results(sheets[1..]) == [:accepted_on_second, :rejected]
+}
+
+fn accept(edit sheets: List<Sheet>, at: Size) -> Level {
+  sheets[at].apply(:clear(0))
+  sheets[at].apply(:pass(0))
+  issue(edit sheets, at)
+}
+
+fn correct(edit sheet: Sheet, by_hand: [Outcome]) {
+  history = History { lots: by_hand.map(outcome => PastLot { outcome }) }
+  sheet.apply(:correct(sheet.delivery, history))
+}
+
+fn next_sheet_level(sheets: [Sheet], rules: Switching = usual) -> Level {
+  history_of(sheets, "Acme").standing(rules).level
+}
+
+test "a rejection counts the results that were corrected on its own, older sheet" {
+  var sheets = List<Sheet>()
+  for _ in 0..2 { receive(edit sheets, "Acme") }
+  correct(edit sheets[0], List.filled(each(1, 2), Outcome.rejected))
+  expect issue(edit sheets, 0) == :tightened and next_sheet_level(sheets) == :tightened
+}
+
+test "a rejection doesn't ease inspection after the switching rules are loosened" {
+  var sheets = List<Sheet>()
+  receive(edit sheets, "Acme", by_hand: [:rejected, :accepted, :rejected, :accepted])
+  looser = Switching { ..usual, window: 2 }
+  expect issue(edit sheets, 0, rules: looser) == :tightened
+  expect next_sheet_level(sheets, rules: looser) == :tightened
+}
+
+test "a rejection doesn't ease inspection after the sheets that tightened it are deleted" {
+  var sheets = List<Sheet>()
+  for at in 0..2 {
+    receive(edit sheets, "Acme")
+    _ = issue(edit sheets, at)
+  }
+
+  receive(edit sheets, "Acme")
+  sheets.remove_range(0, 2)
+  expect issue(edit sheets, 0) == :tightened and next_sheet_level(sheets) == :tightened
+}
+
+test "a rejection doesn't ease inspection when it's signed, or signed again, after later lots" {
+  var sheets = List<Sheet>()
+  receive(edit sheets, "Acme", by_hand: [:rejected, :rejected])
+  is_revision = each(false, true)
+  if is_revision { _ = issue(edit sheets, 0) }
+  for at in 1..=5 {
+    receive(edit sheets, "Acme")
+    _ = accept(edit sheets, at)
+  }
+
+  expect next_sheet_level(sheets) == :normal
+  sheets[0].reopen()
+  expect issue(edit sheets, 0) == :tightened and next_sheet_level(sheets) == :tightened
+  expect results(sheets).count(outcome => outcome == :rejected) == 3
+}
+
+// Sheet 1 is rejected on tightened inspection, while sheet 2 knows of no earlier results.
+fn with_a_held_rejection() -> List<Sheet> {
+  var sheets = List<Sheet>()
+  for _ in 0..2 { receive(edit sheets, "Acme") }
+  correct(edit sheets[0], [:rejected, :rejected])
+  _ = issue(edit sheets, 0)
+  sheets
+}
+
+test "a held rejection is worked off by five lots drawn after it, even if it's signed again" {
+  var sheets = with_a_held_rejection()
+  expect accept(edit sheets, 1) == :tightened
+  for at in 2..6 {
+    receive(edit sheets, "Acme")
+    expect sheets[at].level() == :tightened and accept(edit sheets, at) == :tightened
+  }
+
+  sheets[0].reopen()
+  expect issue(edit sheets, 0) == :tightened
+  receive(edit sheets, "Acme")
+  expect accept(edit sheets, 6) == :normal
+}
+
+test "a hold goes if its sheet is deleted, or is revised to an acceptance" {
+  var sheets = with_a_held_rejection()
+  receive(edit sheets, "Acme")
+  expect next_sheet_level(sheets) == :tightened and next_sheet_level(sheets[1..]) == :normal
+  sheets[0].reopen()
+  expect accept(edit sheets, 0) == :normal and next_sheet_level(sheets) == :normal
+}
+
+test "a rejection that has been withdrawn doesn't make the next one a second" {
+  var sheets = List<Sheet>()
+  receive(edit sheets, "Acme")
+  _ = issue(edit sheets, 0)
+  receive(edit sheets, "Acme")
+  sheets[0].reopen()
+  _ = accept(edit sheets, 0)
+  expect issue(edit sheets, 1) == :normal
+}
+
+const saved_before_holds: Str = embed "sheet_before_holds.json"
+
+test "a record that eased inspection in an earlier version is still read, and a revision mends it" {
+  var sheets: List<Sheet> = [json.decode<Sheet>(saved_before_holds)]
+  expect sheets[0].level() == :tightened and sheets[0].record_in_force()?.next.level == :normal
+  receive(edit sheets, "Acme")
+  correct(edit sheets[1], [])
+  sheets[0].reopen()
+  expect issue(edit sheets, 0) == :tightened and next_sheet_level(sheets) == :tightened
 }

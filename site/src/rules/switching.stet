@@ -6,6 +6,12 @@ pub table Level | label: Str {
   tightened     | "Tightened"
 }
 
+pub fn Level.is_easier_than(self, other: Level) -> Bool { Int(self) < Int(other) }
+
+pub fn stricter(a: Level, b: Level) -> Level {
+  if a.is_easier_than(b) { b } else { a }
+}
+
 pub table Outcome    | label: Str {
   accepted           | "Accepted"
   accepted_on_second | "Accepted on second sample"
@@ -55,13 +61,19 @@ pub proof fn two_rejections_in_a_row_tighten(standing: Standing, rules: Switchin
 }
 
 // `sheet` is the number of the sheet that the result came from, or none if it was entered by hand.
-pub data PastLot { outcome: Outcome, sheet: Int? = none }
+// A rejection that `tightens` does so even if it's the only one in its window.
+pub data PastLot { outcome: Outcome, sheet: Int? = none, tightens: Bool = false }
+  where outcome == :rejected or not tightens
 
 // A supplier's results, oldest first, and the level that it was on before them.
 pub data History { start: Level = :normal, lots: List<PastLot> = [] }
 
 pub fn History.standing(self, rules: Switching) -> Standing {
   var standing = Standing { level: @start }
-  for lot in @lots { standing = standing.after(lot.outcome, rules) }
+  for lot in @lots {
+    standing = standing.after(lot.outcome, rules)
+    if lot.tightens { standing.level = :tightened }
+  }
+
   standing
 }

@@ -98,6 +98,7 @@ pub view SupplierResults(edit draft: DeliveryDraft, sheets: [Sheet]) {
 view LotChip(lot: PastLot, number: Int, on.remove) {
   <span class="badge {wording.outcome_tone(lot.outcome)}">
     if lot.outcome == :accepted_on_second { "Second sample" } else { {lot.outcome.label} }
+    if lot.tightens { " and tightened" }
     if lot.sheet is some(sheet) {
       <small>" {wording.sheet_name(sheet)}"</small>
     } else {

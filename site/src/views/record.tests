@@ -103,3 +103,25 @@ test "a fault that a correction set aside is still on the record" {
   expect rows(tab, ".counts")[1] == "Set aside | 1 | 0 | 0 | 1 | 0 | 0"
   expect rows(tab, ".findings") == ["Carton 1, piece 6 | Set aside | minor | Scratch"]
 }
+
+test "a rejection on an older, tightened sheet keeps the supplier's next sheet tightened" {
+  tab = start_sheet()
+  tab.click("Receive")
+  enter_delivery(tab)
+  tab.click("Draw the cartons")
+  tab.visit("/sheets/1")
+  for control in ["Correct details", "Add: Rejected", "Add: Rejected", "Save", "Cracked"] {
+    tab.click(control)
+  }
+
+  issue_record(tab)
+  expect tab.texts(css("dd"))[4] == "Tightened"
+  expect tab.texts(css(".stamp, .next-level span")) == ["Rejected", "Tightened"]
+
+  tab.reload()
+  tab.click("Next delivery")
+  enter_delivery(tab)
+  expect tab.texts(css(".lots li")) == ["Rejected and tightened IR-0001"]
+  tab.click("Draw the cartons")
+  expect tab.is_visible("80 pieces still to examine.")
+}
