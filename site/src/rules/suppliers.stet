@@ -48,6 +48,12 @@ pub fn history_of(sheets: [Sheet], supplier: Str) -> History {
   updated(newest.history, own.filter_map(recorded_on), newest.number)
 }
 
+// Makes results that the clerk has been editing agree with the supplier's records as they are now.
+pub fn caught_up(history: History, sheets: [Sheet], supplier: Str) -> History {
+  own = sheets_of(sheets, supplier)
+  updated(history, own.filter_map(recorded_on), own.last()?.number else 0)
+}
+
 // The record that `sheets[at]` would get now, or none if it has no verdict. It counts the
 // supplier's other records too, even those that were issued after this sheet was started.
 pub fn record_for(

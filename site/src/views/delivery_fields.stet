@@ -12,7 +12,12 @@ const lots_shown = 20
 
 // Edits to the results are kept for each known supplier, and under "" for a new one. That way a
 // change of name never gives one supplier the results of another, and loses nothing either.
-pub data DeliveryDraft { delivery: Delivery = Delivery {}, edits: Map<Text, History> = Map() }
+// Until its cartons are drawn, a delivery's results follow any record that's issued or deleted.
+pub data DeliveryDraft {
+  delivery: Delivery = Delivery {},
+  edits: Map<Text, History> = Map(),
+  is_drawn: Bool = false,
+}
 
 fn DeliveryDraft.owner(self, sheets: [Sheet]) -> Text {
   is_new = suppliers.sheets_of(sheets, @delivery.supplier).is_empty()
@@ -20,7 +25,8 @@ fn DeliveryDraft.owner(self, sheets: [Sheet]) -> Text {
 }
 
 pub fn DeliveryDraft.history(self, sheets: [Sheet]) -> History {
-  @edits.get(@owner(sheets)) else suppliers.history_of(sheets, @delivery.supplier)
+  edited = @edits.get(@owner(sheets)) else return suppliers.history_of(sheets, @delivery.supplier)
+  if @is_drawn { edited } else { suppliers.caught_up(edited, sheets, @delivery.supplier) }
 }
 
 pub fn DeliveryDraft.set_history(edit self, history: History, sheets: [Sheet]) {

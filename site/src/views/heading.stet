@@ -50,7 +50,7 @@ pub view Heading(sheet: Sheet) {
 }
 
 fn draft_of(sheet: Sheet, others: [Sheet]) -> DeliveryDraft {
-  var draft = DeliveryDraft { delivery: sheet.delivery }
+  var draft = DeliveryDraft { delivery: sheet.delivery, is_drawn: true }
   draft.set_history(sheet.history, others)
   draft
 }

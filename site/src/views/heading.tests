@@ -1,5 +1,5 @@
 import test_tabs { css }
-import ../helpers { cartons, enter_delivery, pass_the_rest, start_sheet }
+import ../helpers { cartons, enter_delivery, issue_record, pass_the_rest, start_sheet }
 
 with test_tabs
 
@@ -50,4 +50,20 @@ test "correcting an older sheet points to the supplier's newest" {
   tab.visit("/sheets/1")
   tab.click("Correct details")
   expect tab.has_text(css(".effect"), "Later inspections follow the results on IR-0002")
+}
+
+test "correcting a sheet doesn't bring in results that were issued after its draw" {
+  tab = start_sheet()
+  for _ in 0..2 {
+    tab.click("Receive")
+    enter_delivery(tab)
+    tab.click("Draw the cartons")
+    tab.click("Cracked")
+    issue_record(tab)
+  }
+
+  tab.visit("/sheets/1")
+  tab.click("Correct details")
+  tab.click("Save")
+  expect tab.is_visible("50 pieces still to examine.")
 }

@@ -1,5 +1,5 @@
-import test_tabs { css, open_tab }
-import ../helpers { enter_delivery }
+import test_tabs { css, open_tab, wait }
+import ../helpers { enter_delivery, issue_record, start_sheet }
 
 with test_tabs
 
@@ -59,4 +59,18 @@ test "the clerk is told if a saved sheet can't be read" {
   tab.store_file("sheets/1", "damaged".bytes)
   tab.reload()
   expect tab.has_text(css(".alert"), "Some saved data couldn't be read")
+}
+
+test "a rejection that's issued while the form is half filled counts for the draw" {
+  tab = start_sheet()
+  other = open_tab("/sheets/1")
+  tab.click("Receive")
+  enter_delivery(tab)
+  tab.click("Add: Rejected")
+  other.click("Cracked")
+  issue_record(other)
+  wait(1s)
+  expect tab.texts(css(".lots li")) == ["Rejected", "Rejected IR-0001"]
+  tab.click("Draw the cartons")
+  expect tab.is_visible("80 pieces still to examine.")
 }
