@@ -51,6 +51,8 @@ pub type Sheet {
       judge(scheme_of(@band, @history.standing(@switching).level, @lot), grades_of(@entries))
     outcome_of(verdict) == @records[@records.size - 1].outcome
   }
+  // Nothing changes the draw, and that goes for any method that's added later.
+  claim every method { @picks == old @picks and @lot == old @lot }
 
 pub Sheet is Json
 
@@ -100,6 +102,10 @@ pub fn Sheet.verdict(self) -> Verdict {
 pub fn Sheet.outcome(self) -> Outcome? { outcome_of(@verdict()) }
 
 fn outcome_of(verdict: Verdict) -> Outcome? {
+  claim (result is none) == (verdict is :unfinished(_))
+  claim (result == :rejected) == (verdict is :rejected(_, _))
+  claim (result == :accepted) == (verdict == :accepted(:first))
+
   match verdict {
     :unfinished(_) => none
     :accepted(:first) => :accepted
@@ -120,9 +126,56 @@ pub type Change =
   | note(at: Size, text: Text)
   | correct(delivery: Delivery, history: History)
 
+spec fn Change.is_about(self, piece: Int) -> Bool {
+  match self {
+    :toggle(at, _) | :pass(at) | :clear(at) | :note(at, _) => at == piece
+    :correct(_, _) => false
+  }
+}
+
+// What a change does to the piece that it's about.
+spec fn Change.turns(self, was: Entry, now: Entry) -> Bool {
+  match self {
+    :toggle(_, ticked) => {
+      not now.is_passed
+        and now.note == was.note
+        and (every fault: Fault {
+          (now.faults.has(fault) != was.faults.has(fault)) == (fault == ticked)
+        })
+    }
+    :pass(_) => now == Entry { ..was, is_passed: was.faults.is_empty() }
+    :clear(_) => now == Entry {}
+    :note(_, text) => now == Entry { ..was, note: text }
+    :correct(_, _) => now == was
+  }
+}
+
 pub fn Sheet.apply(edit self, change: Change) {
   claim @picks == old @picks and @lot == old @lot and @band == old @band
   claim if not old @is_open { identical(self, old self) }
+
+  // A change lands on the piece that it names, and leaves every other piece's entry alone.
+  claim every at, was in old @entries {
+    if old @is_open and change.is_about(at) {
+      change.turns(was, @entries[at])
+    } else {
+      @entries[at] == was
+    }
+  }
+
+  // Correcting the details changes only those, and a change to a piece leaves them alone.
+  claim if old @is_open and change is :correct(delivery, history) {
+    identical(self, Sheet { ..old self, delivery, history })
+  } else {
+    identical(self, Sheet { ..old self, entries: @entries })
+  }
+
+  // A piece never comes to count as examined unless the clerk passes it or ticks a fault on it.
+  claim every at, was in old @entries {
+    if was.grade() == :unexamined and @entries[at].grade() != :unexamined {
+      change == :pass(at) or (change is :toggle(ticked, _) and ticked == at)
+    }
+  }
 
   // Nothing marks a piece as sound but the clerk's passing that very piece.
   claim every at in 0..@entries.size {
@@ -144,7 +197,13 @@ pub fn Sheet.apply(edit self, change: Change) {
 // Does nothing if the sheet is already closed, or if the record doesn't fit it. Another tab may
 // have corrected the sheet since the record was worked out.
 pub fn Sheet.issue(edit self, record: Record) {
-  claim @picks == old @picks and @entries == old @entries
+  claim identical(self, Sheet { ..old self, records: @records, is_open: @is_open })
+  spec eases = record.outcome == :rejected and Int(record.next.level) < Int(old @level())
+  claim if old @is_open and old @outcome() == record.outcome and not eases {
+    @records == old @records + [record] and not @is_open
+  } else {
+    identical(self, old self)
+  }
 
   if not @is_open or @outcome() != record.outcome { return }
   if record.outcome == :rejected and record.next.level.is_easier_than(@level()) { return }
@@ -153,7 +212,7 @@ pub fn Sheet.issue(edit self, record: Record) {
 }
 
 pub fn Sheet.reopen(edit self) {
-  claim @picks == old @picks and @entries == old @entries and @records == old @records
+  claim identical(self, Sheet { ..old self, is_open: true })
 
   @is_open = true
 }

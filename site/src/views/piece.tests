@@ -1,4 +1,4 @@
-import test_tabs { css, open_tab, wait }
+import test_tabs { BrowserTab, css, open_tab, wait }
 import ../helpers { cartons, choose, start_sheet }
 
 with test_tabs
@@ -52,4 +52,28 @@ test "two tabs can work on one sheet" {
   wait(1s)
   expect tab.count(css(".tile[data-grade=sound]")) == 6
   expect other.count(css(".tile[data-grade=sound]")) == 6
+}
+
+fn is_the_only_one_examined(tab: BrowserTab, tile: Str) -> Bool {
+  tab.count(tile) == 1 and tab.count(css(".tile[data-grade=unexamined]")) == 49
+}
+
+test "each control and key changes the chosen piece, and no other" {
+  tab = start_sheet()
+  piece = "{cartons(tab)[2]}, piece 4"
+  tab.click("{piece}: unexamined")
+  tab.click("Burr")
+  expect is_the_only_one_examined(tab, "{piece}: minor")
+  tab.press("2")
+  expect is_the_only_one_examined(tab, "{piece}: major")
+  tab.click("Clear")
+  tab.press("0")
+  expect is_the_only_one_examined(tab, "{piece}: sound")
+  tab.click("{piece}: sound")
+  tab.click("Clear")
+  tab.click("No faults")
+  expect is_the_only_one_examined(tab, "{piece}: sound")
+  tab.click("Pass the rest of {cartons(tab)[2]}")
+  expect tab.count(css(".carton:nth-of-type(3) .tile[data-grade=sound]")) == 10
+  expect tab.count(css(".tile[data-grade=unexamined]")) == 40
 }
