@@ -58,6 +58,8 @@ pub Sheet is Json
 
 pub fn Sheet.new(number: Int, arrival: Arrival, plan: Plan, started: Moment, seed: Int) -> Sheet {
   claim every entry in result.entries { entry.grade() == :unexamined }
+  claim result.lot == arrival.lot and result.band == plan.bands.covering(arrival.lot.size)
+  claim result.history == arrival.history and result.switching == plan.switching
 
   lot = arrival.lot
   band = plan.bands.covering(lot.size)
@@ -75,9 +77,25 @@ pub fn Sheet.new(number: Int, arrival: Arrival, plan: Plan, started: Moment, see
   }
 }
 
-pub fn Sheet.level(self) -> Level { @history.standing(@switching).level }
+pub fn Sheet.level(self) -> Level {
+  claim result == @history.level(@switching)
 
-pub fn Sheet.scheme(self) -> Scheme { scheme_of(@band, @level(), @lot) }
+  @history.standing(@switching).level
+}
+
+pub fn Sheet.scheme(self) -> Scheme {
+  spec planned = match @history.level(@switching) {
+    :reduced => @band.reduced
+    :normal => @band.normal
+    :tightened => @band.tightened
+  }
+
+  claim result.first == min(planned.first, @lot.size)
+  claim result.total() == min(planned.first + planned.second, @lot.size)
+  claim if @lot.size >= planned.total() { result == planned }
+
+  scheme_of(@band, @level(), @lot)
+}
 
 pub fn scheme_of(band: Band, level: Level, lot: Lot) -> Scheme {
   band.scheme(level).fitted(lot.size)

@@ -68,9 +68,76 @@ pub data PastLot { outcome: Outcome, sheet: Int? = none, tightens: Bool = false 
 // A supplier's results, oldest first, and the level that it was on before them.
 pub data History { start: Level = :normal, lots: List<PastLot> = [] }
 
+// The level after the first `count` results, as the plan words it. This looks back over the lots,
+// where the code keeps counters.
+pub spec fn History.level_after(self, count: Int, rules: Switching) -> Level {
+  decreases max(count, 0)
+
+  if not (0 < count <= @lots.size) { return @start }
+  lot = @lots[count - 1]
+  level = @level_after(count - 1, rules)
+  if lot.outcome == :rejected {
+    is_second = any at in max(count - rules.window, 0)..count - 1 { @lots[at].outcome == :rejected }
+    return if level == :tightened or is_second or lot.tightens { :tightened } else { :normal }
+  }
+
+  if level == :reduced {
+    return if lot.outcome == :accepted { :reduced } else { :normal }
+  }
+
+  needed = if level == :tightened { rules.to_normal } else { rules.to_reduced }
+  has_earned_easing = count >= needed and every at in count - needed..count {
+    @level_after(at, rules) == level and helps_to_ease(@lots[at].outcome, level)
+  }
+
+  if not has_earned_easing { level } else if level == :tightened { :normal } else { :reduced }
+}
+
+// A lot that needed a second sample helps to end tightened inspection, but not to earn reduced.
+spec fn helps_to_ease(outcome: Outcome, level: Level) -> Bool {
+  match level {
+    :tightened => outcome != :rejected
+    :normal => outcome == :accepted
+    :reduced => false
+  }
+}
+
+pub spec fn History.level(self, rules: Switching) -> Level { @level_after(@lots.size, rules) }
+
+// Whether the first `count` results end in exactly `run` lots that help to ease their last level.
+spec fn History.has_run(self, count: Int, run: Int, rules: Switching) -> Bool {
+  level = @level_after(count, rules)
+  run <= count <= @lots.size and every at in max(count - run - 1, 0)..count {
+    (@level_after(at, rules) == level and helps_to_ease(@lots[at].outcome, level))
+      == (at >= count - run)
+  }
+}
+
+// Whether `notice` is what's left of the latest rejection's window.
+spec fn has_notice(lots: [PastLot], notice: Int, rules: Switching) -> Bool {
+  latest = lots.size + notice - rules.window
+  (notice == 0 or lots.get(latest)?.outcome == :rejected)
+    and every at, lot in lots { at <= latest or lot.outcome != :rejected }
+}
+
 pub fn History.standing(self, rules: Switching) -> Standing {
+  claim result.level == @level(rules)
+  claim @has_run(@lots.size, result.run, rules) and has_notice(@lots, result.notice, rules)
+
+  // The smallest sample is never used while a recent lot was rejected or doubtful.
+  claim if result.level == :reduced {
+    every at in max(@lots.size - rules.to_reduced, 0)..@lots.size { @lots[at].outcome == :accepted }
+  }
+
   var standing = Standing { level: @start }
-  for lot in @lots {
+  for done, lot in @lots {
+    invariant standing.level == @level_after(done, rules)
+    invariant @has_run(done, standing.run, rules)
+    invariant has_notice(@lots[..done], standing.notice, rules)
+    invariant if standing.level == :reduced {
+      every at in max(done - rules.to_reduced, 0)..done { @lots[at].outcome == :accepted }
+    }
+
     standing = standing.after(lot.outcome, rules)
     if lot.tightens { standing.level = :tightened }
   }
