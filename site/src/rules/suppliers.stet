@@ -64,6 +64,22 @@ pub fn record_for(
   now: Moment,
 ) -> Record? {
   require at < sheets.size
+  claim result?.outcome == sheets[at].outcome()
+
+  // A rejection's record never eases inspection, from this lot's level or from the supplier's.
+  claim if result is some(record) and record.outcome == :rejected {
+    record.next.level != :reduced
+      and Int(record.next.level) >= Int(sheets[at].level())
+      and Int(record.next.level)
+        >= Int(history_of(sheets, sheets[at].delivery.supplier).level(switching))
+  }
+
+  // Every record gives the standing that the supplier's results will lead to.
+  claim if result is some(record) {
+    recorded = Recorded { sheet: sheets[at].number, outcome: record.outcome, hold: record.hold }
+    sheets_of(sheets, sheets[at].delivery.supplier).last() is some(newest)
+      and record.next == history_with(sheets, at, recorded, newest).standing(switching)
+  }
 
   sheet = sheets[at]
   supplier = sheet.delivery.supplier
@@ -86,10 +102,56 @@ pub fn record_for(
   Record { at: now, inspector, outcome, next, switching, hold: recorded.hold }
 }
 
+// `later` is `sheets` once the record has been issued. The supplier's next sheet then starts from
+// just what the record says, so a rejection doesn't ease that either.
+pub proof fn the_next_sheet_follows_the_record(
+  sheets: [Sheet],
+  later: [Sheet],
+  at: Size,
+  record: Record,
+) {
+  require at < sheets.size and later.size == sheets.size
+  require record_for(sheets, at, record.switching, record.inspector, record.at) == record
+  require later[..at] == sheets[..at] and later[at + 1..] == sheets[at + 1..]
+
+  spec was = sheets[at]
+  spec now = later[at]
+
+  require now.records.last() == record
+  require now.number == was.number and now.delivery == was.delivery and now.history == was.history
+
+  claim history_of(later, now.delivery.supplier).standing(record.switching) == record.next
+
+  spec supplier = was.delivery.supplier
+  spec recorded = Recorded { sheet: was.number, outcome: record.outcome, hold: record.hold }
+  split_at(sheets, at)
+  split_at(later, at)
+  prove recorded_on(now) == recorded
+  prove recorded_for(later, supplier)
+    == recorded_for(sheets[..at], supplier) + [recorded] + recorded_for(sheets[at + 1..], supplier)
+  prove sheets_of(later, supplier).last()?.number == sheets_of(sheets, supplier).last()?.number
+  prove sheets_of(later, supplier).last()?.history == sheets_of(sheets, supplier).last()?.history
+  prove sheets_of(sheets, supplier).last() is some(newest)
+    and history_of(later, supplier) == history_with(sheets, at, recorded, newest)
+}
+
+proof fn split_at(sheets: [Sheet], at: Size) {
+  require at < sheets.size
+
+  spec name = sheets[at].delivery.supplier
+  claim sheets_of(sheets, name)
+    == sheets_of(sheets[..at], name) + [sheets[at]] + sheets_of(sheets[at + 1..], name)
+
+  prove sheets == sheets[..at] + [sheets[at]] + sheets[at + 1..]
+}
+
 // The supplier's results as they'll be once `sheets[at]` counts as `recorded`.
 fn history_with(sheets: [Sheet], at: Size, recorded: Recorded, newest: Sheet) -> History {
+  claim if recorded.comes_last(newest.number) { result.upholds(recorded.lot()) }
+
   supplier = sheets[at].delivery.supplier
   all = recorded_for(sheets[..at], supplier) + [recorded] + recorded_for(sheets[at + 1..], supplier)
+  prove all.has(recorded)
   updated(newest.history, all, newest.number)
 }
 
@@ -97,6 +159,9 @@ fn history_with(sheets: [Sheet], at: Size, recorded: Recorded, newest: Sheet) ->
 // can differ from the newest sheet's, and the plan may have changed, so it's the strictest of
 // three.
 fn floor_after_rejecting(sheet: Sheet, sheets: [Sheet], switching: Switching) -> Level {
+  claim result != :reduced and Int(result) >= Int(sheet.level())
+  claim Int(result) >= Int(history_of(sheets, sheet.delivery.supplier).level(switching))
+
   supplier = sheet.delivery.supplier
   current = history_of(sheets, supplier).standing(switching)
   (listed, _) = refreshed(sheet.history, recorded_for(sheets, supplier))
@@ -106,9 +171,17 @@ fn floor_after_rejecting(sheet: Sheet, sheets: [Sheet], switching: Switching) ->
 
 // Keeps the results that were entered by hand, and makes the rest agree with the records.
 fn updated(history: History, all: [Recorded], newest: Int) -> History {
+  claim every one in all {
+    if one.comes_last(newest) { result.upholds(one.lot()) }
+  }
+
   (listed, unlisted) = refreshed(history, all.filter(one => not one.comes_last(newest)))
   held = all.filter(one => one.comes_last(newest)).map(one => one.lot())
-  History { ..listed, lots: listed.lots + unlisted + held }
+  prove every one in all {
+    if one.comes_last(newest) { held.has(one.lot()) }
+  }
+
+  History { ..listed, lots: listed.lots + unlisted }.followed_by(held)
 }
 
 // Makes the results that a history lists agree with the records, and returns the others apart.

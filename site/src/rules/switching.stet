@@ -144,3 +144,36 @@ pub fn History.standing(self, rules: Switching) -> Standing {
 
   standing
 }
+
+// Whether the level is still as strict as this rejection made it, whatever the plan's rules are.
+pub spec fn History.upholds(self, rejection: PastLot) -> Bool {
+  every rules: Switching {
+    if rejection.tightens { @level(rules) == :tightened } else { @level(rules) != :reduced }
+  }
+}
+
+pub fn History.followed_by(self, rejections: [PastLot]) -> History {
+  proved require every lot in rejections { lot.outcome == :rejected }
+  claim every lot in rejections { result.upholds(lot) }
+
+  longer = History { ..self, lots: @lots + rejections }
+  prove every at, lot in rejections { longer.upholds(lot) } by {
+    longer.rejection_is_upheld(@lots.size + at)
+  }
+
+  longer
+}
+
+// Only an acceptance can undo what the rejection at `at` did.
+proof fn History.rejection_is_upheld(self, at: Int) {
+  require 0 <= at < @lots.size
+  require every later in at..@lots.size { @lots[later].outcome == :rejected }
+  claim @upholds(@lots[at])
+
+  prove every rules: Switching {
+    every count in at + 1..=@lots.size {
+      level = @level_after(count, rules)
+      if @lots[at].tightens { level == :tightened } else { level != :reduced }
+    }
+  }
+}
