@@ -1,7 +1,8 @@
 // Carries a supplier's results from one sheet to the next. The sheets are in order of number.
 import unicode
+import ./carrying { Recorded, carries, refreshed, updated }
 import ./sheet { Hold, Record, Sheet }
-import ./switching { History, Level, Outcome, PastLot, Switching, stricter }
+import ./switching { History, Level, Switching, stricter }
 
 pub fn sheets_of(sheets: [Sheet], supplier: Str) -> List<Sheet> {
   key = unicode.name_key(supplier)
@@ -18,21 +19,10 @@ pub fn names(sheets: [Sheet]) -> List<Text> {
   spellings.values()
 }
 
-// What a sheet's last record counts as for its supplier.
-data Recorded { sheet: Int, outcome: Outcome, hold: Hold? }
-  where outcome == :rejected or hold is none
-
-fn Recorded.lot(self) -> PastLot {
-  PastLot { outcome: @outcome, sheet: @sheet, tightens: @hold?.level == :tightened }
-}
-
-// A held rejection stays the newest result until another sheet is drawn, and lists it.
-fn Recorded.comes_last(self, newest: Int) -> Bool {
-  @hold is some(hold) and hold.newest_sheet >= newest
-}
-
 // A sheet that has been reopened keeps its last result until it's issued again.
 fn recorded_on(sheet: Sheet) -> Recorded? {
+  claim result?.outcome == sheet.records.last()?.outcome
+
   record = try sheet.records.last()
   Recorded { sheet: sheet.number, outcome: record.outcome, hold: record.hold }
 }
@@ -43,6 +33,9 @@ fn recorded_for(sheets: [Sheet], supplier: Str) -> List<Recorded> {
 
 // The results that the supplier's next sheet starts from.
 pub fn history_of(sheets: [Sheet], supplier: Str) -> History {
+  spec entered = sheets_of(sheets, supplier).last()?.history else History {}
+  claim carries(result, entered, recorded_for(sheets, supplier))
+
   own = sheets_of(sheets, supplier)
   newest = own.last() else return History {}
   updated(newest.history, own.filter_map(recorded_on), newest.number)
@@ -50,6 +43,8 @@ pub fn history_of(sheets: [Sheet], supplier: Str) -> History {
 
 // Makes results that the clerk has been editing agree with the supplier's records as they are now.
 pub fn caught_up(history: History, sheets: [Sheet], supplier: Str) -> History {
+  claim carries(result, history, recorded_for(sheets, supplier))
+
   own = sheets_of(sheets, supplier)
   updated(history, own.filter_map(recorded_on), own.last()?.number else 0)
 }
@@ -156,8 +151,7 @@ fn history_with(sheets: [Sheet], at: Size, recorded: Recorded, newest: Sheet) ->
 }
 
 // The easiest level that a rejection may leave the supplier on. The results on the rejected sheet
-// can differ from the newest sheet's, and the plan may have changed, so it's the strictest of
-// three.
+// can differ from the newest sheet's, and the plan may have changed, so the strictest counts.
 fn floor_after_rejecting(sheet: Sheet, sheets: [Sheet], switching: Switching) -> Level {
   claim result != :reduced and Int(result) >= Int(sheet.level())
   claim Int(result) >= Int(history_of(sheets, sheet.delivery.supplier).level(switching))
@@ -167,33 +161,4 @@ fn floor_after_rejecting(sheet: Sheet, sheets: [Sheet], switching: Switching) ->
   (listed, _) = refreshed(sheet.history, recorded_for(sheets, supplier))
   by_its_own_results = listed.standing(switching).after(:rejected, switching)
   stricter(sheet.level(), stricter(current.level, by_its_own_results.level))
-}
-
-// Keeps the results that were entered by hand, and makes the rest agree with the records.
-fn updated(history: History, all: [Recorded], newest: Int) -> History {
-  claim every one in all {
-    if one.comes_last(newest) { result.upholds(one.lot()) }
-  }
-
-  (listed, unlisted) = refreshed(history, all.filter(one => not one.comes_last(newest)))
-  held = all.filter(one => one.comes_last(newest)).map(one => one.lot())
-  prove every one in all {
-    if one.comes_last(newest) { held.has(one.lot()) }
-  }
-
-  History { ..listed, lots: listed.lots + unlisted }.followed_by(held)
-}
-
-// Makes the results that a history lists agree with the records, and returns the others apart.
-fn refreshed(history: History, all: [Recorded]) -> (History, List<PastLot>) {
-  var lots = List<PastLot>(), unlisted = Map.of(all, one => (one.sheet, one.lot()))
-  for lot in history.lots {
-    match lot.sheet {
-      none => lots.push(lot)
-      some(number) => if unlisted.swap_remove(number) is some(current) { lots.push(current) }
-    }
-  }
-
-  others = all.filter(one => unlisted.has(one.sheet)).map(one => one.lot())
-  (History { start: history.start, lots }, others)
 }

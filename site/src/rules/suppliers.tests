@@ -3,7 +3,7 @@ import ./draw { Lot }
 import ./faults { Fault }
 import ./sheet { Arrival, Delivery }
 import ./standard_plan { standard_plan }
-import ./switching { Level }
+import ./switching { Outcome, PastLot }
 
 const cracked = Fault { severity: :critical, name: "Cracked" }
 const usual = Switching { window: 5, to_normal: 5, to_reduced: 10 }
@@ -167,4 +167,13 @@ test "a record that eased inspection in an earlier version is still read, and a 
   correct(edit sheets[1], [])
   sheets[0].reopen()
   expect issue(edit sheets, 0) == :tightened and next_sheet_level(sheets) == :tightened
+}
+
+test "results keep their order on the newest sheet, and the others follow by number" {
+  var sheets = List<Sheet>()
+  for _ in 0..3 { receive(edit sheets, "Acme") }
+  _ = accept(edit sheets, 2)
+  receive(edit sheets, "Acme", by_hand: [:accepted])
+  for at in [3, 1, 0] { _ = accept(edit sheets, at) }
+  expect history_of(sheets, "Acme").lots.map(lot => lot.sheet else 0) == [3, 0, 1, 2, 4]
 }
