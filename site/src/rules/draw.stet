@@ -16,7 +16,7 @@ pub fn Lot.has(self, pick: Pick) -> Bool {
     and (pick.carton - 1) * @per_carton + pick.nth <= @size
 }
 
-spec fn all_differ<T: Equal>(items: [T]) -> Bool {
+pub spec fn all_differ<T: Equal>(items: [T]) -> Bool {
   every later in 0..items.size {
     every earlier in 0..later { items[earlier] != items[later] }
   }

@@ -1,6 +1,6 @@
 // One lot's inspection sheet, from the draw to the record.
 import json { Json }
-import ./draw { Lot, Pick, draw }
+import ./draw { Lot, Pick, all_differ, draw }
 import ./faults { Entry, Fault, Grade }
 import ./plan { Band, Plan }
 import ./scheme { Scheme }
@@ -59,6 +59,7 @@ pub Sheet is Json
 pub fn Sheet.new(number: Int, arrival: Arrival, plan: Plan, started: Moment, seed: Int) -> Sheet {
   claim every entry in result.entries { entry.grade() == :unexamined }
   claim result.lot == arrival.lot and result.band == plan.bands.covering(arrival.lot.size)
+  claim all_differ(result.picks) and every pick in result.picks { arrival.lot.has(pick) }
   claim result.history == arrival.history and result.switching == plan.switching
 
   lot = arrival.lot

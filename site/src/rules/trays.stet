@@ -1,5 +1,6 @@
 // Lays a sheet's pieces out as the clerk works through them: by sample, and then by carton.
-import ./faults { Entry, Tally, tally }
+import ./draw { Pick, all_differ }
+import ./faults { Entry, Grade, Tally, tally }
 import ./sheet { Sheet }
 
 // A piece is set aside if it has an entry, but a correction has left it out of both samples.
@@ -14,14 +15,41 @@ pub data Pull { key carton: Int, pieces: List<Size> }
 
 // How many pieces the verdict is based on.
 pub fn required(sheet: Sheet) -> Size {
+  claim 1 <= sheet.scheme().first <= result <= sheet.entries.size
+
   if sheet.verdict().stage() == :first { sheet.scheme().first } else { sheet.scheme().total() }
 }
 
+// The verdict rests on the required pieces alone, and on whether any piece at all is critical.
+pub proof fn no_other_piece_matters(sheet: Sheet, other: Sheet) {
+  require other.scheme() == sheet.scheme()
+  require other.grades()[..required(sheet)] == sheet.grades()[..required(sheet)]
+  require other.grades().has(:faulty(:critical)) == sheet.grades().has(:faulty(:critical))
+  claim other.verdict() == sheet.verdict()
+
+  prove other.grades()[..sheet.scheme().first] == sheet.grades()[..sheet.scheme().first]
+}
+
+// Each required piece belongs in just one of the samples. Any other is shown if it has an entry.
+spec fn belongs(sheet: Sheet, at: Int, tray: Tray) -> Bool {
+  match tray {
+    :first => 0 <= at < sheet.scheme().first
+    :second => sheet.scheme().first <= at < required(sheet)
+    :aside => required(sheet) <= at < sheet.entries.size and sheet.entries[at] != Entry {}
+  }
+}
+
 pub fn tray_of(sheet: Sheet, at: Size) -> Tray {
+  claim every tray: Tray {
+    if belongs(sheet, at, tray) { result == tray }
+  }
+
   if at < sheet.scheme().first { :first } else if at < required(sheet) { :second } else { :aside }
 }
 
 pub fn pieces_in(sheet: Sheet, tray: Tray) -> List<Size> {
+  claim all_differ(result) and every at: Size { result.has(at) == belongs(sheet, at, tray) }
+
   all: List<Size> = List.filled_by(sheet.picks.size, at => at)
   match tray {
     :first => all[..sheet.scheme().first]
@@ -31,6 +59,9 @@ pub fn pieces_in(sheet: Sheet, tray: Tray) -> List<Size> {
 }
 
 pub fn in_use(sheet: Sheet) -> List<Tray> {
+  claim all_differ(result)
+  claim every tray: Tray { result.has(tray) == (pieces_in(sheet, tray).size > 0) }
+
   Tray.all.filter(tray => not pieces_in(sheet, tray).is_empty())
 }
 
@@ -39,20 +70,77 @@ pub fn tally_of(sheet: Sheet, tray: Tray) -> Tally {
 }
 
 pub fn pulls(sheet: Sheet, tray: Tray) -> List<Pull> {
-  var by_carton = Map<Int, List<Size>>()
-  for at in pieces_in(sheet, tray) { by_carton.get_or_insert(sheet.picks[at].carton, []).push(at) }
-  by_carton.map((carton, pieces) => Pull { carton, pieces }).sorted_by(pull => pull.carton)
+  // The clerk is shown each of the tray's pieces just once, under the carton that it's drawn from.
+  claim is_permutation(result.flat_map(pull => pull.pieces), pieces_in(sheet, tray))
+  claim every pull in result {
+    pull.pieces.size > 0 and every at in pull.pieces { sheet.picks.get(at)?.carton == pull.carton }
+  }
+
+  claim all_differ(result.map(pull => pull.carton))
+
+  by_carton(pieces_in(sheet, tray), sheet.picks)
+}
+
+// Each pull has all of its carton's pieces, and no carton has two pulls.
+spec fn are_cartons_of(pulls: [Pull], pieces: [Size], picks: [Pick]) -> Bool {
+  all_differ(pulls.map(pull => pull.carton)) and every pull in pulls {
+    pull.pieces == pieces.filter(at => picks.get(at)?.carton == pull.carton)
+  }
+}
+
+fn by_carton(pieces: [Size], picks: [Pick]) -> List<Pull> {
+  proved require every at in pieces { at < picks.size }
+  claim is_permutation(result.flat_map(pull => pull.pieces), pieces)
+  claim are_cartons_of(result, pieces, picks) and every pull in result { pull.pieces.size > 0 }
+
+  groups = pieces.group_by(at => picks[at].carton)
+  unsorted = groups.map((carton, group) => Pull { carton, pieces: group })
+  prove are_cartons_of(unsorted, pieces, picks)
+  prove every at in pieces {
+    any pull in unsorted { pull.carton == picks[at].carton }
+  }
+
+  sorted = unsorted.sorted_by(pull => pull.carton)
+  prove are_cartons_of(sorted, pieces, picks)
+  prove every at in pieces {
+    any pull in sorted { pull.carton == picks[at].carton }
+  }
+
+  prove every at: Size {
+    sorted.flat_map(pull => pull.pieces).count_of(at) == pieces.count_of(at)
+  } by {
+    only_its_carton_has(at, sorted, pieces, picks)
+  }
+
+  sorted
+}
+
+proof fn only_its_carton_has(at: Size, pulls: [Pull], pieces: [Size], picks: [Pick]) {
+  require are_cartons_of(pulls, pieces, picks)
+
+  spec is_pulled = any pull in pulls { picks.get(at)?.carton == pull.carton }
+  claim pulls.flat_map(pull => pull.pieces).count_of(at)
+    == if is_pulled { pieces.count_of(at) } else { 0 }
+
+  if pulls.size > 0 { only_its_carton_has(at, pulls[1..], pieces, picks) }
 }
 
 // This includes any that are in reserve, for a second sample or a stricter level.
 pub fn drawn_cartons(sheet: Sheet) -> Set<Int> { Set.of(sheet.picks.map(pick => pick.carton)) }
 
 pub fn opened_cartons(sheet: Sheet) -> List<Int> {
+  claim all_differ(result)
+  claim every carton: Int {
+    result.has(carton) == (any pick in sheet.picks[..required(sheet)] { pick.carton == carton })
+  }
+
   Set.of(sheet.picks[..required(sheet)].map(pick => pick.carton)).keys().sorted()
 }
 
 // A tray's pieces in the order that they're shown.
 pub fn in_order(sheet: Sheet, tray: Tray) -> List<Size> {
+  claim is_permutation(result, pieces_in(sheet, tray))
+
   pulls(sheet, tray).flat_map(pull => pull.pieces)
 }
 

@@ -53,6 +53,9 @@ pub fn judge(scheme: Scheme, grades: [Grade]) -> Verdict {
   claim (result == :unfinished(:second))
     == (not has_critical and is_inconclusive and both_pass and not all_examined(two))
 
+  // The stage decides which pieces the clerk is shown, so it has to be right for a rejection too.
+  claim (result.stage() == :second) == (is_inconclusive and faulty(one, :critical) == 0)
+
   // The clerk is never kept waiting when there's nothing left for her to examine.
   claim if result == :unfinished(:first) { not all_examined(one) }
   claim if result == :unfinished(:second) { scheme.second > 0 }
