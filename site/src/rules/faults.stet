@@ -55,7 +55,18 @@ pub fn Entry.pass(edit self) {
 
 pub data Tally { unexamined: Size, sound: Size, minor: Size, major: Size, critical: Size }
 
+pub spec fn Tally.under(self, grade: Grade) -> Int {
+  match grade {
+    :unexamined => @unexamined
+    :sound => @sound
+    :faulty(:minor) => @minor
+    :faulty(:major) => @major
+    :faulty(:critical) => @critical
+  }
+}
+
 pub fn tally(grades: [Grade]) -> Tally {
+  claim every grade: Grade { result.under(grade) == grades.count_of(grade) }
   claim result.unexamined + result.sound + result.minor + result.major + result.critical
     == grades.size
 

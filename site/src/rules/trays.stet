@@ -1,6 +1,6 @@
 // Lays a sheet's pieces out as the clerk works through them: by sample, and then by carton.
 import ./draw { Pick, all_differ }
-import ./faults { Entry, Grade, Tally, tally }
+import ./faults { Entry, Grade }
 import ./sheet { Sheet }
 
 // A piece is set aside if it has an entry, but a correction has left it out of both samples.
@@ -54,8 +54,64 @@ pub fn pieces_in(sheet: Sheet, tray: Tray) -> List<Size> {
   match tray {
     :first => all[..sheet.scheme().first]
     :second => all[sheet.scheme().first..required(sheet)]
-    :aside => all[required(sheet)..].filter(at => sheet.entries[at] != Entry {})
+    :aside => with_entries(sheet.entries, required(sheet))
   }
+}
+
+// The pieces from `start` on that aren't blank. Leaving out the blank ones loses no examined piece.
+fn with_entries(entries: [Entry], start: Size) -> List<Size> {
+  proved require start <= entries.size
+  claim all_differ(result)
+  claim every at: Size {
+    result.has(at) == (start <= at < entries.size and entries[at] != Entry {})
+  }
+
+  claim every grade: Grade {
+    grade == :unexamined
+      or graded(result, entries, grade) == entries[start..].count(entry => entry.grade() == grade)
+  }
+
+  var pieces = List<Size>()
+  for done in start..entries.size {
+    invariant all_differ(pieces)
+    invariant every at: Size {
+      pieces.has(at) == (start <= at < done and entries[at] != Entry {})
+    }
+
+    invariant every grade: Grade {
+      grade == :unexamined
+        or graded(pieces, entries, grade)
+          == entries[start..done].count(entry => entry.grade() == grade)
+    }
+
+    if entries[done] != Entry {} { pieces.push(done) }
+  }
+
+  pieces
+}
+
+pub spec fn graded(pieces: [Size], entries: [Entry], grade: Grade) -> Int {
+  pieces.count(at => entries.get(at)?.grade() == grade)
+}
+
+pub proof fn each_piece_is_in_one_tray(sheet: Sheet, at: Size) {
+  spec is_shown =
+    at < required(sheet) or (at < sheet.entries.size and sheet.entries[at] != Entry {})
+  spec first = pieces_in(sheet, :first).count_of(at)
+  spec second = pieces_in(sheet, :second).count_of(at)
+  spec aside = pieces_in(sheet, :aside).count_of(at)
+  claim first + second + aside == if is_shown { 1 } else { 0 }
+
+  prove every tray: Tray {
+    pieces_in(sheet, tray).count_of(at) == if belongs(sheet, at, tray) { 1 } else { 0 }
+  } by {
+    comes_once(pieces_in(sheet, tray), at)
+  }
+}
+
+proof fn comes_once(pieces: [Size], at: Size) {
+  require all_differ(pieces)
+  claim pieces.count_of(at) == if pieces.has(at) { 1 } else { 0 }
 }
 
 pub fn in_use(sheet: Sheet) -> List<Tray> {
@@ -63,10 +119,6 @@ pub fn in_use(sheet: Sheet) -> List<Tray> {
   claim every tray: Tray { result.has(tray) == (pieces_in(sheet, tray).size > 0) }
 
   Tray.all.filter(tray => not pieces_in(sheet, tray).is_empty())
-}
-
-pub fn tally_of(sheet: Sheet, tray: Tray) -> Tally {
-  tally(pieces_in(sheet, tray).map(at => sheet.entries[at].grade()))
 }
 
 pub fn pulls(sheet: Sheet, tray: Tray) -> List<Pull> {
@@ -159,12 +211,6 @@ pub fn next_unexamined(sheet: Sheet, at: Size) -> Size? {
   pieces = in_order(sheet, tray_of(sheet, at))
   place = try pieces.find(at)
   unexamined(sheet, pieces[place + 1..] + pieces[..place]).first()
-}
-
-// The counts that the verdict rests on. A critical piece counts even if it's set aside.
-pub fn counted(sheet: Sheet) -> Tally {
-  grades = sheet.grades()
-  Tally { ..tally(grades[..required(sheet)]), critical: tally(grades).critical }
 }
 
 // The piece that's `steps` further along the same tray.

@@ -1,6 +1,7 @@
 // An open sheet, where the pieces are examined.
 import widgets/shortcuts
 import widgets/tabs
+import ../rules/counts
 import ../rules/sheet { Change, Sheet }
 import ../rules/trays { Tray }
 import ../store
@@ -50,7 +51,7 @@ pub view Bench(sheet: Sheet, children: view()) {
     <VerdictCard sheet={sheet}>
       if sheet.verdict() == :unfinished(:second) and @tray != :second {
         <button class="primary" on.click={open_tray(:second)}>
-          is_begun = trays.tally_of(sheet, :second).unexamined < sheet.scheme().second
+          is_begun = counts.tally_of(sheet, :second).unexamined < sheet.scheme().second
           if is_begun { "Back to the second sample" } else { "Pull {sheet.scheme().second} more" }
         </button>
       }
@@ -95,7 +96,7 @@ view TrayTabs(sheet: Sheet, selected: Tray, on.select: Tray) {
     view label(tray) {
       size = trays.pieces_in(sheet, tray).size
       "{tray.label} "
-      <span class="badge">"{size - trays.tally_of(sheet, tray).unexamined}/{size}"</span>
+      <span class="badge">"{size - counts.tally_of(sheet, tray).unexamined}/{size}"</span>
     }
   </tabs.Tabs>
 }

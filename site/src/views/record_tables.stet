@@ -1,6 +1,7 @@
 // The two tables on a record.
 import fields
 import extra/data_table { column }
+import ../rules/counts
 import ../rules/faults { Tally }
 import ../rules/sheet { Sheet }
 import ../rules/trays { Tray }
@@ -10,11 +11,8 @@ pub data Counts { sample: Text, pieces: Int, found: Tally }
 pub Counts is fields.Fields
 
 pub view CountsTable(sheet: Sheet) {
-  live rows = trays.in_use(sheet).map(tray => Counts {
-    sample: tray.label,
-    pieces: trays.pieces_in(sheet, tray).size,
-    found: trays.tally_of(sheet, tray),
-  })
+  live rows = counts.rows(sheet)
+    .map(row => Counts { sample: row.tray.label, pieces: row.pieces, found: row.found })
 
   live columns = [
     column("sample", "Sample", sortable: false),
@@ -42,28 +40,20 @@ pub view CountsTable(sheet: Sheet) {
 pub data Finding { piece: Text, sample: Text, grade: Text, details: Text }
 pub Finding is fields.Fields
 
-fn findings(sheet: Sheet) -> List<Finding> {
-  var found = List<Finding>()
-  for tray in Tray.all {
-    for at in trays.in_order(sheet, tray) {
-      entry = sheet.entries[at]
-      var details = entry.faults.map(fault => fault.name)
-      if not entry.note.is_blank() { details.push("“{entry.note.trim()}”") }
-      if details.is_empty() { continue }
-      found.push(Finding {
-        piece: wording.piece_name(sheet.picks[at]),
-        sample: tray.label,
-        grade: wording.grade_name(entry.grade()),
-        details: details.join(", "),
-      })
-    }
+fn finding_on(sheet: Sheet, at: Size) -> Finding {
+  entry = sheet.entries[at]
+  var details = entry.faults.map(fault => fault.name)
+  if not entry.note.is_blank() { details.push("“{entry.note.trim()}”") }
+  Finding {
+    piece: wording.piece_name(sheet.picks[at]),
+    sample: trays.tray_of(sheet, at).label,
+    grade: wording.grade_name(entry.grade()),
+    details: details.join(", "),
   }
-
-  found
 }
 
 pub view FindingsTable(sheet: Sheet) {
-  live rows = findings(sheet)
+  live rows = counts.with_findings(sheet).map(at => finding_on(sheet, at))
   live columns = [
     column("piece", "Piece", sortable: false),
     column("sample", "Sample", sortable: false),

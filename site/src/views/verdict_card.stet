@@ -1,7 +1,7 @@
 // The verdict as it stands, and the reason for it.
+import ../rules/counts { counted, tally_of }
 import ../rules/faults { Severity }
 import ../rules/sheet { Sheet }
-import ../rules/trays
 import ../rules/verdict { Stage, Verdict }
 import ../wording { pieces }
 import ./gauges { Gauges }
@@ -18,7 +18,7 @@ pub view VerdictCard(sheet: Sheet, children: view()) {
       </div>
       children()
     </div>
-    <Gauges scheme={sheet.scheme()} stage={@verdict.stage()} found={trays.counted(sheet)}/>
+    <Gauges scheme={sheet.scheme()} stage={@verdict.stage()} found={counted(sheet)}/>
   </div>
 }
 
@@ -37,7 +37,7 @@ table tone(verdict: Verdict) -> Literal {
 }
 
 pub fn reason(sheet: Sheet) -> Text {
-  left = pieces(trays.counted(sheet).unexamined)
+  left = pieces(counted(sheet).unexamined)
   match sheet.verdict() {
     :unfinished(:first) => "{left} still to examine."
     :unfinished(:second) => "The first was inconclusive, with {doubts(sheet)}. Both now count together. {left} still to examine."
@@ -48,15 +48,15 @@ pub fn reason(sheet: Sheet) -> Text {
 }
 
 fn doubts(sheet: Sheet) -> Text {
-  (found, scheme) = (trays.tally_of(sheet, :first), sheet.scheme())
-  var counts = List<Text>()
-  if found.minor > scheme.minor.accept { counts.push("{found.minor} minor") }
-  if found.major > scheme.major.accept { counts.push("{found.major} major") }
-  counts.join(" and ")
+  (found, scheme) = (tally_of(sheet, :first), sheet.scheme())
+  var over = List<Text>()
+  if found.minor > scheme.minor.accept { over.push("{found.minor} minor") }
+  if found.major > scheme.major.accept { over.push("{found.major} major") }
+  over.join(" and ")
 }
 
 fn rejection(sheet: Sheet, stage: Stage, severity: Severity) -> Text {
-  found = trays.counted(sheet)
+  found = counted(sheet)
   (count, limits) = match severity {
     :minor => (found.minor, sheet.scheme().minor)
     :major => (found.major, sheet.scheme().major)
