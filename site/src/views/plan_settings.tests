@@ -1,5 +1,5 @@
 import test_tabs { css, open_tab }
-import ../helpers { start_sheet }
+import ../helpers { enter_delivery, issue_record, pass_the_rest, start_sheet }
 
 with test_tabs
 
@@ -29,4 +29,29 @@ test "a fault that leaves the checklist stays on the pieces that have it" {
   expect tab.texts(offered) == ["Scratch", "Poor finish", "Rust", "Other minor"]
   tab.click(css(".tile[data-grade=minor]"))
   expect tab.texts(offered) == ["Scratch", "Poor finish", "Rust", "Other minor", "Burr"]
+}
+
+test "a sheet keeps the rules that it was drawn under, and its record follows today's" {
+  to_reduced = "Reduce after this many first samples pass in a row"
+  tab = open_tab("/plan")
+  tab.type(to_reduced, "2")
+  tab.click("Receive")
+  enter_delivery(tab)
+  for control in ["Add: Accepted", "Add: Accepted", "Draw the cartons", "Plan"] {
+    tab.click(control)
+  }
+
+  tab.type(to_reduced, "7")
+  tab.click("Register")
+  tab.click("IR-0001")
+  tab.click("Correct details")
+  expect tab.has_text(css(".effect"), "Reduced inspection, with a first sample of 20.")
+  tab.click("Save")
+  expect tab.is_visible("20 pieces still to examine.")
+
+  pass_the_rest(tab)
+  issue_record(tab)
+  expect tab.texts(css("dd"))[4] == "Reduced"
+  expect tab.texts(css(".stamp, .next-level span")) == ["Accepted", "Normal"]
+  expect tab.has_text(css(".next-level"), "It's reduced after 4 more lots")
 }

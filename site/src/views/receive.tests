@@ -74,3 +74,17 @@ test "a rejection that's issued while the form is half filled counts for the dra
   tab.click("Draw the cartons")
   expect tab.is_visible("80 pieces still to examine.")
 }
+
+test "results that were entered by hand come from the tenth sheet, and not the ninth" {
+  tab = open_tab("/")
+  for number in 1..=10 {
+    enter_delivery(tab, size: 1)
+    if number == 10 { tab.click("Add: Rejected") }
+    tab.click("Draw the cartons")
+    tab.click("Receive")
+  }
+
+  tab.reload()
+  enter_delivery(tab)
+  expect tab.texts(css(".lots li")) == ["Rejected"]
+}

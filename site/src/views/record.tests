@@ -125,3 +125,11 @@ test "a rejection on an older, tightened sheet keeps the supplier's next sheet t
   tab.click("Draw the cartons")
   expect tab.is_visible("80 pieces still to examine.")
 }
+
+test "the record doesn't call a carton sampled if it stayed in reserve" {
+  tab = start_sheet(size: 100, per_carton: 1)
+  opened = cartons(tab)
+  pass_the_rest(tab)
+  issue_record(tab)
+  expect opened.size == 5 and tab.texts(css("dd"))[5] == opened.join(", ").replace("Carton ", "")
+}

@@ -79,3 +79,14 @@ test "a correction sets the second sample aside, and another brings it back as i
   expect tab.texts(css(".count")) == ["0 pieces", "3 pieces", "0 pieces"]
   expect cartons(tab) == drawn
 }
+
+test "the reason for a second sample gives the first sample's counts alone" {
+  tab = start_sheet()
+  find_faults(tab, "Burr", 4)
+  find_faults(tab, "Bent", 2)
+  pass_the_rest(tab)
+  tab.click("Pull 50 more")
+  find_faults(tab, "Bent", 1)
+  expect shown(tab)
+    == "Second sample needed: The first was inconclusive, with 4 minor and 2 major. Both now count together. 49 pieces still to examine."
+}
