@@ -96,6 +96,7 @@ pub fn refreshed(history: History, all: [Recorded]) -> (History, List<PastLot>) 
       any one in all { one.sheet == number and waiting == one.lot() }
     }
 
+    // A record leaves `unlisted` as it's listed, so it can't be listed twice.
     invariant every number: Int {
       is_listed = (any one in all { one.sheet == number }) and not unlisted.has(number)
       times_listed(lots, number) == if is_listed { 1 } else { 0 }

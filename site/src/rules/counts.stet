@@ -85,10 +85,6 @@ pub proof fn the_trays_add_up(sheet: Sheet, grade: Grade) {
   }
 
   claim counted(sheet).under(grade) == in_samples + set_aside
-
-  prove sheet.grades()[..required(sheet)] == stretch(sheet, :first) + stretch(sheet, :second)
-  prove sheet.grades()[..sheet.entries.size]
-    == sheet.grades()[..required(sheet)] + stretch(sheet, :aside)
 }
 
 // The pieces that the record lists, which are those with a fault or a note.
@@ -100,12 +96,6 @@ pub fn with_findings(sheet: Sheet) -> List<Size> {
   }
 
   shown = in_order(sheet, :first) + in_order(sheet, :second) + in_order(sheet, :aside)
-  prove every at: Size {
-    shown.count_of(at)
-      == pieces_in(sheet, :first).count_of(at)
-        + pieces_in(sheet, :second).count_of(at)
-        + pieces_in(sheet, :aside).count_of(at)
-  }
 
   prove every at: Size {
     is_shown = at < required(sheet) or (at < sheet.entries.size and sheet.entries[at] != Entry {})

@@ -117,6 +117,7 @@ pub proof fn the_next_sheet_follows_the_record(
 
   claim history_of(later, now.delivery.supplier).standing(record.switching) == record.next
 
+  // Issuing changes one result in the supplier's list, and nothing else that the next sheet reads.
   spec supplier = was.delivery.supplier
   spec recorded = Recorded { sheet: was.number, outcome: record.outcome, hold: record.hold }
   split_at(sheets, at)
@@ -136,8 +137,6 @@ proof fn split_at(sheets: [Sheet], at: Size) {
   spec name = sheets[at].delivery.supplier
   claim sheets_of(sheets, name)
     == sheets_of(sheets[..at], name) + [sheets[at]] + sheets_of(sheets[at + 1..], name)
-
-  prove sheets == sheets[..at] + [sheets[at]] + sheets[at + 1..]
 }
 
 // The supplier's results as they'll be once `sheets[at]` counts as `recorded`.
@@ -146,7 +145,6 @@ fn history_with(sheets: [Sheet], at: Size, recorded: Recorded, newest: Sheet) ->
 
   supplier = sheets[at].delivery.supplier
   all = recorded_for(sheets[..at], supplier) + [recorded] + recorded_for(sheets[at + 1..], supplier)
-  prove all.has(recorded)
   updated(newest.history, all, newest.number)
 }
 

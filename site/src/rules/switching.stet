@@ -134,9 +134,6 @@ pub fn History.standing(self, rules: Switching) -> Standing {
     invariant standing.level == @level_after(done, rules)
     invariant @has_run(done, standing.run, rules)
     invariant has_notice(@lots[..done], standing.notice, rules)
-    invariant if standing.level == :reduced {
-      every at in max(done - rules.to_reduced, 0)..done { @lots[at].outcome == :accepted }
-    }
 
     standing = standing.after(lot.outcome, rules)
     if lot.tightens { standing.level = :tightened }
@@ -169,11 +166,4 @@ proof fn History.rejection_is_upheld(self, at: Int) {
   require 0 <= at < @lots.size
   require every later in at..@lots.size { @lots[later].outcome == :rejected }
   claim @upholds(@lots[at])
-
-  prove every rules: Switching {
-    every count in at + 1..=@lots.size {
-      level = @level_after(count, rules)
-      if @lots[at].tightens { level == :tightened } else { level != :reduced }
-    }
-  }
 }

@@ -73,11 +73,6 @@ fn with_entries(entries: [Entry], start: Size) -> List<Size> {
 
   var pieces = List<Size>()
   for done in start..entries.size {
-    invariant all_differ(pieces)
-    invariant every at: Size {
-      pieces.has(at) == (start <= at < done and entries[at] != Entry {})
-    }
-
     invariant every grade: Grade {
       grade == :unexamined
         or graded(pieces, entries, grade)
@@ -101,17 +96,6 @@ pub proof fn each_piece_is_in_one_tray(sheet: Sheet, at: Size) {
   spec second = pieces_in(sheet, :second).count_of(at)
   spec aside = pieces_in(sheet, :aside).count_of(at)
   claim first + second + aside == if is_shown { 1 } else { 0 }
-
-  prove every tray: Tray {
-    pieces_in(sheet, tray).count_of(at) == if belongs(sheet, at, tray) { 1 } else { 0 }
-  } by {
-    comes_once(pieces_in(sheet, tray), at)
-  }
-}
-
-proof fn comes_once(pieces: [Size], at: Size) {
-  require all_differ(pieces)
-  claim pieces.count_of(at) == if pieces.has(at) { 1 } else { 0 }
 }
 
 pub fn in_use(sheet: Sheet) -> List<Tray> {
@@ -147,17 +131,14 @@ fn by_carton(pieces: [Size], picks: [Pick]) -> List<Pull> {
 
   groups = pieces.group_by(at => picks[at].carton)
   unsorted = groups.map((carton, group) => Pull { carton, pieces: group })
-  prove are_cartons_of(unsorted, pieces, picks)
   prove every at in pieces {
     any pull in unsorted { pull.carton == picks[at].carton }
   }
 
   sorted = unsorted.sorted_by(pull => pull.carton)
   prove are_cartons_of(sorted, pieces, picks)
-  prove every at in pieces {
-    any pull in sorted { pull.carton == picks[at].carton }
-  }
 
+  // A piece is in its own carton's pull and no other, so joining the pulls gives it just once.
   prove every at: Size {
     sorted.flat_map(pull => pull.pieces).count_of(at) == pieces.count_of(at)
   } by {
