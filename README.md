@@ -20,25 +20,34 @@ It's written in Stet, whose pages are experimental. The only browser that it has
 
 Serve it at the top of a site that answers unknown paths, such as /sheets/1, with index.html.
 
-## An open question
+## Open questions
 
 Should a major piece count against the minor limit too? The brief says that a piece counts once, so it doesn't. But that means that finding a major fault on a minor piece lowers the minor count, which can turn a borderline lot into an accepted one.
 
+Should signing an old rejection again undo the easing that the supplier has earned since? It does, even if only a typo was corrected. Otherwise the revision would read Tightened, Rejected and next Normal, or give a level that the next sheet doesn't use. This errs toward more inspection.
+
 ## The rules, and what's proved
 
-These are proved for every input, in site/src/rules.
+These are proved for every input, in site/src/rules. A proof covers the calls that return, and stops where a screen takes its answer.
 
 - **A piece with several faults counts once, under its worst.** (faults.stet)
-- **A lot is never accepted while a required piece is unexamined.** A piece starts unexamined, and no change makes it sound but passing that piece. Working out the level, which sets how many are required, is only tested. (sheet.stet)
-- **Correcting an entry never changes the draw.** Nor does correcting the supplier's results, issuing or reopening. The verdict is worked out afresh from the entries, and a record that's in force agrees with them. (sheet.stet)
+- **A lot is never accepted while a required piece is unexamined.** A piece starts unexamined, and stays so until that very piece is passed or given a fault. Only passing it makes it sound. (sheet.stet)
+- **Correcting an entry never changes the draw.** Nor does anything else that's done to a sheet. The verdict is worked out afresh from the entries, and a record that's in force agrees with them. (sheet.stet)
+- A change to one piece does just what was asked, and leaves every other entry alone. Correcting the details, issuing and reopening keep all the entries. (sheet.stet)
 - A lot is accepted, rejected or given a second sample exactly when its counts and limits say so. A critical fault always rejects it, and finding a fault on a sound piece never gets it accepted. (verdict.stet)
+- The samples that are laid out for the clerk have exactly the required pieces, each just once and under its own carton. Any other piece with an entry is set aside, and can't affect the verdict unless it's critical. Their order, and moving from one to the next, are only tested. (trays.stet)
+- The verdict card's counts are of the required pieces, and of any critical piece that's set aside. Set against the limits, they bear out the verdict. The record's rows add up to them in the same way, and its findings have each piece with a fault or a note just once. (counts.stet)
 - A draw has as many pieces as were asked for, each is in the lot, and none comes twice. That it's random, evenly spread and always finishes is only tested. (draw.stet)
-- Every lot size is in exactly one band of the plan, and the samples never add up to more than the lot. (plan.stet, scheme.stet)
-- A rejection never eases inspection, two in a row tighten it, and a lot that passes on its first sample never tightens it. The exact runs and windows are only tested. (switching.stet)
+- Every lot size is in exactly one band of the plan. A sheet's samples are that band's for its level, cut short only so that they never add up to more than the lot. How far a short sample's limits are scaled down is only tested. (plan.stet, scheme.stet, sheet.stet)
+- A sheet's level is exactly what the plan's runs and window, and any held rejection, make of the results on it. Among those results, a rejection never eases inspection, two in a row tighten it, and a lot that passes on its first sample never tightens it. An accepted lot's record can still give a stricter level than its own, because of the supplier's other sheets or an edited plan. (switching.stet)
+- A rejection's record never eases inspection. Its next level is never reduced, nor easier than the lot's own or the supplier's present one. Just after any record is issued, the supplier's next sheet starts from what it says. Later lots, corrections, deletions and edits to the plan can move that. (suppliers.stet)
+- The next sheet starts with the results that were entered by hand on the supplier's newest, the latest result of each of its sheets just once, and nothing else. Matching the supplier's name, the order of the records' results, and giving each sheet its own number are only tested. (suppliers.stet, carrying.stet)
 
 It's also proved, under Stet's experimental model of pages, that the function that deletes a sheet is called only after a yes.
 
-**Only tested:** everything that the screens show and their controls do, carrying results between sheets, the starting plan's numbers, the chart, saving and the CSV.
+**Checked as the page runs:** a saved sheet isn't read if its entries don't fit its draw or its record's verdict, and nor is a plan that leaves a lot size without a band. A saved draw isn't checked again for repeats.
+
+**Only tested:** that the screens show the proved pieces and counts, that each control passes on the right piece, sheet and plan, the starting plan's numbers, the chart, saving and the CSV.
 
 ## What was decided where the brief is silent
 
@@ -50,6 +59,9 @@ It's also proved, under Stet's experimental model of pages, that the function th
 - The lot size and packing are what the draw is made from, so they can't be corrected after it. Delete the sheet and start another. Its number isn't used again.
 - A sheet keeps the samples and limits that it was drawn under. The next level follows the plan as it is when the record is issued.
 - Results are kept by supplier, and not by part, and case is ignored in names. Those entered by hand are taken from the supplier's newest sheet.
+- A rejection leaves the supplier on the strictest of three levels at least: the one that the lot was inspected at, the supplier's present one, and the one that the rejection leads to from its own sheet's results. If it wouldn't when counted in its place, it's *held*: it counts after every sheet drawn so far, and shows as *Rejected and tightened* if that's the level. Lots drawn later ease it as usual. A hold goes if its sheet is deleted or revised to an acceptance.
+- A record from before there were holds keeps what it said. Reopen it and issue it again to mend it.
+- Until the draw, the results on Receive follow any record that's issued or deleted.
 - An issued record can be reopened, and is then issued as a revision. Its old result counts for the supplier until then.
 - Tabs share their sheets. If two change one sheet at the same instant, the later save wins.
 
