@@ -85,3 +85,11 @@ test "a double click on Next piece doesn't pass the piece that it leads to" {
   tab.double_click("Next piece")
   expect tab.texts(css(".reason")) == ["2 pieces still to examine."]
 }
+
+test "no double click in the panel examines any piece but the chosen one" {
+  tab = start_sheet(size: 100)
+  tab.click(each("Note", "Burr"))
+  controls = tab.texts(css("#piece button:not([disabled])"))
+  tab.double_click(controls[each(0..controls.size)])
+  expect tab.count(css("li:not(:first-child) .tile[data-grade=unexamined]")) == 4
+}
