@@ -37,7 +37,8 @@ pub view PiecePanel(sheet: Sheet, at: Size, on.done) {
         class="next"
         disabled={@is_examined and trays.next_unexamined(sheet, at) is none}
         on.keydown.enter={if event.repeat { event.prevent_default() }}
-        on.click={on.done()}
+        // The first half of a double click has moved on, to a piece that nobody has looked at.
+        on.click={if event.click_count <= 1 { on.done() }}
       >
         if @is_examined {
           "Next piece" <Icon name={icons.arrow_right}/>
