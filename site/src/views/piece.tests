@@ -87,9 +87,12 @@ test "a double click on Next piece doesn't pass the piece that it leads to" {
 }
 
 test "no double click in the panel examines any piece but the chosen one" {
+  set_time_limit(120s)
   tab = start_sheet(size: 100)
   tab.click(each("Note", "Burr"))
-  controls = tab.texts(css("#piece button:not([disabled])"))
-  tab.double_click(controls[each(0..controls.size)])
-  expect tab.count(css("li:not(:first-child) .tile[data-grade=unexamined]")) == 4
+  for control in tab.texts(css("#piece button:not([disabled])")) {
+    choose(tab, 1, 1)
+    tab.double_click(control)
+    expect tab.count(css("li:not(:first-child) .tile[data-grade=unexamined]")) == 4
+  }
 }
