@@ -177,3 +177,10 @@ test "results keep their order on the newest sheet, and the others follow by num
   for at in [3, 1, 0] { _ = accept(edit sheets, at) }
   expect history_of(sheets, "Acme").lots.map(lot => lot.sheet else 0) == [3, 0, 1, 2, 4]
 }
+
+test "an extra space in a name doesn't lose the supplier's rejections" {
+  var sheets = List<Sheet>()
+  receive(edit sheets, "Acme Ltd", by_hand: [:rejected, :rejected])
+  receive(edit sheets, "Acme  Ltd")
+  expect sheets[1].level() == :tightened
+}
