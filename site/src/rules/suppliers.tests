@@ -184,3 +184,15 @@ test "an extra space in a name doesn't lose the supplier's rejections" {
   receive(edit sheets, "Acme  Ltd")
   expect sheets[1].level() == :tightened
 }
+
+test "names that look alike are one supplier's, and names with other words aren't" {
+  gap = each(" ", "  ", "\t", "\u{a0}", "\u{202f}", " \u{3000}")
+  typed = each("Café{gap}Ltd", "{gap}CAFÉ{gap}LTD{gap}", "cafe\u{301}{gap}ltd")
+  var sheets = List<Sheet>()
+  for supplier in ["Café Ltd", "CaféLtd", "Café", "Cafe Ltd", typed] {
+    receive(edit sheets, supplier)
+  }
+
+  expect sheets_of(sheets, typed).map(sheet => sheet.number) == [1, 5]
+  expect names(sheets).size == 4
+}
