@@ -1,5 +1,6 @@
 // One lot's inspection sheet, from the draw to the record.
 import json { Json }
+import unicode
 import ./draw { Lot, Pick, all_differ, draw }
 import ./faults { Entry, Fault, Grade }
 import ./plan { Band, Plan }
@@ -8,6 +9,9 @@ import ./switching { History, Level, Outcome, Standing, Switching }
 import ./verdict { Verdict, judge }
 
 pub data Delivery { supplier: Text = "", part: Text = "", reference: Text = "" }
+
+// Two names are one supplier's if they differ only in case, or in the spacing between their words.
+pub fn supplier_key(name: Str) -> Text { unicode.name_key(unicode.words(name).join(" ")) }
 
 // What the clerk enters before the draw.
 pub data Arrival { delivery: Delivery, lot: Lot, history: History }

@@ -1,19 +1,18 @@
 // Carries a supplier's results from one sheet to the next. The sheets are in order of number.
-import unicode
 import ./carrying { Recorded, carries, refreshed, updated }
-import ./sheet { Hold, Record, Sheet }
+import ./sheet { Hold, Record, Sheet, supplier_key }
 import ./switching { History, Level, Switching, stricter }
 
 pub fn sheets_of(sheets: [Sheet], supplier: Str) -> List<Sheet> {
-  key = unicode.name_key(supplier)
-  sheets.filter(sheet => unicode.name_key(sheet.delivery.supplier) == key)
+  key = supplier_key(supplier)
+  sheets.filter(sheet => supplier_key(sheet.delivery.supplier) == key)
 }
 
 // Each supplier once, spelled as on its newest sheet.
 pub fn names(sheets: [Sheet]) -> List<Text> {
   var spellings = Map<Text, Text>()
   for sheet in sheets {
-    spellings[unicode.name_key(sheet.delivery.supplier)] = sheet.delivery.supplier
+    spellings[supplier_key(sheet.delivery.supplier)] = sheet.delivery.supplier
   }
 
   spellings.values()

@@ -1,9 +1,8 @@
 // The fields that describe a delivery and its supplier's results.
 import icons { Icon }
 import text_search
-import unicode
 import widgets/combobox
-import ../rules/sheet { Delivery, Sheet }
+import ../rules/sheet { Delivery, Sheet, supplier_key }
 import ../rules/suppliers
 import ../rules/switching { History, Level, Outcome, PastLot }
 import ../wording
@@ -21,7 +20,7 @@ pub data DeliveryDraft {
 
 fn DeliveryDraft.owner(self, sheets: [Sheet]) -> Text {
   is_new = suppliers.sheets_of(sheets, @delivery.supplier).is_empty()
-  if is_new { "" } else { unicode.name_key(@delivery.supplier) }
+  if is_new { "" } else { supplier_key(@delivery.supplier) }
 }
 
 pub fn DeliveryDraft.history(self, sheets: [Sheet]) -> History {
