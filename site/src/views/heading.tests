@@ -67,3 +67,16 @@ test "correcting a sheet doesn't bring in results that were issued after its dra
   tab.click("Save")
   expect tab.is_visible("50 pieces still to examine.")
 }
+
+test "mending a supplier's name doesn't let later lots shrink the sample" {
+  tab = start_sheet()
+  tab.click("Receive")
+  enter_delivery(tab, supplier: "Acme Ltd")
+  for _ in 0..10 { tab.click("Add: Accepted") }
+  tab.click("Draw the cartons")
+  tab.visit("/sheets/1")
+  tab.click("Correct details")
+  tab.type("Supplier", "Acme Ltd")
+  tab.press("enter")
+  expect tab.texts(css(".reason")) == ["50 pieces still to examine."]
+}
