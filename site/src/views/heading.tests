@@ -1,4 +1,4 @@
-import test_tabs { css }
+import test_tabs { css, open_tab }
 import ../helpers { cartons, enter_delivery, issue_record, pass_the_rest, start_sheet }
 
 with test_tabs
@@ -79,4 +79,24 @@ test "mending a supplier's name doesn't let later lots shrink the sample" {
   tab.type("Supplier", "Acme Ltd")
   tab.press("enter")
   expect tab.texts(css(".reason")) == ["50 pieces still to examine."]
+}
+
+test "a sheet whose supplier is corrected lists that supplier's earlier lots, and no others" {
+  (wrong, typed) = (each(1..=3), each("Acmee", "Birch"))
+  tab = open_tab("/")
+  for number in 1..=4 {
+    supplier = if number == wrong { typed } else if number == 4 { "Birch" } else { "Acme" }
+    enter_delivery(tab, size: 1, supplier: supplier)
+    tab.click("Draw the cartons")
+    tab.click("Cracked")
+    if number != wrong { issue_record(tab) }
+    tab.click("Receive")
+  }
+
+  tab.visit("/sheets/{wrong}")
+  tab.click("Correct details")
+  tab.type("Supplier", "Acme")
+  tab.press("enter")
+  tab.click("Correct details")
+  expect tab.texts(css(".lots small")) == List.filled_by(wrong - 1, at => "IR-000{at + 1}")
 }
