@@ -49,16 +49,19 @@ pub view Heading(sheet: Sheet) {
   }
 }
 
-fn draft_of(sheet: Sheet, others: [Sheet]) -> DeliveryDraft {
+fn draft_of(sheet: Sheet, earlier: [Sheet]) -> DeliveryDraft {
   var draft = DeliveryDraft { delivery: sheet.delivery, is_drawn: true }
-  draft.set_history(sheet.history, others)
+  draft.set_history(sheet.history, earlier)
   draft
 }
 
 view Correction(sheet: Sheet, on.close) {
   live others = store.sheets.filter(other => other.number != sheet.number)
-  var draft = draft_of(sheet, @others)
-  live history = @draft.history(@others)
+
+  // A change of supplier brings that supplier's results, but none from lots that came after this.
+  live earlier = store.sheets.filter(other => other.number < sheet.number)
+  var draft = draft_of(sheet, @earlier)
+  live history = @draft.history(@earlier)
   live level = @history.standing(sheet.switching).level
   live newest = suppliers.sheets_of(@others, @draft.delivery.supplier).last()?.number else 0
 
@@ -72,7 +75,7 @@ view Correction(sheet: Sheet, on.close) {
       <h2>"Correct the details"</h2>
       <DeliveryFields draft={edit @draft} sheets={@others}/>
       <h3>"The supplier's earlier results"</h3>
-      <SupplierResults draft={edit @draft} sheets={@others}/>
+      <SupplierResults draft={edit @draft} sheets={@earlier}/>
       <p class="alert effect" role="status">
         "{@level.label} inspection, with a first sample of {scheme_of(sheet.band, @level, sheet.lot).first}."
         " The draw and your entries stay as they are."
