@@ -196,3 +196,10 @@ test "names that look alike are one supplier's, and names with other words aren'
   expect sheets_of(sheets, typed).map(sheet => sheet.number) == [1, 5]
   expect names(sheets).size == 4
 }
+
+test "a rejection that's moved to another supplier doesn't bring the first one's tightening" {
+  var sheets = with_a_held_rejection()
+  sheets[0].reopen()
+  sheets[0].apply(:correct(Delivery { supplier: "Birch" }, History {}))
+  expect issue(edit sheets, 0) == :normal
+}
