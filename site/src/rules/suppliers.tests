@@ -203,3 +203,38 @@ test "a rejection that's moved to another supplier doesn't bring the first one's
   sheets[0].apply(:correct(Delivery { supplier: "Birch" }, History {}))
   expect issue(edit sheets, 0) == :normal
 }
+
+data Details { is_acme: Bool, start: Level, results: List<Outcome> }
+
+// Sheet 1 is given each of these details in turn, and is rejected and signed each time. Both
+// suppliers have later lots, which were all accepted.
+fn signed_with(versions: [Details], later_lots: Int) -> List<Sheet> {
+  var sheets = List<Sheet>()
+  receive(edit sheets, "Acme")
+  for at in 1..=2 * later_lots {
+    receive(edit sheets, if at % 2 == 0 { "Acme" } else { "Birch" })
+    _ = accept(edit sheets, at)
+  }
+
+  for details in versions {
+    delivery = Delivery { supplier: if details.is_acme { "Acme" } else { "Birch" } }
+    lots = details.results.map(outcome => PastLot { outcome })
+    sheets[0].reopen()
+    sheets[0].apply(:correct(delivery, History { start: details.start, lots }))
+    _ = issue(edit sheets, 0)
+  }
+
+  sheets
+}
+
+test "a revision leaves each supplier where a first record with its details would have" (
+  mistaken: Details,
+  right: Details,
+) {
+  for later_lots in [0, 1, 10] {
+    revised = signed_with([mistaken, right], later_lots)
+    first = signed_with([right], later_lots)
+    expect revised[0].record_in_force()?.next == first[0].record_in_force()?.next
+    for name in ["Acme", "Birch"] { expect history_of(revised, name) == history_of(first, name) }
+  }
+}
