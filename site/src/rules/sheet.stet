@@ -188,9 +188,20 @@ pub fn Sheet.apply(edit self, change: Change) {
 
   // Correcting the details changes only those, and a change to a piece leaves them alone.
   claim if old @is_open and change is :correct(delivery, history) {
-    identical(self, Sheet { ..old self, delivery, history })
+    identical(self, Sheet { ..old self, delivery, history, records: @records })
   } else {
     identical(self, Sheet { ..old self, entries: @entries })
+  }
+
+  // What was signed stays. Only its hold can go, and only with the supplier or the results.
+  claim if supplier_key(@delivery.supplier) != supplier_key((old @delivery).supplier) {
+    @records.last()?.hold is none
+  } else if @history == old @history {
+    @records == old @records
+  }
+
+  claim @records.size == old @records.size and every at, was in old @records {
+    @records[at] == was or @records[at] == Record { ..was, hold: none }
   }
 
   // A piece never comes to count as examined unless the clerk passes it or ticks a fault on it.
@@ -213,8 +224,21 @@ pub fn Sheet.apply(edit self, change: Change) {
     :pass(at) => @entries[at].pass()
     :clear(at) => @entries[at] = Entry {}
     :note(at, text) => @entries[at].note = text
-    :correct(delivery, history) => (@delivery, @history) = (delivery, history)
+    :correct(delivery, history) => {
+      if @records.last()?.hold is some(hold) and not @still_calls_for(hold, delivery, history) {
+        @records[@records.size - 1].hold = none
+      }
+
+      (@delivery, @history) = (delivery, history)
+    }
   }
+}
+
+// A hold comes from one supplier's results, so a correction can take its grounds away.
+fn Sheet.still_calls_for(self, hold: Hold, delivery: Delivery, history: History) -> Bool {
+  if supplier_key(delivery.supplier) != supplier_key(@delivery.supplier) { return false }
+  once_rejected = history.standing(@switching).after(:rejected, @switching)
+  history == @history or not once_rejected.level.is_easier_than(hold.level)
 }
 
 // Does nothing if the sheet is already closed, or if the record doesn't fit it. Another tab may

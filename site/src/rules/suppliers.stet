@@ -81,7 +81,7 @@ pub fn record_for(
   own = sheets_of(sheets, supplier)
   newest = own.last() else panic("a sheet is one of its own supplier's")
 
-  // A rejection that's signed again keeps any hold that it had.
+  // A rejection that's signed again keeps any hold that it still has.
   hold = if outcome == :rejected { sheet.records.last()?.hold } else { none }
   var recorded = Recorded { sheet: sheet.number, outcome, hold }
   var next = history_with(sheets, at, recorded, newest).standing(switching)

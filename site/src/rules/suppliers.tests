@@ -238,3 +238,10 @@ test "a revision leaves each supplier where a first record with its details woul
     for name in ["Acme", "Birch"] { expect history_of(revised, name) == history_of(first, name) }
   }
 }
+
+test "a hold lasts through a correction whose results still tighten inspection" {
+  var sheets = with_a_held_rejection()
+  sheets[0].reopen()
+  correct(edit sheets[0], [:rejected, :accepted])
+  expect next_sheet_level(sheets) == :tightened
+}
