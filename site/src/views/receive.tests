@@ -88,3 +88,30 @@ test "results that were entered by hand come from the tenth sheet, and not the n
   enter_delivery(tab)
   expect tab.texts(css(".lots li")) == ["Rejected"]
 }
+
+test "a half-filled form starts from a record that rests on corrected results" {
+  tab = start_sheet()
+  tab.click("Receive")
+  enter_delivery(tab)
+  for control in [
+    "Add: Accepted", "IR-0001, Hinge", "Correct details", "Add: Rejected", "Save", "Cracked",
+  ] {
+    tab.click(control)
+  }
+
+  issue_record(tab)
+  expect tab.texts(css(".next-level span")) == ["Tightened"]
+  tab.click("Next delivery")
+  expect tab.texts(css(".level")) == ["Tightened inspection"]
+}
+
+test "a half-filled form keeps its results when the supplier's only sheet is deleted" {
+  tab = start_sheet()
+  tab.click("Receive")
+  enter_delivery(tab)
+  for control in ["Add: Rejected", "IR-0001, Hinge", "Delete", "Delete the sheet"] {
+    tab.click(control)
+  }
+
+  expect tab.texts(css(".lots li")) == ["Rejected"]
+}
