@@ -115,3 +115,45 @@ test "a half-filled form keeps its results when the supplier's only sheet is del
 
   expect tab.texts(css(".lots li")) == ["Rejected"]
 }
+
+type Step = add_here | add_on_sheet | draw_sheet | delete_sheet
+type Steps = List<Step> where 3 <= it.size <= 6
+
+test "the form lists the saved results and then the clerk's, whatever another tab does" (
+  steps: Steps,
+) {
+  set_time_limit(120s)
+  (tab, other) = (open_tab("/"), open_tab("/"))
+  enter_delivery(tab)
+
+  // Each sheet is its address, and the number of rejections that have been entered on it.
+  var sheets = List<(Text, Int)>(), added = 0
+  for step in steps {
+    match step {
+      :add_here => {
+        tab.click("Add: Accepted")
+        added += 1
+      }
+      :draw_sheet => {
+        other.visit("/")
+        enter_delivery(other, size: 1)
+        for control in ["Add: Rejected", "Draw the cartons"] { other.click(control) }
+        sheets.push((other.address(), (sheets.last()?.1 else 0) + 1))
+      }
+      :add_on_sheet => if sheets.pop() is some((address, rejections)) {
+        other.visit(address)
+        for control in ["Correct details", "Add: Rejected", "Save"] { other.click(control) }
+        sheets.push((address, rejections + 1))
+      }
+      :delete_sheet => if sheets.pop() is some((address, _)) {
+        other.visit(address)
+        for control in ["Delete", "Delete the sheet"] { other.click(control) }
+      }
+    }
+
+    wait(1s)
+    expect tab.texts(css(".lots .badge"))
+      == List<Text>.filled(sheets.last()?.1 else 0, "Rejected")
+        + List<Text>.filled(added, "Accepted")
+  }
+}
