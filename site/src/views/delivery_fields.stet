@@ -2,40 +2,19 @@
 import icons { Icon }
 import text_search
 import widgets/combobox
-import ../rules/sheet { Delivery, Sheet, supplier_key }
+import ../rules/drafts { DeliveryDraft }
+import ../rules/sheet { Sheet }
 import ../rules/suppliers
 import ../rules/switching { History, Level, Outcome, PastLot }
+import ../store
 import ../wording
 
 const lots_shown = 20
 
-// Edits to the results are kept for each known supplier, and under "" for a new one. That way a
-// change of name never gives one supplier the results of another, and loses nothing either.
-// Until its cartons are drawn, a delivery's results follow any record that's issued or deleted.
-pub data DeliveryDraft {
-  delivery: Delivery = Delivery {},
-  edits: Map<Text, History> = Map(),
-  is_drawn: Bool = false,
-}
-
-fn DeliveryDraft.owner(self, sheets: [Sheet]) -> Text {
-  is_new = suppliers.sheets_of(sheets, @delivery.supplier).is_empty()
-  if is_new { "" } else { supplier_key(@delivery.supplier) }
-}
-
-pub fn DeliveryDraft.history(self, sheets: [Sheet]) -> History {
-  edited = @edits.get(@owner(sheets)) else return suppliers.history_of(sheets, @delivery.supplier)
-  if @is_drawn { edited } else { suppliers.caught_up(edited, sheets, @delivery.supplier) }
-}
-
-pub fn DeliveryDraft.set_history(edit self, history: History, sheets: [Sheet]) {
-  owner = @owner(sheets)
-  @edits[owner] = history
-}
-
+// `sheets` are those that the supplier's results come from.
 pub view DeliveryFields(edit draft: DeliveryDraft, sheets: [Sheet]) {
   live known =
-    suppliers.names(sheets).filter(name => text_search.contains(name, @draft.delivery.supplier))
+    suppliers.names(store.sheets).filter(name => text_search.contains(name, @draft.delivery.supplier))
 
   <label>
     "Supplier"
@@ -46,8 +25,8 @@ pub view DeliveryFields(edit draft: DeliveryDraft, sheets: [Sheet]) {
       text={@draft.delivery.supplier}
       options={@known}
       no_options=""
-      on.input={@draft.delivery.supplier = value}
-      on.pick={@draft.delivery.supplier = value}
+      on.input={@draft.set_supplier(value, sheets)}
+      on.pick={@draft.set_supplier(value, sheets)}
     >
       view row(name) { {name} }
     </combobox.Combobox>

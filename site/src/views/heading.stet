@@ -2,11 +2,12 @@
 import icons { Icon }
 import router
 import widgets/dialog
+import ../rules/drafts { DeliveryDraft }
 import ../rules/sheet { Sheet, scheme_of }
 import ../rules/suppliers
 import ../store
 import ../wording
-import ./delivery_fields { DeliveryDraft, DeliveryFields, SupplierResults }
+import ./delivery_fields { DeliveryFields, SupplierResults }
 
 action ask_to_delete(number: Int) {
   skip if running
@@ -51,19 +52,18 @@ pub view Heading(sheet: Sheet) {
 
 fn draft_of(sheet: Sheet, earlier: [Sheet]) -> DeliveryDraft {
   var draft = DeliveryDraft { delivery: sheet.delivery, is_drawn: true }
+  draft.set_supplier(sheet.delivery.supplier, earlier)
   draft.set_history(sheet.history, earlier)
   draft
 }
 
 view Correction(sheet: Sheet, on.close) {
-  live others = store.sheets.filter(other => other.number != sheet.number)
-
   // A change of supplier brings that supplier's results, but none from lots that came after this.
   live earlier = store.sheets.filter(other => other.number < sheet.number)
   var draft = draft_of(sheet, @earlier)
   live history = @draft.history(@earlier)
   live level = @history.standing(sheet.switching).level
-  live newest = suppliers.sheets_of(@others, @draft.delivery.supplier).last()?.number else 0
+  live newest = suppliers.sheets_of(store.sheets, @draft.delivery.supplier).last()?.number else 0
 
   fn save() {
     store.apply(sheet.number, [:correct(@draft.delivery, @history)])
@@ -73,7 +73,7 @@ view Correction(sheet: Sheet, on.close) {
   <dialog.AlertDialog aria-label="Correct the details" on.close={on.close()}>
     <form on.submit={save()}>
       <h2>"Correct the details"</h2>
-      <DeliveryFields draft={edit @draft} sheets={@others}/>
+      <DeliveryFields draft={edit @draft} sheets={@earlier}/>
       <h3>"The supplier's earlier results"</h3>
       <SupplierResults draft={edit @draft} sheets={@earlier}/>
       <p class="alert effect" role="status">

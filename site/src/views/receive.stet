@@ -2,13 +2,14 @@
 import icons { Icon }
 import router
 import ../app { Layout }
+import ../rules/drafts { DeliveryDraft }
 import ../rules/draw { Lot }
 import ../rules/plan { LotSize }
 import ../rules/sheet { Arrival, Delivery, scheme_of }
 import ../rules/switching { History, Level, Outcome, PastLot }
 import ../store
 import ../wording
-import ./delivery_fields { DeliveryDraft, DeliveryFields, SupplierResults }
+import ./delivery_fields { DeliveryFields, SupplierResults }
 import ./gauges { Gauges }
 import ./register { OpenSheets }
 
@@ -23,12 +24,8 @@ view Receive() at "/" in Layout {
   live standing = @history.standing(store.plan.switching)
 
   fn fill_in_example() {
-    @draft.delivery = Delivery {
-      supplier: "Harlow Fittings",
-      part: "Butt hinge, 75 mm",
-      reference: "DN-20417",
-    }
-
+    @draft.delivery = Delivery { part: "Butt hinge, 75 mm", reference: "DN-20417" }
+    @draft.set_supplier("Harlow Fittings", store.sheets)
     (@size, @per_carton) = (4000, 100)
     if @history.lots.is_empty() {
       outcomes = [Outcome.accepted, :accepted, :rejected, :accepted]

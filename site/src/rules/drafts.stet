@@ -1,0 +1,62 @@
+// What the clerk has typed but not yet saved, while what's saved may change underneath it.
+import ./sheet { Delivery, Sheet, supplier_key }
+import ./suppliers
+import ./switching { History, PastLot }
+
+// What she has changed is hers, and what she has left alone follows what's saved.
+pub fn merged<T: Equal + Copy>(was: T, typed: T, saved: T) -> T {
+  if typed == was { saved } else { typed }
+}
+
+// A supplier's results as they were saved when the clerk last edited them, and as she left them.
+pub data Edited { was: History, typed: History }
+
+fn by_hand(history: History) -> List<PastLot> { history.lots.filter(lot => lot.sheet is none) }
+
+// She can only remove results or add them at the end, so hers follow all those that she kept.
+fn Edited.added(self) -> List<PastLot> {
+  typed = by_hand(@typed)
+  var kept = 0
+  for lot in by_hand(@was) {
+    if typed.get(kept) == lot { kept += 1 }
+  }
+
+  typed[kept..]
+}
+
+// If the very same results have since been entered on a sheet, they aren't added twice.
+fn Edited.on_top_of(self, saved: History) -> History {
+  is_current = by_hand(saved) == by_hand(@was) or by_hand(saved) == by_hand(@typed)
+  History {
+    start: merged(@was.start, @typed.start, saved.start),
+    lots: if is_current { @typed.lots } else { saved.lots + @added() },
+  }
+}
+
+// Edits to the results are kept for each known supplier, and under "" for a new one. `owner` says
+// whose are shown. It changes only as a name is typed, and not when a sheet comes or goes.
+// Until its cartons are drawn, a delivery's results follow the supplier's sheets.
+pub data DeliveryDraft {
+  delivery: Delivery = Delivery {},
+  owner: Text = "",
+  edits: Map<Text, Edited> = Map(),
+  is_drawn: Bool = false,
+}
+
+pub fn DeliveryDraft.set_supplier(edit self, name: Str, sheets: [Sheet]) {
+  key = supplier_key(name)
+  is_known = @edits.has(key) or not suppliers.sheets_of(sheets, name).is_empty()
+  @delivery.supplier = name
+  @owner = if is_known { key } else { "" }
+}
+
+pub fn DeliveryDraft.history(self, sheets: [Sheet]) -> History {
+  saved = suppliers.history_of(sheets, @delivery.supplier)
+  edited = @edits.get(@owner) else return saved
+  if @is_drawn { return edited.typed }
+  suppliers.caught_up(edited.on_top_of(saved), sheets, @delivery.supplier)
+}
+
+pub fn DeliveryDraft.set_history(edit self, history: History, sheets: [Sheet]) {
+  @edits[@owner] = Edited { was: suppliers.history_of(sheets, @delivery.supplier), typed: history }
+}
