@@ -117,18 +117,22 @@ test "a half-filled form keeps its results when the supplier's only sheet is del
 }
 
 type Step = add_here | add_on_sheet | draw_sheet | delete_sheet
-type Steps = List<Step> where 3 <= it.size <= 6
 
-test "the form lists the saved results and then the clerk's, whatever another tab does" (
-  steps: Steps,
-) {
+// Each kind of step comes just after each kind, and the last sheet is deleted too.
+const walk: List<Step> = [
+  :add_here, :add_here, :draw_sheet, :draw_sheet, :add_on_sheet, :add_on_sheet, :add_here,
+  :add_on_sheet, :draw_sheet, :add_here, :delete_sheet, :draw_sheet, :delete_sheet, :add_on_sheet,
+  :delete_sheet, :delete_sheet, :add_here, :delete_sheet,
+]
+
+test "the form lists the saved results and then the clerk's, whatever another tab does" {
   set_time_limit(120s)
   (tab, other) = (open_tab("/"), open_tab("/"))
   enter_delivery(tab)
 
   // Each sheet is its address, and the number of rejections that have been entered on it.
   var sheets = List<(Text, Int)>(), added = 0
-  for step in steps {
+  for step in List.filled(each(0, 1), Step.draw_sheet) + walk {
     match step {
       :add_here => {
         tab.click("Add: Accepted")
