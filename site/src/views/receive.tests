@@ -161,3 +161,11 @@ test "the form lists the saved results and then the clerk's, whatever another ta
         + List<Text>.filled(added, "Accepted")
   }
 }
+
+test "the example's results aren't given to a real supplier" {
+  tab = open_tab("/")
+  tab.click("Try it with 4,000 hinges")
+  expect tab.texts(css(".lots .badge")) == ["Accepted", "Accepted", "Rejected", "Accepted"]
+  enter_delivery(tab)
+  expect tab.count(css(".lots .badge")) == 0
+}
