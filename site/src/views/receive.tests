@@ -169,3 +169,15 @@ test "the example's results aren't given to a real supplier" {
   enter_delivery(tab)
   expect tab.count(css(".lots .badge")) == 0
 }
+
+test "trying the example leaves any other supplier's results as they were" {
+  tab = start_sheet()
+  tab.click("Receive")
+  (supplier, added) = (each("Acme", "Birch", ""), each(0, 2))
+  enter_delivery(tab, supplier: supplier)
+  for _ in 0..added { tab.click("Add: Rejected") }
+  tab.click("Try it with 4,000 hinges")
+  expect tab.count(css(".lots .badge")) == 4
+  enter_delivery(tab, supplier: supplier)
+  expect tab.texts(css(".lots .badge")) == List<Text>.filled(added, "Rejected")
+}
