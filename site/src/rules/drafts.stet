@@ -50,6 +50,9 @@ pub fn DeliveryDraft.set_supplier(edit self, name: Str, sheets: [Sheet]) {
   @owner = if is_known { key } else { "" }
 }
 
+// Keeps this supplier's edits under its own name even if it's new, so no other name inherits them.
+pub fn DeliveryDraft.keep_apart(edit self) { @owner = supplier_key(@delivery.supplier) }
+
 pub fn DeliveryDraft.history(self, sheets: [Sheet]) -> History {
   saved = suppliers.history_of(sheets, @delivery.supplier)
   edited = @edits.get(@owner) else return saved

@@ -24,8 +24,13 @@ view Receive() at "/" in Layout {
   live standing = @history.standing(store.plan.switching)
 
   fn fill_in_example() {
-    @draft.delivery = Delivery { part: "Butt hinge, 75 mm", reference: "DN-20417" }
-    @draft.set_supplier("Harlow Fittings", store.sheets)
+    @draft.delivery = Delivery {
+      supplier: "Harlow Fittings",
+      part: "Butt hinge, 75 mm",
+      reference: "DN-20417",
+    }
+
+    @draft.keep_apart()
     (@size, @per_carton) = (4000, 100)
     if @history.lots.is_empty() {
       outcomes = [Outcome.accepted, :accepted, :rejected, :accepted]
