@@ -55,3 +55,20 @@ test "a sheet keeps the rules that it was drawn under, and its record follows to
   expect tab.texts(css(".stamp, .next-level span")) == ["Accepted", "Normal"]
   expect tab.has_text(css(".next-level"), "It's reduced after 4 more lots")
 }
+
+test "a switching number outlasts Back, and a half-typed one isn't kept" {
+  window = "Tighten at two rejections within this many lots"
+  tab = open_tab("/")
+  tab.click("Plan")
+  tab.type(window, "9")
+  tab.back()
+  expect tab.has_text(css(".outlook"), "within 9 lots")
+
+  // On the way to 70, which is too many, the field reads 7.
+  tab.click("Plan")
+  tab.type(window, "7")
+  tab.press("0")
+  expect tab.value(window) == "70"
+  tab.back()
+  expect tab.has_text(css(".outlook"), "within 9 lots")
+}

@@ -181,3 +181,15 @@ test "trying the example leaves any other supplier's results as they were" {
   enter_delivery(tab, supplier: supplier)
   expect tab.texts(css(".lots .badge")) == List<Text>.filled(added, "Rejected")
 }
+
+test "a half-filled form outlasts a reload, until its cartons are drawn" {
+  tab = open_tab("/")
+  enter_delivery(tab)
+  for _ in 0..2 { tab.click("Add: Rejected") }
+  tab.reload()
+  expect tab.value("Supplier") == "Acme" and tab.is_visible("Pull 80 pieces")
+  expect open_tab("/").value("Supplier") == ""
+  tab.click("Draw the cartons")
+  tab.visit("/")
+  expect tab.value("Supplier") == "" and tab.count(css(".lots .badge")) == 0
+}
