@@ -62,3 +62,19 @@ test "the largest samples can be drawn, entered and issued" {
   issue_record(tab)
   expect rows(tab, ".counts") == ["First sample | 500 | 497 | 2 | 0 | 0 | 1"]
 }
+
+test "every field of a delivery, a piece and the plan's rules outlasts a reload" {
+  set_time_limit(120s)
+  tab = start_sheet(size: 100)
+  (address, place) =
+    each(("/", "form"), ("/sheets/1", "#piece"), ("/plan", ".workbench > .card:last-child"))
+  tab.visit(address)
+  var fields = tab.texts(css("{place} label:has(input)"))
+  if tab.count("Note") > 0 { fields.push("Note") }
+  expect fields.size == tab.count(css("{place} input")) and fields.size > 0
+  for field in fields {
+    tab.type(field, "17")
+    tab.reload()
+    expect tab.value(field) == "17"
+  }
+}
