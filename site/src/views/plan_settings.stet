@@ -1,7 +1,7 @@
 // The parts of the plan that apply to lots of every size.
 import widgets/combobox { MultiSelect, Option }
 import ../rules/faults { Severity }
-import ../rules/switching { Switching }
+import ../rules/switching { LotCount, Switching }
 import ../store
 
 pub view SwitchingCard() {
@@ -11,30 +11,41 @@ pub view SwitchingCard() {
     <h2>"When the level changes"</h2>
     <label>
       "Tighten at two rejections within this many lots"
-      <input
-        inputmode="numeric"
-        value={@rules.window}
+      <CountField
+        saved={@rules.window}
         on.change={store.set_switching(Switching { ..@rules, window: value })}
       />
     </label>
     <label>
       "Return to normal after this many accepted in a row"
-      <input
-        inputmode="numeric"
-        value={@rules.to_normal}
+      <CountField
+        saved={@rules.to_normal}
         on.change={store.set_switching(Switching { ..@rules, to_normal: value })}
       />
     </label>
     <label>
       "Reduce after this many first samples pass in a row"
-      <input
-        inputmode="numeric"
-        value={@rules.to_reduced}
+      <CountField
+        saved={@rules.to_reduced}
         on.change={store.set_switching(Switching { ..@rules, to_reduced: value })}
       />
     </label>
     <small class="muted">"Reduced inspection ends at a rejection or a second sample."</small>
   </div>
+}
+
+// This saves at each key, since Back and a reload don't leave the field. While what's typed isn't
+// valid, the var has the number from before the edit, so 70 doesn't leave 7 saved.
+view CountField(saved: LotCount, on.change: LotCount) {
+  var count = saved
+
+  task follow_the_plan {
+    restart on saved
+
+    @count = saved
+  }
+
+  <input inputmode="numeric" value={edit @count} on.input={on.change(@count)}/>
 }
 
 pub view ChecklistCard() {

@@ -1,5 +1,6 @@
 // The first screen, where a delivery is entered and its sample is sized.
 import icons { Icon }
+import json { Json }
 import router
 import ../app { Layout }
 import ../rules/drafts { DeliveryDraft }
@@ -13,28 +14,40 @@ import ./delivery_fields { DeliveryFields, SupplierResults }
 import ./gauges { Gauges }
 import ./register { OpenSheets }
 
-// These are outside the view, so that a half-filled form outlasts a look at the plan.
-var draft = DeliveryDraft {}
-var size: LotSize? = none
-var per_carton: LotSize? = none
+data Form {
+  draft: DeliveryDraft = DeliveryDraft {},
+  size: LotSize? = none,
+  per_carton: LotSize? = none,
+}
+
+Form is Json
+
+// Each tab keeps its half-filled form, so that it outlasts a look at the plan or a reload.
+var entered = json.try_decode<Form>(Storage.get(:tab, "receive") else "") else Form {}
+
+task keep_the_form {
+  restart on @entered
+
+  _ = Storage.set(:tab, "receive", json.encode(@entered))
+}
 
 view Receive() at "/" in Layout {
   live lot = entered_lot()
-  live history = @draft.history(store.sheets)
+  live history = @entered.draft.history(store.sheets)
   live standing = @history.standing(store.plan.switching)
 
   fn fill_in_example() {
-    @draft.delivery = Delivery {
+    @entered.draft.delivery = Delivery {
       supplier: "Harlow Fittings",
       part: "Butt hinge, 75 mm",
       reference: "DN-20417",
     }
 
-    @draft.keep_apart()
-    (@size, @per_carton) = (4000, 100)
+    @entered.draft.keep_apart()
+    (@entered.size, @entered.per_carton) = (4000, 100)
     if @history.lots.is_empty() {
       outcomes = [Outcome.accepted, :accepted, :rejected, :accepted]
-      @draft.set_history(
+      @entered.draft.set_history(
         History { lots: outcomes.map(outcome => PastLot { outcome }) },
         store.sheets,
       )
@@ -42,9 +55,14 @@ view Receive() at "/" in Layout {
   }
 
   fn draw_cartons() {
-    arrival = Arrival { delivery: @draft.delivery, lot: @lot else return, history: @history }
+    arrival = Arrival {
+      delivery: @entered.draft.delivery,
+      lot: @lot else return,
+      history: @history,
+    }
+
     router.push("/sheets/{store.start_sheet(arrival)}")
-    (@draft, @size, @per_carton) = (DeliveryDraft {}, none, none)
+    @entered = Form {}
   }
 
   <title>"Incoming Goods Inspection"</title>
@@ -68,19 +86,20 @@ view Receive() at "/" in Layout {
       <div class="stack">
         <div class="card stack">
           <h2>"The delivery"</h2>
-          <DeliveryFields draft={edit @draft} sheets={store.sheets}/>
+          <DeliveryFields draft={edit @entered.draft} sheets={store.sheets}/>
           <div class="pair">
             <label>
-              "Pieces in the lot" <input inputmode="numeric" required value={edit @size}/>
+              "Pieces in the lot" <input inputmode="numeric" required value={edit @entered.size}/>
             </label>
             <label>
-              "Pieces per carton" <input inputmode="numeric" required value={edit @per_carton}/>
+              "Pieces per carton"
+              <input inputmode="numeric" required value={edit @entered.per_carton}/>
             </label>
           </div>
         </div>
         <div class="card stack">
           <h2>"The supplier's recent results"</h2>
-          <SupplierResults draft={edit @draft} sheets={store.sheets}/>
+          <SupplierResults draft={edit @entered.draft} sheets={store.sheets}/>
         </div>
       </div>
       <aside class="card stack ticket" aria-label="The sample">
@@ -105,7 +124,9 @@ view Receive() at "/" in Layout {
   </main>
 }
 
-fn entered_lot() -> Lot? { Lot { size: try @size, per_carton: try @per_carton } }
+fn entered_lot() -> Lot? {
+  Lot { size: try @entered.size, per_carton: try @entered.per_carton }
+}
 
 view Forecast(lot: Lot, level: Level) {
   band = store.plan.bands.covering(lot.size)
