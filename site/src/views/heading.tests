@@ -1,4 +1,4 @@
-import test_tabs { css, open_tab }
+import test_tabs { BrowserTab, css, open_tab, wait }
 import ../helpers { cartons, enter_delivery, issue_record, pass_the_rest, start_sheet }
 
 with test_tabs
@@ -99,4 +99,18 @@ test "a sheet whose supplier is corrected lists that supplier's earlier lots, an
   tab.press("enter")
   tab.click("Correct details")
   expect tab.texts(css(".lots small")) == List.filled_by(wrong - 1, at => "IR-000{at + 1}")
+}
+
+test "mending a typo doesn't undo results that another tab has added meanwhile" {
+  tab = start_sheet()
+  other = open_tab("/sheets/1")
+  tab.click("Correct details")
+  for control in ["Correct details", "Add: Rejected", "Add: Rejected", "Save"] {
+    other.click(control)
+  }
+
+  wait(1m)
+  tab.type("Part", "Butt hinge")
+  tab.click("Save")
+  expect tab.texts(css("h1, .reason")) == ["Butt hinge", "80 pieces still to examine."]
 }

@@ -1,4 +1,4 @@
-import test_tabs { css, open_tab }
+import test_tabs { css, open_tab, wait }
 import ../helpers { enter_delivery, rows, start_sheet }
 
 with test_tabs
@@ -57,4 +57,15 @@ test "bands are added, moved, removed and restored" {
   tab.click("Restore the starting plan")
   tab.click("Restore")
   expect tab.texts(sizes)[..2] == ["1–150", "151–280"] and tab.texts(sizes)[7] == "35,001 and up"
+}
+
+test "saving a band doesn't bring it back once another tab has removed it" {
+  (tab, other) = (open_tab("/plan"), open_tab("/plan"))
+  tab.click("Edit 151–280")
+  for control in ["Edit 151–280", "Remove the band"] { other.click(control) }
+  wait(1m)
+  tab.click("Save")
+  expect tab.is_visible("This band has been moved or removed in another tab.")
+  tab.click("Cancel")
+  expect rows(tab, ".bands")[0].starts_with("1–280 |")
 }
