@@ -1,4 +1,4 @@
-import test_tabs { css, open_tab }
+import test_tabs { BrowserTab, css, open_tab, wait }
 import ./helpers { enter_delivery, issue_record, pass_the_rest, rows, start_sheet }
 
 with test_tabs
@@ -77,4 +77,48 @@ test "every field of a delivery, a piece and the plan's rules outlasts a reload"
     tab.reload()
     expect tab.value(field) == "17"
   }
+}
+
+data Entered { field: Text, text: Text, level: Text = "Normal" }
+
+// Each tab opens its dialog before either has saved, and each changes just one field.
+fn both_are_kept(mine: Entered, theirs: Entered, open_dialog: fn(BrowserTab, Entered)) -> Bool {
+  edits = [(start_sheet(size: 1), theirs), (open_tab("/"), mine)]
+  for (tab, entered) in edits { open_dialog(tab, entered) }
+  for (tab, entered) in edits {
+    tab.type(entered.field, entered.text)
+    tab.click("Save")
+    wait(1s)
+  }
+
+  for (tab, entered) in edits { open_dialog(tab, entered) }
+  edits[0].0.value(theirs.field) == theirs.text and edits[1].0.value(mine.field) == mine.text
+}
+
+test "two tabs that correct different details of a sheet both keep their change" {
+  fields = [
+    Entered { field: "Supplier", text: "Birch" },
+    Entered { field: "Part", text: "Latch" },
+    Entered { field: "Delivery note", text: "DN-7" },
+  ]
+  at = each(0..fields.size)
+  expect both_are_kept(fields[at], fields[(at + 1) % fields.size], (tab, _) => {
+    tab.visit("/sheets/1")
+    tab.click("Correct details")
+  })
+}
+
+test "two tabs that edit different parts of a band both keep their change" {
+  fields = [
+    Entered { field: "Cartons to open", text: "9" },
+    Entered { field: "First sample", text: "60" },
+    Entered { field: "First sample", text: "200", level: "Tightened" },
+    Entered { field: "Second sample", text: "30", level: "Reduced" },
+  ]
+  at = each(0..fields.size)
+  expect both_are_kept(fields[at], fields[(at + 1) % fields.size], (tab, entered) => {
+    tab.visit("/plan")
+    tab.click(entered.level)
+    tab.click("Edit 3,201–10,000")
+  })
 }
