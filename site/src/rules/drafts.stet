@@ -63,3 +63,21 @@ pub fn DeliveryDraft.history(self, sheets: [Sheet]) -> History {
 pub fn DeliveryDraft.set_history(edit self, history: History, sheets: [Sheet]) {
   @edits[@owner] = Edited { was: suppliers.history_of(sheets, @delivery.supplier), typed: history }
 }
+
+// The details to save on `sheet`, which was `was` when this draft was made from it. Results belong
+// to a supplier, so those two go together.
+pub fn DeliveryDraft.correcting(
+  self,
+  was: Sheet,
+  sheet: Sheet,
+  earlier: [Sheet],
+) -> (Delivery, History) {
+  (supplier, history) = merged(
+    (was.delivery.supplier, copy was.history),
+    (@delivery.supplier, @history(earlier)),
+    (sheet.delivery.supplier, copy sheet.history),
+  )
+  part = merged(was.delivery.part, @delivery.part, sheet.delivery.part)
+  reference = merged(was.delivery.reference, @delivery.reference, sheet.delivery.reference)
+  (Delivery { supplier, part, reference }, history)
+}

@@ -1,5 +1,6 @@
 // Edits one band of the plan at one level, or adds a band.
 import widgets/dialog
+import ../rules/drafts { merged }
 import ../rules/plan { Band, LotSize, Spread }
 import ../rules/scheme_draft { LimitsDraft, Problem, SchemeDraft }
 import ../rules/switching { Level }
@@ -52,9 +53,15 @@ view EditBand(band: Band, level: Level, on.close) {
   var problem: Text? = none
 
   fn save() {
-    var edited = Band { ..band, from: @from else return, cartons: @cartons else return }
+    saved = store.plan.bands.covering(band.from)
+    if saved.from != band.from {
+      fail Problem { message: "This band has been moved or removed in another tab." }
+    }
+
+    var edited = Band { ..saved, from: @from else return }
     if edited.from != band.from { check_is_free(edited.from) }
-    edited.set_scheme(level, @draft.checked())
+    edited.cartons = merged(band.cartons, @cartons else return, saved.cartons)
+    edited.set_scheme(level, merged(band.scheme(level), @draft.checked(), saved.scheme(level)))
     store.save_band(edited, band.from)
     on.close()
   }

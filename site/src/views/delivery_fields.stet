@@ -13,8 +13,8 @@ const lots_shown = 20
 
 // `sheets` are those that the supplier's results come from.
 pub view DeliveryFields(edit draft: DeliveryDraft, sheets: [Sheet]) {
-  live known =
-    suppliers.names(store.sheets).filter(name => text_search.contains(name, @draft.delivery.supplier))
+  live known = suppliers.names(store.sheets)
+    .filter(name => text_search.contains(name, @draft.delivery.supplier))
 
   <label>
     "Supplier"

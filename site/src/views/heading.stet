@@ -61,12 +61,14 @@ view Correction(sheet: Sheet, on.close) {
   // A change of supplier brings that supplier's results, but none from lots that came after this.
   live earlier = store.sheets.filter(other => other.number < sheet.number)
   var draft = draft_of(sheet, @earlier)
-  live history = @draft.history(@earlier)
-  live level = @history.standing(sheet.switching).level
+  var as_opened = copy sheet
+  live corrected = @draft.correcting(@as_opened, sheet, @earlier)
+  live level = @corrected.1.standing(sheet.switching).level
   live newest = suppliers.sheets_of(store.sheets, @draft.delivery.supplier).last()?.number else 0
 
   fn save() {
-    store.apply(sheet.number, [:correct(@draft.delivery, @history)])
+    (delivery, history) = @corrected
+    store.apply(sheet.number, [:correct(delivery, history)])
     on.close()
   }
 
