@@ -1,5 +1,7 @@
 import test_tabs { BrowserTab, css, open_tab, wait }
-import ./helpers { enter_delivery, issue_record, pass_the_rest, rows, start_sheet }
+import ./helpers {
+  enter_delivery, issue_record, pass_the_rest, rows, start_sheet, unreadable_warning,
+}
 
 with test_tabs
 
@@ -121,4 +123,15 @@ test "two tabs that edit different parts of a band both keep their change" {
     tab.click(entered.level)
     tab.click("Edit 3,201–10,000")
   })
+}
+
+test "a sheet that can't be read is owned up to, and isn't written over" {
+  tab = open_tab("/sheets")
+  tab.store_file("sheets/1", "damaged".bytes)
+  tab.reload()
+  expect tab.count(css("[role=alert]", text: unreadable_warning)) == 1
+  tab.click("Receive")
+  enter_delivery(tab)
+  tab.click("Draw the cartons")
+  expect tab.address() == "/sheets/2" and tab.stored_file("sheets/1")?.text() == "damaged"
 }

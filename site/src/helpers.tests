@@ -1,6 +1,9 @@
 // Steps that the page tests share.
 import test_tabs { BrowserTab, css, open_tab }
 
+pub const unreadable_warning =
+  "Some saved data couldn't be read, so check the plan and the supplier's results."
+
 pub fn enter_delivery(
   tab: BrowserTab,
   size: Int = 4000,
