@@ -135,3 +135,18 @@ test "a sheet that can't be read is owned up to, and isn't written over" {
   tab.click("Draw the cartons")
   expect tab.address() == "/sheets/2" and tab.stored_file("sheets/1")?.text() == "damaged"
 }
+
+test "every screen warns if a sheet or the plan can't be read" {
+  tab = start_sheet(size: 1)
+  expect not tab.is_visible(unreadable_warning)
+  if each(false, true) {
+    tab.store(:unsent, "plan", "damaged")
+  } else {
+    tab.store_file("sheets/2", "damaged".bytes)
+  }
+
+  for address in ["/", "/sheets", "/sheets/1", "/sheets/2", "/plan"] {
+    tab.visit(address)
+    expect tab.is_visible(unreadable_warning)
+  }
+}
