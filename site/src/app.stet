@@ -29,6 +29,11 @@ pub view Layout(children: view()) {
         </a>
       </nav>
     </header>
+    if store.has_unreadable {
+      <p class="alert warning" role="alert">
+        "Some saved data couldn't be read, so check the plan and the supplier's results."
+      </p>
+    }
     children()
   </div>
   <dialog.ConfirmDialog/>

@@ -15,7 +15,7 @@ live saved_sheets = storage.records<Sheet>("sheets")
 live last_number = storage.slot("last sheet number", 0, area: :unsent)
 
 pub live is_loading = @saved_sheets.is_loading
-pub live has_unreadable = @saved_plan.is_unreadable or not @saved_sheets.unreadable.is_empty()
+pub live has_unreadable = @saved_plan.is_unreadable or @saved_sheets.is_unavailable or not @saved_sheets.unreadable.is_empty()
 pub live last_inspector = @saved_inspector.value
 pub live plan = @saved_plan.value
 pub live sheets = @saved_sheets.all.values().sorted_by(sheet => sheet.number)
@@ -24,7 +24,8 @@ pub fn find(number: Int) -> Sheet? { @saved_sheets.all.get("{number}") }
 
 // Draws the cartons, and returns the new sheet's number.
 pub fn start_sheet(arrival: Arrival) -> Int {
-  highest = @sheets.last()?.number else 0
+  keys = @saved_sheets.all.keys() + @saved_sheets.unreadable
+  highest = keys.filter_map(key => key.to_int()).max() else 0
   number = @last_number.change(last => {
     last = max(last, highest) + 1
     last

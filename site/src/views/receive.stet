@@ -76,11 +76,6 @@ view Receive() at "/" in Layout {
       </hgroup>
       <button on.click={fill_in_example()}>"Try it with 4,000 hinges"</button>
     </header>
-    if store.has_unreadable {
-      <p class="alert warning" role="alert">
-        "Some saved data couldn't be read, so check the plan and the supplier's results."
-      </p>
-    }
     <OpenSheets/>
     <form class="workbench" on.submit={draw_cartons()}>
       <div class="stack">
