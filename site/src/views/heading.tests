@@ -114,3 +114,16 @@ test "mending a typo doesn't undo results that another tab has added meanwhile" 
   tab.click("Save")
   expect tab.texts(css("h1, .reason")) == ["Butt hinge", "80 pieces still to examine."]
 }
+
+test "deleting a sheet warns that the results entered on it go too" {
+  tab = start_sheet()
+  for control in ["Correct details", "Add: Rejected", "Add: Rejected", "Save", "Delete"] {
+    tab.click(control)
+  }
+
+  expect tab.has_text(css("dialog"), "any results that were entered by hand only on this sheet")
+  expect tab.has_text(
+    css("dialog"),
+    "The next inspection of Acme will be Normal, and not Tightened.",
+  )
+}
