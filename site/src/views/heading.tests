@@ -127,3 +127,27 @@ test "deleting a sheet warns that the results entered on it go too" {
     "The next inspection of Acme will be Normal, and not Tightened.",
   )
 }
+
+fn next_level(tab: BrowserTab) -> Text {
+  tab.click("Receive")
+  enter_delivery(tab, size: 1)
+  tab.texts(css(".level"))[0].replace(" inspection", "")
+}
+
+test "the question names the supplier's new level exactly when deleting would change it" {
+  (added, deleted) = (each("Add: Accepted", "Add: Rejected"), each(1..=2))
+  tab = start_sheet(size: 1)
+  tab.click("Cracked")
+  issue_record(tab)
+  _ = next_level(tab)
+  for control in [added, "Draw the cartons"] { tab.click(control) }
+  was = next_level(tab)
+  tab.visit("/sheets/{deleted}")
+  if deleted == 1 { tab.click("Reopen to correct") }
+  tab.click("Delete")
+  question = tab.texts(css("dialog"))[0]
+  tab.click("Delete the sheet")
+  now = next_level(tab)
+  expect question.contains("next inspection") == (now != was)
+  expect question.contains("will be {now}, and not {was}") == (now != was)
+}
