@@ -9,12 +9,25 @@ import ../store
 import ../wording
 import ./delivery_fields { DeliveryFields, SupplierResults }
 
-action ask_to_delete(number: Int) {
+fn cost_of_deleting(sheet: Sheet) -> Text {
+  supplier = sheet.delivery.supplier
+  others = store.sheets.filter(other => other.number != sheet.number)
+  was = suppliers.history_of(store.sheets, supplier).standing(store.plan.switching).level
+  next = suppliers.history_of(others, supplier).standing(store.plan.switching).level
+  var cost = "Its draw, entries and record will be lost, and so will any results that were entered by hand only on this sheet."
+  if next != was {
+    cost.add(" The next inspection of {supplier} will be {next.label}, and not {was.label}.")
+  }
+
+  cost
+}
+
+action ask_to_delete(number: Int, cost: Text) {
   skip if running
 
   is_sure = await dialog.confirm(
     "Delete {wording.sheet_name(number)}?",
-    detail: "Its draw and its entries will be lost, and any record of it will stop counting for the supplier.",
+    detail: cost,
     accept: "Delete the sheet",
     is_destructive: true,
   )
@@ -40,7 +53,7 @@ pub view Heading(sheet: Sheet) {
       <button class="ghost" on.click={@is_correcting = true}>
         <Icon name={icons.pencil}/>"Correct details"
       </button>
-      <button class="ghost" on.click={ask_to_delete(sheet.number)}>
+      <button class="ghost" on.click={ask_to_delete(sheet.number, cost_of_deleting(sheet))}>
         <Icon name={icons.trash}/>"Delete"
       </button>
     </div>
