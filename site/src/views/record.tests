@@ -1,4 +1,4 @@
-import test_tabs { css, open_tab }
+import test_tabs { BrowserTab, css, open_tab, wait }
 import ../helpers {
   cartons, enter_delivery, find_faults, issue_record, pass_the_rest, rows, start_sheet,
 }
@@ -132,4 +132,15 @@ test "the record doesn't call a carton sampled if it stayed in reserve" {
   pass_the_rest(tab)
   issue_record(tab)
   expect opened.size == 5 and tab.texts(css("dd"))[5] == opened.join(", ").replace("Carton ", "")
+}
+
+test "the signing dialog doesn't come back by itself" {
+  tab = start_sheet(size: 1)
+  other = open_tab("/sheets/1")
+  for control in ["No faults", "Issue the record"] { tab.click(control) }
+  wait(1s)
+  other.click("Clear")
+  wait(1s)
+  tab.click("Cracked")
+  expect tab.is_visible("Reject the lot") and not tab.is_visible("Sign and issue")
 }
