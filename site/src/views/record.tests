@@ -144,3 +144,18 @@ test "the signing dialog doesn't come back by itself" {
   tab.click("Cracked")
   expect tab.is_visible("Reject the lot") and not tab.is_visible("Sign and issue")
 }
+
+test "the signing dialog stays open just as long as its outcome stands" {
+  tab = start_sheet(size: 1)
+  other = open_tab("/sheets/1")
+  for control in [each("No faults", "Cracked"), "Issue the record"] { tab.click(control) }
+  wait(1s)
+  verdict = other.texts(css("#verdict h2"))
+  var has_stood = true
+  for control in [each("Burr", "Cracked"), "Bent"] {
+    other.click(control)
+    wait(1s)
+    has_stood = has_stood and other.texts(css("#verdict h2")) == verdict
+    expect tab.is_visible("Sign and issue") == has_stood
+  }
+}
