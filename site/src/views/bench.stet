@@ -55,7 +55,8 @@ pub view Bench(sheet: Sheet, children: view()) {
           if is_begun { "Back to the second sample" } else { "Pull {sheet.scheme().second} more" }
         </button>
       }
-      <IssueButton sheet={sheet}/>
+      // The key closes its dialog if another tab changes the outcome.
+      <IssueButton key={sheet.outcome()} sheet={sheet}/>
     </VerdictCard>
     <div class="workbench">
       <div class="stack">
