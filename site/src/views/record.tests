@@ -159,3 +159,25 @@ test "the signing dialog stays open just as long as its outcome stands" {
     expect tab.is_visible("Sign and issue") == has_stood
   }
 }
+
+fn printed_with(note: Str, width: Int) -> BrowserTab {
+  tab = start_sheet()
+  tab.type("Note", note)
+  find_faults(tab, "Cracked", 2)
+  issue_record(tab)
+  tab.set_printing(true)
+  tab.resize(width, 1000)
+  tab
+}
+
+// The second finding has no note, so it should be no taller than the one row of counts.
+fn is_legible(tab: BrowserTab) -> Bool {
+  line = tab.bounding_box(css(".counts tbody tr")).height
+  tab.bounding_boxes(css(".findings tbody tr"))[1].height < line + 1.0
+    and not tab.overflows_horizontally(css("html"))
+}
+
+test "a long note doesn't break up the carton numbers and grades on a printout" {
+  set_time_limit(120s)
+  expect is_legible(printed_with("a long note ".repeat(20), 720))
+}
