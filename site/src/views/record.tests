@@ -181,3 +181,8 @@ test "a long note doesn't break up the carton numbers and grades on a printout" 
   set_time_limit(120s)
   expect is_legible(printed_with("a long note ".repeat(20), 720))
 }
+
+test "every shape of note prints legibly, on small paper too" {
+  set_time_limit(120s)
+  expect is_legible(printed_with(each("2 mm", "word ".repeat(40), "9".repeat(120)), 500))
+}
