@@ -48,4 +48,5 @@ dd { margin: 0; font-weight: 600 }
 @media print {
   .actions { display: none }
   .record { padding: 0.5rem; border: 0; box-shadow: none }
+  .record :global(.findings tr > :not(:last-child)) { white-space: nowrap }
 }
