@@ -15,7 +15,11 @@ live saved_sheets = storage.records<Sheet>("sheets")
 live last_number = storage.slot("last sheet number", 0, area: :unsent)
 
 pub live is_loading = @saved_sheets.is_loading
-pub live has_unreadable = @saved_plan.is_unreadable or @saved_sheets.is_unavailable or not @saved_sheets.unreadable.is_empty()
+
+pub live has_unreadable = @saved_plan.is_unreadable
+  or @saved_sheets.is_unavailable
+  or not @saved_sheets.unreadable.is_empty()
+
 pub live last_inspector = @saved_inspector.value
 pub live plan = @saved_plan.value
 pub live sheets = @saved_sheets.all.values().sorted_by(sheet => sheet.number)

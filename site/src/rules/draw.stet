@@ -11,6 +11,10 @@ pub fn Lot.cartons(self) -> Int { @size.ceil_div(@per_carton) }
 pub data Pick { carton: Int, nth: Int }
 
 pub fn Lot.has(self, pick: Pick) -> Bool {
+  // A carton holds what the full ones before it have left, up to a cartonful.
+  spec holds = min(@per_carton, @size - (pick.carton - 1) * @per_carton)
+  claim result == (pick.carton >= 1 and 1 <= pick.nth <= holds)
+
   1 <= pick.carton <= @cartons()
     and 1 <= pick.nth <= @per_carton
     and (pick.carton - 1) * @per_carton + pick.nth <= @size

@@ -22,6 +22,10 @@ pub fn Band.scheme(self, level: Level) -> Scheme {
 }
 
 pub fn Band.set_scheme(edit self, level: Level, scheme: Scheme) {
+  claim every other: Level {
+    @scheme(other) == if other == level { scheme } else { (old self).scheme(other) }
+  }
+
   match level {
     :reduced => @reduced = scheme
     :normal => @normal = scheme
@@ -57,12 +61,18 @@ pub fn Bands.covering(self, lot_size: LotSize) -> Band {
 
 // Adds a band, or replaces the one that starts at the same size.
 pub fn Bands.put(edit self, band: Band) {
+  claim @all.has(band) and every other in @all { other == band or (old @all).has(other) }
+  claim every other in old @all { other.from == band.from or @all.has(other) }
+
   at = @position_for(band.from)
   if @all[at].from == band.from { @all[at] = band } else { @all.insert(at + 1, band) }
 }
 
 // The band below takes over the lots of one that's removed, so the first has to stay.
 pub fn Bands.remove(edit self, from: LotSize) {
+  claim every band in old @all { @all.has(band) == (band.from != from or from == 1) }
+  claim every band in @all { (old @all).has(band) }
+
   at = @position_for(from)
   if at > 0 and @all[at].from == from { _ = @all.remove(at) }
 }

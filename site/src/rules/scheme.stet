@@ -27,6 +27,13 @@ pub fn Scheme.fitted(self, lot_size: Size) -> Scheme {
   claim if lot_size >= @total() { result == self }
   claim if @major.accept < @first { result.major.accept < result.first }
   claim if @minor.accept < @first { result.minor.accept < result.first }
+  claim if @major.accept < @first and @major.accept_both < @total() {
+    result.major.accept_both < result.total()
+  }
+
+  claim if @minor.accept < @first and @minor.accept_both < @total() {
+    result.minor.accept_both < result.total()
+  }
 
   if lot_size >= @total() { return self }
   first = min(@first, lot_size)

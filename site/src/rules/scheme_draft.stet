@@ -18,11 +18,25 @@ fn LimitsDraft.new(limits: Limits) -> LimitsDraft {
   LimitsDraft { accept: limits.accept, reject: limits.reject, accept_both: limits.accept_both }
 }
 
+spec fn LimitsDraft.gives(self, limits: Limits, second: Int) -> Bool {
+  @accept == limits.accept
+    and @reject == limits.reject
+    and (second == 0 or @accept_both == limits.accept_both)
+}
+
 pub fn SchemeDraft.checked(self) -> Scheme {
   // No limit is so high that a sample would pass with that fault on every piece.
   claim if succeeds { max(result.minor.accept, result.major.accept) < result.first }
   claim if succeeds {
     max(result.minor.accept_both, result.major.accept_both) < result.total()
+  }
+
+  // The plan has the numbers that were typed, each in its own place.
+  claim if succeeds {
+    @first == result.first
+      and @second == result.second
+      and @minor.gives(result.minor, result.second)
+      and @major.gives(result.major, result.second)
   }
 
   first = within(@first, 1, max_sample, "First sample")

@@ -64,6 +64,7 @@ pub fn Sheet.new(number: Int, arrival: Arrival, plan: Plan, started: Moment, see
   claim every entry in result.entries { entry.grade() == :unexamined }
   claim result.lot == arrival.lot and result.band == plan.bands.covering(arrival.lot.size)
   claim all_differ(result.picks) and every pick in result.picks { arrival.lot.has(pick) }
+  claim result.number == number and result.delivery == arrival.delivery
   claim result.history == arrival.history and result.switching == plan.switching
 
   lot = arrival.lot
@@ -138,6 +139,16 @@ fn outcome_of(verdict: Verdict) -> Outcome? {
 }
 
 pub fn Sheet.record_in_force(self) -> Record? {
+  claim (result is none) == @is_open
+
+  // No record accepts a lot with a critical piece, or with a required one that nobody examined.
+  claim if result is some(record) and record.outcome != :rejected {
+    required = @scheme().first + if record.outcome == :accepted { 0 } else { @scheme().second }
+    every at, entry in @entries {
+      entry.grade() != :faulty(:critical) and (at >= required or entry.grade() != :unexamined)
+    }
+  }
+
   if @is_open { none } else { @records.last() }
 }
 
