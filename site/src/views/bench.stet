@@ -12,8 +12,8 @@ import ./piece { PiecePanel, unlisted_fault }
 import ./verdict_card { VerdictCard }
 
 pub view Bench(sheet: Sheet, children: view()) {
-  var selected: Size =
-    trays.starting_piece(sheet, trays.tray_of(sheet, trays.required(sheet) - 1)) else 0
+  var selected: Size = trays.starting_piece(sheet, trays.tray_of(sheet, trays.required(sheet) - 1))
+    else panic("a required piece is in its own tray")
   var listener = shortcuts.Listener()
 
   live tray = trays.tray_of(sheet, @selected)

@@ -9,7 +9,7 @@ import ./record_tables { CountsTable, FindingsTable }
 import ./verdict_card
 
 pub view IssuedRecord(sheet: Sheet) {
-  record = sheet.records.last() else return
+  record = sheet.record_in_force() else panic("only a closed sheet shows a record")
 
   <main class="flow">
     <div class="row actions">
