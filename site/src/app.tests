@@ -150,3 +150,16 @@ test "every screen warns if a sheet or the plan can't be read" {
     expect tab.is_visible(unreadable_warning)
   }
 }
+
+test "saving, loading and deleting a sound sheet never flash that warning" {
+  tab = start_sheet(size: 1)
+  always(
+    () => not tab.is_visible(unreadable_warning),
+    () => {
+      tab.click("Cracked")
+      tab.reload()
+      for control in ["Delete", "Delete the sheet"] { tab.click(control) }
+      wait(1s)
+    },
+  )
+}

@@ -1,4 +1,4 @@
-import test_tabs { css, open_tab }
+import test_tabs { css, open_tab, wait }
 import ../helpers { enter_delivery, issue_record, pass_the_rest, start_sheet }
 
 with test_tabs
@@ -71,4 +71,14 @@ test "a switching number outlasts Back, and a half-typed one isn't kept" {
   expect tab.value(window) == "70"
   tab.back()
   expect tab.has_text(css(".outlook"), "within 9 lots")
+}
+
+test "a switching number follows another tab, and the restored plan" {
+  window = "Tighten at two rejections within this many lots"
+  (tab, other) = (open_tab("/plan"), open_tab("/plan"))
+  other.type(window, "9")
+  wait(1s)
+  expect tab.value(window) == "9"
+  for control in ["Restore the starting plan", "Restore"] { tab.click(control) }
+  expect tab.value(window) == "5"
 }
