@@ -22,48 +22,56 @@ Serve it at the top of a site that answers unknown paths, such as /sheets/1, wit
 
 ## Open questions
 
-Should a major piece count against the minor limit too? The brief says that a piece counts once, so it doesn't. But that means that finding a major fault on a minor piece lowers the minor count, which can turn a borderline lot into an accepted one.
+The claims allow each of these, and the brief doesn't settle them. **The first three can let a bad lot through, so answer them before a release.** The examples are for 4,000 pieces on the starting plan.
 
-Should signing an old rejection again undo the easing that the supplier has earned since? It does, even if only a typo was corrected. Otherwise the revision would read Tightened, Rejected and next Normal, or give a level that the next sheet doesn't use. This errs toward more inspection.
+1. **Should a major piece count against the minor limit too?** The brief says that a piece counts once, so it doesn't. But then a worse finding can accept a lot. Four minor pieces call for a second sample, and ten major ones there reject the lot. Tick a major fault on one of those four, and the first sample passes, so the lot is accepted.
+2. **Should faults that are set aside still count?** Only critical ones do. That's why the ten above drop out. In the same way, a lot that's rejected on 50 pieces can be accepted on 20 of them, if its level is corrected to reduced. The alternative is that a reject limit, once reached, stands until those faults are unticked.
+3. **Should the plan refuse a tightened scheme that's easier than its normal one?** Each level is edited alone. Raise the normal sample to 200, and two rejections then cut it to 80. The starting plan is out of order the other way: of lots that are 3% major, reduced accepts 73%, and normal 83%.
+4. **Should results count in the order of delivery, or of signing?** It's by delivery, for sheets that are open together. So if lots 3 to 7 are accepted, and then 1 and 2 are rejected, the last record says Normal, and no lot was ever inspected as tightened.
+5. **Should signing an old rejection again undo the easing that the supplier has earned since?** It does, even if only a typo was corrected. Otherwise the revision would read Tightened, Rejected and next Normal, or give a level that the next sheet doesn't use. This errs toward more inspection.
+6. **Should results that are entered by hand belong to the supplier, and not to a sheet?** They go if the only sheet that has them is deleted, after a warning. They're also replaced, on the screen, if the name is changed to a known supplier's. Keeping them would risk counting a lot twice.
+7. **Should *Remove the band* and *Clear* ask first?** Both act at once, and can't be undone.
 
 ## The rules, and what's proved
 
 These are proved for every input, in site/src/rules. A proof covers the calls that return, and stops where a screen takes its answer.
 
 - **A piece with several faults counts once, under its worst.** (faults.stet)
-- **A lot is never accepted while a required piece is unexamined.** A piece starts unexamined, and stays so until that very piece is passed or given a fault. Only passing it makes it sound. (sheet.stet)
+- **A lot is never accepted while a required piece is unexamined.** A piece starts unexamined, and stays so until that very piece is passed or given a fault. Only passing it makes it sound. No record that's in force accepts such a lot either. (sheet.stet)
 - **Correcting an entry never changes the draw.** Nor does anything else that's done to a sheet. The verdict is worked out afresh from the entries, and a record that's in force agrees with them. (sheet.stet)
-- A change to one piece does just what was asked, and leaves every other entry alone. Correcting the details, issuing and reopening keep all the entries. (sheet.stet)
+- A change to one piece does just what was asked, and leaves every other entry alone. Correcting the details, issuing and reopening keep all the entries. A correction changes nothing in a signed record, except to lift its hold. (sheet.stet)
 - A lot is accepted, rejected or given a second sample exactly when its counts and limits say so. A critical fault always rejects it, and finding a fault on a sound piece never gets it accepted. (verdict.stet)
 - The samples that are laid out for the clerk have exactly the required pieces, each just once and under its own carton. Any other piece with an entry is set aside, and can't affect the verdict unless it's critical. Their order, and moving from one to the next, are only tested. (trays.stet)
 - The verdict card's counts are of the required pieces, and of any critical piece that's set aside. Set against the limits, they bear out the verdict. The record's rows add up to them in the same way, and its findings have each piece with a fault or a note just once. (counts.stet)
 - A draw has as many pieces as were asked for, each is in the lot, and none comes twice. That it's random, evenly spread and always finishes is only tested. (draw.stet)
-- Every lot size is in exactly one band of the plan. A sheet's samples are that band's for its level, cut short only so that they never add up to more than the lot. How far a short sample's limits are scaled down is only tested. (plan.stet, scheme.stet, sheet.stet)
-- A sheet's level is exactly what the plan's runs and window, and any held rejection, make of the results on it. Among those results, a rejection never eases inspection, two in a row tighten it, and a lot that passes on its first sample never tightens it. An accepted lot's record can still give a stricter level than its own, because of the supplier's other sheets or an edited plan. (switching.stet)
-- A rejection's record never eases inspection. Its next level is never reduced, nor easier than the lot's own or the supplier's present one. Just after any record is issued, the supplier's next sheet starts from what it says. Later lots, corrections, deletions and edits to the plan can move that. (suppliers.stet)
-- The next sheet starts with the results that were entered by hand on the supplier's newest, the latest result of each of its sheets just once, and nothing else. Matching the supplier's name, the order of the records' results, and giving each sheet its own number are only tested. (suppliers.stet, carrying.stet)
+- Every lot size is in exactly one band of the plan. A sheet's samples are that band's for its level, cut short only so that they never add up to more than the lot. If the plan's limits wouldn't pass a sample that's all minor or all major, nor will a short sample's. Just how far they're scaled down is only tested. (plan.stet, scheme.stet, sheet.stet)
+- A scheme that's accepted has the numbers that were typed, and putting it in the plan changes no other level or band. That a sensible one is accepted is only tested. (scheme_draft.stet, plan.stet)
+- A sheet's level is exactly what the plan's runs and window, and any held rejection, make of the results on it. Among those results, a rejection never eases inspection, two in a row tighten it, and a lot that passes on its first sample never tightens it. An accepted lot's record can still give a stricter level than its own, because of the supplier's other sheets or an edited plan. This is about levels, and an edited plan can give a stricter level a smaller sample. (switching.stet)
+- A rejection's record never eases inspection. Its next level is never reduced, nor easier than the lot's own or the supplier's present one. Just after any record is issued, the supplier's next sheet starts from what it says. Later lots, corrections, deletions, and edits to the plan or on Receive can move that. That a hold is no stricter than it has to be is only tested. (suppliers.stet)
+- The next sheet starts with the results that were entered by hand on the supplier's newest, the latest result of each of its sheets just once, and nothing else. Adding the clerk's edits to those, matching the supplier's name, the order of the records' results, and giving each sheet its own number are only tested. (suppliers.stet, carrying.stet)
 
 It's also proved, under Stet's experimental model of pages, that the function that deletes a sheet is called only after a yes.
 
-**Checked as the page runs:** a saved sheet isn't read if its entries don't fit its draw or its record's verdict, and nor is a plan that leaves a lot size without a band. A saved draw isn't checked again for repeats.
+**Checked as the page runs:** a saved sheet isn't read if its entries don't fit its draw or its record's verdict, and nor is a plan that leaves a lot size without a band. Every screen then has a warning. A saved draw isn't checked again for repeats, which only editing the browser's storage could put there.
 
-**Only tested:** that the screens show the proved pieces and counts, that each control passes on the right piece, sheet and plan, the starting plan's numbers, the chart, saving and the CSV.
+**Only tested:** that the screens show the proved pieces and counts, that each control passes on the right piece, sheet and plan, the starting plan's numbers, the chart, saving, merging two tabs' edits, printing and the CSV.
 
 ## What was decided where the brief is silent
 
 - A lot is rejected as soon as a limit is reached, even with pieces unexamined.
-- The second sample opens once the first is complete, and comes from the same cartons. If those are too small, more are drawn in reserve at the start. Both samples then count together, for minor and major alike.
+- The second sample opens once the first is complete, and comes from the same cartons. If those are too small, or the plan opens more cartons than the first sample has pieces, the others are drawn in reserve at the start. Both samples then count together, for minor and major alike.
 - Pieces that a correction leaves out of the sample are set aside. They stay on the record, but only a critical one counts.
-- Unticking a piece's last fault leaves it unexamined.
+- Unticking a piece's last fault leaves it unexamined. A double click or a held key passes one piece at most.
 - If a lot is too small for its samples, they're cut short and their limits are scaled down. A sample has at most 500 pieces.
 - The lot size and packing are what the draw is made from, so they can't be corrected after it. Delete the sheet and start another. Its number isn't used again.
 - A sheet keeps the samples and limits that it was drawn under. The next level follows the plan as it is when the record is issued.
-- Results are kept by supplier, and not by part, and case is ignored in names. Those entered by hand are taken from the supplier's newest sheet.
-- A rejection leaves the supplier on the strictest of three levels at least: the one that the lot was inspected at, the supplier's present one, and the one that the rejection leads to from its own sheet's results. If it wouldn't when counted in its place, it's *held*: it counts after every sheet drawn so far, and shows as *Rejected and tightened* if that's the level. Lots drawn later ease it as usual. A hold goes if its sheet is deleted or revised to an acceptance.
+- Results are kept by supplier, and not by part, and case and extra spaces are ignored in names. Those entered by hand are taken from the supplier's newest sheet.
+- A sheet that's corrected to another supplier takes its results from that supplier's earlier sheets. If neither name has one, it keeps its own.
+- A rejection leaves the supplier on the strictest of three levels at least: the one that the lot was inspected at, the supplier's present one, and the one that the rejection leads to from its own sheet's results. If it wouldn't when counted in its place, it's *held*: it counts after every sheet drawn so far, and shows as *Rejected and tightened* if that's the level. Lots drawn later ease it as usual. A hold goes if its sheet is deleted, revised to an acceptance, moved to another supplier, or given results that don't call for it.
 - A record from before there were holds keeps what it said. Reopen it and issue it again to mend it.
-- Until the draw, the results on Receive follow any record that's issued or deleted.
+- Until the draw, the results on Receive follow the supplier's sheets, and keep whatever the clerk has added. One that she has removed comes back if those entered by hand change meanwhile. A half-filled form lasts until its tab is closed.
 - An issued record can be reopened, and is then issued as a revision. Its old result counts for the supplier until then.
-- Tabs share their sheets. If two change one sheet at the same instant, the later save wins.
+- Tabs share their sheets. If two change one sheet at the same instant, the later save wins. A dialog saves only the parts that were changed in it, where a supplier with its results is one part, and so is a level's scheme.
 
 ## The code
 
