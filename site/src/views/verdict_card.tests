@@ -1,5 +1,5 @@
 import test_tabs { BrowserTab, css }
-import ../helpers { cartons, choose, find_faults, pass_the_rest, start_sheet }
+import ../helpers { cartons, choose, find_faults, issue_record, pass_the_rest, rows, start_sheet }
 
 with test_tabs
 
@@ -89,4 +89,78 @@ test "the reason for a second sample gives the first sample's counts alone" {
   find_faults(tab, "Bent", 1)
   expect shown(tab)
     == "Second sample needed: The first was inconclusive, with 4 minor and 2 major. Both now count together. 49 pieces still to examine."
+}
+
+fn set_aside(tab: BrowserTab) -> List<Text> { tab.texts(css(".set-aside strong")) }
+
+test "five bent pieces reject the lot, even once a correction has set four of them aside" {
+  tab = on_second_sample()
+  drawn = cartons(tab)
+  find_faults(tab, "Bent", 4)
+  expect tab.is_visible("Reject the lot")
+
+  why = "5 pieces counted as major, 4 of them set aside, and Normal inspection allows 4 in all."
+  tab.click("First sample 50/50")
+  for control in ["Bent", "No faults"] {
+    tab.click(control)
+    expect shown(tab) == "Reject the lot: {why}" and set_aside(tab) == ["Set aside: 4 major."]
+  }
+
+  expect tab.texts(css(".count")) == ["0 pieces", "5 pieces in all", "0 pieces"]
+  expect tab.texts(css(".reached")) == ["0–3 pass", "5+ reject", "0 pass"]
+  issue_record(tab)
+  expect tab.texts(css(".stamp, .reason")) == ["Rejected", why]
+  expect set_aside(tab) == ["Set aside: 4 major."]
+
+  for control in ["Reopen to correct", "Set aside 4/4", "Bent", "No faults"] { tab.click(control) }
+  expect shown(tab) == "Accept the lot: The first sample is complete, and within its limits."
+  expect tab.texts(css(".count")) == ["0 pieces", "1 piece", "0 pieces"]
+  expect set_aside(tab) == ["Set aside: 3 major."]
+  tab.click("First sample 50/50")
+  expect cartons(tab) == drawn
+}
+
+test "correcting the level to an easier one doesn't hide the faults that it sets aside" {
+  tab = start_sheet()
+  choose(tab, 1, 7)
+  find_faults(tab, "Bent", 4)
+  pass_the_rest(tab)
+  expect tab.is_visible("Reject the lot") and set_aside(tab).is_empty()
+  tab.click("Correct details")
+  for _ in 0..10 { tab.click("Add: Accepted") }
+  tab.click("Save")
+  expect tab.texts(css("[role=tab]")) == ["First sample 20/20", "Set aside 30/30"]
+  expect shown(tab)
+    == "Reject the lot: 4 pieces counted as major, 4 of them set aside, and Reduced inspection allows 1 in all."
+}
+
+// Four scratched pieces call for a second sample, which rejects the lot. One of the four is then
+// found to be bent too.
+fn regraded_after_finding(fault: Str, count: Int) -> BrowserTab {
+  tab = start_sheet()
+  find_faults(tab, "Scratch", 4)
+  pass_the_rest(tab)
+  tab.click("Pull 50 more")
+  find_faults(tab, fault, count)
+  pass_the_rest(tab)
+  expect tab.is_visible("Reject the lot")
+  for control in ["First sample 50/50", "Bent"] { tab.click(control) }
+  tab
+}
+
+test "a worse fault in the first sample doesn't hide the second's major pieces" {
+  expect shown(regraded_after_finding("Bent", 10))
+    == "Reject the lot: 11 pieces counted as major, 10 of them set aside, and Normal inspection allows 4 in all."
+}
+
+test "a minor piece that's regraded as major no longer counts against the minor limit" {
+  tab = regraded_after_finding("Scratch", 5)
+  expect shown(tab) == "Accept the lot: The first sample is complete, and within its limits."
+  expect tab.texts(css(".count")) == ["3 pieces", "1 piece", "0 pieces"]
+  expect set_aside(tab) == ["Set aside: 5 minor."]
+  issue_record(tab)
+  expect rows(tab, ".counts")
+    == ["First sample | 50 | 0 | 46 | 3 | 1 | 0", "Set aside | 50 | 0 | 45 | 5 | 0 | 0"]
+  expect tab.texts(css(".set-aside"))
+    == ["Set aside: 5 minor. The whole sheet may have at most 8 minor, 4 major and no critical."]
 }
