@@ -111,6 +111,18 @@ fn grades_of(entries: [Entry]) -> List<Grade> { entries.map(entry => entry.grade
 
 pub fn Sheet.grades(self) -> List<Grade> { grades_of(@entries) }
 
+// Whether the whole sheet has no more minor or major pieces than its last sample may pass with.
+spec fn Sheet.has_few_enough_faults(self) -> Bool {
+  scheme = @scheme()
+  minor = @grades().count_of(:faulty(:minor))
+  major = @grades().count_of(:faulty(:major))
+  if scheme.second == 0 {
+    minor <= scheme.minor.accept and major <= scheme.major.accept
+  } else {
+    minor <= scheme.minor.accept_both and major <= scheme.major.accept_both
+  }
+}
+
 // The verdict is never stored, so it can't fall behind a correction.
 pub fn Sheet.verdict(self) -> Verdict {
   claim if result is :accepted(stage) {
@@ -119,6 +131,9 @@ pub fn Sheet.verdict(self) -> Verdict {
   }
 
   claim if (any entry in @entries { entry.has(:critical) }) { result is :rejected(_, :critical) }
+
+  // Known faults reject the lot wherever they are on the sheet, even with pieces unexamined.
+  claim @has_few_enough_faults() or result is :rejected(_, _)
 
   judge(@scheme(), @grades())
 }
@@ -148,6 +163,8 @@ pub fn Sheet.record_in_force(self) -> Record? {
       entry.grade() != :faulty(:critical) and (at >= required or entry.grade() != :unexamined)
     }
   }
+
+  claim if result is some(record) and record.outcome != :rejected { @has_few_enough_faults() }
 
   if @is_open { none } else { @records.last() }
 }
