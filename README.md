@@ -32,6 +32,13 @@ The claims allow each of these, and the brief doesn't settle them. **The first t
 6. **Should results that are entered by hand belong to the supplier, and not to a sheet?** They go if the only sheet that has them is deleted, after a warning. They're also replaced, on the screen, if the name is changed to a known supplier's. Keeping them would risk counting a lot twice.
 7. **Should *Remove the band* and *Clear* ask first?** Both act at once, and can't be undone.
 
+## Limits
+
+The examples are for 4,000 pieces on the starting plan.
+
+- **Regrading a minor piece as major can accept a lot.** A piece counts once, so a major one doesn't count against the minor limit. Four minor pieces in the first sample and five in the second reject the lot. Tick a major fault on one of the four, and it's accepted on the first sample.
+- **A correction to an easier level errs toward rejecting.** All the faults that were found among 50 pieces then count against Reduced's limits, which are meant for 40.
+
 ## The rules, and what's proved
 
 These are proved for every input, in site/src/rules. A proof covers the calls that return, and stops where a screen takes its answer.
@@ -40,9 +47,11 @@ These are proved for every input, in site/src/rules. A proof covers the calls th
 - **A lot is never accepted while a required piece is unexamined.** A piece starts unexamined, and stays so until that very piece is passed or given a fault. Only passing it makes it sound. No record that's in force accepts such a lot either. (sheet.stet)
 - **Correcting an entry never changes the draw.** Nor does anything else that's done to a sheet. The verdict is worked out afresh from the entries, and a record that's in force agrees with them. (sheet.stet)
 - A change to one piece does just what was asked, and leaves every other entry alone. Correcting the details, issuing and reopening keep all the entries. A correction changes nothing in a signed record, except to lift its hold. (sheet.stet)
+- **No lot is accepted with more minor or major pieces than its level allows in all,** wherever they are on the sheet. That's what both samples may have together, or the only one if there's no second. Such a lot is rejected even with pieces unexamined, and no record that's in force accepts it. (sheet.stet)
+- A saved acceptance that breaks that rule opens as a reopened sheet, with its draw, entries and records as they were. No other sheet is reopened. (sheet.stet)
 - A lot is accepted, rejected or given a second sample exactly when its counts and limits say so. A critical fault always rejects it, and finding a fault on a sound piece never gets it accepted. (verdict.stet)
-- The samples that are laid out for the clerk have exactly the required pieces, each just once and under its own carton. Any other piece with an entry is set aside, and can't affect the verdict unless it's critical. Their order, and moving from one to the next, are only tested. (trays.stet)
-- The verdict card's counts are of the required pieces, and of any critical piece that's set aside. Set against the limits, they bear out the verdict. The record's rows add up to them in the same way, and its findings have each piece with a fault or a note just once. (counts.stet)
+- The samples that are laid out for the clerk have exactly the required pieces, each just once and under its own carton. Any other piece with an entry is set aside. A faulty one can reject the lot, but none calls for a second sample or stands in for a required piece. The pieces' order, and moving from one to the next, are only tested. (trays.stet, verdict.stet)
+- Each of the verdict card's counts is of the required pieces, or of the whole sheet where it says *in all*. Set against the limits beside them, they bear out the verdict. The record's rows add up to them in the same way, and its findings have each piece with a fault or a note just once. (counts.stet)
 - A draw has as many pieces as were asked for, each is in the lot, and none comes twice. That it's random, evenly spread and always finishes is only tested. (draw.stet)
 - Every lot size is in exactly one band of the plan. A sheet's samples are that band's for its level, cut short only so that they never add up to more than the lot. If the plan's limits wouldn't pass a sample that's all minor or all major, nor will a short sample's. Just how far they're scaled down is only tested. (plan.stet, scheme.stet, sheet.stet)
 - A scheme that's accepted has the numbers that were typed, and putting it in the plan changes no other level or band. That a sensible one is accepted is only tested. (scheme_draft.stet, plan.stet)
@@ -60,7 +69,7 @@ It's also proved, under Stet's experimental model of pages, that the function th
 
 - A lot is rejected as soon as a limit is reached, even with pieces unexamined.
 - The second sample opens once the first is complete, and comes from the same cartons. If those are too small, or the plan opens more cartons than the first sample has pieces, the others are drawn in reserve at the start. Both samples then count together, for minor and major alike.
-- Pieces that a correction leaves out of the sample are set aside. They stay on the record, but only a critical one counts.
+- Pieces that a correction leaves out of the sample are set aside. The verdict and the record say how many of each grade are faulty, and a grade's gauge includes them once the whole sheet has too many.
 - Unticking a piece's last fault leaves it unexamined. A double click or a held key passes one piece at most.
 - If a lot is too small for its samples, they're cut short and their limits are scaled down. A sample has at most 500 pieces.
 - The lot size and packing are what the draw is made from, so they can't be corrected after it. Delete the sheet and start another. Its number isn't used again.
@@ -70,7 +79,7 @@ It's also proved, under Stet's experimental model of pages, that the function th
 - A rejection leaves the supplier on the strictest of three levels at least: the one that the lot was inspected at, the supplier's present one, and the one that the rejection leads to from its own sheet's results. If it wouldn't when counted in its place, it's *held*: it counts after every sheet drawn so far, and shows as *Rejected and tightened* if that's the level. Lots drawn later ease it as usual. A hold goes if its sheet is deleted, revised to an acceptance, moved to another supplier, or given results that don't call for it.
 - A record from before there were holds keeps what it said. Reopen it and issue it again to mend it.
 - Until the draw, the results on Receive follow the supplier's sheets, and keep whatever the clerk has added. One that she has removed comes back if those entered by hand change meanwhile. A half-filled form lasts until its tab is closed.
-- An issued record can be reopened, and is then issued as a revision. Its old result counts for the supplier until then.
+- An issued record can be reopened, and is then issued as a revision. Its old result counts for the supplier until then. That goes for a saved acceptance that its set-aside faults have reopened too, and such a sheet says why it's open.
 - Tabs share their sheets. If two change one sheet at the same instant, the later save wins. A dialog saves only the parts that were changed in it, where a supplier with its results is one part, and so is a level's scheme.
 
 ## The code

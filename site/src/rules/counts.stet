@@ -1,5 +1,5 @@
 // The figures on the verdict card and the record, which have to be those that the verdict rests on.
-import ./faults { Entry, Grade, Tally, tally }
+import ./faults { Entry, Grade, Severity, Tally, tally }
 import ./sheet { Sheet }
 import ./trays { Tray, graded, in_order, in_use, pieces_in, required }
 
@@ -37,28 +37,52 @@ pub fn tally_of(sheet: Sheet, tray: Tray) -> Tally {
   tally(grades)
 }
 
-// The counts on the verdict card. A critical piece counts even if it's set aside.
+// The counts of the required pieces.
 pub fn counted(sheet: Sheet) -> Tally {
   claim every grade: Grade {
-    pieces = if grade == :faulty(:critical) { sheet.entries.size } else { required(sheet) }
-    result.under(grade) == sheet.grades()[..pieces].count_of(grade)
+    result.under(grade) == sheet.grades()[..required(sheet)].count_of(grade)
   }
 
-  // Someone who checks these counts against the limits beside them gets the same verdict.
-  spec minor = sheet.verdict().stage().bounds(sheet.scheme().minor)
-  spec major = sheet.verdict().stage().bounds(sheet.scheme().major)
-  spec rejects = result.critical > 0 or result.minor >= minor.1 or result.major >= major.1
-  spec passes = result.minor <= minor.0 and result.major <= major.0
+  tally(sheet.grades()[..required(sheet)])
+}
+
+// One severity's count on the verdict card, with the most that pass and the fewest that reject.
+// If it `is_in_all`, these are for the whole sheet, and otherwise for the required pieces.
+pub data Reading { count: Size, bounds: (Int, Int), is_in_all: Bool }
+
+// Pieces that are set aside join the count once the whole sheet has too many.
+pub fn reading(sheet: Sheet, severity: Severity) -> Reading {
+  spec pieces = if result.is_in_all { sheet.entries.size } else { required(sheet) }
+  claim result.count == sheet.grades()[..pieces].count_of(:faulty(severity))
+  claim if severity == :critical { result.count == sheet.grades().count_of(:faulty(:critical)) }
+  claim result.bounds
+    == if result.is_in_all {
+      (sheet.scheme().allows_in_all(severity), sheet.scheme().allows_in_all(severity) + 1)
+    } else {
+      sheet.verdict().stage().bounds(sheet.scheme().limits(severity))
+    }
+
+  scheme = sheet.scheme()
+  allowed = scheme.allows_in_all(severity)
+  sampled = counted(sheet).of(severity)
+  in_all = tally(sheet.grades()).of(severity)
+  if in_all > sampled and in_all > allowed {
+    Reading { count: in_all, bounds: (allowed, allowed + 1), is_in_all: true }
+  } else {
+    bounds = sheet.verdict().stage().bounds(scheme.limits(severity))
+    Reading { count: sampled, bounds, is_in_all: false }
+  }
+}
+
+// Someone who checks the card's counts against the limits beside them gets the same verdict.
+pub proof fn the_readings_bear_out_the_verdict(sheet: Sheet, severity: Severity) {
+  spec shown = reading(sheet, severity)
+  spec rejects = shown.count >= shown.bounds.1
   claim match sheet.verdict() {
-    :unfinished(_) => not rejects and result.unexamined > 0
-    :accepted(_) => not rejects and passes and result.unexamined == 0
-    :rejected(_, :minor) => result.minor >= minor.1
-    :rejected(_, :major) => result.major >= major.1
-    :rejected(_, :critical) => result.critical > 0
+    :unfinished(_) => not rejects and counted(sheet).unexamined > 0
+    :accepted(_) => not rejects and shown.count <= shown.bounds.0 and counted(sheet).unexamined == 0
+    :rejected(_, cause) => rejects or cause != severity
   }
-
-  grades = sheet.grades()
-  Tally { ..tally(grades[..required(sheet)]), critical: tally(grades).critical }
 }
 
 pub data Row { tray: Tray, pieces: Size, found: Tally }
@@ -78,13 +102,12 @@ pub fn rows(sheet: Sheet) -> List<Row> {
 // The record's rows add up to the verdict card's counts.
 pub proof fn the_trays_add_up(sheet: Sheet, grade: Grade) {
   spec in_samples = tally_of(sheet, :first).under(grade) + tally_of(sheet, :second).under(grade)
-  spec set_aside = if grade == :faulty(:critical) {
-    tally_of(sheet, :aside).under(grade)
-  } else {
-    0
+  claim counted(sheet).under(grade) == in_samples
+  claim if grade is :faulty(severity) {
+    shown = reading(sheet, severity)
+    shown.count
+      == in_samples + if shown.is_in_all { tally_of(sheet, :aside).under(grade) } else { 0 }
   }
-
-  claim counted(sheet).under(grade) == in_samples + set_aside
 }
 
 // The pieces that the record lists, which are those with a fault or a note.

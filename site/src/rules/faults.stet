@@ -65,6 +65,16 @@ pub spec fn Tally.under(self, grade: Grade) -> Int {
   }
 }
 
+pub fn Tally.of(self, severity: Severity) -> Size {
+  claim result == @under(:faulty(severity))
+
+  match severity {
+    :minor => @minor
+    :major => @major
+    :critical => @critical
+  }
+}
+
 pub fn tally(grades: [Grade]) -> Tally {
   claim every grade: Grade { result.under(grade) == grades.count_of(grade) }
   claim result.unexamined + result.sound + result.minor + result.major + result.critical

@@ -1,4 +1,5 @@
 // A double sampling scheme: how many pieces to pull, and how many of them may be faulty.
+import ./faults { Severity }
 
 // The sheet draws a tile for every piece, and this keeps it quick.
 pub const max_sample = 500
@@ -18,6 +19,20 @@ pub data Scheme { first: SampleSize, second: SampleSize, major: Limits, minor: L
   where first >= 1 and (second >= 1 or not (major.has_gap() or minor.has_gap()))
 
 pub fn Scheme.total(self) -> Size { @first + @second }
+
+pub fn Scheme.limits(self, severity: Severity) -> Limits {
+  match severity {
+    :minor => @minor
+    :major => @major
+    :critical => Limits { accept: 0, reject: 1, accept_both: 0 }
+  }
+}
+
+// The most faulty pieces that both samples may have, or the only one if there's no second.
+pub fn Scheme.allows_in_all(self, severity: Severity) -> Limit {
+  limits = @limits(severity)
+  if @second == 0 { limits.accept } else { limits.accept_both }
+}
 
 // If the lot is too small for both samples, they're cut short. The limits shrink with them, or a
 // lot of three could be accepted with three faulty pieces.

@@ -5,8 +5,9 @@ import ./draw { Lot, Pick, all_differ, draw }
 import ./faults { Entry, Fault, Grade }
 import ./plan { Band, Plan }
 import ./scheme { Scheme }
+import ./sheet_v1 { SheetV1 }
 import ./switching { History, Level, Outcome, Standing, Switching }
-import ./verdict { Verdict, judge }
+import ./verdict { Verdict, judge, judge_samples }
 
 pub data Delivery { supplier: Text = "", part: Text = "", reference: Text = "" }
 
@@ -58,7 +59,34 @@ pub type Sheet {
   // Nothing changes the draw, and that goes for any method that's added later.
   claim every method { @picks == old @picks and @lot == old @lot }
 
-pub Sheet is Json
+pub Sheet is Json {
+  is_saved = true
+  version = 2
+
+  // An acceptance is reopened if the faults that it set aside now reject the lot.
+  fn upgrade(take saved: SheetV1) -> Sheet {
+    claim never panics
+    claim result.picks == saved.picks and result.entries == saved.entries
+    claim result.records == saved.records
+    claim result.is_open == (saved.is_open or result.outcome() != saved.records.last()?.outcome)
+
+    var sheet = Sheet {
+      number: saved.number,
+      started: saved.started,
+      delivery: saved.delivery,
+      lot: saved.lot,
+      history: saved.history,
+      band: saved.band,
+      switching: saved.switching,
+      picks: saved.picks,
+      entries: saved.entries,
+      records: saved.records,
+    }
+
+    sheet.is_open = saved.is_open or sheet.is_overruled()
+    sheet
+  }
+}
 
 pub fn Sheet.new(number: Int, arrival: Arrival, plan: Plan, started: Moment, seed: Int) -> Sheet {
   claim every entry in result.entries { entry.grade() == :unexamined }
@@ -107,7 +135,7 @@ pub fn scheme_of(band: Band, level: Level, lot: Lot) -> Scheme {
   band.scheme(level).fitted(lot.size)
 }
 
-fn grades_of(entries: [Entry]) -> List<Grade> { entries.map(entry => entry.grade()) }
+pub fn grades_of(entries: [Entry]) -> List<Grade> { entries.map(entry => entry.grade()) }
 
 pub fn Sheet.grades(self) -> List<Grade> { grades_of(@entries) }
 
@@ -140,7 +168,7 @@ pub fn Sheet.verdict(self) -> Verdict {
 
 pub fn Sheet.outcome(self) -> Outcome? { outcome_of(@verdict()) }
 
-fn outcome_of(verdict: Verdict) -> Outcome? {
+pub fn outcome_of(verdict: Verdict) -> Outcome? {
   claim (result is none) == (verdict is :unfinished(_))
   claim (result == :rejected) == (verdict is :rejected(_, _))
   claim (result == :accepted) == (verdict == :accepted(:first))
@@ -151,6 +179,12 @@ fn outcome_of(verdict: Verdict) -> Outcome? {
     :accepted(:second) => :accepted_on_second
     :rejected(_, _) => :rejected
   }
+}
+
+// Whether the last record would stand, but for the minor or major pieces that are set aside.
+pub fn Sheet.is_overruled(self) -> Bool {
+  signed = @records.last()?.outcome else return false
+  outcome_of(judge_samples(@scheme(), @grades())) == signed and @outcome() != signed
 }
 
 pub fn Sheet.record_in_force(self) -> Record? {

@@ -1,7 +1,8 @@
 // Lays a sheet's pieces out as the clerk works through them: by sample, and then by carton.
 import ./draw { Pick, all_differ }
-import ./faults { Entry, Grade }
+import ./faults { Entry, Grade, Severity }
 import ./sheet { Sheet }
+import ./verdict { judge_samples }
 
 // A piece is set aside if it has an entry, but a correction has left it out of both samples.
 pub table Tray | label: Str {
@@ -20,14 +21,20 @@ pub fn required(sheet: Sheet) -> Size {
   if sheet.verdict().stage() == :first { sheet.scheme().first } else { sheet.scheme().total() }
 }
 
-// The verdict rests on the required pieces alone, and on whether any piece at all is critical.
+// The verdict rests on the required pieces alone, and on how many faulty ones there are in all.
 pub proof fn no_other_piece_matters(sheet: Sheet, other: Sheet) {
   require other.scheme() == sheet.scheme()
   require other.grades()[..required(sheet)] == sheet.grades()[..required(sheet)]
-  require other.grades().has(:faulty(:critical)) == sheet.grades().has(:faulty(:critical))
+  require every severity: Severity {
+    other.grades().count_of(:faulty(severity)) == sheet.grades().count_of(:faulty(severity))
+  }
+
   claim other.verdict() == sheet.verdict()
 
   prove other.grades()[..sheet.scheme().first] == sheet.grades()[..sheet.scheme().first]
+  prove other.grades().has(:faulty(:critical)) == sheet.grades().has(:faulty(:critical))
+  prove judge_samples(other.scheme(), other.grades())
+    == judge_samples(sheet.scheme(), sheet.grades())
 }
 
 // Each required piece belongs in just one of the samples. Any other is shown if it has an entry.

@@ -31,8 +31,33 @@ spec fn all_examined(grades: [Grade]) -> Bool {
   every grade in grades { grade != :unexamined }
 }
 
-// A lot is rejected as soon as that's certain, but is only accepted on a complete sample.
+// The samples decide the lot, unless the whole sheet has more faulty pieces than they could.
 pub fn judge(scheme: Scheme, grades: [Grade]) -> Verdict {
+  require grades.size >= scheme.total()
+  spec by_samples = judge_samples(scheme, grades)
+  spec has_too_many = faulty(grades, :major) > scheme.allows_in_all(:major)
+    or faulty(grades, :minor) > scheme.allows_in_all(:minor)
+
+  claim if has_too_many and by_samples is not :rejected(_, _) {
+    result is :rejected(_, cause) and faulty(grades, cause) > scheme.allows_in_all(cause)
+  } else {
+    result == by_samples
+  }
+
+  // Pieces that are set aside never call for a second sample.
+  claim result.stage() == by_samples.stage()
+
+  verdict = judge_samples(scheme, grades)
+  if verdict is :rejected(_, _) { return verdict }
+  found = tally(grades)
+  if found.major > scheme.allows_in_all(:major) { return :rejected(verdict.stage(), :major) }
+  if found.minor > scheme.allows_in_all(:minor) { return :rejected(verdict.stage(), :minor) }
+  verdict
+}
+
+// A lot is rejected as soon as that's certain, but is only accepted on a complete sample. Of the
+// pieces that are set aside, this counts only the critical ones.
+pub fn judge_samples(scheme: Scheme, grades: [Grade]) -> Verdict {
   require grades.size >= scheme.total()
   spec one = grades[..scheme.first]
   spec two = grades[..scheme.total()]
@@ -55,6 +80,11 @@ pub fn judge(scheme: Scheme, grades: [Grade]) -> Verdict {
 
   // The stage decides which pieces the clerk is shown, so it has to be right for a rejection too.
   claim (result.stage() == :second) == (is_inconclusive and faulty(one, :critical) == 0)
+
+  claim if result is :rejected(stage, cause) {
+    counted = if cause == :critical { grades } else if stage == :first { one } else { two }
+    faulty(counted, cause) >= stage.bounds(scheme.limits(cause)).1
+  }
 
   // The clerk is never kept waiting when there's nothing left for her to examine.
   claim if result == :unfinished(:first) { not all_examined(one) }

@@ -41,13 +41,28 @@ test "the two samples are counted together, for both severities" {
   expect verdict_on("Mm... mmm.") == :rejected(:second, :minor)
 }
 
-test "of the pieces that are no longer required, only a critical one counts" {
-  expect verdict_on("..... MM??") == :accepted(:first)
+test "pieces that are no longer required count against what both samples may have" {
+  expect verdict_on("..... MM??") == :rejected(:first, :major)
+  expect verdict_on("m???? mmm?") == :rejected(:first, :minor)
+  expect verdict_on("M.... ...? M") == :rejected(:second, :major)
   expect verdict_on("..... .C??") == :rejected(:first, :critical)
   expect verdict_on("M.... .... C") == :rejected(:second, :critical)
 }
 
-// This follows from counting a piece only once. README.md raises it as a question.
+test "they never call for a second sample, nor stand in for a required piece" {
+  expect verdict_on("m.... Mmm?") == :accepted(:first)
+  expect verdict_on("....? ....") == :unfinished(:first)
+  expect verdict_on("M.... ...? ..") == :unfinished(:second)
+}
+
+test "with no second sample, they count against the first one's limit" {
+  limits = Limits { accept: 1, reject: 2, accept_both: 3 }
+  single = Scheme { first: 2, second: 0, major: limits, minor: limits }
+  expect judge(single, "..mM".bytes.map(grade_of)) == :accepted(:first)
+  expect judge(single, ".mmM".bytes.map(grade_of)) == :rejected(:first, :minor)
+}
+
+// This follows from counting a piece only once. README.md gives it as a limit.
 test "a worse fault takes a piece out of the minor count" {
   expect verdict_on("mmm.. ????") == :rejected(:first, :minor)
   expect verdict_on("mmM.. ????") == :unfinished(:second)

@@ -48,6 +48,12 @@ pub view Bench(sheet: Sheet, children: view()) {
 
   <main class="flow" on.keydown={press(event)}>
     children()
+    if sheet.is_overruled() {
+      <p class="alert warning overruled" role="alert">
+        "This sheet has been reopened. Its record accepted the lot, but counting the faulty pieces that are set aside rejects it."
+        " The acceptance counts for {sheet.delivery.supplier} until the record is issued again."
+      </p>
+    }
     <VerdictCard sheet={sheet}>
       if sheet.verdict() == :unfinished(:second) and @tray != :second {
         <button class="primary" on.click={open_tray(:second)}>
@@ -105,5 +111,5 @@ view TrayTabs(sheet: Sheet, selected: Tray, on.select: Tray) {
 table advice(tray: Tray) -> Str {
   :first  => "Take pieces from the top, middle and bottom. Pass the rest of a carton once you've looked at them all."
   :second => "Take fresh pieces, and keep them apart from the first sample."
-  :aside  => "A correction left these out of the sample. They're kept, but only a critical fault counts."
+  :aside  => "A correction left these out of the sample. Their faults still count against what the level allows in all."
 }

@@ -53,12 +53,14 @@ table grade_of(mark: u8) -> Str {
   else => "unexamined"
 }
 
-test "the card counts both samples and a critical piece that's set aside, and the record agrees" {
+test "the card counts both samples and the faults set aside that are too many, and the record agrees" {
   tab = with_three_trays()
   drawn = cartons(tab)
-  expect tab.texts(css(".count")) == ["3 pieces", "1 piece", "1 piece"]
-  expect tab.texts(css(".reached")) == ["0–4 pass", "0–1 pass", "1+ reject"]
+  expect tab.texts(css(".count")) == ["3 pieces", "3 pieces in all", "1 piece in all"]
+  expect tab.texts(css(".reached")) == ["0–4 pass", "2+ reject", "1+ reject"]
+  expect tab.is_visible("Set aside: 2 major, 1 critical.")
   issue_record(tab)
+  expect tab.is_visible("Set aside: 2 major, 1 critical.")
   expect tab.texts(css(".stamp, .next-level span")) == ["Rejected", "Normal"]
   expect rows(tab, ".counts") == [
     "First sample | 20 | 0 | 17 | 2 | 1 | 0",

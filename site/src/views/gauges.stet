@@ -1,24 +1,46 @@
 // Shows, for each severity, which counts of faulty pieces lead to which verdict.
-import ../rules/faults { Severity, Tally }
+import ../rules/counts
+import ../rules/faults { Severity }
 import ../rules/scheme { Scheme }
+import ../rules/sheet { Sheet }
 import ../rules/verdict { Stage }
 import ../wording
 
-pub view Gauges(scheme: Scheme, stage: Stage = :first, found: Tally? = none) {
+// The first sample's limits, before anything has been counted.
+pub view Gauges(scheme: Scheme) {
   <div class="gauges">
-    <Gauge severity={:minor} bounds={stage.bounds(scheme.minor)} count={found?.minor}/>
-    <Gauge severity={:major} bounds={stage.bounds(scheme.major)} count={found?.major}/>
-    <Gauge severity={:critical} bounds={(0, 1)} count={found?.critical}/>
+    for severity in Severity.all {
+      <Gauge severity={severity} bounds={Stage.first.bounds(scheme.limits(severity))}/>
+    }
   </div>
 }
 
-view Gauge(severity: Severity, bounds: (Int, Int), count: Size?) {
+pub view SheetGauges(sheet: Sheet) {
+  <div class="gauges">
+    for severity in Severity.all {
+      shown = counts.reading(sheet, severity)
+      <Gauge
+        severity={severity}
+        bounds={shown.bounds}
+        count={shown.count}
+        is_in_all={shown.is_in_all}
+      />
+    }
+  </div>
+}
+
+view Gauge(severity: Severity, bounds: (Int, Int), count: Size? = none, is_in_all: Bool = false) {
   (accept, reject) = bounds
 
   <div class="gauge" data-grade={severity.name}>
     <p>
       <span class="swatch">{severity.label}</span>
-      if count is some(n) { <span class="count">{wording.pieces(n)}</span> }
+      if count is some(n) {
+        <span class="count">
+          {wording.pieces(n)}
+          if is_in_all { " in all" }
+        </span>
+      }
     </p>
     <ol>
       <li class="passes" class.reached={count is some(n) and n <= accept}>

@@ -58,7 +58,7 @@ fn describe(entry: Entry, is_aside: Bool) -> Text {
   match entry.grade() {
     :unexamined => "Not examined yet."
     :sound => "No faults."
-    :faulty(:minor | :major) if is_aside => "Set aside, so it isn't counted."
+    :faulty(worst) if is_aside => "Set aside, but counts as {worst.name} on the whole sheet."
     :faulty(worst) if entry.faults.size == 1 => "Counts as {worst.name}."
     :faulty(worst) => "{entry.faults.size} faults. Counts once, as {worst.name}."
   }

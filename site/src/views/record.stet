@@ -42,6 +42,7 @@ pub view IssuedRecord(sheet: Sheet) {
       </div>
       <h2 class="eyebrow">"Pieces, by their worst fault"</h2>
       <p class="reason">{verdict_card.reason(sheet)}</p>
+      <verdict_card.SetAside sheet={sheet}/>
       <CountsTable sheet={sheet}/>
       <h2 class="eyebrow">"Findings"</h2>
       <FindingsTable sheet={sheet}/>

@@ -31,9 +31,6 @@ pub view CountsTable(sheet: Sheet) {
     if @stage == :first { "The first sample passes" } else { "The two samples together pass" }
     " with at most {@stage.bounds(sheet.scheme().minor).0} minor,"
     " {@stage.bounds(sheet.scheme().major).0} major and no critical."
-    if trays.in_use(sheet).has(:aside) {
-      " A piece that a correction set aside counts only if it's critical."
-    }
   </small>
 }
 

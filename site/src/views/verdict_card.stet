@@ -1,10 +1,10 @@
 // The verdict as it stands, and the reason for it.
-import ../rules/counts { counted, tally_of }
+import ../rules/counts { counted, reading, tally_of }
 import ../rules/faults { Severity }
 import ../rules/sheet { Sheet }
 import ../rules/verdict { Stage, Verdict }
 import ../wording { pieces }
-import ./gauges { Gauges }
+import ./gauges { SheetGauges }
 
 // `children` is the button for the next step.
 pub view VerdictCard(sheet: Sheet, children: view()) {
@@ -18,8 +18,25 @@ pub view VerdictCard(sheet: Sheet, children: view()) {
       </div>
       children()
     </div>
-    <Gauges scheme={sheet.scheme()} stage={@verdict.stage()} found={counted(sheet)}/>
+    <SheetGauges sheet={sheet}/>
+    <SetAside sheet={sheet}/>
   </div>
+}
+
+// How many faulty pieces are set aside, if any, and the limits that they count against.
+pub view SetAside(sheet: Sheet) {
+  (found, scheme) = (tally_of(sheet, :aside), sheet.scheme())
+  faulty = Severity.all
+    .filter(severity => found.of(severity) > 0)
+    .map(severity => "{found.of(severity)} {severity.name}")
+
+  if not faulty.is_empty() {
+    <p class="set-aside">
+      <strong>"Set aside: {faulty.join(", ")}."</strong>
+      " The whole sheet may have at most {scheme.allows_in_all(:minor)} minor,"
+      " {scheme.allows_in_all(:major)} major and no critical."
+    </p>
+  }
 }
 
 table headline(verdict: Verdict) -> Str {
@@ -56,13 +73,15 @@ fn doubts(sheet: Sheet) -> Text {
 }
 
 fn rejection(sheet: Sheet, stage: Stage, severity: Severity) -> Text {
-  found = counted(sheet)
-  (count, limits) = match severity {
-    :minor => (found.minor, sheet.scheme().minor)
-    :major => (found.major, sheet.scheme().major)
-    :critical => return "{pieces(found.critical)} had a critical fault, and none is allowed."
+  shown = reading(sheet, severity)
+  (faulty, (allowed, rejects_at)) = (pieces(shown.count), shown.bounds)
+  if severity == :critical { return "{faulty} had a critical fault, and none is allowed." }
+  if shown.is_in_all {
+    aside = tally_of(sheet, :aside).of(severity)
+    share = if shown.count == 1 { "though it's" } else { "{aside} of them" }
+    return "{faulty} counted as {severity.name}, {share} set aside, and {sheet.level().label} inspection allows {allowed} in all."
   }
 
   sample = if stage == :first { "the first sample" } else { "the two samples" }
-  "{pieces(count)} in {sample} counted as {severity.name}, and the plan rejects at {stage.bounds(limits).1}."
+  "{faulty} in {sample} counted as {severity.name}, and the plan rejects at {rejects_at}."
 }

@@ -1,0 +1,51 @@
+import test_tabs { BrowserTab, css, open_tab }
+import ../helpers { enter_delivery, issue_record, unreadable_warning }
+
+with test_tabs
+
+// The first version accepted this lot with a bent piece set aside, where its level allows none.
+const accepted: Str = embed "../rules/sheet_v1_accepted.json"
+
+fn open_saved(saved: Str) -> BrowserTab {
+  tab = open_tab("/sheets/1")
+  tab.store_file("sheets/1", saved.bytes)
+  tab.reload()
+  tab
+}
+
+fn results_of_acme(tab: BrowserTab) -> List<Text> {
+  tab.click("Receive")
+  enter_delivery(tab)
+  tab.texts(css(".lots li"))
+}
+
+test "a saved acceptance with too many faults is reopened, and counts until it's issued again" {
+  tab = open_saved(accepted)
+  expect not tab.is_visible(unreadable_warning)
+  expect tab.has_text(css(".overruled"), "counting the faulty pieces that are set aside rejects it")
+  expect tab.texts(css(".verdict h2, .reason")) == [
+    "Reject the lot",
+    "1 piece counted as major, though it's set aside, and Normal inspection allows 0 in all.",
+  ]
+  tab.type("Note", "Checked again")
+  expect results_of_acme(tab) == ["Accepted IR-0001"]
+
+  tab.visit("/sheets/1")
+  expect tab.count(css(".overruled")) == 1
+  issue_record(tab)
+  tab.reload()
+  expect tab.texts(css(".stamp")) == ["Rejected"] and tab.is_visible("Revision 2")
+  expect results_of_acme(tab) == ["Rejected IR-0001"]
+}
+
+test "a saved acceptance stays in force if the faults that it set aside are few enough" {
+  tab = open_saved(accepted.replace(`"major", "name": "Bent"`, `"minor", "name": "Burr"`))
+  expect tab.texts(css(".stamp, .set-aside strong")) == ["Accepted", "Set aside: 1 minor."]
+  tab.click("Reopen to correct")
+  expect tab.count(css(".overruled")) == 0
+}
+
+test "a saved acceptance that its own samples never bore out still isn't read" {
+  tab = open_saved(accepted.replace(`"is_passed": true`, `"is_passed": false`))
+  expect tab.is_visible(unreadable_warning)
+}
