@@ -186,3 +186,62 @@ test "every shape of note prints legibly, on small paper too" {
   set_time_limit(120s)
   expect is_legible(printed_with(each("2 mm", "word ".repeat(40), "9".repeat(120)), 500))
 }
+
+fn accept_lots(tab: BrowserTab, count: Int) {
+  for _ in 0..count {
+    tab.click("Next delivery")
+    enter_delivery(tab, size: 20)
+    tab.click("Draw the cartons")
+    pass_the_rest(tab)
+    issue_record(tab)
+  }
+}
+
+test "mending a typo on an old rejection doesn't tighten the supplier again" {
+  set_time_limit(120s)
+  tab = open_tab("/")
+  enter_delivery(tab, size: 20)
+  for control in ["Add: Rejected", "Draw the cartons", "Cracked"] { tab.click(control) }
+  issue_record(tab)
+  accept_lots(tab, 5)
+  expect tab.texts(css(".next-level span")) == ["Normal"]
+
+  tab.visit("/sheets/1")
+  expect tab.texts(css(".next-level span")) == ["Tightened"]
+  for control in ["Reopen to correct", "Correct details"] { tab.click(control) }
+  tab.type("Part", "Butt hinge")
+  tab.click("Save")
+  tab.reload()
+  issue_record(tab)
+  said = tab.texts(css(".next-level > *"))
+
+  tab.click("Next delivery")
+  enter_delivery(tab)
+  expect tab.is_visible("Pull 50 pieces")
+  outlook = "Two rejections within 5 lots would tighten it. It's reduced after 10 more lots in a row are accepted on the first sample."
+  expect tab.texts(css(".outlook")) == [outlook]
+  expect said == [
+    "Next inspection of this supplier: Tightened",
+    "That's repeated from the last revision.",
+    "The level that applies now: Normal",
+    outlook,
+  ]
+}
+
+test "issuing an old rejection unchanged doesn't make it a recent one" {
+  set_time_limit(120s)
+  tab = start_sheet(size: 20)
+  tab.click("Cracked")
+  issue_record(tab)
+  accept_lots(tab, 10)
+  tab.visit("/sheets/1")
+  tab.click("Reopen to correct")
+  issue_record(tab)
+
+  tab.click("Next delivery")
+  enter_delivery(tab, size: 20)
+  for control in ["Draw the cartons", "Cracked"] { tab.click(control) }
+  issue_record(tab)
+  expect tab.texts(css("dd"))[4] == "Reduced"
+  expect tab.texts(css(".stamp, .next-level span")) == ["Rejected", "Normal"]
+}
