@@ -18,7 +18,7 @@ fn receive(edit sheets: List<Sheet>, supplier: Str, by_hand: List<Outcome> = [])
     history,
   }
 
-  var sheet = Sheet(sheets.size + 1, arrival, standard_plan(), Clock.now(), 7)
+  var sheet = Sheet((sheets.last()?.number else 0) + 1, arrival, standard_plan(), Clock.now(), 7)
   sheet.apply(:toggle(0, cracked))
   sheets.push(sheet)
 }
@@ -206,6 +206,13 @@ test "a rejection that's moved to another supplier doesn't bring the first one's
 
 data Details { is_acme: Bool, start: Level, results: List<Outcome> }
 
+fn give(edit sheet: Sheet, details: Details) {
+  delivery = Delivery { supplier: if details.is_acme { "Acme" } else { "Birch" } }
+  lots = details.results.map(outcome => PastLot { outcome })
+  sheet.reopen()
+  sheet.apply(:correct(delivery, History { start: details.start, lots }))
+}
+
 // Sheet 1 is given each of these details in turn, and is rejected and signed each time. Both
 // suppliers have later lots, which were all accepted.
 fn signed_with(versions: [Details], later_lots: Int) -> List<Sheet> {
@@ -217,10 +224,7 @@ fn signed_with(versions: [Details], later_lots: Int) -> List<Sheet> {
   }
 
   for details in versions {
-    delivery = Delivery { supplier: if details.is_acme { "Acme" } else { "Birch" } }
-    lots = details.results.map(outcome => PastLot { outcome })
-    sheets[0].reopen()
-    sheets[0].apply(:correct(delivery, History { start: details.start, lots }))
+    give(edit sheets[0], details)
     _ = issue(edit sheets, 0)
   }
 
@@ -244,4 +248,53 @@ test "a hold lasts through a correction whose results still tighten inspection" 
   sheets[0].reopen()
   correct(edit sheets[0], [:rejected, :accepted])
   expect next_sheet_level(sheets) == :tightened
+}
+
+type Step = receive(is_acme: Bool) | accept(u8) | reject(u8) | correct(u8, Details) | delete(u8)
+type Steps = List<Step> where it.size <= 12
+
+// Starts from a held rejection, and ends with a run of good lots that may have earned easing.
+fn after_steps(steps: [Step], good_lots: Int) -> List<Sheet> {
+  var sheets = with_a_held_rejection()
+  for step in steps {
+    match step {
+      :receive(is_acme) => receive(edit sheets, if is_acme { "Acme" } else { "Birch" })
+      :correct(which, details) => give(edit sheets[which % sheets.size], details)
+      :delete(which) => if sheets.size > 1 { _ = sheets.remove(which % sheets.size) }
+      :accept(which) | :reject(which) => {
+        at = which % sheets.size
+        sheets[at].reopen()
+        sheets[at].apply(:clear(0))
+        sheets[at].apply(if step is :accept(_) { :pass(0) } else { :toggle(0, cracked) })
+        _ = issue(edit sheets, at)
+      }
+    }
+  }
+
+  for _ in 0..good_lots {
+    receive(edit sheets, "Acme")
+    _ = accept(edit sheets, sheets.size - 1)
+  }
+
+  sheets
+}
+
+test "a record that's issued again as it was repeats its level, and moves nobody's results" (
+  steps: Steps,
+  undone: Details?,
+  rules: Switching,
+) {
+  for good_lots in [0, 5, 15] {
+    before = after_steps(steps, good_lots)
+    for at, was in before {
+      record = was.record_in_force() else continue
+      var sheets = copy before
+      sheets[at].reopen()
+      if undone is some(details) { give(edit sheets[at], details) }
+      respelled = Delivery { supplier: was.delivery.supplier.upper_ascii(), part: "Hinge" }
+      sheets[at].apply(:correct(respelled, was.history))
+      expect issue(edit sheets, at, rules: rules) == record.next.level and not sheets[at].is_open
+      for name in ["Acme", "Birch"] { expect history_of(sheets, name) == history_of(before, name) }
+    }
+  }
 }
