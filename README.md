@@ -46,7 +46,7 @@ These are proved for every input, in site/src/rules. A proof covers the calls th
 - **A piece with several faults counts once, under its worst.** (faults.stet)
 - **A lot is never accepted while a required piece is unexamined.** A piece starts unexamined, and stays so until that very piece is passed or given a fault. Only passing it makes it sound. No record that's in force accepts such a lot either. (sheet.stet)
 - **Correcting an entry never changes the draw.** Nor does anything else that's done to a sheet. The verdict is worked out afresh from the entries, and a record that's in force agrees with them. (sheet.stet)
-- A change to one piece does just what was asked, and leaves every other entry alone. Correcting the details, issuing and reopening keep all the entries. A correction changes nothing in a signed record, except to lift its hold. (sheet.stet)
+- A change to one piece does just what was asked, and leaves every other entry alone. Correcting the details, issuing and reopening keep all the entries. A correction changes nothing in a signed record. (sheet.stet)
 - **No lot is accepted with more minor or major pieces than its level allows in all,** wherever they are on the sheet. That's what both samples may have together, or the only one if there's no second. Such a lot is rejected even with pieces unexamined, and no record that's in force accepts it. (sheet.stet)
 - A saved acceptance that breaks that rule opens as a reopened sheet, with its draw, entries and records as they were. No other sheet is reopened. (sheet.stet)
 - A lot is accepted, rejected or given a second sample exactly when its counts and limits say so. A critical fault always rejects it, and finding a fault on a sound piece never gets it accepted. (verdict.stet)
@@ -56,7 +56,8 @@ These are proved for every input, in site/src/rules. A proof covers the calls th
 - Every lot size is in exactly one band of the plan. A sheet's samples are that band's for its level, cut short only so that they never add up to more than the lot. If the plan's limits wouldn't pass a sample that's all minor or all major, nor will a short sample's. Just how far they're scaled down is only tested. (plan.stet, scheme.stet, sheet.stet)
 - A scheme that's accepted has the numbers that were typed, and putting it in the plan changes no other level or band. That a sensible one is accepted is only tested. (scheme_draft.stet, plan.stet)
 - A sheet's level is exactly what the plan's runs and window, and any held rejection, make of the results on it. Among those results, a rejection never eases inspection, two in a row tighten it, and a lot that passes on its first sample never tightens it. An accepted lot's record can still give a stricter level than its own, because of the supplier's other sheets or an edited plan. This is about levels, and an edited plan can give a stricter level a smaller sample. (switching.stet)
-- A rejection's record never eases inspection. Its next level is never reduced, nor easier than the lot's own or the supplier's present one. Just after any record is issued, the supplier's next sheet starts from what it says. Later lots, corrections, deletions, and edits to the plan or on Receive can move that. That a hold is no stricter than it has to be is only tested. (suppliers.stet)
+- **Issuing a record again with the same outcome, supplier and results changes no supplier's results,** or their order, so it can't change how a later lot is inspected. Such a revision is a *repeat*, and gives the next level that the record gave before, unless that would break the next rule. (suppliers.stet)
+- A rejection's record never eases inspection. Its next level is never reduced, nor easier than the lot's own, nor, unless it's a repeat, than the supplier's present one. Just after any record is issued, the supplier's next sheet starts from its next level, or for a repeat, from the level that it says applies now. Later lots, corrections, deletions, and edits to the plan or on Receive can move that. That a hold is no stricter than it has to be is only tested. (suppliers.stet)
 - The next sheet starts with the results that were entered by hand on the supplier's newest, the latest result of each of its sheets just once, and nothing else. Adding the clerk's edits to those, matching the supplier's name, the order of the records' results, and giving each sheet its own number are only tested. (suppliers.stet, carrying.stet)
 
 It's also proved, under Stet's experimental model of pages, that the function that deletes a sheet is called only after a yes.
@@ -76,8 +77,11 @@ It's also proved, under Stet's experimental model of pages, that the function th
 - A sheet keeps the samples and limits that it was drawn under. The next level follows the plan as it is when the record is issued.
 - Results are kept by supplier, and not by part, and case and extra spaces are ignored in names. Those entered by hand are taken from the supplier's newest sheet.
 - A sheet that's corrected to another supplier takes its results from that supplier's earlier sheets. If neither name has one, it keeps its own.
-- A rejection leaves the supplier on the strictest of three levels at least: the one that the lot was inspected at, the supplier's present one, and the one that the rejection leads to from its own sheet's results. If it wouldn't when counted in its place, it's *held*: it counts after every sheet drawn so far, and shows as *Rejected and tightened* if that's the level. Lots drawn later ease it as usual. A hold goes if its sheet is deleted, revised to an acceptance, moved to another supplier, or given results that don't call for it.
-- A record from before there were holds keeps what it said. Reopen it and issue it again to mend it.
+- A rejection that isn't a repeat leaves the supplier on the strictest of three levels at least: the one that the lot was inspected at, the supplier's present one, and the one that the rejection leads to from its own sheet's results. If it wouldn't when counted in its place, it's *held*: it counts after every sheet drawn so far, and shows as *Rejected and tightened* if that's the level. Lots drawn later ease it as usual. A hold goes if its sheet is deleted, revised to an acceptance, moved to another supplier, or given results that don't call for it. It comes back if that correction is undone before the sheet is issued again.
+- A repeat's *results* are the supplier's earlier ones, as listed under *Correct details*. The part, the delivery note and the pieces' entries may all differ, so long as the outcome doesn't. Acceptance on the first sample and on the second are different outcomes.
+- The level that *applies now* is the supplier's when the repeat was issued, and the sentence about its progress is from then too. Register gives the repeated level.
+- A record from before there were holds keeps what it said. If that eased inspection after a rejection, its repeat gives the lot's own level, or Normal at least, but still doesn't move the supplier.
+- A sheet that an earlier version left reopened doesn't say what was signed. It's taken to have the same supplier and results if it still has its hold, or if its results still lead to its record's next level.
 - Until the draw, the results on Receive follow the supplier's sheets, and keep whatever the clerk has added. One that she has removed comes back if those entered by hand change meanwhile. A half-filled form lasts until its tab is closed.
 - An issued record can be reopened, and is then issued as a revision. Its old result counts for the supplier until then. That goes for a saved acceptance that its set-aside faults have reopened too, and such a sheet says why it's open.
 - Tabs share their sheets. If two change one sheet at the same instant, the later save wins. A dialog saves only the parts that were changed in it, where a supplier with its results is one part, and so is a level's scheme.

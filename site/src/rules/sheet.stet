@@ -21,7 +21,8 @@ pub data Arrival { delivery: Delivery, lot: Lot, history: History }
 // counts after every sheet up to `newest_sheet`, and leaves the supplier on that level at least.
 pub data Hold { level: Level, newest_sheet: Int }
 
-// `next` is where the supplier stood, by the rules in `switching`, once this lot was counted.
+// `next` is where the supplier stood once this lot was counted. A revision that only repeats that
+// also has `present`, which is where the supplier stood when the revision was issued.
 pub data Record {
   at: Moment,
   inspector: Text,
@@ -29,11 +30,18 @@ pub data Record {
   next: Standing,
   switching: Switching,
   hold: Hold? = none,
+  present: Standing? = none,
 } where outcome == :rejected or hold is none
+
+// Where the supplier stood, by the rules in `switching`, just after this record was issued.
+pub fn Record.standing(self) -> Standing { @present else @next }
+
+// The supplier and the results that a sheet had when its record was signed.
+pub data Signed { supplier: Text, history: History }
 
 // A sheet has its own copy of its part of the plan, so editing the plan can't alter a verdict.
 // `picks` has enough pieces for both samples at any level, and there's an entry for each.
-// `records` has every revision of its record, oldest first.
+// `records` has every revision of its record, oldest first. A reopened sheet has `signed`.
 pub type Sheet {
   pub readonly number: Int,
   pub readonly started: Moment,
@@ -46,11 +54,12 @@ pub type Sheet {
   pub readonly entries: List<Entry>,
   pub readonly records: List<Record> = [],
   pub readonly is_open: Bool = true,
+  pub readonly signed: Signed? = none,
 }
   claim @picks.size == @band.most_pieces(@lot.size) and @entries.size == @picks.size
   // While a record is in force, it says what the entries do. This calls none of Sheet's methods, so
   // that a saved sheet can be tested against it as it's read.
-  claim @is_open or @records.size > 0
+  claim @is_open or (@records.size > 0 and @signed is none)
   claim if not @is_open {
     verdict =
       judge(scheme_of(@band, @history.standing(@switching).level, @lot), grades_of(@entries))
@@ -84,6 +93,10 @@ pub Sheet is Json {
     }
 
     sheet.is_open = saved.is_open or sheet.is_overruled()
+    if sheet.is_open and saved.seems_as_signed() {
+      sheet.signed = Signed { supplier: saved.delivery.supplier, history: saved.history }
+    }
+
     sheet
   }
 }
@@ -203,6 +216,34 @@ pub fn Sheet.record_in_force(self) -> Record? {
   if @is_open { none } else { @records.last() }
 }
 
+fn Sheet.is_as_signed(self) -> Bool {
+  @signed is some(signed)
+    and supplier_key(signed.supplier) == supplier_key(@delivery.supplier)
+    and signed.history == @history
+}
+
+// The last record, if a revision would have the same outcome, supplier and results.
+pub fn Sheet.record_to_repeat(self) -> Record? {
+  last = try @records.last()
+  if @is_as_signed() and @outcome() == last.outcome { last } else { none }
+}
+
+// A hold comes from one supplier's results, so a correction can take its grounds away.
+pub fn Sheet.hold(self) -> Hold? {
+  claim result is none or result == @records.last()?.hold
+  claim if @signed is none or @is_as_signed() { result == @records.last()?.hold }
+  claim if @signed is some(signed) and result is not none {
+    supplier_key(signed.supplier) == supplier_key(@delivery.supplier)
+  }
+
+  hold = try @records.last()?.hold
+  signed = @signed else return hold
+  if supplier_key(signed.supplier) != supplier_key(@delivery.supplier) { return none }
+  once_rejected = @history.standing(@switching).after(:rejected, @switching)
+  if @history != signed.history and once_rejected.level.is_easier_than(hold.level) { return none }
+  hold
+}
+
 // A piece is known by its position in `picks`.
 pub type Change =
   | toggle(at: Size, fault: Fault)
@@ -250,21 +291,13 @@ pub fn Sheet.apply(edit self, change: Change) {
 
   // Correcting the details changes only those, and a change to a piece leaves them alone.
   claim if old @is_open and change is :correct(delivery, history) {
-    identical(self, Sheet { ..old self, delivery, history, records: @records })
+    identical(self, Sheet { ..old self, delivery, history })
   } else {
     identical(self, Sheet { ..old self, entries: @entries })
   }
 
-  // What was signed stays. Only its hold can go, and only with the supplier or the results.
-  claim if supplier_key(@delivery.supplier) != supplier_key((old @delivery).supplier) {
-    @records.last()?.hold is none
-  } else if @history == old @history {
-    @records == old @records
-  }
-
-  claim @records.size == old @records.size and every at, was in old @records {
-    @records[at] == was or @records[at] == Record { ..was, hold: none }
-  }
+  // What was signed stays.
+  claim @records == old @records and @signed == old @signed
 
   // A piece never comes to count as examined unless the clerk passes it or ticks a fault on it.
   claim every at, was in old @entries {
@@ -286,27 +319,14 @@ pub fn Sheet.apply(edit self, change: Change) {
     :pass(at) => @entries[at].pass()
     :clear(at) => @entries[at] = Entry {}
     :note(at, text) => @entries[at].note = text
-    :correct(delivery, history) => {
-      if @records.last()?.hold is some(hold) and not @still_calls_for(hold, delivery, history) {
-        @records[@records.size - 1].hold = none
-      }
-
-      (@delivery, @history) = (delivery, history)
-    }
+    :correct(delivery, history) => (@delivery, @history) = (delivery, history)
   }
-}
-
-// A hold comes from one supplier's results, so a correction can take its grounds away.
-fn Sheet.still_calls_for(self, hold: Hold, delivery: Delivery, history: History) -> Bool {
-  if supplier_key(delivery.supplier) != supplier_key(@delivery.supplier) { return false }
-  once_rejected = history.standing(@switching).after(:rejected, @switching)
-  history == @history or not once_rejected.level.is_easier_than(hold.level)
 }
 
 // Does nothing if the sheet is already closed, or if the record doesn't fit it. Another tab may
 // have corrected the sheet since the record was worked out.
 pub fn Sheet.issue(edit self, record: Record) {
-  claim identical(self, Sheet { ..old self, records: @records, is_open: @is_open })
+  claim identical(self, Sheet { ..old self, records: @records, is_open: @is_open, signed: @signed })
   spec eases = record.outcome == :rejected and Int(record.next.level) < Int(old @level())
   claim if old @is_open and old @outcome() == record.outcome and not eases {
     @records == old @records + [record] and not @is_open
@@ -317,11 +337,18 @@ pub fn Sheet.issue(edit self, record: Record) {
   if not @is_open or @outcome() != record.outcome { return }
   if record.outcome == :rejected and record.next.level.is_easier_than(@level()) { return }
   @records.push(record)
-  @is_open = false
+  (@is_open, @signed) = (false, none)
 }
 
 pub fn Sheet.reopen(edit self) {
-  claim identical(self, Sheet { ..old self, is_open: true })
+  claim identical(self, Sheet { ..old self, is_open: true, signed: @signed })
+  claim if old @is_open {
+    @signed == old @signed
+  } else {
+    @signed == Signed { supplier: @delivery.supplier, history: @history }
+  }
 
+  if @is_open { return }
+  @signed = Signed { supplier: @delivery.supplier, history: @history }
   @is_open = true
 }

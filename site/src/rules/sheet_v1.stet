@@ -31,3 +31,11 @@ pub type SheetV1 {
   }
 
 pub SheetV1 is Json
+
+// This version didn't keep a reopened sheet's signed supplier and results. They're taken to be
+// unchanged if its record still has a hold, or if they still lead to that record's next level.
+pub fn SheetV1.seems_as_signed(self) -> Bool {
+  last = @records.last() else return false
+  next = @history.standing(last.switching).after(last.outcome, last.switching)
+  not @is_open or last.hold is not none or next.level == last.next.level
+}

@@ -1,7 +1,7 @@
 // Carries a supplier's results from one sheet to the next. The sheets are in order of number.
 import ./carrying { Recorded, carries, refreshed, updated }
-import ./sheet { Hold, Record, Sheet, supplier_key }
-import ./switching { History, Level, Switching, stricter }
+import ./sheet { Hold, Record, Sheet, Signed, supplier_key }
+import ./switching { History, Level, Standing, Switching, stricter }
 
 pub fn sheets_of(sheets: [Sheet], supplier: Str) -> List<Sheet> {
   key = supplier_key(supplier)
@@ -23,7 +23,7 @@ fn recorded_on(sheet: Sheet) -> Recorded? {
   claim result?.outcome == sheet.records.last()?.outcome
 
   record = try sheet.records.last()
-  Recorded { sheet: sheet.number, outcome: record.outcome, hold: record.hold }
+  Recorded { sheet: sheet.number, outcome: record.outcome, hold: sheet.hold() }
 }
 
 fn recorded_for(sheets: [Sheet], supplier: Str) -> List<Recorded> {
@@ -60,19 +60,30 @@ pub fn record_for(
   require at < sheets.size
   claim result?.outcome == sheets[at].outcome()
 
-  // A rejection's record never eases inspection, from this lot's level or from the supplier's.
+  // A rejection's record never eases inspection from this lot's level.
   claim if result is some(record) and record.outcome == :rejected {
-    record.next.level != :reduced
-      and Int(record.next.level) >= Int(sheets[at].level())
-      and Int(record.next.level)
-        >= Int(history_of(sheets, sheets[at].delivery.supplier).level(switching))
+    record.next.level != :reduced and Int(record.next.level) >= Int(sheets[at].level())
+  }
+
+  // Nor does it from the supplier's, unless it only repeats the record before it.
+  spec repeated = sheets[at].record_to_repeat()
+  claim if result is some(record) and record.outcome == :rejected and repeated is none {
+    Int(record.next.level) >= Int(history_of(sheets, sheets[at].delivery.supplier).level(switching))
+  }
+
+  // A repeat gives the same next level, unless that would break the first of those rules.
+  claim (result?.present is none) == (repeated is none)
+  claim if repeated is some(last) {
+    eased = last.outcome == :rejected
+      and (last.next.level == :reduced or Int(last.next.level) < Int(sheets[at].level()))
+    result is some(record) and record.hold == last.hold and (eased or record.next == last.next)
   }
 
   // Every record gives the standing that the supplier's results will lead to.
   claim if result is some(record) {
     recorded = Recorded { sheet: sheets[at].number, outcome: record.outcome, hold: record.hold }
     sheets_of(sheets, sheets[at].delivery.supplier).last() is some(newest)
-      and record.next == history_with(sheets, at, recorded, newest).standing(switching)
+      and record.standing() == history_with(sheets, at, recorded, newest).standing(switching)
   }
 
   sheet = sheets[at]
@@ -82,9 +93,14 @@ pub fn record_for(
   newest = own.last() else panic("a sheet is one of its own supplier's")
 
   // A rejection that's signed again keeps any hold that it still has.
-  hold = if outcome == :rejected { sheet.records.last()?.hold } else { none }
+  hold = if outcome == :rejected { sheet.hold() } else { none }
   var recorded = Recorded { sheet: sheet.number, outcome, hold }
   var next = history_with(sheets, at, recorded, newest).standing(switching)
+  if sheet.record_to_repeat() is some(last) {
+    said = next_to_repeat(last, sheet.level())
+    return Record { at: now, inspector, outcome, next: said, switching, hold, present: next }
+  }
+
   if outcome == :rejected {
     floor = floor_after_rejecting(sheet, sheets, switching)
     if next.level.is_easier_than(floor) {
@@ -96,8 +112,15 @@ pub fn record_for(
   Record { at: now, inspector, outcome, next, switching, hold: recorded.hold }
 }
 
+// A rejection from before there were holds may have eased inspection, which no new record may do.
+fn next_to_repeat(last: Record, level: Level) -> Standing {
+  least = Standing { level }.after(:rejected, last.switching)
+  eased = last.outcome == :rejected and last.next.level.is_easier_than(least.level)
+  if eased { least } else { last.next }
+}
+
 // `later` is `sheets` once the record has been issued. The supplier's next sheet then starts from
-// just what the record says, so a rejection doesn't ease that either.
+// the record's next level, or for a repeat, from the one that it says applies now.
 pub proof fn the_next_sheet_follows_the_record(
   sheets: [Sheet],
   later: [Sheet],
@@ -111,17 +134,18 @@ pub proof fn the_next_sheet_follows_the_record(
   spec was = sheets[at]
   spec now = later[at]
 
-  require now.records.last() == record
+  require now.records.last() == record and not now.is_open
   require now.number == was.number and now.delivery == was.delivery and now.history == was.history
 
-  claim history_of(later, now.delivery.supplier).standing(record.switching) == record.next
+  claim history_of(later, now.delivery.supplier).standing(record.switching) == record.standing()
 
   // Issuing changes one result in the supplier's list, and nothing else that the next sheet reads.
   spec supplier = was.delivery.supplier
   spec recorded = Recorded { sheet: was.number, outcome: record.outcome, hold: record.hold }
-  split_at(sheets, at)
-  split_at(later, at)
+  split_at(sheets, at, supplier)
+  split_at(later, at, supplier)
   prove recorded_on(now) == recorded
+  history_around(later, at, supplier, recorded)
   prove recorded_for(later, supplier)
     == recorded_for(sheets[..at], supplier) + [recorded] + recorded_for(sheets[at + 1..], supplier)
   prove sheets_of(later, supplier).last()?.number == sheets_of(sheets, supplier).last()?.number
@@ -130,16 +154,101 @@ pub proof fn the_next_sheet_follows_the_record(
     and history_of(later, supplier) == history_with(sheets, at, recorded, newest)
 }
 
-proof fn split_at(sheets: [Sheet], at: Size) {
+// `before[at]` is reopened, and may be corrected, to give `sheets`. If it's then issued with the
+// same outcome, supplier and results, `later` has every supplier's results just as they were.
+pub proof fn issuing_again_changes_no_results(
+  before: [Sheet],
+  sheets: [Sheet],
+  later: [Sheet],
+  at: Size,
+  record: Record,
+  supplier: Str,
+) {
+  require at < before.size and sheets.size == before.size and later.size == before.size
+  require later[..at] == before[..at] and later[at + 1..] == before[at + 1..]
+  require record_for(sheets, at, record.switching, record.inspector, record.at) == record
+
+  spec was = before[at]
+  spec open = sheets[at]
+  spec now = later[at]
+
+  // This is what reopening, correcting and issuing do.
+  require not was.is_open and not now.is_open and now.number == was.number
+  require open.signed == Signed { supplier: was.delivery.supplier, history: was.history }
+  require open.records == was.records and now.records.last() == record
+  require now.delivery == open.delivery and now.history == open.history
+
+  require was.records.last()?.outcome == record.outcome and now.history == was.history
+  require supplier_key(now.delivery.supplier) == supplier_key(was.delivery.supplier)
+
+  // These only say that the lists fit in memory.
+  require recorded_for(before, supplier) returns _ and recorded_for(later, supplier) returns _
+  require recorded_for(before[..at], supplier) returns _
+  require recorded_for(before[at + 1..], supplier) returns _
+
+  claim history_of(later, supplier) == history_of(before, supplier)
+
+  prove open.record_to_repeat() == was.records.last()
+  spec recorded = Recorded { sheet: was.number, outcome: record.outcome, hold: record.hold }
+  prove recorded_on(was) == recorded and recorded_on(now) == recorded
+  if supplier_key(was.delivery.supplier) != supplier_key(supplier) {
+    split_at(before, at, supplier)
+    split_at(later, at, supplier)
+    prove sheets_of(later[..at], supplier) == sheets_of(before[..at], supplier)
+    prove sheets_of(later[at + 1..], supplier) == sheets_of(before[at + 1..], supplier)
+    prove sheets_of(later, supplier) == sheets_of(before, supplier)
+    return
+  }
+
+  history_around(before, at, supplier, recorded)
+  history_around(later, at, supplier, recorded)
+  spec rest = sheets_of(before[at + 1..], supplier)
+  prove sheets_of(later[at + 1..], supplier) == rest
+  prove sheets_of(before, supplier).last() == (rest.last() else was)
+  prove sheets_of(later, supplier).last() == (rest.last() else now)
+  prove sheets_of(later, supplier).last()?.number == sheets_of(before, supplier).last()?.number
+  prove sheets_of(later, supplier).last()?.history == sheets_of(before, supplier).last()?.history
+  prove recorded_for(later[..at], supplier) == recorded_for(before[..at], supplier)
+  prove recorded_for(later[at + 1..], supplier) == recorded_for(before[at + 1..], supplier)
+  spec all =
+    recorded_for(before[..at], supplier) + [recorded] + recorded_for(before[at + 1..], supplier)
+  prove recorded_for(before, supplier) == all
+  prove recorded_for(later, supplier) == all
+}
+
+proof fn split_at(sheets: [Sheet], at: Size, name: Str) {
   require at < sheets.size
 
-  spec name = sheets[at].delivery.supplier
-  claim sheets_of(sheets, name)
+  spec earlier = sheets_of(sheets[..at], name)
+  spec later = sheets_of(sheets[at + 1..], name)
+  spec is_own = supplier_key(sheets[at].delivery.supplier) == supplier_key(name)
+  claim if is_own {
+    sheets_of(sheets, name) == earlier + [sheets[at]] + later
+  } else {
+    sheets_of(sheets, name) == earlier + later
+  }
+}
+
+proof fn history_around(sheets: [Sheet], at: Size, name: Str, recorded: Recorded) {
+  require at < sheets.size and supplier_key(sheets[at].delivery.supplier) == supplier_key(name)
+  require recorded_on(sheets[at]) == recorded
+
+  spec newest = sheets_of(sheets[at + 1..], name).last() else sheets[at]
+  claim sheets_of(sheets, name).last() == newest
+  claim recorded_for(sheets, name)
+    == recorded_for(sheets[..at], name) + [recorded] + recorded_for(sheets[at + 1..], name)
+  claim history_of(sheets, name) == history_with(sheets, at, recorded, newest)
+
+  split_at(sheets, at, name)
+  prove sheets_of(sheets, name)
     == sheets_of(sheets[..at], name) + [sheets[at]] + sheets_of(sheets[at + 1..], name)
+  prove recorded_for(sheets, name)
+    == recorded_for(sheets[..at], name) + [recorded] + recorded_for(sheets[at + 1..], name)
 }
 
 // The supplier's results as they'll be once `sheets[at]` counts as `recorded`.
 fn history_with(sheets: [Sheet], at: Size, recorded: Recorded, newest: Sheet) -> History {
+  require at < sheets.size
   claim if recorded.comes_last(newest.number) { result.upholds(recorded.lot()) }
 
   supplier = sheets[at].delivery.supplier

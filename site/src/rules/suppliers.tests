@@ -101,7 +101,7 @@ test "a rejection doesn't ease inspection after the sheets that tightened it are
   expect issue(edit sheets, 0) == :tightened and next_sheet_level(sheets) == :tightened
 }
 
-test "a rejection doesn't ease inspection when it's signed, or signed again, after later lots" {
+test "a rejection doesn't ease inspection when it's signed, or given new results, after later lots" {
   var sheets = List<Sheet>()
   receive(edit sheets, "Acme", by_hand: [:rejected, :rejected])
   is_revision = each(false, true)
@@ -113,6 +113,7 @@ test "a rejection doesn't ease inspection when it's signed, or signed again, aft
 
   expect next_sheet_level(sheets) == :normal
   sheets[0].reopen()
+  if is_revision { correct(edit sheets[0], [:accepted, :rejected, :rejected]) }
   expect issue(edit sheets, 0) == :tightened and next_sheet_level(sheets) == :tightened
   expect results(sheets).count(outcome => outcome == :rejected) == 3
 }
@@ -160,13 +161,47 @@ test "a rejection that has been withdrawn doesn't make the next one a second" {
 
 const saved_before_holds: Str = embed "sheet_before_holds.json"
 
-test "a record that eased inspection in an earlier version is still read, and a revision mends it" {
+test "a record that eased inspection in an earlier version is still read, but isn't repeated" {
   var sheets: List<Sheet> = [json.decode<Sheet>(saved_before_holds)]
   expect sheets[0].level() == :tightened and sheets[0].record_in_force()?.next.level == :normal
   receive(edit sheets, "Acme")
   correct(edit sheets[1], [])
   sheets[0].reopen()
+  expect issue(edit sheets, 0) == :tightened and next_sheet_level(sheets) == :normal
+  expect sheets[0].record_in_force()?.standing().level == :normal
+
+  // Only a revision that changes something can move the supplier.
+  sheets[0].reopen()
+  correct(edit sheets[0], [:accepted, :rejected, :rejected])
   expect issue(edit sheets, 0) == :tightened and next_sheet_level(sheets) == :tightened
+}
+
+test "a sheet that was saved reopened repeats its record only if its results still lead to it" {
+  reopened = saved_before_holds.replace(`"is_open": false`, `"is_open": true`)
+  expect json.decode<Sheet>(reopened).record_to_repeat() is none
+  tightened = reopened.replace(`"level": "normal"`, `"level": "tightened"`)
+  expect json.decode<Sheet>(tightened).record_to_repeat()?.next.level == :tightened
+}
+
+test "a second repeat gives the first record's next level, and the supplier's standing by then" {
+  var sheets = List<Sheet>()
+  receive(edit sheets, "Acme", by_hand: [:rejected])
+  _ = issue(edit sheets, 0)
+  for at in 1..=6 {
+    receive(edit sheets, "Acme")
+    _ = accept(edit sheets, at)
+    sheets[0].reopen()
+    expect issue(edit sheets, 0) == :tightened
+    expect sheets[0].record_in_force()?.standing() == sheets[at].record_in_force()?.next
+  }
+}
+
+test "reopening from a second tab doesn't pass off a correction as what was signed" {
+  var sheets = with_a_held_rejection()
+  sheets[0].reopen()
+  correct(edit sheets[0], [])
+  sheets[0].reopen()
+  expect issue(edit sheets, 0) == :normal
 }
 
 test "results keep their order on the newest sheet, and the others follow by number" {

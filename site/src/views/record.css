@@ -32,6 +32,7 @@ dd { margin: 0; font-weight: 600 }
 
 .next-level { padding: 1rem; border: 1px solid var(--kraft-edge); border-radius: var(--radius); background: var(--kraft-soft) }
 .next-level h2 { margin: 0 0 0.25rem; font-size: 1.25rem }
+.next-level p + h2 { margin-top: 0.75rem }
 
 @keyframes stamp-down {
   from { opacity: 0; scale: 1.8 }

@@ -33,13 +33,7 @@ pub view IssuedRecord(sheet: Sheet) {
         }
       </div>
       <Particulars sheet={sheet} record={record}/>
-      <div class="next-level">
-        <h2>
-          "Next inspection of this supplier: "
-          <span class={wording.level_tone(record.next.level)}>{record.next.level.label}</span>
-        </h2>
-        <p>{wording.outlook(record.next, record.switching)}</p>
-      </div>
+      <NextLevel record={record}/>
       <h2 class="eyebrow">"Pieces, by their worst fault"</h2>
       <p class="reason">{verdict_card.reason(sheet)}</p>
       <verdict_card.SetAside sheet={sheet}/>
@@ -53,6 +47,25 @@ pub view IssuedRecord(sheet: Sheet) {
       }
     </article>
   </main>
+}
+
+view NextLevel(record: Record) {
+  (next, standing) = (record.next.level, record.standing())
+
+  <div class="next-level">
+    <h2>
+      "Next inspection of this supplier: "
+      <span class={wording.level_tone(next)}>{next.label}</span>
+    </h2>
+    if standing.level != next {
+      <p>"That's repeated from the last revision."</p>
+      <h2>
+        "The level that applies now: "
+        <span class={wording.level_tone(standing.level)}>{standing.level.label}</span>
+      </h2>
+    }
+    <p>{wording.outlook(standing, record.switching)}</p>
+  </div>
 }
 
 view Particulars(sheet: Sheet, record: Record) {
