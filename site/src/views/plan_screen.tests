@@ -1,4 +1,4 @@
-import test_tabs { css, open_tab, wait }
+import test_tabs { BrowserTab, css, open_tab, wait }
 import ../helpers { enter_delivery, rows, start_sheet }
 
 with test_tabs
@@ -68,4 +68,31 @@ test "saving a band doesn't bring it back once another tab has removed it" {
   expect tab.is_visible("This band has been moved or removed in another tab.")
   tab.click("Cancel")
   expect rows(tab, ".bands")[0].starts_with("1–280 |")
+}
+
+// Edits one number in the band from 3,201, and returns why it was refused, if it was.
+fn refusal(tab: BrowserTab, level: Str, field: Str, number: Int) -> Text? {
+  for control in [level, "Edit 3,201–10,000"] { tab.click(control) }
+  before = rows(tab, ".bands")
+  tab.type(field, "{number}")
+  tab.click("Save")
+  message = try tab.texts(css("dialog [role=alert]")).first()
+  expect tab.value(field) == "{number}"
+  tab.click("Cancel")
+  expect rows(tab, ".bands") == before
+  message
+}
+
+test "an edit that would put the levels out of order is refused, with the number in its way" {
+  tab = open_tab("/plan")
+  expect refusal(tab, "Normal", "First sample", 200)
+    == "“First sample” can't be more than Tightened's 80."
+  expect refusal(tab, "Tightened", "First sample", 200) is none
+  expect refusal(tab, "Normal", "First sample", 200) is none
+  expect rows(tab, ".bands")[5].starts_with("3,201–10,000 | 5 | 200 | 50 |")
+  expect refusal(tab, "Tightened", "Major: both pass up to", 5)
+    == "“Major: both pass up to” can't be more than Normal's 4."
+  expect refusal(tab, "Reduced", "First sample", 200) is none
+  expect refusal(tab, "Reduced", "First sample", 201)
+    == "“First sample” can't be more than Normal's 200."
 }
