@@ -1,7 +1,7 @@
 // The sample plan, which has a scheme for every lot size at every level of inspection.
 import json { Json }
 import ./faults { Fault }
-import ./scheme { Scheme }
+import ./scheme { Limits, Scheme }
 import ./switching { Level, Switching }
 
 pub type LotSize = Int
@@ -38,12 +38,32 @@ pub fn Band.most_pieces(self, lot_size: LotSize) -> Size {
   min(lot_size, max(@reduced.total(), max(@normal.total(), @tightened.total())))
 }
 
+spec fn are_no_higher(limits: Limits, other: Limits) -> Bool {
+  limits.accept <= other.accept and limits.reject <= other.reject
+}
+
+// No sample shrinks at a stricter level, and none of Tightened's limits is above Normal's.
+pub spec fn Band.is_in_order(self) -> Bool {
+  @reduced.first <= @normal.first <= @tightened.first
+    and @reduced.total() <= @normal.total() <= @tightened.total()
+    and are_no_higher(@tightened.minor, @normal.minor)
+    and are_no_higher(@tightened.major, @normal.major)
+    and @tightened.allows_in_all(:minor) <= @normal.allows_in_all(:minor)
+    and @tightened.allows_in_all(:major) <= @normal.allows_in_all(:major)
+}
+
 pub type Bands { pub readonly all: List<Band> }
   // Every lot size is in exactly one band.
   claim @all.size >= 1 and @all[0].from == 1
   // allow(slow-guard): Bands are entered by hand, so there are only a few.
   claim every later in 0..@all.size {
     every earlier in 0..later { @all[earlier].from < @all[later].from }
+  }
+  // No edit puts a band's levels out of order, though a plan may have been saved that way.
+  claim every method {
+    if (every band in old @all { band.is_in_order() }) {
+      every band in @all { band.is_in_order() }
+    }
   }
 
 pub fn Bands.new(only: Band) -> Bands { Bands { all: [Band { ..only, from: 1 }] } }
