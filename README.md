@@ -38,6 +38,7 @@ The examples are for 4,000 pieces on the starting plan.
 
 - **Regrading a minor piece as major can accept a lot.** A piece counts once, so a major one doesn't count against the minor limit. Four minor pieces in the first sample and five in the second reject the lot. Tick a major fault on one of the four, and it's accepted on the first sample.
 - **A correction to an easier level errs toward rejecting.** All the faults that were found among 50 pieces then count against Reduced's limits, which are meant for 40.
+- **Reduced can reject a lot more often than Normal does,** since only its sample sizes are kept in order. Of lots that are 3% major, Reduced accepts 73%, and Normal 83%.
 
 ## The rules, and what's proved
 
@@ -55,7 +56,8 @@ These are proved for every input, in site/src/rules. A proof covers the calls th
 - A draw has as many pieces as were asked for, each is in the lot, and none comes twice. That it's random, evenly spread and always finishes is only tested. (draw.stet)
 - Every lot size is in exactly one band of the plan. A sheet's samples are that band's for its level, cut short only so that they never add up to more than the lot. If the plan's limits wouldn't pass a sample that's all minor or all major, nor will a short sample's. Just how far they're scaled down is only tested. (plan.stet, scheme.stet, sheet.stet)
 - A scheme that's accepted has the numbers that were typed, and putting it in the plan changes no other level or band. That a sensible one is accepted is only tested. (scheme_draft.stet, plan.stet)
-- A sheet's level is exactly what the plan's runs and window, and any held rejection, make of the results on it. Among those results, a rejection never eases inspection, two in a row tighten it, and a lot that passes on its first sample never tightens it. An accepted lot's record can still give a stricter level than its own, because of the supplier's other sheets or an edited plan. This is about levels, and an edited plan can give a stricter level a smaller sample. (switching.stet)
+- **No edit puts a band's levels out of order.** Neither the first sample nor the two together get smaller from Reduced to Normal, or from Normal to Tightened, and none of Tightened's limits is above Normal's. A band that's in order is never refused for its order, and the check behind Plan's warning finds exactly the bands that aren't. Which number a refusal names, and mending a saved band a level at a time, are only tested. (plan.stet, level_order.stet)
+- A sheet's level is exactly what the plan's runs and window, and any held rejection, make of the results on it. Among those results, a rejection never eases inspection, two in a row tighten it, and a lot that passes on its first sample never tightens it. An accepted lot's record can still give a stricter level than its own, because of the supplier's other sheets or an edited plan. (switching.stet)
 - **Issuing a record again with the same outcome, supplier and results changes no supplier's results,** or their order, so it can't change how a later lot is inspected. Such a revision is a *repeat*, and gives the next level that the record gave before, unless that would break the next rule. (suppliers.stet)
 - A rejection's record never eases inspection. Its next level is never reduced, nor easier than the lot's own, nor, unless it's a repeat, than the supplier's present one. Just after any record is issued, the supplier's next sheet starts from its next level, or for a repeat, from the level that it says applies now. Later lots, corrections, deletions, and edits to the plan or on Receive can move that. That a hold is no stricter than it has to be is only tested. (suppliers.stet)
 - The next sheet starts with the results that were entered by hand on the supplier's newest, the latest result of each of its sheets just once, and nothing else. Adding the clerk's edits to those, matching the supplier's name, the order of the records' results, and giving each sheet its own number are only tested. (suppliers.stet, carrying.stet)
@@ -74,6 +76,8 @@ It's also proved, under Stet's experimental model of pages, that the function th
 - Unticking a piece's last fault leaves it unexamined. A double click or a held key passes one piece at most.
 - If a lot is too small for its samples, they're cut short and their limits are scaled down. A sample has at most 500 pieces.
 - The lot size and packing are what the draw is made from, so they can't be corrected after it. Delete the sheet and start another. Its number isn't used again.
+- A saved band that's out of order still works, and Plan names it. It takes any edit that leaves no pair of numbers further out of order than it was. *Add a band* won't copy it until it's put right.
+- A level with no second sample has no *both pass up to*, so its *pass up to* is compared in that limit's place.
 - A sheet keeps the samples and limits that it was drawn under. The next level follows the plan as it is when the record is issued.
 - Results are kept by supplier, and not by part, and case and extra spaces are ignored in names. Those entered by hand are taken from the supplier's newest sheet.
 - A sheet that's corrected to another supplier takes its results from that supplier's earlier sheets. If neither name has one, it keeps its own.

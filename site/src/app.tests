@@ -53,9 +53,12 @@ test "random use doesn't break the register" {
 test "the largest samples can be drawn, entered and issued" {
   set_time_limit(120s)
   tab = open_tab("/plan")
-  tab.click("Edit 35,001 and up")
-  for field in ["First sample", "Second sample"] { tab.type(field, "500") }
-  tab.click("Save")
+  for level in ["Tightened", "Normal"] {
+    for control in [level, "Edit 35,001 and up"] { tab.click(control) }
+    for field in ["First sample", "Second sample"] { tab.type(field, "500") }
+    tab.click("Save")
+  }
+
   tab.click("Receive")
   enter_delivery(tab, size: 1_000_000_000, per_carton: 1)
   tab.click("Draw the cartons")

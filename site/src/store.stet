@@ -56,10 +56,7 @@ pub fn delete_sheet(number: Int) { @saved_sheets.remove("{number}") }
 
 // `replaced` is where the band started before this edit, or none for a new band.
 pub fn save_band(band: Band, replaced: LotSize?) {
-  @saved_plan.change(it => {
-    if replaced is some(from) { it.bands.remove(from) }
-    it.bands.put(band)
-  })
+  @saved_plan.change(it => it.bands.put(band, replaced: replaced))
 }
 
 pub fn remove_band(from: LotSize) { @saved_plan.change(it => it.bands.remove(from)) }

@@ -1,6 +1,8 @@
 // The words and colors that several screens share.
 import ./rules/draw { Lot, Pick }
 import ./rules/faults { Grade }
+import ./rules/level_order { Figure }
+import ./rules/plan { Bands, LotSize }
 import ./rules/switching { Level, Outcome, Standing, Switching }
 
 pub fn sheet_name(number: Int) -> Text { "IR-{number.zero_pad(4)}" }
@@ -23,6 +25,24 @@ pub table grade_name(grade: Grade) -> Literal {
 
 pub fn span(low: Int, high: Int) -> Text {
   if low == high { low.with_commas() } else { "{low.with_commas()}–{high.with_commas()}" }
+}
+
+// The lot sizes of the band that starts at `from`.
+pub fn band_name(bands: Bands, from: LotSize) -> Text {
+  match bands.all.first_where(band => band.from > from) {
+    some(next) => span(from, next.from - 1)
+    none => "{from.with_commas()} and up"
+  }
+}
+
+pub fn figure_name(figure: Figure) -> Text {
+  match figure {
+    :first => "“First sample”"
+    :total => "The two samples together"
+    :accept(severity) => "“{severity.label}: pass up to”"
+    :reject(severity) => "“{severity.label}: reject from”"
+    :in_all(severity) => "“{severity.label}: both pass up to”"
+  }
 }
 
 pub table level_tone(level: Level) -> Literal {

@@ -1,6 +1,7 @@
 // The sample plan, which has a scheme for every lot size at every level of inspection.
 import json { Json }
 import ./faults { Fault }
+import ./level_order { Rule }
 import ./scheme { Limits, Scheme }
 import ./switching { Level, Switching }
 
@@ -79,11 +80,30 @@ pub fn Bands.covering(self, lot_size: LotSize) -> Band {
   @all[@position_for(lot_size)]
 }
 
-// Adds a band, or replaces the one that starts at the same size.
-pub fn Bands.put(edit self, band: Band) {
-  claim @all.has(band) and every other in @all { other == band or (old @all).has(other) }
-  claim every other in old @all { other.from == band.from or @all.has(other) }
+pub data OutOfOrder { rule: Rule }
 
+// Adds a band, in place of any that starts at the same size. `replaced` is where it started before
+// this edit, or none for a new band.
+pub fn Bands.put(edit self, band: Band, replaced: LotSize? = none) {
+  claim if band.is_in_order() { succeeds }
+  claim if fails { identical(self, old self) } else { @all.has(band) }
+  claim every other in @all { other == band or (old @all).has(other) }
+  claim every other in old @all {
+    other.from == band.from or other.from == replaced or @all.has(other)
+  }
+
+  // Only a band that was out of order can be left so, whatever state the others are in.
+  claim if succeeds and not band.is_in_order() {
+    replaced is some(from) and not (old self).covering(from).is_in_order()
+  }
+
+  broken = match replaced {
+    some(from) => level_order.worsened_by(band, @covering(from))
+    none => level_order.broken_by(band).first()
+  }
+
+  if broken is some(rule) { fail OutOfOrder { rule } }
+  if replaced is some(from) { @remove(from) }
   at = @position_for(band.from)
   if @all[at].from == band.from { @all[at] = band } else { @all.insert(at + 1, band) }
 }

@@ -52,7 +52,9 @@ fn named(severity: Severity, names: [Str]) -> List<Fault> {
 
 pub fn standard_plan() -> Plan {
   var bands = Bands(band_at(0))
-  for step in 1..starts.size { bands.put(band_at(step)) }
+  for step in 1..starts.size {
+    bands.put(band_at(step)) catch _ { panic("the starting plan's levels are in order") }
+  }
 
   Plan {
     bands,

@@ -1,10 +1,12 @@
 // Edits one band of the plan at one level, or adds a band.
 import widgets/dialog
 import ../rules/drafts { merged }
+import ../rules/level_order { Rule }
 import ../rules/plan { Band, LotSize, Spread }
 import ../rules/scheme_draft { LimitsDraft, Problem, SchemeDraft }
 import ../rules/switching { Level }
 import ../store
+import ../wording
 
 // `band` is none for a new one, which starts as a copy of the band that it splits.
 pub view BandDialog(band: Band?, level: Level, on.close) {
@@ -30,7 +32,14 @@ view AddBand(on.close) {
   fn add() {
     start = @from else return
     check_is_free(start)
-    store.save_band(Band { ..store.plan.bands.covering(start), from: start }, none)
+    split = store.plan.bands.covering(start)
+    store.save_band(Band { ..split, from: start }, none) catch _ {
+      name = wording.band_name(store.plan.bands, split.from)
+      fail Problem {
+        message: "It would be a copy of {name}, so put that band's levels in order first.",
+      }
+    }
+
     on.close()
   }
 
@@ -44,6 +53,21 @@ view AddBand(on.close) {
       <button class="primary">"Add"</button>
     </footer>
   </form>
+}
+
+// Names the other level's number that's in the way of an edit to `level`.
+fn objection(rule: Rule, band: Band, level: Level) -> Text {
+  (other, relation) = if level == rule.low { (rule.high, "more") } else { (rule.low, "less") }
+  number = rule.figure.of(band.scheme(other))
+  var message =
+    "{wording.figure_name(rule.figure)} can't be {relation} than {other.label}'s {number}."
+  if rule.figure is :in_all(severity) and band.normal.second == 0 {
+    message.add(
+      " Normal has no second sample, so its {wording.figure_name(:accept(severity))} stands for that."
+    )
+  }
+
+  message
 }
 
 view EditBand(band: Band, level: Level, on.close) {
@@ -62,7 +86,10 @@ view EditBand(band: Band, level: Level, on.close) {
     if edited.from != band.from { check_is_free(edited.from) }
     edited.cartons = merged(band.cartons, @cartons else return, saved.cartons)
     edited.set_scheme(level, merged(band.scheme(level), @draft.checked(), saved.scheme(level)))
-    store.save_band(edited, band.from)
+    store.save_band(edited, band.from) catch e {
+      fail Problem { message: objection(e.rule, edited, level) }
+    }
+
     on.close()
   }
 

@@ -5,6 +5,7 @@ import extra/data_table { column }
 import widgets/dialog
 import widgets/tabs
 import ../app { Layout }
+import ../rules/level_order
 import ../rules/plan { Band, Bands, LotSize }
 import ../rules/scheme { Limits }
 import ../rules/switching { Level }
@@ -38,10 +39,27 @@ view PlanScreen() at "/plan" in Layout {
       </hgroup>
       <button class="ghost" on.click={ask_to_restore()}>"Restore the starting plan"</button>
     </header>
+    for band in store.plan.bands.all key band.from { <OrderWarning band={band}/> }
     <BandsCard/>
     <OddsCard/>
     <div class="workbench"><ChecklistCard/><SwitchingCard/></div>
   </main>
+}
+
+view OrderWarning(band: Band) {
+  broken = level_order.broken_by(band)
+
+  if not broken.is_empty() {
+    <p class="alert warning out-of-order" role="status">
+      "The levels of {wording.band_name(store.plan.bands, band.from)} are out of order."
+      for at, rule in broken key at {
+        (low, high) =
+          (rule.figure.of(band.scheme(rule.low)), rule.figure.of(band.scheme(rule.high)))
+        " {wording.figure_name(rule.figure)}: {rule.low.label}'s {low} is more than {rule.high.label}'s {high}."
+      }
+      " You can put it right one level at a time."
+    </p>
+  }
 }
 
 view BandsCard() {
@@ -90,16 +108,11 @@ pub BandLine is fields.Fields
 
 fn lines_of(bands: Bands, level: Level) -> List<BandLine> {
   var lines = List<BandLine>()
-  for at, band in bands.all {
+  for band in bands.all {
     scheme = band.scheme(level)
-    sizes = match bands.all.get(at + 1) {
-      some(next) => wording.span(band.from, next.from - 1)
-      none => "{band.from.with_commas()} and up"
-    }
-
     lines.push(BandLine {
       from: band.from,
-      sizes,
+      sizes: wording.band_name(bands, band.from),
       cartons: band.cartons,
       first: scheme.first,
       second: scheme.second,

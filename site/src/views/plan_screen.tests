@@ -1,5 +1,7 @@
+import json
 import test_tabs { BrowserTab, css, open_tab, wait }
 import ../helpers { enter_delivery, rows, start_sheet }
+import ../rules/standard_plan { standard_plan }
 
 with test_tabs
 
@@ -8,12 +10,12 @@ test "an edit applies to its own level, and only to sheets that are drawn later"
   tab.click("Plan")
   tab.click("Edit 3,201–10,000")
   tab.type("Cartons to open", "3")
-  tab.type("First sample", "12")
-  tab.type("Major: pass up to", "0")
+  tab.type("First sample", "21")
+  tab.type("Major: pass up to", "2")
   tab.click("Save")
   tab.reload()
   expect rows(tab, ".bands")[5]
-    == "3,201–10,000 | 3 | 12 | 50 | pass 3 · reject 7 · both pass 8 | pass 0 · reject 4 · both pass 4 | "
+    == "3,201–10,000 | 3 | 21 | 50 | pass 3 · reject 7 · both pass 8 | pass 2 · reject 4 · both pass 4 | "
   tab.click("Tightened")
   expect rows(tab, ".bands")[5].starts_with("3,201–10,000 | 3 | 80 | 80 |")
 
@@ -22,7 +24,7 @@ test "an edit applies to its own level, and only to sheets that are drawn later"
   tab.click("Receive")
   enter_delivery(tab)
   tab.click("Draw the cartons")
-  expect tab.texts(css(".carton small")) == ["Pull 4", "Pull 4", "Pull 4"]
+  expect tab.texts(css(".carton small")) == ["Pull 7", "Pull 7", "Pull 7"]
 }
 
 test "a scheme that couldn't decide a lot is refused, with the reason" {
@@ -95,4 +97,93 @@ test "an edit that would put the levels out of order is refused, with the number
   expect refusal(tab, "Reduced", "First sample", 200) is none
   expect refusal(tab, "Reduced", "First sample", 201)
     == "“First sample” can't be more than Normal's 200."
+}
+
+test "both samples together and each limit are kept in order, from either side" {
+  tab = open_tab("/plan")
+  expect refusal(tab, "Reduced", "Second sample", 81)
+    == "The two samples together can't be more than Normal's 100."
+  expect refusal(tab, "Tightened", "Second sample", 19)
+    == "The two samples together can't be less than Normal's 100."
+  for (level, field, number, in_the_way) in [
+    ("Normal", "First sample", 19, "less than Reduced's 20"),
+    ("Normal", "Minor: pass up to", 2, "less than Tightened's 3"),
+    ("Tightened", "Minor: reject from", 8, "more than Normal's 7"),
+    ("Normal", "Minor: both pass up to", 7, "less than Tightened's 8"),
+    ("Tightened", "Major: pass up to", 2, "more than Normal's 1"),
+    ("Normal", "Major: reject from", 3, "less than Tightened's 4"),
+  ] {
+    expect refusal(tab, level, field, number) == "“{field}” can't be {in_the_way}."
+  }
+
+  expect refusal(tab, "Reduced", "Major: both pass up to", 5) is none
+}
+
+test "with no second sample, Normal's only limit is the one that Tightened's two are held to" {
+  tab = open_tab("/plan")
+  for control in ["Tightened", "Edit 1–150"] { tab.click(control) }
+  tab.type("Minor: reject from", "1")
+  for control in ["Save", "Normal", "Edit 1–150"] { tab.click(control) }
+  tab.type("Second sample", "0")
+  tab.type("Minor: reject from", "1")
+  tab.click("Save")
+  expect tab.texts(css("dialog [role=alert]")) == [
+    "“Minor: both pass up to” can't be less than Tightened's 1. Normal has no second sample, so its “Minor: pass up to” stands for that.",
+  ]
+}
+
+test "two tabs can't put a band out of order between them" {
+  (tab, other) = (open_tab("/plan"), open_tab("/plan"))
+  tab.click("Edit 3,201–10,000")
+  tab.type("First sample", "70")
+  expect refusal(other, "Tightened", "First sample", 60) is none
+  wait(1s)
+  tab.click("Save")
+  expect tab.is_visible("“First sample” can't be more than Tightened's 60.")
+}
+
+// The band from 3,201 has first samples of 300, 200 and 80.
+fn with_a_plan_out_of_order() -> BrowserTab {
+  // No edit can make such a plan, so two numbers that nothing else has are swapped in its text.
+  var plan = standard_plan(), band = standard_plan().bands.covering(4000)
+  (band.reduced.first, band.normal.first) = (21, 51)
+  plan.bands.put(band)
+  saved = json.encode(plan).replace(":21,", ":300,").replace(":51,", ":200,")
+
+  tab = open_tab("/plan")
+  expect tab.count(css(".out-of-order")) == 0
+  tab.store(:unsent, "plan", saved)
+  tab.reload()
+  tab
+}
+
+test "a saved plan that's out of order still works, but its band can't be copied" {
+  tab = with_a_plan_out_of_order()
+  tab.click("Add a band")
+  tab.type("Smallest lot", "5000")
+  tab.click("Add")
+  expect tab.is_visible(
+    "It would be a copy of 3,201–10,000, so put that band's levels in order first."
+  )
+  tab.type("Smallest lot", "50")
+  tab.click("Add")
+  expect rows(tab, ".bands")[0].starts_with("1–49 |")
+  expect refusal(tab, "Normal", "Smallest lot", 3000) is none
+  tab.click("Receive")
+  enter_delivery(tab, size: 3000)
+  expect tab.is_visible("Pull 200 pieces")
+}
+
+test "Plan names a band that's out of order, which can be put right a level at a time" {
+  tab = with_a_plan_out_of_order()
+  expect refusal(tab, "Reduced", "First sample", 301) is not none
+  expect refusal(tab, "Tightened", "Major: pass up to", 2) is not none
+  expect refusal(tab, "Normal", "Cartons to open", 9) is none
+  expect refusal(tab, "Reduced", "First sample", 20) is none
+  expect refusal(tab, "Normal", "First sample", 100) is none
+  expect tab.texts(css(".out-of-order")) == [
+    "The levels of 3,201–10,000 are out of order. “First sample”: Normal's 100 is more than Tightened's 80. You can put it right one level at a time.",
+  ]
+  expect refusal(tab, "Tightened", "First sample", 100) is none
+  expect tab.count(css(".out-of-order")) == 0
 }
