@@ -62,7 +62,7 @@ These are proved for every input, in site/src/rules. A proof covers the calls th
 - A rejection's record never eases inspection. Its next level is never reduced, nor easier than the lot's own, nor, unless it's a repeat, than the supplier's present one. Just after any record is issued, the supplier's next sheet starts from its next level, or for a repeat, from the level that it says applies now. Later lots, corrections, deletions, and edits to the plan or on Receive can move that. That a hold is no stricter than it has to be is only tested. (suppliers.stet)
 - The next sheet starts with the results that were entered by hand on the supplier's newest, the latest result of each of its sheets just once, and nothing else. Adding the clerk's edits to those, matching the supplier's name, the order of the records' results, and giving each sheet its own number are only tested. (suppliers.stet, carrying.stet)
 
-It's also proved, under Stet's experimental model of pages, that the function that deletes a sheet is called only after a yes.
+It's also proved, under Stet's experimental model of pages, that the functions that delete a sheet and remove a band are called only after a yes.
 
 **Checked as the page runs:** a saved sheet isn't read if its entries don't fit its draw or its record's verdict, and nor is a plan that leaves a lot size without a band. Every screen then has a warning. A saved draw isn't checked again for repeats, which only editing the browser's storage could put there.
 
@@ -78,6 +78,7 @@ It's also proved, under Stet's experimental model of pages, that the function th
 - The lot size and packing are what the draw is made from, so they can't be corrected after it. Delete the sheet and start another. Its number isn't used again.
 - A saved band that's out of order still works, and Plan names it. It takes any edit that leaves no pair of numbers further out of order than it was. *Add a band* won't copy it until it's put right.
 - A level with no second sample has no *both pass up to*, so its *pass up to* is compared in that limit's place.
+- *Remove the band* asks first, and says which band will take over its lot sizes. The band is kept if another tab changes that before the yes. *Clear* acts at once.
 - A sheet keeps the samples and limits that it was drawn under. The next level follows the plan as it is when the record is issued.
 - Results are kept by supplier, and not by part, and case and extra spaces are ignored in names. Those entered by hand are taken from the supplier's newest sheet.
 - A sheet that's corrected to another supplier takes its results from that supplier's earlier sheets. If neither name has one, it keeps its own.

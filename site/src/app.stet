@@ -10,6 +10,7 @@ import ./views/register
 import ./views/sheet_screen
 
 claim before store.delete_sheet(_) { dialog.confirm returned true }
+claim before store.remove_band(_) { dialog.confirm returned true }
 
 pub view Layout(children: view()) {
   live section = router.segments().first() else ""

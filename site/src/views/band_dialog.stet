@@ -25,6 +25,22 @@ fn check_is_free(from: LotSize) {
   }
 }
 
+fn saved_band(from: LotSize) -> Band {
+  saved = store.plan.bands.covering(from)
+  if saved.from != from {
+    fail Problem { message: "This band has been moved or removed in another tab." }
+  }
+
+  saved
+}
+
+fn effect_of_removing(from: LotSize) -> Text {
+  require from > 1
+
+  below = store.plan.bands.covering(saved_band(from).from - 1)
+  "The band from {below.from.with_commas()} will cover lots of {wording.band_name(store.plan.bands, from)}."
+}
+
 view AddBand(on.close) {
   var from: LotSize? = none
   var problem: Text? = none
@@ -77,11 +93,7 @@ view EditBand(band: Band, level: Level, on.close) {
   var problem: Text? = none
 
   fn save() {
-    saved = store.plan.bands.covering(band.from)
-    if saved.from != band.from {
-      fail Problem { message: "This band has been moved or removed in another tab." }
-    }
-
+    saved = saved_band(band.from)
     var edited = Band { ..saved, from: @from else return }
     if edited.from != band.from { check_is_free(edited.from) }
     edited.cartons = merged(band.cartons, @cartons else return, saved.cartons)
@@ -91,6 +103,24 @@ view EditBand(band: Band, level: Level, on.close) {
     }
 
     on.close()
+  }
+
+  fn ask_to_remove() {
+    effect = effect_of_removing(band.from)
+    is_sure = await dialog.confirm(
+      "Remove this band?",
+      detail: effect,
+      accept: "Remove it",
+      decline: "Keep it",
+      is_destructive: true,
+    )
+    if not is_sure { return }
+    if effect_of_removing(band.from) != effect {
+      fail Problem { message: "The bands have changed in another tab, so this one was kept." }
+    }
+
+    store.remove_band(band.from)
+    await on.close()
   }
 
   <form on.submit={save() catch e { @problem = e.message }}>
@@ -113,14 +143,7 @@ view EditBand(band: Band, level: Level, on.close) {
     if @problem is some(message) { <p class="alert danger" role="alert">{message}</p> }
     <footer>
       if band.from > 1 {
-        <button
-          type="button"
-          class="ghost"
-          on.click={
-            store.remove_band(band.from)
-            on.close()
-          }
-        >
+        <button type="button" class="ghost" on.click={await ask_to_remove() catch Problem(e) { @problem = e.message }}>
           "Remove the band"
         </button>
       }

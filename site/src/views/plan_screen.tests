@@ -55,6 +55,7 @@ test "bands are added, moved, removed and restored" {
   tab.click("Save")
   tab.click("Edit 281–500")
   tab.click("Remove the band")
+  tab.click("Remove it")
   expect tab.texts(sizes)[..4] == ["1–50", "51–100", "101–500", "501–1,200"]
   tab.click("Restore the starting plan")
   tab.click("Restore")
@@ -64,7 +65,7 @@ test "bands are added, moved, removed and restored" {
 test "saving a band doesn't bring it back once another tab has removed it" {
   (tab, other) = (open_tab("/plan"), open_tab("/plan"))
   tab.click("Edit 151–280")
-  for control in ["Edit 151–280", "Remove the band"] { other.click(control) }
+  for control in ["Edit 151–280", "Remove the band", "Remove it"] { other.click(control) }
   wait(1m)
   tab.click("Save")
   expect tab.is_visible("This band has been moved or removed in another tab.")
@@ -186,4 +187,34 @@ test "Plan names a band that's out of order, which can be put right a level at a
   ]
   expect refusal(tab, "Tightened", "First sample", 100) is none
   expect tab.count(css(".out-of-order")) == 0
+}
+
+test "a band is removed only after a yes, to a question that says which will take over" {
+  (answer, pulled) = each(("Keep it", 8), ("Remove it", 5))
+  tab = open_tab("/plan")
+  tab.click("Edit 151–280")
+  tab.type("First sample", "9")
+  tab.click("Remove the band")
+  expect tab.is_visible("The band from 1 will cover lots of 151–280.")
+  tab.click(answer)
+  if answer == "Keep it" {
+    expect tab.value("First sample") == "9"
+    tab.click("Cancel")
+  }
+
+  tab.click("Receive")
+  enter_delivery(tab, size: 200)
+  expect tab.is_visible("Pull {pulled} pieces")
+}
+
+test "a yes doesn't count if another tab has since changed which band would take over" {
+  (tab, other) = (open_tab("/plan"), open_tab("/plan"))
+  for control in ["Edit 35,001 and up", "Remove the band"] { tab.click(control) }
+  expect tab.is_visible("The band from 10,001 will cover lots of 35,001 and up.")
+  for control in ["Edit 10,001–35,000", "Remove the band", "Remove it"] { other.click(control) }
+  wait(1s)
+  tab.click("Remove it")
+  expect tab.is_visible("The bands have changed in another tab, so this one was kept.")
+  tab.click("Remove the band")
+  expect tab.is_visible("The band from 3,201 will cover lots of 35,001 and up.")
 }
