@@ -66,6 +66,9 @@ test "the largest samples can be drawn, entered and issued" {
   for key in ["0", "0", "3"] { tab.press(key) }
   issue_record(tab)
   expect rows(tab, ".counts") == ["First sample | 500 | 497 | 2 | 0 | 0 | 1"]
+  tab.click("Reopen to correct")
+  issue_record(tab)
+  expect tab.is_visible("Revision 2")
 }
 
 test "every field of a delivery, a piece and the plan's rules outlasts a reload" {

@@ -76,7 +76,9 @@ pub Sheet is Json {
   fn upgrade(take saved: SheetV1) -> Sheet {
     claim never panics
     claim result.picks == saved.picks and result.entries == saved.entries
-    claim result.records == saved.records
+    claim result.records == saved.records and result.history == saved.history
+    claim result.lot == saved.lot and result.band == saved.band
+    claim result.switching == saved.switching
     claim result.is_open == (saved.is_open or result.outcome() != saved.records.last()?.outcome)
 
     var sheet = Sheet {
@@ -175,6 +177,7 @@ pub fn Sheet.verdict(self) -> Verdict {
 
   // Known faults reject the lot wherever they are on the sheet, even with pieces unexamined.
   claim @has_few_enough_faults() or result is :rejected(_, _)
+  claim if @has_few_enough_faults() { result == judge_samples(@scheme(), @grades()) }
 
   judge(@scheme(), @grades())
 }
@@ -224,6 +227,14 @@ fn Sheet.is_as_signed(self) -> Bool {
 
 // The last record, if a revision would have the same outcome, supplier and results.
 pub fn Sheet.record_to_repeat(self) -> Record? {
+  claim if result is some(repeated) {
+    repeated == @records.last()
+      and repeated.outcome == @outcome()
+      and @signed is some(signed)
+      and signed.history == @history
+      and supplier_key(signed.supplier) == supplier_key(@delivery.supplier)
+  }
+
   last = try @records.last()
   if @is_as_signed() and @outcome() == last.outcome { last } else { none }
 }

@@ -143,7 +143,11 @@ view EditBand(band: Band, level: Level, on.close) {
     if @problem is some(message) { <p class="alert danger" role="alert">{message}</p> }
     <footer>
       if band.from > 1 {
-        <button type="button" class="ghost" on.click={await ask_to_remove() catch Problem(e) { @problem = e.message }}>
+        <button
+          type="button"
+          class="ghost"
+          on.click={await ask_to_remove() catch Problem(e) { @problem = e.message }}
+        >
           "Remove the band"
         </button>
       }
