@@ -146,8 +146,6 @@ pub proof fn the_next_sheet_follows_the_record(
   split_at(later, at, supplier)
   prove recorded_on(now) == recorded
   history_around(later, at, supplier, recorded)
-  prove recorded_for(later, supplier)
-    == recorded_for(sheets[..at], supplier) + [recorded] + recorded_for(sheets[at + 1..], supplier)
   prove sheets_of(later, supplier).last()?.number == sheets_of(sheets, supplier).last()?.number
   prove sheets_of(later, supplier).last()?.history == sheets_of(sheets, supplier).last()?.history
   prove sheets_of(sheets, supplier).last() is some(newest)
@@ -194,26 +192,12 @@ pub proof fn issuing_again_changes_no_results(
   if supplier_key(was.delivery.supplier) != supplier_key(supplier) {
     split_at(before, at, supplier)
     split_at(later, at, supplier)
-    prove sheets_of(later[..at], supplier) == sheets_of(before[..at], supplier)
-    prove sheets_of(later[at + 1..], supplier) == sheets_of(before[at + 1..], supplier)
     prove sheets_of(later, supplier) == sheets_of(before, supplier)
     return
   }
 
   history_around(before, at, supplier, recorded)
   history_around(later, at, supplier, recorded)
-  spec rest = sheets_of(before[at + 1..], supplier)
-  prove sheets_of(later[at + 1..], supplier) == rest
-  prove sheets_of(before, supplier).last() == (rest.last() else was)
-  prove sheets_of(later, supplier).last() == (rest.last() else now)
-  prove sheets_of(later, supplier).last()?.number == sheets_of(before, supplier).last()?.number
-  prove sheets_of(later, supplier).last()?.history == sheets_of(before, supplier).last()?.history
-  prove recorded_for(later[..at], supplier) == recorded_for(before[..at], supplier)
-  prove recorded_for(later[at + 1..], supplier) == recorded_for(before[at + 1..], supplier)
-  spec all =
-    recorded_for(before[..at], supplier) + [recorded] + recorded_for(before[at + 1..], supplier)
-  prove recorded_for(before, supplier) == all
-  prove recorded_for(later, supplier) == all
 }
 
 proof fn split_at(sheets: [Sheet], at: Size, name: Str) {
