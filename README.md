@@ -18,19 +18,7 @@ It's written in Stet, whose pages are experimental. The only browser that it has
     stet test           # runs the tests, some of them in Chromium
     stet release        # writes the site to site/dist
 
-Serve it at the top of a site that answers unknown paths, such as /sheets/1, with index.html.
-
-## Open questions
-
-The claims allow each of these, and the brief doesn't settle them. **The first three can let a bad lot through, so answer them before a release.** The examples are for 4,000 pieces on the starting plan.
-
-1. **Should a major piece count against the minor limit too?** The brief says that a piece counts once, so it doesn't. But then a worse finding can accept a lot. Four minor pieces call for a second sample, and ten major ones there reject the lot. Tick a major fault on one of those four, and the first sample passes, so the lot is accepted.
-2. **Should faults that are set aside still count?** Only critical ones do. That's why the ten above drop out. In the same way, a lot that's rejected on 50 pieces can be accepted on 20 of them, if its level is corrected to reduced. The alternative is that a reject limit, once reached, stands until those faults are unticked.
-3. **Should the plan refuse a tightened scheme that's easier than its normal one?** Each level is edited alone. Raise the normal sample to 200, and two rejections then cut it to 80. The starting plan is out of order the other way: of lots that are 3% major, reduced accepts 73%, and normal 83%.
-4. **Should results count in the order of delivery, or of signing?** It's by delivery, for sheets that are open together. So if lots 3 to 7 are accepted, and then 1 and 2 are rejected, the last record says Normal, and no lot was ever inspected as tightened.
-5. **Should signing an old rejection again undo the easing that the supplier has earned since?** It does, even if only a typo was corrected. Otherwise the revision would read Tightened, Rejected and next Normal, or give a level that the next sheet doesn't use. This errs toward more inspection.
-6. **Should results that are entered by hand belong to the supplier, and not to a sheet?** They go if the only sheet that has them is deleted, after a warning. They're also replaced, on the screen, if the name is changed to a known supplier's. Keeping them would risk counting a lot twice.
-7. **Should *Remove the band* and *Clear* ask first?** Both act at once, and can't be undone.
+Serve it at the top of a site that answers unknown paths, such as /sheets/1, with index.html. Everything that an earlier version saved still opens, but an earlier version can't read a sheet that this one has saved.
 
 ## Limits
 
@@ -66,7 +54,7 @@ It's also proved, under Stet's experimental model of pages, that the functions t
 
 **Checked as the page runs:** a saved sheet isn't read if its entries don't fit its draw or its record's verdict, and nor is a plan that leaves a lot size without a band. Every screen then has a warning. A saved draw isn't checked again for repeats, which only editing the browser's storage could put there.
 
-**Only tested:** that the screens show the proved pieces and counts, that each control passes on the right piece, sheet and plan, the starting plan's numbers, the chart, saving, merging two tabs' edits, printing and the CSV.
+**Only tested:** that the screens show the proved pieces and counts, that each control passes on the right piece, sheet and plan, the starting plan's numbers, the chart, saving, the notice on a reopened acceptance, merging two tabs' edits, printing and the CSV.
 
 ## What was decided where the brief is silent
 
@@ -81,6 +69,8 @@ It's also proved, under Stet's experimental model of pages, that the functions t
 - *Remove the band* asks first, and says which band will take over its lot sizes. The band is kept if another tab changes that before the yes. *Clear* acts at once.
 - A sheet keeps the samples and limits that it was drawn under. The next level follows the plan as it is when the record is issued.
 - Results are kept by supplier, and not by part, and case and extra spaces are ignored in names. Those entered by hand are taken from the supplier's newest sheet.
+- Results count in order of delivery, and not of signing, unless a rejection is held.
+- Results entered by hand stay with their sheet. They go if the only sheet that has them is deleted, after a warning.
 - A sheet that's corrected to another supplier takes its results from that supplier's earlier sheets. If neither name has one, it keeps its own.
 - A rejection that isn't a repeat leaves the supplier on the strictest of three levels at least: the one that the lot was inspected at, the supplier's present one, and the one that the rejection leads to from its own sheet's results. If it wouldn't when counted in its place, it's *held*: it counts after every sheet drawn so far, and shows as *Rejected and tightened* if that's the level. Lots drawn later ease it as usual. A hold goes if its sheet is deleted, revised to an acceptance, moved to another supplier, or given results that don't call for it. It comes back if that correction is undone before the sheet is issued again.
 - A repeat's *results* are the supplier's earlier ones, as listed under *Correct details*. The part, the delivery note and the pieces' entries may all differ, so long as the outcome doesn't. Acceptance on the first sample and on the second are different outcomes.
