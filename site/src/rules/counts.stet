@@ -2,6 +2,7 @@
 import ./faults { Entry, Grade, Severity, Tally, tally }
 import ./sheet { Sheet }
 import ./trays { Tray, graded, in_order, in_use, pieces_in, required }
+import ./verdict { Stage }
 
 // Everything after the required pieces is either set aside or blank.
 spec fn stretch(sheet: Sheet, tray: Tray) -> [Grade] {
@@ -83,6 +84,16 @@ pub proof fn the_readings_bear_out_the_verdict(sheet: Sheet, severity: Severity)
     :accepted(_) => not rejects and shown.count <= shown.bounds.0 and counted(sheet).unexamined == 0
     :rejected(_, cause) => rejects or cause != severity
   }
+
+  if sheet.verdict() is :rejected(stage, cause) { its_cause_is_over_a_limit(sheet, stage, cause) }
+}
+
+proof fn its_cause_is_over_a_limit(sheet: Sheet, stage: Stage, cause: Severity) {
+  require sheet.verdict() == :rejected(stage, cause)
+
+  spec sampled = sheet.grades()[..required(sheet)].count_of(:faulty(cause))
+  claim sampled >= stage.bounds(sheet.scheme().limits(cause)).1
+    or sheet.grades().count_of(:faulty(cause)) > sheet.scheme().allows_in_all(cause)
 }
 
 pub data Row { tray: Tray, pieces: Size, found: Tally }
