@@ -26,7 +26,7 @@ The examples are for 4,000 pieces on the starting plan.
 
 - **Regrading a minor piece as major can accept a lot.** A piece counts once, so a major one doesn't count against the minor limit. Four minor pieces in the first sample and five in the second reject the lot. Tick a major fault on one of the four, and it's accepted on the first sample.
 - **A correction to an easier level errs toward rejecting.** All the faults that were found among 50 pieces then count against Reduced's limits, which are meant for 40.
-- **Reduced can reject a lot more often than Normal does,** since only its sample sizes are kept in order. Of lots that are 3% major, Reduced accepts 73%, and Normal 83%.
+- **Reduced can reject more lots than Normal does,** since only its sample sizes are kept in order. Of lots that are 3% major, Reduced accepts 73%, and Normal 83%.
 
 ## The rules, and what's proved
 
@@ -72,7 +72,7 @@ It's also proved, under Stet's experimental model of pages, that the functions t
 - Results count in order of delivery, and not of signing, unless a rejection is held.
 - Results entered by hand stay with their sheet. They go if the only sheet that has them is deleted, after a warning.
 - A sheet that's corrected to another supplier takes its results from that supplier's earlier sheets. If neither name has one, it keeps its own.
-- A rejection that isn't a repeat leaves the supplier on the strictest of three levels at least: the one that the lot was inspected at, the supplier's present one, and the one that the rejection leads to from its own sheet's results. If it wouldn't when counted in its place, it's *held*: it counts after every sheet drawn so far, and shows as *Rejected and tightened* if that's the level. Lots drawn later ease it as usual. A hold goes if its sheet is deleted, revised to an acceptance, moved to another supplier, or given results that don't call for it. It comes back if that correction is undone before the sheet is issued again.
+- A rejection that isn't a repeat leaves the supplier on the strictest of three levels at least: the one that the lot was inspected at, the supplier's present one, and the one that the rejection leads to from its own sheet's results. If it wouldn't when counted in its place, it's *held*: it counts after every sheet drawn so far, and shows as *Rejected and tightened* if that's the level. Lots drawn later ease it as usual. A hold goes if its sheet is deleted, revised to an acceptance, moved to another supplier, or given results that don't call for it. Putting the supplier and results back before the sheet is issued again restores it.
 - A repeat's *results* are the supplier's earlier ones, as listed under *Correct details*. The part, the delivery note and the pieces' entries may all differ, so long as the outcome doesn't. Acceptance on the first sample and on the second are different outcomes.
 - The level that *applies now* is the supplier's when the repeat was issued, and the sentence about its progress is from then too. Register gives the repeated level.
 - A record from before there were holds keeps what it said. If that eased inspection after a rejection, its repeat gives the lot's own level, or Normal at least, but still doesn't move the supplier.
