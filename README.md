@@ -20,6 +20,16 @@ It's written in Stet, whose pages are experimental. The only browser that it has
 
 Serve it at the top of a site that answers unknown paths, such as /sheets/1, with index.html. Everything that an earlier version saved still opens, but an earlier version can't read a sheet that this one has saved.
 
+## Parts and measurements
+
+**Parts** lists each part's *requirements*: its own faults to look for, which start as a copy of Plan's, and up to ten measurements. A measurement has a name, an optional unit, a grade and one or two limits. A part that isn't listed has no measurements, and follows Plan's faults. Sample sizes and the supplier's level don't depend on the part.
+
+- Every piece needs a reading for each measurement. Readings and limits have an optional minus, up to six digits before the point and up to four after. A reading counts at Enter, or when its field is left.
+- A reading on a limit is within it. One outside is a fault of its measurement's grade, until it's corrected or removed.
+- A piece is *examined* once it has all its readings, and has also been passed or had a fault ticked. Until then it's *unfinished*. Its faults count toward rejection at once, but acceptance and the second sample wait for it.
+- A sheet keeps the requirements that it was drawn with. Correcting it to a different listed part brings that part's, and an open sheet offers to take its own part's if they differ. Both say first what the verdict will be.
+- The draw, passes, ticks and notes outlast such a change. Readings with the same name and unit are judged afresh. The others count for nothing until their measurement returns.
+
 ## Limits
 
 The examples are for 4,000 pieces on the starting plan.
