@@ -49,10 +49,10 @@ pub fn counted(sheet: Sheet) -> Tally {
 
 // One severity's count on the verdict card, with the most that pass and the fewest that reject.
 // If it `is_in_all`, these are for the whole sheet, and otherwise for the required pieces.
-pub data Reading { count: Size, bounds: (Int, Int), is_in_all: Bool }
+pub data CardCount { count: Size, bounds: (Int, Int), is_in_all: Bool }
 
 // Pieces that are set aside join the count once the whole sheet has too many.
-pub fn reading(sheet: Sheet, severity: Severity) -> Reading {
+pub fn card_count(sheet: Sheet, severity: Severity) -> CardCount {
   spec pieces = if result.is_in_all { sheet.entries.size } else { required(sheet) }
   claim result.count == sheet.grades()[..pieces].count_of(:faulty(severity))
   claim if severity == :critical { result.count == sheet.grades().count_of(:faulty(:critical)) }
@@ -68,16 +68,16 @@ pub fn reading(sheet: Sheet, severity: Severity) -> Reading {
   sampled = counted(sheet).of(severity)
   in_all = tally(sheet.grades()).of(severity)
   if in_all > sampled and in_all > allowed {
-    Reading { count: in_all, bounds: (allowed, allowed + 1), is_in_all: true }
+    CardCount { count: in_all, bounds: (allowed, allowed + 1), is_in_all: true }
   } else {
     bounds = sheet.verdict().stage().bounds(scheme.limits(severity))
-    Reading { count: sampled, bounds, is_in_all: false }
+    CardCount { count: sampled, bounds, is_in_all: false }
   }
 }
 
 // Someone who checks the card's counts against the limits beside them gets the same verdict.
-pub proof fn the_readings_bear_out_the_verdict(sheet: Sheet, severity: Severity) {
-  spec shown = reading(sheet, severity)
+pub proof fn the_counts_bear_out_the_verdict(sheet: Sheet, severity: Severity) {
+  spec shown = card_count(sheet, severity)
   spec rejects = shown.count >= shown.bounds.1
   claim match sheet.verdict() {
     :unfinished(_) => not rejects and counted(sheet).unexamined > 0
@@ -115,7 +115,7 @@ pub proof fn the_trays_add_up(sheet: Sheet, grade: Grade) {
   spec in_samples = tally_of(sheet, :first).under(grade) + tally_of(sheet, :second).under(grade)
   claim counted(sheet).under(grade) == in_samples
   claim if grade is :faulty(severity) {
-    shown = reading(sheet, severity)
+    shown = card_count(sheet, severity)
     shown.count
       == in_samples + if shown.is_in_all { tally_of(sheet, :aside).under(grade) } else { 0 }
   }

@@ -18,7 +18,7 @@ pub view Gauges(scheme: Scheme) {
 pub view SheetGauges(sheet: Sheet) {
   <div class="gauges">
     for severity in Severity.all {
-      shown = counts.reading(sheet, severity)
+      shown = counts.card_count(sheet, severity)
       <Gauge
         severity={severity}
         bounds={shown.bounds}

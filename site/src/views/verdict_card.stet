@@ -1,5 +1,5 @@
 // The verdict as it stands, and the reason for it.
-import ../rules/counts { counted, reading, tally_of }
+import ../rules/counts { card_count, counted, tally_of }
 import ../rules/faults { Severity }
 import ../rules/sheet { Sheet }
 import ../rules/verdict { Stage, Verdict }
@@ -73,7 +73,7 @@ fn doubts(sheet: Sheet) -> Text {
 }
 
 fn rejection(sheet: Sheet, stage: Stage, severity: Severity) -> Text {
-  shown = reading(sheet, severity)
+  shown = card_count(sheet, severity)
   (faulty, (allowed, rejects_at)) = (pieces(shown.count), shown.bounds)
   if severity == :critical { return "{faulty} had a critical fault, and none is allowed." }
   if shown.is_in_all {
