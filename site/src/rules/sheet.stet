@@ -1,8 +1,8 @@
 // One lot's inspection sheet, from the draw to the record.
 import json { Json }
-import unicode
 import ./draw { Lot, Pick, all_differ, draw }
 import ./faults { Entry, Fault, Grade }
+import ./names { name_key }
 import ./plan { Band, Plan }
 import ./scheme { Scheme }
 import ./sheet_v1 { SheetV1 }
@@ -11,8 +11,7 @@ import ./verdict { Verdict, judge, judge_samples }
 
 pub data Delivery { supplier: Text = "", part: Text = "", reference: Text = "" }
 
-// Two names are one supplier's if they differ only in case, or in the spacing between their words.
-pub fn supplier_key(name: Str) -> Text { unicode.name_key(unicode.words(name).join(" ")) }
+pub fn supplier_key(name: Str) -> Text { name_key(name) }
 
 // What the clerk enters before the draw.
 pub data Arrival { delivery: Delivery, lot: Lot, history: History }
