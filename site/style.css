@@ -29,6 +29,7 @@
 }
 
 dialog:has(.pair) { width: min(36rem, 100vw - 2rem); max-width: none }
+dialog:has(.part) { width: min(50rem, 100vw - 2rem); max-width: none }
 
 hgroup, .unfinished { overflow-wrap: anywhere }
 

@@ -4,6 +4,7 @@ import icons { Icon }
 import router
 import widgets/dialog
 import ./store
+import ./views/parts_screen
 import ./views/plan_screen
 import ./views/receive
 import ./views/register
@@ -11,6 +12,7 @@ import ./views/sheet_screen
 
 claim before store.delete_sheet(_) { dialog.confirm returned true }
 claim before store.remove_band(_) { dialog.confirm returned true }
+claim before store.remove_part(_) { dialog.confirm returned true }
 
 pub view Layout(children: view()) {
   live section = router.segments().first() else ""
@@ -25,6 +27,9 @@ pub view Layout(children: view()) {
         <a href="/sheets" aria-current={if @section == "sheets" { "page" }}>
           <Icon name={icons.clipboard_list}/>"Register"
         </a>
+        <a href="/parts" aria-current={if @section == "parts" { "page" }}>
+          <Icon name={icons.ruler}/>"Parts"
+        </a>
         <a href="/plan" aria-current={if @section == "plan" { "page" }}>
           <Icon name={icons.sliders_horizontal}/>"Plan"
         </a>
@@ -33,6 +38,11 @@ pub view Layout(children: view()) {
     if store.has_unreadable {
       <p class="alert warning" role="alert">
         "Some saved data couldn't be read, so check the plan and the supplier's results."
+      </p>
+    }
+    if store.has_unreadable_parts {
+      <p class="alert warning" role="alert">
+        "A saved part couldn't be read, so check Parts before you draw."
       </p>
     }
     children()

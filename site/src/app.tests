@@ -18,7 +18,7 @@ test "every screen fits a phone" {
   pass_the_rest(tab)
   expect not tab.overflows_horizontally(css("html"))
   issue_record(tab)
-  for address in ["/", "/sheets", "/sheets/1", "/plan"] {
+  for address in ["/", "/sheets", "/sheets/1", "/parts", "/plan"] {
     tab.visit(address)
     expect not tab.overflows_horizontally(css("html"))
   }

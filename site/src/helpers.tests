@@ -57,3 +57,32 @@ pub fn rows(tab: BrowserTab, table: Str) -> List<Text> {
   for row in cells.chunks(tab.count(css("{table} thead th"))) { joined.push(row.join(" | ")) }
   joined
 }
+
+// Each measurement is its name, unit, lower limit, upper limit and grade, with commas between.
+pub const hinge: List<Text> = [
+  "Length,mm,75.8,76.2,Major",
+  "Plating,µm,8,,Minor",
+  "Pin play,mm,,0.3,Critical",
+]
+
+pub fn add_measurement(tab: BrowserTab, measurement: Str) {
+  tab.click("Add a measurement")
+  number = tab.count(css(".measurement"))
+  for at, text in measurement.split(',').list() {
+    field = ["Name", "Unit", "Lower limit", "Upper limit", "Grade"][at]
+    if not text.is_empty() { tab.type("{field} of measurement {number}", text) }
+  }
+}
+
+pub fn list_part(tab: BrowserTab, name: Str, measurements: [Text]) {
+  for control in ["Parts", "Add a part"] { tab.click(control) }
+  tab.type("Part name", name)
+  for measurement in measurements { add_measurement(tab, measurement) }
+  tab.click("Save")
+}
+
+pub fn with_hinge_listed() -> BrowserTab {
+  tab = open_tab("/")
+  list_part(tab, "Hinge", hinge)
+  tab
+}

@@ -1,6 +1,8 @@
-// The plan and the sheets, which are saved in the browser.
+// The plan, the parts and the sheets, which are saved in the browser.
 import storage
-import ./rules/faults { Fault, Severity }
+import ./rules/faults { Severity, relist }
+import ./rules/names { name_key }
+import ./rules/parts { Part }
 import ./rules/plan { Band, LotSize }
 import ./rules/sheet { Arrival, Change, Sheet }
 import ./rules/standard_plan { standard_plan }
@@ -10,18 +12,22 @@ import ./rules/switching { Switching }
 live saved_plan = storage.slot("plan", standard_plan(), area: :unsent)
 live saved_inspector = storage.slot<Text>("inspector", "")
 live saved_sheets = storage.records<Sheet>("sheets")
+live saved_parts = storage.records<Part>("parts")
 
 // This is kept apart from the sheets, so that a deleted sheet's number isn't used again.
 live last_number = storage.slot("last sheet number", 0, area: :unsent)
 
-pub live is_loading = @saved_sheets.is_loading
+pub live is_loading = @saved_sheets.is_loading or @saved_parts.is_loading
 
 pub live has_unreadable = @saved_plan.is_unreadable
   or @saved_sheets.is_unavailable
   or not @saved_sheets.unreadable.is_empty()
 
+pub live has_unreadable_parts = not @saved_parts.unreadable.is_empty()
+
 pub live last_inspector = @saved_inspector.value
 pub live plan = @saved_plan.value
+pub live listed_parts = @saved_parts.all
 pub live sheets = @saved_sheets.all.values().sorted_by(sheet => sheet.number)
 
 pub fn find(number: Int) -> Sheet? { @saved_sheets.all.get("{number}") }
@@ -64,10 +70,15 @@ pub fn remove_band(from: LotSize) { @saved_plan.change(it => it.bands.remove(fro
 pub fn set_switching(rules: Switching) { @saved_plan.change(it => it.switching = rules) }
 
 pub fn set_checklist(severity: Severity, names: [Text]) {
-  @saved_plan.change(it => {
-    it.checklist.retain(fault => fault.severity != severity)
-    it.checklist.extend(names.map(name => Fault { severity, name }))
-  })
+  @saved_plan.change(it => relist(edit it.checklist, severity, names))
 }
 
 pub fn restore_plan() { @saved_plan.set(standard_plan()) }
+
+// `replaced` is the part's name before this edit, or none for a new part.
+pub fn save_part(part: Part, replaced: Text?) {
+  if replaced is some(name) { @saved_parts.remove(name_key(name)) }
+  @saved_parts.set(name_key(part.name), part)
+}
+
+pub fn remove_part(name: Str) { @saved_parts.remove(name_key(name)) }

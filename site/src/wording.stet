@@ -1,7 +1,9 @@
 // The words and colors that several screens share.
+import ./rules/amounts { Amount, plain }
 import ./rules/draw { Lot, Pick }
 import ./rules/faults { Grade }
 import ./rules/level_order { Figure }
+import ./rules/measurements { Measurement }
 import ./rules/plan { Bands, LotSize }
 import ./rules/switching { Level, Outcome, Standing, Switching }
 
@@ -21,6 +23,23 @@ pub table grade_name(grade: Grade) -> Literal {
   :faulty(:minor)    => "minor"
   :faulty(:major)    => "major"
   :faulty(:critical) => "critical"
+}
+
+pub fn in_units(amount: Amount, measurement: Measurement) -> Text {
+  "{plain(amount)} {measurement.quantity.unit}".trim()
+}
+
+pub fn limits(measurement: Measurement) -> Text {
+  match (measurement.lower, measurement.upper) {
+    (some(low), some(high)) => "{plain(low)} to {in_units(high, measurement)}"
+    (some(low), none) => "at least {in_units(low, measurement)}"
+    (none, some(high)) => "at most {in_units(high, measurement)}"
+    (none, none) => panic("a measurement has a limit")
+  }
+}
+
+pub fn requirement(measurement: Measurement) -> Text {
+  "{measurement.name}, {limits(measurement)}, {measurement.severity.name}"
 }
 
 pub fn span(low: Int, high: Int) -> Text {

@@ -12,6 +12,12 @@ pub type Grade = unexamined | sound | faulty(Severity)
 
 pub data Fault { severity: Severity, name: Text }
 
+// Puts `names` in place of a checklist's faults of one severity.
+pub fn relist(edit checklist: List<Fault>, severity: Severity, names: [Text]) {
+  checklist.retain(fault => fault.severity != severity)
+  checklist.extend(names.map(name => Fault { severity, name }))
+}
+
 // `is_passed` means that the clerk has said that the piece has no faults.
 pub data Entry { is_passed: Bool = false, faults: List<Fault> = [], note: Text = "" }
 

@@ -1,6 +1,6 @@
 // The parts of the plan that apply to lots of every size.
 import widgets/combobox { MultiSelect, Option }
-import ../rules/faults { Severity }
+import ../rules/faults { Fault, Severity }
 import ../rules/switching { LotCount, Switching }
 import ../store
 
@@ -51,13 +51,19 @@ view CountField(saved: LotCount, on.change: LotCount) {
 pub view ChecklistCard() {
   <div class="card stack">
     <h2>"Faults to look for"</h2>
-    for severity in Severity.all { <Checklist severity={severity}/> }
+    for severity in Severity.all {
+      <Checklist
+        severity={severity}
+        faults={store.plan.checklist}
+        on.change={store.set_checklist(severity, value)}
+      />
+    }
     <small class="muted">"Type a fault and press Enter to offer it for every piece."</small>
   </div>
 }
 
-view Checklist(severity: Severity) {
-  live listed = store.plan.checklist.filter(fault => fault.severity == severity)
+pub view Checklist(severity: Severity, faults: [Fault], on.change: List<Text>) {
+  live listed = faults.filter(fault => fault.severity == severity)
 
   <div data-grade={severity.name}>
     <span class="swatch">{severity.label}</span>
@@ -66,7 +72,7 @@ view Checklist(severity: Severity) {
       allows_custom={true}
       options={[]}
       chosen={@listed.map(fault => Option { value: fault.name, label: fault.name })}
-      on.change={store.set_checklist(severity, value.map(option => option.label))}
+      on.change={on.change(value.map(option => option.label))}
     />
   </div>
 }
