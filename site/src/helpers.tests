@@ -9,9 +9,10 @@ pub fn enter_delivery(
   size: Int = 4000,
   per_carton: Int = 100,
   supplier: Str = "Acme",
+  part: Str = "Hinge",
 ) {
   tab.type("Supplier", supplier)
-  tab.type("Part", "Hinge")
+  tab.type("Part", part)
   tab.type("Pieces in the lot", "{size}")
   tab.type("Pieces per carton", "{per_carton}")
 }
@@ -85,4 +86,11 @@ pub fn with_hinge_listed() -> BrowserTab {
   tab = open_tab("/")
   list_part(tab, "Hinge", hinge)
   tab
+}
+
+// A lot of 100 comes in cartons of 10 and pulls 5. A lot of 1,000 comes in 50s and pulls 20.
+pub fn draw_lot(tab: BrowserTab, size: Int, part: Str = "Hinge") {
+  tab.click("Receive")
+  enter_delivery(tab, size: size, per_carton: if size == 100 { 10 } else { 50 }, part: part)
+  tab.click("Draw the cartons")
 }

@@ -24,3 +24,7 @@ pub Part is Json
 
 // `listed` has each part under its name's key, so no two can share a name.
 pub fn find_part(listed: Map<Text, Part>, name: Str) -> Part? { listed.get(name_key(name)) }
+
+pub fn part_names(listed: Map<Text, Part>) -> List<Text> {
+  listed.keys().sorted().map(key => listed[key].name)
+}

@@ -3,6 +3,7 @@ import json { Json }
 import ./draw { Lot, Pick, all_differ, draw }
 import ./faults { Entry, Fault, Grade }
 import ./names { name_key }
+import ./parts { Requirements }
 import ./plan { Band, Plan }
 import ./scheme { Scheme }
 import ./sheet_v1 { SheetV1 }
@@ -13,8 +14,13 @@ pub data Delivery { supplier: Text = "", part: Text = "", reference: Text = "" }
 
 pub fn supplier_key(name: Str) -> Text { name_key(name) }
 
-// What the clerk enters before the draw.
-pub data Arrival { delivery: Delivery, lot: Lot, history: History }
+// What the clerk enters before the draw, and the part's requirements if it's listed.
+pub data Arrival {
+  delivery: Delivery,
+  lot: Lot,
+  history: History,
+  requirements: Requirements? = none,
+}
 
 // A rejection is held if, counted in its place, it would leave the supplier below `level`. It then
 // counts after every sheet up to `newest_sheet`, and leaves the supplier on that level at least.
@@ -38,7 +44,8 @@ pub fn Record.standing(self) -> Standing { @present else @next }
 // The supplier and the results that a sheet had when its record was signed.
 pub data Signed { supplier: Text, history: History }
 
-// A sheet has its own copy of its part of the plan, so editing the plan can't alter a verdict.
+// A sheet has its own copy of its band and of its part's requirements, so no edit to the plan or
+// the parts can alter a verdict. With no requirements, it offers the plan's faults as they are now.
 // `picks` has enough pieces for both samples at any level, and there's an entry for each.
 // `records` has every revision of its record, oldest first. A reopened sheet has `signed`.
 pub type Sheet {
@@ -54,6 +61,7 @@ pub type Sheet {
   pub readonly records: List<Record> = [],
   pub readonly is_open: Bool = true,
   pub readonly signed: Signed? = none,
+  pub readonly requirements: Requirements? = none,
 }
   claim @picks.size == @band.most_pieces(@lot.size) and @entries.size == @picks.size
   // While a record is in force, it says what the entries do. This calls none of Sheet's methods, so
@@ -108,6 +116,7 @@ pub fn Sheet.new(number: Int, arrival: Arrival, plan: Plan, started: Moment, see
   claim all_differ(result.picks) and every pick in result.picks { arrival.lot.has(pick) }
   claim result.number == number and result.delivery == arrival.delivery
   claim result.history == arrival.history and result.switching == plan.switching
+  claim result.requirements == arrival.requirements
 
   lot = arrival.lot
   band = plan.bands.covering(lot.size)
@@ -122,6 +131,7 @@ pub fn Sheet.new(number: Int, arrival: Arrival, plan: Plan, started: Moment, see
     switching: plan.switching,
     picks: draw(lot, band.cartons, count, seed),
     entries: List.filled(count, Entry {}),
+    requirements: arrival.requirements,
   }
 }
 

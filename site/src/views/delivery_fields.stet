@@ -3,6 +3,7 @@ import icons { Icon }
 import text_search
 import widgets/combobox
 import ../rules/drafts { DeliveryDraft }
+import ../rules/parts { part_names }
 import ../rules/sheet { Sheet }
 import ../rules/suppliers
 import ../rules/switching { History, Level, Outcome, PastLot }
@@ -10,11 +11,14 @@ import ../store
 import ../wording
 
 const lots_shown = 20
+const parts_suggested = 100
 
 // `sheets` are those that the supplier's results come from.
 pub view DeliveryFields(edit draft: DeliveryDraft, sheets: [Sheet]) {
   live known = suppliers.names(store.sheets)
     .filter(name => text_search.contains(name, @draft.delivery.supplier))
+  live listed =
+    part_names(store.listed_parts).filter(name => text_search.contains(name, @draft.delivery.part))
 
   <label>
     "Supplier"
@@ -32,7 +36,21 @@ pub view DeliveryFields(edit draft: DeliveryDraft, sheets: [Sheet]) {
     </combobox.Combobox>
   </label>
   <div class="pair">
-    <label>"Part" <input required pattern=".*\\S.*" value={edit @draft.delivery.part}/></label>
+    <label>
+      "Part"
+      <combobox.Combobox
+        aria-label="Part"
+        required
+        pattern=".*\\S.*"
+        text={@draft.delivery.part}
+        options={@listed[..min(@listed.size, parts_suggested)]}
+        no_options=""
+        on.input={@draft.delivery.part = value}
+        on.pick={@draft.delivery.part = value}
+      >
+        view row(name) { {name} }
+      </combobox.Combobox>
+    </label>
     <label>
       "Delivery note" <input placeholder="Optional" value={edit @draft.delivery.reference}/>
     </label>

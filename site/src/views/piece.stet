@@ -14,6 +14,7 @@ pub fn unlisted_fault(severity: Severity) -> Fault {
 pub view PiecePanel(sheet: Sheet, at: Size, on.done) {
   live entry = sheet.entries[at]
   live is_examined = @entry.grade() != :unexamined
+  live checklist = sheet.requirements?.checklist else store.plan.checklist
 
   fn apply(change: Change) { store.apply(sheet.number, [change]) }
 
@@ -23,7 +24,12 @@ pub view PiecePanel(sheet: Sheet, at: Size, on.done) {
       <p class="muted counted">{describe(@entry, trays.tray_of(sheet, at) == :aside)}</p>
     </div>
     for severity in Severity.all {
-      <FaultSection severity={severity} entry={@entry} on.toggle={apply(:toggle(at, value))}/>
+      <FaultSection
+        severity={severity}
+        checklist={@checklist}
+        entry={@entry}
+        on.toggle={apply(:toggle(at, value))}
+      />
     }
     <input
       key={at}
@@ -64,9 +70,9 @@ fn describe(entry: Entry, is_aside: Bool) -> Text {
   }
 }
 
-view FaultSection(severity: Severity, entry: Entry, on.toggle: Fault) {
+view FaultSection(severity: Severity, checklist: [Fault], entry: Entry, on.toggle: Fault) {
   // A fault that has since left the checklist is still offered, so that it can be unticked.
-  live offered = Set.of(store.plan.checklist + [unlisted_fault(severity)] + entry.faults)
+  live offered = Set.of(checklist + [unlisted_fault(severity)] + entry.faults)
 
   <div class="faults" role="group" aria-label="{severity.label} faults" data-grade={severity.name}>
     <h3 class="eyebrow">{severity.label}</h3>

@@ -58,7 +58,9 @@ pub view ChecklistCard() {
         on.change={store.set_checklist(severity, value)}
       />
     }
-    <small class="muted">"Type a fault and press Enter to offer it for every piece."</small>
+    <small class="muted">
+      "Type a fault and press Enter. These are for parts that aren't listed, and a new part starts with a copy."
+    </small>
   </div>
 }
 

@@ -8,3 +8,6 @@ form { max-width: none }
 
 .pull { padding-top: 1rem; border-top: 2px dashed var(--border) }
 .pull strong { display: block; font-size: 2.25rem; letter-spacing: -0.02em; line-height: 1.2 }
+
+.to-measure { overflow-wrap: anywhere }
+.to-measure :is(p, ul, li) { margin: 0 }

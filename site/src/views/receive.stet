@@ -5,6 +5,7 @@ import router
 import ../app { Layout }
 import ../rules/drafts { DeliveryDraft }
 import ../rules/draw { Lot }
+import ../rules/parts { Part, find_part }
 import ../rules/plan { LotSize }
 import ../rules/sheet { Arrival, Delivery, scheme_of }
 import ../rules/switching { History, Level, Outcome, PastLot }
@@ -35,6 +36,7 @@ view Receive() at "/" in Layout {
   live lot = entered_lot()
   live history = @entered.draft.history(store.sheets)
   live standing = @history.standing(store.plan.switching)
+  live part = find_part(store.listed_parts, @entered.draft.delivery.part)
 
   fn fill_in_example() {
     @entered.draft.delivery = Delivery {
@@ -59,6 +61,7 @@ view Receive() at "/" in Layout {
       delivery: @entered.draft.delivery,
       lot: @lot else return,
       history: @history,
+      requirements: @part?.requirements,
     }
 
     router.push("/sheets/{store.start_sheet(arrival)}")
@@ -110,6 +113,9 @@ view Receive() at "/" in Layout {
             <p>"Enter the lot size and its packing to see how many pieces to pull."</p>
           </div>
         }
+        if not store.is_loading and not @entered.draft.delivery.part.is_blank() {
+          <ToMeasure name={@entered.draft.delivery.part.trim()} part={@part}/>
+        }
         <button class="primary" disabled={store.is_loading}>
           <Icon name={icons.dices}/>"Draw the cartons"
         </button>
@@ -134,4 +140,23 @@ view Forecast(lot: Lot, level: Level) {
     if scheme.can_be_inconclusive() { ", and {scheme.second} more if those are inconclusive" }
   </p>
   <Gauges scheme={scheme}/>
+}
+
+view ToMeasure(name: Str, part: Part?) {
+  <div class="to-measure">
+    match part {
+      none => <p>"{name} isn't listed on Parts, so it has Plan's faults and nothing to measure."</p>
+      some(listed) if listed.requirements.measurements.is_empty() => {
+        <p>"{listed.name} has its own faults to look for, and nothing to measure."</p>
+      }
+      some(listed) => {
+        <p><strong>"Measure on every piece"</strong></p>
+        <ul>
+          for measurement in listed.requirements.measurements key measurement.name {
+            <li>{wording.requirement(measurement)}</li>
+          }
+        </ul>
+      }
+    }
+  </div>
 }

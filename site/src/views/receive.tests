@@ -1,5 +1,7 @@
 import test_tabs { css, open_tab, wait }
-import ../helpers { enter_delivery, issue_record, start_sheet }
+import ../helpers {
+  draw_lot, enter_delivery, issue_record, list_part, pass_the_rest, start_sheet, with_hinge_listed,
+}
 
 with test_tabs
 
@@ -192,4 +194,48 @@ test "a half-filled form outlasts a reload, until its cartons are drawn" {
   tab.click("Draw the cartons")
   tab.visit("/")
   expect tab.value("Supplier") == "" and tab.count(css(".lots .badge")) == 0
+}
+
+test "listed parts are suggested, and what will be measured is said before the draw" {
+  tab = with_hinge_listed()
+  for name in ["Gasket", "Butt hinge"] { list_part(tab, name, []) }
+  tab.click("Receive")
+  expect tab.count(css(".to-measure")) == 0
+  tab.type("Part", "hin")
+  expect tab.texts(css("[role=option]")) == ["Butt hinge", "Hinge"]
+  expect tab.texts(css(".to-measure"))
+    == ["hin isn't listed on Parts, so it has Plan's faults and nothing to measure."]
+  tab.click(css("[role=option]", text: "Butt hinge"))
+  expect tab.texts(css(".to-measure"))
+    == ["Butt hinge has its own faults to look for, and nothing to measure."]
+  enter_delivery(tab, part: " HINGE ")
+  expect tab.texts(css(".to-measure li")) == [
+    "Length, 75.8 to 76.2 mm, major",
+    "Plating, at least 8 µm, minor",
+    "Pin play, at most 0.3 mm, critical",
+  ]
+  expect tab.is_visible("Pull 50 pieces")
+}
+
+test "a new sheet offers its own part's faults, and an unlisted part has the plan's" {
+  offered = css(".faults[data-grade=major] button")
+  usual: List<Text> = ["Wrong size", "Bent", "Part missing", "Other major"]
+  tab = with_hinge_listed()
+  draw_lot(tab, 100)
+  for control in ["Parts", "Edit Hinge"] { tab.click(control) }
+  tab.type("Major faults to look for", "Stiff")
+  tab.click("Save")
+  draw_lot(tab, 100)
+  expect tab.texts(offered) == ["Wrong size", "Bent", "Part missing", "Stiff", "Other major"]
+
+  draw_lot(tab, 100, part: "Washer")
+  expect tab.texts(offered) == usual and tab.count(css("#piece input")) == 1
+  pass_the_rest(tab)
+  expect tab.is_visible("Accept the lot")
+
+  tab.click("Plan")
+  tab.type("Major faults to look for", "Rust")
+  tab.press("enter")
+  tab.visit("/sheets/1")
+  expect tab.texts(offered) == usual
 }
