@@ -15,7 +15,8 @@ spec fn stretch(sheet: Sheet, tray: Tray) -> [Grade] {
 
 pub fn tally_of(sheet: Sheet, tray: Tray) -> Tally {
   claim every grade: Grade {
-    result.under(grade) == graded(pieces_in(sheet, tray), sheet.entries, grade)
+    result.under(grade)
+      == graded(pieces_in(sheet, tray), sheet.entries, sheet.measurements(), grade)
   }
 
   claim every grade: Grade {
@@ -23,16 +24,18 @@ pub fn tally_of(sheet: Sheet, tray: Tray) -> Tally {
       or result.under(grade) == stretch(sheet, tray).count_of(grade)
   }
 
-  grades = pieces_in(sheet, tray).map(at => sheet.entries[at].grade())
+  grades = pieces_in(sheet, tray).map(at => sheet.grade(at))
   prove if tray != :aside { grades == stretch(sheet, tray) }
   prove every grade: Grade {
-    grades.count_of(grade) == graded(pieces_in(sheet, tray), sheet.entries, grade)
+    grades.count_of(grade)
+      == graded(pieces_in(sheet, tray), sheet.entries, sheet.measurements(), grade)
   }
 
-  prove stretch(sheet, :aside) == sheet.entries[required(sheet)..].map(entry => entry.grade())
+  prove stretch(sheet, :aside)
+    == sheet.entries[required(sheet)..].map(entry => entry.grade(sheet.measurements()))
   prove every grade: Grade {
     stretch(sheet, :aside).count_of(grade)
-      == sheet.entries[required(sheet)..].count(entry => entry.grade() == grade)
+      == sheet.entries[required(sheet)..].count(entry => entry.grade(sheet.measurements()) == grade)
   }
 
   tally(grades)
@@ -45,6 +48,10 @@ pub fn counted(sheet: Sheet) -> Tally {
   }
 
   tally(sheet.grades()[..required(sheet)])
+}
+
+pub fn left_to_examine(sheet: Sheet) -> Size {
+  sheet.entries[..required(sheet)].count(entry => not entry.is_examined(sheet.measurements()))
 }
 
 // One severity's count on the verdict card, with the most that pass and the fewest that reject.
@@ -80,8 +87,8 @@ pub proof fn the_counts_bear_out_the_verdict(sheet: Sheet, severity: Severity) {
   spec shown = card_count(sheet, severity)
   spec rejects = shown.count >= shown.bounds.1
   claim match sheet.verdict() {
-    :unfinished(_) => not rejects and counted(sheet).unexamined > 0
-    :accepted(_) => not rejects and shown.count <= shown.bounds.0 and counted(sheet).unexamined == 0
+    :unfinished(_) => not rejects and left_to_examine(sheet) > 0
+    :accepted(_) => not rejects and shown.count <= shown.bounds.0 and left_to_examine(sheet) == 0
     :rejected(_, cause) => rejects or cause != severity
   }
 
@@ -132,7 +139,8 @@ pub fn with_findings(sheet: Sheet) -> List<Size> {
   shown = in_order(sheet, :first) + in_order(sheet, :second) + in_order(sheet, :aside)
 
   prove every at: Size {
-    is_shown = at < required(sheet) or (at < sheet.entries.size and sheet.entries[at] != Entry {})
+    is_shown = at < required(sheet)
+      or (at < sheet.entries.size and not sheet.entries[at].is_blank(sheet.measurements()))
     shown.count_of(at) == if is_shown { 1 } else { 0 }
   } by {
     trays.each_piece_is_in_one_tray(sheet, at)

@@ -6,6 +6,8 @@ import ./names { name_key }
 // What a reading is of. A unit's case counts, since mΩ isn't MΩ.
 pub data Quantity { name_key: Text, unit: Text }
 
+pub data Reading { quantity: Quantity, value: Amount }
+
 pub data Measurement {
   name: Text,
   quantity: Quantity,

@@ -24,8 +24,8 @@ test "the odds agree with the verdicts" {
     faulty = F64(grades.count(grade => grade != :sound))
 
     // The second sample's faults are only known if the first one calls for it.
-    var verdict = judge(scheme, grades[..6] + List.filled(4, Grade.unexamined))
-    if verdict == :unfinished(:second) { verdict = judge(scheme, grades) }
+    var verdict = judge(scheme, grades[..6] + List.filled(4, Grade.unexamined), 6)
+    if verdict == :unfinished(:second) { verdict = judge(scheme, grades, 10) }
     if verdict is :accepted(_) {
       expected += share.pow(faulty) * (1.0 - share).pow(10.0 - faulty)
     }

@@ -1,7 +1,9 @@
 // One lot's inspection sheet, from the draw to the record.
 import json { Json }
+import ./amounts { Amount }
 import ./draw { Lot, Pick, all_differ, draw }
 import ./faults { Entry, Fault, Grade }
+import ./measurements { Measurement, Quantity }
 import ./names { name_key }
 import ./parts { Requirements }
 import ./plan { Band, Plan }
@@ -68,8 +70,11 @@ pub type Sheet {
   // that a saved sheet can be tested against it as it's read.
   claim @is_open or (@records.size > 0 and @signed is none)
   claim if not @is_open {
-    verdict =
-      judge(scheme_of(@band, @history.standing(@switching).level, @lot), grades_of(@entries))
+    verdict = judge(
+      scheme_of(@band, @history.standing(@switching).level, @lot),
+      grades_of(@entries, measurements_of(@requirements)),
+      examined_in(@entries, measurements_of(@requirements)),
+    )
     outcome_of(verdict) == @records[@records.size - 1].outcome
   }
   // Nothing changes the draw, and that goes for any method that's added later.
@@ -85,7 +90,7 @@ pub Sheet is Json {
     claim result.picks == saved.picks and result.entries == saved.entries
     claim result.records == saved.records and result.history == saved.history
     claim result.lot == saved.lot and result.band == saved.band
-    claim result.switching == saved.switching
+    claim result.switching == saved.switching and result.requirements is none
     claim result.is_open == (saved.is_open or result.outcome() != saved.records.last()?.outcome)
 
     var sheet = Sheet {
@@ -111,7 +116,7 @@ pub Sheet is Json {
 }
 
 pub fn Sheet.new(number: Int, arrival: Arrival, plan: Plan, started: Moment, seed: Int) -> Sheet {
-  claim every entry in result.entries { entry.grade() == :unexamined }
+  claim every entry in result.entries { entry == Entry {} }
   claim result.lot == arrival.lot and result.band == plan.bands.covering(arrival.lot.size)
   claim all_differ(result.picks) and every pick in result.picks { arrival.lot.has(pick) }
   claim result.number == number and result.delivery == arrival.delivery
@@ -159,9 +164,49 @@ pub fn scheme_of(band: Band, level: Level, lot: Lot) -> Scheme {
   band.scheme(level).fitted(lot.size)
 }
 
-pub fn grades_of(entries: [Entry]) -> List<Grade> { entries.map(entry => entry.grade()) }
+fn measurements_of(requirements: Requirements?) -> [Measurement] {
+  if requirements is some(own) { own.measurements } else { [] }
+}
 
-pub fn Sheet.grades(self) -> List<Grade> { grades_of(@entries) }
+pub fn Sheet.measurements(self) -> [Measurement] { measurements_of(@requirements) }
+
+pub fn grades_of(entries: [Entry], measurements: [Measurement]) -> List<Grade> {
+  entries.map(entry => entry.grade(measurements))
+}
+
+pub fn Sheet.grades(self) -> List<Grade> {
+  // A piece with a reading outside the limits has one grade, which is that measurement's or worse.
+  claim result.size == @entries.size
+  claim every at, entry in @entries {
+    every it in @measurements() {
+      if entry.is_outside(it) {
+        result[at] is :faulty(worst) and Int(worst) >= Int(it.severity)
+      }
+    }
+  }
+
+  grades_of(@entries, @measurements())
+}
+
+pub fn Sheet.grade(self, at: Size) -> Grade { @entries[at].grade(@measurements()) }
+
+pub fn Sheet.is_examined(self, at: Size) -> Bool { @entries[at].is_examined(@measurements()) }
+
+// How many pieces come before the first one that's unfinished.
+pub fn examined_in(entries: [Entry], measurements: [Measurement]) -> Size {
+  entries.find_where(entry => not entry.is_examined(measurements)) else entries.size
+}
+
+pub fn Sheet.examined(self) -> Size { examined_in(@entries, @measurements()) }
+
+// Whether each of the first `count` pieces has all its readings, and has been passed or ticked.
+spec fn Sheet.has_finished(self, count: Int) -> Bool {
+  every at in 0..count {
+    (@entries[at].is_passed or not @entries[at].faults.is_empty()) and every it in @measurements() {
+      any reading in @entries[at].readings { reading.quantity == it.quantity }
+    }
+  }
+}
 
 // Whether the whole sheet has no more minor or major pieces than its last sample may pass with.
 spec fn Sheet.has_few_enough_faults(self) -> Bool {
@@ -178,17 +223,19 @@ spec fn Sheet.has_few_enough_faults(self) -> Bool {
 // The verdict is never stored, so it can't fall behind a correction.
 pub fn Sheet.verdict(self) -> Verdict {
   claim if result is :accepted(stage) {
-    required = if stage == :first { @scheme().first } else { @scheme().total() }
-    every at in 0..required { @entries[at].is_passed or not @entries[at].faults.is_empty() }
+    @has_finished(if stage == :first { @scheme().first } else { @scheme().total() })
   }
 
-  claim if (any entry in @entries { entry.has(:critical) }) { result is :rejected(_, :critical) }
+  claim if result.stage() == :second { @has_finished(@scheme().first) }
+  claim if (any entry in @entries { entry.has(:critical, @measurements()) }) {
+    result is :rejected(_, :critical)
+  }
 
   // Known faults reject the lot wherever they are on the sheet, even with pieces unexamined.
   claim @has_few_enough_faults() or result is :rejected(_, _)
-  claim if @has_few_enough_faults() { result == judge_samples(@scheme(), @grades()) }
+  claim if @has_few_enough_faults() { result == judge_samples(@scheme(), @grades(), @examined()) }
 
-  judge(@scheme(), @grades())
+  judge(@scheme(), @grades(), @examined())
 }
 
 pub fn Sheet.outcome(self) -> Outcome? { outcome_of(@verdict()) }
@@ -209,7 +256,7 @@ pub fn outcome_of(verdict: Verdict) -> Outcome? {
 // Whether the last record would stand, but for the minor or major pieces that are set aside.
 pub fn Sheet.is_overruled(self) -> Bool {
   signed = @records.last()?.outcome else return false
-  outcome_of(judge_samples(@scheme(), @grades())) == signed and @outcome() != signed
+  outcome_of(judge_samples(@scheme(), @grades(), @examined())) == signed and @outcome() != signed
 }
 
 pub fn Sheet.record_in_force(self) -> Record? {
@@ -218,9 +265,7 @@ pub fn Sheet.record_in_force(self) -> Record? {
   // No record accepts a lot with a critical piece, or with a required one that nobody examined.
   claim if result is some(record) and record.outcome != :rejected {
     required = @scheme().first + if record.outcome == :accepted { 0 } else { @scheme().second }
-    every at, entry in @entries {
-      entry.grade() != :faulty(:critical) and (at >= required or entry.grade() != :unexamined)
-    }
+    @has_finished(required) and not @grades().has(:faulty(:critical))
   }
 
   claim if result is some(record) and record.outcome != :rejected { @has_few_enough_faults() }
@@ -268,13 +313,14 @@ pub fn Sheet.hold(self) -> Hold? {
 pub type Change =
   | toggle(at: Size, fault: Fault)
   | pass(at: Size)
+  | measure(at: Size, quantity: Quantity, value: Amount?)
   | clear(at: Size)
   | note(at: Size, text: Text)
   | correct(delivery: Delivery, history: History)
 
 spec fn Change.is_about(self, piece: Int) -> Bool {
   match self {
-    :toggle(at, _) | :pass(at) | :clear(at) | :note(at, _) => at == piece
+    :toggle(at, _) | :pass(at) | :measure(at, _, _) | :clear(at) | :note(at, _) => at == piece
     :correct(_, _) => false
   }
 }
@@ -285,11 +331,18 @@ spec fn Change.turns(self, was: Entry, now: Entry) -> Bool {
     :toggle(_, ticked) => {
       not now.is_passed
         and now.note == was.note
+        and now.readings == was.readings
         and (every fault: Fault {
           (now.faults.has(fault) != was.faults.has(fault)) == (fault == ticked)
         })
     }
     :pass(_) => now == Entry { ..was, is_passed: was.faults.is_empty() }
+    :measure(_, quantity, value) => {
+      now == Entry { ..was, readings: now.readings }
+        and (every other: Quantity {
+          now.reading(other) == if other == quantity { value } else { was.reading(other) }
+        })
+    }
     :clear(_) => now == Entry {}
     :note(_, text) => now == Entry { ..was, note: text }
     :correct(_, _) => now == was
@@ -319,24 +372,30 @@ pub fn Sheet.apply(edit self, change: Change) {
   // What was signed stays.
   claim @records == old @records and @signed == old @signed
 
-  // A piece never comes to count as examined unless the clerk passes it or ticks a fault on it.
+  // A piece never comes to count as looked over unless the clerk passes it or ticks a fault on it.
   claim every at, was in old @entries {
-    if was.grade() == :unexamined and @entries[at].grade() != :unexamined {
+    if not was.is_looked_over() and @entries[at].is_looked_over() {
       change == :pass(at) or (change is :toggle(ticked, _) and ticked == at)
     }
   }
 
-  // Nothing marks a piece as sound but the clerk's passing that very piece.
-  claim every at in 0..@entries.size {
-    if @entries[at].grade() == :sound {
-      (old @entries)[at].grade() == :sound or change == :pass(at)
-    }
+  // Nothing passes a piece but the clerk's passing that very piece.
+  claim every at, was in old @entries {
+    if @entries[at].is_passed { was.is_passed or change == :pass(at) }
+  }
+
+  // Nothing supplies or overrules a reading but her measuring or clearing that very piece.
+  claim every at, was in old @entries {
+    @entries[at].readings == was.readings
+      or change == :clear(at)
+      or (change is :measure(measured, _, _) and measured == at)
   }
 
   if not @is_open { return }
   match change {
     :toggle(at, fault) => @entries[at].toggle(fault)
     :pass(at) => @entries[at].pass()
+    :measure(at, quantity, value) => @entries[at].measure(quantity, value)
     :clear(at) => @entries[at] = Entry {}
     :note(at, text) => @entries[at].note = text
     :correct(delivery, history) => (@delivery, @history) = (delivery, history)

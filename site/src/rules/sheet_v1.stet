@@ -3,7 +3,7 @@ import json { Json }
 import ./draw { Lot, Pick }
 import ./faults { Entry }
 import ./plan { Band }
-import ./sheet { Delivery, Record, grades_of, outcome_of, scheme_of }
+import ./sheet { Delivery, Record, examined_in, grades_of, outcome_of, scheme_of }
 import ./switching { History, Switching }
 import ./verdict { judge_samples }
 
@@ -25,7 +25,8 @@ pub type SheetV1 {
   claim if not @is_open {
     verdict = judge_samples(
       scheme_of(@band, @history.standing(@switching).level, @lot),
-      grades_of(@entries),
+      grades_of(@entries, []),
+      examined_in(@entries, []),
     )
     outcome_of(verdict) == @records[@records.size - 1].outcome
   }

@@ -1,6 +1,7 @@
 // Lays a sheet's pieces out as the clerk works through them: by sample, and then by carton.
 import ./draw { Pick, all_differ }
 import ./faults { Entry, Grade, Severity }
+import ./measurements { Measurement }
 import ./sheet { Sheet }
 import ./verdict { judge_samples }
 
@@ -25,6 +26,7 @@ pub fn required(sheet: Sheet) -> Size {
 pub proof fn no_other_piece_matters(sheet: Sheet, other: Sheet) {
   require other.scheme() == sheet.scheme()
   require other.grades()[..required(sheet)] == sheet.grades()[..required(sheet)]
+  require every at in 0..required(sheet) { other.is_examined(at) == sheet.is_examined(at) }
   require every severity: Severity {
     other.grades().count_of(:faulty(severity)) == sheet.grades().count_of(:faulty(severity))
   }
@@ -33,8 +35,8 @@ pub proof fn no_other_piece_matters(sheet: Sheet, other: Sheet) {
 
   prove other.grades()[..sheet.scheme().first] == sheet.grades()[..sheet.scheme().first]
   prove other.grades().has(:faulty(:critical)) == sheet.grades().has(:faulty(:critical))
-  prove judge_samples(other.scheme(), other.grades())
-    == judge_samples(sheet.scheme(), sheet.grades())
+  prove judge_samples(other.scheme(), other.grades(), other.examined())
+    == judge_samples(sheet.scheme(), sheet.grades(), sheet.examined())
 }
 
 // Each required piece belongs in just one of the samples. Any other is shown if it has an entry.
@@ -42,7 +44,8 @@ spec fn belongs(sheet: Sheet, at: Int, tray: Tray) -> Bool {
   match tray {
     :first => 0 <= at < sheet.scheme().first
     :second => sheet.scheme().first <= at < required(sheet)
-    :aside => required(sheet) <= at < sheet.entries.size and sheet.entries[at] != Entry {}
+    :aside => required(sheet) <= at < sheet.entries.size
+      and not sheet.entries[at].is_blank(sheet.measurements())
   }
 }
 
@@ -61,44 +64,50 @@ pub fn pieces_in(sheet: Sheet, tray: Tray) -> List<Size> {
   match tray {
     :first => all[..sheet.scheme().first]
     :second => all[sheet.scheme().first..required(sheet)]
-    :aside => with_entries(sheet.entries, required(sheet))
+    :aside => with_entries(sheet.entries, sheet.measurements(), required(sheet))
   }
 }
 
 // The pieces from `start` on that aren't blank. Leaving out the blank ones loses no examined piece.
-fn with_entries(entries: [Entry], start: Size) -> List<Size> {
+fn with_entries(entries: [Entry], measurements: [Measurement], start: Size) -> List<Size> {
   proved require start <= entries.size
   claim all_differ(result)
   claim every at: Size {
-    result.has(at) == (start <= at < entries.size and entries[at] != Entry {})
+    result.has(at) == (start <= at < entries.size and not entries[at].is_blank(measurements))
   }
 
   claim every grade: Grade {
     grade == :unexamined
-      or graded(result, entries, grade) == entries[start..].count(entry => entry.grade() == grade)
+      or graded(result, entries, measurements, grade)
+        == entries[start..].count(entry => entry.grade(measurements) == grade)
   }
 
   var pieces = List<Size>()
   for done in start..entries.size {
     invariant every grade: Grade {
       grade == :unexamined
-        or graded(pieces, entries, grade)
-          == entries[start..done].count(entry => entry.grade() == grade)
+        or graded(pieces, entries, measurements, grade)
+          == entries[start..done].count(entry => entry.grade(measurements) == grade)
     }
 
-    if entries[done] != Entry {} { pieces.push(done) }
+    if not entries[done].is_blank(measurements) { pieces.push(done) }
   }
 
   pieces
 }
 
-pub spec fn graded(pieces: [Size], entries: [Entry], grade: Grade) -> Int {
-  pieces.count(at => entries.get(at)?.grade() == grade)
+pub spec fn graded(
+  pieces: [Size],
+  entries: [Entry],
+  measurements: [Measurement],
+  grade: Grade,
+) -> Int {
+  pieces.count(at => entries.get(at)?.grade(measurements) == grade)
 }
 
 pub proof fn each_piece_is_in_one_tray(sheet: Sheet, at: Size) {
-  spec is_shown =
-    at < required(sheet) or (at < sheet.entries.size and sheet.entries[at] != Entry {})
+  spec is_shown = at < required(sheet)
+    or (at < sheet.entries.size and not sheet.entries[at].is_blank(sheet.measurements()))
   spec first = pieces_in(sheet, :first).count_of(at)
   spec second = pieces_in(sheet, :second).count_of(at)
   spec aside = pieces_in(sheet, :aside).count_of(at)
@@ -184,21 +193,21 @@ pub fn in_order(sheet: Sheet, tray: Tray) -> List<Size> {
   pulls(sheet, tray).flat_map(pull => pull.pieces)
 }
 
-pub fn unexamined(sheet: Sheet, pieces: [Size]) -> List<Size> {
-  pieces.filter(at => sheet.entries[at].grade() == :unexamined)
+pub fn unfinished(sheet: Sheet, pieces: [Size]) -> List<Size> {
+  pieces.filter(at => not sheet.is_examined(at))
 }
 
 pub fn starting_piece(sheet: Sheet, tray: Tray) -> Size? {
   pieces = in_order(sheet, tray)
-  (unexamined(sheet, pieces) + pieces).first()
+  (unfinished(sheet, pieces) + pieces).first()
 }
 
 // Goes round to any that were skipped. It never leaves the tray, so one press too many can't pass a
 // piece that hasn't been pulled yet.
-pub fn next_unexamined(sheet: Sheet, at: Size) -> Size? {
+pub fn next_unfinished(sheet: Sheet, at: Size) -> Size? {
   pieces = in_order(sheet, tray_of(sheet, at))
   place = try pieces.find(at)
-  unexamined(sheet, pieces[place + 1..] + pieces[..place]).first()
+  unfinished(sheet, pieces[place + 1..] + pieces[..place]).first()
 }
 
 // The piece that's `steps` further along the same tray.

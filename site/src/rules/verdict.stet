@@ -1,5 +1,7 @@
 // Decides a lot from the grades of its sampled pieces. Those are in one list, with the first
 // sample's at the front, then the second's, and then any that the scheme doesn't call for.
+// An unfinished piece can have a faulty grade, so `examined` says how many pieces come before the
+// first one that's unfinished.
 import ./faults { Grade, Severity, tally }
 import ./scheme { Limits, Scheme }
 
@@ -27,14 +29,10 @@ spec fn faulty(grades: [Grade], severity: Severity) -> Int {
   grades.count(grade => grade == :faulty(severity))
 }
 
-spec fn all_examined(grades: [Grade]) -> Bool {
-  every grade in grades { grade != :unexamined }
-}
-
 // The samples decide the lot, unless the whole sheet has more faulty pieces than they could.
-pub fn judge(scheme: Scheme, grades: [Grade]) -> Verdict {
+pub fn judge(scheme: Scheme, grades: [Grade], examined: Size) -> Verdict {
   require grades.size >= scheme.total()
-  spec by_samples = judge_samples(scheme, grades)
+  spec by_samples = judge_samples(scheme, grades, examined)
   spec has_too_many = faulty(grades, :major) > scheme.allows_in_all(:major)
     or faulty(grades, :minor) > scheme.allows_in_all(:minor)
 
@@ -47,7 +45,7 @@ pub fn judge(scheme: Scheme, grades: [Grade]) -> Verdict {
   // Pieces that are set aside never call for a second sample.
   claim result.stage() == by_samples.stage()
 
-  verdict = judge_samples(scheme, grades)
+  verdict = judge_samples(scheme, grades, examined)
   if verdict is :rejected(_, _) { return verdict }
   found = tally(grades)
   if found.major > scheme.allows_in_all(:major) { return :rejected(verdict.stage(), :major) }
@@ -57,7 +55,7 @@ pub fn judge(scheme: Scheme, grades: [Grade]) -> Verdict {
 
 // A lot is rejected as soon as that's certain, but is only accepted on a complete sample. Of the
 // pieces that are set aside, this counts only the critical ones.
-pub fn judge_samples(scheme: Scheme, grades: [Grade]) -> Verdict {
+pub fn judge_samples(scheme: Scheme, grades: [Grade], examined: Size) -> Verdict {
   require grades.size >= scheme.total()
   spec one = grades[..scheme.first]
   spec two = grades[..scheme.total()]
@@ -66,17 +64,18 @@ pub fn judge_samples(scheme: Scheme, grades: [Grade]) -> Verdict {
     faulty(one, :major) <= scheme.major.accept and faulty(one, :minor) <= scheme.minor.accept
   spec first_fails =
     faulty(one, :major) >= scheme.major.reject or faulty(one, :minor) >= scheme.minor.reject
-  spec is_inconclusive = all_examined(one) and not first_passes and not first_fails
+  spec is_inconclusive = examined >= one.size and not first_passes and not first_fails
   spec both_pass = faulty(two, :major) <= scheme.major.accept_both
     and faulty(two, :minor) <= scheme.minor.accept_both
 
   claim (result is :rejected(_, _))
     == (has_critical or first_fails or (is_inconclusive and not both_pass))
-  claim (result == :accepted(:first)) == (not has_critical and all_examined(one) and first_passes)
+  claim (result == :accepted(:first))
+    == (not has_critical and examined >= one.size and first_passes)
   claim (result == :accepted(:second))
-    == (not has_critical and is_inconclusive and both_pass and all_examined(two))
+    == (not has_critical and is_inconclusive and both_pass and examined >= two.size)
   claim (result == :unfinished(:second))
-    == (not has_critical and is_inconclusive and both_pass and not all_examined(two))
+    == (not has_critical and is_inconclusive and both_pass and examined < two.size)
 
   // The stage decides which pieces the clerk is shown, so it has to be right for a rejection too.
   claim (result.stage() == :second) == (is_inconclusive and faulty(one, :critical) == 0)
@@ -87,32 +86,32 @@ pub fn judge_samples(scheme: Scheme, grades: [Grade]) -> Verdict {
   }
 
   // The clerk is never kept waiting when there's nothing left for her to examine.
-  claim if result == :unfinished(:first) { not all_examined(one) }
+  claim if result == :unfinished(:first) { examined < one.size }
   claim if result == :unfinished(:second) { scheme.second > 0 }
 
-  verdict =
-    judge_first(scheme, grades[..scheme.first]) else judge_both(scheme, grades[..scheme.total()])
+  verdict = judge_first(scheme, grades[..scheme.first], examined)
+    else judge_both(scheme, grades[..scheme.total()], examined)
 
   // A correction can leave a piece out of the sample, but a critical fault can't be unseen.
   if grades.has(:faulty(:critical)) { :rejected(verdict.stage(), :critical) } else { verdict }
 }
 
 // Returns none if the first sample is inconclusive.
-fn judge_first(scheme: Scheme, grades: [Grade]) -> Verdict? {
+fn judge_first(scheme: Scheme, grades: [Grade], examined: Size) -> Verdict? {
   found = tally(grades)
   if found.critical > 0 { return :rejected(:first, :critical) }
   if found.major >= scheme.major.reject { return :rejected(:first, :major) }
   if found.minor >= scheme.minor.reject { return :rejected(:first, :minor) }
-  if found.unexamined > 0 { return :unfinished(:first) }
+  if examined < grades.size { return :unfinished(:first) }
   if found.major > scheme.major.accept or found.minor > scheme.minor.accept { return none }
   :accepted(:first)
 }
 
-fn judge_both(scheme: Scheme, grades: [Grade]) -> Verdict {
+fn judge_both(scheme: Scheme, grades: [Grade], examined: Size) -> Verdict {
   found = tally(grades)
   if found.major > scheme.major.accept_both { return :rejected(:second, :major) }
   if found.minor > scheme.minor.accept_both { return :rejected(:second, :minor) }
-  if found.unexamined > 0 { :unfinished(:second) } else { :accepted(:second) }
+  if examined < grades.size { :unfinished(:second) } else { :accepted(:second) }
 }
 
 // Finding a fault in a piece that had been passed never gets a lot accepted.
@@ -120,10 +119,13 @@ pub proof fn a_new_fault_never_helps(
   scheme: Scheme,
   grades: [Grade],
   worse: [Grade],
+  examined: Size,
   at: Size,
   severity: Severity,
 ) {
   require grades.size >= scheme.total() and at < grades.size and grades[at] == :sound
   require worse == grades.with_item_at(at, :faulty(severity))
-  claim if judge(scheme, worse) is :accepted(_) { judge(scheme, grades) is :accepted(_) }
+  claim if judge(scheme, worse, examined) is :accepted(_) {
+    judge(scheme, grades, examined) is :accepted(_)
+  }
 }

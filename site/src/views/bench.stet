@@ -1,7 +1,6 @@
 // An open sheet, where the pieces are examined.
 import widgets/shortcuts
 import widgets/tabs
-import ../rules/counts
 import ../rules/sheet { Change, Sheet }
 import ../rules/trays { Tray }
 import ../store
@@ -30,7 +29,7 @@ pub view Bench(sheet: Sheet, children: view()) {
     store.apply(sheet.number, pieces.map(at => Change.pass(at)))
     changed = store.find(sheet.number) else return
     last = pieces.last() else return
-    next = trays.next_unexamined(changed, last)
+    next = trays.next_unfinished(changed, last)
     @selected = next else last
     if next is none { Window.scroll_into_view("verdict") }
   }
@@ -57,7 +56,8 @@ pub view Bench(sheet: Sheet, children: view()) {
     <VerdictCard sheet={sheet}>
       if sheet.verdict() == :unfinished(:second) and @tray != :second {
         <button class="primary" on.click={open_tray(:second)}>
-          is_begun = counts.tally_of(sheet, :second).unexamined < sheet.scheme().second
+          is_begun = trays.pieces_in(sheet, :second)
+            .any(at => sheet.entries[at].is_begun(sheet.measurements()))
           if is_begun { "Back to the second sample" } else { "Pull {sheet.scheme().second} more" }
         </button>
       }
@@ -101,9 +101,9 @@ view TrayTabs(sheet: Sheet, selected: Tray, on.select: Tray) {
     on.select={on.select(value)}
   >
     view label(tray) {
-      size = trays.pieces_in(sheet, tray).size
+      pieces = trays.pieces_in(sheet, tray)
       "{tray.label} "
-      <span class="badge">"{size - counts.tally_of(sheet, tray).unexamined}/{size}"</span>
+      <span class="badge">"{pieces.count(at => sheet.is_examined(at))}/{pieces.size}"</span>
     }
   </tabs.Tabs>
 }

@@ -14,7 +14,7 @@ pub view Carton(
   on.select: Size,
   on.pass: List<Size>,
 ) {
-  live rest = trays.unexamined(sheet, pull.pieces)
+  live rest = pull.pieces.filter(at => not sheet.entries[at].is_looked_over())
 
   <div class="carton">
     <div class="tag">
@@ -47,7 +47,7 @@ pub view Carton(
 
 // Each grade has a shape as well as a color.
 view Tile(sheet: Sheet, at: Size, is_selected: Bool, on.select) {
-  live grade = sheet.entries[at].grade()
+  live grade = sheet.grade(at)
 
   <button
     class="plain tile"

@@ -13,7 +13,6 @@ pub fn unlisted_fault(severity: Severity) -> Fault {
 
 pub view PiecePanel(sheet: Sheet, at: Size, on.done) {
   live entry = sheet.entries[at]
-  live is_examined = @entry.grade() != :unexamined
   live checklist = sheet.requirements?.checklist else store.plan.checklist
 
   fn apply(change: Change) { store.apply(sheet.number, [change]) }
@@ -21,7 +20,7 @@ pub view PiecePanel(sheet: Sheet, at: Size, on.done) {
   <aside id="piece" class="card stack" aria-label="The chosen piece">
     <div aria-live="polite">
       <h2>{wording.piece_name(sheet.picks[at])}</h2>
-      <p class="muted counted">{describe(@entry, trays.tray_of(sheet, at) == :aside)}</p>
+      <p class="muted counted">{describe(sheet, at)}</p>
     </div>
     for severity in Severity.all {
       <FaultSection
@@ -41,12 +40,12 @@ pub view PiecePanel(sheet: Sheet, at: Size, on.done) {
     <div class="row">
       <button
         class="next"
-        disabled={@is_examined and trays.next_unexamined(sheet, at) is none}
+        disabled={sheet.is_examined(at) and trays.next_unfinished(sheet, at) is none}
         on.keydown.enter={if event.repeat { event.prevent_default() }}
         // The first half of a double click has moved on, to a piece that nobody has looked at.
         on.click={if event.click_count <= 1 { on.done() }}
       >
-        if @is_examined {
+        if @entry.is_looked_over() {
           "Next piece" <Icon name={icons.arrow_right}/>
         } else {
           <Icon name={icons.check}/> "No faults"
@@ -60,8 +59,9 @@ pub view PiecePanel(sheet: Sheet, at: Size, on.done) {
   </aside>
 }
 
-fn describe(entry: Entry, is_aside: Bool) -> Text {
-  match entry.grade() {
+fn describe(sheet: Sheet, at: Size) -> Text {
+  (entry, is_aside) = (sheet.entries[at], trays.tray_of(sheet, at) == :aside)
+  match sheet.grade(at) {
     :unexamined => "Not examined yet."
     :sound => "No faults."
     :faulty(worst) if is_aside => "Set aside, but counts as {worst.name} on the whole sheet."

@@ -44,7 +44,7 @@ fn finding_on(sheet: Sheet, at: Size) -> Finding {
   Finding {
     piece: wording.piece_name(sheet.picks[at]),
     sample: trays.tray_of(sheet, at).label,
-    grade: wording.grade_name(entry.grade()),
+    grade: wording.grade_name(sheet.grade(at)),
     details: details.join(", "),
   }
 }

@@ -1,10 +1,13 @@
 import test_tabs { BrowserTab, css, open_tab }
-import ../helpers { enter_delivery, issue_record, unreadable_warning }
+import ../helpers { enter_delivery, hinge, issue_record, list_part, rows, unreadable_warning }
 
 with test_tabs
 
 // The first version accepted this lot with a bent piece set aside, where its level allows none.
 const accepted: Str = embed "../rules/sheet_v1_accepted.json"
+
+// The version from before there were parts saved this record for a lot of hinges.
+const before_parts: Str = embed "../rules/sheet_before_parts.json"
 
 fn open_saved(saved: Str) -> BrowserTab {
   tab = open_tab("/sheets/1")
@@ -48,4 +51,15 @@ test "a saved acceptance stays in force if the faults that it set aside are few 
 test "a saved acceptance that its own samples never bore out still isn't read" {
   tab = open_saved(accepted.replace(`"is_passed": true`, `"is_passed": false`))
   expect tab.is_visible(unreadable_warning)
+}
+
+test "a record from before there were parts opens as it was, even once its part is listed" {
+  tab = open_saved(before_parts)
+  was = tab.texts(css(".record"))
+  list_part(tab, "Hinge", hinge)
+  tab.visit("/sheets/1")
+  expect tab.texts(css(".record")) == was and tab.texts(css(".stamp")) == ["Accepted"]
+  expect tab.count(css(".record table")) == 2 and not tab.has_text(css(".record"), "Length")
+  expect rows(tab, ".counts")
+    == ["First sample | 5 | 0 | 4 | 1 | 0 | 0", "Second sample | 5 | 0 | 5 | 0 | 0 | 0"]
 }

@@ -1,5 +1,5 @@
 // The verdict as it stands, and the reason for it.
-import ../rules/counts { card_count, counted, tally_of }
+import ../rules/counts { card_count, left_to_examine, tally_of }
 import ../rules/faults { Severity }
 import ../rules/sheet { Sheet }
 import ../rules/verdict { Stage, Verdict }
@@ -54,7 +54,7 @@ table tone(verdict: Verdict) -> Literal {
 }
 
 pub fn reason(sheet: Sheet) -> Text {
-  left = pieces(counted(sheet).unexamined)
+  left = pieces(left_to_examine(sheet))
   match sheet.verdict() {
     :unfinished(:first) => "{left} still to examine."
     :unfinished(:second) => "The first was inconclusive, with {doubts(sheet)}. Both now count together. {left} still to examine."
