@@ -94,3 +94,23 @@ pub fn draw_lot(tab: BrowserTab, size: Int, part: Str = "Hinge") {
   enter_delivery(tab, size: size, per_carton: if size == 100 { 10 } else { 50 }, part: part)
   tab.click("Draw the cartons")
 }
+
+// Types the chosen hinge's Length, Plating and Pin play, or as many of them as are given.
+pub fn measure(tab: BrowserTab, readings: [Str] = ["76", "10", "0.1"]) {
+  for at, reading in readings {
+    tab.type(["Length", "Plating", "Pin play"][at], reading)
+    tab.press("enter")
+  }
+}
+
+// Gives good readings and a pass to each of the next `count` pieces.
+pub fn find_good(tab: BrowserTab, count: Int) {
+  for _ in 0..count {
+    measure(tab)
+    tab.click("No faults")
+  }
+}
+
+pub fn verdict(tab: BrowserTab) -> Text { tab.texts(css(".verdict h2, .reason")).join(": ") }
+
+pub const accepted_on_first = "Accept the lot: The first sample is complete, and within its limits."

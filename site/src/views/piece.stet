@@ -6,6 +6,7 @@ import ../rules/trays
 import ../store
 import ../wording
 import ./keys { KeyHelp }
+import ./readings { Readings }
 
 pub fn unlisted_fault(severity: Severity) -> Fault {
   Fault { severity, name: "Other {severity.name}" }
@@ -13,6 +14,7 @@ pub fn unlisted_fault(severity: Severity) -> Fault {
 
 pub view PiecePanel(sheet: Sheet, at: Size, on.done) {
   live entry = sheet.entries[at]
+  live is_measured = not sheet.measurements().is_empty()
   live checklist = sheet.requirements?.checklist else store.plan.checklist
 
   fn apply(change: Change) { store.apply(sheet.number, [change]) }
@@ -22,6 +24,9 @@ pub view PiecePanel(sheet: Sheet, at: Size, on.done) {
       <h2>{wording.piece_name(sheet.picks[at])}</h2>
       <p class="muted counted">{describe(sheet, at)}</p>
     </div>
+    if @is_measured {
+      <Readings sheet={sheet} at={at} on.done={Window.focus("next")}/>
+    }
     for severity in Severity.all {
       <FaultSection
         severity={severity}
@@ -33,12 +38,13 @@ pub view PiecePanel(sheet: Sheet, at: Size, on.done) {
     <input
       key={at}
       aria-label="Note"
-      placeholder="Note or measurement"
+      placeholder={if @is_measured { "Note" } else { "Note or measurement" }}
       value={@entry.note}
       on.input={apply(:note(at, value))}
     />
     <div class="row">
       <button
+        id="next"
         class="next"
         disabled={sheet.is_examined(at) and trays.next_unfinished(sheet, at) is none}
         on.keydown.enter={if event.repeat { event.prevent_default() }}
@@ -61,12 +67,13 @@ pub view PiecePanel(sheet: Sheet, at: Size, on.done) {
 
 fn describe(sheet: Sheet, at: Size) -> Text {
   (entry, is_aside) = (sheet.entries[at], trays.tray_of(sheet, at) == :aside)
+  faults = entry.faults.size + sheet.measurements().count(it => entry.is_outside(it))
   match sheet.grade(at) {
     :unexamined => "Not examined yet."
     :sound => "No faults."
     :faulty(worst) if is_aside => "Set aside, but counts as {worst.name} on the whole sheet."
-    :faulty(worst) if entry.faults.size == 1 => "Counts as {worst.name}."
-    :faulty(worst) => "{entry.faults.size} faults. Counts once, as {worst.name}."
+    :faulty(worst) if faults == 1 => "Counts as {worst.name}."
+    :faulty(worst) => "{faults} faults. Counts once, as {worst.name}."
   }
 }
 

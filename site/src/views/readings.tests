@@ -1,0 +1,137 @@
+import test_tabs { BrowserTab, css, open_tab, wait }
+import ../helpers {
+  accepted_on_first, cartons, choose, draw_lot, find_good, measure, pass_the_rest, verdict,
+  with_hinge_listed,
+}
+
+with test_tabs
+
+const rejected_for_one =
+  "Reject the lot: 1 piece in the first sample counted as major, and the plan rejects at 1."
+
+fn five_good_hinges() -> BrowserTab {
+  tab = with_hinge_listed()
+  draw_lot(tab, 100)
+  find_good(tab, 5)
+  tab
+}
+
+fn enter(tab: BrowserTab, field: Str, reading: Str) {
+  tab.type(field, reading)
+  tab.press("enter")
+}
+
+test "passing a piece supplies no reading, and readings don't pass it" {
+  tab = with_hinge_listed()
+  draw_lot(tab, 100)
+  expect tab.texts(css(".reading label")) == [
+    "Length 75.8 to 76.2 mm, major",
+    "Plating at least 8 µm, minor",
+    "Pin play at most 0.3 mm, critical",
+  ]
+  pass_the_rest(tab)
+  expect verdict(tab) == "No verdict yet: 5 pieces still to examine."
+  for _ in 0..4 {
+    measure(tab)
+    tab.click("Next piece")
+  }
+
+  measure(tab, readings: ["76", "", "0.1"])
+  expect verdict(tab) == "No verdict yet: 1 piece still to examine."
+  enter(tab, "Plating", "10")
+  expect verdict(tab) == accepted_on_first
+  enter(tab, "Plating", "")
+  expect verdict(tab) == "No verdict yet: 1 piece still to examine."
+
+  draw_lot(tab, 100)
+  for _ in 0..5 {
+    measure(tab)
+    tab.press("right")
+  }
+
+  expect verdict(tab) == "No verdict yet: 5 pieces still to examine."
+  pass_the_rest(tab)
+  expect verdict(tab) == accepted_on_first
+}
+
+test "a reading on a limit is within it, and no pass overrules one that's outside" {
+  tab = five_good_hinges()
+  for (field, reading) in [
+    ("Length", "75.8"), ("Length", "76.2"), ("Length", "76.2000"), ("Plating", "8"),
+    ("Pin play", "0.3"),
+  ] {
+    enter(tab, field, reading)
+    expect verdict(tab) == accepted_on_first and not tab.is_visible("Outside")
+  }
+
+  for reading in ["75.7999", "76.2001"] {
+    enter(tab, "Length", reading)
+    expect verdict(tab) == rejected_for_one and tab.is_visible("Outside")
+    expect tab.texts(css(".reading[data-grade=major] strong")) == ["Length"]
+    tab.click("Clear")
+    expect tab.value("Length") == "" and not tab.is_visible("Outside")
+    measure(tab, readings: [reading, "10", "0.1"])
+    pass_the_rest(tab)
+    tab.press_in("Clear", "0")
+    expect verdict(tab) == rejected_for_one
+  }
+}
+
+test "anything but a number is refused and changes nothing, and a digit isn't a shortcut" {
+  tab = five_good_hinges()
+  piece = tab.texts(css("#piece h2"))[0]
+  enter(tab, "Length", "76.2001")
+  for (typed, why) in [
+    ("76,1", "Use only digits, a point and a leading minus, as in -0.05."),
+    ("76.12345", "Use at most four digits after the point."),
+    ("abc", "Use only digits, a point and a leading minus, as in -0.05."),
+  ] {
+    enter(tab, "Length", typed)
+    expect tab.texts(css(".refusal")) == ["{piece}: Length can't be “{typed}”. {why}"]
+    expect verdict(tab) == rejected_for_one and tab.is_focused("Length")
+  }
+
+  tab.type("Length", "")
+  for key in ["7", "6", ".", "1", "3"] {
+    tab.press(key)
+    expect verdict(tab) == rejected_for_one and tab.count(css("[aria-pressed=true]")) == 0
+  }
+
+  tab.press("enter")
+  expect verdict(tab) == accepted_on_first and tab.count(css(".refusal")) == 0
+}
+
+test "leaving a field enters its reading on its own piece, or still says why not" {
+  set_time_limit(120s)
+  tab = five_good_hinges()
+  choose(tab, 1, 1)
+  tab.type("Length", "76.1")
+  choose(tab, 1, 2)
+  expect tab.value("Length") == "76"
+  tab.type("Length", "76,5")
+  tab.click("Note")
+  expect tab.value("Length") == "76"
+  tab.type("Length", "76,6")
+  choose(tab, 1, 1)
+  expect tab.has_text(css(".refusal"), "{cartons(tab)[0]}, piece 2: Length can't be “76,6”.")
+  tab.reload()
+  expect tab.value("Length") == "76.1" and verdict(tab) == accepted_on_first
+}
+
+test "two tabs can measure one piece" {
+  tab = with_hinge_listed()
+  draw_lot(tab, 100)
+  other = open_tab("/sheets/1")
+  other.type("Plating", "9")
+  enter(tab, "Length", "76.1")
+  wait(1s)
+  other.press("enter")
+  other.focus("Length")
+  enter(tab, "Length", "75.9")
+  wait(1s)
+  other.focus("Note")
+  wait(1s)
+  for each_tab in [tab, other] {
+    expect each_tab.value("Length") == "75.9" and each_tab.value("Plating") == "9"
+  }
+}
