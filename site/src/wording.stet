@@ -5,6 +5,7 @@ import ./rules/faults { Grade }
 import ./rules/level_order { Figure }
 import ./rules/measurements { Measurement }
 import ./rules/plan { Bands, LotSize }
+import ./rules/sheet { Sheet }
 import ./rules/switching { Level, Outcome, Standing, Switching }
 
 pub fn sheet_name(number: Int) -> Text { "IR-{number.zero_pad(4)}" }
@@ -40,6 +41,16 @@ pub fn limits(measurement: Measurement) -> Text {
 
 pub fn requirement(measurement: Measurement) -> Text {
   "{measurement.name}, {limits(measurement)}, {measurement.severity.name}"
+}
+
+// What keeps a piece from counting as examined, or none if it does, or hasn't been begun.
+pub fn lack(sheet: Sheet, at: Size) -> Text? {
+  entry = sheet.entries[at]
+  if sheet.is_examined(at) or not entry.is_begun(sheet.measurements()) { return none }
+  var lacked = entry.unmeasured(sheet.measurements()).map(measurement => measurement.name)
+  if not entry.is_looked_over() { lacked.push("a pass or a ticked fault") }
+  last = lacked.pop() else panic("an unfinished piece lacks something")
+  if lacked.is_empty() { last } else { "{lacked.join(", ")} and {last}" }
 }
 
 pub fn span(low: Int, high: Int) -> Text {

@@ -61,6 +61,10 @@ pub fn Entry.is_examined(self, measurements: [Measurement]) -> Bool {
   @is_looked_over() and measurements.all(it => @reading(it.quantity) is not none)
 }
 
+pub fn Entry.unmeasured(self, measurements: [Measurement]) -> List<Measurement> {
+  measurements.filter(it => @reading(it.quantity) is none)
+}
+
 pub fn Entry.is_begun(self, measurements: [Measurement]) -> Bool {
   @is_looked_over() or measurements.any(it => @reading(it.quantity) is not none)
 }

@@ -4,7 +4,7 @@ import widgets/tabs
 import ../rules/sheet { Change, Sheet }
 import ../rules/trays { Tray }
 import ../store
-import ./cartons { Carton, Pallet }
+import ./cartons { Carton, Pallet, Unfinished }
 import ./issue { IssueButton }
 import ./keys
 import ./piece { PiecePanel, unlisted_fault }
@@ -16,6 +16,7 @@ pub view Bench(sheet: Sheet, children: view()) {
   var listener = shortcuts.Listener()
 
   live tray = trays.tray_of(sheet, @selected)
+  live pulls = trays.pulls(sheet, @tray)
 
   fn open_tray(chosen: Tray) { @selected = trays.starting_piece(sheet, chosen) else return }
 
@@ -69,7 +70,7 @@ pub view Bench(sheet: Sheet, children: view()) {
         <div class="card samples">
           <TrayTabs sheet={sheet} selected={@tray} on.select={open_tray(value)}/>
           <tabs.Panel id="trays" class="tray">
-            for pull in trays.pulls(sheet, @tray) {
+            for pull in @pulls {
               <Carton
                 sheet={sheet}
                 pull={pull}
@@ -81,6 +82,7 @@ pub view Bench(sheet: Sheet, children: view()) {
             }
           </tabs.Panel>
           <small class="muted">{advice(@tray)}</small>
+          <Unfinished sheet={sheet} pulls={@pulls}/>
         </div>
         <Pallet sheet={sheet}/>
       </div>

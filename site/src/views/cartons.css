@@ -9,7 +9,8 @@
   background: var(--kraft-soft);
 }
 
-h3 { margin: 0; font: 700 0.9375rem var(--font-stencil); text-transform: uppercase }
+h3 { margin: 0 }
+.carton h3 { font: 700 0.9375rem var(--font-stencil); text-transform: uppercase }
 
 ol { display: flex; flex-wrap: wrap; gap: 4px; margin: 0; padding: 0; list-style: none }
 li { margin: 0 }
@@ -29,7 +30,12 @@ li { margin: 0 }
 
 .tile :global(svg) { width: 1.125rem; height: 1.125rem }
 .tile[data-grade="unexamined"] { border: 1px dashed var(--kraft-edge) }
+.tile.begun { position: relative; border: 1px dashed currentColor }
+.tile.begun::after { content: ""; position: absolute; inset: auto 0 0 auto; border: 0.35rem solid; border-top-color: transparent; border-left-color: transparent }
 .tile[aria-current] { box-shadow: 0 0 0 3px var(--primary-text) }
+
+.lacking { overflow-wrap: anywhere }
+.lacking p { margin: 0.25rem 0 0 }
 
 .pallet ol { display: grid; grid-template-columns: repeat(20, minmax(0, 1fr)) }
 

@@ -48,11 +48,13 @@ pub view Carton(
 // Each grade has a shape as well as a color.
 view Tile(sheet: Sheet, at: Size, is_selected: Bool, on.select) {
   live grade = sheet.grade(at)
+  live lack = wording.lack(sheet, at).map(it => ", lacks {it}")
 
   <button
     class="plain tile"
+    class.begun={@lack is not none}
     data-grade={wording.grade_name(@grade)}
-    aria-label="{wording.piece_name(sheet.picks[at])}: {wording.grade_name(@grade)}"
+    aria-label="{wording.piece_name(sheet.picks[at])}: {wording.grade_name(@grade)}{@lack else ""}"
     aria-current={if is_selected { "true" }}
     on.click={on.select()}
   >
@@ -64,6 +66,31 @@ view Tile(sheet: Sheet, at: Size, is_selected: Bool, on.select) {
       :faulty(:critical) => <Icon name={icons.octagon_x}/>
     }
   </button>
+}
+
+// This goes below the cartons, so that leaving a field doesn't move a tile from under the click.
+pub view Unfinished(sheet: Sheet, pulls: [Pull]) {
+  live lines = pulls.flat_map(pull => lacks_in(sheet, pull))
+
+  if not @lines.is_empty() {
+    <div class="lacking">
+      <h3 class="eyebrow">"Unfinished"</h3>
+      for at, line in @lines key at { <p>{line}</p> }
+    </div>
+  }
+}
+
+// Pieces that lack the same things share a line.
+fn lacks_in(sheet: Sheet, pull: Pull) -> List<Text> {
+  var lines = List<Text>()
+  for lack, pieces in pull.pieces.group_by(at => wording.lack(sheet, at)) {
+    what = lack else continue
+    numbers = pieces.map(at => "{sheet.picks[at].nth}").join(", ")
+    which = if pieces.size == 1 { "piece {numbers} lacks" } else { "pieces {numbers} lack" }
+    lines.push("Carton {pull.carton}, {which} {what}.")
+  }
+
+  lines
 }
 
 pub view Pallet(sheet: Sheet) {

@@ -1,5 +1,8 @@
 import test_tabs { css, open_tab }
-import ../helpers { cartons, enter_delivery, pass_the_rest, start_sheet }
+import ../helpers {
+  cartons, choose, draw_lot, enter_delivery, find_good, measure, pass_the_rest, start_sheet,
+  verdict, with_hinge_listed,
+}
 
 with test_tabs
 
@@ -43,4 +46,46 @@ test "small cartons are drawn in reserve, so a correction never adds to the draw
   tab.click("Burr")
   expect tab.has_text(css(".pallet"), "16 of 100 cartons drawn. Open 10, and keep 6 in reserve")
   expect tab.texts(css(".pallet .drawn")) == drawn
+}
+
+test "the sheet says which pieces are unfinished and what they lack, and Next piece finds them" {
+  tab = with_hinge_listed()
+  draw_lot(tab, 1000)
+  drawn = cartons(tab)
+  expect tab.count(css(".lacking, .lacks, .begun")) == 0
+  measure(tab, readings: ["76.5"])
+  choose(tab, 1, 2)
+  find_good(tab, 1)
+  measure(tab)
+  tab.click("Pass the rest of {drawn[1]}")
+  expect tab.texts(css(".lacking p")) == [
+    "{drawn[0]}, piece 1 lacks Plating, Pin play and a pass or a ticked fault.",
+    "{drawn[0]}, piece 3 lacks a pass or a ticked fault.",
+    "{drawn[1]}, pieces 1, 2, 3, 4, 5 lack Length, Plating and Pin play.",
+  ]
+  expect tab.count(css(".begun")) == 7 and tab.texts(css("[role=tab]")) == ["First sample 1/20"]
+
+  tab.click("{drawn[0]}, piece 1: major, lacks Plating, Pin play and a pass or a ticked fault")
+  tab.click("No faults")
+  expect tab.texts(css("#piece h2, .counted")) == ["{drawn[0]}, piece 3", "Unfinished."]
+  choose(tab, 4, 5)
+  find_good(tab, 1)
+  expect tab.texts(css("#piece h2, .counted, .lacks"))
+    == ["{drawn[0]}, piece 1", "Counts as major.", "This piece lacks Plating and Pin play."]
+}
+
+test "a faulty piece with no readings holds up the second sample" {
+  tab = with_hinge_listed()
+  draw_lot(tab, 1000)
+  find_good(tab, 19)
+  tab.click("Bent")
+  expect verdict(tab) == "No verdict yet: 1 piece still to examine."
+  expect tab.texts(css(".count")) == ["0 pieces", "1 piece", "0 pieces"]
+  expect tab.texts(css("[role=tab]")) == ["First sample 19/20"]
+  measure(tab)
+  expect tab.texts(css("[role=tab]")) == ["First sample 20/20", "Second sample 0/20"]
+  tab.click("Pull 20 more")
+  measure(tab, readings: ["76"])
+  tab.click("First sample 20/20")
+  expect tab.is_visible("Back to the second sample")
 }

@@ -61,6 +61,7 @@ pub view PiecePanel(sheet: Sheet, at: Size, on.done) {
         "Clear"
       </button>
     </div>
+    if wording.lack(sheet, at) is some(lack) { <p class="lacks">"This piece lacks {lack}."</p> }
     <KeyHelp/>
   </aside>
 }
@@ -69,6 +70,7 @@ fn describe(sheet: Sheet, at: Size) -> Text {
   (entry, is_aside) = (sheet.entries[at], trays.tray_of(sheet, at) == :aside)
   faults = entry.faults.size + sheet.measurements().count(it => entry.is_outside(it))
   match sheet.grade(at) {
+    :unexamined if entry.is_begun(sheet.measurements()) => "Unfinished."
     :unexamined => "Not examined yet."
     :sound => "No faults."
     :faulty(worst) if is_aside => "Set aside, but counts as {worst.name} on the whole sheet."

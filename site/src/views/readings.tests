@@ -38,6 +38,7 @@ test "passing a piece supplies no reading, and readings don't pass it" {
 
   measure(tab, readings: ["76", "", "0.1"])
   expect verdict(tab) == "No verdict yet: 1 piece still to examine."
+  expect tab.texts(css(".lacking p")) == ["{tab.texts(css("#piece h2"))[0]} lacks Plating."]
   enter(tab, "Plating", "10")
   expect verdict(tab) == accepted_on_first
   enter(tab, "Plating", "")
