@@ -170,6 +170,8 @@ fn measurements_of(requirements: Requirements?) -> [Measurement] {
 
 pub fn Sheet.measurements(self) -> [Measurement] { measurements_of(@requirements) }
 
+pub fn Sheet.is_measured(self) -> Bool { not @measurements().is_empty() }
+
 pub fn grades_of(entries: [Entry], measurements: [Measurement]) -> List<Grade> {
   entries.map(entry => entry.grade(measurements))
 }

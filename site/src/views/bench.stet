@@ -8,6 +8,7 @@ import ./cartons { Carton, Pallet, Unfinished }
 import ./issue { IssueButton }
 import ./keys
 import ./piece { PiecePanel, unlisted_fault }
+import ./readings { focus_reading }
 import ./verdict_card { VerdictCard }
 
 pub view Bench(sheet: Sheet, children: view()) {
@@ -35,13 +36,44 @@ pub view Bench(sheet: Sheet, children: view()) {
     if next is none { Window.scroll_into_view("verdict") }
   }
 
+  // Returns false if the chosen piece has all its readings.
+  fn focus_missing_reading() -> Bool {
+    entry = sheet.entries[@selected]
+    place =
+      sheet.measurements().find_where(it => entry.reading(it.quantity) is none) else return false
+    focus_reading(place)
+    true
+  }
+
+  // On a phone this would cover the sheet with a keyboard, before she has seen what to pull.
+  task start_measuring {
+    if sheet.is_measured() and not Window.matches_media("(pointer: coarse)") {
+      _ = focus_missing_reading()
+    }
+  }
+
+  // The focus follows the work, so that a measured sample needs only the keyboard.
+  fn finish_piece() {
+    pass_and_move_on([@selected])
+    changed = store.find(sheet.number) else return
+    if sheet.is_measured() and not focus_missing_reading() {
+      Window.focus(if changed.is_examined(@selected) { "verdict" } else { "next" })
+    }
+  }
+
+  fn start_second_sample() {
+    open_tray(:second)
+    _ = focus_missing_reading()
+  }
+
   fn press(event: KeyEvent) {
-    key = @listener.press(event, keys.commands) else return
+    key = @listener.press(event, keys.commands(sheet.is_measured())) else return
     match key {
       :step(steps) => @selected = trays.neighbor(sheet, @selected, steps) else return
       // A key that's held down mustn't pass pieces that nobody has looked at.
       _ if event.repeat => return
-      :pass => pass_and_move_on([@selected])
+      :pass => finish_piece()
+      :measure => if not focus_missing_reading() { focus_reading(0) }
       :mark(severity) => store.apply(sheet.number, [:toggle(@selected, unlisted_fault(severity))])
     }
   }
@@ -56,7 +88,7 @@ pub view Bench(sheet: Sheet, children: view()) {
     }
     <VerdictCard sheet={sheet}>
       if sheet.verdict() == :unfinished(:second) and @tray != :second {
-        <button class="primary" on.click={open_tray(:second)}>
+        <button class="primary" on.click={start_second_sample()}>
           is_begun = trays.pieces_in(sheet, :second)
             .any(at => sheet.entries[at].is_begun(sheet.measurements()))
           if is_begun { "Back to the second sample" } else { "Pull {sheet.scheme().second} more" }
@@ -86,7 +118,7 @@ pub view Bench(sheet: Sheet, children: view()) {
         </div>
         <Pallet sheet={sheet}/>
       </div>
-      <PiecePanel sheet={sheet} at={@selected} on.done={pass_and_move_on([@selected])}/>
+      <PiecePanel sheet={sheet} at={@selected} on.done={finish_piece()}/>
     </div>
   </main>
 }

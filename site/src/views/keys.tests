@@ -1,5 +1,5 @@
-import test_tabs { css }
-import ../helpers { cartons, start_sheet }
+import test_tabs { BrowserTab, css }
+import ../helpers { cartons, draw_lot, find_good, measure, start_sheet, verdict, with_hinge_listed }
 
 with test_tabs
 
@@ -30,4 +30,47 @@ test "a key that's held down passes just one piece" {
   tab.key_repeat("enter")
   tab.key_up("enter")
   expect tab.is_visible("48 pieces still to examine.")
+}
+
+// Presses each character's key, with a semicolon for Enter.
+fn key_in(tab: BrowserTab, keys: Str) {
+  for key in keys.chars {
+    tab.press(if key == ';' { "enter" } else { "{key}" })
+  }
+}
+
+test "both measured samples are entered from the keyboard alone" {
+  set_time_limit(120s)
+  tab = with_hinge_listed()
+  draw_lot(tab, 100)
+  key_in(tab, "76;10;0.1;;76.1;11;0.2;075.9;12;0;1;76;13;0.3;;76;14;0.1;;;0")
+  expect tab.texts(css("[role=tab]")) == ["First sample 5/5", "Second sample 0/5"]
+  expect tab.texts(css(".count")) == ["1 piece", "0 pieces", "0 pieces"]
+  tab.press("tab")
+  key_in(tab, ";" + "76;10;0.1;;".repeat(5))
+  expect verdict(tab)
+    == "Accept the lot: Both samples are complete, and together they're within the limits."
+}
+
+test "M goes to the readings, where what's typed replaces what was there" {
+  set_time_limit(120s)
+  tab = with_hinge_listed()
+  draw_lot(tab, 100)
+  find_good(tab, 5)
+  tab.press("left")
+  key_in(tab, "m76.1;9;;")
+  expect ["Length", "Plating", "Pin play"].map(field => tab.value(field)) == ["76.1", "9", "0.1"]
+  expect tab.is_focused(css("#verdict")) and tab.is_visible("Accept the lot")
+}
+
+test "a key that's held down doesn't run on into the next piece's readings" {
+  tab = with_hinge_listed()
+  draw_lot(tab, 100)
+  measure(tab)
+  key = each("0", "enter")
+  tab.key_down(key)
+  for _ in 0..5 { tab.key_repeat(key) }
+  tab.key_up(key)
+  expect tab.is_focused("Length") and tab.value("Length") == ""
+  expect verdict(tab) == "No verdict yet: 4 pieces still to examine."
 }

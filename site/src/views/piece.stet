@@ -14,18 +14,22 @@ pub fn unlisted_fault(severity: Severity) -> Fault {
 
 pub view PiecePanel(sheet: Sheet, at: Size, on.done) {
   live entry = sheet.entries[at]
-  live is_measured = not sheet.measurements().is_empty()
   live checklist = sheet.requirements?.checklist else store.plan.checklist
 
   fn apply(change: Change) { store.apply(sheet.number, [change]) }
+
+  fn leave_the_readings() {
+    changed = store.find(sheet.number) else return
+    Window.focus(if is_last_done(changed, at) { "verdict" } else { "next" })
+  }
 
   <aside id="piece" class="card stack" aria-label="The chosen piece">
     <div aria-live="polite">
       <h2>{wording.piece_name(sheet.picks[at])}</h2>
       <p class="muted counted">{describe(sheet, at)}</p>
     </div>
-    if @is_measured {
-      <Readings sheet={sheet} at={at} on.done={Window.focus("next")}/>
+    if sheet.is_measured() {
+      <Readings sheet={sheet} at={at} on.done={leave_the_readings()}/>
     }
     for severity in Severity.all {
       <FaultSection
@@ -38,7 +42,7 @@ pub view PiecePanel(sheet: Sheet, at: Size, on.done) {
     <input
       key={at}
       aria-label="Note"
-      placeholder={if @is_measured { "Note" } else { "Note or measurement" }}
+      placeholder={if sheet.is_measured() { "Note" } else { "Note or measurement" }}
       value={@entry.note}
       on.input={apply(:note(at, value))}
     />
@@ -46,7 +50,7 @@ pub view PiecePanel(sheet: Sheet, at: Size, on.done) {
       <button
         id="next"
         class="next"
-        disabled={sheet.is_examined(at) and trays.next_unfinished(sheet, at) is none}
+        disabled={is_last_done(sheet, at)}
         on.keydown.enter={if event.repeat { event.prevent_default() }}
         // The first half of a double click has moved on, to a piece that nobody has looked at.
         on.click={if event.click_count <= 1 { on.done() }}
@@ -62,8 +66,12 @@ pub view PiecePanel(sheet: Sheet, at: Size, on.done) {
       </button>
     </div>
     if wording.lack(sheet, at) is some(lack) { <p class="lacks">"This piece lacks {lack}."</p> }
-    <KeyHelp/>
+    <KeyHelp is_measured={sheet.is_measured()}/>
   </aside>
+}
+
+fn is_last_done(sheet: Sheet, at: Size) -> Bool {
+  sheet.is_examined(at) and trays.next_unfinished(sheet, at) is none
 }
 
 fn describe(sheet: Sheet, at: Size) -> Text {

@@ -10,7 +10,12 @@ import ./gauges { SheetGauges }
 pub view VerdictCard(sheet: Sheet, children: view()) {
   live verdict = sheet.verdict()
 
-  <div id="verdict" class="card stack verdict" data-tone={tone(@verdict)}>
+  <div
+    id="verdict"
+    class="card stack verdict"
+    data-tone={tone(@verdict)}
+    tabindex={if sheet.is_measured() { -1 }}
+  >
     <div class="row">
       <div role="status">
         <h2 class={tone(@verdict)}>{headline(@verdict)}</h2>
