@@ -1,5 +1,9 @@
 // Steps that the page tests share.
+import json
 import test_tabs { BrowserTab, css, open_tab }
+import ./rules/measurement_draft { MeasurementDraft }
+import ./rules/part_draft { PartDraft }
+import ./rules/standard_plan { standard_plan }
 
 pub const unreadable_warning =
   "Some saved data couldn't be read, so check the plan and the supplier's results."
@@ -114,3 +118,28 @@ pub fn find_good(tab: BrowserTab, count: Int) {
 pub fn verdict(tab: BrowserTab) -> Text { tab.texts(css(".verdict h2, .reason")).join(": ") }
 
 pub const accepted_on_first = "Accept the lot: The first sample is complete, and within its limits."
+
+// Ten measurements, among them one with a long name and one with an unbroken name.
+pub fn ten_names() -> List<Text> {
+  var names: List<Text> = ["Distance between the two outer screw holes", "W".repeat(30)]
+  for number in 3..=10 { names.push("Hole {number}") }
+  names
+}
+
+// Lists Hinge with those, and the longest limits. Typing them all would be slow in Chromium.
+pub fn with_ten_measurements() -> BrowserTab {
+  measurements = ten_names().map(name => MeasurementDraft {
+    name,
+    unit: "mm",
+    severity: :critical,
+    lower: "-999999.9998",
+    upper: "999999.9998",
+  })
+
+  draft = PartDraft { name: "Hinge", checklist: standard_plan().checklist, measurements }
+  part = draft.checked(Map(), none) catch _ { panic("the part is sound") }
+  tab = open_tab("/")
+  tab.store_file("parts/hinge", json.encode(part).bytes)
+  tab.reload()
+  tab
+}

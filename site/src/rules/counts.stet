@@ -1,5 +1,7 @@
 // The figures on the verdict card and the record, which have to be those that the verdict rests on.
-import ./faults { Entry, Grade, Severity, Tally, tally }
+import ./amounts { Amount }
+import ./faults { Grade, Severity, Tally, tally }
+import ./measurements { Measurement }
 import ./sheet { Sheet }
 import ./trays { Tray, graded, in_order, in_use, pieces_in, required }
 import ./verdict { Stage }
@@ -128,11 +130,47 @@ pub proof fn the_trays_add_up(sheet: Sheet, grade: Grade) {
   }
 }
 
-// The pieces that the record lists, which are those with a fault or a note.
+// How many pieces on the whole sheet are counted under a fault, but haven't been fully examined.
+pub fn faulty_and_unfinished(sheet: Sheet) -> Size {
+  measurements = sheet.measurements()
+  sheet.entries.count(
+    entry => entry.grade(measurements) is :faulty(_) and not entry.is_examined(measurements)
+  )
+}
+
+pub data Summary { readings: Size, lowest: Amount?, highest: Amount?, outside: Size }
+
+// One measurement's readings over the whole sheet, including any that are set aside.
+pub fn summary(sheet: Sheet, measurement: Measurement) -> Summary {
+  spec quantity = measurement.quantity
+  claim result.readings == sheet.entries.count(entry => entry.reading(quantity) is not none)
+  claim result.outside == sheet.entries.count(entry => entry.is_outside(measurement))
+  claim every entry in sheet.entries {
+    if entry.reading(quantity) is some(value) {
+      result.lowest is some(low) and result.highest is some(high) and low <= value <= high
+    }
+  }
+
+  claim every end in [result.lowest, result.highest] {
+    end is none or any entry in sheet.entries { entry.reading(quantity) == end }
+  }
+
+  values = sheet.entries.filter_map(entry => entry.reading(measurement.quantity))
+  Summary {
+    readings: values.size,
+    lowest: values.min(),
+    highest: values.max(),
+    outside: values.count(value => not measurement.allows(value)),
+  }
+}
+
+// The pieces that the record lists, which are those with a fault, ticked or measured, or a note.
 pub fn with_findings(sheet: Sheet) -> List<Size> {
   claim every at: Size {
-    has_finding =
-      sheet.entries.get(at) is some(entry) and (entry.faults.size > 0 or not entry.note.is_blank())
+    has_finding = sheet.entries.get(at) is some(entry)
+      and (entry.faults.size > 0
+        or not entry.note.is_blank()
+        or any it in sheet.measurements() { entry.is_outside(it) })
     result.count_of(at) == if has_finding { 1 } else { 0 }
   }
 
@@ -146,7 +184,5 @@ pub fn with_findings(sheet: Sheet) -> List<Size> {
     trays.each_piece_is_in_one_tray(sheet, at)
   }
 
-  shown.filter(
-    at => not (sheet.entries[at].faults.is_empty() and sheet.entries[at].note.is_blank())
-  )
+  shown.filter(at => sheet.grade(at) is :faulty(_) or not sheet.entries[at].note.is_blank())
 }

@@ -15,6 +15,8 @@ main { max-width: 56rem; margin-inline: auto }
 h1 { margin: 0; font: 700 2.25rem var(--font-stencil) }
 h2.eyebrow { margin-top: 1rem }
 p { margin: 0 }
+.record :global(.left-unfinished) { margin: 0 }
+.record :global(.findings td:last-child) { white-space: pre-line }
 
 .stamp {
   padding: 0.3rem 1rem;
@@ -44,10 +46,14 @@ dd { margin: 0; font-weight: 600 }
 
 @media screen and (width < 40rem) {
   dl { grid-template-columns: repeat(2, minmax(0, 1fr)) }
+  .record :global(.findings td:last-child) { grid-column: 1 / -1; flex-basis: 100% }
 }
 
 @media print {
   .actions { display: none }
   .record { padding: 0.5rem; border: 0; box-shadow: none }
   .record :global(.findings tr > :not(:last-child)) { white-space: nowrap }
+  .record :global(.measured :is(th, td)) { padding-inline: 0.25rem; font-size: min(0.8125rem, 2.2vw) }
+  .record :global(.measured tr > :nth-child(-n + 2)) { min-width: 7.25em }
+  .record :global(.measured tr > :nth-child(n + 3)) { white-space: nowrap }
 }

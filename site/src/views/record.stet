@@ -5,7 +5,7 @@ import ../rules/sheet { Record, Sheet }
 import ../rules/trays
 import ../store
 import ../wording
-import ./record_tables { CountsTable, FindingsTable }
+import ./record_tables { CountsTable, FindingsTable, MeasurementsTable }
 import ./verdict_card
 
 pub view IssuedRecord(sheet: Sheet) {
@@ -38,6 +38,10 @@ pub view IssuedRecord(sheet: Sheet) {
       <p class="reason">{verdict_card.reason(sheet)}</p>
       <verdict_card.SetAside sheet={sheet}/>
       <CountsTable sheet={sheet}/>
+      if sheet.is_measured() {
+        <h2 class="eyebrow">"Measurements, over the whole sheet"</h2>
+        <MeasurementsTable sheet={sheet}/>
+      }
       <h2 class="eyebrow">"Findings"</h2>
       <FindingsTable sheet={sheet}/>
       for at, earlier in sheet.records[..sheet.records.size - 1] key at {
