@@ -79,6 +79,8 @@ pub type Sheet {
   }
   // Nothing changes the draw, and that goes for any method that's added later.
   claim every method { @picks == old @picks and @lot == old @lot }
+  // Only a change that's applied to this very sheet gives it other requirements.
+  claim every method except [apply] { @requirements == old @requirements }
 
 pub Sheet is Json {
   is_saved = true
@@ -169,6 +171,9 @@ fn measurements_of(requirements: Requirements?) -> [Measurement] {
 }
 
 pub fn Sheet.measurements(self) -> [Measurement] { measurements_of(@requirements) }
+
+// The faults to look for, where `usual` are the plan's.
+pub fn Sheet.checklist(self, usual: [Fault]) -> List<Fault> { @requirements?.checklist else usual }
 
 pub fn Sheet.is_measured(self) -> Bool { not @measurements().is_empty() }
 
@@ -319,11 +324,12 @@ pub type Change =
   | clear(at: Size)
   | note(at: Size, text: Text)
   | correct(delivery: Delivery, history: History)
+  | adopt(requirements: Requirements)
 
 spec fn Change.is_about(self, piece: Int) -> Bool {
   match self {
     :toggle(at, _) | :pass(at) | :measure(at, _, _) | :clear(at) | :note(at, _) => at == piece
-    :correct(_, _) => false
+    :correct(_, _) | :adopt(_) => false
   }
 }
 
@@ -347,7 +353,7 @@ spec fn Change.turns(self, was: Entry, now: Entry) -> Bool {
     }
     :clear(_) => now == Entry {}
     :note(_, text) => now == Entry { ..was, note: text }
-    :correct(_, _) => now == was
+    :correct(_, _) | :adopt(_) => now == was
   }
 }
 
@@ -364,9 +370,11 @@ pub fn Sheet.apply(edit self, change: Change) {
     }
   }
 
-  // Correcting the details changes only those, and a change to a piece leaves them alone.
+  // New details or requirements change only those, and a change to a piece leaves them alone.
   claim if old @is_open and change is :correct(delivery, history) {
     identical(self, Sheet { ..old self, delivery, history })
+  } else if old @is_open and change is :adopt(requirements) {
+    identical(self, Sheet { ..old self, requirements })
   } else {
     identical(self, Sheet { ..old self, entries: @entries })
   }
@@ -401,7 +409,15 @@ pub fn Sheet.apply(edit self, change: Change) {
     :clear(at) => @entries[at] = Entry {}
     :note(at, text) => @entries[at].note = text
     :correct(delivery, history) => (@delivery, @history) = (delivery, history)
+    :adopt(requirements) => @requirements = requirements
   }
+}
+
+// The sheet as it would be, so that a verdict can be told before it's made so.
+pub fn Sheet.after(self, changes: [Change]) -> Sheet {
+  var changed = copy self
+  for change in changes { changed.apply(change) }
+  changed
 }
 
 // Does nothing if the sheet is already closed, or if the record doesn't fit it. Another tab may

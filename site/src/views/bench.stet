@@ -7,6 +7,7 @@ import ../store
 import ./cartons { Carton, Pallet, Unfinished }
 import ./issue { IssueButton }
 import ./keys
+import ./offer { Offer }
 import ./piece { PiecePanel, unlisted_fault }
 import ./readings { focus_reading }
 import ./verdict_card { VerdictCard }
@@ -86,6 +87,7 @@ pub view Bench(sheet: Sheet, children: view()) {
         " The acceptance counts for {sheet.delivery.supplier} until the record is issued again."
       </p>
     }
+    <Offer sheet={sheet}/>
     <VerdictCard sheet={sheet}>
       if sheet.verdict() == :unfinished(:second) and @tray != :second {
         <button class="primary" on.click={start_second_sample()}>

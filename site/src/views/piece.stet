@@ -14,7 +14,7 @@ pub fn unlisted_fault(severity: Severity) -> Fault {
 
 pub view PiecePanel(sheet: Sheet, at: Size, on.done) {
   live entry = sheet.entries[at]
-  live checklist = sheet.requirements?.checklist else store.plan.checklist
+  live checklist = sheet.checklist(store.plan.checklist)
 
   fn apply(change: Change) { store.apply(sheet.number, [change]) }
 

@@ -62,4 +62,9 @@ test "a record from before there were parts opens as it was, even once its part 
   expect tab.count(css(".record table")) == 2 and not tab.has_text(css(".record"), "Length")
   expect rows(tab, ".counts")
     == ["First sample | 5 | 0 | 4 | 1 | 0 | 0", "Second sample | 5 | 0 | 5 | 0 | 0 | 0"]
+
+  tab.click("Reopen to correct")
+  expect tab.is_visible("Accept the lot") and tab.count(css(".reading")) == 0
+  expect tab.texts(css(".foretold"))
+    == ["The verdict will be: No verdict yet. 5 pieces still to examine."]
 }

@@ -58,6 +58,13 @@ table tone(verdict: Verdict) -> Literal {
   :rejected(_, _)      => "danger"
 }
 
+// `changed` is the sheet as it will be, if the clerk goes ahead.
+pub view Foretold(changed: Sheet) {
+  <p class="foretold">
+    "The verdict will be: " <strong>"{headline(changed.verdict())}."</strong> " {reason(changed)}"
+  </p>
+}
+
 pub fn reason(sheet: Sheet) -> Text {
   left = pieces(left_to_examine(sheet))
   match sheet.verdict() {
