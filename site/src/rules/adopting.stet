@@ -4,6 +4,22 @@ import ./names { name_key }
 import ./parts { Part, Requirements, find_part }
 import ./sheet { Sheet }
 
+// The requirements that come with correcting the sheet's part to `name`, or none if it keeps its
+// own.
+pub fn brought_by(name: Str, sheet: Sheet, listed: Map<Text, Part>) -> Requirements? {
+  claim if name_key(name) == name_key(sheet.delivery.part) {
+    result is none
+  } else {
+    result == listed.get(name_key(name))?.requirements
+  }
+
+  if is_other_part(name, sheet) { find_part(listed, name)?.requirements } else { none }
+}
+
+pub fn is_other_part(name: Str, sheet: Sheet) -> Bool {
+  name_key(name) != name_key(sheet.delivery.part)
+}
+
 // Its part's requirements, if they differ from its own in more than their order. `usual` are the
 // plan's faults.
 pub fn on_offer(sheet: Sheet, listed: Map<Text, Part>, usual: [Fault]) -> Requirements? {

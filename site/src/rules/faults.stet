@@ -65,6 +65,11 @@ pub fn Entry.unmeasured(self, measurements: [Measurement]) -> List<Measurement> 
   measurements.filter(it => @reading(it.quantity) is none)
 }
 
+// How many of its readings are kept from other requirements, and count for nothing.
+pub fn Entry.spare_readings(self, measurements: [Measurement]) -> Size {
+  @readings.count(reading => measurements.all(it => it.quantity != reading.quantity))
+}
+
 pub fn Entry.is_begun(self, measurements: [Measurement]) -> Bool {
   @is_looked_over() or measurements.any(it => @reading(it.quantity) is not none)
 }

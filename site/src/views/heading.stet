@@ -2,12 +2,14 @@
 import icons { Icon }
 import router
 import widgets/dialog
+import ../rules/adopting
 import ../rules/drafts { DeliveryDraft }
-import ../rules/sheet { Sheet, scheme_of }
+import ../rules/sheet { Change, Sheet, scheme_of }
 import ../rules/suppliers
 import ../store
 import ../wording
 import ./delivery_fields { DeliveryFields, SupplierResults }
+import ./verdict_card { Foretold }
 
 fn cost_of_deleting(sheet: Sheet) -> Text {
   supplier = sheet.delivery.supplier
@@ -78,10 +80,17 @@ view Correction(sheet: Sheet, on.close) {
   live corrected = @draft.correcting(@as_opened, sheet, @earlier)
   live level = @corrected.1.standing(sheet.switching).level
   live newest = suppliers.sheets_of(store.sheets, @draft.delivery.supplier).last()?.number else 0
+  live part = @corrected.0.part
+  live brought = adopting.brought_by(@part, sheet, store.listed_parts)
+
+  fn changes() -> List<Change> {
+    var all: List<Change> = [:correct(@corrected.0, @corrected.1)]
+    if @brought is some(requirements) { all.push(:adopt(requirements)) }
+    all
+  }
 
   fn save() {
-    (delivery, history) = @corrected
-    store.apply(sheet.number, [:correct(delivery, history)])
+    store.apply(sheet.number, changes())
     on.close()
   }
 
@@ -98,6 +107,18 @@ view Correction(sheet: Sheet, on.close) {
           " Later inspections follow the results on {wording.sheet_name(@newest)}, so correct those too."
         }
       </p>
+      if adopting.is_other_part(@part, sheet) and not @part.is_blank() {
+        <div class="alert new-part" role="status">
+          <div>
+            if @brought is none {
+              <p>"{@part.trim()} isn't listed, so the sheet keeps its own requirements."</p>
+            } else {
+              <p>"{@part.trim()} is listed, so the sheet will take its requirements."</p>
+            }
+            <Foretold changed={sheet.after(changes())}/>
+          </div>
+        </div>
+      }
       <footer>
         <button type="button" on.click={on.close()}>"Cancel"</button>
         <button class="primary">"Save"</button>

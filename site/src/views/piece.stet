@@ -14,6 +14,7 @@ pub fn unlisted_fault(severity: Severity) -> Fault {
 
 pub view PiecePanel(sheet: Sheet, at: Size, on.done) {
   live entry = sheet.entries[at]
+  live spare = @entry.spare_readings(sheet.measurements())
   live checklist = sheet.checklist(store.plan.checklist)
 
   fn apply(change: Change) { store.apply(sheet.number, [change]) }
@@ -66,6 +67,11 @@ pub view PiecePanel(sheet: Sheet, at: Size, on.done) {
       </button>
     </div>
     if wording.lack(sheet, at) is some(lack) { <p class="lacks">"This piece lacks {lack}."</p> }
+    if @spare > 0 {
+      <small class="muted spare">
+        "Kept from other requirements, and not counted: {@spare.with_noun("reading", "readings")}."
+      </small>
+    }
     <KeyHelp is_measured={sheet.is_measured()}/>
   </aside>
 }

@@ -1,0 +1,2 @@
+.new-part { overflow-wrap: anywhere }
+.new-part :global(p) { margin: 0 }
