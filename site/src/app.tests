@@ -1,6 +1,7 @@
 import test_tabs { BrowserTab, css, open_tab, wait }
 import ./helpers {
-  enter_delivery, issue_record, pass_the_rest, rows, start_sheet, unreadable_warning,
+  draw_lot, enter_delivery, issue_record, pass_the_rest, rows, start_sheet, unreadable_warning,
+  with_ten_measurements,
 }
 
 with test_tabs
@@ -48,6 +49,14 @@ test "random use doesn't break the first screen" {
 test "random use doesn't break the register" {
   set_time_limit(120s)
   wander_from("/sheets")
+}
+
+test "random use doesn't break the parts, or a sheet with measurements" {
+  set_time_limit(120s)
+  tab = with_ten_measurements()
+  draw_lot(tab, 100)
+  tab.visit(each("/parts", "/sheets/1"))
+  tab.run_random_steps(60)
 }
 
 test "the largest samples can be drawn, entered and issued" {

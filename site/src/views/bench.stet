@@ -24,6 +24,7 @@ pub view Bench(sheet: Sheet, children: view()) {
 
   fn choose(at: Size) {
     @selected = at
+    Window.scroll("piece", 0, 0)
     Window.scroll_into_view("piece")
   }
 

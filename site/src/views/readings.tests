@@ -1,7 +1,7 @@
 import test_tabs { BrowserTab, css, open_tab, wait }
 import ../helpers {
   accepted_on_first, cartons, choose, draw_lot, find_good, measure, pass_the_rest, verdict,
-  with_hinge_listed,
+  ten_names, with_hinge_listed, with_ten_measurements,
 }
 
 with test_tabs
@@ -135,4 +135,24 @@ test "two tabs can measure one piece" {
   for each_tab in [tab, other] {
     expect each_tab.value("Length") == "75.9" and each_tab.value("Plating") == "9"
   }
+}
+
+test "ten readings are entered on a phone, and the next piece's name is then in sight" {
+  set_time_limit(120s)
+  tab = with_ten_measurements()
+  (width, height) = each((360, 740), (1280, 600))
+  tab.resize(width, height)
+  draw_lot(tab, 100)
+  for name in ten_names() {
+    field = tab.bounding_box(name)
+    expect tab.is_focused(name) and not field.overlaps(tab.bounding_box(css("nav")))
+    tab.paste(name, "-999999.9999")
+    tab.press("enter")
+  }
+
+  expect not tab.overflows_horizontally(css("html, .reading input"))
+  tab.click("No faults")
+  expect tab.is_focused(ten_names()[0])
+  bar = tab.bounding_box(css(".shell > header"))
+  expect tab.bounding_box(css("#piece h2")).y >= max(bar.height, tab.bounding_box(css("#piece")).y)
 }
