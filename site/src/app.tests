@@ -1,8 +1,17 @@
+import json
 import test_tabs { BrowserTab, css, open_tab, wait }
 import ./helpers {
   draw_lot, enter_delivery, issue_record, pass_the_rest, rows, start_sheet, unreadable_warning,
-  with_ten_measurements,
+  verdict, widest_part, with_ten_measurements,
 }
+import ./rules/amounts { Amount }
+import ./rules/draw { Lot }
+import ./rules/faults { Fault }
+import ./rules/plan { Band, Bands, Plan }
+import ./rules/scheme { Limits, Scheme }
+import ./rules/sheet { Arrival, Delivery, Sheet }
+import ./rules/standard_plan { standard_plan }
+import ./rules/switching { History }
 
 with test_tabs
 
@@ -78,6 +87,47 @@ test "the largest samples can be drawn, entered and issued" {
   tab.click("Reopen to correct")
   issue_record(tab)
   expect tab.is_visible("Revision 2")
+}
+
+// Both samples have 500 pieces with ten readings each, and only the last piece's pass is missing.
+fn largest_measured_sheet() -> Sheet {
+  limits = Limits { accept: 0, reject: 2, accept_both: 1 }
+  scheme = Scheme { first: 500, second: 500, major: limits, minor: limits }
+  band = Band { from: 1, cartons: 100, reduced: scheme, normal: scheme, tightened: scheme }
+  arrival = Arrival {
+    delivery: Delivery { supplier: "Acme", part: "Hinge" },
+    lot: Lot { size: 1_000_000_000, per_carton: 1 },
+    history: History {},
+    requirements: widest_part().requirements,
+  }
+
+  var sheet = Sheet(1, arrival, Plan { ..standard_plan(), bands: Bands(band) }, Clock.now(), 7)
+  for at in 0..1000 {
+    for it in copy sheet.measurements() { sheet.apply(:measure(at, it.quantity, Amount(at))) }
+    if at < 999 { sheet.apply(:pass(at)) }
+  }
+
+  sheet.apply(:toggle(0, Fault { severity: :minor, name: "Burr" }))
+  sheet
+}
+
+fn open_largest() -> BrowserTab {
+  tab = with_ten_measurements()
+  tab.store_file("sheets/1", json.encode(largest_measured_sheet()).bytes)
+  tab.visit("/sheets/1")
+  tab
+}
+
+test "the largest samples can be finished and issued with ten measurements" {
+  set_time_limit(120s)
+  tab = open_largest()
+  expect verdict(tab).ends_with("Both now count together. 1 piece still to examine.")
+  tab.type("Hole 10", "-1")
+  for _ in 0..2 { tab.press("enter") }
+  issue_record(tab)
+  expect rows(tab, ".counts")
+    == ["First sample | 500 | 0 | 499 | 1 | 0 | 0", "Second sample | 500 | 0 | 500 | 0 | 0 | 0"]
+  expect rows(tab, ".measured")[9].ends_with("| 1000 | -1 | 998 | 0")
 }
 
 test "every field of a delivery, a piece and the plan's rules outlasts a reload" {

@@ -3,6 +3,7 @@ import json
 import test_tabs { BrowserTab, css, open_tab }
 import ./rules/measurement_draft { MeasurementDraft }
 import ./rules/part_draft { PartDraft }
+import ./rules/parts { Part }
 import ./rules/standard_plan { standard_plan }
 
 pub const unreadable_warning =
@@ -126,8 +127,8 @@ pub fn ten_names() -> List<Text> {
   names
 }
 
-// Lists Hinge with those, and the longest limits. Typing them all would be slow in Chromium.
-pub fn with_ten_measurements() -> BrowserTab {
+// Hinge with those, and the longest limits. Typing them all would be slow in Chromium.
+pub fn widest_part() -> Part {
   measurements = ten_names().map(name => MeasurementDraft {
     name,
     unit: "mm",
@@ -137,9 +138,12 @@ pub fn with_ten_measurements() -> BrowserTab {
   })
 
   draft = PartDraft { name: "Hinge", checklist: standard_plan().checklist, measurements }
-  part = draft.checked(Map(), none) catch _ { panic("the part is sound") }
+  draft.checked(Map(), none) catch _ { panic("the part is sound") }
+}
+
+pub fn with_ten_measurements() -> BrowserTab {
   tab = open_tab("/")
-  tab.store_file("parts/hinge", json.encode(part).bytes)
+  tab.store_file("parts/hinge", json.encode(widest_part()).bytes)
   tab.reload()
   tab
 }
