@@ -52,12 +52,24 @@ pub fn Entry.measure(edit self, quantity: Quantity, value: Amount?) {
 }
 
 pub fn Entry.is_outside(self, measurement: Measurement) -> Bool {
+  claim match @reading(measurement.quantity) {
+    some(value) =>
+      result == (value < (measurement.lower else value) or value > (measurement.upper else value))
+    none => not result
+  }
+
   @reading(measurement.quantity) is some(value) and not measurement.allows(value)
 }
 
 pub fn Entry.is_looked_over(self) -> Bool { @is_passed or not @faults.is_empty() }
 
 pub fn Entry.is_examined(self, measurements: [Measurement]) -> Bool {
+  spec has_all = every it in measurements {
+    any reading in @readings { reading.quantity == it.quantity }
+  }
+
+  claim result == (has_all and (@is_passed or @faults.size > 0))
+
   @is_looked_over() and measurements.all(it => @reading(it.quantity) is not none)
 }
 
@@ -75,6 +87,12 @@ pub fn Entry.is_begun(self, measurements: [Measurement]) -> Bool {
 }
 
 pub fn Entry.is_blank(self, measurements: [Measurement]) -> Bool {
+  spec has_none = every it in measurements {
+    every reading in @readings { reading.quantity != it.quantity }
+  }
+
+  claim result == (has_none and not @is_passed and @faults.is_empty() and @note.is_empty())
+
   @note.is_empty() and not @is_begun(measurements)
 }
 

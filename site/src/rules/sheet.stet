@@ -170,7 +170,11 @@ fn measurements_of(requirements: Requirements?) -> [Measurement] {
   if requirements is some(own) { own.measurements } else { [] }
 }
 
-pub fn Sheet.measurements(self) -> [Measurement] { measurements_of(@requirements) }
+pub fn Sheet.measurements(self) -> [Measurement] {
+  claim if @requirements is some(own) { result == own.measurements } else { result.is_empty() }
+
+  measurements_of(@requirements)
+}
 
 // The faults to look for, where `usual` are the plan's.
 pub fn Sheet.checklist(self, usual: [Fault]) -> List<Fault> { @requirements?.checklist else usual }
@@ -204,7 +208,12 @@ pub fn examined_in(entries: [Entry], measurements: [Measurement]) -> Size {
   entries.find_where(entry => not entry.is_examined(measurements)) else entries.size
 }
 
-pub fn Sheet.examined(self) -> Size { examined_in(@entries, @measurements()) }
+pub fn Sheet.examined(self) -> Size {
+  claim result <= @entries.size and @has_finished(result)
+  claim result == @entries.size or not @has_finished(result + 1)
+
+  examined_in(@entries, @measurements())
+}
 
 // Whether each of the first `count` pieces has all its readings, and has been passed or ticked.
 spec fn Sheet.has_finished(self, count: Int) -> Bool {
@@ -236,6 +245,17 @@ pub fn Sheet.verdict(self) -> Verdict {
   claim if result.stage() == :second { @has_finished(@scheme().first) }
   claim if (any entry in @entries { entry.has(:critical, @measurements()) }) {
     result is :rejected(_, :critical)
+  }
+
+  // No lot gets past with a critical reading beyond a limit, whatever else was said of its piece.
+  claim every entry in @entries {
+    every it in @measurements() {
+      if it.severity == :critical
+          and entry.reading(it.quantity) is some(value)
+          and result is not :rejected(_, _) {
+        value >= (it.lower else value) and value <= (it.upper else value)
+      }
+    }
   }
 
   // Known faults reject the lot wherever they are on the sheet, even with pieces unexamined.
