@@ -1,5 +1,7 @@
 import test_tabs { BrowserTab, css, open_tab, wait }
-import ../helpers { add_measurement, list_part, rows, with_hinge_listed }
+import ../helpers {
+  add_measurement, draw_lot, find_good, issue_record, list_part, rows, with_hinge_listed,
+}
 
 with test_tabs
 
@@ -98,6 +100,39 @@ test "two tabs that edit one part both keep their change, unless it has gone" {
   wait(1s)
   tab.click("Save")
   expect problem(tab) == ["This part has been renamed or removed in another tab."]
+}
+
+test "nothing that's done on Parts touches a drawn sheet or a record" {
+  tab = with_hinge_listed()
+  for is_issued in [true, false] {
+    draw_lot(tab, 100)
+    find_good(tab, 5)
+    if is_issued { issue_record(tab) }
+  }
+
+  wait(1s)
+  keys = ["sheets/1", "sheets/2"]
+  was = keys.map(key => tab.stored_file(key)?.text())
+  for control in ["Parts", "Edit Hinge", "Remove measurement 2"] { tab.click(control) }
+  tab.type("Upper limit of measurement 1", "75.9")
+  add_measurement(tab, "Width,mm,50")
+  for control in ["Save", "Edit Hinge"] { tab.click(control) }
+  tab.type("Part name", "Latch")
+  for control in ["Save", "Remove Latch", "Remove it"] { tab.click(control) }
+  list_part(tab, "Hinge", ["Length,mm,,1,Critical"])
+  wait(1s)
+  expect keys.map(key => tab.stored_file(key)?.text()) == was and not was.has(none)
+  tab.visit("/sheets/2")
+  expect tab.texts(css(".verdict h2")) == ["Accept the lot"]
+}
+
+test "a part is found again after a reload, whatever is in its name" {
+  name = each("Nut 1/2", "50%2F nut", "Öse..")
+  tab = open_tab("/")
+  list_part(tab, name, ["Bore,,1"])
+  tab.reload()
+  draw_lot(tab, 100, part: name)
+  expect tab.texts(css(".reading strong")) == ["Bore"]
 }
 
 test "a part that can't be read is owned up to, and the others are kept" {

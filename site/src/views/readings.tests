@@ -156,3 +156,13 @@ test "ten readings are entered on a phone, and the next piece's name is then in 
   bar = tab.bounding_box(css(".shell > header"))
   expect tab.bounding_box(css("#piece h2")).y >= max(bar.height, tab.bounding_box(css("#piece")).y)
 }
+
+test "a tap on Clear takes away a reading that's still being typed" {
+  set_time_limit(120s)
+  tab = with_ten_measurements()
+  draw_lot(tab, 100)
+  tab.click("Burr")
+  tab.type("Hole 3", "5")
+  tab.tap("Clear")
+  expect tab.value("Hole 3") == "" and tab.is_visible("Not examined yet.")
+}
