@@ -40,9 +40,9 @@ pub view Layout(children: view()) {
         "Some saved data couldn't be read, so check the plan and the supplier's results."
       </p>
     }
-    if store.has_unreadable_parts {
+    for name in store.unreadable_parts {
       <p class="alert warning" role="alert">
-        "A saved part couldn't be read, so check Parts before you draw."
+        "The saved part “{name}” couldn't be read, so it counts as unlisted until it's added again."
       </p>
     }
     children()

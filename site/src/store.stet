@@ -23,7 +23,7 @@ pub live has_unreadable = @saved_plan.is_unreadable
   or @saved_sheets.is_unavailable
   or not @saved_sheets.unreadable.is_empty()
 
-pub live has_unreadable_parts = not @saved_parts.unreadable.is_empty()
+pub live unreadable_parts = @saved_parts.unreadable
 
 pub live last_inspector = @saved_inspector.value
 pub live plan = @saved_plan.value

@@ -136,10 +136,13 @@ test "a part is found again after a reload, whatever is in its name" {
 }
 
 test "a part that can't be read is owned up to, and the others are kept" {
-  warning = "A saved part couldn't be read, so check Parts before you draw."
+  warning =
+    "The saved part “washer” couldn't be read, so it counts as unlisted until it's added again."
   tab = with_hinge_listed()
   expect not tab.is_visible(warning)
   tab.store_file("parts/washer", "damaged".bytes)
   tab.reload()
   expect tab.is_visible(warning) and cells(tab, 1) == ["Hinge"]
+  list_part(tab, "Washer", [])
+  expect not tab.is_visible(warning)
 }
