@@ -7,18 +7,18 @@ It's written in Stet, whose pages are experimental. The only browser that it has
 ## Using it
 
 1. On **Receive**, enter the delivery and the supplier's recent results, or press *Try it with 4,000 hinges*. Then draw the cartons.
-2. Pull the pieces that the sheet asks for. Tick each one's minor, major and critical faults, or press *No faults*. From the keyboard, 0 passes a piece, and 1, 2 and 3 tick a fault.
+2. Pull the pieces that the sheet asks for. Enter each one's readings, if its part has measurements. Tick its minor, major and critical faults, or press *No faults*. From the keyboard, 0 passes a piece, 1, 2 and 3 tick a fault, and M goes to the readings.
 3. The sheet accepts the lot, rejects it or asks for more pieces. Click any piece to correct it.
 4. Issue the record, and print it. It says how strict the next inspection should be, and the supplier's next sheet starts from there.
 
-**Register** lists every sheet. **Plan** has the sample sizes, limits, switching rules and faults to look for, all editable, and a chart of what the plan would let through. The starting plan is in the style of the published double sampling tables, but it isn't ISO 2859-1 or any other standard.
+**Register** lists every sheet. **Parts** gives a part its own faults and measurements. **Plan** has the sample sizes, limits, switching rules and faults to look for, all editable, and a chart of what the plan would let through. The starting plan is in the style of the published double sampling tables, but it isn't ISO 2859-1 or any other standard.
 
     stet run --watch    # serves it, and needs Node 22.15 or later
     stet prove          # proves the claims
     stet test           # runs the tests, some of them in Chromium
     stet release        # writes the site to site/dist
 
-Serve it at the top of a site that answers unknown paths, such as /sheets/1, with index.html. Everything that an earlier version saved still opens, but an earlier version can't read a sheet that this one has saved.
+Serve it at the top of a site that answers unknown paths, such as /sheets/1, with index.html. Everything that an earlier version saved still opens. Reload any tabs that are open when you release this one, and don't roll it back once parts are in use: the last version ignores a sheet's requirements and readings, and drops them if it saves that sheet.
 
 ## Parts and measurements
 
@@ -42,15 +42,18 @@ The examples are for 4,000 pieces on the starting plan.
 
 These are proved for every input, in site/src/rules. A proof covers the calls that return, and stops where a screen takes its answer.
 
-- **A piece with several faults counts once, under its worst.** (faults.stet)
-- **A lot is never accepted while a required piece is unexamined.** A piece starts unexamined, and stays so until that very piece is passed or given a fault. Only passing it makes it sound. No record that's in force accepts such a lot either. (sheet.stet)
+- **A piece with several faults counts once, under its worst,** whether they're ticked or measured. (faults.stet)
+- **A piece with a reading outside its sheet's limits always counts, once, at that measurement's grade or worse,** even if it's passed, unfinished or set aside. A reading on a limit is within it. (measurements.stet, faults.stet, sheet.stet, counts.stet)
+- **A lot is never accepted while a required piece lacks a reading, or has been neither passed nor ticked.** No record that's in force accepts such a lot either, and the second sample doesn't open while the first has such a piece. A piece starts blank. It's passed only by passing that very piece, and its readings change only when it's measured or cleared. (sheet.stet)
+- **A sheet's verdict and record rest on its own copy of the requirements.** That changes only when an open sheet is given others, which leaves the draw, the entries and the records as they were. A correction brings requirements exactly when it names a different part that's listed, and an open sheet has an offer whenever its part is listed with other measurements. That Parts writes to no sheet, the offer when only the faults differ, and the verdict that's told beforehand are only tested. (sheet.stet, adopting.stet)
+- A reading or a limit is taken exactly when it's a number in the allowed form, and has the value that was typed. A part that's saved has what was typed, and no other part's name. It has at most ten measurements, each with its own name and one or two limits in order. That a sensible part is accepted, and which reason a refusal gives, are only tested. (amounts.stet, measurement_draft.stet, part_draft.stet)
 - **Correcting an entry never changes the draw.** Nor does anything else that's done to a sheet. The verdict is worked out afresh from the entries, and a record that's in force agrees with them. (sheet.stet)
 - A change to one piece does just what was asked, and leaves every other entry alone. Correcting the details, issuing and reopening keep all the entries. A correction changes nothing in a signed record. (sheet.stet)
 - **No lot is accepted with more minor or major pieces than its level allows in all,** wherever they are on the sheet. That's what both samples may have together, or the only one if there's no second. Such a lot is rejected even with pieces unexamined, and no record that's in force accepts it. (sheet.stet)
 - A saved acceptance that breaks that rule opens as a reopened sheet, with its draw, entries and records as they were. No other sheet is reopened. (sheet.stet)
 - A lot is accepted, rejected or given a second sample exactly when its counts and limits say so. A critical fault always rejects it, and finding a fault on a sound piece never gets it accepted. (verdict.stet)
-- The samples that are laid out for the clerk have exactly the required pieces, each just once and under its own carton. Any other piece with an entry is set aside. A faulty one can reject the lot, but none calls for a second sample or stands in for a required piece. The pieces' order, and moving from one to the next, are only tested. (trays.stet, verdict.stet)
-- Each of the verdict card's counts is of the required pieces, or of the whole sheet where it says *in all*. Set against the limits beside them, they bear out the verdict. The record's rows add up to them in the same way, and its findings have each piece with a fault or a note just once. (counts.stet)
+- The samples that are laid out for the clerk have exactly the required pieces, each just once and under its own carton. Any other piece with a pass, a tick, a note or a reading that counts is set aside. A faulty one can reject the lot, but none calls for a second sample or stands in for a required piece. The pieces' order, and moving from one to the next, are only tested. (trays.stet, verdict.stet)
+- Each of the verdict card's counts is of the required pieces, or of the whole sheet where it says *in all*. Set against the limits beside them, they bear out the verdict. The record's rows add up to them in the same way, and its findings have each piece with a fault or a note just once. For each measurement, it has the whole sheet's number of readings, the lowest, the highest and how many are outside. Its count of unfinished faulty pieces, and what each finding says, are only tested. (counts.stet)
 - A draw has as many pieces as were asked for, each is in the lot, and none comes twice. That it's random, evenly spread and always finishes is only tested. (draw.stet)
 - Every lot size is in exactly one band of the plan. A sheet's samples are that band's for its level, cut short only so that they never add up to more than the lot. If the plan's limits wouldn't pass a sample that's all minor or all major, nor will a short sample's. Just how far they're scaled down is only tested. (plan.stet, scheme.stet, sheet.stet)
 - A scheme that's accepted has the numbers that were typed, and putting it in the plan changes no other level or band. That a sensible one is accepted is only tested. (scheme_draft.stet, plan.stet)
@@ -60,11 +63,11 @@ These are proved for every input, in site/src/rules. A proof covers the calls th
 - A rejection's record never eases inspection. Its next level is never reduced, nor easier than the lot's own, nor, unless it's a repeat, than the supplier's present one. Just after any record is issued, the supplier's next sheet starts from its next level, or for a repeat, from the level that it says applies now. Later lots, corrections, deletions, and edits to the plan or on Receive can move that. That a hold is no stricter than it has to be is only tested. (suppliers.stet)
 - The next sheet starts with the results that were entered by hand on the supplier's newest, the latest result of each of its sheets just once, and nothing else. Adding the clerk's edits to those, matching the supplier's name, the order of the records' results, and giving each sheet its own number are only tested. (suppliers.stet, carrying.stet)
 
-It's also proved, under Stet's experimental model of pages, that the functions that delete a sheet and remove a band are called only after a yes.
+It's also proved, under Stet's experimental model of pages, that the functions that delete a sheet, remove a band and remove a part are called only after a yes.
 
-**Checked as the page runs:** a saved sheet isn't read if its entries don't fit its draw or its record's verdict, and nor is a plan that leaves a lot size without a band. Every screen then has a warning. A saved draw isn't checked again for repeats, which only editing the browser's storage could put there.
+**Checked as the page runs:** a saved sheet isn't read if its entries don't fit its draw or its record's verdict, and nor is a plan that leaves a lot size without a band, or a part whose measurements break their rules. Every screen then has a warning. A saved draw isn't checked again for repeats, which only editing the browser's storage could put there.
 
-**Only tested:** that the screens show the proved pieces and counts, that each control passes on the right piece, sheet and plan, the starting plan's numbers, the chart, saving, the notice on a reopened acceptance, merging two tabs' edits, printing and the CSV.
+**Only tested:** that the screens show the proved pieces and counts, that each control passes on the right piece, sheet and plan, what an unfinished piece is said to lack, the focus, matching names, the starting plan's numbers, the chart, saving, the notice on a reopened acceptance, merging two tabs' edits, printing and the CSV.
 
 ## What was decided where the brief is silent
 
@@ -72,6 +75,13 @@ It's also proved, under Stet's experimental model of pages, that the functions t
 - The second sample opens once the first is complete, and comes from the same cartons. If those are too small, or the plan opens more cartons than the first sample has pieces, the others are drawn in reserve at the start. Both samples then count together, for minor and major alike.
 - Pieces that a correction leaves out of the sample are set aside. The verdict and the record say how many of each grade are faulty, and a grade's gauge includes them once the whole sheet has too many.
 - Unticking a piece's last fault leaves it unexamined. A double click or a held key passes one piece at most.
+- A reading may leave out the digits on one side of its point, as in .5, and spaces around it are ignored. A plus sign is refused. Emptying the field removes the reading. Trailing zeros aren't shown.
+- A refused reading stays in its field at Enter, and goes when the field is left. The reason names its piece, and stays until that measurement next takes an entry.
+- Enter goes to the next reading, and from the last to *No faults* or *Next piece*. Those go on to the next unfinished piece's first missing reading, even if this piece still lacks some. When the sample is done, the focus goes to the verdict.
+- A piece that nobody has begun is shown by its plain tile. One that's begun and unfinished has a marked corner, and is listed under the cartons with what it lacks.
+- Measurements' names are matched as parts' are, but a unit's case counts, since mΩ isn't MΩ. *Clear* also removes the readings that are kept from other requirements.
+- Respelling a sheet's part isn't a correction to a different one. Renaming a part on Parts leaves its sheets with an unlisted name. A sheet that was drawn before its part was listed gets the offer too, and requirements that differ only in order get none.
+- The record's count of unfinished faulty pieces includes those that are set aside.
 - If a lot is too small for its samples, they're cut short and their limits are scaled down. A sample has at most 500 pieces.
 - The lot size and packing are what the draw is made from, so they can't be corrected after it. Delete the sheet and start another. Its number isn't used again.
 - A saved band that's out of order still works, and Plan names it. It takes any edit that leaves no pair of numbers further out of order than it was. *Add a band* won't copy it until it's put right.
@@ -89,7 +99,7 @@ It's also proved, under Stet's experimental model of pages, that the functions t
 - A sheet that an earlier version left reopened doesn't say what was signed. It's taken to have the same supplier and results if it still has its hold, or if its results still lead to its record's next level.
 - Until the draw, the results on Receive follow the supplier's sheets, and keep whatever the clerk has added. One that she has removed comes back if those entered by hand change meanwhile. A half-filled form lasts until its tab is closed.
 - An issued record can be reopened, and is then issued as a revision. Its old result counts for the supplier until then. That goes for a saved acceptance that its set-aside faults have reopened too, and such a sheet says why it's open.
-- Tabs share their sheets. If two change one sheet at the same instant, the later save wins. A dialog saves only the parts that were changed in it, where a supplier with its results is one part, and so is a level's scheme.
+- Tabs share their sheets. If two change one sheet at the same instant, the later save wins. A dialog saves only the things that were changed in it, where a supplier with its results is one thing, and so are a level's scheme, a part's faults and a part's measurements.
 
 ## The code
 
@@ -97,6 +107,6 @@ site/src/rules has plain functions and their claims, site/src/store.stet has wha
 
 It uses Stet's look, data_table, icons, dialog, tabs, shortcuts and combobox. These parts were left:
 
-- data_table's grid, because a scheme's numbers are only valid together, so they're edited in one form.
+- data_table's grid, because a scheme's numbers are only valid together, as a part's measurements are, so they're edited in one form. Readings are entered a piece at a time, beside its faults.
 - toasts, because each change shows where it's made.
 - tooltips, because nothing on a dock's tablet should depend on hovering.
