@@ -53,6 +53,8 @@ pub fn counted(sheet: Sheet) -> Tally {
 }
 
 pub fn left_to_examine(sheet: Sheet) -> Size {
+  claim (result == 0) == (sheet.examined() >= required(sheet))
+
   sheet.entries[..required(sheet)].count(entry => not entry.is_examined(sheet.measurements()))
 }
 
@@ -94,6 +96,7 @@ pub proof fn the_counts_bear_out_the_verdict(sheet: Sheet, severity: Severity) {
     :rejected(_, cause) => rejects or cause != severity
   }
 
+  prove if sheet.verdict() is :unfinished(_) { sheet.examined() < required(sheet) }
   if sheet.verdict() is :rejected(stage, cause) { its_cause_is_over_a_limit(sheet, stage, cause) }
 }
 

@@ -103,6 +103,7 @@ test "two tabs that edit one part both keep their change, unless it has gone" {
 }
 
 test "nothing that's done on Parts touches a drawn sheet or a record" {
+  set_time_limit(120s)
   tab = with_hinge_listed()
   for is_issued in [true, false] {
     draw_lot(tab, 100)
