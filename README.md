@@ -30,6 +30,17 @@ Serve it at the top of a site that answers unknown paths, such as /sheets/1, wit
 - A sheet keeps the requirements that it was drawn with. Correcting it to a different listed part brings that part's, and an open sheet offers to take its own part's if they differ. Both say first what the verdict will be.
 - The draw, passes, ticks and notes outlast such a change. Readings with the same name and unit are judged afresh. The others count for nothing until their measurement returns.
 
+## Correcting the quantities
+
+*Correct details* takes the lot's size and packing too, on any open sheet. Before it's saved, it says how large the first sample will be and what the verdict will become, or why a number is refused.
+
+- A changed size takes the samples and limits that Plan now gives it, at the sheet's level. If only the packing changes, the sheet keeps its own.
+- Every pass, tick, reading and note stays with its own carton and piece. Pieces that have one fill the new samples first, in the order that they were drawn, and any that are left over are set aside.
+- **A piece that the corrected lot doesn't have is set aside too,** such as one from carton 17 of what's now ten cartons. Its faults count, but it can't stand in for a required piece, because a sample has to come from the lot. The dialog says so first.
+- The draw changes only as the corrected lot needs. Cartons that the clerk was asked to open come first, if the lot still has them. Others are drawn for those that it lacks, or if Plan opens more. Cartons that the lot has gained get the chance that a new draw would give them, so a corrected sheet may open more than Plan says.
+- Going back to quantities that the sheet had before brings back the draw that it had then.
+- The record gives the quantities that were first entered, if they differ from the present ones.
+
 ## Limits
 
 The examples are for 4,000 pieces on the starting plan.
@@ -83,17 +94,17 @@ It's also proved, under Stet's experimental model of pages, that the functions t
 - Respelling a sheet's part isn't a correction to a different one. Renaming a part on Parts leaves its sheets with an unlisted name. A sheet that was drawn before its part was listed gets the offer too, and requirements that differ only in order get none.
 - The record's count of unfinished faulty pieces includes those that are set aside.
 - If a lot is too small for its samples, they're cut short and their limits are scaled down. A sample has at most 500 pieces.
-- The lot size and packing are what the draw is made from, so they can't be corrected after it. Delete the sheet and start another. Its number isn't used again.
+- A deleted sheet's number isn't used again.
 - A saved band that's out of order still works, and Plan names it. It takes any edit that leaves no pair of numbers further out of order than it was. *Add a band* won't copy it until it's put right.
 - A level with no second sample has no *both pass up to*, so its *pass up to* is compared in that limit's place.
 - *Remove the band* asks first, and says which band will take over its lot sizes. The band is kept if another tab changes that before the yes. *Clear* acts at once.
-- A sheet keeps the samples and limits that it was drawn under. The next level follows the plan as it is when the record is issued.
+- A sheet keeps the samples and limits that it was drawn under, until its size is corrected. The next level follows the plan as it is when the record is issued.
 - Results are kept by supplier, and not by part, and case and extra spaces are ignored in names. Those entered by hand are taken from the supplier's newest sheet.
 - Results count in order of delivery, and not of signing, unless a rejection is held.
 - Results entered by hand stay with their sheet. They go if the only sheet that has them is deleted, after a warning.
 - A sheet that's corrected to another supplier takes its results from that supplier's earlier sheets. If neither name has one, it keeps its own.
 - A rejection that isn't a repeat leaves the supplier on the strictest of three levels at least: the one that the lot was inspected at, the supplier's present one, and the one that the rejection leads to from its own sheet's results. If it wouldn't when counted in its place, it's *held*: it counts after every sheet drawn so far, and shows as *Rejected and tightened* if that's the level. Lots drawn later ease it as usual. A hold goes if its sheet is deleted, revised to an acceptance, moved to another supplier, or given results that don't call for it. Putting the supplier and results back before the sheet is issued again restores it.
-- A repeat's *results* are the supplier's earlier ones, as listed under *Correct details*. The part, the delivery note and the pieces' entries may all differ, so long as the outcome doesn't. Acceptance on the first sample and on the second are different outcomes.
+- A repeat's *results* are the supplier's earlier ones, as listed under *Correct details*. The part, the delivery note, the quantities and the pieces' entries may all differ, so long as the outcome doesn't. Acceptance on the first sample and on the second are different outcomes.
 - The level that *applies now* is the supplier's when the repeat was issued, and the sentence about its progress is from then too. Register gives the repeated level.
 - A record from before there were holds keeps what it said. If that eased inspection after a rejection, its repeat gives the lot's own level, or Normal at least, but still doesn't move the supplier.
 - A sheet that an earlier version left reopened doesn't say what was signed. It's taken to have the same supplier and results if it still has its hold, or if its results still lead to its record's next level.
