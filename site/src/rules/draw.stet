@@ -28,8 +28,9 @@ pub spec fn all_differ<T: Equal>(items: [T]) -> Bool {
 
 // Returns the pieces in the order that the samples use them. They come from `spread` cartons in
 // turn, so a sample of any size is spread evenly. More cartons are drawn only if those run out.
-pub fn draw(lot: Lot, spread: Spread, count: Size, seed: Int) -> List<Pick> {
-  require count <= lot.size
+// Any `preferred` cartons that the lot has are used first, in their order.
+pub fn draw(lot: Lot, spread: Size, count: Size, seed: Int, preferred: [Int] = []) -> List<Pick> {
+  require spread >= 1 and count <= lot.size
   claim result.size == count and all_differ(result)
   claim every pick in result { lot.has(pick) }
 
@@ -38,7 +39,8 @@ pub fn draw(lot: Lot, spread: Spread, count: Size, seed: Int) -> List<Pick> {
     // Each round uses fresh cartons, so it repeats no pick.
     invariant every pick in picks { lot.has(pick) and opened.has(pick.carton) }
 
-    cartons = draw_cartons(lot, min(spread, lot.cartons() - opened.size), opened, edit rng)
+    wanted = min(spread, lot.cartons() - opened.size)
+    cartons = draw_cartons(lot, wanted, opened, preferred, edit rng)
     picks.extend(deal(lot, cartons, count - picks.size))
     opened.extend(cartons)
   }
@@ -47,10 +49,18 @@ pub fn draw(lot: Lot, spread: Spread, count: Size, seed: Int) -> List<Pick> {
   picks
 }
 
-fn draw_cartons(lot: Lot, count: Int, opened: [Int], edit rng: Rng) -> List<Int> {
+fn draw_cartons(
+  lot: Lot,
+  count: Size,
+  opened: [Int],
+  preferred: [Int],
+  edit rng: Rng,
+) -> List<Int> {
   claim all_differ(result) and every carton in result { not opened.has(carton) }
 
-  var cartons = List<Int>()
+  used = Set.of(opened)
+  var cartons = Set.of(preferred).keys().filter(it => it <= lot.cartons() and not used.has(it))
+  cartons.truncate(count)
   while cartons.size < count {
     carton = rng.between(1, lot.cartons())
     if not cartons.has(carton) and not opened.has(carton) { cartons.push(carton) }
@@ -82,6 +92,34 @@ fn deal(lot: Lot, cartons: [Int], count: Int) -> List<Pick> {
   }
 
   picks
+}
+
+// A lot's draw as it stood: the pieces that the clerk had been asked for, and then the others.
+pub data Drawn { lot: Lot, asked: List<Pick>, others: List<Pick> }
+
+fn cartons_of(picks: [Pick]) -> List<Int> { Set.of(picks.map(pick => pick.carton)).keys() }
+
+// The draw for a lot whose quantities have been corrected, which keeps what it can of the old one.
+pub fn redraw(was: Drawn, lot: Lot, spread: Spread, count: Size, seed: Int) -> List<Pick> {
+  require count <= lot.size
+  claim result.size == count and all_differ(result)
+  claim every pick in result { lot.has(pick) }
+
+  opened = cartons_of(was.asked).filter(carton => carton <= lot.cartons())
+
+  // Cartons that the old draw couldn't have chosen get the chance that a new one would give them.
+  afresh = cartons_of(draw(lot, spread, count, seed))
+  gained = afresh.filter(carton => carton > was.lot.cartons())
+  to_open = opened.size + afresh.first_items(spread).count(carton => gained.has(carton))
+  preferred = opened + gained + cartons_of(was.others)
+  dealt = draw(lot, max(spread, to_open), count, seed, preferred: preferred)
+
+  still_fits = was.asked.all(pick => lot.has(pick))
+    and gained.is_empty()
+    and opened.size >= min(spread, lot.cartons())
+  if not still_fits { return dealt }
+  kept = (was.asked + was.others).filter(pick => lot.has(pick))
+  Set.of(kept + dealt).keys()[..count]
 }
 
 // The fewest cartons that a sample can come from, and whether every draw opens just that many.

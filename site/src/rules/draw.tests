@@ -50,3 +50,63 @@ test "a draw opens as many cartons as were forecast" (
   (fewest, is_exact) = lot.fewest_cartons(spread, pieces)
   expect if is_exact { opened == fewest } else { opened >= fewest }
 }
+
+// A draw of 64 pieces over four cartons, of which the clerk has been asked for 20.
+fn drawn_from(lot: Lot, seed: Int) -> Drawn {
+  picks = draw(lot, 4, 64, seed)
+  Drawn { lot, asked: picks[..20], others: picks[20..] }
+}
+
+const thousand = Lot { size: 1000, per_carton: 50 }
+
+test "a draw that still fits its lot is only cut short or carried on" {
+  (per_carton, seed) = (each(50, 3, 1), each(0..5))
+  was = drawn_from(Lot { size: 1000, per_carton }, seed)
+  repacked = Lot { size: 2000, per_carton: 2 * per_carton }
+  expect redraw(was, repacked, 4, 100, 99)[..64] == was.asked + was.others
+  expect redraw(was, repacked, 3, 40, 99) == was.asked + was.others[..20]
+}
+
+test "a smaller lot keeps the cartons that it still has, and others take the place of the rest" {
+  was = drawn_from(thousand, each(0..20))
+  picks = redraw(was, Lot { size: 500, per_carton: 50 }, 4, 40, 99)
+  expect cartons_of(picks).starts_with(cartons_of(was.asked).filter(carton => carton <= 10))
+  expect counts_by_carton(picks[..13]) == [4, 3, 3, 3] and picks.all(pick => pick.carton <= 10)
+}
+
+test "a carton is added if the plan opens more, or if the ones that were drawn hold too few" {
+  was = drawn_from(thousand, 7)
+  wider = redraw(was, Lot { size: 4000, per_carton: 200 }, 5, 160, 99)
+  expect counts_by_carton(wider[..50]) == [10, 10, 10, 10, 10]
+  shallower = redraw(was, Lot { size: 80, per_carton: 4 }, 4, 18, 99)
+  expect counts_by_carton(shallower) == [4, 4, 4, 4, 1, 1]
+  for picks in [wider, shallower] { expect cartons_of(picks).starts_with(cartons_of(was.asked)) }
+}
+
+test "the cartons that a lot gains are as likely to be opened as in a new draw" {
+  var gained = 0
+  for seed in 0..500 {
+    was = drawn_from(thousand, seed)
+    opened = cartons_of(redraw(was, Lot { size: 3000, per_carton: 50 }, 4, 100, 500 + seed)[..32])
+    expect opened.starts_with(cartons_of(was.asked))
+    gained += opened.count(carton => carton > 20)
+  }
+
+  // Two thirds of four cartons, 500 times, is 1,333.
+  expect 1270 < gained < 1400
+}
+
+test "a corrected draw can take a whole lot, however it was and is packed" (
+  sizes: (Few, Few),
+  packing: (Few, Few),
+  spread: Few,
+  asked: Few,
+  seed: Int,
+) {
+  lot = Lot { size: sizes.0, per_carton: packing.0 }
+  picks = draw(lot, spread, lot.size, seed)
+  was = Drawn { lot, asked: picks.first_items(asked), others: picks[min(asked, lot.size)..] }
+  corrected = Lot { size: sizes.1, per_carton: packing.1 }
+  whole = redraw(was, corrected, spread, corrected.size, seed)
+  expect Set.of(whole) == Set.of(draw(corrected, 1, corrected.size, 0))
+}
