@@ -1,15 +1,17 @@
 // One lot's inspection sheet, from the draw to the record.
 import json { Json }
 import ./amounts { Amount }
-import ./draw { Lot, Pick, all_differ, draw }
+import ./draw { Drawn, Lot, Pick, all_differ, draw, redraw }
 import ./faults { Entry, Fault, Grade }
 import ./measurements { Measurement, Quantity }
 import ./names { name_key }
 import ./parts { Requirements }
-import ./plan { Band, Plan }
+import ./pieces { Piece, as_drawn, laid_out }
+import ./plan { Band, Bands, Plan }
 import ./scheme { Scheme }
 import ./sheet_v1 { SheetV1 }
 import ./switching { History, Level, Outcome, Standing, Switching }
+import ./trays
 import ./verdict { Verdict, judge, judge_samples }
 
 pub data Delivery { supplier: Text = "", part: Text = "", reference: Text = "" }
@@ -48,7 +50,8 @@ pub data Signed { supplier: Text, history: History }
 
 // A sheet has its own copy of its band and of its part's requirements, so no edit to the plan or
 // the parts can alter a verdict. With no requirements, it offers the plan's faults as they are now.
-// `picks` has enough pieces for both samples at any level, and there's an entry for each.
+// `picks` has enough pieces for both samples at any level, and there's an entry for each. Any more
+// were worked on before the lot was corrected. `earlier` has the draw before each such correction.
 // `records` has every revision of its record, oldest first. A reopened sheet has `signed`.
 pub type Sheet {
   pub readonly number: Int,
@@ -64,8 +67,10 @@ pub type Sheet {
   pub readonly is_open: Bool = true,
   pub readonly signed: Signed? = none,
   pub readonly requirements: Requirements? = none,
+  pub readonly earlier: List<Drawn> = [],
 }
-  claim @picks.size == @band.most_pieces(@lot.size) and @entries.size == @picks.size
+  claim @picks.size >= @band.most_pieces(@lot.size) and @entries.size == @picks.size
+  claim @picks.size == @band.most_pieces(@lot.size) or @earlier.size > 0
   // While a record is in force, it says what the entries do. This calls none of Sheet's methods, so
   // that a saved sheet can be tested against it as it's read.
   claim @is_open or (@records.size > 0 and @signed is none)
@@ -77,8 +82,9 @@ pub type Sheet {
     )
     outcome_of(verdict) == @records[@records.size - 1].outcome
   }
-  // Nothing changes the draw, and that goes for any method that's added later.
-  claim every method { @picks == old @picks and @lot == old @lot }
+  // Nothing changes the draw but other quantities, and that goes for any method that's added later.
+  claim every method { @picks == old @picks or @lot != old @lot }
+  claim every method except [apply, resize] { @lot == old @lot }
   // Only a change that's applied to this very sheet gives it other requirements.
   claim every method except [apply] { @requirements == old @requirements }
 
@@ -140,6 +146,15 @@ pub fn Sheet.new(number: Int, arrival: Arrival, plan: Plan, started: Moment, see
     entries: List.filled(count, Entry {}),
     requirements: arrival.requirements,
   }
+}
+
+// The quantities that were entered on Receive.
+pub fn Sheet.first_lot(self) -> Lot { @earlier.first()?.lot else @lot }
+
+pub fn Sheet.worked(self) -> List<Piece> {
+  List
+    .filled_by(@picks.size, at => Piece { pick: @picks[at], entry: @entries[at] })
+    .filter(piece => piece.is_worked())
 }
 
 pub fn Sheet.level(self) -> Level {
@@ -336,7 +351,7 @@ pub fn Sheet.hold(self) -> Hold? {
   hold
 }
 
-// A piece is known by its position in `picks`.
+// A piece is known by its position in `picks`, which only `resize` can move.
 pub type Change =
   | toggle(at: Size, fault: Fault)
   | pass(at: Size)
@@ -345,11 +360,12 @@ pub type Change =
   | note(at: Size, text: Text)
   | correct(delivery: Delivery, history: History)
   | adopt(requirements: Requirements)
+  | resize(lot: Lot, bands: Bands, seed: Int)
 
 spec fn Change.is_about(self, piece: Int) -> Bool {
   match self {
     :toggle(at, _) | :pass(at) | :measure(at, _, _) | :clear(at) | :note(at, _) => at == piece
-    :correct(_, _) | :adopt(_) => false
+    :correct(_, _) | :adopt(_) | :resize(_, _, _) => false
   }
 }
 
@@ -373,16 +389,17 @@ spec fn Change.turns(self, was: Entry, now: Entry) -> Bool {
     }
     :clear(_) => now == Entry {}
     :note(_, text) => now == Entry { ..was, note: text }
-    :correct(_, _) | :adopt(_) => now == was
+    :correct(_, _) | :adopt(_) | :resize(_, _, _) => now == was
   }
 }
 
 pub fn Sheet.apply(edit self, change: Change) {
-  claim @picks == old @picks and @lot == old @lot and @band == old @band
+  spec is_resized = old @is_open and change is :resize(lot, _, _) and lot != old @lot
+  claim is_resized or (@picks == old @picks and @lot == old @lot and @band == old @band)
   claim if not old @is_open { identical(self, old self) }
 
   // A change lands on the piece that it names, and leaves every other piece's entry alone.
-  claim every at, was in old @entries {
+  claim is_resized or every at, was in old @entries {
     if old @is_open and change.is_about(at) {
       change.turns(was, @entries[at])
     } else {
@@ -396,26 +413,26 @@ pub fn Sheet.apply(edit self, change: Change) {
   } else if old @is_open and change is :adopt(requirements) {
     identical(self, Sheet { ..old self, requirements })
   } else {
-    identical(self, Sheet { ..old self, entries: @entries })
+    is_resized or identical(self, Sheet { ..old self, entries: @entries })
   }
 
   // What was signed stays.
   claim @records == old @records and @signed == old @signed
 
   // A piece never comes to count as looked over unless the clerk passes it or ticks a fault on it.
-  claim every at, was in old @entries {
+  claim is_resized or every at, was in old @entries {
     if not was.is_looked_over() and @entries[at].is_looked_over() {
       change == :pass(at) or (change is :toggle(ticked, _) and ticked == at)
     }
   }
 
   // Nothing passes a piece but the clerk's passing that very piece.
-  claim every at, was in old @entries {
+  claim is_resized or every at, was in old @entries {
     if @entries[at].is_passed { was.is_passed or change == :pass(at) }
   }
 
   // Nothing supplies or overrules a reading but her measuring or clearing that very piece.
-  claim every at, was in old @entries {
+  claim is_resized or every at, was in old @entries {
     @entries[at].readings == was.readings
       or change == :clear(at)
       or (change is :measure(measured, _, _) and measured == at)
@@ -430,7 +447,23 @@ pub fn Sheet.apply(edit self, change: Change) {
     :note(at, text) => @entries[at].note = text
     :correct(delivery, history) => (@delivery, @history) = (delivery, history)
     :adopt(requirements) => @requirements = requirements
+    :resize(lot, bands, seed) => if lot != @lot { @resize(lot, bands, seed) }
   }
+}
+
+// Going back to quantities that the sheet had before starts from the draw that it had then.
+fn Sheet.resize(edit self, lot: Lot, bands: Bands, seed: Int) {
+  proved require @is_open and lot != @lot
+
+  asked = trays.required(self)
+  present = Drawn { lot: @lot, asked: @picks[..asked], others: @picks[asked..] }
+  was = @earlier.last_where(drawn => drawn.lot == lot) else present
+  band = if lot.size == @lot.size { @band } else { bands.covering(lot.size) }
+  drawn = redraw(was, lot, band.cartons, band.most_pieces(lot.size), seed)
+  pieces = laid_out(as_drawn(@worked(), was), drawn, lot)
+  @earlier.push(present)
+  (@lot, @band) = (lot, band)
+  (@picks, @entries) = (pieces.map(piece => piece.pick), pieces.map(piece => piece.entry))
 }
 
 // The sheet as it would be, so that a verdict can be told before it's made so.

@@ -175,7 +175,9 @@ proof fn only_its_carton_has(at: Size, pulls: [Pull], pieces: [Size], picks: [Pi
 }
 
 // This includes any that are in reserve, for a second sample or a stricter level.
-pub fn drawn_cartons(sheet: Sheet) -> Set<Int> { Set.of(sheet.picks.map(pick => pick.carton)) }
+pub fn drawn_cartons(sheet: Sheet) -> Set<Int> {
+  Set.of(sheet.picks[..sheet.band.most_pieces(sheet.lot.size)].map(pick => pick.carton))
+}
 
 pub fn opened_cartons(sheet: Sheet) -> List<Int> {
   claim all_differ(result)
