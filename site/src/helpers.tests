@@ -50,6 +50,17 @@ pub fn pass_the_rest(tab: BrowserTab) {
   }
 }
 
+pub fn type_quantities(tab: BrowserTab, size: Int, per_carton: Int) {
+  tab.click("Correct details")
+  tab.type("Pieces in the lot", "{size}")
+  tab.type("Pieces per carton", "{per_carton}")
+}
+
+pub fn correct_quantities(tab: BrowserTab, size: Int, per_carton: Int) {
+  type_quantities(tab, size, per_carton)
+  tab.click("Save")
+}
+
 pub fn issue_record(tab: BrowserTab) {
   tab.click("Issue the record")
   tab.type("Inspected by", "Ines")

@@ -12,18 +12,32 @@ import ./piece { PiecePanel, unlisted_fault }
 import ./readings { focus_reading }
 import ./verdict_card { VerdictCard }
 
-pub view Bench(sheet: Sheet, children: view()) {
-  var selected: Size = trays.starting_piece(sheet, trays.tray_of(sheet, trays.required(sheet) - 1))
+fn where_to_start(sheet: Sheet) -> Size {
+  trays.starting_piece(sheet, trays.tray_of(sheet, trays.required(sheet) - 1))
     else panic("a required piece is in its own tray")
+}
+
+pub view Bench(sheet: Sheet, children: view()) {
+  // Correcting the quantities moves the pieces' positions, so this names the piece itself.
+  var chosen = sheet.picks[where_to_start(sheet)]
   var listener = shortcuts.Listener()
 
+  live selected: Size = sheet.picks.find(@chosen) else where_to_start(sheet)
   live tray = trays.tray_of(sheet, @selected)
   live pulls = trays.pulls(sheet, @tray)
 
-  fn open_tray(chosen: Tray) { @selected = trays.starting_piece(sheet, chosen) else return }
+  fn select(at: Size) { @chosen = sheet.picks[at] }
+
+  task stay_in_the_sample {
+    restart on sheet.lot
+
+    select(if @tray == :aside { where_to_start(sheet) } else { @selected })
+  }
+
+  fn open_tray(wanted: Tray) { select(trays.starting_piece(sheet, wanted) else return) }
 
   fn choose(at: Size) {
-    @selected = at
+    select(at)
     Window.scroll("piece", 0, 0)
     Window.scroll_into_view("piece")
   }
@@ -34,7 +48,7 @@ pub view Bench(sheet: Sheet, children: view()) {
     changed = store.find(sheet.number) else return
     last = pieces.last() else return
     next = trays.next_unfinished(changed, last)
-    @selected = next else last
+    select(next else last)
     if next is none { Window.scroll_into_view("verdict") }
   }
 
@@ -71,7 +85,7 @@ pub view Bench(sheet: Sheet, children: view()) {
   fn press(event: KeyEvent) {
     key = @listener.press(event, keys.commands(sheet.is_measured())) else return
     match key {
-      :step(steps) => @selected = trays.neighbor(sheet, @selected, steps) else return
+      :step(steps) => select(trays.neighbor(sheet, @selected, steps) else return)
       // A key that's held down mustn't pass pieces that nobody has looked at.
       _ if event.repeat => return
       :pass => finish_piece()

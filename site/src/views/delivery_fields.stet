@@ -4,6 +4,7 @@ import text_search
 import widgets/combobox
 import ../rules/drafts { DeliveryDraft }
 import ../rules/parts { part_names }
+import ../rules/plan { LotSize }
 import ../rules/sheet { Sheet }
 import ../rules/suppliers
 import ../rules/switching { History, Level, Outcome, PastLot }
@@ -53,6 +54,15 @@ pub view DeliveryFields(edit draft: DeliveryDraft, sheets: [Sheet]) {
     </label>
     <label>
       "Delivery note" <input placeholder="Optional" value={edit @draft.delivery.reference}/>
+    </label>
+  </div>
+}
+
+pub view LotFields(edit size: LotSize?, edit per_carton: LotSize?) {
+  <div class="pair">
+    <label>"Pieces in the lot" <input inputmode="numeric" required value={edit @size}/></label>
+    <label>
+      "Pieces per carton" <input inputmode="numeric" required value={edit @per_carton}/>
     </label>
   </div>
 }

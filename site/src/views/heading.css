@@ -1,2 +1,2 @@
-.new-part { overflow-wrap: anywhere }
-.new-part :global(p) { margin: 0 }
+.outcome { overflow-wrap: anywhere }
+.outcome :global(p) { margin: 0 }

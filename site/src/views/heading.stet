@@ -3,12 +3,14 @@ import icons { Icon }
 import router
 import widgets/dialog
 import ../rules/adopting
-import ../rules/drafts { DeliveryDraft }
-import ../rules/sheet { Change, Sheet, scheme_of }
+import ../rules/drafts { DeliveryDraft, merged }
+import ../rules/draw { Lot }
+import ../rules/plan { LotSize }
+import ../rules/sheet { Change, Sheet }
 import ../rules/suppliers
 import ../store
 import ../wording
-import ./delivery_fields { DeliveryFields, SupplierResults }
+import ./delivery_fields { DeliveryFields, LotFields, SupplierResults }
 import ./verdict_card { Foretold }
 
 fn cost_of_deleting(sheet: Sheet) -> Text {
@@ -72,25 +74,51 @@ fn draft_of(sheet: Sheet, earlier: [Sheet]) -> DeliveryDraft {
   draft
 }
 
+fn effect_on_the_work(sheet: Sheet, lot: Lot) -> Text {
+  if lot == sheet.lot { return "The draw and your entries stay as they are." }
+  var effect =
+    "The lot will be {wording.packing(lot)}. Your entries stay, but the cartons to open may change."
+  outside = sheet.worked().count(piece => not lot.has(piece.pick))
+  if outside > 0 {
+    effect.add(
+      " It doesn't have {outside} of the pieces that you've worked on. Those will be set aside, where only their faults count."
+    )
+  }
+
+  effect
+}
+
 view Correction(sheet: Sheet, on.close) {
   // A change of supplier brings that supplier's results, but none from lots that came after this.
   live earlier = store.sheets.filter(other => other.number < sheet.number)
   var draft = draft_of(sheet, @earlier)
   var as_opened = copy sheet
+  var size: LotSize? = sheet.lot.size
+  var per_carton: LotSize? = sheet.lot.per_carton
+  var seed = Random.below(1 << 50)
   live corrected = @draft.correcting(@as_opened, sheet, @earlier)
-  live level = @corrected.1.standing(sheet.switching).level
   live newest = suppliers.sheets_of(store.sheets, @draft.delivery.supplier).last()?.number else 0
   live part = @corrected.0.part
   live brought = adopting.brought_by(@part, sheet, store.listed_parts)
 
-  fn changes() -> List<Change> {
-    var all: List<Change> = [:correct(@corrected.0, @corrected.1)]
+  // This is none while either quantity is refused.
+  fn changes() -> List<Change>? {
+    lot = Lot {
+      size: merged(@as_opened.lot.size, try @size, sheet.lot.size),
+      per_carton: merged(@as_opened.lot.per_carton, try @per_carton, sheet.lot.per_carton),
+    }
+
+    // The quantities go first, so that the cartons that are kept are those that she was shown.
+    var all: List<Change> = [
+      :resize(lot, store.plan.bands, @seed),
+      :correct(@corrected.0, @corrected.1),
+    ]
     if @brought is some(requirements) { all.push(:adopt(requirements)) }
     all
   }
 
   fn save() {
-    store.apply(sheet.number, changes())
+    store.apply(sheet.number, changes() else return)
     on.close()
   }
 
@@ -98,26 +126,34 @@ view Correction(sheet: Sheet, on.close) {
     <form on.submit={save()}>
       <h2>"Correct the details"</h2>
       <DeliveryFields draft={edit @draft} sheets={@earlier}/>
+      <LotFields size={edit @size} per_carton={edit @per_carton}/>
       <h3>"The supplier's earlier results"</h3>
       <SupplierResults draft={edit @draft} sheets={@earlier}/>
-      <p class="alert effect" role="status">
-        "{@level.label} inspection, with a first sample of {scheme_of(sheet.band, @level, sheet.lot).first}."
-        " The draw and your entries stay as they are."
-        if @newest > sheet.number {
-          " Later inspections follow the results on {wording.sheet_name(@newest)}, so correct those too."
-        }
-      </p>
-      if adopting.is_other_part(@part, sheet) and not @part.is_blank() {
-        <div class="alert new-part" role="status">
+      if changes() is some(all) {
+        changed = sheet.after(all)
+        is_other_part = adopting.is_other_part(@part, sheet) and not @part.is_blank()
+        <p class="alert effect" role="status">
+          "{changed.level().label} inspection, with a first sample of {changed.scheme().first}."
+          " {effect_on_the_work(sheet, changed.lot)}"
+          if @newest > sheet.number {
+            " Later inspections follow the results on {wording.sheet_name(@newest)}, so correct those too."
+          }
+        </p>
+        <div class="alert outcome" class.new-part={is_other_part} role="status">
           <div>
-            if @brought is none {
+            if is_other_part and @brought is none {
               <p>"{@part.trim()} isn't listed, so the sheet keeps its own requirements."</p>
-            } else {
+            } else if is_other_part {
               <p>"{@part.trim()} is listed, so the sheet will take its requirements."</p>
             }
-            <Foretold changed={sheet.after(changes())}/>
+            <Foretold changed={changed}/>
           </div>
         </div>
+      } else {
+        <p class="alert danger refusal" role="alert">
+          if @size is none { "Pieces in the lot" } else { "Pieces per carton" }
+          " has to be a whole number from 1 to 1,000,000,000."
+        </p>
       }
       <footer>
         <button type="button" on.click={on.close()}>"Cancel"</button>

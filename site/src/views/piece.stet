@@ -41,7 +41,7 @@ pub view PiecePanel(sheet: Sheet, at: Size, on.done) {
       />
     }
     <input
-      key={at}
+      key={sheet.picks[at]}
       aria-label="Note"
       placeholder={if sheet.is_measured() { "Note" } else { "Note or measurement" }}
       value={@entry.note}

@@ -40,7 +40,7 @@ view ReadingRow(sheet: Sheet, at: Size, measurement: Measurement, place: Int, on
       if @is_outside { "Outside" }
     </span>
     <ReadingField
-      key={at}
+      key={sheet.picks[at]}
       id="reading-{place}"
       aria-label={measurement.name}
       aria-description={wording.limits(measurement)}

@@ -11,7 +11,7 @@ import ../rules/sheet { Arrival, Delivery, scheme_of }
 import ../rules/switching { History, Level, Outcome, PastLot }
 import ../store
 import ../wording
-import ./delivery_fields { DeliveryFields, SupplierResults }
+import ./delivery_fields { DeliveryFields, LotFields, SupplierResults }
 import ./gauges { Gauges }
 import ./register { OpenSheets }
 
@@ -85,15 +85,7 @@ view Receive() at "/" in Layout {
         <div class="card stack">
           <h2>"The delivery"</h2>
           <DeliveryFields draft={edit @entered.draft} sheets={store.sheets}/>
-          <div class="pair">
-            <label>
-              "Pieces in the lot" <input inputmode="numeric" required value={edit @entered.size}/>
-            </label>
-            <label>
-              "Pieces per carton"
-              <input inputmode="numeric" required value={edit @entered.per_carton}/>
-            </label>
-          </div>
+          <LotFields size={edit @entered.size} per_carton={edit @entered.per_carton}/>
         </div>
         <div class="card stack">
           <h2>"The supplier's recent results"</h2>
@@ -119,7 +111,6 @@ view Receive() at "/" in Layout {
         <button class="primary" disabled={store.is_loading}>
           <Icon name={icons.dices}/>"Draw the cartons"
         </button>
-        <small class="muted">"The lot size and packing can't be changed after the draw."</small>
       </aside>
     </form>
   </main>

@@ -239,3 +239,7 @@ test "a new sheet offers its own part's faults, and an unlisted part has the pla
   tab.visit("/sheets/1")
   expect tab.texts(offered) == usual
 }
+
+test "Receive doesn't say that the quantities are final" {
+  expect not open_tab("/").screen().contains("can't be changed")
+}
