@@ -18,6 +18,10 @@ pub fn packing(lot: Lot) -> Text {
   "{pieces(lot.size)} in {lot.cartons().with_noun("carton", "cartons")}"
 }
 
+pub fn quantities(lot: Lot) -> Text {
+  "{lot.size.with_commas()} in cartons of {lot.per_carton.with_commas()}"
+}
+
 pub table grade_name(grade: Grade) -> Literal {
   :unexamined        => "unexamined"
   :sound             => "sound"

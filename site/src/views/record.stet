@@ -85,6 +85,10 @@ view Particulars(sheet: Sheet, record: Record) {
     <Fact name="Inspected by" text={record.inspector}/>
     <Fact name="Started" text={locale.date_time(sheet.started)}/>
     <Fact name="Issued" text={locale.date_time(record.at)}/>
+    if sheet.lot != sheet.first_lot() {
+      <Fact name="First entered" text={wording.quantities(sheet.first_lot())}/>
+      <Fact name="Corrected to" text={wording.quantities(sheet.lot)}/>
+    }
   </dl>
 }
 

@@ -1,6 +1,7 @@
 import test_tabs { BrowserTab, css, open_tab, wait }
 import ../helpers {
-  cartons, enter_delivery, find_faults, issue_record, pass_the_rest, rows, start_sheet,
+  cartons, correct_quantities, enter_delivery, find_faults, issue_record, pass_the_rest, rows,
+  start_sheet,
 }
 
 with test_tabs
@@ -244,4 +245,69 @@ test "issuing an old rejection unchanged doesn't make it a recent one" {
   issue_record(tab)
   expect tab.texts(css("dd"))[4] == "Reduced"
   expect tab.texts(css(".stamp, .next-level span")) == ["Rejected", "Normal"]
+}
+
+// What the record says of the lot, and of any correction to it.
+fn quantities(tab: BrowserTab) -> List<Text> {
+  names = tab.texts(css("dt"))
+  facts = tab.texts(css("dd"))
+  [3, 9, 10].filter(at => at < names.size).map(at => "{names[at]}: {facts[at]}")
+}
+
+test "the record and Register give the corrected quantities, and the record the first ones too" {
+  tab = start_sheet(size: 1000, per_carton: 50)
+  pass_the_rest(tab)
+  if each(false, true) { correct_quantities(tab, 2000, 100) }
+  correct_quantities(tab, 995, 50)
+  issue_record(tab)
+  tab.reload()
+  expect quantities(tab) == [
+    "Lot: 995 pieces in 20 cartons",
+    "First entered: 1,000 in cartons of 50",
+    "Corrected to: 995 in cartons of 50",
+  ]
+  tab.click("Register")
+  expect rows(tab, "table")[0].ends_with("| 995 | Normal | Accepted | Normal")
+}
+
+test "the record gives the first quantities only while they differ, even if just in the packing" {
+  tab = start_sheet(size: 1000, per_carton: 50)
+  tab.click("Scratch")
+  pass_the_rest(tab)
+  correct_quantities(tab, 500, 25)
+  correct_quantities(tab, 1000, 50)
+  issue_record(tab)
+  expect quantities(tab) == ["Lot: 1,000 pieces in 20 cartons"]
+  tab.click("Reopen to correct")
+  correct_quantities(tab, 1000, 51)
+  issue_record(tab)
+  expect quantities(tab)[1..]
+    == ["First entered: 1,000 in cartons of 50", "Corrected to: 1,000 in cartons of 51"]
+}
+
+test "a revision that differs only in its quantities is a repeat" {
+  tab = start_sheet(size: 1000, per_carton: 50)
+  pass_the_rest(tab)
+  issue_record(tab)
+  tab.click("Reopen to correct")
+  correct_quantities(tab, 995, 50)
+  issue_record(tab)
+  expect tab.is_visible("Revision 2") and tab.texts(css(".next-level span")) == ["Normal"]
+  tab.click("Next delivery")
+  enter_delivery(tab)
+  expect tab.texts(css(".lots li")) == ["Accepted IR-0001"]
+}
+
+test "correcting an old rejection's quantities doesn't tighten the supplier again" {
+  set_time_limit(120s)
+  tab = open_tab("/")
+  enter_delivery(tab, size: 20)
+  for control in ["Add: Rejected", "Draw the cartons", "Cracked"] { tab.click(control) }
+  issue_record(tab)
+  accept_lots(tab, 5)
+  tab.visit("/sheets/1")
+  tab.click("Reopen to correct")
+  correct_quantities(tab, 2000, 100)
+  issue_record(tab)
+  expect tab.texts(css(".next-level span")) == ["Tightened", "Normal"]
 }

@@ -1,5 +1,8 @@
 import test_tabs { BrowserTab, css, open_tab }
-import ../helpers { enter_delivery, hinge, issue_record, list_part, rows, unreadable_warning }
+import ../helpers {
+  correct_quantities, enter_delivery, hinge, issue_record, list_part, pass_the_rest, rows,
+  unreadable_warning,
+}
 
 with test_tabs
 
@@ -67,4 +70,16 @@ test "a record from before there were parts opens as it was, even once its part 
   expect tab.is_visible("Accept the lot") and tab.count(css(".reading")) == 0
   expect tab.texts(css(".foretold"))
     == ["The verdict will be: No verdict yet. 5 pieces still to examine."]
+}
+
+test "the quantities on a sheet that an earlier version saved can be corrected" {
+  tab = open_saved(before_parts)
+  tab.click("Reopen to correct")
+  correct_quantities(tab, 1000, 50)
+  tab.reload()
+  expect tab.texts(css(".verdict .reason")) == ["10 pieces still to examine."]
+  pass_the_rest(tab)
+  issue_record(tab)
+  expect rows(tab, ".counts") == ["First sample | 20 | 0 | 19 | 1 | 0 | 0"]
+  expect tab.has_text(css(".record"), "10 in cartons of 10")
 }
