@@ -95,7 +95,8 @@ fn deal(lot: Lot, cartons: [Int], count: Int) -> List<Pick> {
 }
 
 // A lot's draw as it stood: the pieces that the clerk had been asked for, and then the others.
-pub data Drawn { lot: Lot, asked: List<Pick>, others: List<Pick> }
+// `worked` has those of both kinds that she had worked on.
+pub data Drawn { lot: Lot, asked: List<Pick>, others: List<Pick>, worked: List<Pick> = [] }
 
 fn cartons_of(picks: [Pick]) -> List<Int> { Set.of(picks.map(pick => pick.carton)).keys() }
 

@@ -7,9 +7,10 @@ pub data Piece { pick: Pick, entry: Entry }
 // Even a note, or a reading that counts for nothing now, is work that mustn't be lost.
 pub fn Piece.is_worked(self) -> Bool { @entry != Entry {} }
 
-// Puts pieces in the order that they had in `was`. Any that it didn't have come last.
+// The pieces that had been worked on in `was` take the order that they had there, ahead of the
+// rest.
 pub fn as_drawn(pieces: [Piece], was: Drawn) -> List<Piece> {
-  order = Set.of(was.asked + was.others)
+  order = Set.of(was.worked)
   pieces.sorted_by(piece => order.position(piece.pick) else order.size)
 }
 

@@ -144,3 +144,12 @@ test "any run of work and corrections keeps each entry on its piece, and samples
 
   expect sheet.first_lot() == entered.lot()
 }
+
+test "going back to an untouched draw doesn't move a fault out of the first sample" {
+  (entered, seed) = (Lot { size: 1200, per_carton: 50 }, each(0..20))
+  var sheet = resized(sheet_for(entered, seed: seed), Lot { size: 600, per_carton: 50 })
+  for at in [18, 19] { sheet.apply(:toggle(at, scratch)) }
+  pass(edit sheet, first(39))
+  expect sheet.verdict() == :unfinished(:second)
+  expect resized(sheet, entered).verdict() == :unfinished(:second)
+}

@@ -455,12 +455,13 @@ pub fn Sheet.apply(edit self, change: Change) {
 fn Sheet.resize(edit self, lot: Lot, bands: Bands, seed: Int) {
   proved require @is_open and lot != @lot
 
-  asked = trays.required(self)
-  present = Drawn { lot: @lot, asked: @picks[..asked], others: @picks[asked..] }
+  (asked, worked) = (trays.required(self), @worked())
+  present = Drawn { lot: @lot, asked: @picks[..asked], others: @picks[asked..], worked: worked.map(piece => piece.pick) }
+
   was = @earlier.last_where(drawn => drawn.lot == lot) else present
   band = if lot.size == @lot.size { @band } else { bands.covering(lot.size) }
   drawn = redraw(was, lot, band.cartons, band.most_pieces(lot.size), seed)
-  pieces = laid_out(as_drawn(@worked(), was), drawn, lot)
+  pieces = laid_out(as_drawn(worked, was), drawn, lot)
   @earlier.push(present)
   (@lot, @band) = (lot, band)
   (@picks, @entries) = (pieces.map(piece => piece.pick), pieces.map(piece => piece.entry))
