@@ -1,8 +1,8 @@
 import json
 import test_tabs { BrowserTab, css, open_tab, wait }
 import ./helpers {
-  draw_lot, enter_delivery, issue_record, pass_the_rest, rows, start_sheet, unreadable_warning,
-  verdict, widest_part, with_ten_measurements,
+  correct_quantities, draw_lot, enter_delivery, issue_record, pass_the_rest, rows, start_sheet,
+  unreadable_warning, verdict, widest_part, with_ten_measurements,
 }
 import ./rules/amounts { Amount }
 import ./rules/draw { Lot }
@@ -27,6 +27,9 @@ test "every screen fits a phone" {
   tab.resize(360, 740)
   pass_the_rest(tab)
   expect not tab.overflows_horizontally(css("html"))
+  tab.click("Correct details")
+  expect not tab.overflows_horizontally(css("dialog"))
+  tab.click("Cancel")
   issue_record(tab)
   for address in ["/", "/sheets", "/sheets/1", "/parts", "/plan"] {
     tab.visit(address)
@@ -128,6 +131,18 @@ test "the largest samples can be finished and issued with ten measurements" {
   expect rows(tab, ".counts")
     == ["First sample | 500 | 0 | 499 | 1 | 0 | 0", "Second sample | 500 | 0 | 500 | 0 | 0 | 0"]
   expect rows(tab, ".measured")[9].ends_with("| 1000 | -1 | 998 | 0")
+}
+
+test "the largest samples' lot can be corrected to the smallest, and back" {
+  set_time_limit(120s)
+  tab = open_largest()
+  correct_quantities(tab, 1, 1)
+  expect tab.texts(css("[role=tab]")) == ["First sample 0/1", "Set aside 999/1000"]
+  correct_quantities(tab, 1_000_000_000, 1)
+  issue_record(tab)
+  expect rows(tab, ".counts")
+    == ["First sample | 125 | 0 | 124 | 1 | 0 | 0", "Set aside | 875 | 1 | 874 | 0 | 0 | 0"]
+  expect rows(tab, ".measured")[9].ends_with("| 1000 | 0 | 999 | 0")
 }
 
 test "every field of a delivery, a piece and the plan's rules outlasts a reload" {

@@ -76,16 +76,15 @@ fn draft_of(sheet: Sheet, earlier: [Sheet]) -> DeliveryDraft {
 
 fn effect_on_the_work(sheet: Sheet, lot: Lot) -> Text {
   if lot == sheet.lot { return "The draw and your entries stay as they are." }
-  var effect =
-    "The lot will be {wording.packing(lot)}. Your entries stay, but the cartons to open may change."
   outside = sheet.worked().count(piece => not lot.has(piece.pick))
+  var effect = "The lot will be {wording.packing(lot)}"
   if outside > 0 {
     effect.add(
-      " It doesn't have {outside} of the pieces that you've worked on. Those will be set aside, where only their faults count."
+      ", so {wording.pieces(outside)} that you've worked on can't be in it. That work will be set aside, where only its faults count"
     )
   }
 
-  effect
+  "{effect}. Your entries stay, but the cartons to open may change."
 }
 
 view Correction(sheet: Sheet, on.close) {

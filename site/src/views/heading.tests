@@ -359,7 +359,7 @@ test "the dialog says first which work a smaller lot sets aside, and the sample 
   type_quantities(tab, 40, 50)
   expect tab.has_text(
     css(".effect"),
-    "It doesn't have {outside} of the pieces that you've worked on.",
+    "40 pieces in 1 carton, so {outside} pieces that you've worked on can't be in it.",
   )
   tab.click("Save")
   expect cartons(tab) == ["Carton 1"] and tab.is_visible("1 of 1 carton drawn.")
