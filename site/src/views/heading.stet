@@ -6,7 +6,7 @@ import ../rules/adopting
 import ../rules/drafts { DeliveryDraft, merged }
 import ../rules/draw { Lot }
 import ../rules/plan { LotSize }
-import ../rules/sheet { Change, Sheet }
+import ../rules/sheet { Change, Delivery, Sheet }
 import ../rules/suppliers
 import ../store
 import ../wording
@@ -99,25 +99,32 @@ view Correction(sheet: Sheet, on.close) {
   live newest = suppliers.sheets_of(store.sheets, @draft.delivery.supplier).last()?.number else 0
   live part = @corrected.0.part
   live brought = adopting.brought_by(@part, sheet, store.listed_parts)
+  live history = @corrected.1
+  live lot = corrected_lot()
+
+  // The names don't bear on the verdict, so typing them doesn't work it out again.
+  live changed = changes(sheet.delivery).map(all => sheet.after(all))
 
   // This is none while either quantity is refused.
-  fn changes() -> List<Change>? {
-    lot = Lot {
+  fn corrected_lot() -> Lot? {
+    Lot {
       size: merged(@as_opened.lot.size, try @size, sheet.lot.size),
       per_carton: merged(@as_opened.lot.per_carton, try @per_carton, sheet.lot.per_carton),
     }
+  }
 
-    // The quantities go first, so that the cartons that are kept are those that she was shown.
+  // The quantities go first, so that the cartons that are kept are those that she was shown.
+  fn changes(delivery: Delivery) -> List<Change>? {
     var all: List<Change> = [
-      :resize(lot, store.plan.bands, @seed),
-      :correct(@corrected.0, @corrected.1),
+      :resize(try @lot, store.plan.bands, @seed),
+      :correct(delivery, @history),
     ]
     if @brought is some(requirements) { all.push(:adopt(requirements)) }
     all
   }
 
   fn save() {
-    store.apply(sheet.number, changes() else return)
+    store.apply(sheet.number, changes(@corrected.0) else return)
     on.close()
   }
 
@@ -128,8 +135,7 @@ view Correction(sheet: Sheet, on.close) {
       <LotFields size={edit @size} per_carton={edit @per_carton}/>
       <h3>"The supplier's earlier results"</h3>
       <SupplierResults draft={edit @draft} sheets={@earlier}/>
-      if changes() is some(all) {
-        changed = sheet.after(all)
+      if @changed is some(changed) {
         is_other_part = adopting.is_other_part(@part, sheet) and not @part.is_blank()
         <p class="alert effect" role="status">
           "{changed.level().label} inspection, with a first sample of {changed.scheme().first}."
