@@ -2,7 +2,7 @@
 import json { Json }
 import ./amounts { Amount }
 import ./draw { Drawn, Lot, Pick, all_differ, draw, redraw }
-import ./faults { Entry, Fault, Grade }
+import ./faults { Entry, Fault, Grade, Severity }
 import ./measurements { Measurement, Quantity }
 import ./names { name_key }
 import ./parts { Requirements }
@@ -151,11 +151,11 @@ pub fn Sheet.new(number: Int, arrival: Arrival, plan: Plan, started: Moment, see
 // The quantities that were entered on Receive.
 pub fn Sheet.first_lot(self) -> Lot { @earlier.first()?.lot else @lot }
 
-pub fn Sheet.worked(self) -> List<Piece> {
-  List
-    .filled_by(@picks.size, at => Piece { pick: @picks[at], entry: @entries[at] })
-    .filter(piece => piece.is_worked())
+fn Sheet.pieces(self) -> List<Piece> {
+  List.filled_by(@picks.size, at => Piece { pick: @picks[at], entry: @entries[at] })
 }
+
+pub fn Sheet.worked(self) -> List<Piece> { @pieces().filter(piece => piece.is_worked()) }
 
 pub fn Sheet.level(self) -> Level {
   claim result == @history.level(@switching)
@@ -393,6 +393,21 @@ spec fn Change.turns(self, was: Entry, now: Entry) -> Bool {
   }
 }
 
+// What correcting the quantities of `was` to `lot` does.
+spec fn Sheet.is_resized_from(self, was: Sheet, lot: Lot, bands: Bands) -> Bool {
+  band = if lot.size == was.lot.size { was.band } else { bands.covering(lot.size) }
+  usable = was.worked().count(piece => lot.has(piece.pick))
+  identical(self, Sheet { ..was, lot, band, picks: @picks, entries: @entries, earlier: @earlier })
+    and @first_lot() == was.first_lot()
+    // Every entry stays with its own piece, and none is made up.
+    and is_permutation(@worked(), was.worked())
+    and (not all_differ(was.picks) or all_differ(@picks))
+    // Whatever the level, its samples have only the lot's pieces, and use the worked ones first.
+    and every at in 0..band.most_pieces(lot.size) {
+      lot.has(@picks[at]) and (@entries[at] != Entry {}) == (at < usable)
+    }
+}
+
 pub fn Sheet.apply(edit self, change: Change) {
   spec is_resized = old @is_open and change is :resize(lot, _, _) and lot != old @lot
   claim is_resized or (@picks == old @picks and @lot == old @lot and @band == old @band)
@@ -414,6 +429,10 @@ pub fn Sheet.apply(edit self, change: Change) {
     identical(self, Sheet { ..old self, requirements })
   } else {
     is_resized or identical(self, Sheet { ..old self, entries: @entries })
+  }
+
+  claim if old @is_open and change is :resize(lot, bands, _) and lot != old @lot {
+    @is_resized_from(old self, lot, bands)
   }
 
   // What was signed stays.
@@ -454,17 +473,99 @@ pub fn Sheet.apply(edit self, change: Change) {
 // Going back to quantities that the sheet had before starts from the draw that it had then.
 fn Sheet.resize(edit self, lot: Lot, bands: Bands, seed: Int) {
   proved require @is_open and lot != @lot
+  claim @is_resized_from(old self, lot, bands)
 
   (asked, worked) = (trays.required(self), @worked())
-  present = Drawn { lot: @lot, asked: @picks[..asked], others: @picks[asked..], worked: worked.map(piece => piece.pick) }
+  present = Drawn {
+    lot: @lot,
+    asked: @picks[..asked],
+    others: @picks[asked..],
+    worked: worked.map(piece => piece.pick),
+  }
 
   was = @earlier.last_where(drawn => drawn.lot == lot) else present
   band = if lot.size == @lot.size { @band } else { bands.covering(lot.size) }
   drawn = redraw(was, lot, band.cartons, band.most_pieces(lot.size), seed)
-  pieces = laid_out(as_drawn(worked, was), drawn, lot)
+  ordered = as_drawn(worked, was)
+  prove if all_differ(@picks) { @pieces().all_distinct(piece => piece.pick) }
+  prove if all_differ(@picks) { worked.all_distinct(piece => piece.pick) }
+  proof permutation_distinct(ordered, worked, piece => piece.pick)
+  proof permutation_filter(ordered, worked, piece => lot.has(piece.pick))
+  pieces = laid_out(ordered, drawn, lot)
   @earlier.push(present)
   (@lot, @band) = (lot, band)
   (@picks, @entries) = (pieces.map(piece => piece.pick), pieces.map(piece => piece.entry))
+  prove @pieces() == pieces
+  prove is_permutation(@worked(), worked)
+  prove if pieces.all_distinct(piece => piece.pick) { all_differ(@picks) }
+}
+
+// Correcting the quantities loses no pass, tick, reading or note, and every fault still counts.
+pub proof fn a_resize_loses_nothing(was: Sheet, now: Sheet, lot: Lot, bands: Bands) {
+  require now.is_resized_from(was, lot, bands)
+  claim every at, entry in was.entries {
+    entry == Entry {}
+      or any to, pick in now.picks { pick == was.picks[at] and now.entries[to] == entry }
+  }
+
+  claim every severity: Severity {
+    now.grades().count_of(:faulty(severity)) == was.grades().count_of(:faulty(severity))
+  }
+
+  prove every severity: Severity {
+    now.grades().count_of(:faulty(severity)) == was.grades().count_of(:faulty(severity))
+  } by {
+    faults_are_on_worked_pieces(was, severity)
+    faults_are_on_worked_pieces(now, severity)
+    permutation_filter(
+      now.worked(),
+      was.worked(),
+      piece => piece.entry.grade(was.measurements()) == :faulty(severity),
+    )
+  }
+}
+
+proof fn faults_are_on_worked_pieces(sheet: Sheet, severity: Severity) {
+  spec measurements = sheet.measurements()
+  claim sheet.grades().count_of(:faulty(severity))
+    == sheet.worked().count(piece => piece.entry.grade(measurements) == :faulty(severity))
+
+  prove sheet.grades() == sheet.pieces().map(piece => piece.entry.grade(measurements))
+  prove every piece in sheet.pieces() {
+    piece.is_worked() or piece.entry.grade(measurements) != :faulty(severity)
+  }
+}
+
+// A correction gets a lot accepted only if enough of that lot's own pieces had been examined.
+pub proof fn a_resize_skips_no_piece(was: Sheet, now: Sheet, lot: Lot, bands: Bands) {
+  require now.is_resized_from(was, lot, bands) and lot.size != was.lot.size
+
+  spec planned = bands.covering(lot.size).scheme(was.level())
+  spec examined =
+    was.worked().count(piece => lot.has(piece.pick) and piece.entry.is_examined(was.measurements()))
+  claim if now.verdict() is :accepted(stage) {
+    examined >= min(lot.size, if stage == :first { planned.first } else { planned.total() })
+  }
+
+  if now.verdict() is :accepted(stage) {
+    spec needed = if stage == :first { now.scheme().first } else { now.scheme().total() }
+    spec measurements = was.measurements()
+    prove needed == min(lot.size, if stage == :first { planned.first } else { planned.total() })
+    prove every piece in now.pieces()[..needed] {
+      piece.is_worked() and lot.has(piece.pick) and piece.entry.is_examined(measurements)
+    }
+
+    filter_all(now.pieces()[..needed], piece => piece.is_worked())
+    prove now.pieces() == now.pieces()[..needed] + now.pieces()[needed..]
+    filter_join(now.pieces()[..needed], now.pieces()[needed..], piece => piece.is_worked())
+    prove now.worked().count(piece => lot.has(piece.pick) and piece.entry.is_examined(measurements))
+      >= needed
+    permutation_filter(
+      now.worked(),
+      was.worked(),
+      piece => lot.has(piece.pick) and piece.entry.is_examined(measurements),
+    )
+  }
 }
 
 // The sheet as it would be, so that a verdict can be told before it's made so.
