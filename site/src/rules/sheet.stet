@@ -490,14 +490,12 @@ fn Sheet.resize(edit self, lot: Lot, bands: Bands, seed: Int) {
   prove if all_differ(@picks) { @pieces().all_distinct(piece => piece.pick) }
   prove if all_differ(@picks) { worked.all_distinct(piece => piece.pick) }
   proof permutation_distinct(ordered, worked, piece => piece.pick)
-  proof permutation_filter(ordered, worked, piece => lot.has(piece.pick))
   pieces = laid_out(ordered, drawn, lot)
   @earlier.push(present)
   (@lot, @band) = (lot, band)
   (@picks, @entries) = (pieces.map(piece => piece.pick), pieces.map(piece => piece.entry))
   prove @pieces() == pieces
   prove is_permutation(@worked(), worked)
-  prove if pieces.all_distinct(piece => piece.pick) { all_differ(@picks) }
 }
 
 // Correcting the quantities loses no pass, tick, reading or note, and every fault still counts.
@@ -515,13 +513,9 @@ pub proof fn a_resize_loses_nothing(was: Sheet, now: Sheet, lot: Lot, bands: Ban
   prove every severity: Severity {
     now.grades().count_of(:faulty(severity)) == was.grades().count_of(:faulty(severity))
   } by {
+    // Both sheets have the same worked pieces, and those have all of the faults.
     faults_are_on_worked_pieces(was, severity)
     faults_are_on_worked_pieces(now, severity)
-    permutation_filter(
-      now.worked(),
-      was.worked(),
-      piece => piece.entry.grade(was.measurements()) == :faulty(severity),
-    )
   }
 }
 
@@ -556,7 +550,6 @@ pub proof fn a_resize_skips_no_piece(was: Sheet, now: Sheet, lot: Lot, bands: Ba
     }
 
     filter_all(now.pieces()[..needed], piece => piece.is_worked())
-    prove now.pieces() == now.pieces()[..needed] + now.pieces()[needed..]
     filter_join(now.pieces()[..needed], now.pieces()[needed..], piece => piece.is_worked())
     prove now.worked().count(piece => lot.has(piece.pick) and piece.entry.is_examined(measurements))
       >= needed
