@@ -8,7 +8,7 @@ It's written in Stet, whose pages are experimental. The only browser that it has
 
 1. On **Receive**, enter the delivery and the supplier's recent results, or press *Try it with 4,000 hinges*. Then draw the cartons.
 2. Pull the pieces that the sheet asks for. Enter each one's readings, if its part has measurements. Tick its minor, major and critical faults, or press *No faults*. From the keyboard, 0 passes a piece, 1, 2 and 3 tick a fault, and M goes to the readings.
-3. The sheet accepts the lot, rejects it or asks for more pieces. Click any piece to correct it.
+3. The sheet accepts the lot, rejects it or asks for more pieces. Click any piece to correct it, or *Correct details* for the delivery and its quantities.
 4. Issue the record, and print it. It says how strict the next inspection should be, and the supplier's next sheet starts from there.
 
 **Register** lists every sheet. **Parts** gives a part its own faults and measurements. **Plan** has the sample sizes, limits, switching rules and faults to look for, all editable, and a chart of what the plan would let through. The starting plan is in the style of the published double sampling tables, but it isn't ISO 2859-1 or any other standard.
@@ -18,7 +18,7 @@ It's written in Stet, whose pages are experimental. The only browser that it has
     stet test           # runs the tests, some of them in Chromium
     stet release        # writes the site to site/dist
 
-Serve it at the top of a site that answers unknown paths, such as /sheets/1, with index.html. Everything that an earlier version saved still opens. Reload any tabs that are open when you release this one, and don't roll it back once parts are in use: the last version ignores a sheet's requirements and readings, and drops them if it saves that sheet.
+Serve it at the top of a site that answers unknown paths, such as /sheets/1, with index.html. Everything that an earlier version saved still opens. Reload any tabs that are open when you release this one, and don't roll it back once a lot's quantities have been corrected: the last version can't read some such sheets, and drops the first quantities from any other that it saves.
 
 ## Parts and measurements
 
@@ -34,11 +34,13 @@ Serve it at the top of a site that answers unknown paths, such as /sheets/1, wit
 
 *Correct details* takes the lot's size and packing too, on any open sheet. Before it's saved, it says how large the first sample will be and what the verdict will become, or why a number is refused.
 
+**Open question for the owner:** should an examined piece count toward the sample if the corrected lot has no such carton? It doesn't now, which is the safer choice, but the clerk then examines another in its place.
+
 - A changed size takes the samples and limits that Plan now gives it, at the sheet's level. If only the packing changes, the sheet keeps its own.
-- Every pass, tick, reading and note stays with its own carton and piece. Pieces that have one fill the new samples first, in the order that they were drawn, and any that are left over are set aside.
+- Every pass, tick, reading and note stays with its own carton and piece. Pieces that have one fill the new samples first, in their order on the sheet, and any that are left over are set aside.
 - **A piece that the corrected lot doesn't have is set aside too,** such as one from carton 17 of what's now ten cartons. Its faults count, but it can't stand in for a required piece, because a sample has to come from the lot. The dialog says so first.
 - The draw changes only as the corrected lot needs. Cartons that the clerk was asked to open come first, if the lot still has them. Others are drawn for those that it lacks, or if Plan opens more. Cartons that the lot has gained get the chance that a new draw would give them, so a corrected sheet may open more than Plan says.
-- Going back to quantities that the sheet had before brings back the draw that it had then.
+- Going back to quantities that the sheet had before starts from the draw that it had then, so a slip that's put right costs nothing.
 - The record gives the quantities that were first entered, if they differ from the present ones.
 
 ## Limits
@@ -58,7 +60,9 @@ These are proved for every input, in site/src/rules. A proof covers the calls th
 - **A lot is never accepted while a required piece lacks a reading, or has been neither passed nor ticked.** No record that's in force accepts such a lot either, and the second sample doesn't open while the first has such a piece. A piece starts blank. It's passed only by passing that very piece, and its readings change only when it's measured or cleared. (sheet.stet)
 - **A sheet's verdict and record rest on its own copy of the requirements.** That changes only when an open sheet is given others, which leaves the draw, the entries and the records as they were. A correction brings requirements exactly when it names a different part that's listed, and an open sheet has an offer whenever its part is listed with other measurements. That Parts writes to no sheet, the offer when only the faults differ, and the verdict that's told beforehand are only tested. (sheet.stet, adopting.stet)
 - A reading or a limit is taken exactly when it's a number in the allowed form, and has the value that was typed. A part that's saved has what was typed, and no other part's name. It has at most ten measurements, each with its own name and one or two limits in order. That a sensible part is accepted, and which reason a refusal gives, are only tested. (amounts.stet, measurement_draft.stet, part_draft.stet)
-- **Correcting an entry never changes the draw.** Nor does anything else that's done to a sheet. The verdict is worked out afresh from the entries, and a record that's in force agrees with them. (sheet.stet)
+- **Correcting an entry never changes the draw.** Nor does anything else that's done to a sheet, except giving it other quantities. The verdict is worked out afresh from the entries, and a record that's in force agrees with them. (sheet.stet)
+- **No lot is accepted on fewer examined pieces than its corrected size calls for,** and those are all pieces that the corrected lot has. A changed size takes the plan's band for it, and an unchanged one keeps the sheet's. Pieces that were worked on fill the samples before any blank one is asked for, and no piece comes twice. (sheet.stet, pieces.stet)
+- **Correcting the quantities loses no pass, tick, reading or note, and a fault that was found still counts.** Each entry stays with its carton and piece, none is made up, and the whole sheet has as many pieces of each faulty grade as before. The first quantities are kept, and an issued sheet doesn't change. Which cartons are kept or added, which worked pieces go in which sample, getting an earlier draw back, and that a correction always finishes are only tested. (sheet.stet, pieces.stet)
 - A change to one piece does just what was asked, and leaves every other entry alone. Correcting the details, issuing and reopening keep all the entries. A correction changes nothing in a signed record. (sheet.stet)
 - **No lot is accepted with more minor or major pieces than its level allows in all,** wherever they are on the sheet. That's what both samples may have together, or the only one if there's no second. Such a lot is rejected even with pieces unexamined, and no record that's in force accepts it. (sheet.stet)
 - A saved acceptance that breaks that rule opens as a reopened sheet, with its draw, entries and records as they were. No other sheet is reopened. (sheet.stet)
@@ -78,7 +82,7 @@ It's also proved, under Stet's experimental model of pages, that the functions t
 
 **Checked as the page runs:** a saved sheet isn't read if its entries don't fit its draw or its record's verdict, and nor is a plan that leaves a lot size without a band, or a part whose measurements break their rules. Every screen then has a warning. A saved draw isn't checked again for repeats, which only editing the browser's storage could put there.
 
-**Only tested:** that the screens show the proved pieces and counts, that each control passes on the right piece, sheet and plan, what an unfinished piece is said to lack, the focus, matching names, the starting plan's numbers, the chart, saving, the notice on a reopened acceptance, merging two tabs' edits, printing and the CSV.
+**Only tested:** that the screens show the proved pieces and counts, that each control passes on the right piece, sheet and plan, what an unfinished piece is said to lack, what *Correct details* foretells and refuses, the focus, matching names, the starting plan's numbers, the chart, saving, the notice on a reopened acceptance, merging two tabs' edits, printing and the CSV.
 
 ## What was decided where the brief is silent
 
@@ -94,6 +98,7 @@ It's also proved, under Stet's experimental model of pages, that the functions t
 - Respelling a sheet's part isn't a correction to a different one. Renaming a part on Parts leaves its sheets with an unlisted name. A sheet that was drawn before its part was listed gets the offer too, and requirements that differ only in order get none.
 - The record's count of unfinished faulty pieces includes those that are set aside.
 - If a lot is too small for its samples, they're cut short and their limits are scaled down. A sample has at most 500 pieces.
+- *Correct details* tells the verdict for any correction, and not just one to the quantities. Afterwards the chosen piece stays chosen, unless new quantities leave it out of the samples.
 - A deleted sheet's number isn't used again.
 - A saved band that's out of order still works, and Plan names it. It takes any edit that leaves no pair of numbers further out of order than it was. *Add a band* won't copy it until it's put right.
 - A level with no second sample has no *both pass up to*, so its *pass up to* is compared in that limit's place.
