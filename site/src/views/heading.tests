@@ -392,3 +392,12 @@ test "if the chosen piece leaves the draw, the next one is chosen and stays so" 
   tab.click("Burr")
   expect tab.texts(css("#piece h2, .counted")) == ["Carton 1, piece 1", "Counts as minor."]
 }
+
+test "a piece that a correction has set aside can still be corrected, and stays chosen" {
+  tab = passed_thousand()
+  correct_quantities(tab, 100, 5)
+  tab.click("Set aside 15/15")
+  for fault in ["Burr", "Cracked"] { tab.click(fault) }
+  expect tab.texts(css(".counted")) == ["Set aside, but counts as critical on the whole sheet."]
+  expect tab.is_visible("Reject the lot")
+}
