@@ -53,36 +53,61 @@ The examples are for 4,000 pieces on the starting plan.
 
 ## The rules, and what's proved
 
-These are proved for every input, in site/src/rules. A proof covers the calls that return, and stops where a screen takes its answer.
+These are proved for every input, in site/src/rules, except where a line says *only tested*. The proofs are about the rules, and not the screens that use them, and they don't show that a calculation always finishes. REVIEWS.md has bugs that were found in spite of them.
+
+A piece is *required* if it's in the first sample, or in the second once that has opened. A piece with an entry is *set aside* if a correction has left it out of those.
+
+**Pieces and readings**
 
 - **A piece with several faults counts once, under its worst,** whether they're ticked or measured. (faults.stet)
 - **A piece with a reading outside its sheet's limits always counts, once, at that measurement's grade or worse,** even if it's passed, unfinished or set aside. A reading on a limit is within it. (measurements.stet, faults.stet, sheet.stet, counts.stet)
-- **A lot is never accepted while a required piece lacks a reading, or has been neither passed nor ticked.** No record that's in force accepts such a lot either, and the second sample doesn't open while the first has such a piece. A piece starts blank. It's passed only by passing that very piece, and its readings change only when it's measured or cleared. (sheet.stet)
-- **A sheet's verdict and record rest on its own copy of the requirements.** That changes only when an open sheet is given others, which leaves the draw, the entries and the records as they were. A correction brings requirements exactly when it names a different part that's listed, and an open sheet has an offer whenever its part is listed with other measurements. That Parts writes to no sheet, the offer when only the faults differ, and the verdict that's told beforehand are only tested. (sheet.stet, adopting.stet)
-- A reading or a limit is taken exactly when it's a number in the allowed form, and has the value that was typed. A part that's saved has what was typed, and no other part's name. It has at most ten measurements, each with its own name and one or two limits in order. That a sensible part is accepted, and which reason a refusal gives, are only tested. (amounts.stet, measurement_draft.stet, part_draft.stet)
-- **Correcting an entry never changes the draw.** Nor does anything else that's done to a sheet, except giving it other quantities. The verdict is worked out afresh from the entries, and a record that's in force agrees with them. (sheet.stet)
-- **No lot is accepted on fewer examined pieces than its corrected size calls for,** and those are all pieces that the corrected lot has. A changed size takes the plan's band for it, and an unchanged one keeps the sheet's. Pieces that were worked on fill the samples before any blank one is asked for, and no piece comes twice. (sheet.stet, pieces.stet)
-- **Correcting the quantities loses no pass, tick, reading or note, and a fault that was found still counts.** Each entry stays with its carton and piece, none is made up, and the whole sheet has as many pieces of each faulty grade as before. The first quantities are kept, and an issued sheet doesn't change. Which cartons are kept or added, which worked pieces go in which sample, getting an earlier draw back, and that a correction always finishes are only tested. (sheet.stet, pieces.stet)
-- A change to one piece does just what was asked, and leaves every other entry alone. Correcting the details, issuing and reopening keep all the entries. A correction changes nothing in a signed record. (sheet.stet)
-- **No lot is accepted with more minor or major pieces than its level allows in all,** wherever they are on the sheet. That's what both samples may have together, or the only one if there's no second. Such a lot is rejected even with pieces unexamined, and no record that's in force accepts it. (sheet.stet)
-- A saved acceptance that breaks that rule opens as a reopened sheet, with its draw, entries and records as they were. No other sheet is reopened. (sheet.stet)
+- A piece starts blank, and is passed only by passing that very piece. A change to one piece does just what was asked, and leaves every other entry alone. (sheet.stet)
+- A reading or a limit is taken exactly when it's a number in the allowed form, and has the value that was typed. (amounts.stet)
+
+**The verdict**
+
+- **A lot is never accepted while a required piece lacks a reading, or has been neither passed nor ticked.** No record that's in force accepts such a lot either, and the second sample doesn't open while the first has such a piece. (sheet.stet)
 - A lot is accepted, rejected or given a second sample exactly when its counts and limits say so. A critical fault always rejects it, and finding a fault on a sound piece never gets it accepted. (verdict.stet)
-- The samples that are laid out for the clerk have exactly the required pieces, each just once and under its own carton. Any other piece with a pass, a tick, a note or a reading that counts is set aside. A faulty one can reject the lot, but none calls for a second sample or stands in for a required piece. The pieces' order, and moving from one to the next, are only tested. (trays.stet, verdict.stet)
-- Each of the verdict card's counts is of the required pieces, or of the whole sheet where it says *in all*. Set against the limits beside them, they bear out the verdict. The record's rows add up to them in the same way, and its findings have each piece with a fault or a note just once. For each measurement, it has the whole sheet's number of readings, the lowest, the highest and how many are outside. Its count of unfinished faulty pieces, and what each finding says, are only tested. (counts.stet)
-- A draw has as many pieces as were asked for, each is in the lot, and none comes twice. That it's random, evenly spread and always finishes is only tested. (draw.stet)
-- Every lot size is in exactly one band of the plan. A sheet's samples are that band's for its level, cut short only so that they never add up to more than the lot. If the plan's limits wouldn't pass a sample that's all minor or all major, nor will a short sample's. Just how far they're scaled down is only tested. (plan.stet, scheme.stet, sheet.stet)
-- A scheme that's accepted has the numbers that were typed, and putting it in the plan changes no other level or band. That a sensible one is accepted is only tested. (scheme_draft.stet, plan.stet)
-- **No edit puts a band's levels out of order.** Neither the first sample nor the two together get smaller from Reduced to Normal, or from Normal to Tightened, and none of Tightened's limits is above Normal's. A band that's in order is never refused for its order, and the check behind Plan's warning finds exactly the bands that aren't. Which number a refusal names, and mending a saved band a level at a time, are only tested. (plan.stet, level_order.stet)
-- A sheet's level is exactly what the plan's runs and window, and any held rejection, make of the results on it. Among those results, a rejection never eases inspection, two in a row tighten it, and a lot that passes on its first sample never tightens it. An accepted lot's record can still give a stricter level than its own, because of the supplier's other sheets or an edited plan. (switching.stet)
+- **No lot is accepted with more minor or major pieces than its level allows in all,** wherever they are on the sheet. *In all* is the limit for both samples together, or for the only one if there's no second. Such a lot is rejected even with pieces unexamined, and no record that's in force accepts it. An acceptance that an earlier version saved opens as a reopened sheet if, and only if, it breaks this rule, and keeps its draw, entries and records. (sheet.stet)
+- A minor or major piece that's set aside counts only against that limit in all. It doesn't count against the first sample's own limits, call for a second sample or stand in for a required piece. (verdict.stet, trays.stet)
+- The clerk is given exactly the required pieces, each once and under its own carton. Their order, and moving from one to the next, are only tested. (trays.stet)
+- The verdict card counts the required pieces, or the whole sheet where it says *in all*. Checking its counts against the limits beside them gives the same verdict, and the record's rows add up to those counts. (counts.stet)
+- The record lists each piece with a fault or a note just once. For each measurement, it has the whole sheet's number of readings, the lowest, the highest and how many are outside. What each finding says, and the count of unfinished faulty pieces, are only tested. (counts.stet)
+
+**Corrections**
+
+- **Correcting an entry never changes the draw.** Nor does anything else that's done to a sheet, except giving it other quantities. The verdict is worked out afresh from the entries, and a record that's in force agrees with them. (sheet.stet)
+- Correcting the details, issuing and reopening keep all the entries, and an issued sheet can't be changed until it's reopened. An earlier revision keeps its outcome, its next level, and who signed it and when. Its details and findings aren't kept, so print a record before you reopen it. (sheet.stet)
+- **No lot is accepted on fewer examined pieces than its corrected size calls for,** and those are all pieces that the corrected lot has. A changed size takes the plan's band for it, and an unchanged one keeps the sheet's. The lot's pieces that were worked on fill the samples before any blank one is asked for, even if they come from fewer cartons than Plan opens. (sheet.stet, pieces.stet)
+- **Correcting the quantities loses no pass, tick, reading or note, and a fault that was found still counts.** Each entry stays with its carton and piece, none is made up, and the first quantities are kept. A fault is proved to count only *in all*: its piece may be set aside, so a lot that was rejected, or needed a second sample, can then be accepted on its first. Which cartons are kept or added, which worked pieces go in which sample, and getting an earlier draw back are only tested. (sheet.stet, pieces.stet)
+- The proofs know a piece only by its carton and number. If a change of packing has the clerk pull one that she has already examined, it counts twice.
+
+**Parts**
+
+- **A sheet's verdict and record rest on its own copy of the requirements.** That changes only when an open sheet is given others, which leaves the draw, the entries and the records as they were. That editing Parts changes no sheet is only tested. (sheet.stet)
+- A correction brings other requirements exactly when it names a different part that's listed. An open sheet has an offer whenever its part is listed with other measurements. The offer when only the faults differ is only tested. (adopting.stet)
+- A part that's saved has what was typed, and no other part's name. It has at most ten measurements, each with its own name and one or two limits in order. (measurement_draft.stet, part_draft.stet)
+
+**The draw and the plan**
+
+- A draw has as many pieces as were asked for, each is in the lot, and none comes twice, even after a correction. That it's random and evenly spread is only tested. (draw.stet, sheet.stet)
+- Every lot size is in exactly one band of the plan. A sheet's samples are that band's for its level, cut short only if the lot is too small for them. If the plan's limits wouldn't pass a sample that's all minor or all major, nor will a short sample's. Just how far the limits are scaled down is only tested. (plan.stet, scheme.stet, sheet.stet)
+- A level's samples and limits are saved as they were typed, and change no other level or band. (scheme_draft.stet, plan.stet)
+- **No edit puts a band's levels out of order.** Neither the first sample nor the two together get smaller from Reduced to Normal, or from Normal to Tightened, and none of Tightened's limits is above Normal's. A band that's in order is never refused for its order, and the check behind Plan's warning finds exactly the bands that aren't. Mending a saved band a level at a time is only tested. (plan.stet, level_order.stet)
+
+**The supplier's level**
+
+- A sheet's level is exactly what the plan's switching rules, and any held rejection, make of the results that it lists. Among those, a rejection never eases inspection, two in a row tighten it, and a lot that passes on its first sample never tightens it. An accepted lot's record can still give a stricter level than its own, because of the supplier's other sheets or an edited plan. (switching.stet)
+- The supplier's next sheet lists the results that were entered by hand on its newest sheet, the latest result of each of its sheets just once, and nothing else. **That they're in order of delivery isn't proved,** though the level depends on it, and a record that's signed late can be out of order. Adding the clerk's edits to them is only tested. (suppliers.stet, carrying.stet)
 - **Issuing a record again with the same outcome, supplier and results changes no supplier's results,** or their order, so it can't change how a later lot is inspected. Such a revision is a *repeat*, and gives the next level that the record gave before, unless that would break the next rule. (suppliers.stet)
-- A rejection's record never eases inspection. Its next level is never reduced, nor easier than the lot's own, nor, unless it's a repeat, than the supplier's present one. Just after any record is issued, the supplier's next sheet starts from its next level, or for a repeat, from the level that it says applies now. Later lots, corrections, deletions, and edits to the plan or on Receive can move that. That a hold is no stricter than it has to be is only tested. (suppliers.stet)
-- The next sheet starts with the results that were entered by hand on the supplier's newest, the latest result of each of its sheets just once, and nothing else. Adding the clerk's edits to those, matching the supplier's name, the order of the records' results, and giving each sheet its own number are only tested. (suppliers.stet, carrying.stet)
+- A rejection's record never eases inspection. Its next level is never Reduced, or easier than the lot's own. Unless it's a repeat, it's no easier than the supplier's present level either. That it's no stricter than it has to be is only tested. (suppliers.stet)
+- Just after a record is issued, the supplier's next sheet starts from the record's next level, or for a repeat, from the level that it says applies now. Later lots, corrections, deletions, and edits to the plan or on Receive can move that. (suppliers.stet)
 
 It's also proved, under Stet's experimental model of pages, that the functions that delete a sheet, remove a band and remove a part are called only after a yes.
 
 **Checked as the page runs:** a saved sheet isn't read if its entries don't fit its draw or its record's verdict, and nor is a plan that leaves a lot size without a band, or a part whose measurements break their rules. Every screen then has a warning. A saved draw isn't checked again for repeats, which only editing the browser's storage could put there.
 
-**Only tested:** that the screens show the proved pieces and counts, that each control passes on the right piece, sheet and plan, what an unfinished piece is said to lack, what *Correct details* foretells and refuses, the focus, matching names, the starting plan's numbers, the chart, saving, the notice on a reopened acceptance, merging two tabs' edits, printing and the CSV.
+**Only tested:** that the screens show the proved pieces and counts, that each control passes on the right piece, sheet and plan, the verdict that's told before a correction or an offer is taken, that a sensible part, level or correction is accepted, the reason that a refusal gives, what an unfinished piece is said to lack, the focus, matching names, giving each sheet its own number, the starting plan's numbers, the chart, saving, the notice on a reopened acceptance, merging two tabs' edits, printing and the CSV.
 
 ## What was decided where the brief is silent
 
