@@ -47,3 +47,48 @@ Regrading a minor piece as major still accepts a lot, as README.md says, and the
 - 3,000 saved sheets, and samples of 500 and 500 corrected between 1 and 1,000,000,000 pieces. No step took over 1.5 s.
 
 I didn't try printing, the CSV, touch, or data saved by an earlier version.
+
+## 2027-01-08, of 30fb22c
+
+I drove the built page in Chromium, with real mouse, key and emulated touch events, and looked where the review above didn't. I found two more bugs. The code hasn't changed since that review, and I didn't try its three again. Each case starts with nothing saved, on the starting plan, at Normal.
+
+### Bugs, worst first
+
+**4. A fault that's pressed straight after typing a reading can be dropped, so a cracked lot is accepted.** The page moves under the press. It gives no warning, beyond the button's staying unticked.
+
+- *Input A, on a phone (touch, 390 × 844):* List Hinge with Length, 75.8 to 76.2 mm, major. Draw 100 hinges in cartons of 10. Type 76 as the first piece's Length, without Enter. Scroll down, and tap Cracked. Give the other four a Length of 76, press *Pass the rest* on both cartons, and issue the record.
+- *Right answer:* Rejected, for one critical piece. README.md says that a reading counts "at Enter, or when its field is left", and with Enter first the same tap does tick Cracked.
+- *What it did:* It kept the reading and dropped the tick. The record says "Accepted" and "No faults were found."
+- *Input B, on the same phone:* Draw 1,000 in cartons of 50. Type 77 as the first piece's Length, without Enter. Scroll down, tap *No faults*, and enter the next piece's 76.
+- *Right answer:* One major piece, and 76 on piece 2.
+- *What it did:* It dropped the tap and stayed on piece 1, so the 76 replaced the 77. The sheet has no major piece.
+- *Input C, with a mouse (1280 × 900):* Give Hinge Plating, at least 8 µm, and Pin play, at most 0.3 mm, as well. Draw 100 in cartons of 10. Enter 76, 10 and "0,1", which is refused. Retype that as 0.1, and click Cracked.
+- *Right answer:* Rejected, for one critical piece.
+- *What it did:* It ticked nothing, and said "No verdict yet". Passing all five, with good readings, then accepted the lot.
+
+It depends on the window, and on how far it's scrolled. Cracked was dropped as in A at 360 × 740 too, but not in a page that was wider and unscrolled. C also happens at 1920 × 1000 and by touch at 820 × 1180 and 390 × 844, but didn't at 1366 × 650. A tick is also dropped when the reading is itself refused on leaving the field, and at 820 × 1180 when the reading rejects the lot.
+
+**5. A double click removes two of the supplier's results, which can ease inspection.** This one is small, since the list shows what's left.
+
+- *Input:* On Receive, enter 4,000 in cartons of 100, and add Rejected three times. Double-click the × on the first.
+- *Right answer:* The result that she clicked goes, as with a double click on a measurement's × on Parts. Two rejections are left, so it's Tightened, and pulls 80.
+- *What it did:* It removed the next one too. It's Normal, and pulls 50. A double tap does the same.
+
+### For the owner to decide
+
+I saw both of these. They look deliberate, but could hurt.
+
+- **Should a ticked fault take its new grade when a sheet takes other requirements?** List Hinge, draw 1,000 in cartons of 50, tick Scratch on one piece and pass the rest. On Parts, move Scratch from minor to critical, and take the new requirements on the sheet. The lot is accepted, and its record lists the Scratch as minor, though the sheet's requirements now call it critical. Readings are judged afresh, but ticks aren't.
+- **Should an open sheet say when a result that its level rests on has been revised?** Enter nine accepted results for Acme, and accept and issue sheet 1. Draw sheet 2, of 4,000, which is Reduced. Reopen sheet 1, tick Cracked and issue it, so that its record says that the next inspection is Normal. Sheet 2, with nothing examined yet, stays Reduced with no notice, and is accepted on 20 pieces where Normal pulls 50. Its *Correct details* still lists "Accepted IR-0001", which can't be changed there.
+
+### Tried, with nothing found
+
+- Printing to A4 from dark mode, with ten long measurements, the widest numbers, long notes and 60 findings over five pages.
+- The CSV, with quotes, commas, accents and names that start like formulas. Its times are in UTC, and marked so, where Register gives the local date.
+- Issued, reopened and open sheets and an edited plan, saved by builds of three earlier versions and then opened in this one. They read the same, and the reopened one could be corrected and issued.
+- Killing the browser just after a record and a plan edit, a frozen tab, a tab brought back by Back, and editing a part with storage full, which keeps the old part and warns.
+- Jumping through history to another sheet under *Correct details*, shortcut keys with Ctrl, Alt or Meta, fast typing in a note, bad numbers in Plan's rule for tightening, and "4.000" and the like as a size, in English and German.
+- Double taps on tiles and on *No faults*, on a phone and a tablet.
+- 2,000 sheets from one supplier, each listing all the results before it. The page took 5 s to load, and was quick after that.
+
+I didn't try another browser, a real phone with its keyboard up, or a screen reader.
