@@ -31,6 +31,18 @@ pub fn start_sheet(size: Int = 4000, per_carton: Int = 100) -> BrowserTab {
 
 pub fn cartons(tab: BrowserTab) -> List<Text> { tab.texts(css(".carton h3")) }
 
+// Draws until the numbers of the cartons to open are as wanted.
+pub fn start_sheet_with(size: Int, per_carton: Int, is_wanted: fn([Int]) -> Bool) -> BrowserTab {
+  tab = start_sheet(size: size, per_carton: per_carton)
+  while not is_wanted(cartons(tab).filter_map(carton => carton.cut(' ').1?.to_int())) {
+    tab.click("Receive")
+    enter_delivery(tab, size: size, per_carton: per_carton)
+    tab.click("Draw the cartons")
+  }
+
+  tab
+}
+
 // Chooses a piece by its carton's row on the sheet and its place in that row, both counted from 1.
 pub fn choose(tab: BrowserTab, row: Int, place: Int) {
   tab.click(css(".carton:nth-of-type({row}) li:nth-child({place}) .tile"))

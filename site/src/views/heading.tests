@@ -1,8 +1,8 @@
 import test_tabs { BrowserTab, css, open_tab, wait }
 import ../helpers {
   accepted_on_first, cartons, choose, correct_quantities, draw_lot, enter_delivery, find_good,
-  issue_record, list_part, measure, pass_the_rest, rows, start_sheet, type_quantities, verdict,
-  with_hinge_listed,
+  issue_record, list_part, measure, pass_the_rest, rows, start_sheet, start_sheet_with,
+  type_quantities, verdict, with_hinge_listed,
 }
 
 with test_tabs
@@ -400,4 +400,58 @@ test "a piece that a correction has set aside can still be corrected, and stays 
   for fault in ["Burr", "Cracked"] { tab.click(fault) }
   expect tab.texts(css(".counted")) == ["Set aside, but counts as critical on the whole sheet."]
   expect tab.is_visible("Reject the lot")
+}
+
+// The quantities, the verdict, the cartons, and the pieces with their grades.
+fn as_it_stands(tab: BrowserTab) -> List<Text> {
+  tab.texts(css("hgroup p, .verdict, .pallet p, .pallet .drawn"))
+    + ["sound", "minor", "major"].map(it => "{tab.count(css(".tile[data-grade={it}]"))} {it}")
+}
+
+// Tries to save these quantities with a delivery note, sees that nothing changes, and returns why.
+fn refusal_of(tab: BrowserTab, size: Int, per_carton: Int) -> Text {
+  was = as_it_stands(tab)
+  type_quantities(tab, size, per_carton)
+  tab.type("Delivery note", "DN-7")
+  said = tab.texts(css("dialog .alert")).join(" ")
+  tab.click("Save")
+  expect as_it_stands(tab) == was and tab.count(css("dialog")) == 1
+  tab.reload()
+  expect as_it_stands(tab) == was
+  tab.click("Correct details")
+  expect tab.value("Delivery note") == ""
+  tab.click("Cancel")
+  said.strip_suffix(" Such a lot needs a new sheet.") else panic("the dialog said: {said}")
+}
+
+test "other packing doesn't swap out the carton that rejected the lot" {
+  tab = start_sheet_with(1000, 50, drawn => drawn[2] <= 10 < drawn[3])
+  for place in 1..=4 {
+    choose(tab, 4, place)
+    tab.click("Scratch")
+  }
+
+  pass_the_rest(tab)
+  expect refusal_of(tab, 1000, 100)
+    == "{cartons(tab)[3]} was drawn, but the corrected lot would have only 10 cartons."
+  expect tab.is_visible("Reject the lot")
+}
+
+test "correcting the size twice doesn't skip the rest of a second sample" {
+  tab = start_sheet_with(1000, 50, drawn => drawn[1] <= 10 < drawn[2])
+  drawn = cartons(tab)
+  doubt = "The first was inconclusive, with 1 major. Both now count together."
+  choose(tab, 4, 1)
+  tab.click("Bent")
+  pass_the_rest(tab)
+  tab.click("Pull 20 more")
+  for carton in drawn[..2] { tab.click("Pass the rest of {carton}") }
+  needed = "Second sample needed: {doubt} 10 pieces still to examine."
+  expect verdict(tab) == needed
+  expect refusal_of(tab, 500, 50)
+    == "{drawn[2]} was drawn, but the corrected lot would have only 10 cartons."
+  correct_quantities(tab, 500, 25)
+  expect verdict(tab).starts_with("Accept the lot: Both samples") and cartons(tab) == drawn
+  correct_quantities(tab, 995, 50)
+  expect verdict(tab) == needed and cartons(tab) == drawn
 }
