@@ -98,7 +98,7 @@ fn deal(lot: Lot, cartons: [Int], count: Int) -> List<Pick> {
 // `worked` has those of both kinds that she had worked on.
 pub data Drawn { lot: Lot, asked: List<Pick>, others: List<Pick>, worked: List<Pick> = [] }
 
-fn cartons_of(picks: [Pick]) -> List<Int> { Set.of(picks.map(pick => pick.carton)).keys() }
+pub fn cartons_of(picks: [Pick]) -> List<Int> { Set.of(picks.map(pick => pick.carton)).keys() }
 
 // The draw for a lot whose quantities have been corrected, which keeps what it can of the old one.
 pub fn redraw(was: Drawn, lot: Lot, spread: Spread, count: Size, seed: Int) -> List<Pick> {

@@ -42,7 +42,7 @@ test "a piece that the corrected lot doesn't have is set aside, and only its fau
   sheet.apply(:toggle(at, Fault { severity: :critical, name: "Cracked" }))
   corrected = resized(sheet, one_carton)
   expect corrected.verdict() == :rejected(:first, :critical)
-  expect trays.drawn_cartons(corrected).keys() == [1]
+  expect corrected.drawn_cartons() == [1]
 }
 
 test "only a changed size takes the plan's band as it is now" {

@@ -1,7 +1,7 @@
 // One lot's inspection sheet, from the draw to the record.
 import json { Json }
 import ./amounts { Amount }
-import ./draw { Drawn, Lot, Pick, all_differ, draw, redraw }
+import ./draw { Drawn, Lot, Pick, all_differ, cartons_of, draw, redraw }
 import ./faults { Entry, Fault, Grade, Severity }
 import ./measurements { Measurement, Quantity }
 import ./names { name_key }
@@ -82,7 +82,13 @@ pub type Sheet {
     )
     outcome_of(verdict) == @records[@records.size - 1].outcome
   }
-  // Nothing changes the draw but other quantities, and that goes for any method that's added later.
+  // Nothing adds, drops or swaps a carton, and that goes for any method that's added later.
+  claim every method {
+    every carton: Int {
+      @drawn_cartons().has(carton) == (old @drawn_cartons()).has(carton)
+    }
+  }
+  // Only other quantities change which of their pieces are pulled.
   claim every method { @picks == old @picks or @lot != old @lot }
   claim every method except [apply, resize] { @lot == old @lot }
   // Only a change that's applied to this very sheet gives it other requirements.
@@ -150,6 +156,14 @@ pub fn Sheet.new(number: Int, arrival: Arrival, plan: Plan, started: Moment, see
 
 // The quantities that were entered on Receive.
 pub fn Sheet.first_lot(self) -> Lot { @earlier.first()?.lot else @lot }
+
+// This includes any that are in reserve, for a second sample or a stricter level.
+pub fn Sheet.drawn_cartons(self) -> List<Int> {
+  claim all_differ(result)
+  claim every at in 0..@band.most_pieces(@lot.size) { result.has(@picks[at].carton) }
+
+  cartons_of(@picks[..@band.most_pieces(@lot.size)])
+}
 
 fn Sheet.pieces(self) -> List<Piece> {
   List.filled_by(@picks.size, at => Piece { pick: @picks[at], entry: @entries[at] })

@@ -174,11 +174,6 @@ proof fn only_its_carton_has(at: Size, pulls: [Pull], pieces: [Size], picks: [Pi
   if pulls.size > 0 { only_its_carton_has(at, pulls[1..], pieces, picks) }
 }
 
-// This includes any that are in reserve, for a second sample or a stricter level.
-pub fn drawn_cartons(sheet: Sheet) -> Set<Int> {
-  Set.of(sheet.picks[..sheet.band.most_pieces(sheet.lot.size)].map(pick => pick.carton))
-}
-
 pub fn opened_cartons(sheet: Sheet) -> List<Int> {
   claim all_differ(result)
   claim every carton: Int {

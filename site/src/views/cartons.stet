@@ -94,7 +94,7 @@ fn lacks_in(sheet: Sheet, pull: Pull) -> List<Text> {
 }
 
 pub view Pallet(sheet: Sheet) {
-  live drawn = trays.drawn_cartons(sheet)
+  live drawn = sheet.drawn_cartons()
   live opened = trays.opened_cartons(sheet)
   live total = sheet.lot.cartons()
 
