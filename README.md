@@ -18,7 +18,7 @@ It's written in Stet, whose pages are experimental. The only browser that it has
     stet test           # runs the tests, some of them in Chromium
     stet release        # writes the site to site/dist
 
-Serve it at the top of a site that answers unknown paths, such as /sheets/1, with index.html. Everything that an earlier version saved still opens. Reload any tabs that are open when you release this one, and don't roll it back once a lot's quantities have been corrected: the last version can't read some such sheets, and drops the first quantities from any other that it saves.
+Serve it at the top of a site that answers unknown paths, such as /sheets/1, with index.html. Everything that an earlier version saved still opens. Reload any tabs that are open when you release this one, and don't roll it back once a lot's quantities have been corrected: an earlier version may not read such a sheet, and may drop its first quantities or its reserve cartons when it saves it.
 
 ## Parts and measurements
 
@@ -32,21 +32,29 @@ Serve it at the top of a site that answers unknown paths, such as /sheets/1, wit
 
 ## Correcting the quantities
 
-*Correct details* takes the lot's size and packing too, on any open sheet. Before it's saved, it says how large the first sample will be and what the verdict will become, or why a number is refused.
+*Correct details* takes the lot's size and packing too, on any open sheet. Before it's saved, it says how large the first sample will be and what the verdict will become, or why the quantities are refused. Nothing that's typed with refused quantities is saved.
 
-**Open question for the owner:** should an examined piece count toward the sample if the corrected lot has no such carton? It doesn't now, which is the safer choice, but the clerk then examines another in its place.
+**No correction adds, drops or swaps a carton,** and cartons in reserve count as drawn. So new quantities are refused, and the lot needs a new sheet, if it:
+
+- lacks a drawn carton, or a piece that has been worked on;
+- has more cartons than it had at the draw; or
+- would need a carton that wasn't drawn, to reach the number that Plan opens for its size, or to fill its samples at any level.
+
+Quantities that are taken work like this:
 
 - A changed size takes the samples and limits that Plan now gives it, at the sheet's level. If only the packing changes, the sheet keeps its own.
 - Every pass, tick, reading and note stays with its own carton and piece. Pieces that have one fill the new samples first, in their order on the sheet, and any that are left over are set aside.
-- **A piece that the corrected lot doesn't have is set aside too,** such as one from carton 17 of what's now ten cartons. Its faults count, but it can't stand in for a required piece, because a sample has to come from the lot. The dialog says so first.
-- The draw changes only as the corrected lot needs. Cartons that the clerk was asked to open come first, if the lot still has them. Others are drawn for those that it lacks, or if Plan opens more. Cartons that the lot has gained get the chance that a new draw would give them, so a corrected sheet may open more than Plan says.
-- Going back to quantities that the sheet had before starts from the draw that it had then, so a slip that's put right costs nothing.
+- Any other pieces come from the drawn cartons, starting with those that are open. A carton that a smaller lot doesn't need stays in reserve.
+- Going back to quantities that the sheet had before starts from the pieces that it had then.
 - The record gives the quantities that were first entered, if they differ from the present ones.
+
+A sheet whose cartons an earlier version changed keeps those that it has now, and its other details can still be corrected. *At the draw* means its first quantities. While it has work on a carton that was dropped, any new quantities are refused, since that work would bring the carton back.
 
 ## Limits
 
 The examples are for 4,000 pieces on the starting plan.
 
+- **Not every mistake in the quantities can be corrected.** Those that the drawn cartons won't do for, as listed above, need a new sheet.
 - **Regrading a minor piece as major can accept a lot.** A piece counts once, so a major one doesn't count against the minor limit. Four minor pieces in the first sample and five in the second reject the lot. Tick a major fault on one of the four, and it's accepted on the first sample.
 - **A correction to an easier level errs toward rejecting.** All the faults that were found among 50 pieces then count against Reduced's limits, which are meant for 40.
 - **Reduced can reject more lots than Normal does,** since only its sample sizes are kept in order. Of lots that are 3% major, Reduced accepts 73%, and Normal 83%.
@@ -76,10 +84,11 @@ A piece is *required* if it's in the first sample, or in the second once that ha
 
 **Corrections**
 
-- **Correcting an entry never changes the draw.** Nor does anything else that's done to a sheet, except giving it other quantities. The verdict is worked out afresh from the entries, and a record that's in force agrees with them. (sheet.stet)
+- **No correction changes which cartons were drawn,** counting those in reserve, and nor does anything else that's done to a sheet. Every level's samples come from those cartons, and only other quantities change which of their pieces are pulled. The verdict is worked out afresh from the entries, and a record that's in force agrees with them. (sheet.stet)
 - Correcting the details, issuing and reopening keep all the entries, and an issued sheet can't be changed until it's reopened. An earlier revision keeps its outcome, its next level, and who signed it and when. Its details and findings aren't kept, so print a record before you reopen it. (sheet.stet)
+- New quantities are refused exactly when *Correcting the quantities* says so, and the sheet is then left as it was. Adding up what the drawn cartons hold, and holding back the rest of the dialog, are only tested. (sheet.stet)
 - **No lot is accepted on fewer examined pieces than its corrected size calls for,** and those are all pieces that the corrected lot has. A changed size takes the plan's band for it, and an unchanged one keeps the sheet's. The lot's pieces that were worked on fill the samples before any blank one is asked for, even if they come from fewer cartons than Plan opens. (sheet.stet, pieces.stet)
-- **Correcting the quantities loses no pass, tick, reading or note, and a fault that was found still counts.** Each entry stays with its carton and piece, none is made up, and the first quantities are kept. A fault is proved to count only *in all*: its piece may be set aside, so a lot that was rejected, or needed a second sample, can then be accepted on its first. Which cartons are kept or added, which worked pieces go in which sample, and getting an earlier draw back are only tested. (sheet.stet, pieces.stet)
+- **Correcting the quantities loses no pass, tick, reading or note, and a fault that was found still counts.** Each entry stays with its carton and piece, none is made up, and the first quantities are kept. A fault is proved to count only *in all*: its piece may be set aside, so a lot that was rejected, or needed a second sample, can then be accepted on its first. Which worked pieces go in which sample, and getting earlier pieces back, are only tested. (sheet.stet, pieces.stet)
 - The proofs know a piece only by its carton and number. If a change of packing has the clerk pull one that she has already examined, it counts twice.
 
 **Parts**

@@ -133,11 +133,14 @@ test "the largest samples can be finished and issued with ten measurements" {
   expect rows(tab, ".measured")[9].ends_with("| 1000 | -1 | 998 | 0")
 }
 
-test "the largest samples' lot can be corrected to the smallest, and back" {
+test "the largest samples' lot can be corrected by a piece and back, but not to the smallest" {
   set_time_limit(120s)
   tab = open_largest()
   correct_quantities(tab, 1, 1)
-  expect tab.texts(css("[role=tab]")) == ["First sample 0/1", "Set aside 999/1000"]
+  expect tab.has_text(css("dialog .refusal"), "the corrected lot would have only 1 carton.")
+  tab.click("Cancel")
+  correct_quantities(tab, 999_999_999, 1)
+  expect tab.texts(css("[role=tab]")) == ["First sample 125/125", "Set aside 874/875"]
   correct_quantities(tab, 1_000_000_000, 1)
   issue_record(tab)
   expect rows(tab, ".counts")

@@ -7,6 +7,11 @@ pub data Lot { size: LotSize, per_carton: LotSize }
 
 pub fn Lot.cartons(self) -> Int { @size.ceil_div(@per_carton) }
 
+// How many pieces these cartons of the lot hold between them.
+pub fn Lot.held_by(self, cartons: [Int]) -> Int {
+  cartons.sum(carton => min(@per_carton, @size - (carton - 1) * @per_carton))
+}
+
 // The `nth` piece that's pulled from a carton, counting from 1.
 pub data Pick { carton: Int, nth: Int }
 
@@ -28,8 +33,7 @@ pub spec fn all_differ<T: Equal>(items: [T]) -> Bool {
 
 // Returns the pieces in the order that the samples use them. They come from `spread` cartons in
 // turn, so a sample of any size is spread evenly. More cartons are drawn only if those run out.
-// Any `preferred` cartons that the lot has are used first, in their order.
-pub fn draw(lot: Lot, spread: Size, count: Size, seed: Int, preferred: [Int] = []) -> List<Pick> {
+pub fn draw(lot: Lot, spread: Size, count: Size, seed: Int) -> List<Pick> {
   require spread >= 1 and count <= lot.size
   claim result.size == count and all_differ(result)
   claim every pick in result { lot.has(pick) }
@@ -40,7 +44,7 @@ pub fn draw(lot: Lot, spread: Size, count: Size, seed: Int, preferred: [Int] = [
     invariant every pick in picks { lot.has(pick) and opened.has(pick.carton) }
 
     wanted = min(spread, lot.cartons() - opened.size)
-    cartons = draw_cartons(lot, wanted, opened, preferred, edit rng)
+    cartons = draw_cartons(lot, wanted, opened, edit rng)
     picks.extend(deal(lot, cartons, count - picks.size))
     opened.extend(cartons)
   }
@@ -49,18 +53,10 @@ pub fn draw(lot: Lot, spread: Size, count: Size, seed: Int, preferred: [Int] = [
   picks
 }
 
-fn draw_cartons(
-  lot: Lot,
-  count: Size,
-  opened: [Int],
-  preferred: [Int],
-  edit rng: Rng,
-) -> List<Int> {
+fn draw_cartons(lot: Lot, count: Size, opened: [Int], edit rng: Rng) -> List<Int> {
   claim all_differ(result) and every carton in result { not opened.has(carton) }
 
-  used = Set.of(opened)
-  var cartons = Set.of(preferred).keys().filter(it => it <= lot.cartons() and not used.has(it))
-  cartons.truncate(count)
+  var cartons = List<Int>()
   while cartons.size < count {
     carton = rng.between(1, lot.cartons())
     if not cartons.has(carton) and not opened.has(carton) { cartons.push(carton) }
@@ -100,27 +96,26 @@ pub data Drawn { lot: Lot, asked: List<Pick>, others: List<Pick>, worked: List<P
 
 pub fn cartons_of(picks: [Pick]) -> List<Int> { Set.of(picks.map(pick => pick.carton)).keys() }
 
-// The draw for a lot whose quantities have been corrected, which keeps what it can of the old one.
-pub fn redraw(was: Drawn, lot: Lot, spread: Spread, count: Size, seed: Int) -> List<Pick> {
-  require count <= lot.size
+// The pieces to pull from the same `cartons` once the lot's quantities have been corrected. They're
+// those of `was` if they still fit, and otherwise they're dealt again, from the open cartons first.
+pub fn redeal(was: Drawn, cartons: Set<Int>, lot: Lot, spread: Spread, count: Size) -> List<Pick> {
+  require count <= lot.held_by(cartons.keys())
   claim result.size == count and all_differ(result)
-  claim every pick in result { lot.has(pick) }
+  claim every pick in result { lot.has(pick) and cartons.has(pick.carton) }
 
-  opened = cartons_of(was.asked).filter(carton => carton <= lot.cartons())
+  opened = cartons_of(was.asked).filter(carton => cartons.has(carton))
+  in_turn = Set.of(cartons_of(was.asked + was.others) + cartons.keys())
+    .keys()
+    .filter(carton => cartons.has(carton))
+  at_once = max(spread, opened.size)
+  var dealt = List<Pick>()
+  for done in 0..in_turn.size by at_once {
+    dealt.extend(deal(lot, in_turn[done..].first_items(at_once), count - dealt.size))
+  }
 
-  // Cartons that the old draw couldn't have chosen get the chance that a new one would give them.
-  afresh = cartons_of(draw(lot, spread, count, seed))
-  gained = afresh.filter(carton => carton > was.lot.cartons())
-  to_open = opened.size + afresh.first_items(spread).count(carton => gained.has(carton))
-  preferred = opened + gained + cartons_of(was.others)
-  dealt = draw(lot, max(spread, to_open), count, seed, preferred: preferred)
-
-  still_fits = was.asked.all(pick => lot.has(pick))
-    and gained.is_empty()
-    and opened.size >= min(spread, lot.cartons())
-  if not still_fits { return dealt }
-  kept = (was.asked + was.others).filter(pick => lot.has(pick))
-  Set.of(kept + dealt).keys()[..count]
+  still_fits = was.asked.all(pick => lot.has(pick)) and opened.size >= min(spread, lot.cartons())
+  offered = if still_fits { was.asked + was.others + dealt } else { dealt }
+  Set.of(offered.filter(pick => lot.has(pick) and cartons.has(pick.carton))).keys()[..count]
 }
 
 // The fewest cartons that a sample can come from, and whether every draw opens just that many.

@@ -59,41 +59,27 @@ fn drawn_from(lot: Lot, seed: Int) -> Drawn {
 
 const thousand = Lot { size: 1000, per_carton: 50 }
 
+fn redealt(was: Drawn, lot: Lot, spread: Spread, count: Size) -> List<Pick> {
+  redeal(was, Set.of(cartons_of(was.asked + was.others)), lot, spread, count)
+}
+
 test "a draw that still fits its lot is only cut short or carried on" {
   (per_carton, seed) = (each(50, 3, 1), each(0..5))
   was = drawn_from(Lot { size: 1000, per_carton }, seed)
   repacked = Lot { size: 2000, per_carton: 2 * per_carton }
-  expect redraw(was, repacked, 4, 100, 99)[..64] == was.asked + was.others
-  expect redraw(was, repacked, 3, 40, 99) == was.asked + was.others[..20]
+  expect redealt(was, repacked, 4, 100)[..64] == was.asked + was.others
+  expect redealt(was, repacked, 3, 40) == was.asked + was.others[..20]
 }
 
-test "a smaller lot keeps the cartons that it still has, and others take the place of the rest" {
-  was = drawn_from(thousand, each(0..20))
-  picks = redraw(was, Lot { size: 500, per_carton: 50 }, 4, 40, 99)
-  expect cartons_of(picks).starts_with(cartons_of(was.asked).filter(carton => carton <= 10))
-  expect counts_by_carton(picks[..13]) == [4, 3, 3, 3] and picks.all(pick => pick.carton <= 10)
-}
-
-test "a carton is added if the plan opens more, or if the ones that were drawn hold too few" {
-  was = drawn_from(thousand, 7)
-  wider = redraw(was, Lot { size: 4000, per_carton: 200 }, 5, 160, 99)
+test "a carton in reserve is opened if the plan opens more, or if the open ones hold too few" {
+  was = drawn_from(Lot { size: 1000, per_carton: 10 }, 7)
+  wider = redealt(was, Lot { size: 4000, per_carton: 40 }, 5, 160)
   expect counts_by_carton(wider[..50]) == [10, 10, 10, 10, 10]
-  shallower = redraw(was, Lot { size: 80, per_carton: 4 }, 4, 18, 99)
+  shallower = redealt(was, Lot { size: 400, per_carton: 4 }, 4, 18)
   expect counts_by_carton(shallower) == [4, 4, 4, 4, 1, 1]
-  for picks in [wider, shallower] { expect cartons_of(picks).starts_with(cartons_of(was.asked)) }
-}
-
-test "the cartons that a lot gains are as likely to be opened as in a new draw" {
-  var gained = 0
-  for seed in 0..500 {
-    was = drawn_from(thousand, seed)
-    opened = cartons_of(redraw(was, Lot { size: 3000, per_carton: 50 }, 4, 100, 500 + seed)[..32])
-    expect opened.starts_with(cartons_of(was.asked))
-    gained += opened.count(carton => carton > 20)
+  for picks in [wider, shallower] {
+    expect cartons_of(was.asked + was.others).starts_with(cartons_of(picks))
   }
-
-  // Two thirds of four cartons, 500 times, is 1,333.
-  expect 1270 < gained < 1400
 }
 
 test "a corrected draw can take a whole lot, however it was and is packed" (
@@ -107,6 +93,7 @@ test "a corrected draw can take a whole lot, however it was and is packed" (
   picks = draw(lot, spread, lot.size, seed)
   was = Drawn { lot, asked: picks.first_items(asked), others: picks[min(asked, lot.size)..] }
   corrected = Lot { size: sizes.1, per_carton: packing.1 }
-  whole = redraw(was, corrected, spread, corrected.size, seed)
-  expect Set.of(whole) == Set.of(draw(corrected, 1, corrected.size, 0))
+  all = draw(corrected, 1, corrected.size, 0)
+  whole = redeal(was, Set.of(cartons_of(all)), corrected, spread, corrected.size)
+  expect Set.of(whole) == Set.of(all)
 }

@@ -1,5 +1,6 @@
 import json
 import ./amounts { Amount }
+import ./draw { Lot }
 import ./faults { Fault }
 import ./measurements { Quantity }
 import ./plan { Band, Bands }
@@ -16,9 +17,7 @@ fn sheet_for(lot: Lot, seed: Int = 7) -> Sheet {
   Sheet(1, arrival, standard_plan(), Clock.now(), seed)
 }
 
-fn resized(sheet: Sheet, lot: Lot, seed: Int = 99) -> Sheet {
-  sheet.after([:resize(lot, standard_plan().bands, seed)])
-}
+fn resized(sheet: Sheet, lot: Lot) -> Sheet { sheet.after([:resize(lot, standard_plan().bands)]) }
 
 fn pass(edit sheet: Sheet, pieces: [Size]) {
   for at in pieces { sheet.apply(:pass(at)) }
@@ -33,29 +32,28 @@ test "pieces that were worked on fill a smaller sample, wherever they were in th
   expect smaller.verdict() == :accepted(:first) and trays.pieces_in(smaller, :aside).size == 2
 }
 
-test "a piece that the corrected lot doesn't have is set aside, and only its fault counts" {
+test "a lot that would lack a drawn carton is refused, and the sheet stays as it was" {
   var sheet = sheet_for(thousand)
   pass(edit sheet, first(20))
-  at = sheet.picks.find_where(pick => pick.carton > 1) else panic("four cartons were drawn")
   one_carton = Lot { size: 1000, per_carton: 1000 }
-  expect resized(sheet, one_carton).verdict() == :unfinished(:first)
-  sheet.apply(:toggle(at, Fault { severity: :critical, name: "Cracked" }))
-  corrected = resized(sheet, one_carton)
-  expect corrected.verdict() == :rejected(:first, :critical)
-  expect corrected.drawn_cartons() == [1]
+  expect sheet.refusal(one_carton, standard_plan().bands) is :lacks_carton(_)
+  expect resized(sheet, one_carton) == sheet
 }
 
 test "only a changed size takes the plan's band as it is now" {
   sheet = sheet_for(thousand)
-  edited = Bands(standard_plan().bands.covering(4000))
-  repacked = sheet.after([:resize(Lot { size: 1000, per_carton: 51 }, edited, 99)])
+  edited = Bands(standard_plan().bands.covering(2000))
+  repacked = sheet.after([:resize(Lot { size: 1000, per_carton: 51 }, edited)])
   expect repacked.band == sheet.band and repacked.first_lot() == thousand
-  expect sheet.after([:resize(Lot { size: 999, per_carton: 50 }, edited, 99)]).scheme().first == 50
-  expect sheet.after([:resize(thousand, edited, 99)]) == sheet
+  expect repacked.lot.per_carton == 51
+  expect sheet.after([:resize(Lot { size: 999, per_carton: 50 }, edited)]).scheme().first == 32
+  expect sheet.after([:resize(thousand, edited)]) == sheet
 }
 
 test "a small lot's samples are cut short, and grow again with it" {
-  var sheet = resized(sheet_for(thousand), Lot { size: 3, per_carton: 50 })
+  var sheet =
+    resized(sheet_for(Lot { size: 1000, per_carton: 1000 }), Lot { size: 3, per_carton: 50 })
+
   expect sheet.scheme().first == 3 and sheet.scheme().second == 0
   pass(edit sheet, first(3))
   expect sheet.verdict() == :accepted(:first)
@@ -132,11 +130,8 @@ test "any run of work and corrections keeps each entry on its piece, and samples
       :clear(at) => sheet.apply(:clear(at % size))
       :relevel(start) => sheet.apply(:correct(Delivery {}, History { start }))
       :resize(quantities) => {
-        now = resized(sheet, quantities.lot(), seed: seed)
+        now = resized(sheet, quantities.lot())
         if now.lot != sheet.lot { check_correction(sheet, now, quantities.lot()) }
-
-        // The verdict that the dialog tells doesn't depend on which cartons are then drawn.
-        expect resized(sheet, quantities.lot()).verdict() == now.verdict()
         sheet = now
       }
     }
@@ -147,7 +142,8 @@ test "any run of work and corrections keeps each entry on its piece, and samples
 
 test "going back to an untouched draw doesn't move a fault out of the first sample" {
   (entered, seed) = (Lot { size: 1200, per_carton: 50 }, each(0..20))
-  var sheet = resized(sheet_for(entered, seed: seed), Lot { size: 600, per_carton: 50 })
+  var sheet = resized(sheet_for(entered, seed: seed), Lot { size: 600, per_carton: 25 })
+  expect sheet.lot.size == 600
   for at in [18, 19] { sheet.apply(:toggle(at, scratch)) }
   pass(edit sheet, first(39))
   expect sheet.verdict() == :unfinished(:second)

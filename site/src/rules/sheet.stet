@@ -1,7 +1,7 @@
 // One lot's inspection sheet, from the draw to the record.
 import json { Json }
 import ./amounts { Amount }
-import ./draw { Drawn, Lot, Pick, all_differ, cartons_of, draw, redraw }
+import ./draw { Drawn, Lot, Pick, all_differ, cartons_of, draw, redeal }
 import ./faults { Entry, Fault, Grade, Severity }
 import ./measurements { Measurement, Quantity }
 import ./names { name_key }
@@ -52,7 +52,8 @@ pub data Signed { supplier: Text, history: History }
 // the parts can alter a verdict. With no requirements, it offers the plan's faults as they are now.
 // `picks` has enough pieces for both samples at any level, and there's an entry for each. Any more
 // were worked on before the lot was corrected. `earlier` has the draw before each such correction.
-// `records` has every revision of its record, oldest first. A reopened sheet has `signed`.
+// `kept_cartons` has the cartons that were drawn, since a smaller lot's picks may not reach them
+// all. `records` has every revision of its record, oldest first. A reopened sheet has `signed`.
 pub type Sheet {
   pub readonly number: Int,
   pub readonly started: Moment,
@@ -68,6 +69,7 @@ pub type Sheet {
   pub readonly signed: Signed? = none,
   pub readonly requirements: Requirements? = none,
   pub readonly earlier: List<Drawn> = [],
+  pub readonly kept_cartons: List<Int> = [],
 }
   claim @picks.size >= @band.most_pieces(@lot.size) and @entries.size == @picks.size
   claim @picks.size == @band.most_pieces(@lot.size) or @earlier.size > 0
@@ -158,11 +160,14 @@ pub fn Sheet.new(number: Int, arrival: Arrival, plan: Plan, started: Moment, see
 pub fn Sheet.first_lot(self) -> Lot { @earlier.first()?.lot else @lot }
 
 // This includes any that are in reserve, for a second sample or a stricter level.
-pub fn Sheet.drawn_cartons(self) -> List<Int> {
-  claim all_differ(result)
-  claim every at in 0..@band.most_pieces(@lot.size) { result.has(@picks[at].carton) }
+pub fn Sheet.drawn_cartons(self) -> Set<Int> {
+  spec sampled = @picks[..@band.most_pieces(@lot.size)]
+  claim every carton: Int {
+    result.has(carton)
+      == (@kept_cartons.has(carton) or any pick in sampled { pick.carton == carton })
+  }
 
-  cartons_of(@picks[..@band.most_pieces(@lot.size)])
+  Set.of(@kept_cartons + cartons_of(@picks[..@band.most_pieces(@lot.size)]))
 }
 
 fn Sheet.pieces(self) -> List<Piece> {
@@ -374,12 +379,12 @@ pub type Change =
   | note(at: Size, text: Text)
   | correct(delivery: Delivery, history: History)
   | adopt(requirements: Requirements)
-  | resize(lot: Lot, bands: Bands, seed: Int)
+  | resize(lot: Lot, bands: Bands)
 
 spec fn Change.is_about(self, piece: Int) -> Bool {
   match self {
     :toggle(at, _) | :pass(at) | :measure(at, _, _) | :clear(at) | :note(at, _) => at == piece
-    :correct(_, _) | :adopt(_) | :resize(_, _, _) => false
+    :correct(_, _) | :adopt(_) | :resize(_, _) => false
   }
 }
 
@@ -403,27 +408,77 @@ spec fn Change.turns(self, was: Entry, now: Entry) -> Bool {
     }
     :clear(_) => now == Entry {}
     :note(_, text) => now == Entry { ..was, note: text }
-    :correct(_, _) | :adopt(_) | :resize(_, _, _) => now == was
+    :correct(_, _) | :adopt(_) | :resize(_, _) => now == was
   }
+}
+
+// Why the cartons that were drawn won't do for other quantities. Only a sheet whose cartons an
+// earlier version swapped can have work `outside_the_draw`.
+pub type Refusal =
+  | lacks_carton(Int)
+  | lacks_piece(Pick)
+  | gains_cartons
+  | opens_more(planned: Int)
+  | holds_too_few(held: Int, needed: Int)
+  | outside_the_draw(Pick)
+
+// Only a changed size takes the plan's band as it is now.
+fn Sheet.band_for(self, lot: Lot, bands: Bands) -> Band {
+  if lot.size == @lot.size { @band } else { bands.covering(lot.size) }
+}
+
+// The sheet's present quantities are never refused, so that its other details can be corrected.
+pub fn Sheet.refusal(self, lot: Lot, bands: Bands) -> Refusal? {
+  spec drawn = @drawn_cartons()
+  spec own = if lot.size == @lot.size { @band } else { bands.covering(lot.size) }
+  spec will_do = (every carton in drawn { carton <= lot.cartons() })
+    and (every piece in @worked() { lot.has(piece.pick) and drawn.has(piece.pick.carton) })
+    and lot.cartons() <= @first_lot().cartons()
+    and drawn.size >= min(own.cartons, min(lot.cartons(), own.most_pieces(lot.size)))
+    and lot.held_by(drawn.keys()) >= own.most_pieces(lot.size)
+  claim (result is none) == (lot == @lot or will_do)
+
+  if lot == @lot { return none }
+  (cartons, worked) = (@drawn_cartons().keys(), @worked().map(piece => piece.pick))
+  if cartons.filter(it => it > lot.cartons()).min() is some(carton) { return :lacks_carton(carton) }
+  if worked.first_where(it => not lot.has(it)) is some(pick) { return :lacks_piece(pick) }
+  if lot.cartons() > @first_lot().cartons() { return :gains_cartons }
+
+  band = @band_for(lot, bands)
+  (held, needed) = (lot.held_by(cartons), band.most_pieces(lot.size))
+  planned = min(band.cartons, min(lot.cartons(), needed))
+  if cartons.size < planned { return :opens_more(planned) }
+  if held < needed { return :holds_too_few(held, needed) }
+  :outside_the_draw(try worked.first_where(it => not cartons.has(it.carton)))
 }
 
 // What correcting the quantities of `was` to `lot` does.
 spec fn Sheet.is_resized_from(self, was: Sheet, lot: Lot, bands: Bands) -> Bool {
   band = if lot.size == was.lot.size { was.band } else { bands.covering(lot.size) }
-  usable = was.worked().count(piece => lot.has(piece.pick))
-  identical(self, Sheet { ..was, lot, band, picks: @picks, entries: @entries, earlier: @earlier })
+  identical(self, Sheet {
+    ..was,
+    lot,
+    band,
+    picks: @picks,
+    entries: @entries,
+    earlier: @earlier,
+    kept_cartons: @kept_cartons,
+  })
     and @first_lot() == was.first_lot()
     // Every entry stays with its own piece, and none is made up.
     and is_permutation(@worked(), was.worked())
     and (not all_differ(was.picks) or all_differ(@picks))
-    // Whatever the level, its samples have only the lot's pieces, and use the worked ones first.
-    and every at in 0..band.most_pieces(lot.size) {
-      lot.has(@picks[at]) and (@entries[at] != Entry {}) == (at < usable)
+    // The sheet has only the lot's pieces, and whatever the level, uses the worked ones first.
+    and every at, pick in @picks {
+      lot.has(pick) and (@entries[at] != Entry {}) == (at < was.worked().size)
     }
 }
 
 pub fn Sheet.apply(edit self, change: Change) {
-  spec is_resized = old @is_open and change is :resize(lot, _, _) and lot != old @lot
+  spec is_resized = old @is_open
+    and change is :resize(lot, bands)
+    and lot != old @lot
+    and old @refusal(lot, bands) is none
   claim is_resized or (@picks == old @picks and @lot == old @lot and @band == old @band)
   claim if not old @is_open { identical(self, old self) }
 
@@ -445,9 +500,7 @@ pub fn Sheet.apply(edit self, change: Change) {
     is_resized or identical(self, Sheet { ..old self, entries: @entries })
   }
 
-  claim if old @is_open and change is :resize(lot, bands, _) and lot != old @lot {
-    @is_resized_from(old self, lot, bands)
-  }
+  claim if is_resized and change is :resize(lot, bands) { @is_resized_from(old self, lot, bands) }
 
   // What was signed stays.
   claim @records == old @records and @signed == old @signed
@@ -480,13 +533,13 @@ pub fn Sheet.apply(edit self, change: Change) {
     :note(at, text) => @entries[at].note = text
     :correct(delivery, history) => (@delivery, @history) = (delivery, history)
     :adopt(requirements) => @requirements = requirements
-    :resize(lot, bands, seed) => if lot != @lot { @resize(lot, bands, seed) }
+    :resize(lot, bands) => if lot != @lot and @refusal(lot, bands) is none { @resize(lot, bands) }
   }
 }
 
-// Going back to quantities that the sheet had before starts from the draw that it had then.
-fn Sheet.resize(edit self, lot: Lot, bands: Bands, seed: Int) {
-  proved require @is_open and lot != @lot
+// Going back to quantities that the sheet had before starts from the pieces that it had then.
+fn Sheet.resize(edit self, lot: Lot, bands: Bands) {
+  proved require @is_open and lot != @lot and @refusal(lot, bands) is none
   claim @is_resized_from(old self, lot, bands)
 
   (asked, worked) = (trays.required(self), @worked())
@@ -498,15 +551,18 @@ fn Sheet.resize(edit self, lot: Lot, bands: Bands, seed: Int) {
   }
 
   was = @earlier.last_where(drawn => drawn.lot == lot) else present
-  band = if lot.size == @lot.size { @band } else { bands.covering(lot.size) }
-  drawn = redraw(was, lot, band.cartons, band.most_pieces(lot.size), seed)
+  (band, cartons) = (@band_for(lot, bands), @drawn_cartons())
+  drawn = redeal(was, cartons, lot, band.cartons, band.most_pieces(lot.size))
   ordered = as_drawn(worked, was)
   prove if all_differ(@picks) { @pieces().all_distinct(piece => piece.pick) }
   prove if all_differ(@picks) { worked.all_distinct(piece => piece.pick) }
   proof permutation_distinct(ordered, worked, piece => piece.pick)
-  pieces = laid_out(ordered, drawn, lot)
+  prove every piece in worked { lot.has(piece.pick) and cartons.has(piece.pick.carton) }
+  prove every piece in ordered { lot.has(piece.pick) and cartons.has(piece.pick.carton) }
+  pieces = laid_out(ordered, drawn)
+  prove every piece in pieces { lot.has(piece.pick) and cartons.has(piece.pick.carton) }
   @earlier.push(present)
-  (@lot, @band) = (lot, band)
+  (@lot, @band, @kept_cartons) = (lot, band, cartons.keys())
   (@picks, @entries) = (pieces.map(piece => piece.pick), pieces.map(piece => piece.entry))
   prove @pieces() == pieces
   prove is_permutation(@worked(), worked)

@@ -80,7 +80,7 @@ test "a rejection's record is refused if a correction has since made the sheet s
 test "an issued record's quantities can't be corrected until it's reopened" {
   var sheet = hinges()
   sheet.issue(record_of(:accepted))
-  resize = Change.resize(Lot { size: 3995, per_carton: 100 }, standard_plan().bands, 99)
+  resize = Change.resize(Lot { size: 3995, per_carton: 100 }, standard_plan().bands)
   expect sheet.after([resize]) == sheet
   sheet.reopen()
   expect sheet.after([resize]).lot.size == 3995

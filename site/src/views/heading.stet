@@ -6,7 +6,7 @@ import ../rules/adopting
 import ../rules/drafts { DeliveryDraft, merged }
 import ../rules/draw { Lot }
 import ../rules/plan { LotSize }
-import ../rules/sheet { Change, Delivery, Sheet }
+import ../rules/sheet { Change, Delivery, Refusal, Sheet }
 import ../rules/suppliers
 import ../store
 import ../wording
@@ -76,15 +76,21 @@ fn draft_of(sheet: Sheet, earlier: [Sheet]) -> DeliveryDraft {
 
 fn effect_on_the_work(sheet: Sheet, lot: Lot) -> Text {
   if lot == sheet.lot { return "The draw and your entries stay as they are." }
-  outside = sheet.worked().count(piece => not lot.has(piece.pick))
-  var effect = "The lot will be {wording.packing(lot)}"
-  if outside > 0 {
-    effect.add(
-      ", so {wording.pieces(outside)} that you've worked on can't be in it. That work will be set aside, where only its faults count"
-    )
-  }
+  "The lot will be {wording.packing(lot)}. The cartons that were drawn and your entries stay."
+}
 
-  "{effect}. Your entries stay, but the cartons to open may change."
+fn why_refused(refusal: Refusal, sheet: Sheet, lot: Lot) -> Text {
+  cartons = lot.cartons().with_noun("carton", "cartons")
+  match refusal {
+    :lacks_carton(carton) =>
+      "Carton {carton} was drawn, but the corrected lot would have only {cartons}."
+    :lacks_piece(pick) =>
+      "{wording.piece_name(pick)} has been worked on, but the corrected lot wouldn't have it."
+    :gains_cartons => "The corrected lot would have {cartons}, and it had only {sheet.first_lot().cartons().with_commas()} at the draw."
+    :opens_more(planned) => "Plan opens {planned} cartons for the corrected lot, and the draw has only {sheet.drawn_cartons().size}."
+    :holds_too_few(held, needed) => "The cartons that were drawn would hold only {wording.pieces(held)}, and the corrected lot's samples may need {needed.with_commas()}."
+    :outside_the_draw(pick) => "{wording.piece_name(pick)} has been worked on, but an earlier correction took its carton out of the draw."
+  }
 }
 
 view Correction(sheet: Sheet, on.close) {
@@ -94,18 +100,18 @@ view Correction(sheet: Sheet, on.close) {
   var as_opened = copy sheet
   var size: LotSize? = sheet.lot.size
   var per_carton: LotSize? = sheet.lot.per_carton
-  var seed = Random.below(1 << 50)
   live corrected = @draft.correcting(@as_opened, sheet, @earlier)
   live newest = suppliers.sheets_of(store.sheets, @draft.delivery.supplier).last()?.number else 0
   live part = @corrected.0.part
   live brought = adopting.brought_by(@part, sheet, store.listed_parts)
   live history = @corrected.1
   live lot = corrected_lot()
+  live refusal = @lot.map(lot => sheet.refusal(lot, store.plan.bands)) else none
 
   // The names don't bear on the verdict, so typing them doesn't work it out again.
   live changed = changes(sheet.delivery).map(all => sheet.after(all))
 
-  // This is none while either quantity is refused.
+  // This is none while either quantity isn't a number that Receive would take.
   fn corrected_lot() -> Lot? {
     Lot {
       size: merged(@as_opened.lot.size, try @size, sheet.lot.size),
@@ -113,12 +119,11 @@ view Correction(sheet: Sheet, on.close) {
     }
   }
 
-  // The quantities go first, so that the cartons that are kept are those that she was shown.
+  // Refused quantities hold back every other change too. They go first, so that the pieces that are
+  // kept are those that she was shown.
   fn changes(delivery: Delivery) -> List<Change>? {
-    var all: List<Change> = [
-      :resize(try @lot, store.plan.bands, @seed),
-      :correct(delivery, @history),
-    ]
+    if @refusal is not none { return none }
+    var all: List<Change> = [:resize(try @lot, store.plan.bands), :correct(delivery, @history)]
     if @brought is some(requirements) { all.push(:adopt(requirements)) }
     all
   }
@@ -154,6 +159,10 @@ view Correction(sheet: Sheet, on.close) {
             <Foretold changed={changed}/>
           </div>
         </div>
+      } else if @lot is some(lot) and @refusal is some(refusal) {
+        <p class="alert danger refusal" role="alert">
+          "{why_refused(refusal, sheet, lot)} Such a lot needs a new sheet."
+        </p>
       } else {
         <p class="alert danger refusal" role="alert">
           if @size is none { "Pieces in the lot" } else { "Pieces per carton" }

@@ -353,21 +353,12 @@ test "the quantities, the level and the part are corrected together" {
   expect tab.count(css(".tile.begun")) == 20 and tab.has_text(css("hgroup"), "2,000 pieces")
 }
 
-test "the dialog says first which work a smaller lot sets aside, and the sample stays in the lot" {
+test "a smaller lot that would lack her work is refused, and the record has every piece" {
   tab = passed_thousand()
-  outside = 5 * cartons(tab).count(carton => carton != "Carton 1")
-  type_quantities(tab, 40, 50)
-  expect tab.has_text(
-    css(".effect"),
-    "40 pieces in 1 carton, so {outside} pieces that you've worked on can't be in it.",
-  )
-  tab.click("Save")
-  expect cartons(tab) == ["Carton 1"] and tab.is_visible("1 of 1 carton drawn.")
-  expect tab.texts(css("[role=tab]")).last() == "Set aside {outside}/{outside}"
-  pass_the_rest(tab)
+  expect refusal_of(tab, 80, 4)
+    .ends_with("piece 5 has been worked on, but the corrected lot wouldn't have it.")
   issue_record(tab)
-  expect rows(tab, ".counts")
-    == ["First sample | 5 | 0 | 5 | 0 | 0 | 0", "Set aside | {outside} | 0 | {outside} | 0 | 0 | 0"]
+  expect rows(tab, ".counts") == ["First sample | 20 | 0 | 20 | 0 | 0 | 0"]
 }
 
 test "a reading that's half typed stays with its piece when another tab corrects the lot" {
@@ -388,9 +379,9 @@ test "a reading that's half typed stays with its piece when another tab corrects
 test "if the chosen piece leaves the draw, the next one is chosen and stays so" {
   tab = start_sheet()
   choose(tab, 5, 10)
-  correct_quantities(tab, 3, 100)
+  correct_quantities(tab, 360, 9)
   tab.click("Burr")
-  expect tab.texts(css("#piece h2, .counted")) == ["Carton 1, piece 1", "Counts as minor."]
+  expect tab.texts(css("#piece h2, .counted")) == ["{cartons(tab)[0]}, piece 1", "Counts as minor."]
 }
 
 test "a piece that a correction has set aside can still be corrected, and stays chosen" {

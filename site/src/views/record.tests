@@ -307,7 +307,7 @@ test "correcting an old rejection's quantities doesn't tighten the supplier agai
   accept_lots(tab, 5)
   tab.visit("/sheets/1")
   tab.click("Reopen to correct")
-  correct_quantities(tab, 2000, 100)
+  correct_quantities(tab, 2000, 2000)
   issue_record(tab)
   expect tab.texts(css(".next-level span")) == ["Tightened", "Normal"]
 }

@@ -75,7 +75,7 @@ test "a record from before there were parts opens as it was, even once its part 
 test "the quantities on a sheet that an earlier version saved can be corrected" {
   tab = open_saved(before_parts)
   tab.click("Reopen to correct")
-  correct_quantities(tab, 1000, 50)
+  correct_quantities(tab, 1000, 1000)
   tab.reload()
   expect tab.texts(css(".verdict .reason")) == ["10 pieces still to examine."]
   pass_the_rest(tab)
