@@ -1,9 +1,9 @@
 import json
 import ./amounts { Amount }
-import ./draw { Lot }
+import ./draw { Lot, Pick }
 import ./faults { Fault }
 import ./measurements { Quantity }
-import ./plan { Band, Bands }
+import ./plan { Band, Bands, Plan }
 import ./sheet { Arrival, Change, Delivery, Sheet }
 import ./standard_plan { standard_plan }
 import ./switching { History, Level }
@@ -60,6 +60,14 @@ test "a small lot's samples are cut short, and grow again with it" {
   expect resized(sheet, Lot { size: 30, per_carton: 50 }).verdict() == :unfinished(:first)
 }
 
+test "a plan that opens more cartons than its samples have pieces doesn't refuse every correction" {
+  bands = Bands(Band { ..standard_plan().bands.covering(100), cartons: 100 })
+  arrival = Arrival { delivery: Delivery {}, lot: thousand, history: History {} }
+  sheet = Sheet(1, arrival, Plan { ..standard_plan(), bands }, Clock.now(), 7)
+  expect sheet.drawn_cartons().size == 16
+  expect sheet.refusal(Lot { size: 995, per_carton: 50 }, bands) is none
+}
+
 type Few = Int where 1 <= it <= 60
 type Quantities { cartons: Few, per_carton: Few, missing: Few }
 
@@ -79,7 +87,9 @@ test "a slip that's put right leaves the draw, the entries and the verdict as th
   pass(edit sheet, first(count))
   for at in [faulty.0, faulty.1] { sheet.apply(:toggle(at % count, scratch)) }
   pass(edit sheet, first(count))
-  back = resized(resized(resized(sheet, slips.0.lot()), slips.1.lot()), right.lot())
+  slip = Quantities { ..slips.1, cartons: right.cartons }
+  back =
+    resized(resized(resized(resized(sheet, slips.0.lot()), slip.lot()), slips.1.lot()), right.lot())
   expect back.picks == sheet.picks and back.entries == sheet.entries
   expect back.verdict() == sheet.verdict() and back.first_lot() == right.lot()
 }
@@ -92,6 +102,25 @@ type Step =
   | clear(u8)
   | relevel(Level)
   | resize(Quantities)
+  | repack(per_carton: Few, missing: Few)
+
+// Whether the ticket's words let `lot` be taken, going through it a piece at a time. `drawn` has
+// the cartons that the sheet was drawn with.
+fn will_do(sheet: Sheet, drawn: Set<Int>, lot: Lot) -> Bool {
+  all = List.filled_by(lot.size, at => Pick {
+    carton: at / lot.per_carton + 1,
+    nth: at % lot.per_carton + 1,
+  })
+
+  cartons = Set.of(all.map(pick => pick.carton))
+  band = standard_plan().bands.covering(lot.size)
+  held = all.count(pick => drawn.has(pick.carton))
+  cartons.has_all(drawn)
+    and sheet.worked().all(piece => all.has(piece.pick))
+    and cartons.size <= sheet.first_lot().cartons()
+    and (drawn.size >= band.cartons or drawn.size == cartons.size)
+    and Level.all.all(level => held >= band.scheme(level).fitted(lot.size).total())
+}
 
 // Checks one correction against the ticket's words, going by pieces and not by their positions.
 fn check_correction(was: Sheet, now: Sheet, lot: Lot) {
@@ -113,12 +142,25 @@ fn check_correction(was: Sheet, now: Sheet, lot: Lot) {
   expect json.try_decode<Sheet>(json.encode(now)) == now
 }
 
-test "any run of work and corrections keeps each entry on its piece, and samples only the lot" (
+fn corrected(sheet: Sheet, drawn: Set<Int>, lot: Lot) -> Sheet {
+  now = resized(sheet, lot)
+  if lot != sheet.lot and will_do(sheet, drawn, lot) {
+    check_correction(sheet, now, lot)
+  } else {
+    expect now == sheet
+  }
+
+  expect now.drawn_cartons() == drawn and now.picks.all(pick => drawn.has(pick.carton))
+  now
+}
+
+test "any run of work and corrections keeps the cartons, and each entry on its piece" (
   entered: Quantities,
   steps: List<Step>,
   seed: Int,
 ) {
   var sheet = sheet_for(entered.lot(), seed: seed)
+  drawn = Set.of(sheet.picks.map(pick => pick.carton))
   for step in steps {
     size = sheet.picks.size
     match step {
@@ -129,11 +171,10 @@ test "any run of work and corrections keeps each entry on its piece, and samples
       :note(at) => sheet.apply(:note(at % size, "Dull"))
       :clear(at) => sheet.apply(:clear(at % size))
       :relevel(start) => sheet.apply(:correct(Delivery {}, History { start }))
-      :resize(quantities) => {
-        now = resized(sheet, quantities.lot())
-        if now.lot != sheet.lot { check_correction(sheet, now, quantities.lot()) }
-        sheet = now
-      }
+      :resize(quantities) => sheet = corrected(sheet, drawn, quantities.lot())
+      // Few lots that are chosen at random have the right number of cartons.
+      :repack(per_carton, missing) =>
+        sheet = corrected(sheet, drawn, Quantities { ..entered, per_carton, missing }.lot())
     }
   }
 

@@ -446,3 +446,75 @@ test "correcting the size twice doesn't skip the rest of a second sample" {
   correct_quantities(tab, 995, 50)
   expect verdict(tab) == needed and cartons(tab) == drawn
 }
+
+test "a lot can't lose a drawn carton, or gain any" {
+  (was, now, why) = each(
+    ((10, 2), (10, 10), "Carton 2 was drawn, but the corrected lot would have only 1 carton."),
+    ((4000, 100), (4000, 4000), "was drawn, but the corrected lot would have only 1 carton."),
+    ((1000, 1000), (1000, 50), "would have 20 cartons, and it had only 1 at the draw."),
+    ((600, 50), (1200, 50), "would have 24 cartons, and it had only 12 at the draw."),
+    ((1000, 50), (1001, 50), "would have 21 cartons, and it had only 20 at the draw."),
+  )
+  expect refusal_of(start_sheet(size: was.0, per_carton: was.1), now.0, now.1).ends_with(why)
+}
+
+test "a lot that would need another carton opened is refused" {
+  tab = start_sheet(size: 1000, per_carton: 50)
+  drawn = cartons(tab)
+  expect refusal_of(tab, 4000, 200)
+    == "Plan opens 5 cartons for the corrected lot, and the draw has only 4."
+  expect refusal_of(tab, 40, 2)
+    == "The cartons that were drawn would hold only 8 pieces, and the corrected lot's samples may need 16."
+  correct_quantities(tab, 2000, 100)
+  expect cartons(tab) == drawn and tab.texts(css(".carton small")) == List.filled(4, "Pull 8")
+}
+
+test "a lot can lose a carton that wasn't drawn, and have it back" {
+  tab = start_sheet_with(1000, 50, drawn => not drawn.has(20))
+  drawn = cartons(tab)
+  pass_the_rest(tab)
+  for (size, packing) in [(950, "950 pieces in 19 cartons"), (1000, "1,000 pieces in 20 cartons")] {
+    correct_quantities(tab, size, 50)
+    expect tab.has_text(css("hgroup"), packing)
+    expect verdict(tab) == accepted_on_first and cartons(tab) == drawn
+  }
+}
+
+test "a drawn last carton has to keep the pieces that were worked on" {
+  set_time_limit(120s)
+  tab = start_sheet_with(1000, 50, drawn => drawn.has(20))
+  drawn = cartons(tab)
+  pass_the_rest(tab)
+  expect refusal_of(tab, 950, 50)
+    == "Carton 20 was drawn, but the corrected lot would have only 19 cartons."
+  expect refusal_of(tab, 954, 50)
+    == "Carton 20, piece 5 has been worked on, but the corrected lot wouldn't have it."
+  correct_quantities(tab, 955, 50)
+  expect tab.has_text(css("hgroup"), "955 pieces")
+  expect verdict(tab) == accepted_on_first and cartons(tab) == drawn
+}
+
+test "cartons in reserve stay drawn when a smaller lot has no need of them" {
+  // The samples of 501 can take 64 pieces, from 12 cartons, and those of 500 take 40, from 8.
+  tab = start_sheet(size: 501, per_carton: 6)
+  drawn = tab.texts(css(".pallet .drawn"))
+  for size in [500, 501] {
+    correct_quantities(tab, size, 6)
+    tab.reload()
+    expect tab.has_text(css("hgroup"), "{size} pieces")
+    expect tab.texts(css(".pallet .drawn")) == drawn and drawn.size == 12
+  }
+}
+
+test "quantities are refused once another tab works on a piece that they lack" {
+  tab = start_sheet(size: 1000, per_carton: 1000)
+  type_quantities(tab, 19, 1000)
+  expect tab.count(css("dialog .refusal")) == 0
+  other = open_tab("/sheets/1")
+  choose(other, 1, 20)
+  other.click("Cracked")
+  wait(1s)
+  tab.click("Save")
+  expect tab.has_text(css("dialog .refusal"), "Carton 1, piece 20 has been worked on")
+  expect tab.has_text(css("hgroup"), "1,000 pieces")
+}

@@ -1,7 +1,7 @@
 import test_tabs { BrowserTab, css, open_tab }
 import ../helpers {
-  correct_quantities, enter_delivery, hinge, issue_record, list_part, pass_the_rest, rows,
-  unreadable_warning,
+  accepted_on_first, cartons, correct_quantities, verdict, enter_delivery, hinge, issue_record,
+  list_part, pass_the_rest, rows, unreadable_warning,
 }
 
 with test_tabs
@@ -11,6 +11,9 @@ const accepted: Str = embed "../rules/sheet_v1_accepted.json"
 
 // The version from before there were parts saved this record for a lot of hinges.
 const before_parts: Str = embed "../rules/sheet_before_parts.json"
+
+// The last version corrected this from cartons of 50 to 100, and put carton 1 in place of 15.
+const redrawn: Str = embed "../rules/sheet_redrawn.json"
 
 fn open_saved(saved: Str) -> BrowserTab {
   tab = open_tab("/sheets/1")
@@ -82,4 +85,27 @@ test "the quantities on a sheet that an earlier version saved can be corrected" 
   issue_record(tab)
   expect rows(tab, ".counts") == ["First sample | 20 | 0 | 19 | 1 | 0 | 0"]
   expect tab.has_text(css(".record"), "10 in cartons of 10")
+}
+
+test "a sheet whose cartons an earlier version swapped opens as it was, and keeps those" {
+  tab = open_saved(redrawn)
+  for (per_carton, why) in [
+    (101, "Carton 15, piece 1 has been worked on, but the corrected lot wouldn't have it."),
+    (50, "Carton 15, piece 1 has been worked on, but an earlier correction took its carton out"),
+  ] {
+    correct_quantities(tab, 1000, per_carton)
+    expect tab.has_text(css("dialog .refusal"), why)
+    tab.click("Cancel")
+  }
+
+  tab.click("Correct details")
+  tab.type("Delivery note", "DN-7")
+  tab.click("Save")
+  tab.reload()
+  expect cartons(tab) == ["Carton 1", "Carton 3", "Carton 4", "Carton 6"]
+  expect tab.is_visible("4 of 10 cartons drawn.") and verdict(tab) == accepted_on_first
+  issue_record(tab)
+  expect tab.has_text(css(".record"), "DN-7")
+  expect rows(tab, ".counts")
+    == ["First sample | 20 | 0 | 20 | 0 | 0 | 0", "Set aside | 5 | 0 | 1 | 4 | 0 | 0"]
 }
