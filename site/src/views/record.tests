@@ -311,3 +311,34 @@ test "correcting an old rejection's quantities doesn't tighten the supplier agai
   issue_record(tab)
   expect tab.texts(css(".next-level span")) == ["Tightened", "Normal"]
 }
+
+fn draw_twenty(tab: BrowserTab) {
+  tab.click("Receive")
+  enter_delivery(tab, size: 20, per_carton: 20)
+  tab.click("Draw the cartons")
+}
+
+test "a record that's signed late counts in its place, so two rejections in five still tighten" {
+  set_time_limit(120s)
+  tab = start_sheet(size: 20, per_carton: 20)
+  pass_the_rest(tab)
+  draw_twenty(tab)
+  tab.click("Cracked")
+  issue_record(tab)
+  draw_twenty(tab)
+  pass_the_rest(tab)
+  for number in [1, 3] {
+    tab.visit("/sheets/{number}")
+    issue_record(tab)
+  }
+
+  accept_lots(tab, 2)
+  draw_twenty(tab)
+  tab.click("Cracked")
+  issue_record(tab)
+  expect tab.texts(css(".next-level span")) == ["Tightened"]
+  tab.click("Receive")
+  enter_delivery(tab)
+  expect tab.texts(css(".lots small")) == List.filled_by(6, at => "IR-000{at + 1}")
+  expect tab.is_visible("Pull 80 pieces")
+}
