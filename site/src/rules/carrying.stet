@@ -42,9 +42,25 @@ pub spec fn carries(history: History, entered: History, all: [Recorded]) -> Bool
     }
 }
 
+spec fn is_held(all: [Recorded], number: Int) -> Bool {
+  any one in all { one.sheet == number and one.hold is not none }
+}
+
+// The sheets' results are in order of their numbers, apart from any rejections that are held.
+pub spec fn is_in_order(lots: [PastLot], all: [Recorded]) -> Bool {
+  every later in 0..lots.size {
+    every earlier in 0..later {
+      if lots[earlier].sheet is some(first) and lots[later].sheet is some(second) {
+        first <= second or is_held(all, first) or is_held(all, second)
+      }
+    }
+  }
+}
+
 // Keeps the results that were entered by hand, and makes the rest agree with the records.
 pub fn updated(history: History, all: [Recorded], newest: Int) -> History {
   claim carries(result, history, all)
+  claim is_in_order(result.lots, all)
   claim every one in all {
     if one.comes_last(newest) { result.upholds(one.lot()) }
   }

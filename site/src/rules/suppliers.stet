@@ -1,5 +1,5 @@
 // Carries a supplier's results from one sheet to the next. The sheets are in order of number.
-import ./carrying { Recorded, carries, refreshed, updated }
+import ./carrying { Recorded, carries, is_in_order, refreshed, updated }
 import ./sheet { Hold, Record, Sheet, Signed, supplier_key }
 import ./switching { History, Level, Standing, Switching, stricter }
 
@@ -34,6 +34,7 @@ fn recorded_for(sheets: [Sheet], supplier: Str) -> List<Recorded> {
 pub fn history_of(sheets: [Sheet], supplier: Str) -> History {
   spec entered = sheets_of(sheets, supplier).last()?.history else History {}
   claim carries(result, entered, recorded_for(sheets, supplier))
+  claim is_in_order(result.lots, recorded_for(sheets, supplier))
 
   own = sheets_of(sheets, supplier)
   newest = own.last() else return History {}
@@ -43,6 +44,7 @@ pub fn history_of(sheets: [Sheet], supplier: Str) -> History {
 // Makes results that the clerk has been editing agree with the supplier's records as they are now.
 pub fn caught_up(history: History, sheets: [Sheet], supplier: Str) -> History {
   claim carries(result, history, recorded_for(sheets, supplier))
+  claim is_in_order(result.lots, recorded_for(sheets, supplier))
 
   own = sheets_of(sheets, supplier)
   updated(history, own.filter_map(recorded_on), own.last()?.number else 0)
