@@ -107,7 +107,7 @@ A piece is *required* if it's in the first sample, or in the second once that ha
 **The supplier's level**
 
 - A sheet's level is exactly what the plan's switching rules, and any held rejection, make of the results that it lists. Among those, a rejection never eases inspection, two in a row tighten it, and a lot that passes on its first sample never tightens it. An accepted lot's record can still give a stricter level than its own, because of the supplier's other sheets or an edited plan. (switching.stet)
-- The supplier's next sheet lists the results that were entered by hand on its newest sheet, the latest result of each of its sheets just once, and nothing else. **That they're in order of delivery isn't proved,** though the level depends on it, and a record that's signed late can be out of order. Adding the clerk's edits to them is only tested. (suppliers.stet, carrying.stet)
+- The supplier's next sheet lists the results that were entered by hand on its newest sheet, the latest result of each of its sheets just once, and nothing else. **Its sheets are in order of their numbers, however late they're signed,** apart from rejections that are held, and those entered by hand keep their own order. Where a held rejection or one entered by hand comes among the sheets is only tested, and so is adding the clerk's edits. (suppliers.stet, carrying.stet)
 - **Issuing a record again with the same outcome, supplier and results changes no supplier's results,** or their order, so it can't change how a later lot is inspected. Such a revision is a *repeat*, and gives the next level that the record gave before, unless that would break the next rule. (suppliers.stet)
 - A rejection's record never eases inspection. Its next level is never Reduced, or easier than the lot's own. Unless it's a repeat, it's no easier than the supplier's present level either. That it's no stricter than it has to be is only tested. (suppliers.stet)
 - Just after a record is issued, the supplier's next sheet starts from the record's next level, or for a repeat, from the level that it says applies now. Later lots, corrections, deletions, and edits to the plan or on Receive can move that. (suppliers.stet)
@@ -139,7 +139,8 @@ It's also proved, under Stet's experimental model of pages, that the functions t
 - *Remove the band* asks first, and says which band will take over its lot sizes. The band is kept if another tab changes that before the yes. *Clear* acts at once.
 - A sheet keeps the samples and limits that it was drawn under, until its size is corrected. The next level follows the plan as it is when the record is issued.
 - Results are kept by supplier, and not by part, and case and extra spaces are ignored in names. Those entered by hand are taken from the supplier's newest sheet.
-- Results count in order of delivery, and not of signing, unless a rejection is held.
+- A supplier's sheets count in order of their numbers, and not of signing, unless a rejection is held. A result that's entered by hand comes after the sheets that were listed by then, and any with lower numbers.
+- A sheet keeps the results that it was drawn with, even if an earlier version listed them out of order. Its record and the next sheet count them in order.
 - Results entered by hand stay with their sheet. They go if the only sheet that has them is deleted, after a warning.
 - A sheet that's corrected to another supplier takes its results from that supplier's earlier sheets. If neither name has one, it keeps its own.
 - A rejection that isn't a repeat leaves the supplier on the strictest of three levels at least: the one that the lot was inspected at, the supplier's present one, and the one that the rejection leads to from its own sheet's results. If it wouldn't when counted in its place, it's *held*: it counts after every sheet drawn so far, and shows as *Rejected and tightened* if that's the level. Lots drawn later ease it as usual. A hold goes if its sheet is deleted, revised to an acceptance, moved to another supplier, or given results that don't call for it. Putting the supplier and results back before the sheet is issued again restores it.

@@ -17,6 +17,18 @@ pub fn Recorded.comes_last(self, newest: Int) -> Bool {
   @hold is some(hold) and hold.newest_sheet >= newest
 }
 
+// Where a result counts in a list that ends with sheet `newest`: at its own number, or if it was
+// held before that sheet was drawn, just after every sheet that had been drawn by then.
+fn Recorded.place(self, newest: Int) -> (Int, Bool) {
+  if @hold is some(hold) and not @comes_last(newest) {
+    (hold.newest_sheet, true)
+  } else {
+    (@sheet, false)
+  }
+}
+
+spec fn from_sheets(lots: [PastLot]) -> [PastLot] { lots.filter(lot => lot.sheet is not none) }
+
 spec fn by_hand(lots: [PastLot]) -> [PastLot] { lots.filter(lot => lot.sheet is none) }
 
 spec fn times_listed(lots: [PastLot], number: Int) -> Int { lots.count(lot => lot.sheet == number) }
@@ -48,10 +60,10 @@ spec fn is_held(all: [Recorded], number: Int) -> Bool {
 
 // The sheets' results are in order of their numbers, apart from any rejections that are held.
 pub spec fn is_in_order(lots: [PastLot], all: [Recorded]) -> Bool {
-  every later in 0..lots.size {
-    every earlier in 0..later {
-      if lots[earlier].sheet is some(first) and lots[later].sheet is some(second) {
-        first <= second or is_held(all, first) or is_held(all, second)
+  every later, second in from_sheets(lots) {
+    every first in from_sheets(lots)[..later] {
+      if first.sheet is some(a) and second.sheet is some(b) {
+        a <= b or is_held(all, a) or is_held(all, b)
       }
     }
   }
@@ -73,10 +85,7 @@ pub fn updated(history: History, all: [Recorded], newest: Int) -> History {
     counts_split(all, newest, number)
   }
 
-  (listed, unlisted) = refreshed(history, in_place)
-  settled = History { ..listed, lots: listed.lots + unlisted }
-  prove carries(settled, history, in_place)
-
+  settled = refreshed(history, in_place, newest)
   held = lots_of(last)
   prove every one in all {
     if one.comes_last(newest) { held.has(one.lot()) }
@@ -95,44 +104,53 @@ pub fn updated(history: History, all: [Recorded], newest: Int) -> History {
   whole
 }
 
-// Makes the results that a history lists agree with the records, and returns the others apart.
-pub fn refreshed(history: History, all: [Recorded]) -> (History, List<PastLot>) {
-  claim result.0.start == history.start and by_hand(result.0.lots) == by_hand(history.lots)
-  claim by_hand(result.1).is_empty()
-  claim all_come_from(result.0.lots, all) and all_come_from(result.1, all)
-  claim every number: Int {
-    sheets = times_recorded(all, number)
-    sheets > 1 or times_listed(result.0.lots, number) + times_listed(result.1, number) == sheets
+// The results that were entered by hand, with those of the records put in their places.
+pub fn refreshed(history: History, all: [Recorded], newest: Int) -> History {
+  claim carries(result, history, all) and is_in_order(result.lots, all)
+
+  ordered = all.sorted_by(one => one.place(newest))
+  recorded = lots_of(ordered)
+  lots = woven(history.lots, recorded)
+  prove all_come_from(recorded, all)
+  prove all_come_from(lots, all)
+  prove every number: Int { times_listed(lots, number) == times_recorded(all, number) } by {
+    counts_from_sheets(lots, number)
+    permutation_filter(ordered, all, one => one.sheet == number)
   }
 
-  var lots = List<PastLot>(), unlisted = Map.of(all, one => (one.sheet, one.lot()))
-  for done, lot in history.lots {
-    invariant by_hand(lots) == by_hand(history.lots[..done]) and all_come_from(lots, all)
-    invariant every number, waiting in unlisted {
-      any one in all { one.sheet == number and waiting == one.lot() }
-    }
-
-    // A record leaves `unlisted` as it's listed, so it can't be listed twice.
-    invariant every number: Int {
-      is_listed = (any one in all { one.sheet == number }) and not unlisted.has(number)
-      times_listed(lots, number) == if is_listed { 1 } else { 0 }
-    }
-
-    match lot.sheet {
-      none => lots.push(lot)
-      some(number) => if unlisted.swap_remove(number) is some(current) { lots.push(current) }
+  prove every later in 0..ordered.size {
+    every earlier in 0..later {
+      ordered[earlier].sheet <= ordered[later].sheet
+        or ordered[earlier].hold is not none
+        or ordered[later].hold is not none
     }
   }
 
-  others = all.filter(one => unlisted.has(one.sheet))
-  prove every number: Int {
-    times_recorded(others, number)
-      == if unlisted.has(number) { times_recorded(all, number) } else { 0 }
-  } by {
-    counts_kept(all, unlisted, number)
+  prove every one in ordered { one.hold is none or is_held(all, one.sheet) }
+  prove is_in_order(recorded, all)
+  History { ..history, lots }
+}
+
+// A result that was entered by hand stays after every sheet that was listed before it.
+fn woven(listed: [PastLot], recorded: [PastLot]) -> List<PastLot> {
+  proved require every lot in recorded { lot.sheet is not none }
+  claim by_hand(result) == by_hand(listed) and from_sheets(result) == recorded
+
+  numbers = Set.of(recorded.map(lot => lot.sheet))
+  var lots = List<PastLot>(), counted: Size = 0
+  for done, lot in listed {
+    invariant by_hand(lots) == by_hand(listed[..done])
+    invariant counted <= recorded.size and from_sheets(lots) == recorded[..counted]
+
+    if lot.sheet is none {
+      lots.push(lot)
+    } else if numbers.position(lot.sheet) is some(at) and at >= counted {
+      lots.extend(recorded[counted..at + 1])
+      counted = at + 1
+    }
   }
 
-  (History { start: history.start, lots }, lots_of(others))
+  lots + recorded[counted..]
 }
 
 fn lots_of(all: [Recorded]) -> List<PastLot> {
@@ -148,7 +166,6 @@ proof fn counts_split(all: [Recorded], newest: Int, number: Int) {
     == times_recorded(all, number)
 }
 
-proof fn counts_kept(all: [Recorded], kept: Map<Int, PastLot>, number: Int) {
-  claim times_recorded(all.filter(one => kept.has(one.sheet)), number)
-    == if kept.has(number) { times_recorded(all, number) } else { 0 }
+proof fn counts_from_sheets(lots: [PastLot], number: Int) {
+  claim times_listed(from_sheets(lots), number) == times_listed(lots, number)
 }

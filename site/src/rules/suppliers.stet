@@ -250,7 +250,9 @@ fn floor_after_rejecting(sheet: Sheet, sheets: [Sheet], switching: Switching) ->
 
   supplier = sheet.delivery.supplier
   current = history_of(sheets, supplier).standing(switching)
-  (listed, _) = refreshed(sheet.history, recorded_for(sheets, supplier))
+  numbers = Set.of(sheet.history.lots.filter_map(lot => lot.sheet))
+  known = recorded_for(sheets, supplier).filter(one => numbers.has(one.sheet))
+  listed = refreshed(sheet.history, known, sheet.number)
   by_its_own_results = listed.standing(switching).after(:rejected, switching)
   stricter(sheet.level(), stricter(current.level, by_its_own_results.level))
 }

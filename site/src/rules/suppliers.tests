@@ -204,13 +204,48 @@ test "reopening from a second tab doesn't pass off a correction as what was sign
   expect issue(edit sheets, 0) == :normal
 }
 
-test "results keep their order on the newest sheet, and the others follow by number" {
+// The supplier's results by their sheets' numbers, with 0 for one that was entered by hand.
+fn order(sheets: [Sheet]) -> List<Int> {
+  history_of(sheets, "Acme").lots.map(lot => lot.sheet else 0)
+}
+
+test "sheets count by number, and a result that was entered by hand stays after those before it" {
   var sheets = List<Sheet>()
   for _ in 0..3 { receive(edit sheets, "Acme") }
   _ = accept(edit sheets, 2)
   receive(edit sheets, "Acme", by_hand: [:accepted])
   for at in [3, 1, 0] { _ = accept(edit sheets, at) }
-  expect history_of(sheets, "Acme").lots.map(lot => lot.sheet else 0) == [3, 0, 1, 2, 4]
+  expect order(sheets) == [1, 2, 3, 0, 4]
+}
+
+test "a held rejection counts after a sheet that was drawn before it, however late that's signed" {
+  var sheets = with_a_held_rejection()
+  receive(edit sheets, "Acme")
+  for at in [2, 1] { _ = accept(edit sheets, at) }
+  expect order(sheets) == [2, 1, 3]
+  sheets[0].reopen()
+  _ = accept(edit sheets, 0)
+  expect order(sheets) == [1, 2, 3]
+}
+
+test "a sheet that was drawn with its results out of order keeps them, but its record puts them right" {
+  var sheets = List<Sheet>()
+  rejected = each(1, 2)
+  for number in 1..=5 {
+    receive(edit sheets, "Acme")
+    _ = if number == rejected {
+      issue(edit sheets, number - 1)
+    } else {
+      accept(edit sheets, number - 1)
+    }
+  }
+
+  receive(edit sheets, "Acme")
+  var swapped = copy sheets[5].history
+  swapped.lots.swap(0, 1)
+  sheets[5].apply(:correct(Delivery { supplier: "Acme" }, swapped))
+  expect issue(edit sheets, 5) == if rejected == 2 { :tightened } else { :normal }
+  expect order(sheets) == [1, 2, 3, 4, 5, 6] and sheets[5].history == swapped
 }
 
 test "an extra space in a name doesn't lose the supplier's rejections" {
@@ -332,4 +367,20 @@ test "a record that's issued again as it was repeats its level, and moves nobody
       for name in ["Acme", "Birch"] { expect history_of(sheets, name) == history_of(before, name) }
     }
   }
+}
+
+test "results count in order of delivery, and a held one after the sheets that were drawn by then" (
+  steps: Steps,
+) {
+  sheets = after_steps(steps, 15)
+  var expected = List<Int>()
+  own = sheets_of(sheets, "Acme").filter(sheet => not sheet.records.is_empty())
+  for number in 1..=30 {
+    expected.extend(
+      own.filter(it => it.number == number and it.hold() is none).map(it => it.number)
+    )
+    expected.extend(own.filter(it => it.hold()?.newest_sheet == number).map(it => it.number))
+  }
+
+  expect order(sheets).filter(number => number > 0) == expected
 }
