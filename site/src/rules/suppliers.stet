@@ -230,6 +230,13 @@ proof fn history_around(sheets: [Sheet], at: Size, name: Str, recorded: Recorded
     == sheets_of(sheets[..at], name) + [sheets[at]] + sheets_of(sheets[at + 1..], name)
   prove recorded_for(sheets, name)
     == recorded_for(sheets[..at], name) + [recorded] + recorded_for(sheets[at + 1..], name)
+
+  // The same again, in the calls that history_of and history_with make.
+  spec own = sheets[at].delivery.supplier
+  prove sheets_of(sheets[..at], own) == sheets_of(sheets[..at], name)
+  prove sheets_of(sheets[at + 1..], own) == sheets_of(sheets[at + 1..], name)
+  prove sheets_of(sheets, name).filter_map(recorded_on)
+    == recorded_for(sheets[..at], own) + [recorded] + recorded_for(sheets[at + 1..], own)
 }
 
 // The supplier's results as they'll be once `sheets[at]` counts as `recorded`.
