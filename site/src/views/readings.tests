@@ -1,7 +1,7 @@
-import test_tabs { BrowserTab, css, open_tab, wait }
+import test_tabs { BrowserTab, css, open_blank_tab, open_tab, wait }
 import ../helpers {
-  accepted_on_first, cartons, choose, draw_lot, find_good, measure, pass_the_rest, verdict,
-  ten_names, with_hinge_listed, with_ten_measurements,
+  accepted_on_first, cartons, choose, draw_lot, find_good, hinge, list_part, measure, pass_the_rest,
+  verdict, ten_names, with_hinge_listed, with_ten_measurements,
 }
 
 with test_tabs
@@ -165,4 +165,54 @@ test "a tap on Clear takes away a reading that's still being typed" {
   tab.type("Hole 3", "5")
   tab.tap("Clear")
   expect tab.value("Hole 3") == "" and tab.is_visible("Not examined yet.")
+}
+
+const rejected_for_a_crack = "Reject the lot: 1 piece had a critical fault, and none is allowed."
+
+fn phone_with_length_typed(size: Int, length: Str) -> BrowserTab {
+  tab = open_blank_tab()
+  tab.add_touch_screen()
+  tab.visit("/")
+  tab.resize(390, 844)
+  list_part(tab, "Hinge", hinge[..1])
+  draw_lot(tab, size)
+  tab.type("Length", length)
+  tab.scroll_by(css("#piece h2"), 0.0, 450.0)
+  tab
+}
+
+test "a tap on a fault isn't lost to the reading that it enters" {
+  set_time_limit(120s)
+  tab = phone_with_length_typed(100, "76")
+  tab.tap("Cracked")
+  expect verdict(tab) == rejected_for_a_crack and tab.value("Length") == "76"
+}
+
+test "a tap on No faults moves on, so the next reading doesn't overwrite a bad one" {
+  set_time_limit(120s)
+  tab = phone_with_length_typed(1000, "77")
+  tab.tap("No faults")
+  expect tab.texts(css("#piece h2")) == ["{cartons(tab)[0]}, piece 2"]
+  enter(tab, "Length", "76")
+  choose(tab, 1, 1)
+  expect tab.value("Length") == "77"
+  expect tab.texts(css(".count")) == ["0 pieces", "1 piece", "0 pieces"]
+}
+
+test "a click on a fault isn't lost when a refusal comes or goes" {
+  set_time_limit(120s)
+  tab = with_hinge_listed()
+  tab.resize(1280, 900)
+  draw_lot(tab, 100)
+  measure(tab, readings: ["76", "10", "0,1"])
+  tab.type("Pin play", "0.1")
+  tab.click("Cracked")
+  expect verdict(tab) == rejected_for_a_crack and tab.value("Pin play") == "0.1"
+  expect tab.count(css(".refusal")) == 0
+
+  draw_lot(tab, 100)
+  tab.type("Length", "76,1")
+  tab.click("Cracked")
+  expect tab.has_text(css(".refusal"), "Length can't be “76,1”. Use only digits")
+  expect tab.texts(css("[aria-pressed=true]")) == ["Cracked"] and tab.value("Length") == ""
 }
