@@ -1,8 +1,18 @@
+import json
 import test_tabs { BrowserTab, css, open_blank_tab, open_tab, wait }
 import ../helpers {
   accepted_on_first, cartons, choose, draw_lot, find_good, hinge, list_part, measure, pass_the_rest,
   verdict, ten_names, with_hinge_listed, with_ten_measurements,
 }
+import ../rules/amounts { Amount }
+import ../rules/draw { Lot }
+import ../rules/faults { Fault }
+import ../rules/measurement_draft { MeasurementDraft }
+import ../rules/part_draft { PartDraft }
+import ../rules/parts { Part }
+import ../rules/sheet { Arrival, Delivery }
+import ../rules/standard_plan { standard_plan }
+import ../rules/switching { History }
 
 with test_tabs
 
@@ -215,4 +225,95 @@ test "a click on a fault isn't lost when a refusal comes or goes" {
   tab.click("Cracked")
   expect tab.has_text(css(".refusal"), "Length can't be “76,1”. Use only digits")
   expect tab.texts(css("[aria-pressed=true]")) == ["Cracked"] and tab.value("Length") == ""
+}
+
+fn hinge_up_to(upper: Str) -> Part {
+  length = MeasurementDraft { name: "Length", unit: "mm", severity: :major, lower: "75.8", upper }
+  draft = PartDraft { name: "Hinge", checklist: standard_plan().checklist, measurements: [length] }
+  draft.checked(Map(), none) catch _ { panic("the part is sound") }
+}
+
+type Progress = untouched | accepted | inconclusive
+
+fn hinge_sheet(progress: Progress) -> Sheet {
+  requirements = hinge_up_to("76.2").requirements
+  arrival = Arrival {
+    delivery: Delivery { supplier: "Acme", part: "Hinge" },
+    lot: Lot { size: 100, per_carton: 100 },
+    history: History {},
+    requirements,
+  }
+
+  var sheet = Sheet(1, arrival, standard_plan(), Clock.now(), 7)
+  if progress == :untouched { return sheet }
+  for at in 0..5 {
+    sheet.apply(:measure(at, requirements.measurements[0].quantity, Amount(76)))
+    sheet.apply(:pass(at))
+  }
+
+  if progress == :inconclusive {
+    sheet.apply(:toggle(1, Fault { severity: :minor, name: "Burr" }))
+  }
+
+  sheet
+}
+
+// Presses each control while a reading is being typed, and again once its field has been left.
+fn expect_no_press_lost(progress: Progress, controls: [Text], reading: Str, is_touch: Bool) {
+  tab = open_tab("/")
+  if is_touch { tab.resize(390, 844) } else { tab.resize(1280, 900) }
+  tab.store_file("parts/hinge", json.encode(hinge_up_to("78")).bytes)
+  for control in controls {
+    var screens = List<Text>()
+    for is_left_first in [false, true] {
+      tab.store_file("sheets/1", json.encode(hinge_sheet(progress)).bytes)
+      tab.visit("/sheets/1")
+      if progress == :inconclusive { tab.click("First sample 5/5") }
+      tab.type("Length", reading)
+      if is_left_first { tab.focus("Note") }
+
+      // A rejection takes the second sample's controls away, and a refusal leaves nothing to clear.
+      if not is_left_first or (tab.count(control) > 0 and not tab.is_disabled(control)) {
+        if is_touch { tab.tap(control) } else { tab.click(control) }
+      }
+
+      screens.push(tab.screen())
+    }
+
+    expect screens[0] == screens[1]
+  }
+}
+
+test "any press in the piece's panel does what it would if the reading's field had been left first" {
+  set_time_limit(120s)
+  controls: List<Text> = ["Bent", "No faults", "Clear", "Note", css(".reading label")]
+  expect_no_press_lost(:untouched, controls, each("76.1", "77", "7,6"), each(false, true))
+}
+
+test "any press on the rest of the sheet does what it would if the field had been left first" {
+  set_time_limit(120s)
+  controls: List<Text> = [
+    "Carton 1, piece 2: unexamined", "Pass the rest of Carton 1", "Take the new requirements",
+    "Correct details", "Delete",
+  ]
+  expect_no_press_lost(:untouched, controls, each("76.1", "77", "7,6"), each(false, true))
+}
+
+test "a press on a control that rests on the verdict follows the reading, even if that changes it" {
+  set_time_limit(120s)
+  (reading, is_touch) = (each("76.1", "77", "7,6"), each(false, true))
+  expect_no_press_lost(:accepted, ["Issue the record"], reading, is_touch)
+  expect_no_press_lost(:inconclusive, ["Pull 5 more", "Second sample 0/5"], reading, is_touch)
+}
+
+test "a press that's dragged off its control only enters the reading" {
+  set_time_limit(120s)
+  tab = with_hinge_listed()
+  draw_lot(tab, 100)
+  tab.type("Length", "77")
+  tab.point_at("Cracked", 5.0, 5.0)
+  tab.pointer_down()
+  tab.point_at("Burr", 5.0, 5.0)
+  tab.pointer_up()
+  expect verdict(tab) == rejected_for_one and tab.count(css("[aria-pressed=true]")) == 0
 }
