@@ -116,7 +116,7 @@ It's also proved, under Stet's experimental model of pages, that the functions t
 
 **Checked as the page runs:** a saved sheet isn't read if its entries don't fit its draw or its record's verdict, and nor is a plan that leaves a lot size without a band, or a part whose measurements break their rules. Every screen then has a warning. A saved draw isn't checked again for repeats, which only editing the browser's storage could put there.
 
-**Only tested:** that the screens show the proved pieces and counts, that each control passes on the right piece, sheet and plan, the verdict that's told before a correction or an offer is taken, that a sensible part, level or correction is accepted, the reason that a refusal gives, what an unfinished piece is said to lack, the focus, matching names, giving each sheet its own number, the starting plan's numbers, the chart, saving, the notice on a reopened acceptance, merging two tabs' edits, printing and the CSV.
+**Only tested:** that the screens show the proved pieces and counts, that each control passes on the right piece, sheet and plan, that a press acts once and on the control that was pressed, the verdict that's told before a correction or an offer is taken, that a sensible part, level or correction is accepted, the reason that a refusal gives, what an unfinished piece is said to lack, the focus, matching names, giving each sheet its own number, the starting plan's numbers, the chart, saving, the notice on a reopened acceptance, merging two tabs' edits, printing and the CSV.
 
 ## What was decided where the brief is silent
 
@@ -126,6 +126,7 @@ It's also proved, under Stet's experimental model of pages, that the functions t
 - Unticking a piece's last fault leaves it unexamined. A double click or a held key passes one piece at most.
 - A reading may leave out the digits on one side of its point, as in .5, and spaces around it are ignored. A plus sign is refused. Emptying the field removes the reading. Trailing zeros aren't shown.
 - A refused reading stays in its field at Enter, and goes when the field is left. The reason names its piece, and stays until that measurement next takes an entry.
+- A click or tap from a reading's field enters the reading as it's released, and then acts on the control that was pressed. So *Issue the record* offers the outcome that the reading leads to, and a control whose purpose the reading has taken away, such as *Pull more* for a lot that it rejects, does nothing. *Clear* can be pressed as soon as a reading is being typed.
 - Enter goes to the next reading, and from the last to *No faults* or *Next piece*. Those go on to the next unfinished piece's first missing reading, even if this piece still lacks some. When the sample is done, the focus goes to the verdict.
 - A piece that nobody has begun is shown by its plain tile. One that's begun and unfinished has a marked corner, and is listed under the cartons with what it lacks.
 - Measurements' names are matched as parts' are, but a unit's case counts, since mΩ isn't MΩ. *Clear* also removes the readings that are kept from other requirements.

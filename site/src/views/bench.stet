@@ -34,7 +34,11 @@ pub view Bench(sheet: Sheet, children: view()) {
     select(if @tray == :aside { where_to_start(sheet) } else { @selected })
   }
 
-  fn open_tray(wanted: Tray) { select(trays.starting_piece(sheet, wanted) else return) }
+  // `sheet` is what was last drawn, and the press that led here may have entered a reading since.
+  fn open_tray(wanted: Tray) {
+    changed = store.find(sheet.number) else return
+    select(trays.starting_piece(changed, wanted) else return)
+  }
 
   fn choose(at: Size) {
     select(at)
@@ -54,7 +58,7 @@ pub view Bench(sheet: Sheet, children: view()) {
 
   // Returns false if the chosen piece has all its readings.
   fn focus_missing_reading() -> Bool {
-    entry = sheet.entries[@selected]
+    entry = store.find(sheet.number)?.entries[@selected] else return false
     place =
       sheet.measurements().find_where(it => entry.reading(it.quantity) is none) else return false
     focus_reading(place)
@@ -111,8 +115,7 @@ pub view Bench(sheet: Sheet, children: view()) {
           if is_begun { "Back to the second sample" } else { "Pull {sheet.scheme().second} more" }
         </button>
       }
-      // The key closes its dialog if another tab changes the outcome.
-      <IssueButton key={sheet.outcome()} sheet={sheet}/>
+      <IssueButton sheet={sheet}/>
     </VerdictCard>
     <div class="workbench">
       <div class="stack">

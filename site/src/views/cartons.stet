@@ -68,7 +68,7 @@ view Tile(sheet: Sheet, at: Size, is_selected: Bool, on.select) {
   </button>
 }
 
-// This goes below the cartons, so that leaving a field doesn't move a tile from under the click.
+// This goes below the cartons, so that the tiles stay put as its lines come and go.
 pub view Unfinished(sheet: Sheet, pulls: [Pull]) {
   live lines = pulls.flat_map(pull => lacks_in(sheet, pull))
 

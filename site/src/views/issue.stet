@@ -2,19 +2,28 @@
 import icons { Icon }
 import widgets/dialog
 import ../rules/sheet { Sheet }
+import ../rules/switching { Outcome }
 import ../store
 import ../wording
 
 pub view IssueButton(sheet: Sheet) {
-  var is_signing = false
+  var signing: Outcome? = none
   var inspector = store.last_inspector
 
+  // The dialog closes if another tab changes the outcome.
+  task stop_signing {
+    restart on sheet.outcome()
+
+    if @signing != sheet.outcome() { @signing = none }
+  }
+
   if sheet.outcome() is some(outcome) {
-    <button class="primary" on.click={@is_signing = true}>
+    // This very press may have entered a reading, and so changed the outcome.
+    <button class="primary" on.click={@signing = store.find(sheet.number)?.outcome()}>
       <Icon name={icons.stamp}/>"Issue the record"
     </button>
-    if @is_signing {
-      <dialog.Dialog aria-label="Sign the record" on.close={@is_signing = false}>
+    if @signing == outcome {
+      <dialog.Dialog aria-label="Sign the record" on.close={@signing = none}>
         <form on.submit={store.issue(sheet.number, @inspector.trim())}>
           <h2>"Sign the record"</h2>
           <p class="alert {wording.outcome_tone(outcome)}">
@@ -22,7 +31,7 @@ pub view IssueButton(sheet: Sheet) {
           </p>
           <label>"Inspected by" <input required pattern=".*\\S.*" value={edit @inspector}/></label>
           <footer>
-            <button type="button" on.click={@is_signing = false}>"Cancel"</button>
+            <button type="button" on.click={@signing = none}>"Cancel"</button>
             <button class="primary">"Sign and issue"</button>
           </footer>
         </form>

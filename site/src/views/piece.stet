@@ -13,6 +13,9 @@ pub fn unlisted_fault(severity: Severity) -> Fault {
 }
 
 pub view PiecePanel(sheet: Sheet, at: Size, on.done) {
+  // Clear can take away a piece's first reading while that's still being typed.
+  var is_typing = false
+
   live entry = sheet.entries[at]
   live spare = @entry.spare_readings(sheet.measurements())
   live checklist = sheet.checklist(store.plan.checklist)
@@ -30,7 +33,13 @@ pub view PiecePanel(sheet: Sheet, at: Size, on.done) {
       <p class="muted counted">{describe(sheet, at)}</p>
     </div>
     if sheet.is_measured() {
-      <Readings sheet={sheet} at={at} on.done={leave_the_readings()}/>
+      <Readings
+        sheet={sheet}
+        at={at}
+        on.done={leave_the_readings()}
+        on.input={@is_typing = true}
+        on.focusout={@is_typing = false}
+      />
     }
     for severity in Severity.all {
       <FaultSection
@@ -62,7 +71,11 @@ pub view PiecePanel(sheet: Sheet, at: Size, on.done) {
           <Icon name={icons.check}/> "No faults"
         }
       </button>
-      <button class="ghost" disabled={@entry == Entry {}} on.click={apply(:clear(at))}>
+      <button
+        class="ghost"
+        disabled={@entry == Entry {} and not @is_typing}
+        on.click={apply(:clear(at))}
+      >
         "Clear"
       </button>
     </div>
