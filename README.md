@@ -123,7 +123,7 @@ It's also proved, under Stet's experimental model of pages, that the functions t
 - A lot is rejected as soon as a limit is reached, even with pieces unexamined.
 - The second sample opens once the first is complete, and comes from the same cartons. If those are too small, or the plan opens more cartons than the first sample has pieces, the others are drawn in reserve at the start. Both samples then count together, for minor and major alike.
 - Pieces that a correction leaves out of the sample are set aside. The verdict and the record say how many of each grade are faulty, and a grade's gauge includes them once the whole sheet has too many.
-- Unticking a piece's last fault leaves it unexamined. A double click or a held key passes one piece at most.
+- Unticking a piece's last fault leaves it unexamined. A double click or a held key passes one piece at most, and a double click or tap removes one of the supplier's results.
 - A reading may leave out the digits on one side of its point, as in .5, and spaces around it are ignored. A plus sign is refused. Emptying the field removes the reading. Trailing zeros aren't shown.
 - A refused reading stays in its field at Enter, and goes when the field is left. The reason names its piece, and stays until that measurement next takes an entry.
 - A click or tap from a reading's field enters the reading as it's released, and then acts on the control that was pressed. So *Issue the record* offers the outcome that the reading leads to, and a control whose purpose the reading has taken away, such as *Pull more* for a lot that it rejects, does nothing. *Clear* can be pressed as soon as a reading is being typed.

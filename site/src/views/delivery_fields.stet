@@ -77,13 +77,19 @@ pub view SupplierResults(edit draft: DeliveryDraft, sheets: [Sheet]) {
     @draft.set_history(changed, sheets)
   }
 
+  fn remove(at: Size) {
+    change(it => _ = it.lots.remove(at))
+    Window.focus("remove-result-{at + 1}")
+  }
+
   <ol class="lots" aria-label="Results, oldest first" tabindex="-1">
     if @history.lots.is_empty() {
       <li class="muted">"No results yet. Add any that you know of, oldest first."</li>
     }
     if @hidden > 0 { <li class="muted">"{@hidden} earlier, then"</li> }
-    for at, lot in @history.lots if at >= @hidden key at {
-      <li><LotChip lot={lot} number={at + 1} on.remove={change(it => _ = it.lots.remove(at))}/></li>
+    // A removal replaces every chip, so the page drops the second half of a double click or tap.
+    for at, lot in @history.lots if at >= @hidden key (at, @history.lots.size) {
+      <li><LotChip lot={lot} number={at + 1} on.remove={remove(at)}/></li>
     }
   </ol>
   <div class="row" role="group" aria-label="Add a result">
@@ -115,6 +121,7 @@ view LotChip(lot: PastLot, number: Int, on.remove) {
       <small>" {wording.sheet_name(sheet)}"</small>
     } else {
       <button
+        id="remove-result-{number}"
         type="button"
         class="plain"
         aria-label="Remove result {number}"
