@@ -52,16 +52,21 @@ A sheet whose cartons an earlier version changed keeps those that it has now, an
 
 ## Limits
 
-The examples are for 4,000 pieces on the starting plan.
+The examples are on the starting plan, for 4,000 pieces unless they say otherwise.
 
 - **Not every mistake in the quantities can be corrected.** Those that the drawn cartons won't do for, as listed above, need a new sheet.
+- **A smaller lot can set aside the piece that called for a second sample.** With 1,000 in cartons of 50, a bent piece 5 calls for one. Corrected to 500 in cartons of 25, the lot is accepted on its first 13 pieces, and the bent one counts only against the limit in all.
+- **Going back to an earlier size takes Plan's present samples.** If Plan has been edited since the draw, a slip that's put right can need more pieces, or be refused.
+- **An earlier revision isn't kept in full.** It keeps its outcome, its next level, and who signed it and when, so print a record before you reopen it.
+- **A tick keeps its grade under new requirements.** A Scratch that was ticked as minor stays minor, even if the sheet takes requirements that call it critical.
+- **An open sheet keeps its level when an earlier result is revised.** One that was drawn at Reduced stays there, with no notice, if the lot before it is then rejected.
 - **Regrading a minor piece as major can accept a lot.** A piece counts once, so a major one doesn't count against the minor limit. Four minor pieces in the first sample and five in the second reject the lot. Tick a major fault on one of the four, and it's accepted on the first sample.
 - **A correction to an easier level errs toward rejecting.** All the faults that were found among 50 pieces then count against Reduced's limits, which are meant for 40.
 - **Reduced can reject more lots than Normal does,** since only its sample sizes are kept in order. Of lots that are 3% major, Reduced accepts 73%, and Normal 83%.
 
 ## The rules, and what's proved
 
-These are proved for every input, in site/src/rules, except where a line says *only tested*. The proofs are about the rules, and not the screens that use them, and they don't show that a calculation always finishes. REVIEWS.md has bugs that were found in spite of them.
+These are proved for every input, in site/src/rules, except where a line says *only tested*. The proofs are about the rules, and not the screens that use them, and they don't show that a calculation always finishes. REVIEWS.md has bugs that were found in spite of them, and have since been mended.
 
 A piece is *required* if it's in the first sample, or in the second once that has opened. A piece with an entry is *set aside* if a correction has left it out of those.
 
@@ -85,7 +90,7 @@ A piece is *required* if it's in the first sample, or in the second once that ha
 **Corrections**
 
 - **No correction changes which cartons were drawn,** counting those in reserve, and nor does anything else that's done to a sheet. Every level's samples come from those cartons, and only other quantities change which of their pieces are pulled. The verdict is worked out afresh from the entries, and a record that's in force agrees with them. (sheet.stet)
-- Correcting the details, issuing and reopening keep all the entries, and an issued sheet can't be changed until it's reopened. An earlier revision keeps its outcome, its next level, and who signed it and when. Its details and findings aren't kept, so print a record before you reopen it. (sheet.stet)
+- Correcting the details, issuing and reopening keep all the entries, and an issued sheet can't be changed until it's reopened. An earlier revision keeps its outcome, its next level, and who signed it and when. (sheet.stet)
 - New quantities are refused exactly when *Correcting the quantities* says so, and the sheet is then left as it was. Adding up what the drawn cartons hold, and holding back the rest of the dialog, are only tested. (sheet.stet)
 - **No lot is accepted on fewer examined pieces than its corrected size calls for,** and those are all pieces that the corrected lot has. A changed size takes the plan's band for it, and an unchanged one keeps the sheet's. The lot's pieces that were worked on fill the samples before any blank one is asked for, even if they come from fewer cartons than Plan opens. (sheet.stet, pieces.stet)
 - **Correcting the quantities loses no pass, tick, reading or note, and a fault that was found still counts.** Each entry stays with its carton and piece, none is made up, and the first quantities are kept. A fault is proved to count only *in all*: its piece may be set aside, so a lot that was rejected, or needed a second sample, can then be accepted on its first. Which worked pieces go in which sample, and getting earlier pieces back, are only tested. (sheet.stet, pieces.stet)
@@ -133,6 +138,7 @@ It's also proved, under Stet's experimental model of pages, that the functions t
 - Respelling a sheet's part isn't a correction to a different one. Renaming a part on Parts leaves its sheets with an unlisted name. A sheet that was drawn before its part was listed gets the offer too, and requirements that differ only in order get none.
 - The record's count of unfinished faulty pieces includes those that are set aside.
 - If a lot is too small for its samples, they're cut short and their limits are scaled down. A sample has at most 500 pieces.
+- The number of cartons that Plan opens for a corrected lot is at most what the lot has, and at most one for each piece that its samples could take. If only the packing changes, it's the sheet's own number.
 - *Correct details* tells the verdict for any correction, and not just one to the quantities. Afterwards the chosen piece stays chosen, unless new quantities leave it out of the samples.
 - A deleted sheet's number isn't used again.
 - A saved band that's out of order still works, and Plan names it. It takes any edit that leaves no pair of numbers further out of order than it was. *Add a band* won't copy it until it's put right.
