@@ -111,6 +111,8 @@ pub fn refreshed(history: History, all: [Recorded], newest: Int) -> History {
   ordered = all.sorted_by(one => one.place(newest))
   recorded = lots_of(ordered)
   lots = woven(history.lots, recorded)
+
+  // Sorting and weaving neither lose a result nor repeat one.
   prove all_come_from(recorded, all)
   prove all_come_from(lots, all)
   prove every number: Int { times_listed(lots, number) == times_recorded(all, number) } by {
@@ -118,6 +120,7 @@ pub fn refreshed(history: History, all: [Recorded], newest: Int) -> History {
     permutation_filter(ordered, all, one => one.sheet == number)
   }
 
+  // A result that isn't held was sorted by its own number.
   prove every later in 0..ordered.size {
     every earlier in 0..later {
       ordered[earlier].sheet <= ordered[later].sheet

@@ -226,12 +226,8 @@ proof fn history_around(sheets: [Sheet], at: Size, name: Str, recorded: Recorded
   claim history_of(sheets, name) == history_with(sheets, at, recorded, newest)
 
   split_at(sheets, at, name)
-  prove sheets_of(sheets, name)
-    == sheets_of(sheets[..at], name) + [sheets[at]] + sheets_of(sheets[at + 1..], name)
-  prove recorded_for(sheets, name)
-    == recorded_for(sheets[..at], name) + [recorded] + recorded_for(sheets[at + 1..], name)
 
-  // The same again, in the calls that history_of and history_with make.
+  // The two lists agree in the very calls that history_of and history_with make.
   spec own = sheets[at].delivery.supplier
   prove sheets_of(sheets[..at], own) == sheets_of(sheets[..at], name)
   prove sheets_of(sheets[at + 1..], own) == sheets_of(sheets[at + 1..], name)
