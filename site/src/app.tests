@@ -185,8 +185,8 @@ test "two tabs that correct different details of a sheet both keep their change"
     Entered { field: "Supplier", text: "Birch" },
     Entered { field: "Part", text: "Latch" },
     Entered { field: "Delivery note", text: "DN-7" },
-    Entered { field: "Pieces in the lot", text: "995" },
-    Entered { field: "Pieces per carton", text: "25" },
+    Entered { field: "Pieces in the lot", text: "95" },
+    Entered { field: "Pieces per carton", text: "125" },
   ]
   at = each(0..fields.size)
   expect both_are_kept(fields[at], fields[(at + 1) % fields.size], (tab, _) => {
