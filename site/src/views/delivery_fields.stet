@@ -79,7 +79,8 @@ pub view SupplierResults(edit draft: DeliveryDraft, sheets: [Sheet]) {
 
   fn remove(at: Size) {
     change(it => _ = it.lots.remove(at))
-    Window.focus("remove-result-{at + 1}")
+    next = @history.lots.get(at) else return
+    if next.sheet is none { Window.focus("remove-result-{at + 1}") }
   }
 
   <ol class="lots" aria-label="Results, oldest first" tabindex="-1">
