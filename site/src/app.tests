@@ -1,8 +1,8 @@
 import json
 import test_tabs { BrowserTab, css, open_tab, wait }
 import ./helpers {
-  correct_quantities, draw_lot, enter_delivery, issue_record, pass_the_rest, rows, start_sheet,
-  unreadable_warning, verdict, widest_part, with_ten_measurements,
+  correct_quantities, draw_lot, issue_record, pass_the_rest, rows, start_sheet, unreadable_warning,
+  verdict, widest_part, with_ten_measurements,
 }
 import ./rules/amounts { Amount }
 import ./rules/draw { Lot }
@@ -66,7 +66,7 @@ test "random use doesn't break the register" {
 test "random use doesn't break the parts, or a sheet with measurements" {
   set_time_limit(120s)
   tab = with_ten_measurements()
-  draw_lot(tab, 100)
+  draw_lot(tab, size: 100, per_carton: 10)
   tab.visit(each("/parts", "/sheets/1"))
   tab.run_random_steps(60)
 }
@@ -80,9 +80,7 @@ test "the largest samples can be drawn, entered and issued" {
     tab.click("Save")
   }
 
-  tab.click("Receive")
-  enter_delivery(tab, size: 1_000_000_000, per_carton: 1)
-  tab.click("Draw the cartons")
+  draw_lot(tab, size: 1_000_000_000, per_carton: 1)
   expect tab.count(css(".carton")) == 500
   for key in ["0", "0", "3"] { tab.press(key) }
   issue_record(tab)
@@ -215,9 +213,7 @@ test "a sheet that can't be read is owned up to, and isn't written over" {
   tab.store_file("sheets/1", "damaged".bytes)
   tab.reload()
   expect tab.count(css("[role=alert]", text: unreadable_warning)) == 1
-  tab.click("Receive")
-  enter_delivery(tab)
-  tab.click("Draw the cartons")
+  draw_lot(tab)
   expect tab.address() == "/sheets/2" and tab.stored_file("sheets/1")?.text() == "damaged"
 }
 

@@ -22,26 +22,30 @@ pub fn enter_delivery(
   tab.type("Pieces per carton", "{per_carton}")
 }
 
-pub fn start_sheet(size: Int = 4000, per_carton: Int = 100) -> BrowserTab {
-  tab = open_tab("/")
-  enter_delivery(tab, size: size, per_carton: per_carton)
+// Goes to Receive from any screen, enters a delivery with `results` added by hand, and draws it.
+// On the starting plan at Normal, a lot of 100 pulls 5, one of 1,000 pulls 20, and 4,000 pulls 50.
+pub fn draw_lot(
+  tab: BrowserTab,
+  size: Int = 4000,
+  per_carton: Int = 100,
+  supplier: Str = "Acme",
+  part: Str = "Hinge",
+  results: [Str] = [],
+) {
+  tab.click("Receive")
+  enter_delivery(tab, size: size, per_carton: per_carton, supplier: supplier, part: part)
+  for outcome in results { tab.click("Add: {outcome}") }
   tab.click("Draw the cartons")
+}
+
+// Opens a tab, and draws a lot in it.
+pub fn start_sheet(size: Int = 4000, per_carton: Int = 100, results: [Str] = []) -> BrowserTab {
+  tab = open_tab("/")
+  draw_lot(tab, size: size, per_carton: per_carton, results: results)
   tab
 }
 
 pub fn cartons(tab: BrowserTab) -> List<Text> { tab.texts(css(".carton h3")) }
-
-// Draws until the numbers of the cartons to open are as wanted.
-pub fn start_sheet_with(size: Int, per_carton: Int, is_wanted: fn([Int]) -> Bool) -> BrowserTab {
-  tab = start_sheet(size: size, per_carton: per_carton)
-  while not is_wanted(cartons(tab).filter_map(carton => carton.cut(' ').1?.to_int())) {
-    tab.click("Receive")
-    enter_delivery(tab, size: size, per_carton: per_carton)
-    tab.click("Draw the cartons")
-  }
-
-  tab
-}
 
 // Chooses a piece by its carton's row on the sheet and its place in that row, both counted from 1.
 pub fn choose(tab: BrowserTab, row: Int, place: Int) {
@@ -114,13 +118,6 @@ pub fn with_hinge_listed() -> BrowserTab {
   tab = open_tab("/")
   list_part(tab, "Hinge", hinge)
   tab
-}
-
-// A lot of 100 comes in cartons of 10 and pulls 5. A lot of 1,000 comes in 50s and pulls 20.
-pub fn draw_lot(tab: BrowserTab, size: Int, part: Str = "Hinge") {
-  tab.click("Receive")
-  enter_delivery(tab, size: size, per_carton: if size == 100 { 10 } else { 50 }, part: part)
-  tab.click("Draw the cartons")
 }
 
 // Types the chosen hinge's Length, Plating and Pin play, or as many of them as are given.

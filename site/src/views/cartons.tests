@@ -50,7 +50,7 @@ test "small cartons are drawn in reserve, so a correction never adds to the draw
 
 test "the sheet says which pieces are unfinished and what they lack, and Next piece finds them" {
   tab = with_hinge_listed()
-  draw_lot(tab, 1000)
+  draw_lot(tab, size: 1000, per_carton: 50)
   drawn = cartons(tab)
   expect tab.count(css(".lacking, .lacks, .begun")) == 0
   measure(tab, readings: ["76.5"])
@@ -76,7 +76,7 @@ test "the sheet says which pieces are unfinished and what they lack, and Next pi
 
 test "a faulty piece with no readings holds up the second sample" {
   tab = with_hinge_listed()
-  draw_lot(tab, 1000)
+  draw_lot(tab, size: 1000, per_carton: 50)
   find_good(tab, 19)
   tab.click("Bent")
   expect verdict(tab) == "No verdict yet: 1 piece still to examine."

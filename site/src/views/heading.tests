@@ -1,8 +1,8 @@
 import test_tabs { BrowserTab, css, open_tab, wait }
 import ../helpers {
   accepted_on_first, cartons, choose, correct_quantities, draw_lot, enter_delivery, find_good,
-  issue_record, list_part, measure, pass_the_rest, rows, start_sheet, start_sheet_with,
-  type_quantities, verdict, with_hinge_listed,
+  issue_record, list_part, measure, pass_the_rest, rows, start_sheet, type_quantities, verdict,
+  with_hinge_listed,
 }
 
 with test_tabs
@@ -39,8 +39,8 @@ test "a sheet is deleted only after a yes, and its number isn't used again" {
   expect tab.is_visible("No verdict yet")
   tab.click("Delete")
   tab.click("Delete the sheet")
-  enter_delivery(tab)
-  tab.click("Draw the cartons")
+  expect tab.address() == "/"
+  draw_lot(tab)
   expect tab.address() == "/sheets/2"
   tab.visit("/sheets/1")
   expect tab.is_visible("This browser has no sheet IR-0001.")
@@ -48,9 +48,7 @@ test "a sheet is deleted only after a yes, and its number isn't used again" {
 
 test "correcting an older sheet points to the supplier's newest" {
   tab = start_sheet()
-  tab.click("Receive")
-  enter_delivery(tab)
-  tab.click("Draw the cartons")
+  draw_lot(tab)
   tab.visit("/sheets/1")
   tab.click("Correct details")
   expect tab.has_text(css(".effect"), "Later inspections follow the results on IR-0002")
@@ -59,9 +57,7 @@ test "correcting an older sheet points to the supplier's newest" {
 test "correcting a sheet doesn't bring in results that were issued after its draw" {
   tab = start_sheet()
   for _ in 0..2 {
-    tab.click("Receive")
-    enter_delivery(tab)
-    tab.click("Draw the cartons")
+    draw_lot(tab)
     tab.click("Cracked")
     issue_record(tab)
   }
@@ -74,10 +70,7 @@ test "correcting a sheet doesn't bring in results that were issued after its dra
 
 test "mending a supplier's name doesn't let later lots shrink the sample" {
   tab = start_sheet()
-  tab.click("Receive")
-  enter_delivery(tab, supplier: "Acme Ltd")
-  for _ in 0..10 { tab.click("Add: Accepted") }
-  tab.click("Draw the cartons")
+  draw_lot(tab, supplier: "Acme Ltd", results: List.filled(10, "Accepted"))
   tab.visit("/sheets/1")
   tab.click("Correct details")
   tab.type("Supplier", "Acme Ltd")
@@ -90,11 +83,9 @@ test "a sheet whose supplier is corrected lists that supplier's earlier lots, an
   tab = open_tab("/")
   for number in 1..=4 {
     supplier = if number == wrong { typed } else if number == 4 { "Birch" } else { "Acme" }
-    enter_delivery(tab, size: 1, supplier: supplier)
-    tab.click("Draw the cartons")
+    draw_lot(tab, size: 1, supplier: supplier)
     tab.click("Cracked")
     if number != wrong { issue_record(tab) }
-    tab.click("Receive")
   }
 
   tab.visit("/sheets/{wrong}")
@@ -139,12 +130,11 @@ fn next_level(tab: BrowserTab) -> Text {
 }
 
 test "the question names the supplier's new level exactly when deleting would change it" {
-  (added, deleted) = (each("Add: Accepted", "Add: Rejected"), each(1..=2))
+  (added, deleted) = (each("Accepted", "Rejected"), each(1..=2))
   tab = start_sheet(size: 1)
   tab.click("Cracked")
   issue_record(tab)
-  _ = next_level(tab)
-  for control in [added, "Draw the cartons"] { tab.click(control) }
+  draw_lot(tab, size: 1, results: [added])
   was = next_level(tab)
   tab.visit("/sheets/{deleted}")
   if deleted == 1 { tab.click("Reopen to correct") }
@@ -170,7 +160,7 @@ const bracket: List<Text> = ["Length,mm,75.9,76.1,Minor", "Hole,mm,5,5.2,Major"]
 test "a listed part brings its requirements, an unlisted one keeps the sheet's, and readings return" {
   tab = with_hinge_listed()
   list_part(tab, "Bracket", bracket)
-  draw_lot(tab, 100)
+  draw_lot(tab, size: 100, per_carton: 10)
   drawn = cartons(tab)
   find_good(tab, 5)
   measure(tab, readings: ["76.2"])
@@ -203,7 +193,7 @@ test "a listed part brings its requirements, an unlisted one keeps the sheet's, 
 
 test "respelling the part doesn't bring its new requirements" {
   tab = with_hinge_listed()
-  draw_lot(tab, 100)
+  draw_lot(tab, size: 100, per_carton: 10)
   for control in ["Parts", "Edit Hinge", "Remove measurement 1", "Save"] { tab.click(control) }
   tab.visit("/sheets/1")
   expect correct_part(tab, " HINGE").is_empty()
@@ -213,7 +203,7 @@ test "respelling the part doesn't bring its new requirements" {
 test "a piece that has only readings that count for nothing isn't set aside" {
   tab = with_hinge_listed()
   list_part(tab, "Bracket", bracket)
-  draw_lot(tab, 100)
+  draw_lot(tab, size: 100, per_carton: 10)
   tab.click("Burr")
   measure(tab)
   tab.click("Next piece")
@@ -302,7 +292,7 @@ test "a smaller lot's second sample takes the spare pieces, and correcting it ba
 test "readings outlast a correction, and the added pieces need theirs" {
   tab = open_tab("/")
   list_part(tab, "Hinge", ["Length,mm,75.8,76.2,Major"])
-  draw_lot(tab, 1000)
+  draw_lot(tab, size: 1000, per_carton: 50)
   for _ in 0..20 {
     measure(tab, readings: ["76"])
     tab.click("No faults")
@@ -341,7 +331,7 @@ test "a quantity that Receive wouldn't take is refused with the reason, and noth
 
 test "the quantities, the level and the part are corrected together" {
   tab = with_hinge_listed()
-  draw_lot(tab, 1000, part: "Latch")
+  draw_lot(tab, size: 1000, per_carton: 50, part: "Latch")
   pass_the_rest(tab)
   type_quantities(tab, 2000, 100)
   tab.type("Part", "Hinge")
@@ -363,7 +353,7 @@ test "a smaller lot that would lack her work is refused, and the record has ever
 
 test "a reading that's half typed stays with its piece when another tab corrects the lot" {
   tab = with_hinge_listed()
-  draw_lot(tab, 1000)
+  draw_lot(tab, size: 1000, per_carton: 50)
   choose(tab, 4, 5)
   measure(tab)
   choose(tab, 1, 2)
@@ -415,8 +405,17 @@ fn refusal_of(tab: BrowserTab, size: Int, per_carton: Int) -> Text {
   said.strip_suffix(" Such a lot needs a new sheet.") else panic("the dialog said: {said}")
 }
 
+// Draws 1,000 in cartons of 50, again and again until the cartons' numbers are as wanted.
+fn thousand_drawn_until(is_wanted: fn([Int]) -> Bool) -> BrowserTab {
+  tab = open_tab("/")
+  loop {
+    draw_lot(tab, size: 1000, per_carton: 50)
+    if is_wanted(cartons(tab).filter_map(carton => carton.cut(' ').1?.to_int())) { return tab }
+  }
+}
+
 test "other packing doesn't swap out the carton that rejected the lot" {
-  tab = start_sheet_with(1000, 50, drawn => drawn[2] <= 10 < drawn[3])
+  tab = thousand_drawn_until(drawn => drawn[2] <= 10 < drawn[3])
   for place in 1..=4 {
     choose(tab, 4, place)
     tab.click("Scratch")
@@ -429,7 +428,7 @@ test "other packing doesn't swap out the carton that rejected the lot" {
 }
 
 test "correcting the size twice doesn't skip the rest of a second sample" {
-  tab = start_sheet_with(1000, 50, drawn => drawn[1] <= 10 < drawn[2])
+  tab = thousand_drawn_until(drawn => drawn[1] <= 10 < drawn[2])
   drawn = cartons(tab)
   doubt = "The first was inconclusive, with 1 major. Both now count together."
   choose(tab, 4, 1)
@@ -470,7 +469,7 @@ test "a lot that would need another carton opened is refused" {
 }
 
 test "a lot can lose a carton that wasn't drawn, and have it back" {
-  tab = start_sheet_with(1000, 50, drawn => not drawn.has(20))
+  tab = thousand_drawn_until(drawn => not drawn.has(20))
   drawn = cartons(tab)
   pass_the_rest(tab)
   for (size, packing) in [(950, "950 pieces in 19 cartons"), (1000, "1,000 pieces in 20 cartons")] {
@@ -482,7 +481,7 @@ test "a lot can lose a carton that wasn't drawn, and have it back" {
 
 test "a drawn last carton has to keep the pieces that were worked on" {
   set_time_limit(120s)
-  tab = start_sheet_with(1000, 50, drawn => drawn.has(20))
+  tab = thousand_drawn_until(drawn => drawn.has(20))
   drawn = cartons(tab)
   pass_the_rest(tab)
   expect refusal_of(tab, 950, 50)

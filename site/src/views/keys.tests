@@ -42,7 +42,7 @@ fn key_in(tab: BrowserTab, keys: Str) {
 test "both measured samples are entered from the keyboard alone" {
   set_time_limit(120s)
   tab = with_hinge_listed()
-  draw_lot(tab, 100)
+  draw_lot(tab, size: 100, per_carton: 10)
   key_in(tab, "76;10;0.1;;76.1;11;0.2;075.9;12;0;1;76;13;0.3;;76;14;0.1;;;0")
   expect tab.texts(css("[role=tab]")) == ["First sample 5/5", "Second sample 0/5"]
   expect tab.texts(css(".count")) == ["1 piece", "0 pieces", "0 pieces"]
@@ -55,7 +55,7 @@ test "both measured samples are entered from the keyboard alone" {
 test "M goes to the readings, where what's typed replaces what was there" {
   set_time_limit(120s)
   tab = with_hinge_listed()
-  draw_lot(tab, 100)
+  draw_lot(tab, size: 100, per_carton: 10)
   find_good(tab, 5)
   tab.press("left")
   key_in(tab, "m76.1;9;;")
@@ -65,7 +65,7 @@ test "M goes to the readings, where what's typed replaces what was there" {
 
 test "a key that's held down doesn't run on into the next piece's readings" {
   tab = with_hinge_listed()
-  draw_lot(tab, 100)
+  draw_lot(tab, size: 100, per_carton: 10)
   measure(tab)
   key = each("0", "enter")
   tab.key_down(key)

@@ -15,7 +15,7 @@ fn edit_hinge(tab: BrowserTab, field: Str, text: Str) {
 
 test "a wider limit changes no record or verdict until the sheet takes it" {
   tab = with_hinge_listed()
-  draw_lot(tab, 100)
+  draw_lot(tab, size: 100, per_carton: 10)
   drawn = cartons(tab)
   find_good(tab, 5)
   measure(tab, readings: ["76.3"])
@@ -47,7 +47,7 @@ test "a wider limit changes no record or verdict until the sheet takes it" {
 
 test "a reading outlasts a respelled name, and counts for nothing in another unit" {
   tab = with_hinge_listed()
-  draw_lot(tab, 100)
+  draw_lot(tab, size: 100, per_carton: 10)
   find_good(tab, 5)
   for (field, text, expected, length) in [
     ("Name of measurement 1", "LENGTH", "Accept the lot", "76"),
@@ -63,7 +63,7 @@ test "a reading outlasts a respelled name, and counts for nothing in another uni
 
 test "a part that's listed after the draw is offered only if it asks for something else" {
   tab = open_tab("/")
-  draw_lot(tab, 100)
+  draw_lot(tab, size: 100, per_carton: 10)
   pass_the_rest(tab)
   other = open_tab("/")
   list_part(other, "Hinge", [])

@@ -106,7 +106,7 @@ test "nothing that's done on Parts touches a drawn sheet or a record" {
   set_time_limit(120s)
   tab = with_hinge_listed()
   for is_issued in [true, false] {
-    draw_lot(tab, 100)
+    draw_lot(tab, size: 100, per_carton: 10)
     find_good(tab, 5)
     if is_issued { issue_record(tab) }
   }
@@ -132,7 +132,7 @@ test "a part is found again after a reload, whatever is in its name" {
   tab = open_tab("/")
   list_part(tab, name, ["Bore,,1"])
   tab.reload()
-  draw_lot(tab, 100, part: name)
+  draw_lot(tab, size: 100, per_carton: 10, part: name)
   expect tab.texts(css(".reading strong")) == ["Bore"]
 }
 

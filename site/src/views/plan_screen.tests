@@ -1,6 +1,6 @@
 import json
 import test_tabs { BrowserTab, css, open_tab, wait }
-import ../helpers { enter_delivery, rows, start_sheet }
+import ../helpers { draw_lot, enter_delivery, rows, start_sheet }
 import ../rules/standard_plan { standard_plan }
 
 with test_tabs
@@ -21,9 +21,7 @@ test "an edit applies to its own level, and only to sheets that are drawn later"
 
   tab.visit("/sheets/1")
   expect tab.is_visible("50 pieces still to examine.")
-  tab.click("Receive")
-  enter_delivery(tab)
-  tab.click("Draw the cartons")
+  draw_lot(tab)
   expect tab.texts(css(".carton small")) == ["Pull 7", "Pull 7", "Pull 7"]
 }
 

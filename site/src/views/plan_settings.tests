@@ -1,5 +1,5 @@
 import test_tabs { css, open_tab, wait }
-import ../helpers { enter_delivery, issue_record, pass_the_rest, start_sheet }
+import ../helpers { draw_lot, issue_record, pass_the_rest, start_sheet }
 
 with test_tabs
 
@@ -35,12 +35,8 @@ test "a sheet keeps the rules that it was drawn under, and its record follows to
   to_reduced = "Reduce after this many first samples pass in a row"
   tab = open_tab("/plan")
   tab.type(to_reduced, "2")
-  tab.click("Receive")
-  enter_delivery(tab)
-  for control in ["Add: Accepted", "Add: Accepted", "Draw the cartons", "Plan"] {
-    tab.click(control)
-  }
-
+  draw_lot(tab, results: ["Accepted", "Accepted"])
+  tab.click("Plan")
   tab.type(to_reduced, "7")
   tab.click("Register")
   tab.click("IR-0001")

@@ -21,7 +21,7 @@ const rejected_for_one =
 
 fn five_good_hinges() -> BrowserTab {
   tab = with_hinge_listed()
-  draw_lot(tab, 100)
+  draw_lot(tab, size: 100, per_carton: 10)
   find_good(tab, 5)
   tab
 }
@@ -33,7 +33,7 @@ fn enter(tab: BrowserTab, field: Str, reading: Str) {
 
 test "passing a piece supplies no reading, and readings don't pass it" {
   tab = with_hinge_listed()
-  draw_lot(tab, 100)
+  draw_lot(tab, size: 100, per_carton: 10)
   expect tab.texts(css(".reading label")) == [
     "Length 75.8 to 76.2 mm, major",
     "Plating at least 8 µm, minor",
@@ -54,7 +54,7 @@ test "passing a piece supplies no reading, and readings don't pass it" {
   enter(tab, "Plating", "")
   expect verdict(tab) == "No verdict yet: 1 piece still to examine."
 
-  draw_lot(tab, 100)
+  draw_lot(tab, size: 100, per_carton: 10)
   for _ in 0..5 {
     measure(tab)
     tab.press("right")
@@ -131,7 +131,7 @@ test "leaving a field enters its reading on its own piece, or still says why not
 
 test "two tabs can measure one piece" {
   tab = with_hinge_listed()
-  draw_lot(tab, 100)
+  draw_lot(tab, size: 100, per_carton: 10)
   other = open_tab("/sheets/1")
   other.type("Plating", "9")
   enter(tab, "Length", "76.1")
@@ -152,7 +152,7 @@ test "ten readings are entered on a phone, and the next piece's name is then in 
   tab = with_ten_measurements()
   (width, height) = each((360, 740), (1280, 600))
   tab.resize(width, height)
-  draw_lot(tab, 100)
+  draw_lot(tab, size: 100, per_carton: 10)
   for name in ten_names() {
     field = tab.bounding_box(name)
     expect tab.is_focused(name) and not field.overlaps(tab.bounding_box(css("nav")))
@@ -170,7 +170,7 @@ test "ten readings are entered on a phone, and the next piece's name is then in 
 test "a tap on Clear takes away a reading that's still being typed" {
   set_time_limit(120s)
   tab = with_ten_measurements()
-  draw_lot(tab, 100)
+  draw_lot(tab, size: 100, per_carton: 10)
   tab.click("Burr")
   tab.type("Hole 3", "5")
   tab.tap("Clear")
@@ -179,13 +179,13 @@ test "a tap on Clear takes away a reading that's still being typed" {
 
 const rejected_for_a_crack = "Reject the lot: 1 piece had a critical fault, and none is allowed."
 
-fn phone_with_length_typed(size: Int, length: Str) -> BrowserTab {
+fn phone_with_length_typed(size: Int, per_carton: Int, length: Str) -> BrowserTab {
   tab = open_blank_tab()
   tab.add_touch_screen()
   tab.visit("/")
   tab.resize(390, 844)
   list_part(tab, "Hinge", hinge[..1])
-  draw_lot(tab, size)
+  draw_lot(tab, size: size, per_carton: per_carton)
   tab.type("Length", length)
   tab.scroll_by(css("#piece h2"), 0.0, 450.0)
   tab
@@ -193,14 +193,14 @@ fn phone_with_length_typed(size: Int, length: Str) -> BrowserTab {
 
 test "a tap on a fault isn't lost to the reading that it enters" {
   set_time_limit(120s)
-  tab = phone_with_length_typed(100, "76")
+  tab = phone_with_length_typed(100, 10, "76")
   tab.tap("Cracked")
   expect verdict(tab) == rejected_for_a_crack and tab.value("Length") == "76"
 }
 
 test "a tap on No faults moves on, so the next reading doesn't overwrite a bad one" {
   set_time_limit(120s)
-  tab = phone_with_length_typed(1000, "77")
+  tab = phone_with_length_typed(1000, 50, "77")
   tab.tap("No faults")
   expect tab.texts(css("#piece h2")) == ["{cartons(tab)[0]}, piece 2"]
   enter(tab, "Length", "76")
@@ -213,14 +213,14 @@ test "a click on a fault isn't lost when a refusal comes or goes" {
   set_time_limit(120s)
   tab = with_hinge_listed()
   tab.resize(1280, 900)
-  draw_lot(tab, 100)
+  draw_lot(tab, size: 100, per_carton: 10)
   measure(tab, readings: ["76", "10", "0,1"])
   tab.type("Pin play", "0.1")
   tab.click("Cracked")
   expect verdict(tab) == rejected_for_a_crack and tab.value("Pin play") == "0.1"
   expect tab.count(css(".refusal")) == 0
 
-  draw_lot(tab, 100)
+  draw_lot(tab, size: 100, per_carton: 10)
   tab.type("Length", "76,1")
   tab.click("Cracked")
   expect tab.has_text(css(".refusal"), "Length can't be “76,1”. Use only digits")
@@ -309,7 +309,7 @@ test "a press on a control that rests on the verdict follows the reading, even i
 test "a press that's dragged off its control only enters the reading" {
   set_time_limit(120s)
   tab = with_hinge_listed()
-  draw_lot(tab, 100)
+  draw_lot(tab, size: 100, per_carton: 10)
   tab.type("Length", "77")
   tab.point_at("Cracked", 5.0, 5.0)
   tab.pointer_down()

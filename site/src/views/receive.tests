@@ -80,12 +80,10 @@ test "a rejection that's issued while the form is half filled counts for the dra
 test "results that were entered by hand come from the tenth sheet, and not the ninth" {
   tab = open_tab("/")
   for number in 1..=10 {
-    enter_delivery(tab, size: 1)
-    if number == 10 { tab.click("Add: Rejected") }
-    tab.click("Draw the cartons")
-    tab.click("Receive")
+    draw_lot(tab, size: 1, results: if number == 10 { ["Rejected"] } else { [] })
   }
 
+  tab.click("Receive")
   tab.reload()
   enter_delivery(tab)
   expect tab.texts(css(".lots li")) == ["Rejected"]
@@ -142,8 +140,7 @@ test "the form lists the saved results and then the clerk's, whatever another ta
       }
       :draw_sheet => {
         other.visit("/")
-        enter_delivery(other, size: 1)
-        for control in ["Add: Rejected", "Draw the cartons"] { other.click(control) }
+        draw_lot(other, size: 1, results: ["Rejected"])
         sheets.push((other.address(), (sheets.last()?.1 else 0) + 1))
       }
       :add_on_sheet => if sheets.pop() is some((address, rejections)) {
@@ -221,14 +218,14 @@ test "a new sheet offers its own part's faults, and an unlisted part has the pla
   offered = css(".faults[data-grade=major] button")
   usual: List<Text> = ["Wrong size", "Bent", "Part missing", "Other major"]
   tab = with_hinge_listed()
-  draw_lot(tab, 100)
+  draw_lot(tab, size: 100, per_carton: 10)
   for control in ["Parts", "Edit Hinge"] { tab.click(control) }
   tab.type("Major faults to look for", "Stiff")
   tab.click("Save")
-  draw_lot(tab, 100)
+  draw_lot(tab, size: 100, per_carton: 10)
   expect tab.texts(offered) == ["Wrong size", "Bent", "Part missing", "Stiff", "Other major"]
 
-  draw_lot(tab, 100, part: "Washer")
+  draw_lot(tab, size: 100, per_carton: 10, part: "Washer")
   expect tab.texts(offered) == usual and tab.count(css("#piece input")) == 1
   pass_the_rest(tab)
   expect tab.is_visible("Accept the lot")

@@ -1,7 +1,7 @@
 import test_tabs { BrowserTab, css, open_tab, wait }
 import ../helpers {
-  cartons, correct_quantities, enter_delivery, find_faults, issue_record, pass_the_rest, rows,
-  start_sheet,
+  cartons, correct_quantities, draw_lot, enter_delivery, find_faults, issue_record, pass_the_rest,
+  rows, start_sheet,
 }
 
 with test_tabs
@@ -48,9 +48,7 @@ test "a second rejection tightens the supplier's next inspection, and nobody els
   tab = start_sheet()
   tab.click("Cracked")
   issue_record(tab)
-  tab.click("Next delivery")
-  enter_delivery(tab, supplier: "acme ")
-  tab.click("Draw the cartons")
+  draw_lot(tab, supplier: "acme ")
   tab.click("Cracked")
   issue_record(tab)
   expect tab.texts(css(".stamp, .next-level span")) == ["Rejected", "Tightened"]
@@ -107,9 +105,7 @@ test "a fault that a correction set aside is still on the record" {
 
 test "a rejection on an older, tightened sheet keeps the supplier's next sheet tightened" {
   tab = start_sheet()
-  tab.click("Receive")
-  enter_delivery(tab)
-  tab.click("Draw the cartons")
+  draw_lot(tab)
   tab.visit("/sheets/1")
   for control in ["Correct details", "Add: Rejected", "Add: Rejected", "Save", "Cracked"] {
     tab.click(control)
@@ -190,9 +186,7 @@ test "every shape of note prints legibly, on small paper too" {
 
 fn accept_lots(tab: BrowserTab, count: Int) {
   for _ in 0..count {
-    tab.click("Next delivery")
-    enter_delivery(tab, size: 20)
-    tab.click("Draw the cartons")
+    draw_lot(tab, size: 20)
     pass_the_rest(tab)
     issue_record(tab)
   }
@@ -200,9 +194,8 @@ fn accept_lots(tab: BrowserTab, count: Int) {
 
 test "mending a typo on an old rejection doesn't tighten the supplier again" {
   set_time_limit(120s)
-  tab = open_tab("/")
-  enter_delivery(tab, size: 20)
-  for control in ["Add: Rejected", "Draw the cartons", "Cracked"] { tab.click(control) }
+  tab = start_sheet(size: 20, results: ["Rejected"])
+  tab.click("Cracked")
   issue_record(tab)
   accept_lots(tab, 5)
   expect tab.texts(css(".next-level span")) == ["Normal"]
@@ -239,9 +232,8 @@ test "issuing an old rejection unchanged doesn't make it a recent one" {
   tab.click("Reopen to correct")
   issue_record(tab)
 
-  tab.click("Next delivery")
-  enter_delivery(tab, size: 20)
-  for control in ["Draw the cartons", "Cracked"] { tab.click(control) }
+  draw_lot(tab, size: 20)
+  tab.click("Cracked")
   issue_record(tab)
   expect tab.texts(css("dd"))[4] == "Reduced"
   expect tab.texts(css(".stamp, .next-level span")) == ["Rejected", "Normal"]
@@ -300,9 +292,8 @@ test "a revision that differs only in its quantities is a repeat" {
 
 test "correcting an old rejection's quantities doesn't tighten the supplier again" {
   set_time_limit(120s)
-  tab = open_tab("/")
-  enter_delivery(tab, size: 20)
-  for control in ["Add: Rejected", "Draw the cartons", "Cracked"] { tab.click(control) }
+  tab = start_sheet(size: 20, results: ["Rejected"])
+  tab.click("Cracked")
   issue_record(tab)
   accept_lots(tab, 5)
   tab.visit("/sheets/1")
@@ -312,20 +303,14 @@ test "correcting an old rejection's quantities doesn't tighten the supplier agai
   expect tab.texts(css(".next-level span")) == ["Tightened", "Normal"]
 }
 
-fn draw_twenty(tab: BrowserTab) {
-  tab.click("Receive")
-  enter_delivery(tab, size: 20, per_carton: 20)
-  tab.click("Draw the cartons")
-}
-
 test "a record that's signed late counts in its place, so two rejections in five still tighten" {
   set_time_limit(120s)
   tab = start_sheet(size: 20, per_carton: 20)
   pass_the_rest(tab)
-  draw_twenty(tab)
+  draw_lot(tab, size: 20, per_carton: 20)
   tab.click("Cracked")
   issue_record(tab)
-  draw_twenty(tab)
+  draw_lot(tab, size: 20, per_carton: 20)
   pass_the_rest(tab)
   for number in [1, 3] {
     tab.visit("/sheets/{number}")
@@ -333,7 +318,7 @@ test "a record that's signed late counts in its place, so two rejections in five
   }
 
   accept_lots(tab, 2)
-  draw_twenty(tab)
+  draw_lot(tab, size: 20, per_carton: 20)
   tab.click("Cracked")
   issue_record(tab)
   expect tab.texts(css(".next-level span")) == ["Tightened"]

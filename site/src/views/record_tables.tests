@@ -8,7 +8,7 @@ with test_tabs
 
 fn thousand_hinges() -> BrowserTab {
   tab = with_hinge_listed()
-  draw_lot(tab, 1000)
+  draw_lot(tab, size: 1000, per_carton: 50)
   tab
 }
 
@@ -81,7 +81,7 @@ test "readings on unfinished pieces still count once they're set aside" {
 
 fn with_ten_readings_outside() -> BrowserTab {
   tab = with_ten_measurements()
-  draw_lot(tab, 100)
+  draw_lot(tab, size: 100, per_carton: 10)
   for name in ten_names() {
     tab.paste(name, "-999999.9999")
     tab.press("enter")

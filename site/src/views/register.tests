@@ -1,5 +1,5 @@
 import test_tabs { css, open_tab }
-import ../helpers { enter_delivery, issue_record, rows }
+import ../helpers { draw_lot, enter_delivery, issue_record, rows }
 
 with test_tabs
 
@@ -14,10 +14,7 @@ Exported is csv.Csv {
 test "the register lists open and issued sheets, newest first, and downloads them" {
   tab = open_tab("/sheets")
   expect tab.is_visible("No sheets yet. Receive a delivery to start one.")
-  tab.click("Receive")
-  enter_delivery(tab)
-  tab.click("Add: Rejected")
-  tab.click("Draw the cartons")
+  draw_lot(tab, results: ["Rejected"])
   tab.click("Cracked")
   issue_record(tab)
   tab.click("Receive")
