@@ -7,11 +7,9 @@ import ./helpers {
 import ./rules/amounts { Amount }
 import ./rules/draw { Lot }
 import ./rules/faults { Fault }
-import ./rules/plan { Band, Bands, Plan }
+import ./rules/plan { Band, Bands }
 import ./rules/scheme { Limits, Scheme }
-import ./rules/sheet { Arrival, Delivery, Sheet }
-import ./rules/standard_plan { standard_plan }
-import ./rules/switching { History }
+import ./rules/sheet { Sheet, sheet_for }
 
 with test_tabs
 
@@ -95,14 +93,8 @@ fn largest_measured_sheet() -> Sheet {
   limits = Limits { accept: 0, reject: 2, accept_both: 1 }
   scheme = Scheme { first: 500, second: 500, major: limits, minor: limits }
   band = Band { from: 1, cartons: 100, reduced: scheme, normal: scheme, tightened: scheme }
-  arrival = Arrival {
-    delivery: Delivery { supplier: "Acme", part: "Hinge" },
-    lot: Lot { size: 1_000_000_000, per_carton: 1 },
-    history: History {},
-    requirements: widest_part().requirements,
-  }
-
-  var sheet = Sheet(1, arrival, Plan { ..standard_plan(), bands: Bands(band) }, Clock.now(), 7)
+  lot = Lot { size: 1_000_000_000, per_carton: 1 }
+  var sheet = sheet_for(lot, requirements: widest_part().requirements, bands: Bands(band))
   for at in 0..1000 {
     for it in copy sheet.measurements() { sheet.apply(:measure(at, it.quantity, Amount(at))) }
     if at < 999 { sheet.apply(:pass(at)) }

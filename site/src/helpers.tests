@@ -83,6 +83,18 @@ pub fn issue_record(tab: BrowserTab) {
   tab.click("Sign and issue")
 }
 
+// The facts at the top of a record, each as in "Supplier: Acme".
+pub fn facts(tab: BrowserTab) -> List<Text> {
+  (names, texts) = (tab.texts(css("dt")), tab.texts(css("dd")))
+  List.filled_by(names.size, at => "{names[at]}: {texts[at]}")
+}
+
+// What the record gives under this name, or none if it has no such fact.
+pub fn fact(tab: BrowserTab, name: Str) -> Text? {
+  at = try tab.texts(css("dt")).find_where(it => it == name)
+  tab.texts(css("dd"))[at]
+}
+
 // The rows of a table, each with " | " between its cells.
 pub fn rows(tab: BrowserTab, table: Str) -> List<Text> {
   cells = tab.texts(css("{table} tbody :is(td, th)"))

@@ -3,19 +3,14 @@ import ./amounts { Amount }
 import ./draw { Lot, Pick }
 import ./faults { Fault }
 import ./measurements { Quantity }
-import ./plan { Band, Bands, Plan }
-import ./sheet { Arrival, Change, Delivery, Sheet }
+import ./plan { Band, Bands }
+import ./sheet { Delivery, Sheet, sheet_for }
 import ./standard_plan { standard_plan }
 import ./switching { History, Level }
 import ./trays
 
 const scratch = Fault { severity: :minor, name: "Scratch" }
 const thousand = Lot { size: 1000, per_carton: 50 }
-
-fn sheet_for(lot: Lot, seed: Int = 7) -> Sheet {
-  arrival = Arrival { delivery: Delivery {}, lot, history: History {} }
-  Sheet(1, arrival, standard_plan(), Clock.now(), seed)
-}
 
 fn resized(sheet: Sheet, lot: Lot) -> Sheet { sheet.after([:resize(lot, standard_plan().bands)]) }
 
@@ -62,8 +57,7 @@ test "a small lot's samples are cut short, and grow again with it" {
 
 test "a plan that opens more cartons than its samples have pieces doesn't refuse every correction" {
   bands = Bands(Band { ..standard_plan().bands.covering(100), cartons: 100 })
-  arrival = Arrival { delivery: Delivery {}, lot: thousand, history: History {} }
-  sheet = Sheet(1, arrival, Plan { ..standard_plan(), bands }, Clock.now(), 7)
+  sheet = sheet_for(thousand, bands: bands)
   expect sheet.drawn_cartons().size == 16
   expect sheet.refusal(Lot { size: 995, per_carton: 50 }, bands) is none
 }

@@ -3,14 +3,24 @@ import ./switching { PastLot }
 
 const bent = Fault { severity: :major, name: "Bent" }
 
-fn hinges() -> Sheet {
-  arrival = Arrival {
-    delivery: Delivery {},
-    lot: Lot { size: 4000, per_carton: 100 },
-    history: History {},
-  }
+// A sheet that has just been drawn, for any test that needs one without going through Receive.
+pub fn sheet_for(
+  lot: Lot,
+  number: Int = 1,
+  supplier: Str = "Acme",
+  history: History = History {},
+  requirements: Requirements? = none,
+  bands: Bands? = none,
+  seed: Int = 7,
+) -> Sheet {
+  arrival = Arrival { delivery: Delivery { supplier, part: "Hinge" }, lot, history, requirements }
+  var plan = standard_plan()
+  if bands is some(own) { plan.bands = own }
+  Sheet(number, arrival, plan, Clock.now(), seed)
+}
 
-  var sheet = Sheet(1, arrival, standard_plan(), Clock.now(), 7)
+fn hinges() -> Sheet {
+  var sheet = sheet_for(Lot { size: 4000, per_carton: 100 })
   for at in 0..50 { sheet.apply(:pass(at)) }
   sheet
 }

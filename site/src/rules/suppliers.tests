@@ -1,8 +1,7 @@
 import json
 import ./draw { Lot }
 import ./faults { Fault }
-import ./sheet { Arrival, Delivery }
-import ./standard_plan { standard_plan }
+import ./sheet { Delivery, sheet_for }
 import ./switching { Outcome, PastLot }
 
 const cracked = Fault { severity: :critical, name: "Cracked" }
@@ -12,13 +11,8 @@ const usual = Switching { window: 5, to_normal: 5, to_reduced: 10 }
 fn receive(edit sheets: List<Sheet>, supplier: Str, by_hand: List<Outcome> = []) {
   var history = history_of(sheets, supplier)
   history.lots.extend(by_hand.map(outcome => PastLot { outcome }))
-  arrival = Arrival {
-    delivery: Delivery { supplier },
-    lot: Lot { size: 1, per_carton: 1 },
-    history,
-  }
-
-  var sheet = Sheet((sheets.last()?.number else 0) + 1, arrival, standard_plan(), Clock.now(), 7)
+  (lot, number) = (Lot { size: 1, per_carton: 1 }, (sheets.last()?.number else 0) + 1)
+  var sheet = sheet_for(lot, number: number, supplier: supplier, history: history)
   sheet.apply(:toggle(0, cracked))
   sheets.push(sheet)
 }
@@ -361,7 +355,7 @@ test "a record that's issued again as it was repeats its level, and moves nobody
       var sheets = copy before
       sheets[at].reopen()
       if undone is some(details) { give(edit sheets[at], details) }
-      respelled = Delivery { supplier: was.delivery.supplier.upper_ascii(), part: "Hinge" }
+      respelled = Delivery { supplier: was.delivery.supplier.upper_ascii(), part: "Butt hinge" }
       sheets[at].apply(:correct(respelled, was.history))
       expect issue(edit sheets, at, rules: rules) == record.next.level and not sheets[at].is_open
       for name in ["Acme", "Birch"] { expect history_of(sheets, name) == history_of(before, name) }

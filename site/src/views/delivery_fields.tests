@@ -28,6 +28,16 @@ test "a double click or tap removes just its own result, wherever that is in eit
     expect tab.texts(css(".lots .badge")) == expected
     wait(1s)
   }
+
+  // The two rejections that are left still count, and two separate clicks remove both.
+  if is_correcting {
+    expect tab.has_text(css(".effect"), "Tightened inspection, with a first sample of 80.")
+  } else {
+    expect tab.texts(css(".level, .pull strong")) == ["Tightened inspection", "Pull 80 pieces"]
+  }
+
+  for _ in 0..2 { tab.click("Remove result 1") }
+  expect tab.count(css(".lots .badge")) == 0
 }
 
 test "from the keyboard, each press removes a result, and the focus stays in its place" {

@@ -1,5 +1,5 @@
 import test_tabs { css, open_tab, wait }
-import ../helpers { draw_lot, issue_record, pass_the_rest, start_sheet }
+import ../helpers { draw_lot, fact, issue_record, pass_the_rest, start_sheet }
 
 with test_tabs
 
@@ -47,7 +47,7 @@ test "a sheet keeps the rules that it was drawn under, and its record follows to
 
   pass_the_rest(tab)
   issue_record(tab)
-  expect tab.texts(css("dd"))[4] == "Reduced"
+  expect fact(tab, "Inspection") == "Reduced"
   expect tab.texts(css(".stamp, .next-level span")) == ["Accepted", "Normal"]
   expect tab.has_text(css(".next-level"), "It's reduced after 4 more lots")
 }

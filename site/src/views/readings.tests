@@ -10,9 +10,8 @@ import ../rules/faults { Fault }
 import ../rules/measurement_draft { MeasurementDraft }
 import ../rules/part_draft { PartDraft }
 import ../rules/parts { Part }
-import ../rules/sheet { Arrival, Delivery }
+import ../rules/sheet { sheet_for }
 import ../rules/standard_plan { standard_plan }
-import ../rules/switching { History }
 
 with test_tabs
 
@@ -237,14 +236,7 @@ type Progress = untouched | accepted | inconclusive
 
 fn hinge_sheet(progress: Progress) -> Sheet {
   requirements = hinge_up_to("76.2").requirements
-  arrival = Arrival {
-    delivery: Delivery { supplier: "Acme", part: "Hinge" },
-    lot: Lot { size: 100, per_carton: 100 },
-    history: History {},
-    requirements,
-  }
-
-  var sheet = Sheet(1, arrival, standard_plan(), Clock.now(), 7)
+  var sheet = sheet_for(Lot { size: 100, per_carton: 100 }, requirements: requirements)
   if progress == :untouched { return sheet }
   for at in 0..5 {
     sheet.apply(:measure(at, requirements.measurements[0].quantity, Amount(76)))

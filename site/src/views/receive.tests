@@ -240,15 +240,3 @@ test "a new sheet offers its own part's faults, and an unlisted part has the pla
 test "Receive doesn't say that the quantities are final" {
   expect not open_tab("/").screen().contains("can't be changed")
 }
-
-test "a double click on a result's cross removes only that one, and two clicks remove two" {
-  set_time_limit(120s)
-  tab = open_tab("/")
-  enter_delivery(tab)
-  for _ in 0..3 { tab.click("Add: Rejected") }
-  tab.double_click("Remove result 1")
-  expect tab.texts(css(".lots .badge")) == ["Rejected", "Rejected"]
-  expect tab.texts(css(".level, .pull strong")) == ["Tightened inspection", "Pull 80 pieces"]
-  for _ in 0..2 { tab.click("Remove result 1") }
-  expect tab.count(css(".lots .badge")) == 0
-}

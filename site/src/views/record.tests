@@ -1,7 +1,7 @@
 import test_tabs { BrowserTab, css, open_tab, wait }
 import ../helpers {
-  cartons, correct_quantities, draw_lot, enter_delivery, find_faults, issue_record, pass_the_rest,
-  rows, start_sheet,
+  cartons, correct_quantities, draw_lot, enter_delivery, fact, facts, find_faults, issue_record,
+  pass_the_rest, rows, start_sheet,
 }
 
 with test_tabs
@@ -23,8 +23,15 @@ test "the record gives the draw, the counts, the findings and the next level" {
   expect tab.texts(css(".stamp, .next-level h2"))
     == ["Accepted", "Next inspection of this supplier: Normal"]
   numbers = drawn.join(", ").replace("Carton ", "")
-  expect tab.texts(css("dd"))[..7]
-    == ["Acme", "Hinge", "None", "4,000 pieces in 40 cartons", "Normal", numbers, "Ines"]
+  expect facts(tab).starts_with([
+    "Supplier: Acme",
+    "Part: Hinge",
+    "Delivery note: None",
+    "Lot: 4,000 pieces in 40 cartons",
+    "Inspection: Normal",
+    "Cartons sampled: {numbers}",
+    "Inspected by: Ines",
+  ])
   expect rows(tab, ".counts")
     == ["First sample | 50 | 0 | 48 | 0 | 2 | 0", "Second sample | 50 | 0 | 49 | 1 | 0 | 0"]
   expect tab.texts(css(".allowance"))
@@ -112,7 +119,7 @@ test "a rejection on an older, tightened sheet keeps the supplier's next sheet t
   }
 
   issue_record(tab)
-  expect tab.texts(css("dd"))[4] == "Tightened"
+  expect fact(tab, "Inspection") == "Tightened"
   expect tab.texts(css(".stamp, .next-level span")) == ["Rejected", "Tightened"]
 
   tab.reload()
@@ -128,7 +135,8 @@ test "the record doesn't call a carton sampled if it stayed in reserve" {
   opened = cartons(tab)
   pass_the_rest(tab)
   issue_record(tab)
-  expect opened.size == 5 and tab.texts(css("dd"))[5] == opened.join(", ").replace("Carton ", "")
+  expect opened.size == 5
+  expect fact(tab, "Cartons sampled") == opened.join(", ").replace("Carton ", "")
 }
 
 test "the signing dialog doesn't come back by itself" {
@@ -235,15 +243,13 @@ test "issuing an old rejection unchanged doesn't make it a recent one" {
   draw_lot(tab, size: 20)
   tab.click("Cracked")
   issue_record(tab)
-  expect tab.texts(css("dd"))[4] == "Reduced"
+  expect fact(tab, "Inspection") == "Reduced"
   expect tab.texts(css(".stamp, .next-level span")) == ["Rejected", "Normal"]
 }
 
 // What the record says of the lot, and of any correction to it.
 fn quantities(tab: BrowserTab) -> List<Text> {
-  names = tab.texts(css("dt"))
-  facts = tab.texts(css("dd"))
-  [3, 9, 10].filter(at => at < names.size).map(at => "{names[at]}: {facts[at]}")
+  facts(tab).filter(it => it.cut(':').0 is "Lot" | "First entered" | "Corrected to")
 }
 
 test "the record and Register give the corrected quantities, and the record the first ones too" {

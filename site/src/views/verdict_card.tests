@@ -1,9 +1,10 @@
 import test_tabs { BrowserTab, css }
-import ../helpers { cartons, choose, find_faults, issue_record, pass_the_rest, rows, start_sheet }
+import ../helpers {
+  accepted_on_first, cartons, choose, find_faults, issue_record, pass_the_rest, rows, start_sheet,
+  verdict,
+}
 
 with test_tabs
-
-fn shown(tab: BrowserTab) -> Text { tab.texts(css(".verdict h2, .reason")).join(": ") }
 
 fn on_second_sample() -> BrowserTab {
   tab = start_sheet()
@@ -15,12 +16,12 @@ fn on_second_sample() -> BrowserTab {
 
 test "a lot isn't accepted while one piece is unexamined" {
   tab = start_sheet()
-  expect shown(tab) == "No verdict yet: 50 pieces still to examine."
+  expect verdict(tab) == "No verdict yet: 50 pieces still to examine."
   pass_the_rest(tab)
-  expect shown(tab) == "Accept the lot: The first sample is complete, and within its limits."
+  expect verdict(tab) == accepted_on_first
   choose(tab, 3, 4)
   tab.click("Clear")
-  expect shown(tab) == "No verdict yet: 1 piece still to examine."
+  expect verdict(tab) == "No verdict yet: 1 piece still to examine."
   expect tab.texts(css("[role=tab]")) == ["First sample 49/50"]
 }
 
@@ -34,16 +35,16 @@ test "the gauges count a piece once, under its worst fault" {
   tab.click("Cracked")
   expect tab.texts(css(".count")) == ["4 pieces", "0 pieces", "1 piece"]
   expect tab.texts(css(".reached")) == ["4–6 pull more", "0–1 pass", "1+ reject"]
-  expect shown(tab) == "Reject the lot: 1 piece had a critical fault, and none is allowed."
+  expect verdict(tab) == "Reject the lot: 1 piece had a critical fault, and none is allowed."
   tab.click("Clear")
   find_faults(tab, "Burr", 3)
-  expect shown(tab)
+  expect verdict(tab)
     == "Reject the lot: 7 pieces in the first sample counted as minor, and the plan rejects at 7."
 }
 
 test "an inconclusive first sample opens a second, and the two are added up" {
   tab = on_second_sample()
-  expect shown(tab)
+  expect verdict(tab)
     == "Second sample needed: The first was inconclusive, with 2 major. Both now count together. 50 pieces still to examine."
   expect tab.texts(css("[role=tab]")) == ["First sample 50/50", "Second sample 0/50"]
   expect tab.texts(css(".carton small")) == List.filled(5, "Pull 10 more")
@@ -52,7 +53,7 @@ test "an inconclusive first sample opens a second, and the two are added up" {
   expect tab.is_visible("Accept the lot")
   expect tab.texts(css(".reached")) == ["0–8 pass", "0–4 pass", "0 pass"]
   tab.click("Bent")
-  expect shown(tab)
+  expect verdict(tab)
     == "Reject the lot: 5 pieces in the two samples counted as major, and the plan rejects at 5."
 }
 
@@ -68,7 +69,7 @@ test "a correction sets the second sample aside, and another brings it back as i
 
   tab.click("Set aside 1/1")
   tab.click("Cracked")
-  expect shown(tab) == "Reject the lot: 1 piece had a critical fault, and none is allowed."
+  expect verdict(tab) == "Reject the lot: 1 piece had a critical fault, and none is allowed."
   tab.click("Cracked")
 
   tab.click("First sample 50/50")
@@ -87,7 +88,7 @@ test "the reason for a second sample gives the first sample's counts alone" {
   pass_the_rest(tab)
   tab.click("Pull 50 more")
   find_faults(tab, "Bent", 1)
-  expect shown(tab)
+  expect verdict(tab)
     == "Second sample needed: The first was inconclusive, with 4 minor and 2 major. Both now count together. 49 pieces still to examine."
 }
 
@@ -103,7 +104,7 @@ test "five bent pieces reject the lot, even once a correction has set four of th
   tab.click("First sample 50/50")
   for control in ["Bent", "No faults"] {
     tab.click(control)
-    expect shown(tab) == "Reject the lot: {why}" and set_aside(tab) == ["Set aside: 4 major."]
+    expect verdict(tab) == "Reject the lot: {why}" and set_aside(tab) == ["Set aside: 4 major."]
   }
 
   expect tab.texts(css(".count")) == ["0 pieces", "5 pieces in all", "0 pieces"]
@@ -113,7 +114,7 @@ test "five bent pieces reject the lot, even once a correction has set four of th
   expect set_aside(tab) == ["Set aside: 4 major."]
 
   for control in ["Reopen to correct", "Set aside 4/4", "Bent", "No faults"] { tab.click(control) }
-  expect shown(tab) == "Accept the lot: The first sample is complete, and within its limits."
+  expect verdict(tab) == accepted_on_first
   expect tab.texts(css(".count")) == ["0 pieces", "1 piece", "0 pieces"]
   expect set_aside(tab) == ["Set aside: 3 major."]
   tab.click("First sample 50/50")
@@ -130,7 +131,7 @@ test "correcting the level to an easier one doesn't hide the faults that it sets
   for _ in 0..10 { tab.click("Add: Accepted") }
   tab.click("Save")
   expect tab.texts(css("[role=tab]")) == ["First sample 20/20", "Set aside 30/30"]
-  expect shown(tab)
+  expect verdict(tab)
     == "Reject the lot: 4 pieces counted as major, 4 of them set aside, and Reduced inspection allows 1 in all."
 }
 
@@ -149,13 +150,13 @@ fn regraded_after_finding(fault: Str, count: Int) -> BrowserTab {
 }
 
 test "a worse fault in the first sample doesn't hide the second's major pieces" {
-  expect shown(regraded_after_finding("Bent", 10))
+  expect verdict(regraded_after_finding("Bent", 10))
     == "Reject the lot: 11 pieces counted as major, 10 of them set aside, and Normal inspection allows 4 in all."
 }
 
 test "a minor piece that's regraded as major no longer counts against the minor limit" {
   tab = regraded_after_finding("Scratch", 5)
-  expect shown(tab) == "Accept the lot: The first sample is complete, and within its limits."
+  expect verdict(tab) == accepted_on_first
   expect tab.texts(css(".count")) == ["3 pieces", "1 piece", "0 pieces"]
   expect set_aside(tab) == ["Set aside: 5 minor."]
   issue_record(tab)
