@@ -66,6 +66,12 @@ pub fn pass_the_rest(tab: BrowserTab) {
   }
 }
 
+pub fn passed_thousand() -> BrowserTab {
+  tab = start_sheet(size: 1000, per_carton: 50)
+  pass_the_rest(tab)
+  tab
+}
+
 pub fn type_quantities(tab: BrowserTab, size: Int, per_carton: Int) {
   tab.click("Correct details")
   tab.type("Pieces in the lot", "{size}")
