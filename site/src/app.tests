@@ -209,6 +209,14 @@ test "a sheet that can't be read is owned up to, and isn't written over" {
   expect tab.address() == "/sheets/2" and tab.stored_file("sheets/1")?.text() == "damaged"
 }
 
+test "the clerk is told if a saved sheet can't be read" {
+  tab = open_tab("/")
+  expect tab.count(css(".alert")) == 0
+  tab.store_file("sheets/1", "damaged".bytes)
+  tab.reload()
+  expect tab.has_text(css(".alert"), "Some saved data couldn't be read")
+}
+
 test "every screen warns if a sheet or the plan can't be read" {
   tab = start_sheet(size: 1)
   expect not tab.is_visible(unreadable_warning)

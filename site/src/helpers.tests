@@ -138,11 +138,15 @@ pub fn with_hinge_listed() -> BrowserTab {
   tab
 }
 
+pub fn enter_reading(tab: BrowserTab, field: Str, reading: Str) {
+  tab.type(field, reading)
+  tab.press("enter")
+}
+
 // Types the chosen hinge's Length, Plating and Pin play, or as many of them as are given.
 pub fn measure(tab: BrowserTab, readings: [Str] = ["76", "10", "0.1"]) {
   for at, reading in readings {
-    tab.type(["Length", "Plating", "Pin play"][at], reading)
-    tab.press("enter")
+    enter_reading(tab, ["Length", "Plating", "Pin play"][at], reading)
   }
 }
 
@@ -157,6 +161,9 @@ pub fn find_good(tab: BrowserTab, count: Int) {
 pub fn verdict(tab: BrowserTab) -> Text { tab.texts(css(".verdict h2, .reason")).join(": ") }
 
 pub const accepted_on_first = "Accept the lot: The first sample is complete, and within its limits."
+
+pub const rejected_for_one =
+  "Reject the lot: 1 piece in the first sample counted as major, and the plan rejects at 1."
 
 // Ten measurements, among them one with a long name and one with an unbroken name.
 pub fn ten_names() -> List<Text> {

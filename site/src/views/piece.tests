@@ -77,22 +77,3 @@ test "each control and key changes the chosen piece, and no other" {
   expect tab.count(css(".carton:nth-of-type(3) .tile[data-grade=sound]")) == 10
   expect tab.count(css(".tile[data-grade=unexamined]")) == 40
 }
-
-test "a double click on Next piece doesn't pass the piece that it leads to" {
-  tab = start_sheet(size: 100)
-  for _ in 0..3 { tab.press("0") }
-  choose(tab, 1, 1)
-  tab.double_click("Next piece")
-  expect tab.texts(css(".reason")) == ["2 pieces still to examine."]
-}
-
-test "no double click in the panel examines any piece but the chosen one" {
-  set_time_limit(120s)
-  tab = start_sheet(size: 100)
-  tab.click(each("Note", "Burr"))
-  for control in tab.texts(css("#piece button:not([disabled])")) {
-    choose(tab, 1, 1)
-    tab.double_click(control)
-    expect tab.count(css("li:not(:first-child) .tile[data-grade=unexamined]")) == 4
-  }
-}

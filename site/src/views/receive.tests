@@ -25,6 +25,10 @@ test "the sample follows the lot size" {
   expect tab.texts(css(".pull")) == ["Pull 3 pieces from 1 of 1 carton"]
 }
 
+test "Receive doesn't say that the quantities are final" {
+  expect not open_tab("/").screen().contains("can't be changed")
+}
+
 test "the sample follows the supplier's results" {
   tab = open_tab("/")
   tab.click("Add: Rejected")
@@ -43,6 +47,82 @@ test "the sample follows the supplier's results" {
   expect tab.texts(css(".level, .pull strong")) == ["Reduced inspection", "Pull 20 pieces"]
 }
 
+test "results that were entered by hand come from the tenth sheet, and not the ninth" {
+  tab = open_tab("/")
+  for number in 1..=10 {
+    draw_lot(tab, size: 1, results: if number == 10 { ["Rejected"] } else { [] })
+  }
+
+  tab.click("Receive")
+  tab.reload()
+  enter_delivery(tab)
+  expect tab.texts(css(".lots li")) == ["Rejected"]
+}
+
+test "listed parts are suggested, and what will be measured is said before the draw" {
+  tab = with_hinge_listed()
+  for name in ["Gasket", "Butt hinge"] { list_part(tab, name, []) }
+  tab.click("Receive")
+  expect tab.count(css(".to-measure")) == 0
+  tab.type("Part", "hin")
+  expect tab.texts(css("[role=option]")) == ["Butt hinge", "Hinge"]
+  expect tab.texts(css(".to-measure"))
+    == ["hin isn't listed on Parts, so it has Plan's faults and nothing to measure."]
+  tab.click(css("[role=option]", text: "Butt hinge"))
+  expect tab.texts(css(".to-measure"))
+    == ["Butt hinge has its own faults to look for, and nothing to measure."]
+  enter_delivery(tab, part: " HINGE ")
+  expect tab.texts(css(".to-measure li")) == [
+    "Length, 75.8 to 76.2 mm, major",
+    "Plating, at least 8 µm, minor",
+    "Pin play, at most 0.3 mm, critical",
+  ]
+  expect tab.is_visible("Pull 50 pieces")
+}
+
+test "a new sheet offers its own part's faults, and an unlisted part has the plan's" {
+  offered = css(".faults[data-grade=major] button")
+  usual: List<Text> = ["Wrong size", "Bent", "Part missing", "Other major"]
+  tab = with_hinge_listed()
+  draw_lot(tab, size: 100, per_carton: 10)
+  for control in ["Parts", "Edit Hinge"] { tab.click(control) }
+  tab.type("Major faults to look for", "Stiff")
+  tab.click("Save")
+  draw_lot(tab, size: 100, per_carton: 10)
+  expect tab.texts(offered) == ["Wrong size", "Bent", "Part missing", "Stiff", "Other major"]
+
+  draw_lot(tab, size: 100, per_carton: 10, part: "Washer")
+  expect tab.texts(offered) == usual and tab.count(css("#piece input")) == 1
+  pass_the_rest(tab)
+  expect tab.is_visible("Accept the lot")
+
+  tab.click("Plan")
+  tab.type("Major faults to look for", "Rust")
+  tab.press("enter")
+  tab.visit("/sheets/1")
+  expect tab.texts(offered) == usual
+}
+
+test "the example's results aren't given to a real supplier" {
+  tab = open_tab("/")
+  tab.click("Try it with 4,000 hinges")
+  expect tab.texts(css(".lots .badge")) == ["Accepted", "Accepted", "Rejected", "Accepted"]
+  enter_delivery(tab)
+  expect tab.count(css(".lots .badge")) == 0
+}
+
+test "trying the example leaves any other supplier's results as they were" {
+  tab = start_sheet()
+  tab.click("Receive")
+  (supplier, added) = (each("Acme", "Birch", ""), each(0, 2))
+  enter_delivery(tab, supplier: supplier)
+  for _ in 0..added { tab.click("Add: Rejected") }
+  tab.click("Try it with 4,000 hinges")
+  expect tab.count(css(".lots .badge")) == 4
+  enter_delivery(tab, supplier: supplier)
+  expect tab.texts(css(".lots .badge")) == List<Text>.filled(added, "Rejected")
+}
+
 test "a half-filled form outlasts a look at the plan, and is emptied by the draw" {
   tab = open_tab("/")
   enter_delivery(tab)
@@ -55,12 +135,16 @@ test "a half-filled form outlasts a look at the plan, and is emptied by the draw
   expect tab.value("Supplier") == "" and tab.value("Pieces in the lot") == ""
 }
 
-test "the clerk is told if a saved sheet can't be read" {
+test "a half-filled form outlasts a reload, until its cartons are drawn" {
   tab = open_tab("/")
-  expect tab.count(css(".alert")) == 0
-  tab.store_file("sheets/1", "damaged".bytes)
+  enter_delivery(tab)
+  for _ in 0..2 { tab.click("Add: Rejected") }
   tab.reload()
-  expect tab.has_text(css(".alert"), "Some saved data couldn't be read")
+  expect tab.value("Supplier") == "Acme" and tab.is_visible("Pull 80 pieces")
+  expect open_tab("/").value("Supplier") == ""
+  tab.click("Draw the cartons")
+  tab.visit("/")
+  expect tab.value("Supplier") == "" and tab.count(css(".lots .badge")) == 0
 }
 
 test "a rejection that's issued while the form is half filled counts for the draw" {
@@ -75,18 +159,6 @@ test "a rejection that's issued while the form is half filled counts for the dra
   expect tab.texts(css(".lots li")) == ["Rejected", "Rejected IR-0001"]
   tab.click("Draw the cartons")
   expect tab.is_visible("80 pieces still to examine.")
-}
-
-test "results that were entered by hand come from the tenth sheet, and not the ninth" {
-  tab = open_tab("/")
-  for number in 1..=10 {
-    draw_lot(tab, size: 1, results: if number == 10 { ["Rejected"] } else { [] })
-  }
-
-  tab.click("Receive")
-  tab.reload()
-  enter_delivery(tab)
-  expect tab.texts(css(".lots li")) == ["Rejected"]
 }
 
 test "a half-filled form starts from a record that rests on corrected results" {
@@ -159,84 +231,4 @@ test "the form lists the saved results and then the clerk's, whatever another ta
       == List<Text>.filled(sheets.last()?.1 else 0, "Rejected")
         + List<Text>.filled(added, "Accepted")
   }
-}
-
-test "the example's results aren't given to a real supplier" {
-  tab = open_tab("/")
-  tab.click("Try it with 4,000 hinges")
-  expect tab.texts(css(".lots .badge")) == ["Accepted", "Accepted", "Rejected", "Accepted"]
-  enter_delivery(tab)
-  expect tab.count(css(".lots .badge")) == 0
-}
-
-test "trying the example leaves any other supplier's results as they were" {
-  tab = start_sheet()
-  tab.click("Receive")
-  (supplier, added) = (each("Acme", "Birch", ""), each(0, 2))
-  enter_delivery(tab, supplier: supplier)
-  for _ in 0..added { tab.click("Add: Rejected") }
-  tab.click("Try it with 4,000 hinges")
-  expect tab.count(css(".lots .badge")) == 4
-  enter_delivery(tab, supplier: supplier)
-  expect tab.texts(css(".lots .badge")) == List<Text>.filled(added, "Rejected")
-}
-
-test "a half-filled form outlasts a reload, until its cartons are drawn" {
-  tab = open_tab("/")
-  enter_delivery(tab)
-  for _ in 0..2 { tab.click("Add: Rejected") }
-  tab.reload()
-  expect tab.value("Supplier") == "Acme" and tab.is_visible("Pull 80 pieces")
-  expect open_tab("/").value("Supplier") == ""
-  tab.click("Draw the cartons")
-  tab.visit("/")
-  expect tab.value("Supplier") == "" and tab.count(css(".lots .badge")) == 0
-}
-
-test "listed parts are suggested, and what will be measured is said before the draw" {
-  tab = with_hinge_listed()
-  for name in ["Gasket", "Butt hinge"] { list_part(tab, name, []) }
-  tab.click("Receive")
-  expect tab.count(css(".to-measure")) == 0
-  tab.type("Part", "hin")
-  expect tab.texts(css("[role=option]")) == ["Butt hinge", "Hinge"]
-  expect tab.texts(css(".to-measure"))
-    == ["hin isn't listed on Parts, so it has Plan's faults and nothing to measure."]
-  tab.click(css("[role=option]", text: "Butt hinge"))
-  expect tab.texts(css(".to-measure"))
-    == ["Butt hinge has its own faults to look for, and nothing to measure."]
-  enter_delivery(tab, part: " HINGE ")
-  expect tab.texts(css(".to-measure li")) == [
-    "Length, 75.8 to 76.2 mm, major",
-    "Plating, at least 8 µm, minor",
-    "Pin play, at most 0.3 mm, critical",
-  ]
-  expect tab.is_visible("Pull 50 pieces")
-}
-
-test "a new sheet offers its own part's faults, and an unlisted part has the plan's" {
-  offered = css(".faults[data-grade=major] button")
-  usual: List<Text> = ["Wrong size", "Bent", "Part missing", "Other major"]
-  tab = with_hinge_listed()
-  draw_lot(tab, size: 100, per_carton: 10)
-  for control in ["Parts", "Edit Hinge"] { tab.click(control) }
-  tab.type("Major faults to look for", "Stiff")
-  tab.click("Save")
-  draw_lot(tab, size: 100, per_carton: 10)
-  expect tab.texts(offered) == ["Wrong size", "Bent", "Part missing", "Stiff", "Other major"]
-
-  draw_lot(tab, size: 100, per_carton: 10, part: "Washer")
-  expect tab.texts(offered) == usual and tab.count(css("#piece input")) == 1
-  pass_the_rest(tab)
-  expect tab.is_visible("Accept the lot")
-
-  tab.click("Plan")
-  tab.type("Major faults to look for", "Rust")
-  tab.press("enter")
-  tab.visit("/sheets/1")
-  expect tab.texts(offered) == usual
-}
-
-test "Receive doesn't say that the quantities are final" {
-  expect not open_tab("/").screen().contains("can't be changed")
 }

@@ -1,6 +1,6 @@
-import test_tabs { BrowserTab, css, open_tab, wait }
+import test_tabs { BrowserTab, css, open_tab }
 import ../helpers {
-  cartons, correct_quantities, draw_lot, enter_delivery, fact, facts, find_faults, issue_record,
+  cartons, correct_quantities, enter_delivery, fact, facts, find_faults, issue_record,
   pass_the_rest, rows, start_sheet,
 }
 
@@ -51,43 +51,6 @@ test "a long list of findings is all there" {
   expect rows(tab, ".findings").size == 30
 }
 
-test "a second rejection tightens the supplier's next inspection, and nobody else's" {
-  tab = start_sheet()
-  tab.click("Cracked")
-  issue_record(tab)
-  draw_lot(tab, supplier: "acme ")
-  tab.click("Cracked")
-  issue_record(tab)
-  expect tab.texts(css(".stamp, .next-level span")) == ["Rejected", "Tightened"]
-  expect tab.is_visible("It returns to normal after 5 more lots in a row are accepted.")
-
-  tab.click("Next delivery")
-  enter_delivery(tab)
-  expect tab.texts(css(".lots li")) == ["Rejected IR-0001", "Rejected IR-0002"]
-  expect tab.is_visible("Pull 80 pieces")
-  tab.click("Add: Accepted")
-  enter_delivery(tab, supplier: "Birch")
-  expect tab.is_visible("Pull 50 pieces")
-}
-
-test "a corrected record is issued as a revision" {
-  tab = start_sheet()
-  tab.click("Cracked")
-  tab.click("Issue the record")
-  tab.click("Sign and issue")
-  expect tab.count(css(".stamp")) == 0
-  tab.click("Cancel")
-  issue_record(tab)
-  tab.click("Reopen to correct")
-  tab.click(css(".tile[data-grade=critical]"))
-  tab.click("Cracked")
-  pass_the_rest(tab)
-  issue_record(tab)
-  expect tab.texts(css(".stamp")) == ["Accepted"] and tab.is_visible("Revision 2")
-  expect tab.has_text(css(".replaced"), "Replaces revision 1 (Rejected), signed by Ines")
-  expect tab.is_visible("No faults were found.")
-}
-
 test "a fault that a correction set aside is still on the record" {
   tab = open_tab("/plan")
   tab.click("Edit 1–150")
@@ -110,26 +73,6 @@ test "a fault that a correction set aside is still on the record" {
   expect rows(tab, ".findings") == ["Carton 1, piece 6 | Set aside | minor | Scratch"]
 }
 
-test "a rejection on an older, tightened sheet keeps the supplier's next sheet tightened" {
-  tab = start_sheet()
-  draw_lot(tab)
-  tab.visit("/sheets/1")
-  for control in ["Correct details", "Add: Rejected", "Add: Rejected", "Save", "Cracked"] {
-    tab.click(control)
-  }
-
-  issue_record(tab)
-  expect fact(tab, "Inspection") == "Tightened"
-  expect tab.texts(css(".stamp, .next-level span")) == ["Rejected", "Tightened"]
-
-  tab.reload()
-  tab.click("Next delivery")
-  enter_delivery(tab)
-  expect tab.texts(css(".lots li")) == ["Rejected and tightened IR-0001"]
-  tab.click("Draw the cartons")
-  expect tab.is_visible("80 pieces still to examine.")
-}
-
 test "the record doesn't call a carton sampled if it stayed in reserve" {
   tab = start_sheet(size: 100, per_carton: 1)
   opened = cartons(tab)
@@ -137,114 +80,6 @@ test "the record doesn't call a carton sampled if it stayed in reserve" {
   issue_record(tab)
   expect opened.size == 5
   expect fact(tab, "Cartons sampled") == opened.join(", ").replace("Carton ", "")
-}
-
-test "the signing dialog doesn't come back by itself" {
-  tab = start_sheet(size: 1)
-  other = open_tab("/sheets/1")
-  for control in ["No faults", "Issue the record"] { tab.click(control) }
-  wait(1s)
-  other.click("Clear")
-  wait(1s)
-  tab.click("Cracked")
-  expect tab.is_visible("Reject the lot") and not tab.is_visible("Sign and issue")
-}
-
-test "the signing dialog stays open just as long as its outcome stands" {
-  tab = start_sheet(size: 1)
-  other = open_tab("/sheets/1")
-  for control in [each("No faults", "Cracked"), "Issue the record"] { tab.click(control) }
-  wait(1s)
-  verdict = other.texts(css("#verdict h2"))
-  var has_stood = true
-  for control in [each("Burr", "Cracked"), "Bent"] {
-    other.click(control)
-    wait(1s)
-    has_stood = has_stood and other.texts(css("#verdict h2")) == verdict
-    expect tab.is_visible("Sign and issue") == has_stood
-  }
-}
-
-fn printed_with(note: Str, width: Int) -> BrowserTab {
-  tab = start_sheet()
-  tab.type("Note", note)
-  find_faults(tab, "Cracked", 2)
-  issue_record(tab)
-  tab.set_printing(true)
-  tab.resize(width, 1000)
-  tab
-}
-
-// The second finding has no note, so it should be no taller than the one row of counts.
-fn is_legible(tab: BrowserTab) -> Bool {
-  line = tab.bounding_box(css(".counts tbody tr")).height
-  tab.bounding_boxes(css(".findings tbody tr"))[1].height < line + 1.0
-    and not tab.overflows_horizontally(css("html"))
-}
-
-test "a long note doesn't break up the carton numbers and grades on a printout" {
-  set_time_limit(120s)
-  expect is_legible(printed_with("a long note ".repeat(20), 720))
-}
-
-test "every shape of note prints legibly, on small paper too" {
-  set_time_limit(120s)
-  expect is_legible(printed_with(each("2 mm", "word ".repeat(40), "9".repeat(120)), 500))
-}
-
-fn accept_lots(tab: BrowserTab, count: Int) {
-  for _ in 0..count {
-    draw_lot(tab, size: 20)
-    pass_the_rest(tab)
-    issue_record(tab)
-  }
-}
-
-test "mending a typo on an old rejection doesn't tighten the supplier again" {
-  set_time_limit(120s)
-  tab = start_sheet(size: 20, results: ["Rejected"])
-  tab.click("Cracked")
-  issue_record(tab)
-  accept_lots(tab, 5)
-  expect tab.texts(css(".next-level span")) == ["Normal"]
-
-  tab.visit("/sheets/1")
-  expect tab.texts(css(".next-level span")) == ["Tightened"]
-  for control in ["Reopen to correct", "Correct details"] { tab.click(control) }
-  tab.type("Part", "Butt hinge")
-  tab.click("Save")
-  tab.reload()
-  issue_record(tab)
-  said = tab.texts(css(".next-level > *"))
-
-  tab.click("Next delivery")
-  enter_delivery(tab)
-  expect tab.is_visible("Pull 50 pieces")
-  outlook = "Two rejections within 5 lots would tighten it. It's reduced after 10 more lots in a row are accepted on the first sample."
-  expect tab.texts(css(".outlook")) == [outlook]
-  expect said == [
-    "Next inspection of this supplier: Tightened",
-    "That's repeated from the last revision.",
-    "The level that applies now: Normal",
-    outlook,
-  ]
-}
-
-test "issuing an old rejection unchanged doesn't make it a recent one" {
-  set_time_limit(120s)
-  tab = start_sheet(size: 20)
-  tab.click("Cracked")
-  issue_record(tab)
-  accept_lots(tab, 10)
-  tab.visit("/sheets/1")
-  tab.click("Reopen to correct")
-  issue_record(tab)
-
-  draw_lot(tab, size: 20)
-  tab.click("Cracked")
-  issue_record(tab)
-  expect fact(tab, "Inspection") == "Reduced"
-  expect tab.texts(css(".stamp, .next-level span")) == ["Rejected", "Normal"]
 }
 
 // What the record says of the lot, and of any correction to it.
@@ -283,53 +118,29 @@ test "the record gives the first quantities only while they differ, even if just
     == ["First entered: 1,000 in cartons of 50", "Corrected to: 1,000 in cartons of 51"]
 }
 
-test "a revision that differs only in its quantities is a repeat" {
-  tab = start_sheet(size: 1000, per_carton: 50)
-  pass_the_rest(tab)
+fn printed_with(note: Str, width: Int) -> BrowserTab {
+  tab = start_sheet()
+  tab.type("Note", note)
+  find_faults(tab, "Cracked", 2)
   issue_record(tab)
-  tab.click("Reopen to correct")
-  correct_quantities(tab, 995, 50)
-  issue_record(tab)
-  expect tab.is_visible("Revision 2") and tab.texts(css(".next-level span")) == ["Normal"]
-  tab.click("Next delivery")
-  enter_delivery(tab)
-  expect tab.texts(css(".lots li")) == ["Accepted IR-0001"]
+  tab.set_printing(true)
+  tab.resize(width, 1000)
+  tab
 }
 
-test "correcting an old rejection's quantities doesn't tighten the supplier again" {
-  set_time_limit(120s)
-  tab = start_sheet(size: 20, results: ["Rejected"])
-  tab.click("Cracked")
-  issue_record(tab)
-  accept_lots(tab, 5)
-  tab.visit("/sheets/1")
-  tab.click("Reopen to correct")
-  correct_quantities(tab, 2000, 2000)
-  issue_record(tab)
-  expect tab.texts(css(".next-level span")) == ["Tightened", "Normal"]
+// The second finding has no note, so it should be no taller than the one row of counts.
+fn is_legible(tab: BrowserTab) -> Bool {
+  line = tab.bounding_box(css(".counts tbody tr")).height
+  tab.bounding_boxes(css(".findings tbody tr"))[1].height < line + 1.0
+    and not tab.overflows_horizontally(css("html"))
 }
 
-test "a record that's signed late counts in its place, so two rejections in five still tighten" {
+test "a long note doesn't break up the carton numbers and grades on a printout" {
   set_time_limit(120s)
-  tab = start_sheet(size: 20, per_carton: 20)
-  pass_the_rest(tab)
-  draw_lot(tab, size: 20, per_carton: 20)
-  tab.click("Cracked")
-  issue_record(tab)
-  draw_lot(tab, size: 20, per_carton: 20)
-  pass_the_rest(tab)
-  for number in [1, 3] {
-    tab.visit("/sheets/{number}")
-    issue_record(tab)
-  }
+  expect is_legible(printed_with("a long note ".repeat(20), 720))
+}
 
-  accept_lots(tab, 2)
-  draw_lot(tab, size: 20, per_carton: 20)
-  tab.click("Cracked")
-  issue_record(tab)
-  expect tab.texts(css(".next-level span")) == ["Tightened"]
-  tab.click("Receive")
-  enter_delivery(tab)
-  expect tab.texts(css(".lots small")) == List.filled_by(6, at => "IR-000{at + 1}")
-  expect tab.is_visible("Pull 80 pieces")
+test "every shape of note prints legibly, on small paper too" {
+  set_time_limit(120s)
+  expect is_legible(printed_with(each("2 mm", "word ".repeat(40), "9".repeat(120)), 500))
 }

@@ -1,19 +1,21 @@
+// What earlier versions saved still opens, and can be worked on.
 import test_tabs { BrowserTab, css, open_tab }
-import ../helpers {
-  accepted_on_first, cartons, correct_quantities, verdict, enter_delivery, hinge, issue_record,
-  list_part, pass_the_rest, rows, unreadable_warning,
+import ./helpers {
+  accepted_on_first, cartons, correct_quantities, enter_delivery, hinge, issue_record, list_part,
+  pass_the_rest, rows, unreadable_warning, verdict,
 }
 
 with test_tabs
 
 // The first version accepted this lot with a bent piece set aside, where its level allows none.
-const accepted: Str = embed "../rules/sheet_v1_accepted.json"
+const accepted: Str = embed "rules/sheet_v1_accepted.json"
 
 // The version from before there were parts saved this record for a lot of hinges.
-const before_parts: Str = embed "../rules/sheet_before_parts.json"
+const before_parts: Str = embed "rules/sheet_before_parts.json"
 
-// The last version corrected this from cartons of 50 to 100, and put carton 1 in place of 15.
-const redrawn: Str = embed "../rules/sheet_redrawn.json"
+// A version that could swap cartons corrected this from cartons of 50 to 100, and put carton 1 in
+// place of 15.
+const redrawn: Str = embed "rules/sheet_redrawn.json"
 
 fn open_saved(saved: Str) -> BrowserTab {
   tab = open_tab("/sheets/1")
