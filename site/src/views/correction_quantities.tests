@@ -75,6 +75,52 @@ test "a smaller lot's second sample takes the spare pieces, and correcting it ba
   expect tab.count(scratched) == 1 and tab.count(css(".tile[data-grade=sound]")) == 19
 }
 
+test "a smaller lot can set aside the piece that called for a second sample, until it's put back" {
+  tab = start_sheet(size: 1000, per_carton: 50)
+  choose(tab, 1, 5)
+  tab.click("Bent")
+  pass_the_rest(tab)
+  needed = "Second sample needed: The first was inconclusive, with 1 major. Both now count together. 20 pieces still to examine."
+  expect verdict(tab) == needed
+  correct_quantities(tab, 500, 25)
+  expect verdict(tab) == accepted_on_first and tab.is_visible("Set aside: 1 major.")
+  expect tab.texts(css("[role=tab]")) == ["First sample 13/13", "Set aside 7/7"]
+  correct_quantities(tab, 1000, 50)
+  expect verdict(tab) == needed
+}
+
+// Edits the band from 501 on Plan, and goes back to the sheet.
+fn edit_band(tab: BrowserTab, field: Str, number: Int) {
+  for control in ["Plan", "Edit 501–1,200"] { tab.click(control) }
+  tab.type(field, "{number}")
+  tab.click("Save")
+  tab.visit("/sheets/1")
+}
+
+test "an edit to Plan reaches a sheet only when its size is corrected, even back to what it was" {
+  tab = passed_thousand()
+  correct_quantities(tab, 995, 50)
+  edit_band(tab, "First sample", 24)
+  expect verdict(tab) == accepted_on_first
+  correct_quantities(tab, 995, 51)
+  expect verdict(tab) == accepted_on_first and tab.count(css("dialog")) == 0
+  correct_quantities(tab, 1000, 50)
+  expect verdict(tab) == "No verdict yet: 4 pieces still to examine."
+  expect tab.texts(css("[role=tab]")) == ["First sample 20/24"]
+
+  edit_band(tab, "Cartons to open", 5)
+  correct_quantities(tab, 995, 50)
+  expect tab.has_text(
+    css("dialog .refusal"),
+    "Plan opens 5 cartons for the corrected lot, and the draw has only 4.",
+  )
+  tab.click("Cancel")
+  correct_quantities(tab, 1000, 51)
+  expect tab.count(css("dialog")) == 0
+  tab.click("Correct details")
+  expect tab.value("Pieces per carton") == "51"
+}
+
 test "cartons in reserve stay drawn when a smaller lot has no need of them" {
   // The samples of 501 can take 64 pieces, from 12 cartons, and those of 500 take 40, from 8.
   tab = start_sheet(size: 501, per_carton: 6)

@@ -1,5 +1,5 @@
 import test_tabs { css, open_tab, wait }
-import ../helpers { issue_record, pass_the_rest, start_sheet }
+import ../helpers { draw_lot, fact, issue_record, pass_the_rest, start_sheet }
 
 with test_tabs
 
@@ -19,6 +19,22 @@ test "a corrected record is issued as a revision" {
   expect tab.texts(css(".stamp")) == ["Accepted"] and tab.is_visible("Revision 2")
   expect tab.has_text(css(".replaced"), "Replaces revision 1 (Rejected), signed by Ines")
   expect tab.is_visible("No faults were found.")
+}
+
+test "the inspector's name is trimmed, and is offered for the next record even after a reload" {
+  tab = start_sheet(size: 1)
+  for control in ["No faults", "Issue the record"] { tab.click(control) }
+  tab.type("Inspected by", "  Ines ")
+  tab.click("Sign and issue")
+  expect fact(tab, "Inspected by") == "Ines"
+
+  draw_lot(tab, size: 1)
+  tab.click("No faults")
+  tab.reload()
+  tab.click("Issue the record")
+  expect tab.value("Inspected by") == "Ines"
+  tab.click("Sign and issue")
+  expect tab.texts(css("h1")) == ["IR-0002"] and fact(tab, "Inspected by") == "Ines"
 }
 
 test "the signing dialog doesn't come back by itself" {

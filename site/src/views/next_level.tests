@@ -2,6 +2,7 @@
 import test_tabs { BrowserTab, css }
 import ../helpers {
   correct_quantities, draw_lot, enter_delivery, fact, issue_record, pass_the_rest, start_sheet,
+  verdict,
 }
 
 with test_tabs
@@ -76,6 +77,26 @@ test "a rejection on an older, tightened sheet keeps the supplier's next sheet t
   expect tab.texts(css(".lots li")) == ["Rejected and tightened IR-0001"]
   tab.click("Draw the cartons")
   expect tab.is_visible("80 pieces still to examine.")
+}
+
+test "an open sheet keeps its level when an earlier result is revised" {
+  tab = start_sheet(size: 20, per_carton: 20, results: List.filled(9, "Accepted"))
+  pass_the_rest(tab)
+  issue_record(tab)
+  expect tab.texts(css(".next-level span")) == ["Reduced"]
+  draw_lot(tab)
+  expect verdict(tab) == "No verdict yet: 20 pieces still to examine."
+
+  tab.visit("/sheets/1")
+  for control in ["Reopen to correct", "Cracked"] { tab.click(control) }
+  issue_record(tab)
+  expect tab.texts(css(".stamp, .next-level span")) == ["Rejected", "Normal"]
+  tab.visit("/sheets/2")
+  expect tab.is_visible("Reduced inspection")
+  expect verdict(tab) == "No verdict yet: 20 pieces still to examine."
+  tab.click("Receive")
+  enter_delivery(tab)
+  expect tab.is_visible("Pull 50 pieces")
 }
 
 test "issuing an old rejection unchanged doesn't make it a recent one" {

@@ -1,7 +1,7 @@
 import test_tabs { BrowserTab, css, open_tab, role, wait }
 import ../helpers {
-  accepted_on_first, cartons, draw_lot, find_good, issue_record, list_part, measure, pass_the_rest,
-  rows, verdict, with_hinge_listed,
+  accepted_on_first, add_measurement, cartons, draw_lot, find_good, issue_record, list_part,
+  measure, pass_the_rest, rows, start_sheet, verdict, with_hinge_listed,
 }
 
 with test_tabs
@@ -75,4 +75,30 @@ test "a part that's listed after the draw is offered only if it asks for somethi
   expect not tab.is_visible(role(:button, "Stiff"))
   tab.click("Take the new requirements")
   expect tab.is_visible(role(:button, "Stiff")) and verdict(tab) == accepted_on_first
+}
+
+test "a tick keeps its grade when the sheet takes requirements that grade it otherwise" {
+  tab = start_sheet(size: 1000, per_carton: 50)
+  tab.click("Scratch")
+  pass_the_rest(tab)
+  list_part(tab, "Hinge", [])
+  edit_hinge(tab, "Critical faults to look for", "Scratch")
+  expect tab.texts(css(".difference")) == ["Only on Parts: Scratch, critical."]
+  tab.click("Take the new requirements")
+  expect verdict(tab) == accepted_on_first and tab.count(css(".offer")) == 0
+  expect tab.texts(css(".count")) == ["1 piece", "0 pieces", "0 pieces"]
+}
+
+test "requirements that differ only in order aren't offered, and only a new sheet has that order" {
+  length = "Length,mm,75.8,76.2,Major"
+  tab = open_tab("/")
+  list_part(tab, "Hinge", [length, "Width,mm,10,11,Minor"])
+  draw_lot(tab, size: 100, per_carton: 10)
+  for control in ["Parts", "Edit Hinge", "Remove measurement 1"] { tab.click(control) }
+  add_measurement(tab, length)
+  tab.click("Save")
+  tab.visit("/sheets/1")
+  expect tab.count(css(".offer")) == 0 and tab.texts(css(".reading strong")) == ["Length", "Width"]
+  draw_lot(tab, size: 100, per_carton: 10)
+  expect tab.texts(css(".reading strong")) == ["Width", "Length"]
 }

@@ -47,6 +47,27 @@ test "the sample follows the supplier's results" {
   expect tab.texts(css(".level, .pull strong")) == ["Reduced inspection", "Pull 20 pieces"]
 }
 
+test "the outlook counts down to the next change of level" {
+  tab = open_tab("/")
+  tab.click("Add: Rejected")
+  for (accepted, level, outlook) in [
+    (
+      3,
+      "Normal",
+      "A rejection of the next lot would tighten it. It's reduced after 7 more lots in a row are accepted on the first sample.",
+    ),
+    (
+      6,
+      "Normal",
+      "Two rejections within 5 lots would tighten it. It's reduced after 1 more lot is accepted on the first sample.",
+    ),
+    (1, "Reduced", "It stays reduced for as long as every lot passes on its first sample."),
+  ] {
+    for _ in 0..accepted { tab.click("Add: Accepted") }
+    expect tab.texts(css(".level, .outlook")) == ["{level} inspection", outlook]
+  }
+}
+
 test "results that were entered by hand come from the tenth sheet, and not the ninth" {
   tab = open_tab("/")
   for number in 1..=10 {
