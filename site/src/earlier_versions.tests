@@ -17,6 +17,9 @@ const before_parts: Str = embed "rules/sheet_before_parts.json"
 // place of 15.
 const redrawn: Str = embed "rules/sheet_redrawn.json"
 
+// A tab that's reloaded just after a release has a form that the release before it saved.
+const half_filled: Str = embed "views/receive_form.json"
+
 fn open_saved(saved: Str) -> BrowserTab {
   tab = open_tab("/sheets/1")
   tab.store_file("sheets/1", saved.bytes)
@@ -110,4 +113,13 @@ test "a sheet whose cartons an earlier version swapped opens as it was, and keep
   expect tab.has_text(css(".record"), "DN-7")
   expect rows(tab, ".counts")
     == ["First sample | 20 | 0 | 20 | 0 | 0 | 0", "Set aside | 5 | 0 | 1 | 4 | 0 | 0"]
+}
+
+test "a half-filled form opens as it was" {
+  tab = open_tab("/")
+  tab.store(:tab, "receive", half_filled)
+  tab.reload()
+  fields = ["Supplier", "Part", "Delivery note", "Pieces in the lot", "Pieces per carton"]
+  expect fields.map(field => tab.value(field)) == ["Acme", "Hinge", "DN-7", "4000", "100"]
+  expect tab.texts(css(".lots li")) == ["Rejected"]
 }
