@@ -1,6 +1,6 @@
 // The numbers in readings and limits, which are exact.
 import unicode
-import ./scheme_draft { Problem }
+import ./problem { Problem }
 
 pub type Amount = Decimal(4)
 

@@ -1,5 +1,6 @@
 // What the clerk has typed but not yet saved, while what's saved may change underneath it.
-import ./sheet { Delivery, Sheet, supplier_key }
+import ./names { name_key }
+import ./sheet { Delivery, Sheet }
 import ./suppliers
 import ./switching { History, PastLot }
 
@@ -44,14 +45,14 @@ pub data DeliveryDraft {
 }
 
 pub fn DeliveryDraft.set_supplier(edit self, name: Str, sheets: [Sheet]) {
-  key = supplier_key(name)
+  key = name_key(name)
   is_known = @edits.has(key) or not suppliers.sheets_of(sheets, name).is_empty()
   @delivery.supplier = name
   @owner = if is_known { key } else { "" }
 }
 
 // Keeps this supplier's edits under its own name even if it's new, so no other name inherits them.
-pub fn DeliveryDraft.keep_apart(edit self) { @owner = supplier_key(@delivery.supplier) }
+pub fn DeliveryDraft.keep_apart(edit self) { @owner = name_key(@delivery.supplier) }
 
 pub fn DeliveryDraft.history(self, sheets: [Sheet]) -> History {
   saved = suppliers.history_of(sheets, @delivery.supplier)

@@ -3,7 +3,7 @@ import ./amounts { Amount, plain, read_amount }
 import ./faults { Severity }
 import ./measurements { Measurement, Quantity }
 import ./names { name_key, tidied }
-import ./scheme_draft { Problem }
+import ./problem { Problem }
 
 pub data MeasurementDraft {
   name: Text = "",

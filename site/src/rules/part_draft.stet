@@ -5,7 +5,7 @@ import ./measurement_draft { MeasurementDraft }
 import ./measurements { Measurement }
 import ./names { name_key, tidied }
 import ./parts { Part, Requirements, find_part, max_measurements }
-import ./scheme_draft { Problem }
+import ./problem { Problem }
 
 pub const too_many_measurements = "A part can have at most {max_measurements} measurements."
 

@@ -1,9 +1,9 @@
 // A scheme as it's typed in, and what may be wrong with it.
+import ./problem { Problem }
 import ./scheme { Limits, Scheme, max_sample }
 
 pub data LimitsDraft { accept: Int?, reject: Int?, accept_both: Int? }
 pub data SchemeDraft { first: Int?, second: Int?, minor: LimitsDraft, major: LimitsDraft }
-pub data Problem { message: Text }
 
 pub fn SchemeDraft.new(scheme: Scheme) -> SchemeDraft {
   SchemeDraft {

@@ -16,8 +16,6 @@ import ./verdict { Verdict, judge, judge_samples }
 
 pub data Delivery { supplier: Text = "", part: Text = "", reference: Text = "" }
 
-pub fn supplier_key(name: Str) -> Text { name_key(name) }
-
 // What the clerk enters before the draw, and the part's requirements if it's listed.
 pub data Arrival {
   delivery: Delivery,
@@ -336,7 +334,7 @@ pub fn Sheet.record_in_force(self) -> Record? {
 
 fn Sheet.is_as_signed(self) -> Bool {
   @signed is some(signed)
-    and supplier_key(signed.supplier) == supplier_key(@delivery.supplier)
+    and name_key(signed.supplier) == name_key(@delivery.supplier)
     and signed.history == @history
 }
 
@@ -347,7 +345,7 @@ pub fn Sheet.record_to_repeat(self) -> Record? {
       and repeated.outcome == @outcome()
       and @signed is some(signed)
       and signed.history == @history
-      and supplier_key(signed.supplier) == supplier_key(@delivery.supplier)
+      and name_key(signed.supplier) == name_key(@delivery.supplier)
   }
 
   last = try @records.last()
@@ -359,12 +357,12 @@ pub fn Sheet.hold(self) -> Hold? {
   claim result is none or result == @records.last()?.hold
   claim if @signed is none or @is_as_signed() { result == @records.last()?.hold }
   claim if @signed is some(signed) and result is not none {
-    supplier_key(signed.supplier) == supplier_key(@delivery.supplier)
+    name_key(signed.supplier) == name_key(@delivery.supplier)
   }
 
   hold = try @records.last()?.hold
   signed = @signed else return hold
-  if supplier_key(signed.supplier) != supplier_key(@delivery.supplier) { return none }
+  if name_key(signed.supplier) != name_key(@delivery.supplier) { return none }
   once_rejected = @history.standing(@switching).after(:rejected, @switching)
   if @history != signed.history and once_rejected.level.is_easier_than(hold.level) { return none }
   hold

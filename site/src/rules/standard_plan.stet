@@ -31,13 +31,13 @@ fn band_at(step: Size) -> Band {
   Band {
     from,
     cartons,
-    reduced: scheme_of(sizes[step], step - 2),
-    normal: scheme_of(sizes[step + 2], step),
-    tightened: scheme_of(sizes[step + 3], step),
+    reduced: scheme_at(sizes[step], step - 2),
+    normal: scheme_at(sizes[step + 2], step),
+    tightened: scheme_at(sizes[step + 3], step),
   }
 }
 
-fn scheme_of(size: SampleSize, step: Int) -> Scheme {
+fn scheme_at(size: SampleSize, step: Int) -> Scheme {
   Scheme {
     first: size,
     second: size,

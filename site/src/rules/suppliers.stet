@@ -1,18 +1,19 @@
 // Carries a supplier's results from one sheet to the next. The sheets are in order of number.
 import ./carrying { Recorded, carries, is_in_order, refreshed, updated }
-import ./sheet { Hold, Record, Sheet, Signed, supplier_key }
+import ./names { name_key }
+import ./sheet { Hold, Record, Sheet, Signed }
 import ./switching { History, Level, Standing, Switching, stricter }
 
 pub fn sheets_of(sheets: [Sheet], supplier: Str) -> List<Sheet> {
-  key = supplier_key(supplier)
-  sheets.filter(sheet => supplier_key(sheet.delivery.supplier) == key)
+  key = name_key(supplier)
+  sheets.filter(sheet => name_key(sheet.delivery.supplier) == key)
 }
 
 // Each supplier once, spelled as on its newest sheet.
 pub fn names(sheets: [Sheet]) -> List<Text> {
   var spellings = Map<Text, Text>()
   for sheet in sheets {
-    spellings[supplier_key(sheet.delivery.supplier)] = sheet.delivery.supplier
+    spellings[name_key(sheet.delivery.supplier)] = sheet.delivery.supplier
   }
 
   spellings.values()
@@ -179,7 +180,7 @@ pub proof fn issuing_again_changes_no_results(
   require now.delivery == open.delivery and now.history == open.history
 
   require was.records.last()?.outcome == record.outcome and now.history == was.history
-  require supplier_key(now.delivery.supplier) == supplier_key(was.delivery.supplier)
+  require name_key(now.delivery.supplier) == name_key(was.delivery.supplier)
 
   // These only say that the lists fit in memory.
   require recorded_for(before, supplier) returns _ and recorded_for(later, supplier) returns _
@@ -191,7 +192,7 @@ pub proof fn issuing_again_changes_no_results(
   prove open.record_to_repeat() == was.records.last()
   spec recorded = Recorded { sheet: was.number, outcome: record.outcome, hold: record.hold }
   prove recorded_on(was) == recorded and recorded_on(now) == recorded
-  if supplier_key(was.delivery.supplier) != supplier_key(supplier) {
+  if name_key(was.delivery.supplier) != name_key(supplier) {
     split_at(before, at, supplier)
     split_at(later, at, supplier)
     prove sheets_of(later, supplier) == sheets_of(before, supplier)
@@ -207,7 +208,7 @@ proof fn split_at(sheets: [Sheet], at: Size, name: Str) {
 
   spec earlier = sheets_of(sheets[..at], name)
   spec later = sheets_of(sheets[at + 1..], name)
-  spec is_own = supplier_key(sheets[at].delivery.supplier) == supplier_key(name)
+  spec is_own = name_key(sheets[at].delivery.supplier) == name_key(name)
   claim if is_own {
     sheets_of(sheets, name) == earlier + [sheets[at]] + later
   } else {
@@ -216,7 +217,7 @@ proof fn split_at(sheets: [Sheet], at: Size, name: Str) {
 }
 
 proof fn history_around(sheets: [Sheet], at: Size, name: Str, recorded: Recorded) {
-  require at < sheets.size and supplier_key(sheets[at].delivery.supplier) == supplier_key(name)
+  require at < sheets.size and name_key(sheets[at].delivery.supplier) == name_key(name)
   require recorded_on(sheets[at]) == recorded
 
   spec newest = sheets_of(sheets[at + 1..], name).last() else sheets[at]

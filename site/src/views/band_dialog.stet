@@ -3,7 +3,8 @@ import widgets/dialog
 import ../rules/drafts { merged }
 import ../rules/level_order { Rule }
 import ../rules/plan { Band, LotSize, Spread }
-import ../rules/scheme_draft { LimitsDraft, Problem, SchemeDraft }
+import ../rules/problem { Problem }
+import ../rules/scheme_draft { LimitsDraft, SchemeDraft }
 import ../rules/switching { Level }
 import ../store
 import ../wording

@@ -5,7 +5,7 @@ import ../rules/faults { Severity, relist }
 import ../rules/measurement_draft { MeasurementDraft }
 import ../rules/part_draft { PartDraft, too_many_measurements }
 import ../rules/parts { Part, find_part, max_measurements }
-import ../rules/scheme_draft { Problem }
+import ../rules/problem { Problem }
 import ../store
 import ./plan_settings { Checklist }
 

@@ -13,7 +13,6 @@ import ../store
 import ../wording
 import ./delivery_fields { DeliveryFields, LotFields, SupplierResults }
 import ./gauges { Gauges }
-import ./register { OpenSheets }
 
 data Form {
   draft: DeliveryDraft = DeliveryDraft {},
@@ -118,6 +117,21 @@ view Receive() at "/" in Layout {
 
 fn entered_lot() -> Lot? {
   Lot { size: try @entered.size, per_carton: try @entered.per_carton }
+}
+
+view OpenSheets() {
+  live open = store.sheets.filter(sheet => sheet.is_open)
+
+  if not @open.is_empty() {
+    <div class="row unfinished">
+      <span class="eyebrow">"Still open"</span>
+      for sheet in @open key sheet.number {
+        <a href="/sheets/{sheet.number}">
+          "{wording.sheet_name(sheet.number)}, {sheet.delivery.part}"
+        </a>
+      }
+    </div>
+  }
 }
 
 view Forecast(lot: Lot, level: Level) {

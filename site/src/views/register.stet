@@ -117,18 +117,3 @@ fn tone_of(number: Int) -> Literal {
   record = store.find(number)?.record_in_force() else return "primary"
   wording.outcome_tone(record.outcome)
 }
-
-pub view OpenSheets() {
-  live open = store.sheets.filter(sheet => sheet.is_open)
-
-  if not @open.is_empty() {
-    <div class="row unfinished">
-      <span class="eyebrow">"Still open"</span>
-      for sheet in @open key sheet.number {
-        <a href="/sheets/{sheet.number}">
-          "{wording.sheet_name(sheet.number)}, {sheet.delivery.part}"
-        </a>
-      }
-    </div>
-  }
-}

@@ -1,0 +1,3 @@
+// Why something that was typed can't be taken, in words for the clerk.
+
+pub data Problem { message: Text }
