@@ -67,7 +67,7 @@ fn draw_cartons(lot: Lot, count: Size, opened: [Int], edit rng: Rng) -> List<Int
 
 // Takes a piece from each carton in turn, until there are at least `count` or the cartons are
 // empty.
-fn deal(lot: Lot, cartons: [Int], count: Int) -> List<Pick> {
+pub fn deal(lot: Lot, cartons: [Int], count: Int) -> List<Pick> {
   proved require all_differ(cartons)
   claim all_differ(result) and every pick in result { lot.has(pick) and cartons.has(pick.carton) }
 
@@ -90,33 +90,7 @@ fn deal(lot: Lot, cartons: [Int], count: Int) -> List<Pick> {
   picks
 }
 
-// A lot's draw as it stood: the pieces that the clerk had been asked for, and then the others.
-// `worked` has those of both kinds that she had worked on.
-pub data Drawn { lot: Lot, asked: List<Pick>, others: List<Pick>, worked: List<Pick> = [] }
-
 pub fn cartons_of(picks: [Pick]) -> List<Int> { Set.of(picks.map(pick => pick.carton)).keys() }
-
-// The pieces to pull from the same `cartons` once the lot's quantities have been corrected. They're
-// those of `was` if they still fit, and otherwise they're dealt again, from the open cartons first.
-pub fn redeal(was: Drawn, cartons: Set<Int>, lot: Lot, spread: Spread, count: Size) -> List<Pick> {
-  require count <= lot.held_by(cartons.keys())
-  claim result.size == count and all_differ(result)
-  claim every pick in result { lot.has(pick) and cartons.has(pick.carton) }
-
-  opened = cartons_of(was.asked).filter(carton => cartons.has(carton))
-  in_turn = Set.of(cartons_of(was.asked + was.others) + cartons.keys())
-    .keys()
-    .filter(carton => cartons.has(carton))
-  at_once = max(spread, opened.size)
-  var dealt = List<Pick>()
-  for done in 0..in_turn.size by at_once {
-    dealt.extend(deal(lot, in_turn[done..].first_items(at_once), count - dealt.size))
-  }
-
-  still_fits = was.asked.all(pick => lot.has(pick)) and opened.size >= min(spread, lot.cartons())
-  offered = if still_fits { was.asked + was.others + dealt } else { dealt }
-  Set.of(offered.filter(pick => lot.has(pick) and cartons.has(pick.carton))).keys()[..count]
-}
 
 // The fewest cartons that a sample can come from, and whether every draw opens just that many.
 pub fn Lot.fewest_cartons(self, spread: Spread, pieces: Size) -> (Int, Bool) {

@@ -1,4 +1,4 @@
-fn counts_by_carton(picks: [Pick]) -> List<Int> {
+pub fn counts_by_carton(picks: [Pick]) -> List<Int> {
   var counts = Map<Int, Int>()
   for pick in picks { counts.get_or_insert(pick.carton, 0) += 1 }
   counts.values()
@@ -49,51 +49,4 @@ test "a draw opens as many cartons as were forecast" (
   opened = counts_by_carton(draw(lot, spread, pieces, seed)).size
   (fewest, is_exact) = lot.fewest_cartons(spread, pieces)
   expect if is_exact { opened == fewest } else { opened >= fewest }
-}
-
-// A draw of 64 pieces over four cartons, of which the clerk has been asked for 20.
-fn drawn_from(lot: Lot, seed: Int) -> Drawn {
-  picks = draw(lot, 4, 64, seed)
-  Drawn { lot, asked: picks[..20], others: picks[20..] }
-}
-
-const thousand = Lot { size: 1000, per_carton: 50 }
-
-fn redealt(was: Drawn, lot: Lot, spread: Spread, count: Size) -> List<Pick> {
-  redeal(was, Set.of(cartons_of(was.asked + was.others)), lot, spread, count)
-}
-
-test "a draw that still fits its lot is only cut short or carried on" {
-  (per_carton, seed) = (each(50, 3, 1), each(0..5))
-  was = drawn_from(Lot { size: 1000, per_carton }, seed)
-  repacked = Lot { size: 2000, per_carton: 2 * per_carton }
-  expect redealt(was, repacked, 4, 100)[..64] == was.asked + was.others
-  expect redealt(was, repacked, 3, 40) == was.asked + was.others[..20]
-}
-
-test "a carton in reserve is opened if the plan opens more, or if the open ones hold too few" {
-  was = drawn_from(Lot { size: 1000, per_carton: 10 }, 7)
-  wider = redealt(was, Lot { size: 4000, per_carton: 40 }, 5, 160)
-  expect counts_by_carton(wider[..50]) == [10, 10, 10, 10, 10]
-  shallower = redealt(was, Lot { size: 400, per_carton: 4 }, 4, 18)
-  expect counts_by_carton(shallower) == [4, 4, 4, 4, 1, 1]
-  for picks in [wider, shallower] {
-    expect cartons_of(was.asked + was.others).starts_with(cartons_of(picks))
-  }
-}
-
-test "a corrected draw can take a whole lot, however it was and is packed" (
-  sizes: (Few, Few),
-  packing: (Few, Few),
-  spread: Few,
-  asked: Few,
-  seed: Int,
-) {
-  lot = Lot { size: sizes.0, per_carton: packing.0 }
-  picks = draw(lot, spread, lot.size, seed)
-  was = Drawn { lot, asked: picks.first_items(asked), others: picks[min(asked, lot.size)..] }
-  corrected = Lot { size: sizes.1, per_carton: packing.1 }
-  all = draw(corrected, 1, corrected.size, 0)
-  whole = redeal(was, Set.of(cartons_of(all)), corrected, spread, corrected.size)
-  expect Set.of(whole) == Set.of(all)
 }

@@ -2,13 +2,12 @@
 // each of the module's parts has one job that's done with it.
 import json { Json }
 import ./amounts { Amount }
-import ./draw { Drawn, Lot, Pick, all_differ, cartons_of, draw, redeal }
+import ./draw { Lot, Pick, all_differ, cartons_of, deal, draw }
 import ./faults { Entry, Fault, Grade, Severity }
 import ./measurements { Measurement, Quantity }
 import ./names { name_key }
 import ./parts { Requirements }
-import ./pieces { Piece, as_drawn, laid_out }
-import ./plan { Band, Bands, Plan }
+import ./plan { Band, Bands, Plan, Spread }
 import ./scheme { Scheme }
 import ./sheet_v1 { SheetV1 }
 import ./switching { History, Level, Outcome, Standing, Switching }
@@ -29,10 +28,6 @@ pub data Arrival {
 
 // A sheet has its own copy of its band and of its part's requirements, so no edit to the plan or
 // the parts can alter a verdict. With no requirements, it offers the plan's faults as they are now.
-// `picks` has enough pieces for both samples at any level, and there's an entry for each. Any more
-// were worked on before the lot was corrected. `earlier` has the draw before each such correction.
-// `kept_cartons` has the cartons that were drawn, since a smaller lot's picks may not reach them
-// all. `records` has every revision of its record, oldest first. A reopened sheet has `signed`.
 pub type Sheet {
   pub readonly number: Int,
   pub readonly started: Moment,
@@ -41,13 +36,21 @@ pub type Sheet {
   pub readonly history: History,
   pub readonly band: Band,
   pub readonly switching: Switching,
+  // Enough pieces for both samples at any level, with an entry for each. Any beyond those were
+  // worked on before the lot was corrected.
   pub readonly picks: List<Pick>,
   pub readonly entries: List<Entry>,
+  // Every revision of its record, oldest first.
   pub readonly records: List<Record> = [],
   pub readonly is_open: Bool = true,
+  // Only a reopened sheet has this.
   pub readonly signed: Signed? = none,
   pub readonly requirements: Requirements? = none,
+  // The draw before each correction of the quantities, oldest first.
   pub readonly earlier: List<Drawn> = [],
+  // This is empty until the quantities are first corrected, since the picks reach every carton that
+  // was drawn. A smaller lot's may not, so each correction lists them all here, though an earlier
+  // version's didn't. Read `drawn_cartons`, which covers every case.
   pub readonly kept_cartons: List<Int> = [],
 }
   claim @picks.size >= @band.most_pieces(@lot.size) and @entries.size == @picks.size
@@ -81,7 +84,7 @@ pub fn Sheet.new(number: Int, arrival: Arrival, plan: Plan, started: Moment, see
   claim all_differ(result.picks) and every pick in result.picks { arrival.lot.has(pick) }
   claim result.number == number and result.delivery == arrival.delivery
   claim result.history == arrival.history and result.switching == plan.switching
-  claim result.requirements == arrival.requirements
+  claim result.requirements == arrival.requirements and result.kept_cartons.is_empty()
 
   lot = arrival.lot
   band = plan.bands.covering(lot.size)

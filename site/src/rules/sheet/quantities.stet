@@ -1,14 +1,25 @@
-// Correcting a lot's quantities.
+// Correcting a lot's quantities. `refusal` decides whether the drawn cartons will do for the new
+// lot. If they will, `resize` has `redeal` choose its pieces from them, and `laid_out` put the
+// clerk's work back on those. What's proved about a correction is at the end.
 part of sheet
+
+// A draw as it stood just before its lot was corrected: the pieces that the clerk had been asked
+// for, and then the others. `worked` has those of both kinds that she had worked on.
+pub data Drawn { lot: Lot, asked: List<Pick>, others: List<Pick>, worked: List<Pick> = [] }
 
 // The quantities that were entered on Receive.
 pub fn Sheet.first_lot(self) -> Lot { @earlier.first()?.lot else @lot }
+
+data Piece { pick: Pick, entry: Entry }
+
+// Even a note, or a reading that counts for nothing now, is work that mustn't be lost.
+fn Piece.is_worked(self) -> Bool { @entry != Entry {} }
 
 fn Sheet.pieces(self) -> List<Piece> {
   List.filled_by(@picks.size, at => Piece { pick: @picks[at], entry: @entries[at] })
 }
 
-pub fn Sheet.worked(self) -> List<Piece> { @pieces().filter(piece => piece.is_worked()) }
+fn Sheet.worked(self) -> List<Piece> { @pieces().filter(piece => piece.is_worked()) }
 
 // Why the cartons that were drawn won't do for other quantities. Only a sheet whose cartons an
 // earlier version swapped can have work `outside_the_draw`.
@@ -19,11 +30,6 @@ pub type Refusal =
   | opens_more(planned: Int)
   | holds_too_few(held: Int, needed: Int)
   | outside_the_draw(Pick)
-
-// Only a changed size takes the plan's band as it is now.
-fn Sheet.band_for(self, lot: Lot, bands: Bands) -> Band {
-  if lot.size == @lot.size { @band } else { bands.covering(lot.size) }
-}
 
 // The sheet's present quantities are never refused, so that its other details can be corrected.
 pub fn Sheet.refusal(self, lot: Lot, bands: Bands) -> Refusal? {
@@ -50,6 +56,112 @@ pub fn Sheet.refusal(self, lot: Lot, bands: Bands) -> Refusal? {
   :outside_the_draw(try worked.first_where(it => not cartons.has(it.carton)))
 }
 
+// Only a changed size takes the plan's band as it is now.
+fn Sheet.band_for(self, lot: Lot, bands: Bands) -> Band {
+  if lot.size == @lot.size { @band } else { bands.covering(lot.size) }
+}
+
+fn Sheet.resize(edit self, lot: Lot, bands: Bands) {
+  proved require @is_open and lot != @lot and @refusal(lot, bands) is none
+  claim @is_resized_from(old self, lot, bands)
+
+  (asked, worked) = (trays.required(self), @worked())
+  present = Drawn {
+    lot: @lot,
+    asked: @picks[..asked],
+    others: @picks[asked..],
+    worked: worked.map(piece => piece.pick),
+  }
+
+  // Going back to quantities that the sheet had before starts from the pieces that it had then.
+  was = @earlier.last_where(drawn => drawn.lot == lot) else present
+  (band, cartons) = (@band_for(lot, bands), @drawn_cartons())
+  drawn = redeal(was, cartons, lot, band.cartons, band.most_pieces(lot.size))
+  ordered = in_order_of(worked, was)
+
+  // Putting the worked pieces in order repeats none, and leaves them all in the drawn cartons.
+  prove if all_differ(@picks) { @pieces().all_distinct(piece => piece.pick) }
+  prove if all_differ(@picks) { worked.all_distinct(piece => piece.pick) }
+  proof permutation_distinct(ordered, worked, piece => piece.pick)
+  prove every piece in worked { lot.has(piece.pick) and cartons.has(piece.pick.carton) }
+  prove every piece in ordered { lot.has(piece.pick) and cartons.has(piece.pick.carton) }
+
+  pieces = laid_out(ordered, drawn)
+  prove every piece in pieces { lot.has(piece.pick) and cartons.has(piece.pick.carton) }
+  @earlier.push(present)
+  (@lot, @band, @kept_cartons) = (lot, band, cartons.keys())
+  (@picks, @entries) = (pieces.map(piece => piece.pick), pieces.map(piece => piece.entry))
+  prove @pieces() == pieces
+  prove is_permutation(@worked(), worked)
+}
+
+// The `count` pieces to pull from the same `cartons` for the corrected `lot`, where Plan opens
+// `spread` cartons. They're those of `was` if they still fit, and are otherwise dealt afresh.
+fn redeal(was: Drawn, cartons: Set<Int>, lot: Lot, spread: Spread, count: Size) -> List<Pick> {
+  require count <= lot.held_by(cartons.keys())
+  claim result.size == count and all_differ(result)
+  claim every pick in result { lot.has(pick) and cartons.has(pick.carton) }
+
+  // The cartons are used in the order that `was` used them, so the open ones come first, and any
+  // that it didn't reach come last. The filters drop any that an earlier version swapped out.
+  opened = cartons_of(was.asked).filter(carton => cartons.has(carton))
+  open_first = Set.of(cartons_of(was.asked + was.others) + cartons.keys())
+    .keys()
+    .filter(carton => cartons.has(carton))
+
+  // The first round includes every open carton, even if Plan would now open fewer.
+  afresh = deal_in_rounds(lot, open_first, max(spread, opened.size), count)
+
+  // If the old pieces still fit, the fresh ones only make up any that a larger sample lacks.
+  still_fits = was.asked.all(pick => lot.has(pick)) and opened.size >= min(spread, lot.cartons())
+  offered = if still_fits { was.asked + was.others + afresh } else { afresh }
+  Set.of(offered.filter(pick => lot.has(pick) and cartons.has(pick.carton))).keys()[..count]
+}
+
+// Deals at least `count` pieces as a new draw would, from `per_round` of the cartons at a time. The
+// next ones are opened only when those are empty.
+fn deal_in_rounds(lot: Lot, cartons: [Int], per_round: Size, count: Size) -> List<Pick> {
+  proved require all_differ(cartons) and per_round >= 1
+
+  var picks = List<Pick>()
+  for done in 0..cartons.size by per_round {
+    picks.extend(deal(lot, cartons[done..].first_items(per_round), count - picks.size))
+  }
+
+  picks
+}
+
+// The pieces that had been worked on in `was` take the order that they had there, ahead of the
+// rest.
+fn in_order_of(pieces: [Piece], was: Drawn) -> List<Piece> {
+  claim is_permutation(result, pieces)
+
+  order = Set.of(was.worked)
+  pieces.sorted_by(piece => order.position(piece.pick) else order.size)
+}
+
+// The pieces that were `worked` on, and then blank ones, until there are as many as `drawn` has.
+fn laid_out(worked: [Piece], drawn: [Pick]) -> List<Piece> {
+  proved require every piece in worked { piece.is_worked() }
+  proved require all_differ(drawn)
+  claim result.filter(piece => piece.is_worked()) == worked and result.size >= drawn.size
+  claim every piece in result { worked.has(piece) or drawn.has(piece.pick) }
+  claim if worked.all_distinct(piece => piece.pick) { result.all_distinct(piece => piece.pick) }
+
+  // No blank piece is asked for while one that was worked on could take its place.
+  claim every at, piece in result { piece.is_worked() == (at < worked.size) }
+
+  taken = Set.of(worked.map(piece => piece.pick))
+  fresh = drawn.filter(pick => not taken.has(pick))[..max(drawn.size - worked.size, 0)]
+  blank = fresh.map(pick => Piece { pick, entry: Entry {} })
+  prove blank.all_distinct(piece => piece.pick)
+  prove every piece in blank {
+    every other in worked { other.pick != piece.pick }
+  }
+
+  worked + blank
+}
+
 // What correcting the quantities of `was` to `lot` does.
 spec fn Sheet.is_resized_from(self, was: Sheet, lot: Lot, bands: Bands) -> Bool {
   band = if lot.size == was.lot.size { was.band } else { bands.covering(lot.size) }
@@ -70,37 +182,6 @@ spec fn Sheet.is_resized_from(self, was: Sheet, lot: Lot, bands: Bands) -> Bool 
     and every at, pick in @picks {
       lot.has(pick) and (@entries[at] != Entry {}) == (at < was.worked().size)
     }
-}
-
-// Going back to quantities that the sheet had before starts from the pieces that it had then.
-fn Sheet.resize(edit self, lot: Lot, bands: Bands) {
-  proved require @is_open and lot != @lot and @refusal(lot, bands) is none
-  claim @is_resized_from(old self, lot, bands)
-
-  (asked, worked) = (trays.required(self), @worked())
-  present = Drawn {
-    lot: @lot,
-    asked: @picks[..asked],
-    others: @picks[asked..],
-    worked: worked.map(piece => piece.pick),
-  }
-
-  was = @earlier.last_where(drawn => drawn.lot == lot) else present
-  (band, cartons) = (@band_for(lot, bands), @drawn_cartons())
-  drawn = redeal(was, cartons, lot, band.cartons, band.most_pieces(lot.size))
-  ordered = as_drawn(worked, was)
-  prove if all_differ(@picks) { @pieces().all_distinct(piece => piece.pick) }
-  prove if all_differ(@picks) { worked.all_distinct(piece => piece.pick) }
-  proof permutation_distinct(ordered, worked, piece => piece.pick)
-  prove every piece in worked { lot.has(piece.pick) and cartons.has(piece.pick.carton) }
-  prove every piece in ordered { lot.has(piece.pick) and cartons.has(piece.pick.carton) }
-  pieces = laid_out(ordered, drawn)
-  prove every piece in pieces { lot.has(piece.pick) and cartons.has(piece.pick.carton) }
-  @earlier.push(present)
-  (@lot, @band, @kept_cartons) = (lot, band, cartons.keys())
-  (@picks, @entries) = (pieces.map(piece => piece.pick), pieces.map(piece => piece.entry))
-  prove @pieces() == pieces
-  prove is_permutation(@worked(), worked)
 }
 
 // Correcting the quantities loses no pass, tick, reading or note, and every fault still counts.

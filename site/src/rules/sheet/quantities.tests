@@ -1,13 +1,5 @@
-import json
-import ./amounts { Amount }
-import ./draw { Lot, Pick }
-import ./faults { Fault }
-import ./measurements { Quantity }
-import ./plan { Band, Bands }
-import ./sheet { Delivery, Sheet, sheet_for }
-import ./standard_plan { standard_plan }
-import ./switching { History, Level }
-import ./trays
+import ../draw { counts_by_carton }
+import ../standard_plan { standard_plan }
 
 const scratch = Fault { severity: :minor, name: "Scratch" }
 const thousand = Lot { size: 1000, per_carton: 50 }
@@ -98,8 +90,8 @@ type Step =
   | resize(Quantities)
   | repack(per_carton: Few, missing: Few)
 
-// Whether the ticket's words let `lot` be taken, going through it a piece at a time. `drawn` has
-// the cartons that the sheet was drawn with.
+// A slow model of whether README.md's rules let `lot` be taken, which goes through it a piece at a
+// time. `drawn` has the cartons that the sheet was drawn with.
 fn will_do(sheet: Sheet, drawn: Set<Int>, lot: Lot) -> Bool {
   all = List.filled_by(lot.size, at => Pick {
     carton: at / lot.per_carton + 1,
@@ -116,7 +108,7 @@ fn will_do(sheet: Sheet, drawn: Set<Int>, lot: Lot) -> Bool {
     and Level.all.all(level => held >= band.scheme(level).fitted(lot.size).total())
 }
 
-// Checks one correction against the ticket's words, going by pieces and not by their positions.
+// Checks one correction against README.md's rules, going by pieces and not by their positions.
 fn check_correction(was: Sheet, now: Sheet, lot: Lot) {
   band = standard_plan().bands.covering(lot.size)
   expect now.lot == lot and now.scheme() == band.scheme(was.level()).fitted(lot.size)
@@ -125,13 +117,13 @@ fn check_correction(was: Sheet, now: Sheet, lot: Lot) {
     expect was.entries[at] == (now.picks.find(pick).map(it => now.entries[it]) else Entry {})
   }
 
-  expect now.worked().size == was.worked().size
-  usable = was.worked().count(piece => lot.has(piece.pick))
+  worked = was.worked().size
+  expect now.worked().size == worked and was.worked().all(piece => lot.has(piece.pick))
   for at in 0..band.most_pieces(lot.size) {
-    expect lot.has(now.picks[at]) and (now.entries[at] != Entry {}) == (at < usable)
+    expect lot.has(now.picks[at]) and (now.entries[at] != Entry {}) == (at < worked)
   }
 
-  examined = was.worked().count(piece => lot.has(piece.pick) and piece.entry.is_looked_over())
+  examined = was.worked().count(piece => piece.entry.is_looked_over())
   if now.verdict() is :accepted(_) { expect examined >= trays.required(now) }
   expect json.try_decode<Sheet>(json.encode(now)) == now
 }
@@ -183,4 +175,51 @@ test "going back to an untouched draw doesn't move a fault out of the first samp
   pass(edit sheet, first(39))
   expect sheet.verdict() == :unfinished(:second)
   expect resized(sheet, entered).verdict() == :unfinished(:second)
+}
+
+// A draw of 64 pieces over four cartons, of which the clerk has been asked for 20.
+fn drawn_from(lot: Lot, seed: Int) -> Drawn {
+  picks = draw(lot, 4, 64, seed)
+  Drawn { lot, asked: picks[..20], others: picks[20..] }
+}
+
+fn redealt(was: Drawn, lot: Lot, spread: Spread, count: Size) -> List<Pick> {
+  redeal(was, Set.of(cartons_of(was.asked + was.others)), lot, spread, count)
+}
+
+test "a draw that still fits its lot is only cut short or carried on" {
+  (per_carton, seed) = (each(50, 3, 1), each(0..5))
+  was = drawn_from(Lot { size: 1000, per_carton }, seed)
+  repacked = Lot { size: 2000, per_carton: 2 * per_carton }
+  expect redealt(was, repacked, 4, 100)[..64] == was.asked + was.others
+  expect redealt(was, repacked, 3, 40) == was.asked + was.others[..20]
+}
+
+test "a carton in reserve is opened if the plan opens more, or if the open ones hold too few" {
+  was = drawn_from(Lot { size: 1000, per_carton: 10 }, 7)
+  wider = redealt(was, Lot { size: 4000, per_carton: 40 }, 5, 160)
+  expect counts_by_carton(wider[..50]) == [10, 10, 10, 10, 10]
+  shallower = redealt(was, Lot { size: 400, per_carton: 4 }, 4, 18)
+  expect counts_by_carton(shallower) == [4, 4, 4, 4, 1, 1]
+  for picks in [wider, shallower] {
+    expect cartons_of(was.asked + was.others).starts_with(cartons_of(picks))
+  }
+}
+
+type Small = Int where 1 <= it <= 40
+
+test "a corrected draw can take a whole lot, however it was and is packed" (
+  sizes: (Small, Small),
+  packing: (Small, Small),
+  spread: Small,
+  asked: Small,
+  seed: Int,
+) {
+  lot = Lot { size: sizes.0, per_carton: packing.0 }
+  picks = draw(lot, spread, lot.size, seed)
+  was = Drawn { lot, asked: picks.first_items(asked), others: picks[min(asked, lot.size)..] }
+  corrected = Lot { size: sizes.1, per_carton: packing.1 }
+  all = draw(corrected, 1, corrected.size, 0)
+  whole = redeal(was, Set.of(cartons_of(all)), corrected, spread, corrected.size)
+  expect Set.of(whole) == Set.of(all)
 }
