@@ -12,18 +12,21 @@ pub fn Recorded.lot(self) -> PastLot {
   PastLot { outcome: @outcome, sheet: @sheet, tightens: @hold?.level == :tightened }
 }
 
-// A held rejection stays the newest result until another sheet is drawn, and lists it.
-pub fn Recorded.comes_last(self, newest: Int) -> Bool {
-  @hold is some(hold) and hold.newest_sheet >= newest
-}
+// Where a result counts in a list. Results are in order of `sheet`, and one that `is_behind` that
+// sheet follows the sheet's own result. One that `is_last` ends the next sheet's list.
+pub data Place { sheet: Int, is_behind: Bool = false, is_last: Bool = false }
 
-// Where a result counts in a list that ends with sheet `newest`: at its own number, or if it was
-// held before that sheet was drawn, just after every sheet that had been drawn by then.
-fn Recorded.place(self, newest: Int) -> (Int, Bool) {
-  if @hold is some(hold) and not @comes_last(newest) {
-    (hold.newest_sheet, true)
+Place is Ordered
+
+// A result counts at its own number, unless it's held. One that was held before sheet `newest` was
+// drawn counts just behind the sheets that had been drawn by then. One that has been held since
+// stays the supplier's latest result until another sheet is drawn, and lists it.
+pub fn Recorded.place(self, newest: Int) -> Place {
+  hold = @hold else return Place { sheet: @sheet }
+  if hold.newest_sheet < newest {
+    Place { sheet: hold.newest_sheet, is_behind: true }
   } else {
-    (@sheet, false)
+    Place { sheet: @sheet, is_last: true }
   }
 }
 
@@ -69,43 +72,46 @@ pub spec fn is_in_order(lots: [PastLot], all: [Recorded]) -> Bool {
   }
 }
 
-// Keeps the results that were entered by hand, and makes the rest agree with the records.
-pub fn updated(history: History, all: [Recorded], newest: Int) -> History {
+// The list for the sheet that's drawn after `newest`. It's the list for `newest` itself, except
+// that the rejections that have been held since come last, even after results entered by hand.
+pub fn listed_for_next_sheet(history: History, all: [Recorded], newest: Int) -> History {
   claim carries(result, history, all)
   claim is_in_order(result.lots, all)
   claim every one in all {
-    if one.comes_last(newest) { result.upholds(one.lot()) }
+    if one.place(newest).is_last { result.upholds(one.lot()) }
   }
 
-  in_place = all.filter(one => not one.comes_last(newest))
-  last = all.filter(one => one.comes_last(newest))
-  prove every number: Int {
-    times_recorded(in_place, number) + times_recorded(last, number) == times_recorded(all, number)
-  } by {
-    counts_split(all, newest, number)
-  }
-
-  settled = refreshed(history, in_place, newest)
+  in_place = all.filter(one => not one.place(newest).is_last)
+  last = all.filter(one => one.place(newest).is_last)
+  settled = listed_for_sheet(history, in_place, newest)
   held = lots_of(last)
+  whole = settled.followed_by(held)
+
+  // The two lists have each record's result once between them.
   prove every one in all {
-    if one.comes_last(newest) { held.has(one.lot()) }
+    if one.place(newest).is_last { held.has(one.lot()) }
   }
 
   prove all_come_from(settled.lots, all)
   prove all_come_from(held, all)
-  whole = settled.followed_by(held)
   prove by_hand(whole.lots) == by_hand(settled.lots) + by_hand(held)
   prove all_come_from(whole.lots, all)
   prove every number: Int {
     times_listed(whole.lots, number)
-      == times_listed(settled.lots, number) + times_recorded(last, number)
+        == times_listed(settled.lots, number) + times_listed(held, number)
+      and times_recorded(in_place, number) + times_recorded(last, number)
+        == times_recorded(all, number)
+  } by {
+    counts_split(all, newest, number)
   }
 
+  proof held_ones_keep_the_order(settled.lots, held, in_place, all)
   whole
 }
 
-// The results that were entered by hand, with those of the records put in their places.
-pub fn refreshed(history: History, all: [Recorded], newest: Int) -> History {
+// The list for sheet `newest`, with `history`'s results that were entered by hand, and the records'
+// in place of the rest. A rejection that has been held since its draw stays at its own number.
+pub fn listed_for_sheet(history: History, all: [Recorded], newest: Int) -> History {
   claim carries(result, history, all) and is_in_order(result.lots, all)
 
   ordered = all.sorted_by(one => one.place(newest))
@@ -164,11 +170,25 @@ fn lots_of(all: [Recorded]) -> List<PastLot> {
 }
 
 proof fn counts_split(all: [Recorded], newest: Int, number: Int) {
-  claim times_recorded(all.filter(one => not one.comes_last(newest)), number)
-      + times_recorded(all.filter(one => one.comes_last(newest)), number)
+  claim times_recorded(all.filter(one => not one.place(newest).is_last), number)
+      + times_recorded(all.filter(one => one.place(newest).is_last), number)
     == times_recorded(all, number)
 }
 
 proof fn counts_from_sheets(lots: [PastLot], number: Int) {
   claim times_listed(from_sheets(lots), number) == times_listed(lots, number)
+}
+
+proof fn held_ones_keep_the_order(
+  settled: [PastLot],
+  held: [PastLot],
+  in_place: [Recorded],
+  all: [Recorded],
+) {
+  require is_in_order(settled, in_place) and every one in in_place { all.has(one) }
+  require every lot in held { lot.sheet is some(number) and is_held(all, number) }
+  claim is_in_order(settled + held, all)
+
+  prove every number: Int { is_held(all, number) or not is_held(in_place, number) }
+  prove from_sheets(settled + held) == from_sheets(settled) + held
 }

@@ -58,7 +58,7 @@ pub fn DeliveryDraft.history(self, sheets: [Sheet]) -> History {
   saved = suppliers.history_of(sheets, @delivery.supplier)
   edited = @edits.get(@owner) else return saved
   if @is_drawn { return edited.typed }
-  suppliers.caught_up(edited.on_top_of(saved), sheets, @delivery.supplier)
+  suppliers.history_as_edited(edited.on_top_of(saved), sheets, @delivery.supplier)
 }
 
 pub fn DeliveryDraft.set_history(edit self, history: History, sheets: [Sheet]) {

@@ -1,5 +1,5 @@
 // Carries a supplier's results from one sheet to the next. The sheets are in order of number.
-import ./carrying { Recorded, carries, is_in_order, refreshed, updated }
+import ./carrying { Recorded, carries, is_in_order, listed_for_sheet, listed_for_next_sheet }
 import ./names { name_key }
 import ./sheet { Hold, Record, Sheet, Signed }
 import ./switching { History, Level, Standing, Switching, stricter }
@@ -39,16 +39,16 @@ pub fn history_of(sheets: [Sheet], supplier: Str) -> History {
 
   own = sheets_of(sheets, supplier)
   newest = own.last() else return History {}
-  updated(newest.history, own.filter_map(recorded_on), newest.number)
+  listed_for_next_sheet(newest.history, own.filter_map(recorded_on), newest.number)
 }
 
-// Makes results that the clerk has been editing agree with the supplier's records as they are now.
-pub fn caught_up(history: History, sheets: [Sheet], supplier: Str) -> History {
+// The same, but with the results entered by hand taken from `history`, which the clerk is editing.
+pub fn history_as_edited(history: History, sheets: [Sheet], supplier: Str) -> History {
   claim carries(result, history, recorded_for(sheets, supplier))
   claim is_in_order(result.lots, recorded_for(sheets, supplier))
 
   own = sheets_of(sheets, supplier)
-  updated(history, own.filter_map(recorded_on), own.last()?.number else 0)
+  listed_for_next_sheet(history, own.filter_map(recorded_on), own.last()?.number else 0)
 }
 
 // The record that `sheets[at]` would get now, or none if it has no verdict. It counts the
@@ -86,7 +86,7 @@ pub fn record_for(
   claim if result is some(record) {
     recorded = Recorded { sheet: sheets[at].number, outcome: record.outcome, hold: record.hold }
     sheets_of(sheets, sheets[at].delivery.supplier).last() is some(newest)
-      and record.standing() == history_with(sheets, at, recorded, newest).standing(switching)
+      and record.standing() == history_once_issued(sheets, at, recorded, newest).standing(switching)
   }
 
   sheet = sheets[at]
@@ -98,7 +98,7 @@ pub fn record_for(
   // A rejection that's signed again keeps any hold that it still has.
   hold = if outcome == :rejected { sheet.hold() } else { none }
   var recorded = Recorded { sheet: sheet.number, outcome, hold }
-  var next = history_with(sheets, at, recorded, newest).standing(switching)
+  var next = history_once_issued(sheets, at, recorded, newest).standing(switching)
   if sheet.record_to_repeat() is some(last) {
     said = next_to_repeat(last, sheet.level())
     return Record { at: now, inspector, outcome, next: said, switching, hold, present: next }
@@ -108,7 +108,7 @@ pub fn record_for(
     floor = floor_after_rejecting(sheet, sheets, switching)
     if next.level.is_easier_than(floor) {
       recorded.hold = Hold { level: floor, newest_sheet: newest.number }
-      next = history_with(sheets, at, recorded, newest).standing(switching)
+      next = history_once_issued(sheets, at, recorded, newest).standing(switching)
     }
   }
 
@@ -152,7 +152,7 @@ pub proof fn the_next_sheet_follows_the_record(
   prove sheets_of(later, supplier).last()?.number == sheets_of(sheets, supplier).last()?.number
   prove sheets_of(later, supplier).last()?.history == sheets_of(sheets, supplier).last()?.history
   prove sheets_of(sheets, supplier).last() is some(newest)
-    and history_of(later, supplier) == history_with(sheets, at, recorded, newest)
+    and history_of(later, supplier) == history_once_issued(sheets, at, recorded, newest)
 }
 
 // `before[at]` is reopened, and may be corrected, to give `sheets`. If it's then issued with the
@@ -224,11 +224,11 @@ proof fn history_around(sheets: [Sheet], at: Size, name: Str, recorded: Recorded
   claim sheets_of(sheets, name).last() == newest
   claim recorded_for(sheets, name)
     == recorded_for(sheets[..at], name) + [recorded] + recorded_for(sheets[at + 1..], name)
-  claim history_of(sheets, name) == history_with(sheets, at, recorded, newest)
+  claim history_of(sheets, name) == history_once_issued(sheets, at, recorded, newest)
 
   split_at(sheets, at, name)
 
-  // The two lists agree in the very calls that history_of and history_with make.
+  // The two lists agree in the very calls that history_of and history_once_issued make.
   spec own = sheets[at].delivery.supplier
   prove sheets_of(sheets[..at], own) == sheets_of(sheets[..at], name)
   prove sheets_of(sheets[at + 1..], own) == sheets_of(sheets[at + 1..], name)
@@ -237,13 +237,13 @@ proof fn history_around(sheets: [Sheet], at: Size, name: Str, recorded: Recorded
 }
 
 // The supplier's results as they'll be once `sheets[at]` counts as `recorded`.
-fn history_with(sheets: [Sheet], at: Size, recorded: Recorded, newest: Sheet) -> History {
+fn history_once_issued(sheets: [Sheet], at: Size, recorded: Recorded, newest: Sheet) -> History {
   require at < sheets.size
-  claim if recorded.comes_last(newest.number) { result.upholds(recorded.lot()) }
+  claim if recorded.place(newest.number).is_last { result.upholds(recorded.lot()) }
 
   supplier = sheets[at].delivery.supplier
   all = recorded_for(sheets[..at], supplier) + [recorded] + recorded_for(sheets[at + 1..], supplier)
-  updated(newest.history, all, newest.number)
+  listed_for_next_sheet(newest.history, all, newest.number)
 }
 
 // The easiest level that a rejection may leave the supplier on. The results on the rejected sheet
@@ -256,7 +256,7 @@ fn floor_after_rejecting(sheet: Sheet, sheets: [Sheet], switching: Switching) ->
   current = history_of(sheets, supplier).standing(switching)
   numbers = Set.of(sheet.history.lots.filter_map(lot => lot.sheet))
   known = recorded_for(sheets, supplier).filter(one => numbers.has(one.sheet))
-  listed = refreshed(sheet.history, known, sheet.number)
+  listed = listed_for_sheet(sheet.history, known, sheet.number)
   by_its_own_results = listed.standing(switching).after(:rejected, switching)
   stricter(sheet.level(), stricter(current.level, by_its_own_results.level))
 }
