@@ -1,12 +1,12 @@
 // The plan, the parts and the sheets, which are saved in the browser.
 import storage
 import ./rules/faults { Severity, relist }
+import ./rules/issuing
 import ./rules/names { name_key }
 import ./rules/parts { Part }
 import ./rules/plan { Band, LotSize }
 import ./rules/sheet { Arrival, Change, Sheet }
 import ./rules/standard_plan { standard_plan }
-import ./rules/suppliers
 import ./rules/switching { Switching }
 
 live saved_plan = storage.slot("plan", standard_plan(), area: :unsent)
@@ -51,7 +51,7 @@ pub fn apply(number: Int, changes: [Change]) {
 
 pub fn issue(number: Int, inspector: Str) {
   at = @sheets.find_where(sheet => sheet.number == number) else return
-  record = suppliers.record_for(@sheets, at, @plan.switching, inspector, Clock.now()) else return
+  record = issuing.record_for(@sheets, at, @plan.switching, inspector, Clock.now()) else return
   @saved_sheets.change("{number}", it => it.issue(record))
   @saved_inspector.set(inspector)
 }
