@@ -8,7 +8,8 @@ import ./cartons { Carton, Pallet, Unfinished }
 import ./issue { IssueButton }
 import ./keys
 import ./offer { Offer }
-import ./piece { PiecePanel, unlisted_fault }
+import ./piece { PiecePanel, is_last_done, unlisted_fault }
+import ./presses
 import ./readings { focus_reading }
 import ./verdict_card { VerdictCard }
 
@@ -22,6 +23,8 @@ pub view Bench(sheet: Sheet, children: view()) {
   var chosen = sheet.picks[where_to_start(sheet)]
   var listener = shortcuts.Listener()
 
+  // The handlers read this, since `sheet` doesn't have what their own press has just entered.
+  live latest = presses.latest(sheet)
   live selected: Size = sheet.picks.find(@chosen) else where_to_start(sheet)
   live tray = trays.tray_of(sheet, @selected)
   live pulls = trays.pulls(sheet, @tray)
@@ -34,10 +37,8 @@ pub view Bench(sheet: Sheet, children: view()) {
     select(if @tray == :aside { where_to_start(sheet) } else { @selected })
   }
 
-  // `sheet` is what was last drawn, and the press that led here may have entered a reading since.
   fn open_tray(wanted: Tray) {
-    changed = store.find(sheet.number) else return
-    select(trays.starting_piece(changed, wanted) else return)
+    select(trays.starting_piece(@latest else return, wanted) else return)
   }
 
   fn choose(at: Size) {
@@ -49,16 +50,15 @@ pub view Bench(sheet: Sheet, children: view()) {
   // Passing a piece that has faults leaves them as they are.
   fn pass_and_move_on(pieces: [Size]) {
     store.apply(sheet.number, pieces.map(at => Change.pass(at)))
-    changed = store.find(sheet.number) else return
     last = pieces.last() else return
-    next = trays.next_unfinished(changed, last)
+    next = trays.next_unfinished(@latest else return, last)
     select(next else last)
     if next is none { Window.scroll_into_view("verdict") }
   }
 
   // Returns false if the chosen piece has all its readings.
   fn focus_missing_reading() -> Bool {
-    entry = store.find(sheet.number)?.entries[@selected] else return false
+    entry = @latest?.entries[@selected] else return false
     place =
       sheet.measurements().find_where(it => entry.reading(it.quantity) is none) else return false
     focus_reading(place)
@@ -75,10 +75,14 @@ pub view Bench(sheet: Sheet, children: view()) {
   // The focus follows the work, so that a measured sample needs only the keyboard.
   fn finish_piece() {
     pass_and_move_on([@selected])
-    changed = store.find(sheet.number) else return
     if sheet.is_measured() and not focus_missing_reading() {
-      Window.focus(if changed.is_examined(@selected) { "verdict" } else { "next" })
+      is_examined = @latest?.is_examined(@selected) else return
+      Window.focus(if is_examined { "verdict" } else { "next" })
     }
+  }
+
+  fn leave_the_readings() {
+    Window.focus(if is_last_done(@latest else return, @selected) { "verdict" } else { "next" })
   }
 
   fn start_second_sample() {
@@ -138,7 +142,12 @@ pub view Bench(sheet: Sheet, children: view()) {
         </div>
         <Pallet sheet={sheet}/>
       </div>
-      <PiecePanel sheet={sheet} at={@selected} on.done={finish_piece()}/>
+      <PiecePanel
+        sheet={sheet}
+        at={@selected}
+        on.measured={leave_the_readings()}
+        on.done={finish_piece()}
+      />
     </div>
   </main>
 }

@@ -10,6 +10,7 @@ import ../rules/suppliers
 import ../rules/switching { History, Level, Outcome, PastLot }
 import ../store
 import ../wording
+import ./presses
 
 const lots_shown = 20
 const parts_suggested = 100
@@ -88,8 +89,8 @@ pub view SupplierResults(edit draft: DeliveryDraft, sheets: [Sheet]) {
       <li class="muted">"No results yet. Add any that you know of, oldest first."</li>
     }
     if @hidden > 0 { <li class="muted">"{@hidden} earlier, then"</li> }
-    // A removal replaces every chip, so the page drops the second half of a double click or tap.
-    for at, lot in @history.lots if at >= @hidden key (at, @history.lots.size) {
+    // The first half of a double click moves the next result to where the removed one was.
+    for at, lot in @history.lots if at >= @hidden key presses.row_key(at, @history.lots.size) {
       <li><LotChip lot={lot} number={at + 1} on.remove={remove(at)}/></li>
     }
   </ol>

@@ -5,6 +5,7 @@ import ../rules/sheet { Sheet }
 import ../rules/switching { Outcome }
 import ../store
 import ../wording
+import ./presses
 
 pub view IssueButton(sheet: Sheet) {
   var signing: Outcome? = none
@@ -19,7 +20,7 @@ pub view IssueButton(sheet: Sheet) {
 
   if sheet.outcome() is some(outcome) {
     // This very press may have entered a reading, and so changed the outcome.
-    <button class="primary" on.click={@signing = store.find(sheet.number)?.outcome()}>
+    <button class="primary" on.click={@signing = presses.latest(sheet)?.outcome()}>
       <Icon name={icons.stamp}/>"Issue the record"
     </button>
     if @signing == outcome {

@@ -8,6 +8,7 @@ import ../rules/parts { Part, find_part, max_measurements }
 import ../rules/problem { Problem }
 import ../store
 import ./plan_settings { Checklist }
+import ./presses
 
 // `part` is none for a new one, whose faults start as a copy of the plan's.
 pub view PartDialog(part: Part?, on.close) {
@@ -119,7 +120,7 @@ view MeasurementFields(number: Int, edit draft: MeasurementDraft, on.remove) {
       class="ghost icon"
       aria-label="Remove measurement {number}"
       // The first half of a double click has moved the next measurement up to here.
-      on.click={if event.click_count <= 1 { on.remove() }}
+      on.click={if presses.is_first(event) { on.remove() }}
     >
       <Icon name={icons.x}/>
     </button>

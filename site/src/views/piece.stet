@@ -6,26 +6,20 @@ import ../rules/trays
 import ../store
 import ../wording
 import ./keys { KeyHelp }
+import ./presses
 import ./readings { Readings }
 
 pub fn unlisted_fault(severity: Severity) -> Fault {
   Fault { severity, name: "Other {severity.name}" }
 }
 
-pub view PiecePanel(sheet: Sheet, at: Size, on.done) {
-  // Clear can take away a piece's first reading while that's still being typed.
-  var is_typing = false
-
+// `on.measured` hears Enter in the last reading's field, and `on.done` the button that moves on.
+pub view PiecePanel(sheet: Sheet, at: Size, on.measured, on.done) {
   live entry = sheet.entries[at]
   live spare = @entry.spare_readings(sheet.measurements())
   live checklist = sheet.checklist(store.plan.checklist)
 
   fn apply(change: Change) { store.apply(sheet.number, [change]) }
-
-  fn leave_the_readings() {
-    changed = store.find(sheet.number) else return
-    Window.focus(if is_last_done(changed, at) { "verdict" } else { "next" })
-  }
 
   <aside id="piece" class="card stack" aria-label="The chosen piece">
     <div aria-live="polite">
@@ -33,13 +27,7 @@ pub view PiecePanel(sheet: Sheet, at: Size, on.done) {
       <p class="muted counted">{describe(sheet, at)}</p>
     </div>
     if sheet.is_measured() {
-      <Readings
-        sheet={sheet}
-        at={at}
-        on.done={leave_the_readings()}
-        on.input={@is_typing = true}
-        on.focusout={@is_typing = false}
-      />
+      <Readings sheet={sheet} at={at} on.done={on.measured()}/>
     }
     for severity in Severity.all {
       <FaultSection
@@ -63,7 +51,7 @@ pub view PiecePanel(sheet: Sheet, at: Size, on.done) {
         disabled={is_last_done(sheet, at)}
         on.keydown.enter={if event.repeat { event.prevent_default() }}
         // The first half of a double click has moved on, to a piece that nobody has looked at.
-        on.click={if event.click_count <= 1 { on.done() }}
+        on.click={if presses.is_first(event) { on.done() }}
       >
         if @entry.is_looked_over() {
           "Next piece" <Icon name={icons.arrow_right}/>
@@ -73,7 +61,7 @@ pub view PiecePanel(sheet: Sheet, at: Size, on.done) {
       </button>
       <button
         class="ghost"
-        disabled={@entry == Entry {} and not @is_typing}
+        disabled={@entry == Entry {} and not presses.is_typing}
         on.click={apply(:clear(at))}
       >
         "Clear"
@@ -89,7 +77,8 @@ pub view PiecePanel(sheet: Sheet, at: Size, on.done) {
   </aside>
 }
 
-fn is_last_done(sheet: Sheet, at: Size) -> Bool {
+// Whether the piece is examined, and so is the rest of its tray.
+pub fn is_last_done(sheet: Sheet, at: Size) -> Bool {
   sheet.is_examined(at) and trays.next_unfinished(sheet, at) is none
 }
 

@@ -1,4 +1,3 @@
-// A press acts on the control that was pressed, and a double press doesn't run on to another thing.
 import json
 import test_tabs { BrowserTab, css, open_blank_tab, open_tab, wait }
 import ../helpers {
@@ -74,6 +73,17 @@ test "a tap on Clear takes away a reading that's still being typed" {
   tab.type("Hole 3", "5")
   tab.tap("Clear")
   expect tab.value("Hole 3") == "" and tab.is_visible("Not examined yet.")
+}
+
+test "a reading that's left half typed by going back doesn't enable Clear on another sheet" {
+  tab = with_hinge_listed()
+  draw_lot(tab, part: "Washer")
+  draw_lot(tab)
+  tab.type("Length", "7")
+  expect not tab.is_disabled("Clear")
+  tab.back()
+  tab.click("IR-0001, Washer")
+  expect tab.is_disabled("Clear")
 }
 
 test "a press that's dragged off its control only enters the reading" {

@@ -5,39 +5,18 @@ import ../rules/measurements { Measurement }
 import ../rules/sheet { Sheet }
 import ../store
 import ../wording
+import ./presses
 
 pub fn focus_reading(place: Int) { Window.focus("reading-{place}") }
 
-fn control_under(event: MouseEvent) -> Element? {
-  try (try event.target?.as<Element>()).closest("button, a, label, summary")
-}
-
-fn focused_reading() -> HTMLInputElement? {
-  try (try document.active_element?.closest(".reading input")).as<HTMLInputElement>()
-}
-
 // `on.done` hears Enter in the last field.
-pub view Readings(sheet: Sheet, at: Size, on.done, ...div) {
-  var is_pressing = false
-
-  // Entering a reading can move any control, and a click misses one that moves while it's pressed.
-  // So the field keeps the focus until the click has its target, and is left before that hears it.
-  fn leave_on_release() {
-    document.on_mousedown(event => {
-      @is_pressing =
-        event.button == 0 and focused_reading() is not none and control_under(event) is not none
-      if @is_pressing { event.prevent_default() }
-    }, capture: true)
-
-    document.on_click(event => {
-      if not @is_pressing { return }
-      @is_pressing = false
-      focused_reading()?.blur()
-      control_under(event)?.focus(prevent_scroll: true, focus_visible: false)
-    }, capture: true)
-  }
-
-  <div ... class="readings" role="group" aria-label="Readings" on.mount={leave_on_release()}>
+pub view Readings(sheet: Sheet, at: Size, on.done) {
+  <div
+    class="readings"
+    role="group"
+    aria-label="Readings"
+    on.mount={await presses.watch_readings(element)}
+  >
     for place, measurement in sheet.measurements() key measurement.quantity {
       <ReadingRow
         sheet={sheet}
