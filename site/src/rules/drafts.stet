@@ -1,5 +1,8 @@
 // What the clerk has typed but not yet saved, while what's saved may change underneath it.
+import json { Json }
+import ./draw { Lot }
 import ./names { name_key }
+import ./plan { LotSize }
 import ./sheet { Delivery, Sheet }
 import ./suppliers
 import ./switching { History, PastLot }
@@ -65,20 +68,15 @@ pub fn DeliveryDraft.set_history(edit self, history: History, sheets: [Sheet]) {
   @edits[@owner] = Edited { was: suppliers.history_of(sheets, @delivery.supplier), typed: history }
 }
 
-// The details to save on `sheet`, which was `was` when this draft was made from it. Results belong
-// to a supplier, so those two go together.
-pub fn DeliveryDraft.correcting(
-  self,
-  was: Sheet,
-  sheet: Sheet,
-  earlier: [Sheet],
-) -> (Delivery, History) {
-  (supplier, history) = merged(
-    (was.delivery.supplier, copy was.history),
-    (@delivery.supplier, @history(earlier)),
-    (sheet.delivery.supplier, copy sheet.history),
-  )
-  part = merged(was.delivery.part, @delivery.part, sheet.delivery.part)
-  reference = merged(was.delivery.reference, @delivery.reference, sheet.delivery.reference)
-  (Delivery { supplier, part, reference }, history)
+// All that's typed about a lot, on Receive or in Correct details. A quantity is none while its
+// field has anything but a LotSize.
+pub data ArrivalDraft {
+  details: DeliveryDraft = DeliveryDraft {},
+  size: LotSize? = none,
+  per_carton: LotSize? = none,
 }
+
+// Receive saves its half-filled form in this shape.
+pub ArrivalDraft is Json { details as "draft" }
+
+pub fn ArrivalDraft.lot(self) -> Lot? { Lot { size: try @size, per_carton: try @per_carton } }

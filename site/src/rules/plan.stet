@@ -5,8 +5,11 @@ import ./level_order { Rule }
 import ./scheme { Limits, Scheme }
 import ./switching { Level, Switching }
 
+pub const max_lot_size = 1_000_000_000
+
+// A `where`'s message can't name a constant, so change this one along with `max_lot_size`.
 pub type LotSize = Int
-  where 1 <= it <= 1_000_000_000, "Enter a whole number from 1 to 1,000,000,000."
+  where 1 <= it <= max_lot_size, "Enter a whole number from 1 to 1,000,000,000."
 
 pub type Spread = Int where 1 <= it <= 100, "Enter a whole number from 1 to 100."
 

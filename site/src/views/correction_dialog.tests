@@ -1,5 +1,4 @@
-// Correcting the supplier and its results. The files named correction_* have the rest of the
-// dialog.
+// Correcting the supplier and its results. The other correction_*.tests have the part and the lot.
 import test_tabs { css, open_tab, wait }
 import ../helpers { cartons, draw_lot, issue_record, pass_the_rest, start_sheet }
 

@@ -1,12 +1,11 @@
 // The first screen, where a delivery is entered and its sample is sized.
 import icons { Icon }
-import json { Json }
+import json
 import router
 import ../app { Layout }
-import ../rules/drafts { DeliveryDraft }
+import ../rules/drafts { ArrivalDraft }
 import ../rules/draw { Lot }
 import ../rules/parts { Part, find_part }
-import ../rules/plan { LotSize }
 import ../rules/sheet { Arrival, Delivery, scheme_of }
 import ../rules/switching { History, Level, Outcome, PastLot }
 import ../store
@@ -14,16 +13,9 @@ import ../wording
 import ./delivery_fields { DeliveryFields, LotFields, SupplierResults }
 import ./gauges { Gauges }
 
-data Form {
-  draft: DeliveryDraft = DeliveryDraft {},
-  size: LotSize? = none,
-  per_carton: LotSize? = none,
-}
-
-Form is Json
-
 // Each tab keeps its half-filled form, so that it outlasts a look at the plan or a reload.
-var entered = json.try_decode<Form>(Storage.get(:tab, "receive") else "") else Form {}
+var entered = json.try_decode<ArrivalDraft>(Storage.get(:tab, "receive") else "")
+  else ArrivalDraft {}
 
 task keep_the_form {
   restart on @entered
@@ -32,23 +24,23 @@ task keep_the_form {
 }
 
 view Receive() at "/" in Layout {
-  live lot = entered_lot()
-  live history = @entered.draft.history(store.sheets)
+  live lot = @entered.lot()
+  live history = @entered.details.history(store.sheets)
   live standing = @history.standing(store.plan.switching)
-  live part = find_part(store.listed_parts, @entered.draft.delivery.part)
+  live part = find_part(store.listed_parts, @entered.details.delivery.part)
 
   fn fill_in_example() {
-    @entered.draft.delivery = Delivery {
+    @entered.details.delivery = Delivery {
       supplier: "Harlow Fittings",
       part: "Butt hinge, 75 mm",
       reference: "DN-20417",
     }
 
-    @entered.draft.keep_apart()
+    @entered.details.keep_apart()
     (@entered.size, @entered.per_carton) = (4000, 100)
     if @history.lots.is_empty() {
       outcomes = [Outcome.accepted, :accepted, :rejected, :accepted]
-      @entered.draft.set_history(
+      @entered.details.set_history(
         History { lots: outcomes.map(outcome => PastLot { outcome }) },
         store.sheets,
       )
@@ -57,14 +49,14 @@ view Receive() at "/" in Layout {
 
   fn draw_cartons() {
     arrival = Arrival {
-      delivery: @entered.draft.delivery,
+      delivery: @entered.details.delivery,
       lot: @lot else return,
       history: @history,
       requirements: @part?.requirements,
     }
 
     router.push("/sheets/{store.start_sheet(arrival)}")
-    @entered = Form {}
+    @entered = ArrivalDraft {}
   }
 
   <title>"Incoming Goods Inspection"</title>
@@ -83,12 +75,12 @@ view Receive() at "/" in Layout {
       <div class="stack">
         <div class="card stack">
           <h2>"The delivery"</h2>
-          <DeliveryFields draft={edit @entered.draft} sheets={store.sheets}/>
+          <DeliveryFields draft={edit @entered.details} sheets={store.sheets}/>
           <LotFields size={edit @entered.size} per_carton={edit @entered.per_carton}/>
         </div>
         <div class="card stack">
           <h2>"The supplier's recent results"</h2>
-          <SupplierResults draft={edit @entered.draft} sheets={store.sheets}/>
+          <SupplierResults draft={edit @entered.details} sheets={store.sheets}/>
         </div>
       </div>
       <aside class="card stack ticket" aria-label="The sample">
@@ -104,8 +96,8 @@ view Receive() at "/" in Layout {
             <p>"Enter the lot size and its packing to see how many pieces to pull."</p>
           </div>
         }
-        if not store.is_loading and not @entered.draft.delivery.part.is_blank() {
-          <ToMeasure name={@entered.draft.delivery.part.trim()} part={@part}/>
+        if not store.is_loading and not @entered.details.delivery.part.is_blank() {
+          <ToMeasure name={@entered.details.delivery.part.trim()} part={@part}/>
         }
         <button class="primary" disabled={store.is_loading}>
           <Icon name={icons.dices}/>"Draw the cartons"
@@ -113,10 +105,6 @@ view Receive() at "/" in Layout {
       </aside>
     </form>
   </main>
-}
-
-fn entered_lot() -> Lot? {
-  Lot { size: try @entered.size, per_carton: try @entered.per_carton }
 }
 
 view OpenSheets() {
