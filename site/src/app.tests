@@ -13,6 +13,25 @@ import ./rules/sheet { Sheet, sheet_for }
 
 with test_tabs
 
+test "README.md's example goes as it says" {
+  tab = open_tab("/")
+  tab.click("Try it with 4,000 hinges")
+  expect tab.count(css(".lots .badge")) == 4 and tab.is_visible("Normal inspection")
+  expect tab.texts(css(".pull"))[0].starts_with("Pull 50 pieces from 5 of 40 cartons")
+  tab.click("Draw the cartons")
+  expect tab.has_text(css("hgroup"), "IR-0001") and tab.count(css(".carton")) == 5
+  expect verdict(tab) == "No verdict yet: 50 pieces still to examine."
+  for control in ["Bent", "Next piece", "Bent"] { tab.click(control) }
+  pass_the_rest(tab)
+  expect tab.is_visible("Second sample needed")
+  tab.click("Pull 50 more")
+  pass_the_rest(tab)
+  expect tab.is_visible("Accept the lot")
+  issue_record(tab)
+  expect tab.texts(css(".stamp, .next-level h2"))
+    == ["Accepted", "Next inspection of this supplier: Normal"]
+}
+
 test "an unknown address keeps the way back" {
   tab = open_tab("/nowhere")
   tab.click("Receive")
