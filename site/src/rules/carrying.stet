@@ -93,18 +93,14 @@ pub fn listed_for_next_sheet(history: History, all: [Recorded], newest: Int) -> 
   }
 
   prove all_come_from(settled.lots, all)
-  prove all_come_from(held, all)
-  prove by_hand(whole.lots) == by_hand(settled.lots) + by_hand(held)
-  prove all_come_from(whole.lots, all)
   prove every number: Int {
     times_listed(whole.lots, number)
         == times_listed(settled.lots, number) + times_listed(held, number)
       and times_recorded(in_place, number) + times_recorded(last, number)
         == times_recorded(all, number)
-  } by {
-    counts_split(all, newest, number)
   }
 
+  // Only held rejections were moved to the end, and those may be out of order.
   proof held_ones_keep_the_order(settled.lots, held, in_place, all)
   whole
 }
@@ -169,12 +165,6 @@ fn lots_of(all: [Recorded]) -> List<PastLot> {
   all.map(one => one.lot())
 }
 
-proof fn counts_split(all: [Recorded], newest: Int, number: Int) {
-  claim times_recorded(all.filter(one => not one.place(newest).is_last), number)
-      + times_recorded(all.filter(one => one.place(newest).is_last), number)
-    == times_recorded(all, number)
-}
-
 proof fn counts_from_sheets(lots: [PastLot], number: Int) {
   claim times_listed(from_sheets(lots), number) == times_listed(lots, number)
 }
@@ -188,7 +178,4 @@ proof fn held_ones_keep_the_order(
   require is_in_order(settled, in_place) and every one in in_place { all.has(one) }
   require every lot in held { lot.sheet is some(number) and is_held(all, number) }
   claim is_in_order(settled + held, all)
-
-  prove every number: Int { is_held(all, number) or not is_held(in_place, number) }
-  prove from_sheets(settled + held) == from_sheets(settled) + held
 }

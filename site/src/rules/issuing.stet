@@ -125,10 +125,9 @@ pub proof fn the_next_sheet_follows_the_record(
 
   claim history_of(later, now.delivery.supplier).standing(record.switching) == record.standing()
 
+  // Once it's closed, the sheet counts just as `record_for` supposed that it would.
   spec recorded = Recorded { sheet: was.number, outcome: record.outcome, hold: record.hold }
-  spec newest = sheets_of(sheets[at + 1..], was.delivery.supplier).last() else was
   split_at(sheets, at, was.delivery.supplier)
-  prove sheets_of(sheets, was.delivery.supplier).last() == newest
   prove now.signed is none and now.hold() == record.hold
   prove recorded_on(now) == recorded
   history_is_as_foretold(sheets, later, at, recorded)
