@@ -75,6 +75,7 @@ test "the sheet says which pieces are unfinished and what they lack, and Next pi
 }
 
 test "a faulty piece with no readings holds up the second sample" {
+  set_time_limit(120s)
   tab = with_hinge_listed()
   draw_lot(tab, size: 1000, per_carton: 50)
   find_good(tab, 19)

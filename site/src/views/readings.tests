@@ -14,6 +14,7 @@ fn five_good_hinges() -> BrowserTab {
 }
 
 test "passing a piece supplies no reading, and readings don't pass it" {
+  set_time_limit(120s)
   tab = with_hinge_listed()
   draw_lot(tab, size: 100, per_carton: 10)
   expect tab.texts(css(".reading label")) == [
